@@ -1,0 +1,13 @@
+# Notes
+
+## Open questions
+- The spec gives no sizes. The package is tuned for a few words up to some thousands, where Karatsuba is what standard libraries use. Longer numbers work, but there's no Toom-Cook or FFT for them.
+- The spec doesn't say which reciprocal. It's taken to be the one that division needs: the quotient of a run of all-ones words by the divisor, to as many words as the caller asks for.
+
+## Rules that must always hold
+1. An exact window has the same words as the full product, however long a run of carries leads into it.
+2. An approximate result is never above the exact one, and never further below it than the error that it states.
+3. An exact reciprocal is the true quotient, to its last word.
+4. The scratch space that was quoted is always enough, and nothing beyond it is touched.
+5. No operation allocates.
+6. An answer doesn't depend on what the output or the scratch space held before.

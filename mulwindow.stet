@@ -1,0 +1,3 @@
+// Computes just the words of a long product that a caller needs.
+
+pub module
