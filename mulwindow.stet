@@ -1,3 +1,29 @@
 // Computes just the words of a long product that a caller needs.
+//
+// A number is a slice of 64-bit words with the lowest first, and may have zeros at the top or no
+// words at all. The size of `out` says how many words are wanted. What `out` and `scratch` hold
+// before a call doesn't matter.
 
 pub module
+
+import ./core/karatsuba
+import ./core/words { Tally }
+
+// What a call cost.
+pub data Work {
+  multiplications: i128,  // Of one word by another.
+}
+
+// The words of scratch space that are enough for any product of operands up to these sizes.
+pub fn scratch_size(a_size: Size, b_size: Size) -> Int { karatsuba.scratch_size(a_size, b_size) }
+
+// Sets `out` to all of a * b.
+pub fn full(edit out: [u64], a: [u64], b: [u64], edit scratch: [u64]) -> Work {
+  require out.size == a.size + b.size, scratch.size >= scratch_size(a.size, b.size)
+  claim never allocates
+
+  var tally = Tally {}
+  quoted = scratch_size(a.size, b.size)
+  karatsuba.multiply(edit out, a, b, edit scratch[..quoted], edit tally)
+  Work { multiplications: tally.multiplications }
+}

@@ -27,6 +27,13 @@ pub fn column_sum(a: [u64], b: [u64], first: Int, count: Size) -> List<u64> {
   words
 }
 
+pub fn product(a: [u64], b: [u64]) -> List<u64> {
+  copy column_sum(a, b, 0, a.size + b.size)[..a.size + b.size]
+}
+
+// An operand's size, which is large enough for several levels of splitting.
+pub type Length = Int where 0 <= it <= 260
+
 pub type Pattern = noise | all_ones | extremes | runs | sparse
 
 pub fn operand(edit rng: Rng, pattern: Pattern, size: Size) -> List<u64> {
