@@ -6,6 +6,7 @@
 
 pub module
 
+import ./core/band
 import ./core/karatsuba
 import ./core/words { Tally }
 
@@ -14,16 +15,29 @@ pub data Work {
   multiplications: i128,  // Of one word by another.
 }
 
-// The words of scratch space that are enough for any product of operands up to these sizes.
-pub fn scratch_size(a_size: Size, b_size: Size) -> Int { karatsuba.scratch_size(a_size, b_size) }
+// The words of scratch space that are enough for any product or window up to these sizes.
+pub fn scratch_size(a_size: Size, b_size: Size, out_size: Size) -> Int {
+  band.scratch_size(min(a_size, b_size), out_size)
+}
 
 // Sets `out` to all of a * b.
 pub fn full(edit out: [u64], a: [u64], b: [u64], edit scratch: [u64]) -> Work {
-  require out.size == a.size + b.size, scratch.size >= scratch_size(a.size, b.size)
+  require out.size == a.size + b.size, scratch.size >= scratch_size(a.size, b.size, out.size)
   claim never allocates
 
   var tally = Tally {}
-  quoted = scratch_size(a.size, b.size)
+  quoted = scratch_size(a.size, b.size, out.size)
   karatsuba.multiply(edit out, a, b, edit scratch[..quoted], edit tally)
+  Work { multiplications: tally.multiplications }
+}
+
+// Sets `out` to the lowest words of a * b. No carry leads into those, so they're always exact.
+pub fn low(edit out: [u64], a: [u64], b: [u64], edit scratch: [u64]) -> Work {
+  require scratch.size >= scratch_size(a.size, b.size, out.size)
+  claim never allocates
+
+  var tally = Tally {}
+  quoted = scratch_size(a.size, b.size, out.size)
+  band.estimate(edit out, a, b, 0, edit scratch[..quoted], edit tally)
   Work { multiplications: tally.multiplications }
 }

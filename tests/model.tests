@@ -1,6 +1,7 @@
 // Slow, plain versions of the package's arithmetic, and operands that are hard on carries. Nothing
 // here calls the package.
 
+import big { Nat }
 import random { Rng }
 
 pub const ones: u64 = 0xffff_ffff_ffff_ffff
@@ -29,6 +30,17 @@ pub fn column_sum(a: [u64], b: [u64], first: Int, count: Size) -> List<u64> {
 
 pub fn product(a: [u64], b: [u64]) -> List<u64> {
   copy column_sum(a, b, 0, a.size + b.size)[..a.size + b.size]
+}
+
+// A number has zeros above its last word.
+pub fn words_of(number: [u64], start: Size, count: Size) -> List<u64> {
+  List.filled_by(count, i => if start + i < number.size { number[start + i] } else { 0 })
+}
+
+// What has to be added to `estimate` to make `exact`, if carries out of the top are dropped.
+pub fn shortfall(estimate: [u64], exact: [u64]) -> Nat {
+  difference = Nat.from_limbs(exact + [1]).checked_sub(Nat.from_limbs(estimate))
+  (difference else panic("the estimate is too long")).low_bits(64 * exact.size)
 }
 
 // An operand's size, which is large enough for several levels of splitting.

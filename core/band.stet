@@ -1,0 +1,178 @@
+// Sums a band of a product's columns, by whichever method suits its shape.
+//
+// The terms a[i] * b[j] form a rectangle, and a band is what's left of it when two opposite corners
+// are cut off: the columns below the band, and those above it. Terms above can't reach the band's
+// words, so it's harmless to include them. Terms below reach them only by their carries, so
+// including some just makes the result more exact. A fast method may therefore overlap either
+// corner, and the choices between methods here affect speed but never the bound on the error.
+
+import ./karatsuba
+import ./schoolbook
+import ./words { Tally }
+
+// Below this, half of a schoolbook product is faster than Mulders' splitting.
+const mulders_threshold = 64
+
+// The scratch space that `estimate` needs for `width` words, if the shorter operand has `short`.
+pub fn scratch_size(short: Size, width: Int) -> Int {
+  require 0 <= width <= 1 << 58
+
+  if short < karatsuba.threshold { 0 } else { 2 * width + 6 * short }
+}
+
+// Sets `out` to the words of a * b from `first` on, but may leave out carries from the columns
+// below. In units of out[0], those come to less than B times the shorter operand's size. If `first`
+// is 0 there are none.
+pub fn estimate(
+  edit out: [u64],
+  a: [u64],
+  b: [u64],
+  first: Size,
+  edit scratch: [u64],
+  edit tally: Tally,
+) {
+  require scratch.size >= scratch_size(min(a.size, b.size), out.size)
+  claim terminates
+  decreases (min(a.size, b.size), 2)
+
+  // Drop the words of each operand that have no term in the band.
+  a_end = min(a.size, first + out.size)
+  b_end = min(b.size, first + out.size)
+  if out.is_empty() or a_end == 0 or b_end == 0 or first > a_end + b_end - 2 {
+    out.fill(0)
+    return
+  }
+
+  a_start = max(0, first - (b_end - 1))
+  b_start = max(0, first - (a_end - 1))
+  x = a[a_start..a_end]
+  y = b[b_start..b_end]
+  (long, short) = if x.size >= y.size { (x, y) } else { (y, x) }
+  width = min(out.size, a_end + b_end - first)
+  out[width..].fill(0)
+
+  // allow(deep-input): each level keeps less than a third of the shorter operand
+  estimate_trimmed(
+    edit out[..width],
+    long,
+    short,
+    first - a_start - b_start,
+    edit scratch,
+    edit tally,
+  )
+}
+
+fn estimate_trimmed(
+  edit out: [u64],
+  a: [u64],
+  b: [u64],
+  first: Size,
+  edit scratch: [u64],
+  edit tally: Tally,
+) {
+  require first < b.size <= a.size <= first + out.size <= a.size + b.size
+  require scratch.size >= scratch_size(b.size, out.size)
+  decreases (b.size, 1)
+
+  m = a.size
+  n = b.size
+  columns_above = m + n - 1 - first - out.size
+  is_narrow = 4 * (m - out.size) >= n
+
+  // Unless a corner is nearly as large as it can be, splitting it off costs more than it saves.
+  has_large_corner = 8 * max(first, columns_above) >= 7 * n
+  if n < karatsuba.threshold or is_narrow or (has_large_corner and n < mulders_threshold) {
+    _ = schoolbook.sum_columns(edit out, a, b, first, edit tally)
+    return
+  }
+
+  out.fill(0)
+  corner = if first > columns_above { Corner.low } else { Corner.high }
+  if not has_large_corner {
+    add_product(edit out, a, b, first, edit scratch, edit tally)
+  } else if 2 * m <= 3 * n {
+    add_by_mulders(edit out, a, b, first, corner, edit scratch, edit tally)
+  } else if corner is :low {
+    // Thin strips are slow for their area, so only the square that holds the corner is split.
+    add_by_mulders(edit out, a[..n], b, first, corner, edit scratch, edit tally)
+    add_product(edit out, a[n..], b, first - n, edit scratch, edit tally)
+  } else {
+    add_product(edit out, a[..m - n], b, first, edit scratch, edit tally)
+    add_by_mulders(edit out, a[m - n..], b, first - (m - n), corner, edit scratch, edit tally)
+  }
+}
+
+type Corner = low | high
+
+// Mulders' splitting: one full product that overlaps the unwanted corner, and two strips along that
+// corner's edges, which are mostly unwanted and so are smaller bands. Under Karatsuba the best
+// strips are about 0.3 of the side, for about 0.8 of a full product's multiplications.
+fn add_by_mulders(
+  edit total: [u64],
+  a: [u64],
+  b: [u64],
+  first: Int,
+  corner: Corner,
+  edit scratch: [u64],
+  edit tally: Tally,
+) {
+  require mulders_threshold <= b.size <= a.size, 2 * a.size <= 3 * b.size
+  require -total.size <= first <= b.size, scratch.size >= 15 * b.size / 2
+  decreases (b.size, 0)
+
+  strip = b.size * 3 / 10
+  match corner {
+    :low => {
+      add_product(edit total, a[strip..], b[strip..], first - 2 * strip, edit scratch, edit tally)
+      add_band(edit total, a[..strip], b, first, edit scratch, edit tally)
+      add_band(edit total, a[strip..], b[..strip], first - strip, edit scratch, edit tally)
+    }
+    :high => {
+      a_end = a.size - strip
+      b_end = b.size - strip
+      add_product(edit total, a[..a_end], b[..b_end], first, edit scratch, edit tally)
+      add_band(edit total, a[a_end..], b, first - a_end, edit scratch, edit tally)
+      add_band(edit total, a[..a_end], b[b_end..], first - b_end, edit scratch, edit tally)
+    }
+  }
+}
+
+// Adds the words of a * b from `first` on to `total`. A negative `first` shifts the product up.
+fn add_product(
+  edit total: [u64],
+  a: [u64],
+  b: [u64],
+  first: Int,
+  edit scratch: [u64],
+  edit tally: Tally,
+) {
+  require -(1 << 58) <= first <= 1 << 58
+  require scratch.size >= a.size + b.size + karatsuba.scratch_size(a.size, b.size)
+
+  size = a.size + b.size
+  start = max(first, 0)
+  end = min(first + total.size, size)
+  if start >= end { return }
+  karatsuba.multiply(edit scratch[..size], a, b, edit scratch[size..], edit tally)
+  _ = words.add(edit total[start - first..], scratch[start..end])
+}
+
+// Like `add_product`, but adds an estimate.
+fn add_band(
+  edit total: [u64],
+  a: [u64],
+  b: [u64],
+  first: Int,
+  edit scratch: [u64],
+  edit tally: Tally,
+) {
+  require -(1 << 58) <= first <= 1 << 58
+  require scratch.size >= a.size + b.size + scratch_size(min(a.size, b.size), a.size + b.size)
+  decreases (min(a.size, b.size), 3)
+
+  start = max(first, 0)
+  width = min(first + total.size, a.size + b.size) - start
+  if width <= 0 { return }
+  estimate(edit scratch[..width], a, b, start, edit scratch[width..], edit tally)
+  _ = words.add(edit total[start - first..], scratch[..width])
+}
