@@ -8,6 +8,7 @@ pub module
 
 import ./core/band
 import ./core/karatsuba
+import ./core/window as windows
 import ./core/words { Tally }
 
 // What a call cost.
@@ -15,9 +16,16 @@ pub data Work {
   multiplications: i128,  // Of one word by another.
 }
 
+// Describes an approximate result. Read as one number, the result is never above the exact one, and
+// at most `max_error` below it. That's 0 unless an omitted carry came too close to call, and
+// then 1.
+pub data Approximation { max_error: MaxError, work: Work }
+
+pub type MaxError = Int where 0 <= it <= 1
+
 // The words of scratch space that are enough for any product or window up to these sizes.
 pub fn scratch_size(a_size: Size, b_size: Size, out_size: Size) -> Int {
-  band.scratch_size(min(a_size, b_size), out_size)
+  windows.scratch_size(a_size, b_size, out_size)
 }
 
 // Sets `out` to all of a * b.
@@ -40,4 +48,35 @@ pub fn low(edit out: [u64], a: [u64], b: [u64], edit scratch: [u64]) -> Work {
   quoted = scratch_size(a.size, b.size, out.size)
   band.estimate(edit out, a, b, 0, edit scratch[..quoted], edit tally)
   Work { multiplications: tally.multiplications }
+}
+
+// Sets `out` to about the words of a * b from `start` on. Its cost depends only on the sizes.
+//
+// A window that stops short of the product's top is a number modulo 2^(64 out.size), so one less
+// than all zeros is all ones.
+pub fn approximate_window(
+  edit out: [u64],
+  a: [u64],
+  b: [u64],
+  start: Size,
+  edit scratch: [u64],
+) -> Approximation {
+  require scratch.size >= scratch_size(a.size, b.size, out.size)
+  claim never allocates
+
+  var tally = Tally {}
+  quoted = scratch_size(a.size, b.size, out.size)
+  is_exact = windows.estimate(edit out, a, b, start, edit scratch[..quoted], edit tally)
+  Approximation {
+    max_error: Int(not is_exact),
+    work: Work { multiplications: tally.multiplications },
+  }
+}
+
+// Sets `out` to about the highest of the a.size + b.size words of a * b.
+pub fn approximate_high(edit out: [u64], a: [u64], b: [u64], edit scratch: [u64]) -> Approximation {
+  require out.size <= a.size + b.size, scratch.size >= scratch_size(a.size, b.size, out.size)
+  claim never allocates
+
+  approximate_window(edit out, a, b, a.size + b.size - out.size, edit scratch)
 }
