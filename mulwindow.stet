@@ -8,12 +8,13 @@ pub module
 
 import ./core/band
 import ./core/karatsuba
-import ./core/window as windows
+import ./core/windows
 import ./core/words { Tally }
 
 // What a call cost.
 pub data Work {
   multiplications: i128,  // Of one word by another.
+  widenings: Int,         // How many times more columns had to be computed to settle a carry.
 }
 
 // Describes an approximate result. Read as one number, the result is never above the exact one, and
@@ -36,7 +37,7 @@ pub fn full(edit out: [u64], a: [u64], b: [u64], edit scratch: [u64]) -> Work {
   var tally = Tally {}
   quoted = scratch_size(a.size, b.size, out.size)
   karatsuba.multiply(edit out, a, b, edit scratch[..quoted], edit tally)
-  Work { multiplications: tally.multiplications }
+  work_of(tally)
 }
 
 // Sets `out` to the lowest words of a * b. No carry leads into those, so they're always exact.
@@ -47,13 +48,30 @@ pub fn low(edit out: [u64], a: [u64], b: [u64], edit scratch: [u64]) -> Work {
   var tally = Tally {}
   quoted = scratch_size(a.size, b.size, out.size)
   band.estimate(edit out, a, b, 0, edit scratch[..quoted], edit tally)
-  Work { multiplications: tally.multiplications }
+  work_of(tally)
 }
 
-// Sets `out` to about the words of a * b from `start` on. Its cost depends only on the sizes.
-//
-// A window that stops short of the product's top is a number modulo 2^(64 out.size), so one less
-// than all zeros is all ones.
+// Sets `out` to the words of a * b from `start` on. Words past the product's end are zeros.
+pub fn window(edit out: [u64], a: [u64], b: [u64], start: Size, edit scratch: [u64]) -> Work {
+  require scratch.size >= scratch_size(a.size, b.size, out.size)
+  claim never allocates
+
+  var tally = Tally {}
+  quoted = scratch_size(a.size, b.size, out.size)
+  windows.exact(edit out, a, b, start, edit scratch[..quoted], edit tally)
+  work_of(tally)
+}
+
+// Sets `out` to the highest of the a.size + b.size words of a * b.
+pub fn high(edit out: [u64], a: [u64], b: [u64], edit scratch: [u64]) -> Work {
+  require out.size <= a.size + b.size, scratch.size >= scratch_size(a.size, b.size, out.size)
+  claim never allocates
+
+  window(edit out, a, b, a.size + b.size - out.size, edit scratch)
+}
+
+// Like `window`, but reports a carry that's too close to call, instead of widening to settle it.
+// It widens only if that carry would wrap `out` around from all ones to zero.
 pub fn approximate_window(
   edit out: [u64],
   a: [u64],
@@ -66,17 +84,18 @@ pub fn approximate_window(
 
   var tally = Tally {}
   quoted = scratch_size(a.size, b.size, out.size)
-  is_exact = windows.estimate(edit out, a, b, start, edit scratch[..quoted], edit tally)
-  Approximation {
-    max_error: Int(not is_exact),
-    work: Work { multiplications: tally.multiplications },
-  }
+  is_exact = windows.approximate(edit out, a, b, start, edit scratch[..quoted], edit tally)
+  Approximation { max_error: Int(not is_exact), work: work_of(tally) }
 }
 
-// Sets `out` to about the highest of the a.size + b.size words of a * b.
+// Like `high`, but never widens.
 pub fn approximate_high(edit out: [u64], a: [u64], b: [u64], edit scratch: [u64]) -> Approximation {
   require out.size <= a.size + b.size, scratch.size >= scratch_size(a.size, b.size, out.size)
   claim never allocates
 
   approximate_window(edit out, a, b, a.size + b.size - out.size, edit scratch)
+}
+
+fn work_of(tally: Tally) -> Work {
+  Work { multiplications: tally.multiplications, widenings: tally.widenings }
 }

@@ -1,4 +1,3 @@
-import big { Nat }
 import random
 import /tests/model { Length, Pattern, junk, ones, operand }
 
@@ -32,8 +31,12 @@ test "the low half is exact, for less than the full product's multiplications" {
 fn check_window(a: [u64], b: [u64], product: [u64], start: Size, count: Size) {
   exact = model.words_of(product, start, count)
   var out = List.filled(count, junk), scratch = scratch_for(a, b, out)
+  _ = window(edit out, a, b, start, edit scratch)
+  expect out == exact
+
+  out.fill(junk)
   approximation = approximate_window(edit out, a, b, start, edit scratch)
-  expect model.shortfall(out, exact).compare(Nat.from_u64(u64(approximation.max_error))) <= 0
+  expect model.is_within(out, exact, approximation.max_error)
 }
 
 test "every window of every small shape" {
@@ -85,4 +88,51 @@ test "an approximation that misses a carry admits it" {
   var out = [junk; 4], scratch = scratch_for(a, a, out)
   expect approximate_high(edit out, a, a, edit scratch).max_error == 1
   expect out == [ones - 2, ones, ones, ones]
+}
+
+test "the exact high half finds a carry that comes from the lowest column" {
+  n = each(4, 30, 100, 300)
+  a = List.filled(n, ones)
+  var out = List.filled(n, junk), scratch = scratch_for(a, a, out)
+  work = high(edit out, a, a, edit scratch)
+  expect out == [ones - 1] + List.filled(n - 1, ones)
+  expect work.widenings > 0 and work.multiplications <= 2 * full_cost(a, a)
+}
+
+test "an approximate window doesn't wrap around below zero" {
+  a = [ones; 8]
+  var out = [junk; 2], scratch = scratch_for(a, a, out)
+  approximation = approximate_window(edit out, a, a, 5, edit scratch)
+  expect approximation.max_error == 0 and out == [0, 0]
+}
+
+test "approximate high words that are all ones don't widen" {
+  a = [ones; 8]
+  var out = [junk; 2], scratch = scratch_for(a, a, out)
+  approximation = approximate_high(edit out, a, a, edit scratch)
+  expect out == [ones, ones] and approximation.work.widenings == 0
+}
+
+test "a run of carries of any length is settled, whichever way it goes" {
+  var rng = random.new(7)
+  filler = each(u64(0), ones)
+  (a_size, b_size, stride) = each((24, 24, 1), (40, 3, 1), (150, 130, 13))
+  for run_size in 1..a_size by stride {
+    b = model.odd_operand(edit rng, b_size)
+    start = a_size - rng.below(a_size - run_size)
+    a = model.factor_with_run(edit rng, b, a_size, start - run_size, start, filler)
+    product = model.product(a, b)
+    check_window(a, b, product, start, 1)
+    check_window(a, b, product, start, product.size - start)
+  }
+}
+
+test "a short run of carries is settled for little more work" {
+  var rng = random.new(8)
+  b = model.odd_operand(edit rng, 200)
+  a = model.factor_with_run(edit rng, b, 200, 198, 200, 0)
+  var out = List.filled(200, junk), scratch = scratch_for(a, b, out)
+  work = high(edit out, a, b, edit scratch)
+  expect out == model.product(a, b)[200..]
+  expect work.widenings == 1 and work.multiplications < full_cost(a, b)
 }

@@ -3,8 +3,8 @@
 
 import u128 { U128 }
 
-// Counts word multiplications where they're made.
-pub data Tally { multiplications: i128 = 0 }
+// Counts work where it's done.
+pub data Tally { multiplications: i128 = 0, widenings: Int = 0 }
 
 // Returns the low and high words of x * y + c + d, which always fits in two.
 pub inline fn mul_add(x: u64, y: u64, c: u64, d: u64) -> (u64, u64) {
@@ -127,3 +127,8 @@ pub fn set_distance(edit out: [u64], x: [u64], y: [u64]) -> Bool {
   for i in y.size..x.size { (out[i], borrow) = subtract_with_borrow(x[i], 0, borrow) }
   is_negative
 }
+
+pub fn is_all_ones(x: [u64]) -> Bool { x.all(word => word == u64.max_value()) }
+
+// The sign of a number in two's complement, given its top word.
+pub fn has_top_bit(word: u64) -> Bool { word >> 63 == 1 }

@@ -43,6 +43,12 @@ pub fn shortfall(estimate: [u64], exact: [u64]) -> Nat {
   (difference else panic("the estimate is too long")).low_bits(64 * exact.size)
 }
 
+// Whether `estimate` is no more than `exact`, and at most `error` less, as plain numbers.
+pub fn is_within(estimate: [u64], exact: [u64], error: Size) -> Bool {
+  difference = Nat.from_limbs(exact).checked_sub(Nat.from_limbs(estimate)) else return false
+  difference.compare(Nat.from_u64(u64(error))) <= 0
+}
+
 // An operand's size, which is large enough for several levels of splitting.
 pub type Length = Int where 0 <= it <= 260
 
@@ -62,4 +68,39 @@ pub fn operand(edit rng: Rng, pattern: Pattern, size: Size) -> List<u64> {
   }
 
   words
+}
+
+pub fn odd_operand(edit rng: Rng, size: Size) -> List<u64> {
+  var words = operand(edit rng, :noise, size)
+  words[0] |= 1
+  words
+}
+
+// A factor that looks random, but whose product with `b` has `filler` in each word from `from` up
+// to `to`. It's found a word at a time, by dividing from the low end, so b[0] has to be odd.
+pub fn factor_with_run(
+  edit rng: Rng,
+  b: [u64],
+  size: Size,
+  from: Size,
+  to: Size,
+  filler: u64,
+) -> List<u64> {
+  require to <= size, b.size > 0, b[0] % 2 == 1
+
+  var inverse = b[0]
+  for _ in 0..5 { inverse = inverse *% (2 -% b[0] *% inverse) }
+
+  var a = operand(edit rng, :noise, size)
+  var so_far = Nat.from_limbs(a).mul(Nat.from_limbs(b))
+  for i in from..to {
+    word = a[i] +% (filler -% so_far.low_limbs(i + 1)[i]) *% inverse
+    row = Nat.from_limbs(b).shl(64 * i)
+    so_far = so_far.add(row.mul(Nat.from_u64(word))).checked_sub(row.mul(Nat.from_u64(a[i])))
+      else panic("the product has this row in it")
+    a[i] = word
+  }
+
+  expect product(a, b)[from..to].all(word => word == filler)
+  a
 }

@@ -1,0 +1,136 @@
+// Bounds the carries that a band leaves out, and settles them when they matter.
+//
+// If the shorter operand has t words, a column is at most t (B - 1)^2. So all the columns below a
+// band carry less than t (B - 1) into it, which fits in two words. A window is therefore estimated
+// with two *guard words* beneath it. What's missing can only get past them, as a single carry, if
+// the upper one is within t of overflowing.
+
+import ./band
+import ./words { Tally }
+
+const guard_size = 2
+
+// The search for a carry looks at this many more columns first, and then at `growth` times as many
+// on each pass. Growing quickly keeps the passes before the last one cheap.
+const first_step = 2
+const growth = 8
+
+// The scratch space that this module's functions need for a window of `count` words.
+pub fn scratch_size(a_size: Size, b_size: Size, count: Size) -> Int {
+  short = min(a_size, b_size)
+  width = max(count, widest_step(short)) + guard_size
+  width + band.scratch_size(short, width)
+}
+
+// A band that's wider than the shorter operand would take more space, and be no cheaper per column.
+fn widest_step(short: Size) -> Size { max(short, growth) }
+
+// Whether the carries that a band leaves out could overflow its guard words.
+pub fn could_carry(upper_guard: u64, terms_per_column: Size) -> Bool {
+  upper_guard > u64.max_value() - u64(terms_per_column)
+}
+
+// Sets `out` to the words of a * b from `start` on, or to one less, modulo B^out.size. Returns true
+// if it's sure that they're exact.
+pub fn estimate(
+  edit out: [u64],
+  a: [u64],
+  b: [u64],
+  start: Size,
+  edit scratch: [u64],
+  edit tally: Tally,
+) -> Bool {
+  require scratch.size >= scratch_size(a.size, b.size, out.size)
+  claim result or (guard_size < start < a.size + b.size and not out.is_empty())
+
+  // Nothing is carried into the first word, or past the last.
+  if start == 0 or start >= a.size + b.size or out.is_empty() {
+    band.estimate(edit out, a, b, start, edit scratch, edit tally)
+    return true
+  }
+
+  guards = min(start, guard_size)
+  width = out.size + guards
+  band.estimate(edit scratch[..width], a, b, start - guards, edit scratch[width..], edit tally)
+  out.copy_from(scratch[guards..width])
+  start <= guard_size or not could_carry(scratch[1], min(a.size, b.size))
+}
+
+// Sets `out` to exactly the words of a * b from `start` on.
+pub fn exact(
+  edit out: [u64],
+  a: [u64],
+  b: [u64],
+  start: Size,
+  edit scratch: [u64],
+  edit tally: Tally,
+) {
+  require scratch.size >= scratch_size(a.size, b.size, out.size)
+
+  if not estimate(edit out, a, b, start, edit scratch, edit tally) {
+    settle(edit out, a, b, start, edit scratch, edit tally)
+  }
+}
+
+// Like `estimate`, but `out` is within one as a plain number, and not just modulo B^out.size.
+pub fn approximate(
+  edit out: [u64],
+  a: [u64],
+  b: [u64],
+  start: Size,
+  edit scratch: [u64],
+  edit tally: Tally,
+) -> Bool {
+  require scratch.size >= scratch_size(a.size, b.size, out.size)
+
+  if estimate(edit out, a, b, start, edit scratch, edit tally) { return true }
+  if not words.is_all_ones(out) { return false }
+
+  // A carry would wrap these words around to zero, which can't happen at the top of the product.
+  if start + out.size < a.size + b.size { settle(edit out, a, b, start, edit scratch, edit tally) }
+  true
+}
+
+// Makes `out` exact, after `estimate` has said that it isn't sure.
+fn settle(
+  edit out: [u64],
+  a: [u64],
+  b: [u64],
+  start: Size,
+  edit scratch: [u64],
+  edit tally: Tally,
+) {
+  require start > guard_size, scratch.size >= scratch_size(a.size, b.size, 0)
+
+  if find_carry(a, b, start - guard_size, edit scratch, edit tally) {
+    _ = words.add_word(edit out, 1)
+  }
+}
+
+// Decides whether the columns below `guards_at` overflow the guard words there, given that it's a
+// close call. The product's words below the window are then a number that's just below zero in
+// two's complement, or just above it, and that sign is the answer. Each pass estimates the guard
+// words again, along with some columns beneath them. If that's still too close to call, its two
+// lowest words become the guard words, so the window and the columns above are never recomputed.
+fn find_carry(a: [u64], b: [u64], guards_at: Size, edit scratch: [u64], edit tally: Tally) -> Bool {
+  require guards_at > 0, scratch.size >= scratch_size(a.size, b.size, 0)
+
+  short = min(a.size, b.size)
+  widest = widest_step(short)
+  var remaining = guards_at, step = first_step
+  loop {
+    invariant 0 < remaining <= guards_at and 0 < step <= widest
+    decreases remaining
+
+    taken = if remaining <= min(growth * step, widest) { remaining } else { step }
+    remaining -= taken
+    width = taken + guard_size
+    band.estimate(edit scratch[..width], a, b, remaining, edit scratch[width..], edit tally)
+    tally.widenings += 1
+    if not words.has_top_bit(scratch[width - 1]) { return true }
+
+    is_close = words.is_all_ones(scratch[guard_size..width]) and could_carry(scratch[1], short)
+    if remaining == 0 or not is_close { return false }
+    step = min(growth * step, widest)
+  }
+}
