@@ -136,3 +136,14 @@ test "a short run of carries is settled for little more work" {
   expect out == model.product(a, b)[200..]
   expect work.widenings == 1 and work.multiplications < full_cost(a, b)
 }
+
+test "the middle third of a 2n by n product takes about half of the multiplications" {
+  var rng = random.new(11)
+  n = each(40, 100, 500)
+  a = operand(edit rng, :noise, 2 * n)
+  b = operand(edit rng, :noise, n)
+  var out = List.filled(n, junk), scratch = scratch_for(a, b, out)
+  work = window(edit out, a, b, n, edit scratch)
+  expect out == model.product(a, b)[n..2 * n]
+  expect 100 * work.multiplications <= 70 * full_cost(a, b)
+}

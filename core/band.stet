@@ -7,6 +7,7 @@
 // corner, and the choices between methods here affect speed but never the bound on the error.
 
 import ./karatsuba
+import ./middle
 import ./schoolbook
 import ./words { Tally }
 
@@ -77,12 +78,25 @@ fn estimate_trimmed(
   m = a.size
   n = b.size
   columns_above = m + n - 1 - first - out.size
+
+  // A middle product costs about as much as a full product with `out` in place of `a`.
   is_narrow = 4 * (m - out.size) >= n
 
   // Unless a corner is nearly as large as it can be, splitting it off costs more than it saves.
   has_large_corner = 8 * max(first, columns_above) >= 7 * n
-  if n < karatsuba.threshold or is_narrow or (has_large_corner and n < mulders_threshold) {
+  is_small = if is_narrow {
+    min(n, out.size) < middle.threshold
+  } else {
+    n < if has_large_corner { mulders_threshold } else { karatsuba.threshold }
+  }
+
+  if is_small {
     _ = schoolbook.sum_columns(edit out, a, b, first, edit tally)
+    return
+  }
+
+  if is_narrow {
+    sum_as_middle(edit out, a, b, first, edit scratch, edit tally)
     return
   }
 
@@ -100,6 +114,35 @@ fn estimate_trimmed(
     add_product(edit out, a[..m - n], b, first, edit scratch, edit tally)
     add_by_mulders(edit out, a[m - n..], b, first - (m - n), corner, edit scratch, edit tally)
   }
+}
+
+// Pads `a` with zeros until the band is a parallelogram. That's cheaper than splitting off its
+// ends, which would leave smaller pieces.
+fn sum_as_middle(
+  edit out: [u64],
+  a: [u64],
+  b: [u64],
+  first: Size,
+  edit scratch: [u64],
+  edit tally: Tally,
+) {
+  require first < b.size <= a.size <= first + out.size, middle.threshold <= b.size
+  require scratch.size >= scratch_size(b.size, out.size)
+
+  padded_size = out.size + b.size - 1
+  sum_end = padded_size + out.size + 2
+  a_start = b.size - 1 - first
+  scratch[..a_start].fill(0)
+  scratch[a_start..a_start + a.size].copy_from(a)
+  scratch[a_start + a.size..padded_size].fill(0)
+  middle.multiply(
+    edit scratch[padded_size..sum_end],
+    scratch[..padded_size],
+    b,
+    edit scratch[sum_end..],
+    edit tally,
+  )
+  out.copy_from(scratch[padded_size..padded_size + out.size])
 }
 
 type Corner = low | high
