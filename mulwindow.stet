@@ -8,6 +8,7 @@ pub module
 
 import ./core/band
 import ./core/karatsuba
+import ./core/newton
 import ./core/windows
 import ./core/words { Tally }
 
@@ -94,6 +95,38 @@ pub fn approximate_high(edit out: [u64], a: [u64], b: [u64], edit scratch: [u64]
   claim never allocates
 
   approximate_window(edit out, a, b, a.size + b.size - out.size, edit scratch)
+}
+
+// The words of scratch space that are enough for a reciprocal up to this size, of any divisor.
+pub fn reciprocal_scratch_size(out_size: Size) -> Int { newton.scratch_size(out_size) }
+
+// Sets `out` to the quotient, rounded down, of divisor.size + out.size - 1 all-ones words by the
+// divisor. The divisor's top word mustn't be zero, so that the quotient always fits.
+pub fn reciprocal(edit out: [u64], divisor: [u64], edit scratch: [u64]) -> Work {
+  require divisor.size > 0, divisor[divisor.size - 1] != 0
+  require scratch.size >= reciprocal_scratch_size(out.size)
+  claim never allocates
+
+  var tally = Tally {}
+  quoted = reciprocal_scratch_size(out.size)
+  newton.exact(edit out, divisor, edit scratch[..quoted], edit tally)
+  work_of(tally)
+}
+
+// Like `reciprocal`, but reports a last word that's too close to call, instead of multiplying back.
+pub fn approximate_reciprocal(
+  edit out: [u64],
+  divisor: [u64],
+  edit scratch: [u64],
+) -> Approximation {
+  require divisor.size > 0, divisor[divisor.size - 1] != 0
+  require scratch.size >= reciprocal_scratch_size(out.size)
+  claim never allocates
+
+  var tally = Tally {}
+  quoted = reciprocal_scratch_size(out.size)
+  is_exact = newton.approximate(edit out, divisor, edit scratch[..quoted], edit tally)
+  Approximation { max_error: Int(not is_exact), work: work_of(tally) }
 }
 
 fn work_of(tally: Tally) -> Work {

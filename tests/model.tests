@@ -32,6 +32,13 @@ pub fn product(a: [u64], b: [u64]) -> List<u64> {
   copy column_sum(a, b, 0, a.size + b.size)[..a.size + b.size]
 }
 
+pub fn reciprocal(divisor: [u64], size: Size) -> List<u64> {
+  dividend = Nat.from_limbs(List.filled(divisor.size + size - 1, ones))
+  division = dividend.long_div_rem(Nat.from_limbs(divisor)) else panic("the divisor is zero")
+  expect division.quotient.limbs.size <= size
+  words_of(division.quotient.limbs, 0, size)
+}
+
 // A number has zeros above its last word.
 pub fn words_of(number: [u64], start: Size, count: Size) -> List<u64> {
   List.filled_by(count, i => if start + i < number.size { number[start + i] } else { 0 })
@@ -103,4 +110,12 @@ pub fn factor_with_run(
 
   expect product(a, b)[from..to].all(word => word == filler)
   a
+}
+
+// An operand whose top word isn't zero, and may have any number of bits.
+pub fn divisor(edit rng: Rng, pattern: Pattern, size: Size) -> List<u64> {
+  var words = operand(edit rng, pattern, size)
+  shift = [0, 63, rng.below(64)][rng.below(3)]
+  words[size - 1] = (words[size - 1] | (u64(1) << 63)) >> shift
+  words
 }

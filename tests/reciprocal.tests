@@ -1,0 +1,57 @@
+import big { Nat }
+import mulwindow
+import random
+import ./model { Length, Pattern, junk, ones }
+
+fn check(divisor: [u64], size: Size) {
+  exact = model.reciprocal(divisor, size)
+  var out = List.filled(size, junk)
+  var scratch = List.filled(mulwindow.reciprocal_scratch_size(size), junk)
+  _ = mulwindow.reciprocal(edit out, divisor, edit scratch)
+  expect out == exact
+
+  out.fill(junk)
+  approximation = mulwindow.approximate_reciprocal(edit out, divisor, edit scratch)
+  expect model.is_within(out, exact, approximation.max_error)
+}
+
+test "a third is all fives" {
+  var out = [junk; 3], scratch = List.filled(mulwindow.reciprocal_scratch_size(3), junk)
+  _ = mulwindow.reciprocal(edit out, [3], edit scratch)
+  expect out == [0x5555_5555_5555_5555; 3]
+}
+
+test "every divisor of up to three extreme words" {
+  extremes = [0, 1, 2, 3, ones >> 1, u64(1) << 63, (u64(1) << 63) + 1, ones - 1, ones]
+  for size in 0..=6 {
+    for top in extremes[1..] {
+      check([top], size)
+      for second in extremes {
+        check([second, top], size)
+        for third in extremes { check([third, second, top], size) }
+      }
+    }
+  }
+}
+
+test "any reciprocal agrees with long division" (
+  more_words: Length,
+  size: Length,
+  pattern: Pattern,
+  seed: u32,
+) {
+  var rng = random.new(seed)
+  check(model.divisor(edit rng, pattern, more_words + 1), size)
+}
+
+test "a quotient that's barely above or below a whole number is rounded the right way" {
+  var rng = random.new(13)
+  (size, divisor_size) = each((1, 4), (2, 9), (7, 12), (40, 150), (120, 260))
+  for _ in 0..6 {
+    // This divisor's reciprocal is just above `quotient`, and the next one's is just below it.
+    quotient = model.divisor(edit rng, :noise, size)
+    divisor = model.reciprocal(quotient, divisor_size)
+    check(divisor, size)
+    check(Nat.from_limbs(divisor).add(Nat.from_u64(1)).limbs, size)
+  }
+}
