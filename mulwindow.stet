@@ -109,7 +109,7 @@ pub fn reciprocal(edit out: [u64], divisor: [u64], edit scratch: [u64]) -> Work 
 
   var tally = Tally {}
   quoted = reciprocal_scratch_size(out.size)
-  newton.exact(edit out, divisor, edit scratch[..quoted], edit tally)
+  newton.exact(edit out, divisor, :windows, edit scratch[..quoted], edit tally)
   work_of(tally)
 }
 
@@ -125,8 +125,21 @@ pub fn approximate_reciprocal(
 
   var tally = Tally {}
   quoted = reciprocal_scratch_size(out.size)
-  is_exact = newton.approximate(edit out, divisor, edit scratch[..quoted], edit tally)
+  is_exact = newton.approximate(edit out, divisor, :windows, edit scratch[..quoted], edit tally)
   Approximation { max_error: Int(not is_exact), work: work_of(tally) }
+}
+
+// Gives the same answer as `reciprocal` by the same steps, but each step computes its two products
+// in full. It's only here to measure what the windows save.
+pub fn reciprocal_by_full_products(edit out: [u64], divisor: [u64], edit scratch: [u64]) -> Work {
+  require divisor.size > 0, divisor[divisor.size - 1] != 0
+  require scratch.size >= reciprocal_scratch_size(out.size)
+  claim never allocates
+
+  var tally = Tally {}
+  quoted = reciprocal_scratch_size(out.size)
+  newton.exact(edit out, divisor, :full, edit scratch[..quoted], edit tally)
+  work_of(tally)
 }
 
 fn work_of(tally: Tally) -> Work {

@@ -7,6 +7,7 @@
 // only the high words matter.
 
 import u128 { U128 }
+import ./karatsuba
 import ./windows
 import ./words { Tally }
 
@@ -15,14 +16,23 @@ import ./words { Tally }
 // end within 4^2 + 4 and 20^2 + 4. Later steps have one, and end within 5.
 const error_bound = 512
 
+// How a step multiplies. Full products are only there to measure what the windows save.
+pub type Products = windows | full
+
 // The scratch space that this module's functions need for a reciprocal of `size` words.
 pub fn scratch_size(size: Size) -> Int { 9 * size + 32 }
 
 // Sets `out` to (B^(divisor.size + out.size - 1) - 1) / divisor, rounded down.
-pub fn exact(edit out: [u64], divisor: [u64], edit scratch: [u64], edit tally: Tally) {
+pub fn exact(
+  edit out: [u64],
+  divisor: [u64],
+  products: Products,
+  edit scratch: [u64],
+  edit tally: Tally,
+) {
   require divisor.size > 0, divisor[divisor.size - 1] != 0, scratch.size >= scratch_size(out.size)
 
-  if approximate(edit out, divisor, edit scratch, edit tally) { return }
+  if approximate(edit out, divisor, products, edit scratch, edit tally) { return }
 
   // The answer is `out` or the next number, whose product with the divisor is so near to the power
   // of B that one word of it shows which is greater.
@@ -36,6 +46,7 @@ pub fn exact(edit out: [u64], divisor: [u64], edit scratch: [u64], edit tally: T
 pub fn approximate(
   edit out: [u64],
   divisor: [u64],
+  products: Products,
   edit scratch: [u64],
   edit tally: Tally,
 ) -> Bool {
@@ -45,12 +56,18 @@ pub fn approximate(
 
   // One more word is computed as a guard.
   size = out.size + 1
-  estimate(edit scratch[..size], divisor, edit scratch[size..], edit tally)
+  estimate(edit scratch[..size], divisor, products, edit scratch[size..], edit tally)
   out.copy_from(scratch[1..size])
   scratch[0] <= u64.max_value() - error_bound or words.is_all_ones(out)
 }
 
-fn estimate(edit x: [u64], divisor: [u64], edit scratch: [u64], edit tally: Tally) {
+fn estimate(
+  edit x: [u64],
+  divisor: [u64],
+  products: Products,
+  edit scratch: [u64],
+  edit tally: Tally,
+) {
   require x.size >= 2, divisor.size > 0, divisor[divisor.size - 1] != 0
   require scratch.size >= step_scratch_size(x.size)
   claim terminates
@@ -63,10 +80,10 @@ fn estimate(edit x: [u64], divisor: [u64], edit scratch: [u64], edit tally: Tall
     (x[0], x[1]) = (seed.low, seed.high)
   } else {
     // allow(deep-input): each level halves the size
-    estimate(edit x[fraction - known..], divisor, edit scratch, edit tally)
+    estimate(edit x[fraction - known..], divisor, products, edit scratch, edit tally)
   }
 
-  refine(edit x, known, divisor, edit scratch, edit tally)
+  refine(edit x, known, divisor, products, edit scratch, edit tally)
 }
 
 // An estimate with one word of fraction, from the divisor's top 64 bits. Its residual is above zero
@@ -85,7 +102,14 @@ fn first_estimate(divisor: [u64]) -> U128 {
 fn step_scratch_size(size: Size) -> Int { 7 * size + 24 }
 
 // One step. On entry, the top of `x` is an estimate with `known` words of fraction.
-fn refine(edit x: [u64], known: Size, divisor: [u64], edit scratch: [u64], edit tally: Tally) {
+fn refine(
+  edit x: [u64],
+  known: Size,
+  divisor: [u64],
+  products: Products,
+  edit scratch: [u64],
+  edit tally: Tally,
+) {
   require 1 <= known < x.size <= 2 * known + 1, 2 * known <= x.size + 1
   require scratch.size >= step_scratch_size(x.size)
 
@@ -102,6 +126,7 @@ fn refine(edit x: [u64], known: Size, divisor: [u64], edit scratch: [u64], edit 
     divisor,
     x[gained..],
     first + padding,
+    products,
     edit scratch[size..],
     edit tally,
   )
@@ -112,6 +137,7 @@ fn refine(edit x: [u64], known: Size, divisor: [u64], edit scratch: [u64], edit 
     x[gained..],
     scratch[..size],
     known + 1,
+    products,
     edit scratch[2 * size..],
     edit tally,
   )
@@ -128,10 +154,22 @@ fn multiply(
   a: [u64],
   b: [u64],
   start: Size,
+  products: Products,
   edit scratch: [u64],
   edit tally: Tally,
 ) {
+  require start + out.size <= a.size + b.size, a.size <= start + out.size
   require scratch.size >= windows.scratch_size(a.size, b.size, out.size)
+  require 4 * scratch.size >= 13 * (out.size + b.size) + 4 * b.size
 
-  _ = windows.estimate(edit out, a, b, start, edit scratch, edit tally)
+  match products {
+    :windows => _ = windows.estimate(edit out, a, b, start, edit scratch, edit tally)
+    :full => {
+      // For a fair comparison, this too drops the words of `a` that are too low to matter.
+      dropped = max(0, start - b.size)
+      size = a.size - dropped + b.size
+      karatsuba.multiply(edit scratch[..size], a[dropped..], b, edit scratch[size..], edit tally)
+      out.copy_from(scratch[start - dropped..start - dropped + out.size])
+    }
+  }
 }

@@ -11,6 +11,10 @@ fn check(divisor: [u64], size: Size) {
   expect out == exact
 
   out.fill(junk)
+  _ = mulwindow.reciprocal_by_full_products(edit out, divisor, edit scratch)
+  expect out == exact
+
+  out.fill(junk)
   approximation = mulwindow.approximate_reciprocal(edit out, divisor, edit scratch)
   expect model.is_within(out, exact, approximation.max_error)
 }
@@ -54,4 +58,15 @@ test "a quotient that's barely above or below a whole number is rounded the righ
     check(divisor, size)
     check(Nat.from_limbs(divisor).add(Nat.from_u64(1)).limbs, size)
   }
+}
+
+test "windows save at least a quarter of the multiplications, and ordinary words need no widening" {
+  var rng = random.new(14)
+  n = each(32, 100, 256, 1000)
+  divisor = model.divisor(edit rng, :noise, n)
+  var out = List.filled(n, junk), scratch = List.filled(mulwindow.reciprocal_scratch_size(n), junk)
+  baseline = mulwindow.reciprocal_by_full_products(edit out, divisor, edit scratch)
+  work = mulwindow.reciprocal(edit out, divisor, edit scratch)
+  expect 4 * work.multiplications <= 3 * baseline.multiplications and work.widenings == 0
+  expect mulwindow.approximate_reciprocal(edit out, divisor, edit scratch).max_error == 0
 }
