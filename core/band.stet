@@ -80,7 +80,7 @@ fn estimate_trimmed(
   columns_above = m + n - 1 - first - out.size
 
   // A middle product costs about as much as a full product with `out` in place of `a`.
-  is_narrow = 4 * (m - out.size) >= n
+  is_narrow = 8 * (m - out.size) >= 3 * n
 
   // Unless a corner is nearly as large as it can be, splitting it off costs more than it saves.
   has_large_corner = 8 * max(first, columns_above) >= 7 * n
@@ -160,7 +160,7 @@ fn add_by_mulders(
   edit tally: Tally,
 ) {
   require mulders_threshold <= b.size <= a.size, 2 * a.size <= 3 * b.size
-  require -total.size <= first <= b.size, scratch.size >= 15 * b.size / 2
+  require -total.size <= first <= b.size, scratch.size >= 29 * b.size / 4
   decreases (b.size, 0)
 
   strip = b.size * 3 / 10

@@ -19,10 +19,8 @@ pub fn multiply(edit out: [u64], a: [u64], b: [u64], edit scratch: [u64], edit t
   decreases (out.size, 1)
 
   (long, short) = if a.size >= b.size { (a, b) } else { (b, a) }
-  if short.is_empty() {
-    out.fill(0)
-  } else if short.size < threshold {
-    _ = schoolbook.sum_columns(edit out, long, short, 0, edit tally)
+  if short.size < threshold {
+    schoolbook.multiply(edit out, long, short, edit tally)
   } else if short.size <= (long.size + 1) / 2 {
     // allow(deep-input): each level halves the longer operand
     multiply_in_squares(edit out, long, short, edit scratch, edit tally)
