@@ -6,6 +6,9 @@
 
 pub module
 
+// This makes the prover show that every index is in range, and so that the quotes are enough.
+must only panic explicitly
+
 import ./core/band
 import ./core/karatsuba
 import ./core/newton
@@ -33,7 +36,10 @@ pub fn scratch_size(a_size: Size, b_size: Size, out_size: Size) -> Int {
 // Sets `out` to all of a * b.
 pub fn full(edit out: [u64], a: [u64], b: [u64], edit scratch: [u64]) -> Work {
   require out.size == a.size + b.size, scratch.size >= scratch_size(a.size, b.size, out.size)
+  tested claim value(out) == value(a) * value(b)
   claim never allocates
+  claim terminates
+  claim is_untouched_from(scratch_size(a.size, b.size, out.size), old scratch, scratch)
 
   var tally = Tally {}
   quoted = scratch_size(a.size, b.size, out.size)
@@ -44,7 +50,10 @@ pub fn full(edit out: [u64], a: [u64], b: [u64], edit scratch: [u64]) -> Work {
 // Sets `out` to the lowest words of a * b. No carry leads into those, so they're always exact.
 pub fn low(edit out: [u64], a: [u64], b: [u64], edit scratch: [u64]) -> Work {
   require scratch.size >= scratch_size(a.size, b.size, out.size)
+  tested claim value(out) == product_words(a, b, 0, out.size)
   claim never allocates
+  claim terminates
+  claim is_untouched_from(scratch_size(a.size, b.size, out.size), old scratch, scratch)
 
   var tally = Tally {}
   quoted = scratch_size(a.size, b.size, out.size)
@@ -55,7 +64,10 @@ pub fn low(edit out: [u64], a: [u64], b: [u64], edit scratch: [u64]) -> Work {
 // Sets `out` to the words of a * b from `start` on. Words past the product's end are zeros.
 pub fn window(edit out: [u64], a: [u64], b: [u64], start: Size, edit scratch: [u64]) -> Work {
   require scratch.size >= scratch_size(a.size, b.size, out.size)
+  tested claim value(out) == product_words(a, b, start, out.size)
   claim never allocates
+  claim terminates
+  claim is_untouched_from(scratch_size(a.size, b.size, out.size), old scratch, scratch)
 
   var tally = Tally {}
   quoted = scratch_size(a.size, b.size, out.size)
@@ -66,7 +78,10 @@ pub fn window(edit out: [u64], a: [u64], b: [u64], start: Size, edit scratch: [u
 // Sets `out` to the highest of the a.size + b.size words of a * b.
 pub fn high(edit out: [u64], a: [u64], b: [u64], edit scratch: [u64]) -> Work {
   require out.size <= a.size + b.size, scratch.size >= scratch_size(a.size, b.size, out.size)
+  tested claim value(out) == value(a) * value(b) / weight(a.size + b.size - out.size)
   claim never allocates
+  claim terminates
+  claim is_untouched_from(scratch_size(a.size, b.size, out.size), old scratch, scratch)
 
   window(edit out, a, b, a.size + b.size - out.size, edit scratch)
 }
@@ -81,7 +96,10 @@ pub fn approximate_window(
   edit scratch: [u64],
 ) -> Approximation {
   require scratch.size >= scratch_size(a.size, b.size, out.size)
+  tested claim 0 <= product_words(a, b, start, out.size) - value(out) <= result.max_error
   claim never allocates
+  claim terminates
+  claim is_untouched_from(scratch_size(a.size, b.size, out.size), old scratch, scratch)
 
   var tally = Tally {}
   quoted = scratch_size(a.size, b.size, out.size)
@@ -92,7 +110,12 @@ pub fn approximate_window(
 // Like `high`, but never widens.
 pub fn approximate_high(edit out: [u64], a: [u64], b: [u64], edit scratch: [u64]) -> Approximation {
   require out.size <= a.size + b.size, scratch.size >= scratch_size(a.size, b.size, out.size)
+  tested claim 0
+    <= product_words(a, b, a.size + b.size - out.size, out.size) - value(out)
+    <= result.max_error
   claim never allocates
+  claim terminates
+  claim is_untouched_from(scratch_size(a.size, b.size, out.size), old scratch, scratch)
 
   approximate_window(edit out, a, b, a.size + b.size - out.size, edit scratch)
 }
@@ -105,7 +128,10 @@ pub fn reciprocal_scratch_size(out_size: Size) -> Int { newton.scratch_size(out_
 pub fn reciprocal(edit out: [u64], divisor: [u64], edit scratch: [u64]) -> Work {
   require divisor.size > 0, divisor[divisor.size - 1] != 0
   require scratch.size >= reciprocal_scratch_size(out.size)
+  tested claim value(out) == reciprocal_words(divisor, out.size)
   claim never allocates
+  claim terminates
+  claim is_untouched_from(reciprocal_scratch_size(out.size), old scratch, scratch)
 
   var tally = Tally {}
   quoted = reciprocal_scratch_size(out.size)
@@ -121,7 +147,10 @@ pub fn approximate_reciprocal(
 ) -> Approximation {
   require divisor.size > 0, divisor[divisor.size - 1] != 0
   require scratch.size >= reciprocal_scratch_size(out.size)
+  tested claim 0 <= reciprocal_words(divisor, out.size) - value(out) <= result.max_error
   claim never allocates
+  claim terminates
+  claim is_untouched_from(reciprocal_scratch_size(out.size), old scratch, scratch)
 
   var tally = Tally {}
   quoted = reciprocal_scratch_size(out.size)
@@ -134,7 +163,10 @@ pub fn approximate_reciprocal(
 pub fn reciprocal_by_full_products(edit out: [u64], divisor: [u64], edit scratch: [u64]) -> Work {
   require divisor.size > 0, divisor[divisor.size - 1] != 0
   require scratch.size >= reciprocal_scratch_size(out.size)
+  tested claim value(out) == reciprocal_words(divisor, out.size)
   claim never allocates
+  claim terminates
+  claim is_untouched_from(reciprocal_scratch_size(out.size), old scratch, scratch)
 
   var tally = Tally {}
   quoted = reciprocal_scratch_size(out.size)
@@ -144,4 +176,28 @@ pub fn reciprocal_by_full_products(edit out: [u64], divisor: [u64], edit scratch
 
 fn work_of(tally: Tally) -> Work {
   Work { multiplications: tally.multiplications, widenings: tally.widenings }
+}
+
+// The claims above are written in these terms, whose arithmetic is exact. They're never compiled.
+
+pub spec fn value(words: [u64]) -> Int {
+  if words.size == 0 { 0 } else { words[0] + (u64.max_value() + 1) * value(words[1..]) }
+}
+
+pub spec fn weight(position: Int) -> Int {
+  claim result > 0
+
+  if position <= 0 { 1 } else { (u64.max_value() + 1) * weight(position - 1) }
+}
+
+pub spec fn product_words(a: [u64], b: [u64], start: Int, count: Int) -> Int {
+  value(a) * value(b) / weight(start) % weight(count)
+}
+
+pub spec fn reciprocal_words(divisor: [u64], count: Int) -> Int {
+  if value(divisor) == 0 { 0 } else { (weight(divisor.size + count - 1) - 1) / value(divisor) }
+}
+
+pub spec fn is_untouched_from(start: Int, before: [u64], after: [u64]) -> Bool {
+  after.size == before.size and every i in max(start, 0)..before.size { after[i] == before[i] }
 }

@@ -27,6 +27,12 @@ fn widest_step(short: Size) -> Size { max(short, growth) }
 
 // Whether the carries that a band leaves out could overflow its guard words.
 pub fn could_carry(upper_guard: u64, terms_per_column: Size) -> Bool {
+  spec base = u64.max_value() + 1
+
+  claim result or every lower_guard: u64 {
+    upper_guard * base + lower_guard + terms_per_column * (base - 1) < base * base
+  }
+
   upper_guard > u64.max_value() - u64(terms_per_column)
 }
 
