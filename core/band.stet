@@ -36,6 +36,12 @@ pub fn estimate(
   claim terminates
   decreases (min(a.size, b.size), 2)
 
+  // For small operands, choosing a method would take a good part of the time.
+  if b.size <= a.size and b.size < karatsuba.threshold {
+    _ = schoolbook.sum_columns(edit out, a, b, first, edit tally)
+    return
+  }
+
   // Drop the words of each operand that have no term in the band.
   a_end = min(a.size, first + out.size)
   b_end = min(b.size, first + out.size)
