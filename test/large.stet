@@ -1,0 +1,71 @@
+// Checks the built package against the standard library, on operands that are too long for the
+// tests and on more shapes than they have time for.
+
+import big { Nat }
+import mulwindow
+import random { Rng }
+
+const ones = u64.max_value()
+
+data WrongAnswer { operation: Text, a_size: Int, b_size: Int }
+
+fn main() {
+  var rng = random.new(1)
+  for (a_size, b_size) in [(30_000, 30_000), (40_001, 9_999), (300_000, 3), (50, 100_000)] {
+    check(edit rng, noise(edit rng, a_size), noise(edit rng, b_size))
+    check(edit rng, List.filled(a_size, ones), List.filled(b_size, ones))
+  }
+
+  for _ in 0..1500 {
+    a = runs(edit rng, 1 + rng.below(900))
+    check(edit rng, a, runs(edit rng, 1 + rng.below(900)))
+  }
+
+  Console.print("all answers agree")
+}
+
+fn check(edit rng: Rng, a: [u64], b: [u64]) {
+  size = a.size + b.size
+  product = Nat.from_limbs(a).mul(Nat.from_limbs(b)).low_limbs(size)
+  any_start = rng.below(size)
+  for (start, end) in [
+    (0, size),
+    (0, a.size),
+    (b.size, size),
+    (size / 3, 2 * size / 3),
+    (any_start, rng.between(any_start, size)),
+  ] {
+    var out = List.filled(end - start, ones)
+    var scratch = List.filled(mulwindow.scratch_size(a.size, b.size, out.size), ones)
+    _ = mulwindow.window(edit out, a, b, start, edit scratch)
+    if out != product[start..end] { fail wrong("window {start}..{end}", a, b) }
+  }
+
+  if b[b.size - 1] == 0 { return }
+  var out = List.filled(a.size, ones)
+  var scratch = List.filled(mulwindow.reciprocal_scratch_size(out.size), ones)
+  _ = mulwindow.reciprocal(edit out, b, edit scratch)
+  divisor = Nat.from_limbs(b)
+  dividend = Nat.from_limbs(List.filled(size - 1, ones))
+  remainder =
+    dividend.checked_sub(Nat.from_limbs(out).mul(divisor)) else fail wrong("reciprocal", a, b)
+  if remainder.compare(divisor) >= 0 { fail wrong("reciprocal", a, b) }
+}
+
+fn wrong(operation: Str, a: [u64], b: [u64]) -> WrongAnswer {
+  WrongAnswer { operation, a_size: a.size, b_size: b.size }
+}
+
+fn noise(edit rng: Rng, size: Size) -> List<u64> { List.filled_by(size, _ => rng.next()) }
+
+// Long runs of zeros and of ones, with some noise between them, make for long runs of carries.
+fn runs(edit rng: Rng, size: Size) -> List<u64> {
+  var words = List<u64>()
+  while words.size < size {
+    words.grow_by(rng.below(size), if rng.below(2) == 0 { 0 } else { ones })
+    words.append(noise(edit rng, rng.below(3)))
+  }
+
+  words.truncate(size)
+  words
+}
