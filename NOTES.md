@@ -11,3 +11,8 @@
 4. The scratch space that was quoted is always enough, and nothing beyond it is touched.
 5. No operation allocates.
 6. An answer doesn't depend on what the output or the scratch space held before.
+
+## Other rules that a user would notice
+- An approximate window never wraps around from zero to all ones. Where a missing carry could do that, `approximate_window` widens as `window` does, and returns the exact words. `approximate_high` never widens.
+- An operand with no words is zero, and an empty `out` is allowed.
+- A divisor needn't have its top bit set, and a reciprocal may be longer or shorter than its divisor.
