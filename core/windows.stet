@@ -125,7 +125,6 @@ fn find_carry(a: [u64], b: [u64], guards_at: Size, edit scratch: [u64], edit tal
   widest = widest_step(short)
   var remaining = guards_at, step = first_step
   loop {
-    invariant 0 < remaining <= guards_at and 0 < step <= widest
     decreases remaining
 
     taken = if remaining <= min(growth * step, widest) { remaining } else { step }

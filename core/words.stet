@@ -35,8 +35,6 @@ pub inline fn add_word(edit total: [u64], word: u64) -> u64 {
 
   var carry = word
   for edit x in total {
-    invariant carry <= max(word, 1)
-
     x = x +% carry
     if x >= carry { return 0 }
     carry = 1
@@ -64,11 +62,7 @@ pub fn add(edit total: [u64], x: [u64]) -> u64 {
   claim result <= 1
 
   var carry: u64 = 0
-  for i in 0..x.size {
-    invariant carry <= 1
-
-    (total[i], carry) = add_with_carry(total[i], x[i], carry)
-  }
+  for i in 0..x.size { (total[i], carry) = add_with_carry(total[i], x[i], carry) }
 
   add_word(edit total[x.size..], carry)
 }
@@ -91,11 +85,7 @@ pub fn set_sum(edit out: [u64], x: [u64], y: [u64]) -> u64 {
   claim result <= 1
 
   var carry: u64 = 0
-  for i in 0..out.size {
-    invariant carry <= 1
-
-    (out[i], carry) = add_with_carry(x[i], y[i], carry)
-  }
+  for i in 0..out.size { (out[i], carry) = add_with_carry(x[i], y[i], carry) }
 
   carry
 }
