@@ -6,6 +6,7 @@
 // including some just makes the result more exact. A fast method may therefore overlap either
 // corner, and the choices between methods here affect speed but never the bound on the error.
 
+import ./direct
 import ./karatsuba
 import ./middle
 import ./schoolbook
@@ -14,11 +15,14 @@ import ./words { Tally }
 // Below this, half of a schoolbook product is faster than Mulders' splitting.
 const mulders_threshold = 64
 
+// A band with fewer rows or columns than this is summed faster in digits than by splitting.
+const digits_limit = 320
+
 // The scratch space that `estimate` needs for `width` words, if the shorter operand has `short`.
 pub fn scratch_size(short: Size, width: Int) -> Int {
   require 0 <= width <= 1 << 58
 
-  if short < karatsuba.threshold { 0 } else { 2 * width + 6 * short }
+  if short < direct.fewest_rows { 0 } else { 2 * width + 6 * short }
 }
 
 // Sets `out` to the words of a * b from `first` on, but may leave out carries from the columns
@@ -37,7 +41,7 @@ pub fn estimate(
   decreases (min(a.size, b.size), 2)
 
   // For small operands, choosing a method would take a good part of the time.
-  if b.size <= a.size and b.size < karatsuba.threshold {
+  if b.size <= a.size and b.size < direct.fewest_rows {
     _ = schoolbook.sum_columns(edit out, a, b, first, edit tally)
     return
   }
@@ -83,6 +87,11 @@ fn estimate_trimmed(
 
   m = a.size
   n = b.size
+  if min(n, out.size) < digits_limit
+      and direct.try_digits(edit out, a, b, first, edit scratch, edit tally) {
+    return
+  }
+
   columns_above = m + n - 1 - first - out.size
 
   // A middle product costs about as much as a full product with `out` in place of `a`.

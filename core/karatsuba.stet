@@ -1,10 +1,14 @@
 // Full products, by Karatsuba's method.
 
+import ./direct
 import ./schoolbook
 import ./words { Tally }
 
 // An operand that's shorter than this is multiplied faster by the schoolbook method.
 pub const threshold = 24
+
+// One that's shorter than this is multiplied faster in digits, if there's room for them.
+const digits_limit = 128
 
 // The scratch space that `multiply` needs.
 pub fn scratch_size(a_size: Size, b_size: Size) -> Int {
@@ -19,6 +23,11 @@ pub fn multiply(edit out: [u64], a: [u64], b: [u64], edit scratch: [u64], edit t
   decreases (out.size, 1)
 
   (long, short) = if a.size >= b.size { (a, b) } else { (b, a) }
+  if 0 < short.size < digits_limit
+      and direct.try_digits(edit out, long, short, 0, edit scratch, edit tally) {
+    return
+  }
+
   if short.size < threshold {
     schoolbook.multiply(edit out, long, short, edit tally)
   } else if short.size <= (long.size + 1) / 2 {

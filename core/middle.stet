@@ -6,11 +6,15 @@
 // rows and n columns it costs as much as an n by n product, though `a` has 2 n - 1 words.
 
 import u128 { U128 }
+import ./direct
 import ./schoolbook
 import ./words { Tally, accumulate, add_with_carry, subtract_with_borrow }
 
 // A parallelogram with a side shorter than this is summed faster by the schoolbook method.
 pub const threshold = 32
+
+// One with a side shorter than this is summed faster in digits, if there's room for them.
+const digits_limit = 320
 
 // The scratch space that `multiply` needs.
 pub fn scratch_size(rows: Size, width: Size) -> Int {
@@ -31,6 +35,9 @@ pub fn multiply(edit out: [u64], a: [u64], b: [u64], edit scratch: [u64], edit t
   width = out.size - 2
   if min(b.size, width) < threshold {
     multiply_by_schoolbook(edit out, a, b, edit tally)
+  } else if min(b.size, width) < digits_limit
+      and direct.try_digits(edit out, a, b, b.size - 1, edit scratch, edit tally) {
+    square_off(edit out, a, b, edit tally)
   } else if width % 2 == 1 {
     var last_column = [u64(0); 3]
     multiply_by_schoolbook(edit last_column, a[width - 1..], b, edit tally)
@@ -55,6 +62,23 @@ fn multiply_by_schoolbook(edit out: [u64], a: [u64], b: [u64], edit tally: Tally
   overflow = schoolbook.sum_columns(edit out[..width], a, b, b.size - 1, edit tally)
   out[width] = overflow.low
   out[width + 1] = overflow.high
+}
+
+// Turns an estimate of the product's words into the middle product, which has no terms from the
+// columns on either side. Those below change it by so little that its two lowest words show how
+// much.
+fn square_off(edit out: [u64], a: [u64], b: [u64], edit tally: Tally) {
+  require 1 <= b.size < a.size, out.size == a.size - b.size + 3
+
+  var edge = [u64(0); 2]
+  _ = schoolbook.sum_columns(edit edge, a, b, b.size - 1, edit tally)
+  var excess = [out[0], out[1]]
+  _ = words.subtract(edit excess, edge)
+  _ = words.subtract(edit out, excess)
+  _ = words.add_word(edit out[2..], u64(words.has_top_bit(excess[1])))
+
+  _ = schoolbook.sum_columns(edit edge, a, b, a.size, edit tally)
+  _ = words.subtract(edit out[out.size - 2..], edge)
 }
 
 // Cuts the rows into squares, whose sums all go to the same columns.

@@ -42,3 +42,19 @@ test "each doubling takes three times the multiplications" {
   cost = check(operand(edit rng, pattern, 2 * n - 1), operand(edit rng, pattern, n))
   expect cost == 27 * (threshold - 1) * (threshold - 1)
 }
+
+test "with room to spare, a middle product is made from an estimate" (
+  more_rows: Length,
+  more_columns: Length,
+  a_pattern: Pattern,
+  b_pattern: Pattern,
+  seed: u32,
+) {
+  var rng = random.new(seed)
+  b = operand(edit rng, b_pattern, threshold + more_rows)
+  width = threshold + more_columns
+  a = operand(edit rng, a_pattern, b.size + width - 1)
+  var out = List.filled(width + 2, junk), scratch = List.filled(20 * a.size, junk), tally = Tally {}
+  multiply(edit out, a, b, edit scratch, edit tally)
+  expect out == model.column_sum(a, b, b.size - 1, width)
+}

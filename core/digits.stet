@@ -1,0 +1,189 @@
+// The schoolbook method in vectors, which multiply floats several times faster than a processor
+// multiplies words.
+//
+// Every three words are cut into four *digits* of 48 bits. A fused multiply-add gives the high part
+// of two digits' product, if it's added to a float so large that the low part is rounded away. A
+// second one gives exactly what was rounded away. Floats are kept in scratch space as their bits.
+
+import ./lanes { Lanes, move_up, shift_signed, two_52 }
+
+const digit_bits = 48
+const digit_mask: u64 = (1 << digit_bits) - 1
+
+// A vector has eight digits, which are six words.
+const vector_words = 6
+
+// Each operand has to fill a vector. With the most rows, a column's sum still fits in 63 bits.
+pub const shortest = 8
+pub const most_rows = 16_384
+
+// Up to three vectors of columns are summed at a time. Their terms past either end of `a` are read
+// from a margin of zeros.
+const strip_digits = 24
+
+// The scratch space that `estimate` needs.
+pub inline fn scratch_size(a_size: Size, b_size: Size) -> Int {
+  8 * ((a_size + 7) / vector_words + (b_size + 5) / vector_words) + 2 * strip_digits
+}
+
+// Sets `out` to the words of a * b from `first` on, but leaves out carries from the digits' columns
+// below. In units of out[0], those come to less than 2^49 times b.size.
+pub simd fn estimate(edit out: [u64], a: [u64], b: [u64], first: Size, edit scratch: [u64]) {
+  require shortest <= a.size, shortest <= b.size <= most_rows
+  require scratch.size >= scratch_size(a.size, b.size)
+
+  // `a` is shifted up by whole words, until a digit starts where the band does.
+  first_triple = (first + 2) / 3
+  shift = 3 * first_triple - first
+  a_end = strip_digits + 8 * ((a.size + shift + 5) / vector_words)
+  b_start = a_end + strip_digits
+  for k in 0..strip_digits { scratch[k] = 0 }
+  for k in 0..strip_digits { scratch[a_end + k] = 0 }
+  cut(edit scratch[strip_digits..a_end], a, shift)
+  cut(edit scratch[b_start..b_start + 8 * ((b.size + 5) / vector_words)], b, 0)
+  xs = scratch[..4 * ((a.size + shift + 2) / 3) + 2 * strip_digits]
+  ys = scratch[b_start..b_start + 4 * ((b.size + 2) / 3)]
+
+  var carries = Carries {}, column = 4 * first_triple, done = 0
+  while done < out.size {
+    // A single vector would spend its time waiting for its own sums, so four make two pairs.
+    left = (out.size - done + 5) / vector_words
+    vectors = if left == 4 { 2 } else { min(left, 3) }
+    var strip = Strip {}
+    match vectors {
+      1 => strip.sum<1>(xs, ys, column)
+      2 => strip.sum<2>(xs, ys, column)
+      else => strip.sum<3>(xs, ys, column)
+    }
+
+    for v in 0..vectors {
+      words = join(carries.propagate(strip.lows[v], strip.highs[v]))
+      if done + 8 <= out.size {
+        for k in 0..8 { out[done + k] = words[k] }
+      } else {
+        for k in 0..vector_words {
+          if done + k < out.size { out[done + k] = words[k] }
+        }
+      }
+
+      done += vector_words
+    }
+
+    column += 8 * vectors
+  }
+}
+
+// Each digit is the top of one word, under the bottom of the next.
+const word_of_digit: [Int; 8] = [0, 0, 1, 2, 3, 3, 4, 5]
+const next_word_of_digit: [Int; 8] = [1, 1, 2, 3, 4, 4, 5, 6]
+const bit_of_digit: [Int; 8] = [0, 48, 32, 16, 0, 48, 32, 16]
+const bits_from_word: [Int; 8] = [48, 16, 32, 48, 48, 16, 32, 48]
+
+// Fills `digits` with those of `words` times B^shift.
+inline fn cut(edit digits: [u64], words: [u64], shift: Int) {
+  require words.size >= 8, 0 <= shift < 3
+
+  for vector in 0..digits.size / 8 {
+    w = lanes.load_padded(words, vector_words * vector - shift)
+    for k in 0..8 {
+      low = w[word_of_digit[k]] >> bit_of_digit[k]
+      digit = (low | (w[next_word_of_digit[k]] <<% bits_from_word[k])) & digit_mask
+      digits[8 * vector + k] = (F64.from_bits(digit | two_52.bits()) - two_52).bits()
+    }
+  }
+}
+
+// A float that starts here counts in steps of 2^48, and has room for 16 products.
+const high_start: F64 = two_52 * F64(1 << digit_bits)
+
+// One that starts here counts in ones, and has room for 16 rounding errors of 2^47 either way.
+const low_start: F64 = 1.5 * two_52
+
+// Two floats take turns, so that neither has to wait for its last sum.
+const batch_rows = 32
+
+// For each column, the sums of its products' low parts, which are signed, and high parts.
+type Strip { lows: [Lanes; 3] = [[0; 8]; 3], highs: [Lanes; 3] = [[0; 8]; 3] }
+
+// Adds up so many vectors of columns. `xs` has its margins, and both have whole fours of digits.
+inline fn Strip.sum<vectors>(edit self, xs: [u64], ys: [u64], column: Int) {
+  var row = max(0, column - (xs.size - 2 * strip_digits))
+  end = min(ys.size, column + 8 * vectors)
+  while row + 4 <= end {
+    var low = [[low_start; 8]; 2 * vectors], high = [[high_start; 8]; 2 * vectors]
+    batch_end = min(row + batch_rows, end)
+    while row + 4 <= batch_end {
+      for j in 0..4 {
+        y = F64.from_bits(ys[row + j])
+        for v in 0..vectors {
+          turn = 2 * v + j % 2
+          for k in 0..8 {
+            x = F64.from_bits(xs[strip_digits + column - row - j + 8 * v + k])
+            rounded = x.mul_add(y, high[turn][k])
+            low[turn][k] += x.mul_add(y, high[turn][k] - rounded)
+            high[turn][k] = rounded
+          }
+        }
+      }
+
+      row += 4
+    }
+
+    for v in 0..vectors {
+      for k in 0..8 {
+        @lows[v][k] = @lows[v][k] +% steps(low[2 * v][k], low[2 * v + 1][k], low_start)
+        @highs[v][k] = @highs[v][k] +% steps(high[2 * v][k], high[2 * v + 1][k], high_start)
+      }
+    }
+  }
+}
+
+// How many steps two floats have moved from their start in all, in two's complement.
+inline fn steps(x: F64, y: F64, start: F64) -> u64 { x.bits() +% y.bits() -% (2 *% start.bits()) }
+
+// What one vector of columns passes to the next, in its last lanes. Overflows are signed.
+type Carries { highs: Lanes = [0; 8], overflows: Lanes = [0; 8] }
+
+// Turns a vector of columns' sums into digits.
+inline fn Carries.propagate(edit self, lows: Lanes, highs: Lanes) -> Lanes {
+  var digits = move_up(highs, @highs), overflows: Lanes = [0; 8]
+  for k in 0..8 { digits[k] = digits[k] +% lows[k] }
+  carry_once(edit digits, edit overflows, @overflows)
+
+  // On random words, a digit almost never overflows again. Each pass settles at least one more.
+  for _ in 0..8 {
+    if lanes.union(digits) <= digit_mask { break }
+    carry_once(edit digits, edit overflows, [0; 8])
+  }
+
+  @highs = highs
+  @overflows = overflows
+  digits
+}
+
+// Moves what's too much for each digit to the next, and adds it to `overflows` too.
+inline fn carry_once(edit digits: Lanes, edit overflows: Lanes, below: Lanes) {
+  var excess: Lanes = [0; 8]
+  for k in 0..8 { excess[k] = shift_signed(digits[k], digit_bits) }
+  moved = move_up(excess, below)
+  for k in 0..8 {
+    digits[k] = (digits[k] & digit_mask) +% moved[k]
+    overflows[k] = overflows[k] +% excess[k]
+  }
+}
+
+// Each word is the top of one digit, under the bottom of the next. The last two lanes are unused.
+const digit_of_word: [Int; 8] = [0, 1, 2, 4, 5, 6, 6, 6]
+const next_digit_of_word: [Int; 8] = [1, 2, 3, 5, 6, 7, 7, 7]
+const bit_of_word: [Int; 8] = [0, 16, 32, 0, 16, 32, 32, 32]
+const bits_from_digit: [Int; 8] = [48, 32, 16, 48, 32, 16, 16, 16]
+
+inline fn join(digits: Lanes) -> Lanes {
+  var words: Lanes = [0; 8]
+  for k in 0..8 {
+    low = digits[digit_of_word[k]] >> bit_of_word[k]
+    words[k] = low | (digits[next_digit_of_word[k]] <<% bits_from_digit[k])
+  }
+
+  words
+}

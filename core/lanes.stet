@@ -1,0 +1,47 @@
+// What the vector methods share.
+
+pub type Lanes = [u64; 8]
+
+// The eight words from `at` on, with zeros for those that lie outside `words`.
+pub inline fn load_padded(words: [u64], at: Int) -> Lanes {
+  require words.size >= 8, -(1 << 60) <= at <= 1 << 60
+
+  // The nearest eight words are moved into place.
+  from = at.clamp(0, words.size - 8)
+  var nearest: Lanes = [0; 8], loaded: Lanes = [0; 8]
+  for k in 0..8 { nearest[k] = words[from + k] }
+  for k in 0..8 {
+    lane = k + at - from
+    loaded[k] = if u64.wrap(lane) < 8 { nearest[lane & 7] } else { 0 }
+  }
+
+  loaded
+}
+
+// Moves each lane up by one. The first comes from the last lane of `below`.
+pub inline fn move_up(lanes: Lanes, below: Lanes) -> Lanes {
+  var moved: Lanes = [0; 8]
+  for k in 0..8 {
+    moved[k] = if k == 0 { below[7] } else { lanes[k - 1] }
+  }
+
+  moved
+}
+
+// The bits that are set in any lane.
+pub inline fn union(lanes: Lanes) -> u64 {
+  var bits: u64 = 0
+  for k in 0..8 { bits |= lanes[k] }
+
+  bits
+}
+
+// Divides a number in two's complement by 2^count, rounding down.
+pub inline fn shift_signed(x: u64, count: Int) -> u64 {
+  require 0 <= count < 64
+
+  u64.wrap(Int.wrap(x) >> count)
+}
+
+// The floats from here to twice this are the whole numbers, and so their bits count in ones.
+pub const two_52: F64 = 4_503_599_627_370_496.0
