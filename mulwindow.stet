@@ -9,7 +9,6 @@ pub module
 // This makes the prover show that every index is in range, and so that the quotes are enough.
 must only panic explicitly
 
-import ./core/band
 import ./core/karatsuba
 import ./core/newton
 import ./core/windows
@@ -57,7 +56,7 @@ pub fn low(edit out: [u64], a: [u64], b: [u64], edit scratch: [u64]) -> Work {
 
   var tally = Tally {}
   quoted = scratch_size(a.size, b.size, out.size)
-  band.estimate(edit out, a, b, 0, edit scratch[..quoted], edit tally)
+  windows.low(edit out, a, b, edit scratch[..quoted], edit tally)
   work_of(tally)
 }
 

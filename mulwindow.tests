@@ -147,3 +147,20 @@ test "the middle third of a 2n by n product takes about half of the multiplicati
   expect out == model.product(a, b)[n..2 * n]
   expect 100 * work.multiplications <= 70 * full_cost(a, b)
 }
+
+test "halves and middle thirds of every size that has its own code, and just beyond" {
+  var rng = random.new(17)
+  a_pattern = each(Pattern.all)
+  b_pattern = each(Pattern.all)
+  for n in 1..=20 {
+    a = operand(edit rng, a_pattern, 2 * n)
+    b = operand(edit rng, b_pattern, n)
+    check_window(a, b, model.product(a, b), n, n)
+
+    square = model.product(a[..n], b)
+    check_window(a[..n], b, square, n, n)
+    var out = List.filled(n, junk), scratch = scratch_for(b, b, out)
+    _ = low(edit out, a[..n], b, edit scratch)
+    expect out == square[..n]
+  }
+}

@@ -6,6 +6,7 @@
 // the upper one is within t of overflowing.
 
 import ./band
+import ./unrolled
 import ./words { Tally }
 
 const guard_size = 2
@@ -36,9 +37,45 @@ pub fn could_carry(upper_guard: u64, terms_per_column: Size) -> Bool {
   upper_guard > u64.max_value() - u64(terms_per_column)
 }
 
+// Sets `out` to the lowest words of a * b, which need no guards.
+pub inline fn low(edit out: [u64], a: [u64], b: [u64], edit scratch: [u64], edit tally: Tally) {
+  require scratch.size >= scratch_size(a.size, b.size, out.size)
+
+  if a.size == out.size and b.size == out.size and 1 <= out.size <= unrolled.longest_half {
+    unrolled.low_half(edit out, a, b, edit tally)
+  } else {
+    band.estimate(edit out, a, b, 0, edit scratch, edit tally)
+  }
+}
+
 // Sets `out` to the words of a * b from `start` on, or to one less, modulo B^out.size. Returns true
 // if it's sure that they're exact.
-pub fn estimate(
+pub inline fn estimate(
+  edit out: [u64],
+  a: [u64],
+  b: [u64],
+  start: Size,
+  edit scratch: [u64],
+  edit tally: Tally,
+) -> Bool {
+  require scratch.size >= scratch_size(a.size, b.size, out.size)
+  claim result or (guard_size < start < a.size + b.size and not out.is_empty())
+
+  n = out.size
+  if b.size == n and start == n and n > 0 {
+    if a.size == n and n <= unrolled.longest_half {
+      return not could_carry(unrolled.high_half(edit out, a, b, edit tally), n)
+    }
+
+    if a.size == 2 * n and n <= unrolled.longest_middle {
+      return not could_carry(unrolled.middle_third(edit out, a, b, edit tally), n)
+    }
+  }
+
+  estimate_any(edit out, a, b, start, edit scratch, edit tally)
+}
+
+fn estimate_any(
   edit out: [u64],
   a: [u64],
   b: [u64],
@@ -63,7 +100,7 @@ pub fn estimate(
 }
 
 // Sets `out` to exactly the words of a * b from `start` on.
-pub fn exact(
+pub inline fn exact(
   edit out: [u64],
   a: [u64],
   b: [u64],
@@ -79,7 +116,7 @@ pub fn exact(
 }
 
 // Like `estimate`, but `out` is within one as a plain number, and not just modulo B^out.size.
-pub fn approximate(
+pub inline fn approximate(
   edit out: [u64],
   a: [u64],
   b: [u64],
