@@ -1,20 +1,16 @@
 // Reciprocals, by Newton's iteration.
 //
-// Read the divisor as a fraction D, with 1/B <= D < 1. An estimate X of 1/D has one whole word and
-// some words of fraction. Its residual is E = 1 - D X, and the next estimate is X + X E, whose
-// error is D times the square of X's. Neither product is needed in full. The high words of D X are
-// known to be all ones and its low words are too small to matter, so it's a middle product. Of X E,
-// only the high words matter.
+// Shift the divisor until it reads as D = 1 + F, with a fraction F. An estimate Y of 1/D is a
+// fraction too. Its residual is E = 1 - D Y, and the next estimate is Y + Y E, whose error is D
+// times the square of Y's. Neither product is needed in full. The high words of D Y are known to be
+// all ones and its low words are too small to matter, so it's a middle product. Of Y E, only the
+// high words matter.
 
-import u128 { U128 }
+import ./band
 import ./karatsuba
+import ./unrolled
 import ./windows
 import ./words { Tally }
-
-// Each estimate is strictly below 1/D, by less than this many units of its last word. A step's
-// rounding loses under 4, and the steps to 1 and 2 words of fraction, which have no word to spare,
-// end within 4^2 + 4 and 20^2 + 4. Later steps have one, and end within 5.
-const error_bound = 512
 
 // How a step multiplies. Full products are only there to measure what the windows save.
 pub type Products = windows | full
@@ -23,7 +19,7 @@ pub type Products = windows | full
 pub fn scratch_size(size: Size) -> Int { 9 * size + 32 }
 
 // Sets `out` to (B^(divisor.size + out.size - 1) - 1) / divisor, rounded down.
-pub fn exact(
+pub inline fn exact(
   edit out: [u64],
   divisor: [u64],
   products: Products,
@@ -32,10 +28,16 @@ pub fn exact(
 ) {
   require divisor.size > 0, divisor[divisor.size - 1] != 0, scratch.size >= scratch_size(out.size)
 
-  if approximate(edit out, divisor, products, edit scratch, edit tally) { return }
+  if not approximate(edit out, divisor, products, edit scratch, edit tally) {
+    settle(edit out, divisor, edit scratch, edit tally)
+  }
+}
 
-  // The answer is `out` or the next number, whose product with the divisor is so near to the power
-  // of B that one word of it shows which is greater.
+// The answer is `out` or the next number, whose product with the divisor is so near to the power of
+// B that one word of it shows which is greater.
+fn settle(edit out: [u64], divisor: [u64], edit scratch: [u64], edit tally: Tally) {
+  require divisor.size > 0, scratch.size >= scratch_size(out.size)
+
   _ = words.add_word(edit out, 1)
   var sign = [u64(0)]
   windows.exact(edit sign, divisor, out, divisor.size - 1, edit scratch, edit tally)
@@ -54,122 +56,214 @@ pub fn approximate(
 
   if out.is_empty() { return true }
 
-  // One more word is computed as a guard.
-  size = out.size + 1
-  estimate(edit scratch[..size], divisor, products, edit scratch[size..], edit tally)
-  out.copy_from(scratch[1..size])
-  scratch[0] <= u64.max_value() - error_bound or words.is_all_ones(out)
+  // Y has as many bits beneath the answer as the divisor has beneath its leading one in its top
+  // word. Those guard the answer from Y's error. If they're too few, so does another word.
+  shift = divisor[divisor.size - 1].bit_width() - 1
+  error = u64(error_bound(out.size + 1))
+  extra = Int(error.bit_width() + 32 > shift)
+  size = out.size + extra
+  y_end = 2 * size + 2
+  take_fraction(edit scratch[..size], divisor, shift)
+  estimate(edit scratch[size..y_end], scratch[..size], products, edit scratch[y_end..], edit tally)
+
+  y = scratch[size + 2..y_end]
+  shift_down(edit out[..out.size - 1], y[extra..], shift)
+  out[out.size - 1] = y[size - 1] >> shift
+
+  // The answer is exact unless Y's error could carry out of the guard bits.
+  guard = y[extra]
+  raised = guard +% if extra == 0 { error } else { u64(y[0] +% error < error) }
+  (raised ^ guard) >> shift == 0 or words.is_all_ones(out)
 }
 
+// Sets `fraction` to the divisor's bits beneath its leading one, which is bit `shift` of its top
+// word.
+inline fn take_fraction(edit fraction: [u64], divisor: [u64], shift: Int) {
+  require divisor.size > 0, 0 <= shift < 64
+
+  if fraction.size < divisor.size {
+    shift_down(edit fraction, divisor[divisor.size - fraction.size - 1..], shift)
+  } else {
+    lowest = fraction.size - divisor.size
+    for i in 0..lowest { fraction[i] = 0 }
+    fraction[lowest] = bits_from(0, divisor[0], shift)
+    shift_down(edit fraction[lowest + 1..], divisor, shift)
+  }
+}
+
+inline fn shift_down(edit out: [u64], x: [u64], shift: Int) {
+  require x.size == out.size + 1, 0 <= shift < 64
+
+  for i in 0..out.size { out[i] = bits_from(x[i], x[i + 1], shift) }
+}
+
+// The 64 bits of two words from bit `shift` on.
+inline fn bits_from(low: u64, high: u64, shift: Int) -> u64 {
+  require 0 <= shift < 64
+
+  (low >> shift) | ((high <<% 1) <<% (63 - shift))
+}
+
+// An estimate is below 1/D by at least one unit of its last word, and at most this many. The first
+// is within 4. A step from k words loses at most 2 k + 7 by rounding, and with a word to spare,
+// less than 1 by the square of its old error. The steps to 2 and 4 words have none to spare, and
+// end within 2 * 4^2 + 9 and 2 * 41^2 + 11.
+fn error_bound(size: Size) -> Int { 2 * size + 3400 }
+
+// The size of the estimate that a step to `size` words starts from.
+fn known_size(size: Size) -> Int {
+  if size == 2 or size == 4 { return size / 2 }
+
+  // The square of an error of more than 31 bits needs two spare words.
+  if error_bound(size) < 1 << 31 { size / 2 + 1 } else { (size + 1) / 2 + 1 }
+}
+
+// Sets y[2..] to an estimate of 1/D, given as many of F's top words. The two words beneath it are
+// scratch space.
 fn estimate(
-  edit x: [u64],
-  divisor: [u64],
+  edit y: [u64],
+  fraction: [u64],
   products: Products,
   edit scratch: [u64],
   edit tally: Tally,
 ) {
-  require x.size >= 2, divisor.size > 0, divisor[divisor.size - 1] != 0
-  require scratch.size >= step_scratch_size(x.size)
+  require fraction.size >= 1, y.size == fraction.size + 2
+  require scratch.size >= step_scratch_size(fraction.size)
   claim terminates
-  decreases x.size
+  decreases fraction.size
 
-  fraction = x.size - 1
-  known = if fraction <= 2 { 1 } else { fraction / 2 + 1 }
-  if fraction == 1 {
-    seed = first_estimate(divisor)
-    (x[0], x[1]) = (seed.low, seed.high)
-  } else {
-    // allow(deep-input): each level halves the size
-    estimate(edit x[fraction - known..], divisor, products, edit scratch, edit tally)
+  size = fraction.size
+  if size == 1 or (size <= longest_unrolled and products is :windows) {
+    tally.multiplications += choose_unrolled<1, longest_unrolled>(edit y[2..], fraction)
+    return
   }
 
-  refine(edit x, known, divisor, products, edit scratch, edit tally)
+  // allow(deep-input): each level halves the size
+  gained = size - known_size(size)
+  estimate(edit y[gained..], fraction[gained..], products, edit scratch, edit tally)
+  refine(edit y, gained, fraction, products, edit scratch, edit tally)
 }
 
-// An estimate with one word of fraction, from the divisor's top 64 bits. Its residual is above zero
-// and at most 4/B.
-fn first_estimate(divisor: [u64]) -> U128 {
-  require divisor.size > 0, divisor[divisor.size - 1] != 0
+fn step_scratch_size(size: Size) -> Int { 6 * size + 16 }
 
-  n = divisor.size
-  shift = divisor[n - 1].leading_zeros()
-  top = U128 { high: divisor[n - 1], low: if n > 1 { divisor[n - 2] } else { 0 } }.shl(shift).high
-  half = u64(1) << 63
-  quotient = if top == u64.max_value() { half } else { half.div_wide(0, top + 1).0 }
-  U128 { low: quotient }.shl(shift + 1)
-}
-
-fn step_scratch_size(size: Size) -> Int { 7 * size + 24 }
-
-// One step. On entry, the top of `x` is an estimate with `known` words of fraction.
+// One step, which adds `gained` words to the estimate at the top of `y`. Each product has a guard
+// word beneath the new estimate's last, and ends at the old estimate's last.
 fn refine(
-  edit x: [u64],
-  known: Size,
-  divisor: [u64],
+  edit y: [u64],
+  gained: Size,
+  fraction: [u64],
   products: Products,
   edit scratch: [u64],
   edit tally: Tally,
 ) {
-  require 1 <= known < x.size <= 2 * known + 1, 2 * known <= x.size + 1
-  require scratch.size >= step_scratch_size(x.size)
+  require 1 <= gained, 2 * gained <= fraction.size <= 2 * gained + 3, y.size == fraction.size + 2
+  require scratch.size >= step_scratch_size(fraction.size)
 
-  gained = x.size - 1 - known
-  size = gained + 2
+  known = fraction.size - gained
+  width = gained + 2
+  multiply(edit y[..width], fraction, y[width..], known - 1, products, edit scratch, edit tally)
 
-  // X may be nearly B, so E needs one more word of fraction than the new X has. Flipping the bits
-  // of D X gives E to within 1, whether or not the window missed a carry.
-  first = divisor.size - gained - 1
-  padding = max(-first, 0)
-  scratch[..padding].fill(0)
-  multiply(
-    edit scratch[padding..size],
-    divisor,
-    x[gained..],
-    first + padding,
-    products,
-    edit scratch[size..],
-    edit tally,
-  )
-  for edit word in scratch[..size] { word = ~word }
+  // D Y is F Y + Y, and flipping its bits subtracts it from 1.
+  _ = words.add_word(edit y[1..width], margin(known))
+  y[width - 1] = y[width - 1] +% y[width]
+  for edit word in y[1..width] { word = ~word }
 
   multiply(
-    edit scratch[size..2 * size],
-    x[gained..],
-    scratch[..size],
-    known + 1,
+    edit scratch[..width],
+    y[width..],
+    y[1..width],
+    known - 1,
     products,
-    edit scratch[2 * size..],
+    edit scratch[width..],
     edit tally,
   )
-  x[..gained].fill(0)
-  _ = words.add(edit x, scratch[size..2 * size])
-
-  // E may have been rounded up, and X has to stay below 1/D.
-  _ = words.subtract_word(edit x, 1)
+  for i in 0..gained { y[i + 2] = scratch[i + 1] }
+  _ = words.add_word(edit y[width..], scratch[width - 1])
 }
 
-// Sets `out` to the words of a * b from `start` on, or to one less.
-fn multiply(
+// What's taken off E, so that the next estimate stays a whole unit below 1/D. It covers the carries
+// that D Y may have missed, and can't make E negative, since Y was a whole unit below too.
+inline fn margin(known: Size) -> u64 { u64(known + 4) }
+
+// Sets `out` to the words of a * b from `first` on, but may leave out carries as a band does.
+inline fn multiply(
   edit out: [u64],
   a: [u64],
   b: [u64],
-  start: Size,
+  first: Size,
   products: Products,
   edit scratch: [u64],
   edit tally: Tally,
 ) {
-  require start + out.size <= a.size + b.size, a.size <= start + out.size
-  require scratch.size >= windows.scratch_size(a.size, b.size, out.size)
-  require 4 * scratch.size >= 13 * (out.size + b.size) + 4 * b.size
+  require first + out.size <= a.size + b.size
+  require scratch.size >= band.scratch_size(min(a.size, b.size), out.size)
+  require scratch.size >= a.size + b.size + karatsuba.scratch_size(a.size, b.size)
 
   match products {
-    :windows => _ = windows.estimate(edit out, a, b, start, edit scratch, edit tally)
+    :windows => band.estimate(edit out, a, b, first, edit scratch, edit tally)
     :full => {
-      // For a fair comparison, this too drops the words of `a` that are too low to matter.
-      dropped = max(0, start - b.size)
-      size = a.size - dropped + b.size
-      karatsuba.multiply(edit scratch[..size], a[dropped..], b, edit scratch[size..], edit tally)
-      out.copy_from(scratch[start - dropped..start - dropped + out.size])
+      size = a.size + b.size
+      karatsuba.multiply(edit scratch[..size], a, b, edit scratch[size..], edit tally)
+      out.copy_from(scratch[first..first + out.size])
     }
   }
+}
+
+// Up to this size, each step has a copy of its own, without loops.
+const longest_unrolled = 23
+
+// Finds the copy of `estimate_unrolled` for y.size, among those from `least` to `most`.
+fn choose_unrolled<least, most>(edit y: [u64], fraction: [u64]) -> u32 {
+  require least <= y.size <= most, fraction.size == y.size
+
+  if least == most {
+    estimate_unrolled<least>(edit y, fraction)
+  } else if y.size <= (least + most) / 2 {
+    choose_unrolled<least, (least + most) / 2>(edit y, fraction)
+  } else {
+    choose_unrolled<(least + most) / 2 + 1, most>(edit y, fraction)
+  }
+}
+
+// Sets `y` as `estimate` sets y[2..], and returns its multiplications.
+fn estimate_unrolled<size>(edit y: [u64], fraction: [u64]) -> u32 {
+  require y.size == size, fraction.size == size
+
+  if size == 1 {
+    // D's top 64 bits are less than D by a part in 2^63, which makes the quotient up to 2 too
+    // large.
+    top = (u64(1) << 63) | (fraction[0] >> 1)
+    y[0] = (u64.max_value() >> 1).div_wide(u64.max_value(), top).0 - 3
+    0
+  } else if size == 2 or size == 4 {
+    refine_unrolled<size / 2, size / 2>(edit y, fraction)
+  } else {
+    refine_unrolled<size / 2 + 1, (size - 1) / 2>(edit y, fraction)
+  }
+}
+
+// Makes the estimate of `known` words, and then does what `refine` does.
+fn refine_unrolled<known, gained>(edit y: [u64], fraction: [u64]) -> u32 {
+  require y.size == known + gained, fraction.size == y.size
+
+  earlier = estimate_unrolled<known>(edit y[gained..], fraction[gained..])
+  var product = [u64(0); gained + 2]
+  product[1] = margin(known)
+  product[gained + 1] = y[gained]
+  unrolled.add_columns<known + gained, known, known - 1, gained + 2>(
+    edit product,
+    fraction,
+    y[gained..],
+  )
+
+  var residual = [u64(0); gained + 1], correction = [u64(0); gained + 2]
+  for i in 0..gained + 1 { residual[i] = ~product[i + 1] }
+  unrolled.add_columns<known, gained + 1, known - 1, gained + 2>(
+    edit correction,
+    y[gained..],
+    residual,
+  )
+  for i in 0..gained { y[i] = correction[i + 1] }
+  _ = words.add_word(edit y[gained..], correction[gained + 1])
+  earlier +% u32(known * (gained + 2) - 1 + (gained + 1) * (gained + 2) / 2 - Int(known == gained))
 }

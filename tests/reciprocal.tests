@@ -70,3 +70,16 @@ test "windows save at least a quarter of the multiplications, and ordinary words
   expect 4 * work.multiplications <= 3 * baseline.multiplications and work.widenings == 0
   expect mulwindow.approximate_reciprocal(edit out, divisor, edit scratch).max_error == 0
 }
+
+test "a divisor's top word may have any number of bits, at each size that has its own code" {
+  var rng = random.new(20)
+  pattern = each(Pattern.all)
+  for size in 1..=26 {
+    for shift in [0, 1, 18, 19, 20, 21, 62, 63] {
+      var divisor = model.operand(edit rng, pattern, max(1, size + rng.below(4) - 1))
+      top = divisor.size - 1
+      divisor[top] = (divisor[top] | (u64(1) << 63)) >> shift
+      check(divisor, size)
+    }
+  }
+}
