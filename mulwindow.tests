@@ -19,7 +19,9 @@ test "a full product of two words by two" {
 
 test "the low half is exact, for less than the full product's multiplications" {
   var rng = random.new(4)
-  (n, percent) = each((4, 63), (16, 54), (100, 90), (500, 90))
+
+  // A half that just fills a transform costs what the full product does, as 500 words do.
+  (n, percent) = each((4, 63), (16, 54), (100, 90), (500, 100), (600, 90))
   a = operand(edit rng, :noise, n)
   b = operand(edit rng, :noise, n)
   var out = List.filled(n, junk), scratch = scratch_for(a, b, out)
@@ -73,7 +75,7 @@ test "any window of long operands" (
 
 test "an approximate high half of ordinary words is exact, says so, and saves multiplications" {
   var rng = random.new(6)
-  (n, percent) = each((4, 82), (16, 59), (100, 90), (500, 90))
+  (n, percent) = each((4, 82), (16, 59), (100, 90), (500, 100), (600, 90))
   a = operand(edit rng, :noise, n)
   b = operand(edit rng, :noise, n)
   var out = List.filled(n, junk), scratch = scratch_for(a, b, out)
@@ -163,4 +165,28 @@ test "halves and middle thirds of every size that has its own code, and just bey
     _ = low(edit out, a[..n], b, edit scratch)
     expect out == square[..n]
   }
+}
+
+test "halves and middle thirds at the sizes around each transform's" {
+  var rng = random.new(24)
+  pattern = each(Pattern.all)
+  n = each(127, 128, 129, 239, 240, 255, 256, 257, 385, 480, 481, 512, 513)
+  a = operand(edit rng, pattern, 2 * n)
+  b = operand(edit rng, pattern, n)
+  check_window(a, b, model.product(a, b), n, n)
+
+  square = model.product(a[..n], b)
+  check_window(a[..n], b, square, n, n)
+  var out = List.filled(n, junk), scratch = scratch_for(b, b, out)
+  _ = low(edit out, a[..n], b, edit scratch)
+  expect out == square[..n]
+}
+
+test "a high half that no carry leads into is known to be exact, even if it's zero" {
+  n = each(20, 256, 300)
+  a = model.words_of([each(u64(0), 1, ones)], 0, n)
+  b = List.filled(n / 2, ones) + List.filled(n - n / 2 - 1, u64(0)) + [each(u64(0), 1 << 63)]
+  var out = List.filled(n, junk), scratch = scratch_for(a, b, out)
+  approximation = approximate_high(edit out, a, b, edit scratch)
+  expect approximation.max_error == 0 and out == model.product(a, b)[n..]
 }

@@ -87,18 +87,35 @@ fn estimate_trimmed(
 
   m = a.size
   n = b.size
-  if min(n, out.size) < digits_limit
-      and direct.try_digits(edit out, a, b, first, edit scratch, edit tally) {
+  columns_above = m + n - 1 - first - out.size
+  corner = if first > columns_above { Corner.low } else { Corner.high }
+
+  // Unless a corner is nearly as large as it can be, splitting it off costs more than it saves.
+  has_large_corner = 8 * max(first, columns_above) >= 7 * n
+
+  // If a transform would be nearly half empty, it's better to use a smaller one and split off the
+  // rest.
+  side = if has_large_corner { direct.square_within(n, scratch.size) } else { 0 }
+  can_split = side < m and 10 * m <= 17 * side
+  fit = if can_split { direct.Fit.snug } else { direct.Fit.loose }
+  var no_guards = [u64(0); 0]
+  if direct.try_transform(edit out, edit no_guards, a, b, first, fit, edit scratch, edit tally) {
     return
   }
 
-  columns_above = m + n - 1 - first - out.size
+  if can_split {
+    sum_around_square(edit out, a, b, first, side, corner, edit scratch, edit tally)
+    return
+  }
+
+  if min(n, out.size) < digits_limit
+      and direct.try_digits(edit out, edit no_guards, a, b, first, edit scratch, edit tally) {
+    return
+  }
 
   // A middle product costs about as much as a full product with `out` in place of `a`.
   is_narrow = 8 * (m - out.size) >= 3 * n
 
-  // Unless a corner is nearly as large as it can be, splitting it off costs more than it saves.
-  has_large_corner = 8 * max(first, columns_above) >= 7 * n
   is_small = if is_narrow {
     min(n, out.size) < middle.threshold
   } else {
@@ -116,7 +133,6 @@ fn estimate_trimmed(
   }
 
   out.fill(0)
-  corner = if first > columns_above { Corner.low } else { Corner.high }
   if not has_large_corner {
     add_product(edit out, a, b, first, edit scratch, edit tally)
   } else if 2 * m <= 3 * n {
@@ -195,6 +211,36 @@ fn add_by_mulders(
   }
 }
 
+// Mulders' splitting around a square of the given side, which goes straight to `out`, to leave all
+// of the scratch space for its transform.
+fn sum_around_square(
+  edit out: [u64],
+  a: [u64],
+  b: [u64],
+  first: Size,
+  side: Size,
+  corner: Corner,
+  edit scratch: [u64],
+  edit tally: Tally,
+) {
+  (m, n) = (a.size - side, b.size - side)
+  match corner {
+    :low => {
+      start = first - m - n
+      skipped = min(max(-start, 0), out.size)
+      out[..skipped].fill(0)
+      estimate(edit out[skipped..], a[m..], b[n..], max(start, 0), edit scratch, edit tally)
+      add_band(edit out, a[..m], b, first, edit scratch, edit tally)
+      add_band(edit out, a[m..], b[..n], first - m, edit scratch, edit tally)
+    }
+    :high => {
+      estimate(edit out, a[..side], b[..side], first, edit scratch, edit tally)
+      add_band(edit out, a[side..], b, first - side, edit scratch, edit tally)
+      add_band(edit out, a[..side], b[side..], first - side, edit scratch, edit tally)
+    }
+  }
+}
+
 // Adds the words of a * b from `first` on to `total`. A negative `first` shifts the product up.
 fn add_product(
   edit total: [u64],
@@ -225,12 +271,13 @@ fn add_band(
   edit tally: Tally,
 ) {
   require -(1 << 58) <= first <= 1 << 58
-  require scratch.size >= a.size + b.size + scratch_size(min(a.size, b.size), a.size + b.size)
+  require scratch.size >= 3 * min(total.size, a.size + b.size) + 6 * min(a.size, b.size)
   decreases (min(a.size, b.size), 3)
 
   start = max(first, 0)
   width = min(first + total.size, a.size + b.size) - start
   if width <= 0 { return }
-  estimate(edit scratch[..width], a, b, start, edit scratch[width..], edit tally)
-  _ = words.add(edit total[start - first..], scratch[..width])
+  rest = scratch.size - width
+  estimate(edit scratch[rest..], a, b, start, edit scratch[..rest], edit tally)
+  _ = words.add(edit total[start - first..], scratch[rest..])
 }

@@ -26,9 +26,16 @@ pub inline fn scratch_size(a_size: Size, b_size: Size) -> Int {
   8 * ((a_size + 7) / vector_words + (b_size + 5) / vector_words) + 2 * strip_digits
 }
 
-// Sets `out` to the words of a * b from `first` on, but leaves out carries from the digits' columns
-// below. In units of out[0], those come to less than 2^49 times b.size.
-pub simd fn estimate(edit out: [u64], a: [u64], b: [u64], first: Size, edit scratch: [u64]) {
+// Sets `guards` and then `out` to the words of a * b from `first` on, but leaves out carries from
+// the digits' columns below. In units of the first word, those come to less than 2^49 times b.size.
+pub simd fn estimate(
+  edit out: [u64],
+  edit guards: [u64],
+  a: [u64],
+  b: [u64],
+  first: Size,
+  edit scratch: [u64],
+) {
   require shortest <= a.size, shortest <= b.size <= most_rows
   require scratch.size >= scratch_size(a.size, b.size)
 
@@ -44,7 +51,7 @@ pub simd fn estimate(edit out: [u64], a: [u64], b: [u64], first: Size, edit scra
   xs = scratch[..4 * ((a.size + shift + 2) / 3) + 2 * strip_digits]
   ys = scratch[b_start..b_start + 4 * ((b.size + 2) / 3)]
 
-  var carries = Carries {}, column = 4 * first_triple, done = 0
+  var carries = Carries {}, column = 4 * first_triple, done = -guards.size
   while done < out.size {
     // A single vector would spend its time waiting for its own sums, so four make two pairs.
     left = (out.size - done + 5) / vector_words
@@ -58,14 +65,7 @@ pub simd fn estimate(edit out: [u64], a: [u64], b: [u64], first: Size, edit scra
 
     for v in 0..vectors {
       words = join(carries.propagate(strip.lows[v], strip.highs[v]))
-      if done + 8 <= out.size {
-        for k in 0..8 { out[done + k] = words[k] }
-      } else {
-        for k in 0..vector_words {
-          if done + k < out.size { out[done + k] = words[k] }
-        }
-      }
-
+      lanes.store(edit out, edit guards, done, words, vector_words)
       done += vector_words
     }
 

@@ -5,7 +5,8 @@ import /tests/model { Length, Pattern, junk, operand }
 // Checks the bound that `estimate` documents, giving it just the scratch space that it asks for.
 fn check(a: [u64], b: [u64], product: [u64], first: Size, width: Size) {
   var out = List.filled(width, junk), scratch = List.filled(scratch_size(a.size, b.size), junk)
-  estimate(edit out, a, b, first, edit scratch)
+  guards = min(width, first % 3)
+  estimate(edit out[guards..], edit out[..guards], a, b, first, edit scratch)
   missing = model.shortfall(out, model.words_of(product, first, width))
   bound = Nat.from_u64(u64(b.size)).shl(49)
   expect missing.is_zero() or (first > 0 and missing.compare(bound) < 0)
@@ -61,6 +62,6 @@ test "a column of the most rows doesn't overflow" {
   // The words of (B^n - 1)^2 from n on are those of B^n - 2.
   a = List.filled(most_rows, model.ones)
   var out = [junk; 4], scratch = List.filled(scratch_size(a.size, a.size), junk)
-  estimate(edit out, a, a, most_rows + 1, edit scratch)
+  estimate(edit out[1..], edit out[..1], a, a, most_rows + 1, edit scratch)
   expect out[1..] == [model.ones; 3]
 }

@@ -4,28 +4,124 @@
 // suit the band or the space, the caller splits the band, and tries again on the parts.
 
 import ./digits
+import ./schoolbook
 import ./words { Tally }
+import ./wrapped
 
 // A band with fewer rows or columns than these is summed faster in words.
 pub const fewest_rows = 12
 const fewest_columns = 6
 
-// Sets `out` as `band.estimate` does and returns true, or else leaves it alone.
-pub inline fn try_digits(
+// A shortcut for a band that needs no trimming or splitting, as most don't.
+pub inline fn try_window(
   edit out: [u64],
+  edit guards: [u64],
   a: [u64],
   b: [u64],
   first: Size,
   edit scratch: [u64],
   edit tally: Tally,
 ) -> Bool {
-  require first < b.size <= a.size <= first + out.size
+  require guards.size <= 2
+
+  end = first + guards.size + out.size
+  if not first < b.size <= a.size <= end <= a.size + b.size { return false }
+  try_transform(edit out, edit guards, a, b, first, :snug, edit scratch, edit tally)
+    or (b.size <= 2 * terms_per_side
+      and try_digits(edit out, edit guards, a, b, first, edit scratch, edit tally))
+}
+
+// Sets `guards` and then `out` as `band.estimate` sets one slice, and returns true, or else leaves
+// them alone. Most callers have no guard words to keep apart.
+pub inline fn try_digits(
+  edit out: [u64],
+  edit guards: [u64],
+  a: [u64],
+  b: [u64],
+  first: Size,
+  edit scratch: [u64],
+  edit tally: Tally,
+) -> Bool {
+  require first < b.size <= a.size <= first + guards.size + out.size, guards.size <= 2
 
   if b.size < fewest_rows or b.size > digits.most_rows or out.size < fewest_columns { return false }
   if scratch.size < digits.scratch_size(a.size, b.size) { return false }
-  digits.estimate(edit out, a, b, first, edit scratch)
-  tally.multiplications += terms(a.size, b.size, first, out.size)
+  digits.estimate(edit out, edit guards, a, b, first, edit scratch)
+  tally.multiplications += terms(a.size, b.size, first, guards.size + out.size)
   true
+}
+
+// A transform takes as long as digits do for this many terms, for each word of its side.
+const terms_per_side = 120
+
+// Transforms come only in powers of two, and a snug one is over three quarters full.
+pub type Fit = snug | loose
+
+// Like `try_digits`.
+pub inline fn try_transform(
+  edit out: [u64],
+  edit guards: [u64],
+  a: [u64],
+  b: [u64],
+  first: Size,
+  fit: Fit,
+  edit scratch: [u64],
+  edit tally: Tally,
+) -> Bool {
+  require first < b.size <= a.size <= first + guards.size + out.size, guards.size <= 2
+
+  min(b.size, out.size) >= terms_per_side
+    and try_long_transform(edit out, edit guards, a, b, first, fit, edit scratch, edit tally)
+}
+
+fn try_long_transform(
+  edit out: [u64],
+  edit guards: [u64],
+  a: [u64],
+  b: [u64],
+  first: Size,
+  fit: Fit,
+  edit scratch: [u64],
+  edit tally: Tally,
+) -> Bool {
+  require first < b.size <= a.size <= first + guards.size + out.size,
+    guards.size <= 2,
+    min(b.size, out.size) >= terms_per_side
+
+  // Guard words would double the transform for a middle product whose size is a power of two. So
+  // the words at either end of `a` are left over, if they have only a few terms in the band.
+  end = first + guards.size + out.size
+  from = Int(guards.is_empty() and first == b.size - 1)
+  to = if first == 0 { a.size } else { min(a.size, end - 2) }
+  span = max(end - from, to + b.size - first)
+  if span > 2 * wrapped.most_side { return false }
+  side = 1 << ((span - 1).bit_width() - 1)
+  if fit is :snug and 2 * span <= 3 * side { return false }
+  if scratch.size < wrapped.scratch_size(side)
+      or terms(a.size, b.size, first, end - first) < terms_per_side * side
+      or not wrapped.is_precise(to - from, b.size, side) {
+    return false
+  }
+
+  wrapped.estimate(edit out, edit guards, a[from..to], b, first - from, side, edit scratch)
+  var corner = [u64(0); 2]
+  _ = schoolbook.sum_columns(edit corner, b, a[..from], first, edit tally)
+  _ = words.add(edit out, corner)
+  _ = schoolbook.sum_columns(edit corner, b, a[to..], 0, edit tally)
+  _ = words.add(edit out[out.size - 2..], corner)
+
+  // Two of its multiplications take about as long as one of words does in digits.
+  tally.multiplications += wrapped.float_multiplications(side) / 2
+  true
+}
+
+// The side of the largest square that fits in `size` words, and whose product is one transform.
+// It's 0 if that would be slower than digits.
+pub inline fn square_within(size: Size, scratch_size: Size) -> Size {
+  claim result <= size
+
+  most = min(min(size, wrapped.most_side), scratch_size / 8)
+  if most < 2 * terms_per_side { 0 } else { 1 << (most.bit_width() - 1) }
 }
 
 // The terms in a band, which are the rectangle's but for a triangle at each end.

@@ -45,3 +45,17 @@ pub inline fn shift_signed(x: u64, count: Int) -> u64 {
 
 // The floats from here to twice this are the whole numbers, and so their bits count in ones.
 pub const two_52: F64 = 4_503_599_627_370_496.0
+
+// Words that are wanted, and the guard words just beneath them, make one number in two slices. This
+// writes the first `count` lanes to it, from `at` on, counting from out[0]. It may write the
+// others.
+pub inline fn store(edit out: [u64], edit guards: [u64], at: Int, lanes: Lanes, count: Int) {
+  require -(1 << 60) <= at <= 1 << 60, 0 <= count <= 8
+
+  if 0 <= at <= out.size - 8 {
+    for k in 0..8 { out[at + k] = lanes[k] }
+  } else {
+    for i in max(at, -guards.size)..min(at + count, 0) { guards[guards.size + i] = lanes[i - at] }
+    for i in max(at, 0)..min(at + count, out.size) { out[i] = lanes[i - at] }
+  }
+}

@@ -7,6 +7,7 @@
 // high words matter.
 
 import ./band
+import ./direct
 import ./karatsuba
 import ./unrolled
 import ./windows
@@ -62,11 +63,12 @@ pub fn approximate(
   error = u64(error_bound(out.size + 1))
   extra = Int(error.bit_width() + 32 > shift)
   size = out.size + extra
-  y_end = 2 * size + 2
-  take_fraction(edit scratch[..size], divisor, shift)
-  estimate(edit scratch[size..y_end], scratch[..size], products, edit scratch[y_end..], edit tally)
+  y_at = scratch.size - size - 2
+  rest = y_at - size
+  take_fraction(edit scratch[rest..y_at], divisor, shift)
+  estimate(edit scratch[y_at..], scratch[rest..y_at], products, edit scratch[..rest], edit tally)
 
-  y = scratch[size + 2..y_end]
+  y = scratch[y_at + 2..]
   shift_down(edit out[..out.size - 1], y[extra..], shift)
   out[out.size - 1] = y[size - 1] >> shift
 
@@ -168,17 +170,18 @@ fn refine(
   y[width - 1] = y[width - 1] +% y[width]
   for edit word in y[1..width] { word = ~word }
 
+  rest = scratch.size - width
   multiply(
-    edit scratch[..width],
+    edit scratch[rest..],
     y[width..],
     y[1..width],
     known - 1,
     products,
-    edit scratch[width..],
+    edit scratch[..rest],
     edit tally,
   )
-  for i in 0..gained { y[i + 2] = scratch[i + 1] }
-  _ = words.add_word(edit y[width..], scratch[width - 1])
+  for i in 0..gained { y[i + 2] = scratch[rest + i + 1] }
+  _ = words.add_word(edit y[width..], scratch[rest + width - 1])
 }
 
 // What's taken off E, so that the next estimate stays a whole unit below 1/D. It covers the carries
@@ -200,7 +203,12 @@ inline fn multiply(
   require scratch.size >= a.size + b.size + karatsuba.scratch_size(a.size, b.size)
 
   match products {
-    :windows => band.estimate(edit out, a, b, first, edit scratch, edit tally)
+    :windows => {
+      var no_guards = [u64(0); 0]
+      if not direct.try_window(edit out, edit no_guards, a, b, first, edit scratch, edit tally) {
+        band.estimate(edit out, a, b, first, edit scratch, edit tally)
+      }
+    }
     :full => {
       size = a.size + b.size
       karatsuba.multiply(edit scratch[..size], a, b, edit scratch[size..], edit tally)

@@ -6,6 +6,8 @@
 // the upper one is within t of overflowing.
 
 import ./band
+import ./direct
+import ./schoolbook
 import ./unrolled
 import ./words { Tally }
 
@@ -44,7 +46,10 @@ pub inline fn low(edit out: [u64], a: [u64], b: [u64], edit scratch: [u64], edit
   if a.size == out.size and b.size == out.size and 1 <= out.size <= unrolled.longest_half {
     unrolled.low_half(edit out, a, b, edit tally)
   } else {
-    band.estimate(edit out, a, b, 0, edit scratch, edit tally)
+    var no_guards = [u64(0); 0]
+    if not direct.try_window(edit out, edit no_guards, a, b, 0, edit scratch, edit tally) {
+      band.estimate(edit out, a, b, 0, edit scratch, edit tally)
+    }
   }
 }
 
@@ -92,11 +97,40 @@ fn estimate_any(
     return true
   }
 
-  guards = min(start, guard_size)
-  width = out.size + guards
-  band.estimate(edit scratch[..width], a, b, start - guards, edit scratch[width..], edit tally)
-  out.copy_from(scratch[guards..width])
-  start <= guard_size or not could_carry(scratch[1], min(a.size, b.size))
+  var guards = [u64(0); guard_size]
+  if not (start >= guard_size
+      and direct.try_window(
+        edit out,
+        edit guards,
+        a,
+        b,
+        start - guard_size,
+        edit scratch,
+        edit tally,
+      )) {
+    // The band goes at the end of the scratch space, since vectors are faster where it's aligned.
+    guard_count = min(start, guard_size)
+    rest = scratch.size - out.size - guard_count
+    band.estimate(edit scratch[rest..], a, b, start - guard_count, edit scratch[..rest], edit tally)
+    out.copy_from(scratch[rest + guard_count..])
+    guards[1] = scratch[rest + 1]
+  }
+
+  if start <= guard_size or not could_carry(guards[1], min(a.size, b.size)) { return true }
+  min(a.size, b.size) >= direct.fewest_rows and restore_borrow(edit out, a, b, start, edit tally)
+}
+
+// A vector method's estimate can be too low even if no column below carries anything, and then
+// guard words that are really zeros borrow from the window. Summing those two in words shows if
+// they have.
+fn restore_borrow(edit out: [u64], a: [u64], b: [u64], start: Size, edit tally: Tally) -> Bool {
+  require start >= guard_size
+
+  var guards = [u64(0); guard_size]
+  _ = schoolbook.sum_columns(edit guards, a, b, start - guard_size, edit tally)
+  if words.has_top_bit(guards[1]) { return false }
+  _ = words.add_word(edit out, 1)
+  true
 }
 
 // Sets `out` to exactly the words of a * b from `start` on.

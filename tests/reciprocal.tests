@@ -83,3 +83,10 @@ test "a divisor's top word may have any number of bits, at each size that has it
     }
   }
 }
+
+test "reciprocals whose steps are transforms" {
+  var rng = random.new(25)
+  pattern = each(Pattern.all)
+  n = each(255, 256, 257, 511, 512, 513, 600)
+  check(model.divisor(edit rng, pattern, n), n)
+}
