@@ -47,7 +47,7 @@ fn main() {
         call_start = Clock.monotonic()
         for _ in 0..rounds { load.make(call, edit out[..n], edit scratch) }
         nanoseconds = (Clock.monotonic() - call_start).float_seconds() * 1.0e9 / F64(rounds)
-        line.add("  {call.name} {nanoseconds.to_fixed(0).pad_start(7)}")
+        line.add("  {call.name} {nanoseconds.to_fixed(1).pad_start(9)}")
       }
 
       Console.print("{line} ns")

@@ -106,35 +106,79 @@ const batch_rows = 32
 type Strip { lows: [Lanes; 3] = [[0; 8]; 3], highs: [Lanes; 3] = [[0; 8]; 3] }
 
 // Adds up so many vectors of columns. `xs` has its margins, and both have whole fours of digits.
-inline fn Strip.sum<vectors>(edit self, xs: [u64], ys: [u64], column: Int) {
-  var row = max(0, column - (xs.size - 2 * strip_digits))
-  end = min(ys.size, column + 8 * vectors)
-  while row + 4 <= end {
-    var low = [[low_start; 8]; 2 * vectors], high = [[high_start; 8]; 2 * vectors]
-    batch_end = min(row + batch_rows, end)
-    while row + 4 <= batch_end {
-      for j in 0..4 {
-        y = F64.from_bits(ys[row + j])
-        for v in 0..vectors {
-          turn = 2 * v + j % 2
-          for k in 0..8 {
-            x = F64.from_bits(xs[strip_digits + column - row - j + 8 * v + k])
-            rounded = x.mul_add(y, high[turn][k])
-            low[turn][k] += x.mul_add(y, high[turn][k] - rounded)
-            high[turn][k] = rounded
-          }
-        }
-      }
+// It isn't inline, because its sums need all of the registers.
+simd fn Strip.sum<vectors>(edit self, xs: [u64], ys: [u64], column: Int) {
+  require 0 <= column <= 1 << 60, xs.size >= 2 * strip_digits
 
-      row += 4
+  start = column - (xs.size - 2 * strip_digits)
+  end = min(ys.size, column + 8 * vectors)
+  var row = max(0, start)
+  while row + 4 <= end {
+    decreases end - row
+
+    var batch = Batch<vectors> { row, end: min(row + batch_rows, end) }
+
+    // The first rows reach only the lower vectors, and the last ones only the upper.
+    if vectors > 1 {
+      add_rows<vectors, 0, 1>(edit batch, xs, ys, column, start + 8)
     }
 
+    if vectors > 2 {
+      add_rows<vectors, 0, 2>(edit batch, xs, ys, column, start + 16)
+    }
+
+    add_rows<vectors, 0, vectors>(edit batch, xs, ys, column, column + 8)
+    if vectors > 1 {
+      add_rows<vectors, 1, vectors>(edit batch, xs, ys, column, column + 16)
+    }
+
+    if vectors > 2 {
+      add_rows<vectors, 2, vectors>(edit batch, xs, ys, column, column + 24)
+    }
+
+    row += batch_rows
     for v in 0..vectors {
       for k in 0..8 {
-        @lows[v][k] = @lows[v][k] +% steps(low[2 * v][k], low[2 * v + 1][k], low_start)
-        @highs[v][k] = @highs[v][k] +% steps(high[2 * v][k], high[2 * v + 1][k], high_start)
+        low = steps(batch.low[2 * v][k], batch.low[2 * v + 1][k], low_start)
+        high = steps(batch.high[2 * v][k], batch.high[2 * v + 1][k], high_start)
+        (@lows[v][k], @highs[v][k]) = (@lows[v][k] +% low, @highs[v][k] +% high)
       }
     }
+  }
+}
+
+// The rows that are summed in floats before those are full.
+type Batch<vectors> {
+  row: Int,
+  end: Int,
+  low: [[F64; 8]; 2 * vectors] = [[low_start; 8]; 2 * vectors],
+  high: [[F64; 8]; 2 * vectors] = [[high_start; 8]; 2 * vectors],
+}
+
+// Adds the batch's next rows, up to `limit`, to the vectors from `from` up to `to`.
+inline fn add_rows<vectors, from, to>(
+  edit batch: Batch<vectors>,
+  xs: [u64],
+  ys: [u64],
+  column: Int,
+  limit: Int,
+) {
+  end = min(batch.end, limit)
+  while batch.row + 4 <= end {
+    for j in 0..4 {
+      y = F64.from_bits(ys[batch.row + j])
+      for v in from..to {
+        turn = 2 * v + j % 2
+        for k in 0..8 {
+          x = F64.from_bits(xs[strip_digits + column - batch.row - j + 8 * v + k])
+          rounded = x.mul_add(y, batch.high[turn][k])
+          batch.low[turn][k] += x.mul_add(y, batch.high[turn][k] - rounded)
+          batch.high[turn][k] = rounded
+        }
+      }
+    }
+
+    batch.row += 4
   }
 }
 
@@ -152,7 +196,7 @@ inline fn Carries.propagate(edit self, lows: Lanes, highs: Lanes) -> Lanes {
 
   // On random words, a digit almost never overflows again. Each pass settles at least one more.
   for _ in 0..8 {
-    if lanes.union(digits) <= digit_mask { break }
+    if not lanes.any_above(digits, digit_mask) { break }
     carry_once(edit digits, edit overflows, [0; 8])
   }
 

@@ -6,9 +6,14 @@ pub type Lanes = [u64; 8]
 pub inline fn load_padded(words: [u64], at: Int) -> Lanes {
   require words.size >= 8, -(1 << 60) <= at <= 1 << 60
 
+  var nearest: Lanes = [0; 8], loaded: Lanes = [0; 8]
+  if 0 <= at <= words.size - 8 {
+    for k in 0..8 { loaded[k] = words[at + k] }
+    return loaded
+  }
+
   // The nearest eight words are moved into place.
   from = at.clamp(0, words.size - 8)
-  var nearest: Lanes = [0; 8], loaded: Lanes = [0; 8]
   for k in 0..8 { nearest[k] = words[from + k] }
   for k in 0..8 {
     lane = k + at - from
@@ -28,12 +33,13 @@ pub inline fn move_up(lanes: Lanes, below: Lanes) -> Lanes {
   moved
 }
 
-// The bits that are set in any lane.
-pub inline fn union(lanes: Lanes) -> u64 {
-  var bits: u64 = 0
-  for k in 0..8 { bits |= lanes[k] }
+pub inline fn any_above(lanes: Lanes, limit: u64) -> Bool {
+  var found: u8 = 0
+  for k in 0..8 {
+    found |= if lanes[k] > limit { u8(1) << k } else { 0 }
+  }
 
-  bits
+  found != 0
 }
 
 // Divides a number in two's complement by 2^count, rounding down.

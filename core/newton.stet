@@ -46,7 +46,7 @@ fn settle(edit out: [u64], divisor: [u64], edit scratch: [u64], edit tally: Tall
 }
 
 // Sets `out` as `exact` does, or to one less. Returns true if it's sure that it's exact.
-pub fn approximate(
+pub inline fn approximate(
   edit out: [u64],
   divisor: [u64],
   products: Products,
@@ -57,12 +57,39 @@ pub fn approximate(
 
   if out.is_empty() { return true }
 
-  // Y has as many bits beneath the answer as the divisor has beneath its leading one in its top
-  // word. Those guard the answer from Y's error. If they're too few, so does another word.
   shift = divisor[divisor.size - 1].bit_width() - 1
-  error = u64(error_bound(out.size + 1))
-  extra = Int(error.bit_width() + 32 > shift)
+  is_short = products is :windows and out.size <= min(divisor.size, longest_unrolled)
+  is_sure = if is_short and not needs_guard_word(longest_unrolled, shift) {
+    tally.multiplications += unrolled_multiplications[out.size]
+    choose_approximate<1, longest_unrolled>(edit out, divisor, shift)
+  } else {
+    approximate_any(edit out, divisor, shift, products, edit scratch, edit tally)
+  }
+
+  is_sure or words.is_all_ones(out)
+}
+
+// Y has as many bits beneath the answer as the divisor's top word has beneath its leading one,
+// which is bit `shift`. Those guard the answer from Y's error. If they're too few, so does another
+// word.
+inline fn needs_guard_word(size: Size, shift: Int) -> Bool {
+  error_bound(size).bit_width() + 32 > shift
+}
+
+fn approximate_any(
+  edit out: [u64],
+  divisor: [u64],
+  shift: Int,
+  products: Products,
+  edit scratch: [u64],
+  edit tally: Tally,
+) -> Bool {
+  require divisor.size > 0, 0 <= shift < 64, out.size > 0, scratch.size >= scratch_size(out.size)
+
+  extra = Int(needs_guard_word(out.size, shift))
   size = out.size + extra
+
+  // These go at the end of the scratch space, since vectors are faster where it's aligned.
   y_at = scratch.size - size - 2
   rest = y_at - size
   take_fraction(edit scratch[rest..y_at], divisor, shift)
@@ -71,11 +98,15 @@ pub fn approximate(
   y = scratch[y_at + 2..]
   shift_down(edit out[..out.size - 1], y[extra..], shift)
   out[out.size - 1] = y[size - 1] >> shift
+  error = u64(error_bound(size))
+  stays_below(y[extra], if extra == 0 { error } else { u64(y[0] +% error < error) }, shift)
+}
 
-  // The answer is exact unless Y's error could carry out of the guard bits.
-  guard = y[extra]
-  raised = guard +% if extra == 0 { error } else { u64(y[0] +% error < error) }
-  (raised ^ guard) >> shift == 0 or words.is_all_ones(out)
+// Whether adding to a word leaves its bits from `shift` on as they are.
+inline fn stays_below(word: u64, error: u64, shift: Int) -> Bool {
+  require 0 <= shift < 64
+
+  ((word +% error) ^ word) >> shift == 0
 }
 
 // Sets `fraction` to the divisor's bits beneath its leading one, which is bit `shift` of its top
@@ -136,7 +167,8 @@ fn estimate(
 
   size = fraction.size
   if size == 1 or (size <= longest_unrolled and products is :windows) {
-    tally.multiplications += choose_unrolled<1, longest_unrolled>(edit y[2..], fraction)
+    tally.multiplications += unrolled_multiplications[size]
+    choose_estimate<1, longest_unrolled>(edit y[2..], fraction)
     return
   }
 
@@ -220,21 +252,64 @@ inline fn multiply(
 // Up to this size, each step has a copy of its own, without loops.
 const longest_unrolled = 23
 
+// Finds the copy of `approximate_unrolled` for out.size, among those from `least` to `most`.
+fn choose_approximate<least, most>(edit out: [u64], divisor: [u64], shift: Int) -> Bool {
+  require least <= out.size <= most, out.size <= divisor.size, 0 <= shift < 64
+
+  if least == most {
+    approximate_unrolled<least>(edit out, divisor, shift)
+  } else if out.size <= (least + most) / 2 {
+    choose_approximate<least, (least + most) / 2>(edit out, divisor, shift)
+  } else {
+    choose_approximate<(least + most) / 2 + 1, most>(edit out, divisor, shift)
+  }
+}
+
+// What `approximate_any` does, for a divisor that isn't short and needs no extra guard word.
+fn approximate_unrolled<size>(edit out: [u64], divisor: [u64], shift: Int) -> Bool {
+  require out.size == size, size <= divisor.size, 0 <= shift < 64
+
+  top = divisor[divisor.size - size..]
+  var fraction = [u64(0); size], y = [u64(0); size]
+  below = if divisor.size > size { divisor[divisor.size - size - 1] } else { 0 }
+  fraction[0] = bits_from(below, top[0], shift)
+  shift_down(edit fraction[1..], top, shift)
+  estimate_unrolled<size>(edit y, fraction)
+  shift_down(edit out[..size - 1], y, shift)
+  out[size - 1] = y[size - 1] >> shift
+  stays_below(y[0], u64(error_bound(size)), shift)
+}
+
+// What `estimate_unrolled` multiplies, for each size.
+const unrolled_multiplications: List<u32> =
+  List.filled_by(longest_unrolled + 1, size => u32(multiplications_to(size)))
+
+fn multiplications_to(size: Size) -> Int {
+  if size <= 1 { return 0 }
+  known = known_size(size)
+  gained = size - known
+  multiplications_to(known)
+    + known * (gained + 2)
+    - 1
+    + (gained + 1) * (gained + 2) / 2
+    - Int(known == gained)
+}
+
 // Finds the copy of `estimate_unrolled` for y.size, among those from `least` to `most`.
-fn choose_unrolled<least, most>(edit y: [u64], fraction: [u64]) -> u32 {
+fn choose_estimate<least, most>(edit y: [u64], fraction: [u64]) {
   require least <= y.size <= most, fraction.size == y.size
 
   if least == most {
     estimate_unrolled<least>(edit y, fraction)
   } else if y.size <= (least + most) / 2 {
-    choose_unrolled<least, (least + most) / 2>(edit y, fraction)
+    choose_estimate<least, (least + most) / 2>(edit y, fraction)
   } else {
-    choose_unrolled<(least + most) / 2 + 1, most>(edit y, fraction)
+    choose_estimate<(least + most) / 2 + 1, most>(edit y, fraction)
   }
 }
 
-// Sets `y` as `estimate` sets y[2..], and returns its multiplications.
-fn estimate_unrolled<size>(edit y: [u64], fraction: [u64]) -> u32 {
+// Sets `y` as `estimate` sets y[2..].
+fn estimate_unrolled<size>(edit y: [u64], fraction: [u64]) {
   require y.size == size, fraction.size == size
 
   if size == 1 {
@@ -242,7 +317,6 @@ fn estimate_unrolled<size>(edit y: [u64], fraction: [u64]) -> u32 {
     // large.
     top = (u64(1) << 63) | (fraction[0] >> 1)
     y[0] = (u64.max_value() >> 1).div_wide(u64.max_value(), top).0 - 3
-    0
   } else if size == 2 or size == 4 {
     refine_unrolled<size / 2, size / 2>(edit y, fraction)
   } else {
@@ -251,10 +325,10 @@ fn estimate_unrolled<size>(edit y: [u64], fraction: [u64]) -> u32 {
 }
 
 // Makes the estimate of `known` words, and then does what `refine` does.
-fn refine_unrolled<known, gained>(edit y: [u64], fraction: [u64]) -> u32 {
+fn refine_unrolled<known, gained>(edit y: [u64], fraction: [u64]) {
   require y.size == known + gained, fraction.size == y.size
 
-  earlier = estimate_unrolled<known>(edit y[gained..], fraction[gained..])
+  estimate_unrolled<known>(edit y[gained..], fraction[gained..])
   var product = [u64(0); gained + 2]
   product[1] = margin(known)
   product[gained + 1] = y[gained]
@@ -273,5 +347,4 @@ fn refine_unrolled<known, gained>(edit y: [u64], fraction: [u64]) -> u32 {
   )
   for i in 0..gained { y[i] = correction[i + 1] }
   _ = words.add_word(edit y[gained..], correction[gained + 1])
-  earlier +% u32(known * (gained + 2) - 1 + (gained + 1) * (gained + 2) / 2 - Int(known == gained))
 }

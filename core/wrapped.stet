@@ -250,7 +250,7 @@ inline fn propagate(edit lows: Lanes, edit highs: Lanes, edit carried: Lanes) ->
 
   // On random words, a word almost never overflows again. Each pass settles at least one more.
   for _ in 0..8 {
-    if lanes.union(highs) <= half_mask { break }
+    if not lanes.any_above(highs, half_mask) { break }
     carry_words(edit lows, edit highs, edit overflows, [0; 8])
   }
 
