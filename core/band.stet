@@ -18,6 +18,9 @@ const mulders_threshold = 64
 // A band with fewer rows or columns than this is summed faster in digits than by splitting.
 const digits_limit = 320
 
+// Beyond this, a middle product's splitting needs fewer transforms than slabs of rows do.
+const most_slabs = 3
+
 // The scratch space that `estimate` needs for `width` words, if the shorter operand has `short`.
 pub fn scratch_size(short: Size, width: Int) -> Int {
   require 0 <= width <= 1 << 58
@@ -38,10 +41,11 @@ pub fn estimate(
 ) {
   require scratch.size >= scratch_size(min(a.size, b.size), out.size)
   claim terminates
-  decreases (min(a.size, b.size), 2)
+  decreases (a.size + b.size, 2)
 
   // For small operands, choosing a method would take a good part of the time.
-  if b.size <= a.size and b.size < direct.fewest_rows {
+  is_thin = b.size < direct.fewest_rows or (out.size < direct.fewest_columns and b.size < 64)
+  if b.size <= a.size and is_thin {
     _ = schoolbook.sum_columns(edit out, a, b, first, edit tally)
     return
   }
@@ -62,7 +66,7 @@ pub fn estimate(
   width = min(out.size, a_end + b_end - first)
   out[width..].fill(0)
 
-  // allow(deep-input): each level keeps less than a third of the shorter operand
+  // allow(deep-input): each level drops a good part of an operand
   estimate_trimmed(
     edit out[..width],
     long,
@@ -83,20 +87,23 @@ fn estimate_trimmed(
 ) {
   require first < b.size <= a.size <= first + out.size <= a.size + b.size
   require scratch.size >= scratch_size(b.size, out.size)
-  decreases (b.size, 1)
+  decreases (a.size + b.size, 1)
 
   m = a.size
   n = b.size
   columns_above = m + n - 1 - first - out.size
   corner = if first > columns_above { Corner.low } else { Corner.high }
 
+  // A middle product costs about as much as a full product with `out` in place of `a`.
+  is_narrow = 8 * (m - out.size) >= 3 * n
+
   // Unless a corner is nearly as large as it can be, splitting it off costs more than it saves.
   has_large_corner = 8 * max(first, columns_above) >= 7 * n
 
   // If a transform would be nearly half empty, it's better to use a smaller one and split off the
   // rest.
-  side = if has_large_corner { direct.square_within(n, scratch.size) } else { 0 }
-  can_split = side < m and 10 * m <= 17 * side
+  side = if has_large_corner and not is_narrow { direct.square_within(n, scratch.size) } else { 0 }
+  can_split = side < m < 2 * side and scratch.size >= scratch_for_part(out.size, m - side)
   fit = if can_split { direct.Fit.snug } else { direct.Fit.loose }
   var no_guards = [u64(0); 0]
   if direct.try_transform(edit out, edit no_guards, a, b, first, fit, edit scratch, edit tally) {
@@ -113,8 +120,16 @@ fn estimate_trimmed(
     return
   }
 
-  // A middle product costs about as much as a full product with `out` in place of `a`.
-  is_narrow = 8 * (m - out.size) >= 3 * n
+  slab = if is_narrow and n <= 2 * out.size {
+    direct.rows_within(out.size, scratch.size - out.size)
+  } else {
+    0
+  }
+
+  if slab < n <= most_slabs * slab and scratch.size >= scratch_for_part(out.size, slab) {
+    sum_in_slabs(edit out, a, b, first, slab, edit scratch, edit tally)
+    return
+  }
 
   is_small = if is_narrow {
     min(n, out.size) < middle.threshold
@@ -144,6 +159,32 @@ fn estimate_trimmed(
   } else {
     add_product(edit out, a[..m - n], b, first, edit scratch, edit tally)
     add_by_mulders(edit out, a[m - n..], b, first - (m - n), corner, edit scratch, edit tally)
+  }
+}
+
+// Cuts the rows into slabs, each of which is one transform.
+fn sum_in_slabs(
+  edit out: [u64],
+  a: [u64],
+  b: [u64],
+  first: Size,
+  slab: Size,
+  edit scratch: [u64],
+  edit tally: Tally,
+) {
+  require 0 < slab < b.size, scratch.size >= scratch_for_part(out.size, slab)
+  decreases (a.size + b.size, 0)
+
+  estimate(edit out, a, b[..slab], first, edit scratch, edit tally)
+  for start in slab..b.size by slab {
+    add_band(
+      edit out,
+      a,
+      b[start..min(start + slab, b.size)],
+      first - start,
+      edit scratch,
+      edit tally,
+    )
   }
 }
 
@@ -192,7 +233,7 @@ fn add_by_mulders(
 ) {
   require mulders_threshold <= b.size <= a.size, 2 * a.size <= 3 * b.size
   require -total.size <= first <= b.size, scratch.size >= 29 * b.size / 4
-  decreases (b.size, 0)
+  decreases (a.size + b.size, 0)
 
   strip = b.size * 3 / 10
   match corner {
@@ -223,6 +264,11 @@ fn sum_around_square(
   edit scratch: [u64],
   edit tally: Tally,
 ) {
+  require 0 < side <= b.size <= a.size, side < a.size
+  require scratch.size >= scratch_size(side, out.size)
+  require scratch.size >= scratch_for_part(out.size, a.size - side)
+  decreases (a.size + b.size, 0)
+
   (m, n) = (a.size - side, b.size - side)
   match corner {
     :low => {
@@ -261,6 +307,8 @@ fn add_product(
   _ = words.add(edit total[start - first..], scratch[start..end])
 }
 
+inline fn scratch_for_part(width: Size, short: Size) -> Int { 3 * width + 6 * short }
+
 // Like `add_product`, but adds an estimate.
 fn add_band(
   edit total: [u64],
@@ -271,8 +319,8 @@ fn add_band(
   edit tally: Tally,
 ) {
   require -(1 << 58) <= first <= 1 << 58
-  require scratch.size >= 3 * min(total.size, a.size + b.size) + 6 * min(a.size, b.size)
-  decreases (min(a.size, b.size), 3)
+  require scratch.size >= scratch_for_part(min(total.size, a.size + b.size), min(a.size, b.size))
+  decreases (a.size + b.size, 3)
 
   start = max(first, 0)
   width = min(first + total.size, a.size + b.size) - start

@@ -47,7 +47,16 @@ test "bands with a large corner cut off are within their bound" {
 test "bands that are long enough for transforms are within their bound" {
   var rng = random.new(23)
   pattern = each(Pattern.all)
-  (m, n) = each((256, 256), (257, 256), (300, 290), (470, 300), (512, 256), (530, 512), (700, 130))
+  (m, n) = each(
+    (256, 256),
+    (257, 256),
+    (300, 290),
+    (470, 300),
+    (512, 256),
+    (530, 512),
+    (700, 130),
+    (600, 300),
+  )
   a = operand(edit rng, pattern, m)
   b = operand(edit rng, pattern, n)
   product = Nat.from_limbs(a).mul(Nat.from_limbs(b)).low_limbs(m + n)

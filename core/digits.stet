@@ -65,7 +65,15 @@ pub simd fn estimate(
 
     for v in 0..vectors {
       words = join(carries.propagate(strip.lows[v], strip.highs[v]))
-      lanes.store(edit out, edit guards, done, words, vector_words)
+
+      // The first vector of a window has its two guard words, and then the window's own.
+      if done == -2 and guards.size == 2 and out.size >= 8 {
+        for k in 0..2 { guards[k] = words[k] }
+        for k in 0..8 { out[k] = words[(k + 2) % 8] }
+      } else {
+        lanes.store(edit out, edit guards, done, words, vector_words)
+      }
+
       done += vector_words
     }
 

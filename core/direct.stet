@@ -10,7 +10,7 @@ import ./wrapped
 
 // A band with fewer rows or columns than these is summed faster in words.
 pub const fewest_rows = 12
-const fewest_columns = 6
+pub const fewest_columns = 6
 
 // A shortcut for a band that needs no trimming or splitting, as most don't.
 pub inline fn try_window(
@@ -24,6 +24,7 @@ pub inline fn try_window(
 ) -> Bool {
   require guards.size <= 2
 
+  if b.size < fewest_rows { return false }
   end = first + guards.size + out.size
   if not first < b.size <= a.size <= end <= a.size + b.size { return false }
   try_transform(edit out, edit guards, a, b, first, :snug, edit scratch, edit tally)
@@ -122,6 +123,17 @@ pub inline fn square_within(size: Size, scratch_size: Size) -> Size {
 
   most = min(min(size, wrapped.most_side), scratch_size / 8)
   if most < 2 * terms_per_side { 0 } else { 1 << (most.bit_width() - 1) }
+}
+
+// The most rows of a middle product with `width` columns that make one transform, or 0.
+pub fn rows_within(width: Size, scratch_size: Int) -> Size {
+  side = square_within(width, max(scratch_size, 0))
+  if side == 0 or width >= 2 * side { return 0 }
+
+  // Only the longest transforms run short of precision.
+  var rows = 2 * side - width
+  while rows >= 8 and not wrapped.is_precise(width + rows, rows, side) { rows -= rows / 8 }
+  rows
 }
 
 // The terms in a band, which are the rectangle's but for a triangle at each end.

@@ -61,7 +61,15 @@ pub inline fn store(edit out: [u64], edit guards: [u64], at: Int, lanes: Lanes, 
   if 0 <= at <= out.size - 8 {
     for k in 0..8 { out[at + k] = lanes[k] }
   } else {
-    for i in max(at, -guards.size)..min(at + count, 0) { guards[guards.size + i] = lanes[i - at] }
-    for i in max(at, 0)..min(at + count, out.size) { out[i] = lanes[i - at] }
+    var k = 0
+    while k < count and at + k < out.size {
+      if at + k >= 0 {
+        out[at + k] = lanes[k]
+      } else if at + k >= -guards.size {
+        guards[guards.size + at + k] = lanes[k]
+      }
+
+      k += 1
+    }
   }
 }
