@@ -121,7 +121,7 @@ fn estimate_trimmed(
   }
 
   slab = if is_narrow and n <= 2 * out.size {
-    direct.rows_within(out.size, scratch.size - out.size)
+    direct.rows_within(out.size, max(scratch.size - out.size, 0))
   } else {
     0
   }

@@ -46,9 +46,9 @@ pub inline fn try_digits(
   require first < b.size <= a.size <= first + guards.size + out.size, guards.size <= 2
 
   if b.size < fewest_rows or b.size > digits.most_rows or out.size < fewest_columns { return false }
-  if scratch.size < digits.scratch_size(a.size, b.size) { return false }
+  if a.size > most_words or scratch.size < digits.scratch_size(a.size, b.size) { return false }
   digits.estimate(edit out, edit guards, a, b, first, edit scratch)
-  tally.multiplications += terms(a.size, b.size, first, guards.size + out.size)
+  tally.count(terms(a.size, b.size, first, guards.size + out.size))
   true
 }
 
@@ -112,7 +112,7 @@ fn try_long_transform(
   _ = words.add(edit out[out.size - 2..], corner)
 
   // Two of its multiplications take about as long as one of words does in digits.
-  tally.multiplications += wrapped.float_multiplications(side) / 2
+  tally.count(wrapped.float_multiplications(side) / 2)
   true
 }
 
@@ -126,8 +126,8 @@ pub inline fn square_within(size: Size, scratch_size: Size) -> Size {
 }
 
 // The most rows of a middle product with `width` columns that make one transform, or 0.
-pub fn rows_within(width: Size, scratch_size: Int) -> Size {
-  side = square_within(width, max(scratch_size, 0))
+pub fn rows_within(width: Size, scratch_size: Size) -> Size {
+  side = square_within(width, scratch_size)
   if side == 0 or width >= 2 * side { return 0 }
 
   // Only the longest transforms run short of precision.
@@ -136,10 +136,13 @@ pub fn rows_within(width: Size, scratch_size: Int) -> Size {
   rows
 }
 
+// No vector method is given a longer operand, so that its terms can be counted in an Int.
+const most_words = 1 << 30
+
 // The terms in a band, which are the rectangle's but for a triangle at each end.
-inline fn terms(a_size: Size, b_size: Size, first: Size, width: Size) -> i128 {
-  require first < b_size <= a_size <= first + width, b_size <= digits.most_rows
+inline fn terms(a_size: Size, b_size: Size, first: Size, width: Size) -> Int {
+  require first < b_size <= a_size <= first + width, a_size <= most_words
 
   above = max(a_size + b_size - 1 - first - width, 0)
-  i128(a_size) * b_size - (first * (first + 1) + above * (above + 1)) / 2
+  a_size * b_size - (first * (first + 1) + above * (above + 1)) / 2
 }

@@ -21,7 +21,7 @@ pub fn multiply_negacyclic(edit a: [u64], edit b: [u64]) {
   rows = a.size / row_size
   if rows == 1 {
     multiply_row(edit a, b, Complex { re: 0.0, im: 1.0 })
-  } else if rows.trailing_zeros() % 2 == 0 {
+  } else if rows >= 4 and rows.trailing_zeros() % 2 == 0 {
     multiply_block(edit a, edit b, 1)
   } else {
     multiply_by_halves(edit a, edit b)
@@ -32,6 +32,7 @@ pub fn multiply_negacyclic(edit a: [u64], edit b: [u64]) {
 // kind.
 pub simd fn multiply_cyclic(edit a: [u64], edit b: [u64]) {
   require b.size == a.size, row_size <= a.size <= row_size * most_rows
+  decreases a.size
 
   half = a.size / (2 * row_size) * row_size
   if half == 0 {
@@ -42,6 +43,8 @@ pub simd fn multiply_cyclic(edit a: [u64], edit b: [u64]) {
   split_cyclic(edit a, half)
   split_cyclic(edit b, half)
   multiply_negacyclic(edit a[half..2 * half], edit b[half..2 * half])
+
+  // allow(deep-input): each level halves the size
   multiply_cyclic(edit a[..half], edit b[..half])
   for row in 0..half / row_size {
     at = row * row_size
@@ -97,7 +100,7 @@ simd fn multiply_by_halves(edit a: [u64], edit b: [u64]) {
   root = roots.of_block[1].square
   split_in_two(edit a, half, root)
   split_in_two(edit b, half, root)
-  if half == row_size {
+  if half < 4 * row_size {
     multiply_row(edit a, b, root)
     multiply_row(edit a[half..], b[half..], Complex { re: -root.re, im: -root.im })
   } else {
@@ -126,11 +129,13 @@ inline fn split_in_two(edit x: [u64], half: Size, root: Complex) {
 
 // Sets `a` to its product with `b` in a block whose rows are a power of four, times their number.
 simd fn multiply_block(edit a: [u64], edit b: [u64], block: Size) {
-  require b.size == a.size, a.size >= 4 * row_size
+  require b.size == a.size, 4 * row_size <= a.size <= row_size * most_rows
+  require block < roots.block_count, (block + 1) * a.size <= 2 * row_size * most_rows
+  decreases a.size
 
   w = roots.of_block[block]
   quarter = a.size / (4 * row_size) * row_size
-  if quarter == row_size {
+  if quarter < 4 * row_size {
     multiply_four_rows(edit a, b, w)
     return
   }
@@ -139,6 +144,8 @@ simd fn multiply_block(edit a: [u64], edit b: [u64], block: Size) {
   split_all(edit b, quarter, w)
   for part in 0..4 {
     (start, end) = (part * quarter, (part + 1) * quarter)
+
+    // allow(deep-input): each level quarters the size
     multiply_block(edit a[start..end], edit b[start..end], 4 * block + part)
   }
 

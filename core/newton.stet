@@ -60,7 +60,7 @@ pub inline fn approximate(
   shift = divisor[divisor.size - 1].bit_width() - 1
   is_short = products is :windows and out.size <= min(divisor.size, longest_unrolled)
   is_sure = if is_short and not needs_guard_word(longest_unrolled, shift) {
-    tally.multiplications += unrolled_multiplications[out.size]
+    tally.count(unrolled_multiplications[out.size])
     choose_approximate<1, longest_unrolled>(edit out, divisor, shift)
   } else {
     approximate_any(edit out, divisor, shift, products, edit scratch, edit tally)
@@ -167,13 +167,14 @@ fn estimate(
 
   size = fraction.size
   if size == 1 or (size <= longest_unrolled and products is :windows) {
-    tally.multiplications += unrolled_multiplications[size]
+    tally.count(unrolled_multiplications[size])
     choose_estimate<1, longest_unrolled>(edit y[2..], fraction)
     return
   }
 
-  // allow(deep-input): each level halves the size
   gained = size - known_size(size)
+
+  // allow(deep-input): each level halves the size
   estimate(edit y[gained..], fraction[gained..], products, edit scratch, edit tally)
   refine(edit y, gained, fraction, products, edit scratch, edit tally)
 }
@@ -281,18 +282,26 @@ fn approximate_unrolled<size>(edit out: [u64], divisor: [u64], shift: Int) -> Bo
 }
 
 // What `estimate_unrolled` multiplies, for each size.
-const unrolled_multiplications: List<u32> =
-  List.filled_by(longest_unrolled + 1, size => u32(multiplications_to(size)))
+const unrolled_multiplications: List<Size> =
+  List.filled_by(longest_unrolled + 1, size => multiplications_to(size))
 
 fn multiplications_to(size: Size) -> Int {
-  if size <= 1 { return 0 }
-  known = known_size(size)
-  gained = size - known
-  multiplications_to(known)
-    + known * (gained + 2)
-    - 1
-    + (gained + 1) * (gained + 2) / 2
-    - Int(known == gained)
+  require size <= longest_unrolled
+
+  var total = 0, reached = size
+  while reached > 1 {
+    invariant 0 <= total <= 1000 * (size - reached)
+
+    known = known_size(reached)
+    gained = reached - known
+    middle = known * (gained + 2) - 1
+    high = (gained + 1) * (gained + 2) / 2 - Int(known == gained)
+    terms = middle + high
+    total += terms
+    reached = known
+  }
+
+  total
 }
 
 // Finds the copy of `estimate_unrolled` for y.size, among those from `least` to `most`.

@@ -31,18 +31,16 @@ fn angle_of(block: Size) -> u16 {
   angle
 }
 
-// The point on the unit circle at an angle. The transform's bound on its error needs each part to
-// be within 2^-54 + 2^-57, so they're summed from their series in integers, and only then rounded.
+// The point on the unit circle at an angle.
 fn point(angle: Size) -> Complex {
-  radians = (pi * (angle % (turn / 4))) / (turn / 2)
-  var parts = [i128(0); 4], term = one
-  for n in 0..28 {
-    parts[n % 4] = parts[n % 4] + term
-    term = term * radians / one / (n + 1)
+  within = angle % (turn / 4)
+  (cos, sin) = if within <= turn / 8 {
+    cos_and_sin(within)
+  } else {
+    mirrored = cos_and_sin(turn / 4 - within)
+    (mirrored.1, mirrored.0)
   }
 
-  cos = F64(Int(parts[0] - parts[2])) / F64(Int(one))
-  sin = F64(Int(parts[1] - parts[3])) / F64(Int(one))
   match angle / (turn / 4) % 4 {
     0 => Complex { re: cos, im: sin }
     1 => Complex { re: -sin, im: cos }
@@ -51,5 +49,25 @@ fn point(angle: Size) -> Complex {
   }
 }
 
-const one: i128 = 1 << 62
-const pi: i128 = 0xc90f_daa2_2168_c235
+const one: u64 = 1 << 62
+
+// An eighth of a turn, in units of 2^-64 radians.
+const eighth: i128 = 0xc90f_daa2_2168_c235
+
+// The bound on a transform's error needs each of these to be within 2^-54 + 2^-57. So their series
+// are summed in integers, and only then rounded.
+fn cos_and_sin(angle: Size) -> (F64, F64) {
+  require angle <= turn / 8
+
+  x = u64(eighth * angle / (turn / 8))
+  square = x.mul_high(x)
+  var cos = one, sin_over_x = one
+  for n in reverse 1..12 {
+    invariant cos <= one, sin_over_x <= one
+
+    cos = one - cos.mul_high(square) / u64(2 * n * (2 * n - 1))
+    sin_over_x = one - sin_over_x.mul_high(square) / u64(2 * n * (2 * n + 1))
+  }
+
+  (F64(cos) / F64(one), F64(sin_over_x.mul_high(x)) / F64(one))
+}

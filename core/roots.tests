@@ -1,3 +1,5 @@
+const unit: i128 = 1 << 62
+
 // A float between -1 and 1, in units of 2^-62.
 fn fixed(x: F64) -> i128 { (x * F64(1 << 62)).to_int() else panic("it's at most 1") }
 
@@ -6,17 +8,17 @@ fn bisect(edit points: [(i128, i128)], from: Size, to: Size) {
   if to - from < 2 { return }
   (re, im) = (points[from].0 + points[to].0, points[from].1 + points[to].1)
   square = (re * re + im * im) / 4
-  var length = one
+  var length = unit
   for _ in 0..8 { length = (length + square / length) / 2 }
-  points[(from + to) / 2] = (re * one / (2 * length), im * one / (2 * length))
+  points[(from + to) / 2] = (re * unit / (2 * length), im * unit / (2 * length))
   bisect(edit points, from, (from + to) / 2)
   bisect(edit points, (from + to) / 2, to)
 }
 
 test "each point is as near to the circle's as the bound on a transform's error needs" {
   quarter = turn / 4
-  var points = List.filled(quarter + 1, (one, i128(0)))
-  points[quarter] = (0, one)
+  var points = List.filled(quarter + 1, (unit, i128(0)))
+  points[quarter] = (0, unit)
   bisect(edit points, 0, quarter)
   for angle in 0..turn by 4 {
     var expected = points[angle % quarter]

@@ -54,14 +54,14 @@ pub inline fn low_half(edit out: [u64], a: [u64], b: [u64], edit tally: Tally) {
   require 1 <= out.size <= longest_half, a.size == out.size, b.size == out.size
 
   _ = choose<1, 0, 1, longest_half>(edit out, a, b)
-  tally.multiplications += out.size * (out.size + 1) / 2
+  tally.count(out.size * (out.size + 1) / 2)
 }
 
 // Sets `out` to the high half, but for carries from below two guard words. Returns the upper one.
 pub inline fn high_half(edit out: [u64], a: [u64], b: [u64], edit tally: Tally) -> u64 {
   require 1 <= out.size <= longest_half, a.size == out.size, b.size == out.size
 
-  tally.multiplications += out.size * (out.size + 3) / 2 - 1
+  tally.count(out.size * (out.size + 3) / 2 - 1)
   choose<1, 1, 1, longest_half>(edit out, a, b)
 }
 
@@ -69,7 +69,7 @@ pub inline fn high_half(edit out: [u64], a: [u64], b: [u64], edit tally: Tally) 
 pub inline fn middle_third(edit out: [u64], a: [u64], b: [u64], edit tally: Tally) -> u64 {
   require 1 <= out.size <= longest_middle, a.size == 2 * out.size, b.size == out.size
 
-  tally.multiplications += out.size * (out.size + 2) - 1
+  tally.count(out.size * (out.size + 2) - 1)
   choose<2, 1, 1, longest_middle>(edit out, a, b)
 }
 

@@ -6,6 +6,12 @@ import u128 { U128 }
 // Counts work where it's done.
 pub data Tally { multiplications: i128 = 0, widenings: Int = 0 }
 
+pub inline fn Tally.count(edit self, multiplications: Int) {
+  require multiplications >= 0
+
+  @multiplications += multiplications
+}
+
 // Returns the low and high words of x * y + c + d, which always fits in two.
 pub inline fn mul_add(x: u64, y: u64, c: u64, d: u64) -> (u64, u64) {
   sum = u128.mul_wide(x, y).wrapping_add(U128 { low: c }).wrapping_add(U128 { low: d })
