@@ -21,12 +21,30 @@ fn main() {
     check(edit rng, a, runs(edit rng, 1 + rng.below(900)))
   }
 
+  // Halves and middle thirds on each side of every transform's size, where the methods change.
+  for side in [128, 256, 512, 1024, 2048, 4096, 8192] {
+    for n in [side * 7 / 8, side - 1, side, side + 1, side * 5 / 4] {
+      check(edit rng, noise(edit rng, n), noise(edit rng, n))
+      check(edit rng, largest_digits(edit rng, 2 * n), largest_digits(edit rng, n))
+    }
+  }
+
   Console.print("all answers agree")
 }
 
 fn check(edit rng: Rng, a: [u64], b: [u64]) {
   size = a.size + b.size
   product = Nat.from_limbs(a).mul(Nat.from_limbs(b)).low_limbs(size)
+  var all = List.filled(size, ones)
+  var space = List.filled(mulwindow.scratch_size(a.size, b.size, size), ones)
+  _ = mulwindow.full(edit all, a, b, edit space)
+  if all != product { fail wrong("full", a, b) }
+
+  space.truncate(mulwindow.scratch_size(a.size, b.size, b.size))
+  all[..b.size].fill(ones)
+  _ = mulwindow.low(edit all[..b.size], a, b, edit space)
+  if all != product { fail wrong("low", a, b) }
+
   any_start = rng.below(size)
   for (start, end) in [
     (0, size),
@@ -39,6 +57,12 @@ fn check(edit rng: Rng, a: [u64], b: [u64]) {
     var scratch = List.filled(mulwindow.scratch_size(a.size, b.size, out.size), ones)
     _ = mulwindow.window(edit out, a, b, start, edit scratch)
     if out != product[start..end] { fail wrong("window {start}..{end}", a, b) }
+
+    error = mulwindow.approximate_window(edit out, a, b, start, edit scratch).max_error
+    raised = Nat.from_limbs(out).add(Nat.from_u64(u64(error)))
+    if out != product[start..end] and raised != Nat.from_limbs(product[start..end]) {
+      fail wrong("approximate window {start}..{end}", a, b)
+    }
   }
 
   if b[b.size - 1] == 0 { return }
@@ -57,6 +81,12 @@ fn wrong(operation: Str, a: [u64], b: [u64]) -> WrongAnswer {
 }
 
 fn noise(edit rng: Rng, size: Size) -> List<u64> { List.filled_by(size, _ => rng.next()) }
+
+// A transform rounds the most when its signed digits are all as large as they can be.
+fn largest_digits(edit rng: Rng, size: Size) -> List<u64> {
+  choices = [u64(0x8000_8000_8000_8000), 0x7fff_7fff_7fff_7fff, 0x7fff_8000_7fff_8000]
+  List.filled(size, choices[rng.below(3)])
+}
 
 // Long runs of zeros and of ones, with some noise between them, make for long runs of carries.
 fn runs(edit rng: Rng, size: Size) -> List<u64> {
