@@ -1,7 +1,8 @@
 # Notes
 
 ## Open questions
-- The spec gives no sizes. The package is tuned for a few words up to some thousands, where Karatsuba is what standard libraries use. Longer numbers work, but there's no Toom-Cook or FFT for them.
+- The spec gives no sizes. The package is tuned for a few words up to some tens of thousands. Longer numbers work, but their time grows as with Karatsuba's method, since transforms stop at 8,192 words.
+- The spec asks to skip partial products. From about 240 words a transform is much faster than skipping them, but a half that fills one costs what the full product does. Time is taken to matter more, and Mulders' splitting is used between the transforms' sizes and beyond them.
 - The spec doesn't say which reciprocal. It's taken to be the one that division needs: the quotient of a run of all-ones words by the divisor, to as many words as the caller asks for.
 
 ## Rules that must always hold
@@ -14,5 +15,6 @@
 
 ## Other rules that a user would notice
 - An approximate window never wraps around from zero to all ones. Where a missing carry could do that, `approximate_window` widens as `window` does, and returns the exact words. `approximate_high` never widens.
+- Which calls are too close to call depends on the method, and so on the operands' sizes. An approximate reciprocal is unsure on fewer than one in four billion random divisors.
 - An operand with no words is zero, and an empty `out` is allowed.
 - A divisor needn't have its top bit set, and a reciprocal may be longer or shorter than its divisor.

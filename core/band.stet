@@ -77,6 +77,20 @@ pub fn estimate(
   )
 }
 
+// Does what `estimate` does and returns true, if the band suits one vector method as it is. That's
+// quicker to find out than which way to split it.
+pub inline fn try_shortcut(
+  edit out: [u64],
+  a: [u64],
+  b: [u64],
+  first: Size,
+  edit scratch: [u64],
+  edit tally: Tally,
+) -> Bool {
+  var guards = [u64(0); 0]
+  direct.try_window(edit out, edit guards, a, b, first, edit scratch, edit tally)
+}
+
 fn estimate_trimmed(
   edit out: [u64],
   a: [u64],
@@ -103,22 +117,15 @@ fn estimate_trimmed(
   // If a transform would be nearly half empty, it's better to use a smaller one and split off the
   // rest.
   side = if has_large_corner and not is_narrow { direct.square_within(n, scratch.size) } else { 0 }
-  can_split = side < m < 2 * side and scratch.size >= scratch_for_part(out.size, m - side)
-  fit = if can_split { direct.Fit.snug } else { direct.Fit.loose }
-  var no_guards = [u64(0); 0]
-  if direct.try_transform(edit out, edit no_guards, a, b, first, fit, edit scratch, edit tally) {
+  if side < m < 2 * side and scratch.size >= scratch_for_part(out.size, m - side) {
+    if not try_shortcut(edit out, a, b, first, edit scratch, edit tally) {
+      sum_around_square(edit out, a, b, first, side, corner, edit scratch, edit tally)
+    }
+
     return
   }
 
-  if can_split {
-    sum_around_square(edit out, a, b, first, side, corner, edit scratch, edit tally)
-    return
-  }
-
-  if min(n, out.size) < digits_limit
-      and direct.try_digits(edit out, edit no_guards, a, b, first, edit scratch, edit tally) {
-    return
-  }
+  if direct.try_band(edit out, a, b, first, digits_limit, edit scratch, edit tally) { return }
 
   slab = if is_narrow and n <= 2 * out.size {
     direct.rows_within(out.size, max(scratch.size - out.size, 0))

@@ -12,7 +12,29 @@ import ./wrapped
 pub const fewest_rows = 12
 pub const fewest_columns = 6
 
-// A shortcut for a band that needs no trimming or splitting, as most don't.
+// Sets `out` as `band.estimate` does and returns true, or else leaves it alone. Digits are only
+// tried if the band has fewer rows or columns than `limit`, since beyond that it's better to split
+// it.
+pub inline fn try_band(
+  edit out: [u64],
+  a: [u64],
+  b: [u64],
+  first: Size,
+  limit: Size,
+  edit scratch: [u64],
+  edit tally: Tally,
+) -> Bool {
+  require b.size <= a.size <= first + out.size, first < b.size or b.is_empty()
+
+  if b.size < fewest_rows { return false }
+  var guards = [u64(0); 0]
+  try_transform(edit out, edit guards, a, b, first, :loose, edit scratch, edit tally)
+    or (min(b.size, out.size) < limit
+      and try_digits(edit out, edit guards, a, b, first, edit scratch, edit tally))
+}
+
+// A shortcut for a band that needs no trimming or splitting, as most don't. Its lowest words go to
+// `guards`, so that a window needs no copying and leaves all of the scratch space for a transform.
 pub inline fn try_window(
   edit out: [u64],
   edit guards: [u64],
@@ -32,9 +54,7 @@ pub inline fn try_window(
       and try_digits(edit out, edit guards, a, b, first, edit scratch, edit tally))
 }
 
-// Sets `guards` and then `out` as `band.estimate` sets one slice, and returns true, or else leaves
-// them alone. Most callers have no guard words to keep apart.
-pub inline fn try_digits(
+inline fn try_digits(
   edit out: [u64],
   edit guards: [u64],
   a: [u64],
@@ -56,10 +76,9 @@ pub inline fn try_digits(
 const terms_per_side = 120
 
 // Transforms come only in powers of two, and a snug one is over three quarters full.
-pub type Fit = snug | loose
+type Fit = snug | loose
 
-// Like `try_digits`.
-pub inline fn try_transform(
+inline fn try_transform(
   edit out: [u64],
   edit guards: [u64],
   a: [u64],

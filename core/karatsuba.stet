@@ -23,26 +23,7 @@ pub fn multiply(edit out: [u64], a: [u64], b: [u64], edit scratch: [u64], edit t
   decreases (out.size, 1)
 
   (long, short) = if a.size >= b.size { (a, b) } else { (b, a) }
-  var no_guards = [u64(0); 0]
-  if short.size > 0
-      and direct.try_transform(
-        edit out,
-        edit no_guards,
-        long,
-        short,
-        0,
-        :loose,
-        edit scratch,
-        edit tally,
-      ) {
-    return
-  }
-
-  if 0 < short.size < digits_limit
-      and direct.try_digits(edit out, edit no_guards, long, short, 0, edit scratch, edit tally) {
-    return
-  }
-
+  if direct.try_band(edit out, long, short, 0, digits_limit, edit scratch, edit tally) { return }
   if short.size < threshold {
     schoolbook.multiply(edit out, long, short, edit tally)
   } else if short.size <= (long.size + 1) / 2 {

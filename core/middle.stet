@@ -33,22 +33,9 @@ pub fn multiply(edit out: [u64], a: [u64], b: [u64], edit scratch: [u64], edit t
   decreases (a.size, 2)
 
   width = out.size - 2
-  var no_guards = [u64(0); 0]
   if min(b.size, width) < threshold {
     multiply_by_schoolbook(edit out, a, b, edit tally)
-  } else if direct.try_transform(
-    edit out,
-    edit no_guards,
-    a,
-    b,
-    b.size - 1,
-    :loose,
-    edit scratch,
-    edit tally,
-  ) {
-    square_off(edit out, a, b, edit tally)
-  } else if min(b.size, width) < digits_limit
-      and direct.try_digits(edit out, edit no_guards, a, b, b.size - 1, edit scratch, edit tally) {
+  } else if direct.try_band(edit out, a, b, b.size - 1, digits_limit, edit scratch, edit tally) {
     square_off(edit out, a, b, edit tally)
   } else if width % 2 == 1 {
     var last_column = [u64(0); 3]

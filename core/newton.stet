@@ -7,7 +7,6 @@
 // high words matter.
 
 import ./band
-import ./direct
 import ./karatsuba
 import ./unrolled
 import ./windows
@@ -237,8 +236,7 @@ inline fn multiply(
 
   match products {
     :windows => {
-      var no_guards = [u64(0); 0]
-      if not direct.try_window(edit out, edit no_guards, a, b, first, edit scratch, edit tally) {
+      if not band.try_shortcut(edit out, a, b, first, edit scratch, edit tally) {
         band.estimate(edit out, a, b, first, edit scratch, edit tally)
       }
     }

@@ -45,11 +45,8 @@ pub inline fn low(edit out: [u64], a: [u64], b: [u64], edit scratch: [u64], edit
 
   if a.size == out.size and b.size == out.size and 1 <= out.size <= unrolled.longest_half {
     unrolled.low_half(edit out, a, b, edit tally)
-  } else {
-    var no_guards = [u64(0); 0]
-    if not direct.try_window(edit out, edit no_guards, a, b, 0, edit scratch, edit tally) {
-      band.estimate(edit out, a, b, 0, edit scratch, edit tally)
-    }
+  } else if not band.try_shortcut(edit out, a, b, 0, edit scratch, edit tally) {
+    band.estimate(edit out, a, b, 0, edit scratch, edit tally)
   }
 }
 
@@ -97,22 +94,15 @@ fn estimate_any(
     return true
   }
 
+  first = max(start - guard_size, 0)
   var guards = [u64(0); guard_size]
-  if not (start >= guard_size
-      and direct.try_window(
-        edit out,
-        edit guards,
-        a,
-        b,
-        start - guard_size,
-        edit scratch,
-        edit tally,
-      )) {
+  is_done = start >= guard_size
+    and direct.try_window(edit out, edit guards, a, b, first, edit scratch, edit tally)
+  if not is_done {
     // The band goes at the end of the scratch space, since vectors are faster where it's aligned.
-    guard_count = min(start, guard_size)
-    rest = scratch.size - out.size - guard_count
-    band.estimate(edit scratch[rest..], a, b, start - guard_count, edit scratch[..rest], edit tally)
-    out.copy_from(scratch[rest + guard_count..])
+    rest = scratch.size - out.size - (start - first)
+    band.estimate(edit scratch[rest..], a, b, first, edit scratch[..rest], edit tally)
+    out.copy_from(scratch[scratch.size - out.size..])
     guards[1] = scratch[rest + 1]
   }
 
