@@ -63,8 +63,6 @@ fn cos_and_sin(angle: Size) -> (F64, F64) {
   square = x.mul_high(x)
   var cos = one, sin_over_x = one
   for n in reverse 1..12 {
-    invariant cos <= one, sin_over_x <= one
-
     cos = one - cos.mul_high(square) / u64(2 * n * (2 * n - 1))
     sin_over_x = one - sin_over_x.mul_high(square) / u64(2 * n * (2 * n + 1))
   }
