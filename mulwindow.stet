@@ -11,6 +11,7 @@ must only panic explicitly
 
 import ./core/karatsuba
 import ./core/newton
+import ./core/numbers
 import ./core/windows
 import ./core/words { Tally }
 
@@ -179,14 +180,14 @@ fn work_of(tally: Tally) -> Work {
 
 // The claims above are written in these terms, whose arithmetic is exact. They're never compiled.
 
-pub spec fn value(words: [u64]) -> Int {
-  if words.size == 0 { 0 } else { words[0] + (u64.max_value() + 1) * value(words[1..]) }
-}
+// words[0] + words[1] B + words[2] B^2 and so on, where B is 2^64.
+pub spec fn value(words: [u64]) -> Int { numbers.value(words) }
 
+// B to the power of `position`.
 pub spec fn weight(position: Int) -> Int {
   claim result > 0
 
-  if position <= 0 { 1 } else { (u64.max_value() + 1) * weight(position - 1) }
+  numbers.weight(position)
 }
 
 pub spec fn product_words(a: [u64], b: [u64], start: Int, count: Int) -> Int {

@@ -2,6 +2,7 @@
 // 64-bit words with the lowest first, and B is 2^64.
 
 import u128 { U128 }
+import ./numbers { base, value, weight }
 
 // Counts work where it's done.
 pub data Tally { multiplications: i128 = 0, widenings: Int = 0 }
@@ -14,23 +15,35 @@ pub inline fn Tally.count(edit self, multiplications: Int) {
 
 // Returns the low and high words of x * y + c + d, which always fits in two.
 pub inline fn mul_add(x: u64, y: u64, c: u64, d: u64) -> (u64, u64) {
+  claim result.0 + base() * result.1 == x * y + c + d
+
   sum = u128.mul_wide(x, y).wrapping_add(U128 { low: c }).wrapping_add(U128 { low: d })
   (sum.low, sum.high)
 }
 
 pub inline fn accumulate(edit total: U128, word: u64) {
+  claim if (old total).value() + word < base() * base() {
+    total.value() == (old total).value() + word
+  }
+
   total = total.wrapping_add(U128 { low: word })
 }
 
 // The compiler turns a run of these into a chain of add-with-carry instructions, but only when the
 // carry is written in just this way.
 pub inline fn add_with_carry(x: u64, y: u64, carry: u64) -> (u64, u64) {
+  claim if carry <= 1 { result.0 + base() * result.1 == x + y + carry }
+  claim result.1 <= 1
+
   partial = x +% y
   sum = partial +% carry
   (sum, u64(partial < x) | u64(sum < partial))
 }
 
 pub inline fn subtract_with_borrow(x: u64, y: u64, borrow: u64) -> (u64, u64) {
+  claim if borrow <= 1 { result.0 - base() * result.1 == x - y - borrow }
+  claim result.1 <= 1
+
   partial = x -% y
   (partial -% borrow, u64(x < y) | u64(partial < borrow))
 }
@@ -38,10 +51,21 @@ pub inline fn subtract_with_borrow(x: u64, y: u64, borrow: u64) -> (u64, u64) {
 // Adds a word, and returns what's carried out of the top.
 pub inline fn add_word(edit total: [u64], word: u64) -> u64 {
   claim result <= max(word, 1)
+  claim value(total) + weight(total.size) * result == value(old total) + word
 
   var carry = word
-  for edit x in total {
+  for i, edit x in total {
+    invariant total[i..] == (old total)[i..]
+    invariant value(total[..i]) + weight(i) * carry == value((old total)[..i]) + word
+
     x = x +% carry
+    proof {
+      numbers.one_more_word(total, i)
+      numbers.one_more_word(old total, i)
+      numbers.split_at(total, i + 1)
+      numbers.split_at(old total, i + 1)
+    }
+
     if x >= carry { return 0 }
     carry = 1
   }
@@ -51,10 +75,22 @@ pub inline fn add_word(edit total: [u64], word: u64) -> u64 {
 
 // Subtracts a word, and returns what's borrowed from above the top.
 pub inline fn subtract_word(edit total: [u64], word: u64) -> u64 {
+  claim value(total) - weight(total.size) * result == value(old total) - word
+
   var borrow = word
-  for edit x in total {
+  for i, edit x in total {
+    invariant total[i..] == (old total)[i..]
+    invariant value(total[..i]) - weight(i) * borrow == value((old total)[..i]) - word
+
     had_enough = x >= borrow
     x = x -% borrow
+    proof {
+      numbers.one_more_word(total, i)
+      numbers.one_more_word(old total, i)
+      numbers.split_at(total, i + 1)
+      numbers.split_at(old total, i + 1)
+    }
+
     if had_enough { return 0 }
     borrow = 1
   }
@@ -66,32 +102,64 @@ pub inline fn subtract_word(edit total: [u64], word: u64) -> u64 {
 pub fn add(edit total: [u64], x: [u64]) -> u64 {
   require x.size <= total.size
   claim result <= 1
+  claim value(total) + weight(total.size) * result == value(old total) + value(x)
 
   var carry: u64 = 0
-  for i in 0..x.size { (total[i], carry) = add_with_carry(total[i], x[i], carry) }
+  for i in 0..x.size {
+    invariant carry <= 1, total[i..] == (old total)[i..]
+    invariant value(total[..i]) + weight(i) * carry == value((old total)[..i]) + value(x[..i])
 
-  add_word(edit total[x.size..], carry)
+    (total[i], carry) = add_with_carry(total[i], x[i], carry)
+    proof numbers.one_more_word_of_each(total, old total, x, i)
+  }
+
+  last_carry = add_word(edit total[x.size..], carry)
+  proof {
+    numbers.split_at(total, x.size)
+    numbers.split_at(old total, x.size)
+    numbers.weights_multiply(x.size, total.size - x.size)
+  }
+
+  last_carry
 }
 
 // Subtracts a number that's no longer than `total`, and returns the borrow.
 pub fn subtract(edit total: [u64], x: [u64]) -> u64 {
   require x.size <= total.size
+  claim value(total) - weight(total.size) * result == value(old total) - value(x)
 
   var borrow: u64 = 0
   for i in 0..x.size {
+    invariant borrow <= 1, total[i..] == (old total)[i..]
+    invariant value(total[..i]) - weight(i) * borrow == value((old total)[..i]) - value(x[..i])
+
     (total[i], borrow) = subtract_with_borrow(total[i], x[i], borrow)
+    proof numbers.one_more_word_of_each(total, old total, x, i)
   }
 
-  subtract_word(edit total[x.size..], borrow)
+  last_borrow = subtract_word(edit total[x.size..], borrow)
+  proof {
+    numbers.split_at(total, x.size)
+    numbers.split_at(old total, x.size)
+    numbers.weights_multiply(x.size, total.size - x.size)
+  }
+
+  last_borrow
 }
 
 // Sets `out` to x + y, and returns the carry.
 pub fn set_sum(edit out: [u64], x: [u64], y: [u64]) -> u64 {
   require x.size == out.size, y.size == out.size
   claim result <= 1
+  claim value(out) + weight(out.size) * result == value(x) + value(y)
 
   var carry: u64 = 0
-  for i in 0..out.size { (out[i], carry) = add_with_carry(x[i], y[i], carry) }
+  for i in 0..out.size {
+    invariant carry <= 1, value(out[..i]) + weight(i) * carry == value(x[..i]) + value(y[..i])
+
+    (out[i], carry) = add_with_carry(x[i], y[i], carry)
+    proof numbers.one_more_word_of_each(out, x, y, i)
+  }
 
   carry
 }
@@ -99,9 +167,25 @@ pub fn set_sum(edit out: [u64], x: [u64], y: [u64]) -> u64 {
 // Whether x < y, where y is no longer than x.
 pub fn is_less(x: [u64], y: [u64]) -> Bool {
   require y.size <= x.size
+  claim result == (value(x) < value(y))
+
+  proof {
+    numbers.split_at(x, y.size)
+    numbers.zeros(x[y.size..])
+    numbers.fits(y)
+  }
 
   if x[y.size..].any(word => word != 0) { return false }
   for i in reverse 0..y.size {
+    invariant value(x) - value(y) == value(x[..i]) - value(y[..i])
+
+    proof {
+      numbers.one_more_word(x, i)
+      numbers.one_more_word(y, i)
+      numbers.fits(x[..i])
+      numbers.fits(y[..i])
+    }
+
     if x[i] != y[i] { return x[i] < y[i] }
   }
 
@@ -111,20 +195,52 @@ pub fn is_less(x: [u64], y: [u64]) -> Bool {
 // Sets `out` to |x - y|, and returns whether x - y is negative.
 pub fn set_distance(edit out: [u64], x: [u64], y: [u64]) -> Bool {
   require y.size <= x.size, out.size == x.size
+  claim value(out) == if result { value(y) - value(x) } else { value(x) - value(y) }
 
   is_negative = is_less(x, y)
   (larger, smaller) = if is_negative { (y, x[..y.size]) } else { (x[..y.size], y) }
   var borrow: u64 = 0
   for i in 0..y.size {
+    invariant borrow <= 1
+    invariant value(out[..i]) - weight(i) * borrow == value(larger[..i]) - value(smaller[..i])
+
     (out[i], borrow) = subtract_with_borrow(larger[i], smaller[i], borrow)
+    proof numbers.one_more_word_of_each(out, larger, smaller, i)
   }
 
   // If x is the smaller, its remaining words are zeros and nothing is borrowed.
-  for i in y.size..x.size { (out[i], borrow) = subtract_with_borrow(x[i], 0, borrow) }
+  proof {
+    numbers.split_at(x, y.size)
+    numbers.zeros(x[y.size..])
+    numbers.fits(y)
+  }
+
+  for i in y.size..x.size {
+    invariant borrow <= 1
+    invariant value(out[..i]) - weight(i) * borrow
+      == if is_negative { value(y) - value(x) } else { value(x[..i]) - value(y) }
+
+    (out[i], borrow) = subtract_with_borrow(x[i], 0, borrow)
+    proof {
+      numbers.one_more_word(out, i)
+      numbers.one_more_word(x, i)
+    }
+  }
+
+  proof numbers.fits(out)
   is_negative
 }
 
-pub fn is_all_ones(x: [u64]) -> Bool { x.all(word => word == u64.max_value()) }
+pub fn is_all_ones(x: [u64]) -> Bool {
+  claim result == (value(x) == weight(x.size) - 1)
+
+  proof numbers.ones(x)
+  x.all(word => word == u64.max_value())
+}
 
 // The sign of a number in two's complement, given its top word.
-pub fn has_top_bit(word: u64) -> Bool { word >> 63 == 1 }
+pub fn has_top_bit(word: u64) -> Bool {
+  claim result == (2 * word >= base())
+
+  word >> 63 == 1
+}

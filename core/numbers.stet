@@ -1,0 +1,113 @@
+// What a slice of words means, and the laws of arithmetic that the proofs cite. None of this is
+// compiled.
+
+pub spec fn base() -> Int { u64.max_value() + 1 }
+
+pub spec fn value(words: [u64]) -> Int {
+  opaque
+
+  claim result >= 0
+
+  if words.size == 0 { 0 } else { words[0] + base() * value(words[1..]) }
+}
+
+// B to the power of `position`, or 1 if that's negative.
+pub spec fn weight(position: Int) -> Int {
+  opaque
+
+  claim result > 0
+
+  if position <= 0 { 1 } else { base() * weight(position - 1) }
+}
+
+pub proof fn first_weights() {
+  claim weight(0) == 1, weight(1) == base(), weight(2) == base() * base()
+}
+
+pub proof fn next_weight(position: Int) {
+  require position >= 0
+  claim weight(position + 1) == base() * weight(position)
+}
+
+pub proof fn weights_multiply(i: Int, j: Int) {
+  require i >= 0, j >= 0
+  claim weight(i + j) == weight(i) * weight(j)
+  decreases i
+
+  if i > 0 { weights_multiply(i - 1, j) }
+}
+
+pub proof fn weight_grows(i: Int, j: Int) {
+  require 0 <= i <= j
+  claim weight(i) <= weight(j)
+
+  weights_multiply(i, j - i)
+}
+
+pub proof fn fits(x: [u64]) {
+  claim value(x) < weight(x.size)
+  decreases x.size
+
+  if x.size > 0 { fits(x[1..]) }
+}
+
+pub proof fn split_at(x: [u64], at: Int) {
+  require 0 <= at <= x.size
+  claim value(x) == value(x[..at]) + weight(at) * value(x[at..])
+  decreases at
+
+  if at > 0 {
+    split_at(x[1..], at - 1)
+    prove x[1..][..at - 1] == x[..at][1..] and x[1..][at - 1..] == x[at..]
+    unfold value(x)
+    unfold value(x[..at])
+    next_weight(at - 1)
+  }
+}
+
+pub proof fn short_values(x: [u64]) {
+  claim if x.size == 0 { value(x) == 0 }
+  claim if x.size == 1 { value(x) == x[0] }
+  claim if x.size == 2 { value(x) == x[0] + base() * x[1] }
+
+  unfold value(x) 3
+}
+
+pub proof fn one_more_word(x: [u64], at: Int) {
+  require 0 <= at < x.size
+  claim value(x[..at + 1]) == value(x[..at]) + weight(at) * x[at]
+  claim weight(at + 1) == base() * weight(at)
+
+  split_at(x[..at + 1], at)
+  short_values(x[..at + 1][at..])
+}
+
+// The same for a result and its two operands.
+pub proof fn one_more_word_of_each(x: [u64], y: [u64], z: [u64], at: Int) {
+  require 0 <= at < min(x.size, min(y.size, z.size))
+  claim value(x[..at + 1]) == value(x[..at]) + weight(at) * x[at]
+  claim value(y[..at + 1]) == value(y[..at]) + weight(at) * y[at]
+  claim value(z[..at + 1]) == value(z[..at]) + weight(at) * z[at]
+  claim weight(at + 1) == base() * weight(at)
+
+  one_more_word(x, at)
+  one_more_word(y, at)
+  one_more_word(z, at)
+}
+
+pub proof fn zeros(x: [u64]) {
+  claim (value(x) == 0) == every i in 0..x.size { x[i] == 0 }
+  decreases x.size
+
+  if x.size > 0 { zeros(x[1..]) }
+}
+
+pub proof fn ones(x: [u64]) {
+  claim (value(x) == weight(x.size) - 1) == every i in 0..x.size { x[i] == u64.max_value() }
+  decreases x.size
+
+  if x.size > 0 {
+    ones(x[1..])
+    fits(x[1..])
+  }
+}
