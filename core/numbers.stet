@@ -65,6 +65,13 @@ pub proof fn split_at(x: [u64], at: Int) {
   }
 }
 
+pub proof fn split_slice(x: [u64], from: Int, at: Int, to: Int) {
+  require 0 <= from <= at <= to <= x.size
+  claim value(x[from..to]) == value(x[from..at]) + weight(at - from) * value(x[at..to])
+
+  split_at(x[from..to], at - from)
+}
+
 pub proof fn short_values(x: [u64]) {
   claim if x.size == 0 { value(x) == 0 }
   claim if x.size == 1 { value(x) == x[0] }
@@ -110,4 +117,29 @@ pub proof fn ones(x: [u64]) {
     ones(x[1..])
     fits(x[1..])
   }
+}
+
+// How many times B^size has to be added to y to make x.
+pub spec fn wraps(x: Int, y: Int, size: Int) -> Int {
+  opaque
+
+  (x - y) / weight(size)
+}
+
+// Whether x and y have the same lowest `size` words, in two's complement.
+pub spec fn is_congruent(x: Int, y: Int, size: Int) -> Bool {
+  x == y + weight(size) * wraps(x, y, size)
+}
+
+pub proof fn congruent_by(x: Int, y: Int, size: Int, times: Int) {
+  require x == y + weight(size) * times
+  claim is_congruent(x, y, size), wraps(x, y, size) == times
+
+  unfold wraps(x, y, size)
+}
+
+// The only multiple of a number that's nearer to zero than it is, is zero.
+pub proof fn small_multiple(unit: Int, times: Int) {
+  require -unit < unit * times < unit
+  claim times == 0
 }

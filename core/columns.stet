@@ -1,0 +1,253 @@
+// What a band of a product's columns adds up to, and how that sum splits. None of this is compiled.
+
+import ./numbers { base, value, weight }
+
+// A number has zeros on both sides of its words.
+pub spec fn word(x: [u64], at: Int) -> Int {
+  if 0 <= at < x.size { x[at] } else { 0 }
+}
+
+// The number that's made of `count` words from `from` on.
+pub spec fn part(x: [u64], from: Int, count: Int) -> Int {
+  opaque
+
+  claim 0 <= result < weight(count)
+  decreases count
+
+  if count <= 0 { 0 } else { word(x, from) + base() * part(x, from + 1, count - 1) }
+}
+
+// The sum of the terms in `count` columns from `first` on, in units of the first.
+pub spec fn column_sum(a: [u64], b: [u64], first: Int, count: Int) -> Int {
+  opaque
+
+  claim result >= 0
+  decreases b.size
+
+  if b.size == 0 { return 0 }
+  last = b.size - 1
+  column_sum(a, b[..last], first, count) + b[last] * part(a, first - last, count)
+}
+
+// The words below a position, which may be past either end.
+pub spec fn below(x: [u64], end: Int) -> [u64] { x[..max(0, min(end, x.size))] }
+
+pub proof fn part_splits(x: [u64], from: Int, count: Int, more: Int) {
+  require count >= 0, more >= 0
+  claim part(x, from, count + more)
+    == part(x, from, count) + weight(count) * part(x, from + count, more)
+  decreases count
+
+  unfold part(x, from, count)
+  if count > 0 {
+    part_splits(x, from + 1, count - 1, more)
+    unfold part(x, from, count + more)
+    numbers.next_weight(count - 1)
+  }
+}
+
+pub proof fn part_outside(x: [u64], from: Int, count: Int) {
+  require count <= 0 or from + count <= 0 or from >= x.size
+  claim part(x, from, count) == 0
+  decreases count
+
+  if count > 0 { part_outside(x, from + 1, count - 1) }
+}
+
+proof fn part_inside(x: [u64], from: Int, end: Int) {
+  require 0 <= from <= end <= x.size
+  claim part(x, from, end - from) == value(x[from..end])
+  decreases end - from
+
+  unfold value(x[from..end])
+  unfold part(x, from, end - from)
+  if from < end { part_inside(x, from + 1, end) }
+}
+
+// A part is those of its words that exist, which are at the places from `start` up to `end` in it.
+pub proof fn part_is_slice(x: [u64], from: Int, count: Int, start: Int, end: Int) {
+  require start == max(-from, 0), end == min(x.size - from, count), start <= end
+  claim part(x, from, count) == weight(start) * value(x[from + start..from + end])
+
+  part_splits(x, from, start, count - start)
+  part_outside(x, from, start)
+  part_splits(x, from + start, end - start, count - end)
+  part_inside(x, from + start, from + end)
+  part_outside(x, from + end, count - end)
+}
+
+proof fn part_of_pieces(x: [u64], at: Int, from: Int, count: Int) {
+  require 0 <= at <= x.size
+  claim part(x, from, count) == part(x[..at], from, count) + part(x[at..], from - at, count)
+  decreases count
+
+  unfold part(x, from, count)
+  unfold part(x[..at], from, count)
+  unfold part(x[at..], from - at, count)
+  if count > 0 { part_of_pieces(x, at, from + 1, count - 1) }
+}
+
+pub proof fn one_more_row(a: [u64], b: [u64], row: Int, first: Int, count: Int) {
+  claim column_sum(a, below(b, row + 1), first, count)
+    == column_sum(a, below(b, row), first, count) + word(b, row) * part(a, first - row, count)
+
+  if 0 <= row < b.size {
+    unfold column_sum(a, b[..row + 1], first, count)
+    prove b[..row + 1][..row] == b[..row]
+  }
+}
+
+pub proof fn no_terms(a: [u64], b: [u64], first: Int, count: Int) {
+  require a.size == 0
+    or b.size == 0
+    or count <= 0
+    or first + count <= 0
+    or first > a.size + b.size - 2
+  claim column_sum(a, b, first, count) == 0
+  decreases b.size
+
+  unfold column_sum(a, b, first, count)
+  if b.size > 0 {
+    no_terms(a, b[..b.size - 1], first, count)
+    if a.size == 0 {
+      empty_part(a, first - (b.size - 1), count)
+    } else {
+      part_outside(a, first - (b.size - 1), count)
+    }
+  }
+}
+
+proof fn empty_part(x: [u64], from: Int, count: Int) {
+  require x.size == 0
+  claim part(x, from, count) == 0
+  decreases count
+
+  if count > 0 { empty_part(x, from + 1, count - 1) }
+}
+
+pub proof fn split_columns(a: [u64], b: [u64], first: Int, count: Int, more: Int) {
+  require count >= 0, more >= 0
+  claim column_sum(a, b, first, count + more)
+    == column_sum(a, b, first, count) + weight(count) * column_sum(a, b, first + count, more)
+  decreases b.size
+
+  unfold column_sum(a, b, first, count + more)
+  unfold column_sum(a, b, first, count)
+  unfold column_sum(a, b, first + count, more)
+  if b.size > 0 {
+    split_columns(a, b[..b.size - 1], first, count, more)
+    part_splits(a, first - (b.size - 1), count, more)
+  }
+}
+
+pub proof fn split_a(a: [u64], b: [u64], at: Int, first: Int, count: Int) {
+  require 0 <= at <= a.size
+  claim column_sum(a, b, first, count)
+    == column_sum(a[..at], b, first, count) + column_sum(a[at..], b, first - at, count)
+  decreases b.size
+
+  unfold column_sum(a, b, first, count)
+  unfold column_sum(a[..at], b, first, count)
+  unfold column_sum(a[at..], b, first - at, count)
+  if b.size > 0 {
+    split_a(a, b[..b.size - 1], at, first, count)
+    part_of_pieces(a, at, first - (b.size - 1), count)
+  }
+}
+
+pub proof fn split_b(a: [u64], b: [u64], at: Int, first: Int, count: Int) {
+  require 0 <= at <= b.size
+  claim column_sum(a, b, first, count)
+    == column_sum(a, b[..at], first, count) + column_sum(a, b[at..], first - at, count)
+  decreases b.size
+
+  unfold column_sum(a, b[at..], first - at, count)
+  if at < b.size {
+    last = b.size - 1
+    unfold column_sum(a, b, first, count)
+    split_b(a, b[..last], at, first, count)
+    prove b[..last][..at] == b[..at] and b[..last][at..] == b[at..][..last - at]
+  }
+}
+
+// The rows that are left out of `from..to` have no terms in the band.
+pub proof fn only_rows(a: [u64], b: [u64], from: Int, to: Int, first: Int, count: Int) {
+  require from <= first + 1 - a.size, to >= first + count
+  claim column_sum(a, below(b, from), first, count) == 0
+  claim column_sum(a, below(b, to), first, count) == column_sum(a, b, first, count)
+
+  no_terms(a, below(b, from), first, count)
+  end = below(b, to).size
+  split_b(a, b, end, first, count)
+  no_terms(a, b[end..], first - end, count)
+}
+
+// All of the columns together are the product.
+pub proof fn whole_product(a: [u64], b: [u64], count: Int) {
+  require count >= a.size + b.size - 1
+  claim column_sum(a, b, 0, count) == value(a) * value(b)
+  decreases b.size
+
+  unfold column_sum(a, b, 0, count)
+  numbers.short_values(b)
+  if b.size > 0 {
+    last = b.size - 1
+    whole_product(a, b[..last], count)
+    part_is_slice(a, -last, count, last, last + a.size)
+    numbers.one_more_word(b, last)
+  }
+}
+
+// Each row adds less than one word times the band's width.
+pub proof fn sum_is_bounded(a: [u64], b: [u64], first: Int, count: Int) {
+  claim column_sum(a, b, first, count) <= b.size * (base() - 1) * (weight(count) - 1)
+  decreases b.size
+
+  unfold column_sum(a, b, first, count)
+  if b.size > 0 {
+    last = b.size - 1
+    sum_is_bounded(a, b[..last], first, count)
+    prove b[last] * part(a, first - last, count) <= (base() - 1) * (weight(count) - 1)
+  }
+}
+
+pub proof fn operands_swap(a: [u64], b: [u64], first: Int, count: Int) {
+  claim column_sum(a, b, first, count) == column_sum(b, a, first, count)
+  decreases b.size
+
+  unfold column_sum(a, b, first, count)
+  if b.size == 0 {
+    no_terms(b, a, first, count)
+  } else {
+    last = b.size - 1
+    operands_swap(a, b[..last], first, count)
+    split_a(b, a, last, first, count)
+    one_word_operand(b[last..], a, first - last, count)
+  }
+}
+
+proof fn one_word_operand(a: [u64], b: [u64], first: Int, count: Int) {
+  require a.size == 1
+  claim column_sum(a, b, first, count) == a[0] * part(b, first, count)
+  decreases b.size
+
+  unfold column_sum(a, b, first, count)
+  if b.size == 0 {
+    empty_part(b, first, count)
+  } else {
+    last = b.size - 1
+    one_word_operand(a, b[..last], first, count)
+    part_of_pieces(b, last, first, count)
+    one_term(a, b[last..], first - last, count)
+  }
+}
+
+proof fn one_term(a: [u64], b: [u64], from: Int, count: Int) {
+  require a.size == 1, b.size == 1
+  claim b[0] * part(a, from, count) == a[0] * part(b, from, count)
+  decreases count
+
+  unfold part(a, from, count)
+  unfold part(b, from, count)
+  if count > 0 { one_term(a, b, from + 1, count - 1) }
+}
