@@ -119,27 +119,39 @@ pub proof fn ones(x: [u64]) {
   }
 }
 
-// How many times B^size has to be added to y to make x.
-pub spec fn wraps(x: Int, y: Int, size: Int) -> Int {
-  opaque
-
-  (x - y) / weight(size)
-}
-
 // Whether x and y have the same lowest `size` words, in two's complement.
-pub spec fn is_congruent(x: Int, y: Int, size: Int) -> Bool {
-  x == y + weight(size) * wraps(x, y, size)
-}
+pub spec fn is_congruent(x: Int, y: Int, size: Int) -> Bool { (x - y) % weight(size) == 0 }
 
 pub proof fn congruent_by(x: Int, y: Int, size: Int, times: Int) {
   require x == y + weight(size) * times
-  claim is_congruent(x, y, size), wraps(x, y, size) == times
-
-  unfold wraps(x, y, size)
+  claim is_congruent(x, y, size)
 }
 
-// The only multiple of a number that's nearer to zero than it is, is zero.
-pub proof fn small_multiple(unit: Int, times: Int) {
-  require -unit < unit * times < unit
-  claim times == 0
+// Two numbers that fit in `size` words are equal if they're congruent.
+pub proof fn congruent_and_small(x: Int, y: Int, size: Int) {
+  require is_congruent(x, y, size), -weight(size) < x - y < weight(size)
+  claim x == y
+}
+
+pub proof fn product_fits(a: [u64], b: [u64]) {
+  claim 0 <= value(a) * value(b) < weight(a.size + b.size)
+
+  fits(a)
+  fits(b)
+  weights_multiply(a.size, b.size)
+}
+
+// An edit to the words from `from` up to `to` changes the whole by that much, in their place.
+pub proof fn edit_within(before: [u64], after: [u64], from: Int, to: Int) {
+  require 0 <= from <= to <= before.size, after.size == before.size
+  require after[..from] == before[..from], after[to..] == before[to..]
+  claim value(after) - value(before)
+    == weight(from) * (value(after[from..to]) - value(before[from..to]))
+  claim weight(to) == weight(from) * weight(to - from)
+
+  split_at(before, to)
+  split_at(after, to)
+  split_slice(before, 0, from, to)
+  split_slice(after, 0, from, to)
+  weights_multiply(from, to - from)
 }

@@ -104,6 +104,23 @@ pub fn add(edit total: [u64], x: [u64]) -> u64 {
   claim result <= 1
   claim value(total) + weight(total.size) * result == value(old total) + value(x)
 
+  carry = add_as_long(edit total[..x.size], x)
+  last_carry = add_word(edit total[x.size..], carry)
+  proof {
+    numbers.split_at(total, x.size)
+    numbers.split_at(old total, x.size)
+    numbers.weights_multiply(x.size, total.size - x.size)
+  }
+
+  last_carry
+}
+
+// Adds a number of the same size, and returns the carry.
+pub inline fn add_as_long(edit total: [u64], x: [u64]) -> u64 {
+  require x.size == total.size
+  claim result <= 1
+  claim value(total) + weight(total.size) * result == value(old total) + value(x)
+
   var carry: u64 = 0
   for i in 0..x.size {
     invariant carry <= 1, total[i..] == (old total)[i..]
@@ -113,14 +130,7 @@ pub fn add(edit total: [u64], x: [u64]) -> u64 {
     proof numbers.one_more_word_of_each(total, old total, x, i)
   }
 
-  last_carry = add_word(edit total[x.size..], carry)
-  proof {
-    numbers.split_at(total, x.size)
-    numbers.split_at(old total, x.size)
-    numbers.weights_multiply(x.size, total.size - x.size)
-  }
-
-  last_carry
+  carry
 }
 
 // Subtracts a number that's no longer than `total`, and returns the borrow.
