@@ -251,3 +251,26 @@ proof fn one_term(a: [u64], b: [u64], from: Int, count: Int) {
   unfold part(b, from, count)
   if count > 0 { one_term(a, b, from + 1, count - 1) }
 }
+
+pub proof fn first_row(a: [u64], b: [u64], first: Int, count: Int) {
+  require b.size > 0
+  claim column_sum(a, b, first, count)
+    == b[0] * part(a, first, count) + column_sum(a, b[1..], first - 1, count)
+
+  split_b(a, b, 1, first, count)
+  unfold column_sum(a, b[..1], first, count) 2
+}
+
+// Columns before the first have no terms.
+pub proof fn shifted_up(a: [u64], b: [u64], shift: Int, count: Int) {
+  require shift >= 0
+  claim column_sum(a, b, -shift, count) == weight(shift) * column_sum(a, b, 0, count - shift)
+
+  if count >= shift {
+    split_columns(a, b, -shift, shift, count - shift)
+    no_terms(a, b, -shift, shift)
+  } else {
+    no_terms(a, b, -shift, count)
+    no_terms(a, b, 0, count - shift)
+  }
+}

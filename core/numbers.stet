@@ -155,3 +155,52 @@ pub proof fn edit_within(before: [u64], after: [u64], from: Int, to: Int) {
   split_slice(after, 0, from, to)
   weights_multiply(from, to - from)
 }
+
+pub proof fn least_congruent(x: Int, y: Int, size: Int) {
+  require is_congruent(x, y, size), x < weight(size), y >= 0
+  claim x <= y
+}
+
+pub proof fn is_remainder(x: Int, y: Int, size: Int) {
+  require is_congruent(x, y, size), 0 <= x < weight(size), y >= 0
+  claim x == y % weight(size)
+}
+
+pub proof fn congruent_sum(x: Int, y: Int, p: Int, q: Int, size: Int) {
+  require is_congruent(x, y, size), is_congruent(p, q, size)
+  claim is_congruent(x + p, y + q, size)
+}
+
+pub proof fn congruent_shifted(x: Int, y: Int, size: Int, shift: Int) {
+  require is_congruent(x, y, size), size >= 0, shift >= 0
+  claim is_congruent(x * weight(shift), y * weight(shift), size + shift)
+
+  weights_multiply(size, shift)
+  congruent_by(x * weight(shift), y * weight(shift), size + shift, (x - y) / weight(size))
+}
+
+// Drops the words below `start` from both sides of a congruence.
+pub proof fn congruent_above(x: Int, rest: Int, y: Int, start: Int, size: Int) {
+  require is_congruent(x * weight(start) + rest, y, start + size),
+    rest >= 0,
+    y >= 0,
+    start >= 0,
+    size >= 0
+  claim is_congruent(x + rest / weight(start), y / weight(start), size)
+
+  weights_multiply(start, size)
+  times = (x * weight(start) + rest - y) / weight(start + size)
+  quotient = x + rest / weight(start) - weight(size) * times
+  is_quotient(y, weight(start), quotient, rest % weight(start))
+  congruent_by(x + rest / weight(start), quotient, size, times)
+}
+
+pub proof fn is_quotient(x: Int, divisor: Int, quotient: Int, rest: Int) {
+  require x == quotient * divisor + rest, 0 <= rest < divisor, x >= 0
+  claim x / divisor == quotient, x % divisor == rest
+}
+
+pub proof fn quotient_grows(x: Int, y: Int, position: Int) {
+  require 0 <= x <= y
+  claim x / weight(position) <= y / weight(position)
+}
