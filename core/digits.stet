@@ -5,6 +5,7 @@
 // of two digits' product, if it's added to a float so large that the low part is rounded away. A
 // second one gives exactly what was rounded away. Floats are kept in scratch space as their bits.
 
+import ./estimates { is_close }
 import ./lanes { Lanes, move_up, shift_signed, two_52 }
 
 const digit_bits = 48
@@ -38,6 +39,7 @@ pub simd fn estimate(
 ) {
   require shortest <= a.size, shortest <= b.size <= most_rows
   require scratch.size >= scratch_size(a.size, b.size)
+  tested claim is_close(guards + out, a, b, first)
 
   // `a` is shifted up by whole words, until a digit starts where the band does.
   first_triple = (first + 2) / 3

@@ -3,7 +3,10 @@
 // They need more scratch space than the methods that split do, so each is only tried. If it doesn't
 // suit the band or the space, the caller splits the band, and tries again on the parts.
 
+import ./columns { column_sum }
 import ./digits
+import ./estimates { is_close, is_estimate }
+import ./numbers { is_congruent, value, weight }
 import ./schoolbook
 import ./words { Tally }
 import ./wrapped
@@ -11,6 +14,17 @@ import ./wrapped
 // A band with fewer rows or columns than these is summed faster in words.
 pub const fewest_rows = 12
 pub const fewest_columns = 6
+
+// Whether each call so far of the two methods in floats has kept to its bound. That's only tested,
+// so it's the condition of every claim that rests on them.
+pub spec fn floats_were_right() -> Bool {
+  (every digits.estimate(out, guards, a, b, first) returned _ {
+    is_close(guards + out, a, b, first)
+  })
+    and (every wrapped.estimate(out, guards, a, b, first) returned _ {
+      is_close(guards + out, a, b, first)
+    })
+}
 
 // Sets `out` as `band.estimate` does and returns true, or else leaves it alone. Digits are only
 // tried if the band has fewer rows or columns than `limit`, since beyond that it's better to split
@@ -25,6 +39,8 @@ pub inline fn try_band(
   edit tally: Tally,
 ) -> Bool {
   require b.size <= a.size <= first + out.size, first < b.size or b.is_empty()
+  claim if result and floats_were_right() { is_estimate(value(out), out.size, a, b, first) }
+  claim if b.size < fewest_rows { floats_were_right() }
 
   if b.size < fewest_rows { return false }
   var guards = [u64(0); 0]
@@ -45,6 +61,11 @@ pub inline fn try_window(
   edit tally: Tally,
 ) -> Bool {
   require guards.size <= 2
+  claim if result and floats_were_right() {
+    is_estimate(value(guards + out), guards.size + out.size, a, b, first)
+  }
+
+  claim if min(a.size, b.size) < fewest_rows { floats_were_right() }
 
   if b.size < fewest_rows { return false }
   end = first + guards.size + out.size
@@ -64,10 +85,14 @@ inline fn try_digits(
   edit tally: Tally,
 ) -> Bool {
   require first < b.size <= a.size <= first + guards.size + out.size, guards.size <= 2
+  claim if result and floats_were_right() {
+    is_estimate(value(guards + out), guards.size + out.size, a, b, first)
+  }
 
   if b.size < fewest_rows or b.size > digits.most_rows or out.size < fewest_columns { return false }
   if a.size > most_words or scratch.size < digits.scratch_size(a.size, b.size) { return false }
   digits.estimate(edit out, edit guards, a, b, first, edit scratch)
+  proof estimates.close_is_estimate(guards + out, a, b, first)
   tally.count(terms(a.size, b.size, first, guards.size + out.size))
   true
 }
@@ -107,6 +132,9 @@ fn try_long_transform(
   require first < b.size <= a.size <= first + guards.size + out.size,
     guards.size <= 2,
     min(b.size, out.size) >= terms_per_side
+  claim if result and floats_were_right() {
+    is_estimate(value(guards + out), guards.size + out.size, a, b, first)
+  }
 
   // Guard words would double the transform for a middle product whose size is a power of two. So
   // the words at either end of `a` are left over, if they have only a few terms in the band.
@@ -124,15 +152,102 @@ fn try_long_transform(
   }
 
   wrapped.estimate(edit out, edit guards, a[from..to], b, first - from, side, edit scratch)
-  var corner = [u64(0); 2]
-  _ = schoolbook.sum_columns(edit corner, b, a[..from], first, edit tally)
-  _ = words.add(edit out, corner)
-  _ = schoolbook.sum_columns(edit corner, b, a[to..], 0, edit tally)
-  _ = words.add(edit out[out.size - 2..], corner)
+  spec inner = guards + out
+  add_low_corner(edit out, a[..from], b, first, edit tally)
+  spec between = out
+  add_high_corner(edit out, a[to..], b, edit tally)
+  proof {
+    size = guards.size + out.size
+    (low, high) = (column_sum(a[..from], b, first, size), column_sum(a[to..], b, first - to, size))
+    estimates.close_is_estimate(inner, a[from..to], b, first - from)
+    estimates.sum_is_estimate(size, a[..from], b, first)
+    estimates.sum_is_estimate(size, a[to..], b, first - to)
+    prove a[..to][..from] == a[..from] and a[..to][from..] == a[from..to]
+    estimates.join_a(low, value(inner), size, a[..to], b, from, first)
+    estimates.join_a(low + value(inner), high, size, a, b, to, first)
+
+    numbers.joined(guards, inner[guards.size..])
+    numbers.joined(guards, between)
+    numbers.joined(guards, out)
+    prove guards + inner[guards.size..] == inner
+    if from == 0 {
+      columns.no_terms(a[..from], b, first, size)
+      columns.no_terms(a[..from], b, first, out.size)
+    }
+
+    numbers.first_weights()
+    numbers.congruent_shifted(
+      value(between),
+      value(inner[guards.size..]) + low,
+      out.size,
+      guards.size,
+    )
+    prove is_congruent(value(guards + between), value(inner) + low, size)
+
+    top = column_sum(a[to..], b, 0, 2)
+    columns.shifted_up(a[to..], b, to - first, size)
+    if to == a.size {
+      columns.no_terms(a[to..], b, first - to, size)
+      columns.no_terms(a[to..], b, 0, 2)
+    }
+
+    numbers.weights_multiply(guards.size, out.size - 2)
+    prove high == top * weight(out.size - 2) * weight(guards.size)
+    numbers.congruent_shifted(
+      value(out),
+      value(between) + top * weight(out.size - 2),
+      out.size,
+      guards.size,
+    )
+    prove is_congruent(value(guards + out), value(guards + between) + high, size)
+    estimates.same_words(low + value(inner) + high, value(guards + out), size, a, b, first)
+  }
 
   // Two of its multiplications take about as long as one of words does in digits.
   tally.count(wrapped.float_multiplications(side) / 2)
   true
+}
+
+// Adds the one term that a word has in the band, if there's such a word.
+inline fn add_low_corner(edit out: [u64], word: [u64], b: [u64], first: Size, edit tally: Tally) {
+  require out.size >= 2
+  proved require word.size == 0 or (word.size == 1 and first == b.size - 1)
+  claim is_congruent(value(out), value(old out) + column_sum(word, b, first, out.size), out.size)
+
+  var corner = [u64(0); 2]
+  _overflow = schoolbook.sum_columns(edit corner, b, word, first, edit tally)
+  _carry = words.add(edit out, corner)
+  proof {
+    columns.operands_swap(word, b, first, out.size)
+    columns.split_columns(b, word, first, 1, 1)
+    columns.split_columns(b, word, first, 1, out.size - 1)
+    columns.no_terms(b, word, first + 1, 1)
+    columns.no_terms(b, word, first + 1, out.size - 1)
+    columns.sum_is_bounded(b, word, first, 1)
+    numbers.first_weights()
+    prove value(corner) == column_sum(word, b, first, out.size)
+    numbers.congruent_by(value(out), value(old out) + value(corner), out.size, -_carry)
+  }
+}
+
+// Adds the lowest two columns of a * b to the top of `out`.
+inline fn add_high_corner(edit out: [u64], a: [u64], b: [u64], edit tally: Tally) {
+  require out.size >= 2
+  claim is_congruent(
+    value(out),
+    value(old out) + column_sum(a, b, 0, 2) * weight(out.size - 2),
+    out.size,
+  )
+
+  var corner = [u64(0); 2]
+  _overflow = schoolbook.sum_columns(edit corner, b, a, 0, edit tally)
+  _carry = words.add(edit out[out.size - 2..], corner)
+  proof {
+    columns.operands_swap(a, b, 0, 2)
+    numbers.edit_within(old out, out, out.size - 2, out.size)
+    sum = value(old out) + column_sum(a, b, 0, 2) * weight(out.size - 2)
+    numbers.congruent_by(value(out), sum, out.size, -_carry - _overflow.value())
+  }
 }
 
 // The side of the largest square that fits in `size` words, and whose product is one transform.

@@ -204,3 +204,10 @@ pub proof fn quotient_grows(x: Int, y: Int, position: Int) {
   require 0 <= x <= y
   claim x / weight(position) <= y / weight(position)
 }
+
+// Two slices that make one number.
+pub proof fn joined(low: [u64], high: [u64]) {
+  claim value(low + high) == value(low) + weight(low.size) * value(high)
+
+  split_at(low + high, low.size)
+}

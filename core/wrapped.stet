@@ -13,6 +13,7 @@
 // Each of the three transforms has at most 11 sums and 6 such products on any path, and the product
 // of two rows adds 16 more. That comes to 102, and `is_precise` keeps the bound below 1/2.
 
+import ./estimates { is_close }
 import ./fourier { row_size }
 import ./lanes { Lanes, load_padded, move_up, shift_signed, two_52 }
 import ./words
@@ -56,6 +57,7 @@ pub fn estimate(
     a.size + b.size - first <= 2 * side
   require side.is_power_of_two(), is_precise(a.size, b.size, side)
   require scratch.size >= scratch_size(side)
+  tested claim is_close(guards + out, a, b, first)
 
   size = 4 * side
   spread(edit scratch[..size], a, :negacyclic)
