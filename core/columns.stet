@@ -274,3 +274,132 @@ pub proof fn shifted_up(a: [u64], b: [u64], shift: Int, count: Int) {
     no_terms(a, b, 0, count - shift)
   }
 }
+
+// The words of `a` that are left out of `from..to` have no terms in the band.
+pub proof fn only_words(a: [u64], b: [u64], from: Int, to: Int, first: Int, count: Int) {
+  require 0 <= from <= to <= a.size, from <= first + 1 - b.size, to >= first + count
+  claim column_sum(a, b, first, count) == column_sum(a[from..to], b, first - from, count)
+
+  split_a(a, b, to, first, count)
+  split_a(a[..to], b, from, first, count)
+  no_terms(a[to..], b, first - to, count)
+  no_terms(a[..to][..from], b, first, count)
+  prove a[..to][from..] == a[from..to]
+}
+
+// Any band's sum fits in two more words than it has columns, with room for a sign.
+pub proof fn sum_fits(a: [u64], b: [u64], first: Int, count: Int) {
+  require count >= 0, b.size <= 1 << 60
+  claim 2 * column_sum(a, b, first, count) < weight(count + 2)
+  claim weight(count + 2) == base() * base() * weight(count)
+
+  sum_is_bounded(a, b, first, count)
+  numbers.next_weight(count)
+  numbers.next_weight(count + 1)
+}
+
+// A column gains one term when `a` gains a word.
+pub proof fn one_more_term(a: [u64], next: u64, b: [u64], column: Int) {
+  claim column_sum(a + [next], b, column, 1)
+    == column_sum(a, b, column, 1) + next * word(b, column - a.size)
+
+  split_a(a + [next], b, a.size, column, 1)
+  prove (a + [next])[..a.size] == a
+  one_word_operand((a + [next])[a.size..], b, column - a.size, 1)
+  unfold part(b, column - a.size, 1) 2
+}
+
+// Whether `sum` is x + y in the places from `from` up to `to`, given the carry into each.
+pub spec fn adds_up(sum: [u64], x: [u64], y: [u64], carries: [u64], from: Int, to: Int) -> Bool {
+  every i in from..to {
+    word(sum, i) + base() * word(carries, i + 1) == word(x, i) + word(y, i) + word(carries, i)
+  }
+}
+
+pub proof fn parts_add_up(sum: [u64], x: [u64], y: [u64], carries: [u64], from: Int, count: Int) {
+  require count >= 0, adds_up(sum, x, y, carries, from, from + count)
+  claim part(sum, from, count) + weight(count) * word(carries, from + count)
+    == part(x, from, count) + part(y, from, count) + word(carries, from)
+  decreases count
+
+  unfold part(sum, from, count)
+  unfold part(x, from, count)
+  unfold part(y, from, count)
+  unfold weight(count)
+  if count > 0 { parts_add_up(sum, x, y, carries, from + 1, count - 1) }
+}
+
+// Harvey's corrections. A carry only changes a band's sum where it crosses one of the band's edges.
+pub proof fn bands_add_up(
+  sum: [u64],
+  x: [u64],
+  y: [u64],
+  carries: [u64],
+  b: [u64],
+  first: Int,
+  count: Int,
+) {
+  require count >= 0, adds_up(sum, x, y, carries, first + 1 - b.size, first + count)
+  claim column_sum(sum, b, first, count) + weight(count) * column_sum(carries, b, first + count, 1)
+    == column_sum(x, b, first, count)
+      + column_sum(y, b, first, count)
+      + column_sum(carries, b, first, 1)
+  decreases b.size
+
+  unfold column_sum(sum, b, first, count)
+  unfold column_sum(x, b, first, count)
+  unfold column_sum(y, b, first, count)
+  unfold column_sum(carries, b, first, 1)
+  unfold column_sum(carries, b, first + count, 1)
+  if b.size > 0 {
+    last = b.size - 1
+    bands_add_up(sum, x, y, carries, b[..last], first, count)
+    parts_add_up(sum, x, y, carries, first - last, count)
+    unfold part(carries, first - last, 1) 2
+    unfold part(carries, first + count - last, 1) 2
+  }
+}
+
+// The columns below a band add what they carry to the product's words there, and that's small.
+pub spec fn carry_into(a: [u64], b: [u64], first: Int) -> Int {
+  column_sum(a, b, 0, first) / weight(first)
+}
+
+pub proof fn words_from_columns(a: [u64], b: [u64], first: Int, count: Int) {
+  require first >= 0, count >= 0
+  claim 0 <= carry_into(a, b, first) <= min(a.size, b.size) * (base() - 1)
+  claim first > 0 or carry_into(a, b, first) == 0
+  claim numbers.is_congruent(
+    value(a) * value(b) / weight(first),
+    column_sum(a, b, first, count) + carry_into(a, b, first),
+    count,
+  )
+
+  low = column_sum(a, b, 0, first)
+  more = a.size + b.size
+  sum_is_bounded(a, b, 0, first)
+  sum_is_bounded(b, a, 0, first)
+  operands_swap(a, b, 0, first)
+  numbers.quotient_grows(low, min(a.size, b.size) * (base() - 1) * weight(first), first)
+  if first == 0 { no_terms(a, b, 0, 0) }
+  whole_product(a, b, first + count + more)
+  split_columns(a, b, 0, first, count + more)
+  split_columns(a, b, first, count, more)
+  quotient = column_sum(a, b, first, count + more) + carry_into(a, b, first)
+  numbers.is_quotient(value(a) * value(b), weight(first), quotient, low % weight(first))
+  numbers.congruent_by(
+    quotient,
+    column_sum(a, b, first, count) + carry_into(a, b, first),
+    count,
+    column_sum(a, b, first + count, more),
+  )
+}
+
+pub proof fn zero_rows(a: [u64], b: [u64], first: Int, count: Int) {
+  require every j in 0..b.size { b[j] == 0 }
+  claim column_sum(a, b, first, count) == 0
+  decreases b.size
+
+  unfold column_sum(a, b, first, count)
+  if b.size > 0 { zero_rows(a, b[..b.size - 1], first, count) }
+}

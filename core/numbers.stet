@@ -211,3 +211,34 @@ pub proof fn joined(low: [u64], high: [u64]) {
 
   split_at(low + high, low.size)
 }
+
+pub proof fn congruent_below(x: Int, y: Int, size: Int, fewer: Int) {
+  require is_congruent(x, y, size), 0 <= fewer <= size
+  claim is_congruent(x, y, fewer)
+
+  weights_multiply(fewer, size - fewer)
+  congruent_by(x, y, fewer, (x - y) / weight(size) * weight(size - fewer))
+}
+
+// A number's top bit says whether it's in the upper half of its range.
+pub proof fn top_bit(x: [u64]) {
+  require x.size > 0
+  claim (2 * x[x.size - 1] >= base()) == (2 * value(x) >= weight(x.size))
+  claim value(x) < weight(x.size)
+
+  one_more_word(x, x.size - 1)
+  fits(x[..x.size - 1])
+}
+
+// Reads a number in two's complement.
+pub spec fn signed_value(x: [u64]) -> Int {
+  if 2 * value(x) >= weight(x.size) { value(x) - weight(x.size) } else { value(x) }
+}
+
+pub proof fn read_signed(x: [u64], number: Int) {
+  require is_congruent(value(x), number, x.size), -weight(x.size) <= 2 * number < weight(x.size)
+  claim signed_value(x) == number
+
+  fits(x)
+  congruent_and_small(signed_value(x), number, x.size)
+}
