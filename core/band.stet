@@ -6,9 +6,12 @@
 // including some just makes the result more exact. A fast method may therefore overlap either
 // corner, and the choices between methods here affect speed but never the bound on the error.
 
-import ./direct
+import ./columns
+import ./direct { floats_were_right }
+import ./estimates { is_estimate }
 import ./karatsuba
 import ./middle
+import ./numbers { value }
 import ./schoolbook
 import ./words { Tally }
 
@@ -40,13 +43,15 @@ pub fn estimate(
   edit tally: Tally,
 ) {
   require scratch.size >= scratch_size(min(a.size, b.size), out.size)
+  claim if floats_were_right() { is_estimate(value(out), out.size, a, b, first) }
+  claim if min(a.size, b.size) < direct.fewest_rows { floats_were_right() }
   claim terminates
   decreases (a.size + b.size, 2)
 
   // For small operands, choosing a method would take a good part of the time.
   is_thin = b.size < direct.fewest_rows or (out.size < direct.fewest_columns and b.size < 64)
   if b.size <= a.size and is_thin {
-    _ = schoolbook.sum_columns(edit out, a, b, first, edit tally)
+    sum_by_schoolbook(edit out, a, b, first, edit tally)
     return
   }
 
@@ -55,6 +60,11 @@ pub fn estimate(
   b_end = min(b.size, first + out.size)
   if out.is_empty() or a_end == 0 or b_end == 0 or first > a_end + b_end - 2 {
     out.fill(0)
+    proof {
+      numbers.zeros(out)
+      estimates.empty_band(out.size, a, b, first)
+    }
+
     return
   }
 
@@ -75,6 +85,15 @@ pub fn estimate(
     edit scratch,
     edit tally,
   )
+  proof estimates.operands_swap(value(out[..width]), width, x, y, first - a_start - b_start)
+  proof estimates.trimmed(out, a, b, first)
+}
+
+inline fn sum_by_schoolbook(edit out: [u64], a: [u64], b: [u64], first: Size, edit tally: Tally) {
+  claim is_estimate(value(out), out.size, a, b, first)
+
+  _overflow = schoolbook.sum_columns(edit out, a, b, first, edit tally)
+  proof estimates.summed(out, _overflow.value(), a, b, first)
 }
 
 // Does what `estimate` does and returns true, if the band suits one vector method as it is. That's
@@ -87,6 +106,9 @@ pub inline fn try_shortcut(
   edit scratch: [u64],
   edit tally: Tally,
 ) -> Bool {
+  claim if result and floats_were_right() { is_estimate(value(out), out.size, a, b, first) }
+  claim if min(a.size, b.size) < direct.fewest_rows { floats_were_right() }
+
   var guards = [u64(0); 0]
   direct.try_window(edit out, edit guards, a, b, first, edit scratch, edit tally)
 }
@@ -101,6 +123,8 @@ fn estimate_trimmed(
 ) {
   require first < b.size <= a.size <= first + out.size <= a.size + b.size
   require scratch.size >= scratch_size(b.size, out.size)
+  claim if floats_were_right() { is_estimate(value(out), out.size, a, b, first) }
+  claim if min(a.size, b.size) < direct.fewest_rows { floats_were_right() }
   decreases (a.size + b.size, 1)
 
   m = a.size
@@ -145,7 +169,7 @@ fn estimate_trimmed(
   }
 
   if is_small {
-    _ = schoolbook.sum_columns(edit out, a, b, first, edit tally)
+    sum_by_schoolbook(edit out, a, b, first, edit tally)
     return
   }
 
@@ -155,6 +179,7 @@ fn estimate_trimmed(
   }
 
   out.fill(0)
+  proof numbers.zeros(out)
   if not has_large_corner {
     add_product(edit out, a, b, first, edit scratch, edit tally)
   } else if 2 * m <= 3 * n {
@@ -162,10 +187,14 @@ fn estimate_trimmed(
   } else if corner is :low {
     // Thin strips are slow for their area, so only the square that holds the corner is split.
     add_by_mulders(edit out, a[..n], b, first, corner, edit scratch, edit tally)
+    spec square = value(out)
     add_product(edit out, a[n..], b, first - n, edit scratch, edit tally)
+    proof estimates.join_a(square, value(out) - square, out.size, a, b, n, first)
   } else {
     add_product(edit out, a[..m - n], b, first, edit scratch, edit tally)
+    spec rest = value(out)
     add_by_mulders(edit out, a[m - n..], b, first - (m - n), corner, edit scratch, edit tally)
+    proof estimates.join_a(rest, value(out) - rest, out.size, a, b, m - n, first)
   }
 }
 
@@ -180,10 +209,19 @@ fn sum_in_slabs(
   edit tally: Tally,
 ) {
   require 0 < slab < b.size, scratch.size >= scratch_for_part(out.size, slab)
+  claim if floats_were_right() { is_estimate(value(out), out.size, a, b, first) }
+  claim if min(a.size, b.size) < direct.fewest_rows { floats_were_right() }
   decreases (a.size + b.size, 0)
 
   estimate(edit out, a, b[..slab], first, edit scratch, edit tally)
   for start in slab..b.size by slab {
+    invariant if floats_were_right() {
+      is_estimate(value(out), out.size, a, b[..min(start, b.size)], first)
+    }
+
+    invariant if min(a.size, b.size) < direct.fewest_rows { floats_were_right() }
+
+    spec before = value(out)
     add_band(
       edit out,
       a,
@@ -192,6 +230,11 @@ fn sum_in_slabs(
       edit scratch,
       edit tally,
     )
+    proof {
+      done = b[..min(start + slab, b.size)]
+      prove done[..start] == b[..start] and done[start..] == b[start..done.size]
+      estimates.join_b(before, value(out) - before, out.size, a, done, start, first)
+    }
   }
 }
 
@@ -207,6 +250,7 @@ fn sum_as_middle(
 ) {
   require first < b.size <= a.size <= first + out.size, middle.threshold <= b.size
   require scratch.size >= scratch_size(b.size, out.size)
+  claim if floats_were_right() { is_estimate(value(out), out.size, a, b, first) }
 
   padded_size = out.size + b.size - 1
   sum_end = padded_size + out.size + 2
@@ -214,6 +258,8 @@ fn sum_as_middle(
   scratch[..a_start].fill(0)
   scratch[a_start..a_start + a.size].copy_from(a)
   scratch[a_start + a.size..padded_size].fill(0)
+  prove scratch[..padded_size][a_start..a_start + a.size] == a
+  proof columns.padded(scratch[..padded_size], b, a_start, a_start + a.size, b.size - 1, out.size)
   middle.multiply(
     edit scratch[padded_size..sum_end],
     scratch[..padded_size],
@@ -222,6 +268,11 @@ fn sum_as_middle(
     edit tally,
   )
   out.copy_from(scratch[padded_size..padded_size + out.size])
+  proof {
+    prove out == scratch[padded_size..padded_size + out.size]
+    numbers.split_slice(scratch, padded_size, padded_size + out.size, sum_end)
+    estimates.summed(out, value(scratch[padded_size + out.size..sum_end]), a, b, first)
+  }
 }
 
 type Corner = low | high
@@ -240,21 +291,33 @@ fn add_by_mulders(
 ) {
   require mulders_threshold <= b.size <= a.size, 2 * a.size <= 3 * b.size
   require -total.size <= first <= b.size, scratch.size >= 29 * b.size / 4
+  claim if floats_were_right() {
+    is_estimate(value(total) - value(old total), total.size, a, b, first)
+  }
+
   decreases (a.size + b.size, 0)
 
   strip = b.size * 3 / 10
   match corner {
     :low => {
       add_product(edit total, a[strip..], b[strip..], first - 2 * strip, edit scratch, edit tally)
+      spec one = value(total) - value(old total)
       add_band(edit total, a[..strip], b, first, edit scratch, edit tally)
+      spec two = value(total) - value(old total)
       add_band(edit total, a[strip..], b[..strip], first - strip, edit scratch, edit tally)
+      spec all = value(total) - value(old total)
+      proof estimates.join_below(one, two - one, all - two, total.size, a, b, strip, strip, first)
     }
     :high => {
       a_end = a.size - strip
       b_end = b.size - strip
       add_product(edit total, a[..a_end], b[..b_end], first, edit scratch, edit tally)
+      spec one = value(total) - value(old total)
       add_band(edit total, a[a_end..], b, first - a_end, edit scratch, edit tally)
+      spec two = value(total) - value(old total)
       add_band(edit total, a[..a_end], b[b_end..], first - b_end, edit scratch, edit tally)
+      spec all = value(total) - value(old total)
+      proof estimates.join_above(one, two - one, all - two, total.size, a, b, a_end, b_end, first)
     }
   }
 }
@@ -274,6 +337,7 @@ fn sum_around_square(
   require 0 < side <= b.size <= a.size, side < a.size
   require scratch.size >= scratch_size(side, out.size)
   require scratch.size >= scratch_for_part(out.size, a.size - side)
+  claim if floats_were_right() { is_estimate(value(out), out.size, a, b, first) }
   decreases (a.size + b.size, 0)
 
   (m, n) = (a.size - side, b.size - side)
@@ -283,13 +347,30 @@ fn sum_around_square(
       skipped = min(max(-start, 0), out.size)
       out[..skipped].fill(0)
       estimate(edit out[skipped..], a[m..], b[n..], max(start, 0), edit scratch, edit tally)
+      proof estimates.shifted_up(out, a[m..], b[n..], start)
+      spec one = value(out)
       add_band(edit out, a[..m], b, first, edit scratch, edit tally)
+      spec two = value(out)
       add_band(edit out, a[m..], b[..n], first - m, edit scratch, edit tally)
+      proof estimates.join_below(one, two - one, value(out) - two, out.size, a, b, m, n, first)
     }
     :high => {
       estimate(edit out, a[..side], b[..side], first, edit scratch, edit tally)
+      spec one = value(out)
       add_band(edit out, a[side..], b, first - side, edit scratch, edit tally)
+      spec two = value(out)
       add_band(edit out, a[..side], b[side..], first - side, edit scratch, edit tally)
+      proof estimates.join_above(
+        one,
+        two - one,
+        value(out) - two,
+        out.size,
+        a,
+        b,
+        side,
+        side,
+        first,
+      )
     }
   }
 }
@@ -305,13 +386,22 @@ fn add_product(
 ) {
   require -(1 << 58) <= first <= 1 << 58
   require scratch.size >= a.size + b.size + karatsuba.scratch_size(a.size, b.size)
+  claim if floats_were_right() {
+    is_estimate(value(total) - value(old total), total.size, a, b, first)
+  }
 
   size = a.size + b.size
   start = max(first, 0)
   end = min(first + total.size, size)
+  proof estimates.empty_band(total.size, a, b, first)
   if start >= end { return }
   karatsuba.multiply(edit scratch[..size], a, b, edit scratch[size..], edit tally)
-  _ = words.add(edit total[start - first..], scratch[start..end])
+  _carry = words.add(edit total[start - first..], scratch[start..end])
+  proof {
+    prove scratch[..size][start..end] == scratch[start..end]
+    estimates.words_are_estimate(scratch[..size], a, b, start, end)
+    estimates.added(old total, total, scratch[start..end], _carry, a, b, first)
+  }
 }
 
 inline fn scratch_for_part(width: Size, short: Size) -> Int { 3 * width + 6 * short }
@@ -327,12 +417,19 @@ fn add_band(
 ) {
   require -(1 << 58) <= first <= 1 << 58
   require scratch.size >= scratch_for_part(min(total.size, a.size + b.size), min(a.size, b.size))
+  claim if floats_were_right() {
+    is_estimate(value(total) - value(old total), total.size, a, b, first)
+  }
+
+  claim if min(a.size, b.size) < direct.fewest_rows { floats_were_right() }
   decreases (a.size + b.size, 3)
 
   start = max(first, 0)
   width = min(first + total.size, a.size + b.size) - start
+  proof estimates.empty_band(total.size, a, b, first)
   if width <= 0 { return }
   rest = scratch.size - width
   estimate(edit scratch[rest..], a, b, start, edit scratch[..rest], edit tally)
-  _ = words.add(edit total[start - first..], scratch[rest..])
+  _carry = words.add(edit total[start - first..], scratch[rest..])
+  proof estimates.added(old total, total, scratch[rest..], _carry, a, b, first)
 }

@@ -403,3 +403,19 @@ pub proof fn zero_rows(a: [u64], b: [u64], first: Int, count: Int) {
   unfold column_sum(a, b, first, count)
   if b.size > 0 { zero_rows(a, b[..b.size - 1], first, count) }
 }
+
+// Zeros around `a` add no terms.
+pub proof fn padded(a: [u64], b: [u64], from: Int, to: Int, first: Int, count: Int) {
+  require 0 <= from <= to <= a.size,
+    every i in 0..from { a[i] == 0 },
+    every i in to..a.size { a[i] == 0 }
+  claim column_sum(a, b, first, count) == column_sum(a[from..to], b, first - from, count)
+
+  split_a(a, b, to, first, count)
+  split_a(a[..to], b, from, first, count)
+  operands_swap(a[to..], b, first - to, count)
+  zero_rows(b, a[to..], first - to, count)
+  operands_swap(a[..to][..from], b, first, count)
+  zero_rows(b, a[..to][..from], first, count)
+  prove a[..to][from..] == a[from..to]
+}

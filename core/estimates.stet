@@ -417,3 +417,157 @@ pub proof fn close_is_estimate(words: [u64], a: [u64], b: [u64], first: Int) {
   unfold is_estimate(value(words), words.size, a, b, first)
   if first > 0 { allowance_is_large(a.size, b.size, first) }
 }
+
+// Adding the estimate of just the product's words, in their place, adds one of the whole band.
+pub proof fn added(
+  before: [u64],
+  after: [u64],
+  words: [u64],
+  carry: Int,
+  a: [u64],
+  b: [u64],
+  first: Int,
+) {
+  spec at = max(-first, 0)
+
+  require after.size == before.size, at <= after.size, after[..at] == before[..at]
+  require words.size == min(first + after.size, a.size + b.size) - max(first, 0)
+  require value(after[at..]) + weight(after.size - at) * carry == value(before[at..]) + value(words)
+
+  claim if is_estimate(value(words), words.size, a, b, max(first, 0)) {
+    is_estimate(value(after) - value(before), after.size, a, b, first)
+  }
+
+  placed(words, after.size, a, b, first)
+  numbers.edit_within(before, after, at, after.size)
+  numbers.congruent_by(value(words) * weight(at), value(after) - value(before), after.size, carry)
+  same_words(value(words) * weight(at), value(after) - value(before), after.size, a, b, first)
+}
+
+// A band that starts beneath the product has zeros there.
+pub proof fn shifted_up(words: [u64], a: [u64], b: [u64], first: Int) {
+  spec skipped = min(max(-first, 0), words.size)
+
+  require every i in 0..skipped { words[i] == 0 }
+
+  claim if is_estimate(value(words[skipped..]), words.size - skipped, a, b, max(first, 0)) {
+    is_estimate(value(words), words.size, a, b, first)
+  }
+
+  x = value(words[skipped..])
+  if first >= 0 or not is_estimate(x, words.size - skipped, a, b, 0) { return }
+  numbers.split_at(words, skipped)
+  numbers.zeros(words[..skipped])
+  numbers.zeros(words[skipped..])
+  empty_band(words.size, a, b, first)
+  if skipped < words.size {
+    error_is_small(x, words.size - skipped, a, b, 0)
+    numbers.first_weights()
+    unfold weight(first)
+    numbers.congruent_shifted(x, value(a) * value(b), words.size - skipped, skipped)
+    estimate_by(value(words), words.size, a, b, first, 0)
+  }
+}
+
+// Words that have no terms in the band can be dropped from both ends of `a`.
+proof fn trim_a(x: Int, size: Int, a: [u64], b: [u64], from: Int, to: Int, first: Int) {
+  require size >= 0, 0 <= from <= to <= a.size
+  require from == 0 or first > from + b.size - 2, to == a.size or first + size <= to
+  claim if is_estimate(x, size, a[from..to], b, first - from) { is_estimate(x, size, a, b, first) }
+
+  empty_band(size, a[..to][..from], b, first)
+  empty_band(size, a[to..], b, first - to)
+  prove a[..to][from..] == a[from..to]
+  join_a(0, x, size, a[..to], b, from, first)
+  join_a(x, 0, size, a, b, to, first)
+}
+
+// The same for both operands, and for the band's words past the top of what's left.
+pub proof fn trimmed(words: [u64], a: [u64], b: [u64], first: Int) {
+  spec size = words.size
+  spec (a_end, b_end) = (min(a.size, first + size), min(b.size, first + size))
+  spec (a_start, b_start) = (max(0, first - (b_end - 1)), max(0, first - (a_end - 1)))
+  spec (x, y) = (a[a_start..a_end], b[b_start..b_end])
+  spec width = min(size, a_end + b_end - first)
+
+  require 0 <= first <= a_end + b_end - 2,
+    a_end > 0,
+    b_end > 0,
+    every i in width..size { words[i] == 0 }
+
+  claim if is_estimate(value(words[..width]), width, x, y, first - a_start - b_start) {
+    is_estimate(value(words), size, a, b, first)
+  }
+
+  numbers.split_at(words, width)
+  numbers.zeros(words[width..])
+  numbers.first_weights()
+  placed(words[..width], size, x, y, first - a_start - b_start)
+  operands_swap(value(words), size, x, y, first - a_start - b_start)
+  trim_a(value(words), size, b[..b_end], x, b_start, b_end, first - a_start)
+  prove b[..b_end][b_start..b_end] == y
+  operands_swap(value(words), size, x, b[..b_end], first - a_start)
+  trim_a(value(words), size, a, b[..b_end], a_start, a_end, first)
+  empty_band(size, a, b[b_end..], first - b_end)
+  join_b(value(words), 0, size, a, b, b_end, first)
+}
+
+// Mulders' pieces: the rectangle above a[..m] and b[..n], and a strip along each of its lower
+// edges.
+pub proof fn join_below(
+  rectangle: Int,
+  by_a: Int,
+  by_b: Int,
+  size: Int,
+  a: [u64],
+  b: [u64],
+  m: Int,
+  n: Int,
+  first: Int,
+) {
+  require 0 <= m <= a.size, 0 <= n <= b.size
+  claim if is_estimate(rectangle, size, a[m..], b[n..], first - m - n)
+      and is_estimate(by_a, size, a[..m], b, first)
+      and is_estimate(by_b, size, a[m..], b[..n], first - m) {
+    is_estimate(rectangle + by_a + by_b, size, a, b, first)
+  }
+
+  join_b(by_b, rectangle, size, a[m..], b, n, first - m)
+  join_a(by_a, by_b + rectangle, size, a, b, m, first)
+}
+
+// The same for the rectangle of a[..m] and b[..n], and a strip along each of its upper edges.
+pub proof fn join_above(
+  rectangle: Int,
+  by_a: Int,
+  by_b: Int,
+  size: Int,
+  a: [u64],
+  b: [u64],
+  m: Int,
+  n: Int,
+  first: Int,
+) {
+  require 0 <= m <= a.size, 0 <= n <= b.size
+  claim if is_estimate(rectangle, size, a[..m], b[..n], first)
+      and is_estimate(by_a, size, a[m..], b, first - m)
+      and is_estimate(by_b, size, a[..m], b[n..], first - n) {
+    is_estimate(rectangle + by_a + by_b, size, a, b, first)
+  }
+
+  join_b(rectangle, by_b, size, a[..m], b, n, first)
+  join_a(rectangle + by_b, by_a, size, a, b, m, first)
+}
+
+// The columns' sum is an estimate without the words that it carries past the band.
+pub proof fn summed(words: [u64], overflow: Int, a: [u64], b: [u64], first: Int) {
+  spec sum = column_sum(a, b, first, words.size)
+  claim if value(words) + weight(words.size) * overflow == sum {
+    is_estimate(value(words), words.size, a, b, first)
+  }
+
+  if value(words) + weight(words.size) * overflow != sum { return }
+  sum_is_estimate(words.size, a, b, first)
+  numbers.congruent_by(sum, value(words), words.size, overflow)
+  same_words(sum, value(words), words.size, a, b, first)
+}
