@@ -3,12 +3,18 @@
 // A number is a slice of 64-bit words with the lowest first, and may have zeros at the top or no
 // words at all. The size of `out` says how many words are wanted. What `out` and `scratch` hold
 // before a call doesn't matter.
+//
+// Each result is stated twice. It's proved on the condition `floats_were_right`, that the two
+// methods in floats kept to their bounds in this call, which always holds for short operands.
+// Without that condition, it's tested.
 
 pub module
 
 // This makes the prover show that every index is in range, and so that the quotes are enough.
 must only panic explicitly
 
+import ./core/carries
+import ./core/direct { floats_were_right }
 import ./core/karatsuba
 import ./core/newton
 import ./core/numbers
@@ -37,6 +43,8 @@ pub fn scratch_size(a_size: Size, b_size: Size, out_size: Size) -> Int {
 pub fn full(edit out: [u64], a: [u64], b: [u64], edit scratch: [u64]) -> Work {
   require out.size == a.size + b.size, scratch.size >= scratch_size(a.size, b.size, out.size)
   tested claim value(out) == value(a) * value(b)
+  claim if floats_were_right() { value(out) == value(a) * value(b) }
+  claim if min(a.size, b.size) < 12 { floats_were_right() }
   claim never allocates
   claim terminates
   claim is_untouched_from(scratch_size(a.size, b.size, out.size), old scratch, scratch)
@@ -51,12 +59,15 @@ pub fn full(edit out: [u64], a: [u64], b: [u64], edit scratch: [u64]) -> Work {
 pub fn low(edit out: [u64], a: [u64], b: [u64], edit scratch: [u64]) -> Work {
   require scratch.size >= scratch_size(a.size, b.size, out.size)
   tested claim value(out) == product_words(a, b, 0, out.size)
+  claim if floats_were_right() { value(out) == product_words(a, b, 0, out.size) }
+  claim if min(a.size, b.size) < 12 { floats_were_right() }
   claim never allocates
   claim terminates
   claim is_untouched_from(scratch_size(a.size, b.size, out.size), old scratch, scratch)
 
   var tally = Tally {}
   quoted = scratch_size(a.size, b.size, out.size)
+  proof numbers.first_weights()
   windows.low(edit out, a, b, edit scratch[..quoted], edit tally)
   work_of(tally)
 }
@@ -65,6 +76,8 @@ pub fn low(edit out: [u64], a: [u64], b: [u64], edit scratch: [u64]) -> Work {
 pub fn window(edit out: [u64], a: [u64], b: [u64], start: Size, edit scratch: [u64]) -> Work {
   require scratch.size >= scratch_size(a.size, b.size, out.size)
   tested claim value(out) == product_words(a, b, start, out.size)
+  claim if floats_were_right() { value(out) == product_words(a, b, start, out.size) }
+  claim if min(a.size, b.size) < 12 { floats_were_right() }
   claim never allocates
   claim terminates
   claim is_untouched_from(scratch_size(a.size, b.size, out.size), old scratch, scratch)
@@ -79,10 +92,16 @@ pub fn window(edit out: [u64], a: [u64], b: [u64], start: Size, edit scratch: [u
 pub fn high(edit out: [u64], a: [u64], b: [u64], edit scratch: [u64]) -> Work {
   require out.size <= a.size + b.size, scratch.size >= scratch_size(a.size, b.size, out.size)
   tested claim value(out) == value(a) * value(b) / weight(a.size + b.size - out.size)
+  claim if floats_were_right() {
+    value(out) == value(a) * value(b) / weight(a.size + b.size - out.size)
+  }
+
+  claim if min(a.size, b.size) < 12 { floats_were_right() }
   claim never allocates
   claim terminates
   claim is_untouched_from(scratch_size(a.size, b.size, out.size), old scratch, scratch)
 
+  proof carries.top_words_fit(a, b, out.size)
   window(edit out, a, b, a.size + b.size - out.size, edit scratch)
 }
 
@@ -97,6 +116,12 @@ pub fn approximate_window(
 ) -> Approximation {
   require scratch.size >= scratch_size(a.size, b.size, out.size)
   tested claim 0 <= product_words(a, b, start, out.size) - value(out) <= result.max_error
+  claim if floats_were_right() {
+    0 <= product_words(a, b, start, out.size) - value(out) <= result.max_error
+  }
+
+  claim if min(a.size, b.size) < 12 { floats_were_right() }
+  claim if start + out.size >= a.size + b.size { result.work.widenings == 0 }
   claim never allocates
   claim terminates
   claim is_untouched_from(scratch_size(a.size, b.size, out.size), old scratch, scratch)
@@ -113,6 +138,12 @@ pub fn approximate_high(edit out: [u64], a: [u64], b: [u64], edit scratch: [u64]
   tested claim 0
     <= product_words(a, b, a.size + b.size - out.size, out.size) - value(out)
     <= result.max_error
+  claim if floats_were_right() {
+    0 <= product_words(a, b, a.size + b.size - out.size, out.size) - value(out) <= result.max_error
+  }
+
+  claim if min(a.size, b.size) < 12 { floats_were_right() }
+  claim result.work.widenings == 0
   claim never allocates
   claim terminates
   claim is_untouched_from(scratch_size(a.size, b.size, out.size), old scratch, scratch)

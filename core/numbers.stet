@@ -242,3 +242,17 @@ pub proof fn read_signed(x: [u64], number: Int) {
   fits(x)
   congruent_and_small(signed_value(x), number, x.size)
 }
+
+pub proof fn divide_twice(x: Int, first: Int, second: Int) {
+  require x >= 0, first > 0, second > 0
+  claim x / (first * second) == x / first / second
+
+  is_quotient(x, first * second, x / first / second, x / first % second * first + x % first)
+}
+
+pub proof fn quotient_fits(x: Int, start: Int, size: Int) {
+  require 0 <= x < weight(start + size), start >= 0, size >= 0
+  claim x / weight(start) < weight(size)
+
+  weights_multiply(start, size)
+}

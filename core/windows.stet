@@ -6,7 +6,11 @@
 // the upper one is within t of overflowing.
 
 import ./band
-import ./direct
+import ./carries { has_carried, is_close_call, is_exact, is_guarded, lacks_only_carry, words_from }
+import ./columns { column_sum }
+import ./direct { floats_were_right }
+import ./estimates
+import ./numbers { base, value, weight }
 import ./schoolbook
 import ./unrolled
 import ./words { Tally }
@@ -30,11 +34,11 @@ fn widest_step(short: Size) -> Size { max(short, growth) }
 
 // Whether the carries that a band leaves out could overflow its guard words.
 pub fn could_carry(upper_guard: u64, terms_per_column: Size) -> Bool {
-  spec base = u64.max_value() + 1
-
   claim result or every lower_guard: u64 {
-    upper_guard * base + lower_guard + terms_per_column * (base - 1) < base * base
+    upper_guard * base() + lower_guard + terms_per_column * (base() - 1) < base() * base()
   }
+
+  claim if result { upper_guard + terms_per_column >= base() }
 
   upper_guard > u64.max_value() - u64(terms_per_column)
 }
@@ -42,12 +46,20 @@ pub fn could_carry(upper_guard: u64, terms_per_column: Size) -> Bool {
 // Sets `out` to the lowest words of a * b, which need no guards.
 pub inline fn low(edit out: [u64], a: [u64], b: [u64], edit scratch: [u64], edit tally: Tally) {
   require scratch.size >= scratch_size(a.size, b.size, out.size)
+  claim if floats_were_right() { is_exact(out, a, b, 0) }
+  claim if min(a.size, b.size) < direct.fewest_rows { floats_were_right() }
 
   if a.size == out.size and b.size == out.size and 1 <= out.size <= unrolled.longest_half {
     unrolled.low_half(edit out, a, b, edit tally)
+    proof {
+      estimates.sum_is_estimate(out.size, a, b, 0)
+      estimates.same_words(column_sum(a, b, 0, out.size), value(out), out.size, a, b, 0)
+    }
   } else if not band.try_shortcut(edit out, a, b, 0, edit scratch, edit tally) {
     band.estimate(edit out, a, b, 0, edit scratch, edit tally)
   }
+
+  proof carries.needs_no_guards(out, a, b, 0)
 }
 
 // Sets `out` to the words of a * b from `start` on, or to one less, modulo B^out.size. Returns true
@@ -62,19 +74,47 @@ pub inline fn estimate(
 ) -> Bool {
   require scratch.size >= scratch_size(a.size, b.size, out.size)
   claim result or (guard_size < start < a.size + b.size and not out.is_empty())
+  claim if floats_were_right() {
+    if result { is_exact(out, a, b, start) } else { lacks_only_carry(out, a, b, start) }
+  }
+
+  claim if min(a.size, b.size) < direct.fewest_rows { floats_were_right() }
 
   n = out.size
   if b.size == n and start == n and n > 0 {
     if a.size == n and n <= unrolled.longest_half {
-      return not could_carry(unrolled.high_half(edit out, a, b, edit tally), n)
+      upper_guard = unrolled.high_half(edit out, a, b, edit tally)
+      proof unrolled_is_guarded(out, upper_guard, a, b, n)
+      return not could_carry(upper_guard, n)
     }
 
     if a.size == 2 * n and n <= unrolled.longest_middle {
-      return not could_carry(unrolled.middle_third(edit out, a, b, edit tally), n)
+      upper_guard = unrolled.middle_third(edit out, a, b, edit tally)
+      proof unrolled_is_guarded(out, upper_guard, a, b, n)
+      return not could_carry(upper_guard, n)
     }
   }
 
   estimate_any(edit out, a, b, start, edit scratch, edit tally)
+}
+
+proof fn unrolled_is_guarded(out: [u64], upper_guard: u64, a: [u64], b: [u64], start: Int) {
+  require start >= 0, b.size <= 1 << 60, unrolled.is_window(out, upper_guard, a, b, start)
+  claim is_guarded(out, upper_guard, a, b, start), start > guard_size or upper_guard == 0
+
+  count = min(start, guard_size)
+  (first, size) = (start - count, count + out.size)
+  sum = column_sum(a, b, first, size)
+  words = sum % weight(size)
+  unfold unrolled.is_window(out, upper_guard, a, b, start)
+  estimates.sum_is_estimate(size, a, b, first)
+  numbers.congruent_by(sum, words, size, sum / weight(size))
+  estimates.same_words(sum, words, size, a, b, first)
+  numbers.first_weights()
+  guards = words % weight(count)
+  prove words == guards + weight(count) * value(out)
+  if start > guard_size { prove upper_guard == guards / base() }
+  carries.guards_decide(u64(guards % base()), u64(guards / base()), out, a, b, start)
 }
 
 fn estimate_any(
@@ -87,10 +127,16 @@ fn estimate_any(
 ) -> Bool {
   require scratch.size >= scratch_size(a.size, b.size, out.size)
   claim result or (guard_size < start < a.size + b.size and not out.is_empty())
+  claim if floats_were_right() {
+    if result { is_exact(out, a, b, start) } else { lacks_only_carry(out, a, b, start) }
+  }
+
+  claim if min(a.size, b.size) < direct.fewest_rows { floats_were_right() }
 
   // Nothing is carried into the first word, or past the last.
   if start == 0 or start >= a.size + b.size or out.is_empty() {
     band.estimate(edit out, a, b, start, edit scratch, edit tally)
+    proof carries.needs_no_guards(out, a, b, start)
     return true
   }
 
@@ -104,7 +150,24 @@ fn estimate_any(
     band.estimate(edit scratch[rest..], a, b, first, edit scratch[..rest], edit tally)
     out.copy_from(scratch[scratch.size - out.size..])
     guards[1] = scratch[rest + 1]
+    proof {
+      beneath = scratch[rest..rest + start - first]
+      prove out == scratch[rest + start - first..]
+      numbers.split_slice(scratch, rest, rest + start - first, scratch.size)
+      numbers.fits(beneath)
+      numbers.short_values(beneath)
+      carries.guards_decide(beneath[0], if start > 1 { guards[1] } else { 0 }, out, a, b, start)
+    }
   }
+
+  proof if is_done {
+    numbers.joined(guards, out)
+    numbers.fits(guards)
+    numbers.short_values(guards)
+    carries.guards_decide(guards[0], guards[1], out, a, b, start)
+  }
+
+  prove if floats_were_right() { is_guarded(out, guards[1], a, b, start) }
 
   if start <= guard_size or not could_carry(guards[1], min(a.size, b.size)) { return true }
   min(a.size, b.size) >= direct.fewest_rows and restore_borrow(edit out, a, b, start, edit tally)
@@ -115,11 +178,16 @@ fn estimate_any(
 // they have.
 fn restore_borrow(edit out: [u64], a: [u64], b: [u64], start: Size, edit tally: Tally) -> Bool {
   require start >= guard_size
+  claim if lacks_only_carry(old out, a, b, start) {
+    if result { is_exact(out, a, b, start) } else { lacks_only_carry(out, a, b, start) }
+  }
 
   var guards = [u64(0); guard_size]
-  _ = schoolbook.sum_columns(edit guards, a, b, start - guard_size, edit tally)
+  _overflow = schoolbook.sum_columns(edit guards, a, b, start - guard_size, edit tally)
+  proof carries.columns_have_carried(guards, _overflow.value(), a, b, start - guard_size)
   if words.has_top_bit(guards[1]) { return false }
-  _ = words.add_word(edit out, 1)
+  _carry = words.add_word(edit out, 1)
+  proof carries.with_carry(old out, out, _carry, a, b, start)
   true
 }
 
@@ -133,6 +201,8 @@ pub inline fn exact(
   edit tally: Tally,
 ) {
   require scratch.size >= scratch_size(a.size, b.size, out.size)
+  claim if floats_were_right() { is_exact(out, a, b, start) }
+  claim if min(a.size, b.size) < direct.fewest_rows { floats_were_right() }
 
   if not estimate(edit out, a, b, start, edit scratch, edit tally) {
     settle(edit out, a, b, start, edit scratch, edit tally)
@@ -149,8 +219,15 @@ pub inline fn approximate(
   edit tally: Tally,
 ) -> Bool {
   require scratch.size >= scratch_size(a.size, b.size, out.size)
+  claim if floats_were_right() {
+    0 <= words_from(a, b, start) % weight(out.size) - value(out) <= Int(not result)
+  }
+
+  claim if min(a.size, b.size) < direct.fewest_rows { floats_were_right() }
+  claim if start + out.size >= a.size + b.size { tally.widenings == old tally.widenings }
 
   if estimate(edit out, a, b, start, edit scratch, edit tally) { return true }
+  proof carries.without_carry(out, a, b, start)
   if not words.is_all_ones(out) { return false }
 
   // A carry would wrap these words around to zero, which can't happen at the top of the product.
@@ -168,9 +245,16 @@ fn settle(
   edit tally: Tally,
 ) {
   require start > guard_size, scratch.size >= scratch_size(a.size, b.size, 0)
+  claim if floats_were_right() and lacks_only_carry(old out, a, b, start) {
+    is_exact(out, a, b, start)
+  }
 
+  claim if min(a.size, b.size) < direct.fewest_rows { floats_were_right() }
+
+  proof carries.with_carry(out, out, 0, a, b, start)
   if find_carry(a, b, start - guard_size, edit scratch, edit tally) {
-    _ = words.add_word(edit out, 1)
+    _carry = words.add_word(edit out, 1)
+    proof carries.with_carry(old out, out, _carry, a, b, start)
   }
 }
 
@@ -181,11 +265,23 @@ fn settle(
 // lowest words become the guard words, so the window and the columns above are never recomputed.
 fn find_carry(a: [u64], b: [u64], guards_at: Size, edit scratch: [u64], edit tally: Tally) -> Bool {
   require guards_at > 0, scratch.size >= scratch_size(a.size, b.size, 0)
+  claim if floats_were_right() and is_close_call(a, b, guards_at) {
+    result == has_carried(a, b, guards_at)
+  }
+
+  claim if min(a.size, b.size) < direct.fewest_rows { floats_were_right() }
 
   short = min(a.size, b.size)
   widest = widest_step(short)
   var remaining = guards_at, step = first_step
   loop {
+    invariant remaining > 0
+    invariant if floats_were_right() and is_close_call(a, b, guards_at) {
+      is_close_call(a, b, remaining)
+        and has_carried(a, b, remaining) == has_carried(a, b, guards_at)
+    }
+
+    invariant if short < direct.fewest_rows { floats_were_right() }
     decreases remaining
 
     taken = if remaining <= min(growth * step, widest) { remaining } else { step }
@@ -193,6 +289,8 @@ fn find_carry(a: [u64], b: [u64], guards_at: Size, edit scratch: [u64], edit tal
     width = taken + guard_size
     band.estimate(edit scratch[..width], a, b, remaining, edit scratch[width..], edit tally)
     tally.widenings += 1
+    proof carries.look_lower(scratch[..width], a, b, remaining)
+    prove scratch[..width][guard_size..] == scratch[guard_size..width]
     if not words.has_top_bit(scratch[width - 1]) { return true }
 
     is_close = words.is_all_ones(scratch[guard_size..width]) and could_carry(scratch[1], short)
