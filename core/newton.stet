@@ -7,7 +7,12 @@
 // high words matter.
 
 import ./band
+import ./columns { column_sum }
+import ./direct { floats_were_right }
+import ./estimates { is_estimate }
 import ./karatsuba
+import ./numbers { base, value, weight }
+import ./reciprocals { is_reciprocal, is_residual, is_step }
 import ./unrolled
 import ./windows
 import ./words { Tally }
@@ -142,8 +147,24 @@ inline fn bits_from(low: u64, high: u64, shift: Int) -> u64 {
 // end within 2 * 4^2 + 9 and 2 * 41^2 + 11.
 fn error_bound(size: Size) -> Int { 2 * size + 3400 }
 
+// The same, but with the closer bounds that the steps to 2 and 4 words rely on.
+spec fn worst_error(size: Int) -> Int {
+  if size == 1 { 4 } else if size == 2 { 41 } else { 2 * size + 3400 }
+}
+
+spec fn is_near(y: [u64], fraction: [u64]) -> Bool {
+  is_reciprocal(y, fraction, worst_error(y.size))
+}
+
+// Whether a step from one size to another keeps to those bounds.
+spec fn keeps_bounds(known: Int, size: Int) -> Bool {
+  is_step(known, size - known, worst_error(known), worst_error(size))
+}
+
 // The size of the estimate that a step to `size` words starts from.
 fn known_size(size: Size) -> Int {
+  claim if size >= 2 { keeps_bounds(result, size) }
+
   if size == 2 or size == 4 { return size / 2 }
 
   // The square of an error of more than 31 bits needs two spare words.
@@ -161,6 +182,8 @@ fn estimate(
 ) {
   require fraction.size >= 1, y.size == fraction.size + 2
   require scratch.size >= step_scratch_size(fraction.size)
+  claim if floats_were_right() { is_near(y[2..], fraction) }
+  claim if fraction.size <= direct.fewest_rows { floats_were_right() }
   claim terminates
   decreases fraction.size
 
@@ -175,6 +198,7 @@ fn estimate(
 
   // allow(deep-input): each level halves the size
   estimate(edit y[gained..], fraction[gained..], products, edit scratch, edit tally)
+  prove y[gained..][2..] == y[gained + 2..]
   refine(edit y, gained, fraction, products, edit scratch, edit tally)
 }
 
@@ -192,15 +216,46 @@ fn refine(
 ) {
   require 1 <= gained, 2 * gained <= fraction.size <= 2 * gained + 3, y.size == fraction.size + 2
   require scratch.size >= step_scratch_size(fraction.size)
+  proved require keeps_bounds(fraction.size - gained, fraction.size)
+  claim if floats_were_right() and is_near((old y)[gained + 2..], fraction[gained..]) {
+    is_near(y[2..], fraction)
+  }
+
+  claim if fraction.size <= direct.fewest_rows { floats_were_right() }
 
   known = fraction.size - gained
   width = gained + 2
   multiply(edit y[..width], fraction, y[width..], known - 1, products, edit scratch, edit tally)
 
+  spec old_estimate = (old y)[width..]
+  spec middle = y[..width]
+
   // D Y is F Y + Y, and flipping its bits subtracts it from 1.
-  _ = words.add_word(edit y[1..width], margin(known))
+  _carry = words.add_word(edit y[1..width], margin(known))
+  spec with_margin = y[..width]
   y[width - 1] = y[width - 1] +% y[width]
-  for edit word in y[1..width] { word = ~word }
+  spec sum = y[..width]
+  flip(edit y[1..width])
+  spec residual = y[1..width]
+  proof {
+    prove y[width..] == old_estimate, sum[..width - 1] == with_margin[..width - 1]
+    prove value(with_margin[1..]) + weight(width - 1) * _carry == value(middle[1..]) + known + 4
+    numbers.without_lowest(middle)
+    numbers.without_lowest(with_margin)
+    numbers.one_more_word(with_margin, width - 1)
+    numbers.one_more_word(sum, width - 1)
+    wanted = value(middle) + base() * (known + 4) + weight(width - 1) * old_estimate[0]
+    last_carry = Int(with_margin[width - 1] + old_estimate[0] >= base())
+    numbers.congruent_by(wanted, value(sum), width, last_carry + _carry)
+    reciprocals.flipped_is_residual(
+      residual,
+      sum,
+      value(middle),
+      old_estimate,
+      fraction,
+      worst_error(known),
+    )
+  }
 
   rest = scratch.size - width
   multiply(
@@ -213,7 +268,28 @@ fn refine(
     edit tally,
   )
   for i in 0..gained { y[i + 2] = scratch[rest + i + 1] }
-  _ = words.add_word(edit y[width..], scratch[rest + width - 1])
+  prove y[width..] == old_estimate
+  _overflow = words.add_word(edit y[width..], scratch[rest + width - 1])
+  proof {
+    prove y[2..][gained..] == y[width..]
+    (error, next_error) = (worst_error(known), worst_error(fraction.size))
+    reciprocals.refined(
+      y[2..],
+      _overflow,
+      old_estimate,
+      fraction,
+      residual,
+      scratch[rest..],
+      error,
+      next_error,
+    )
+  }
+}
+
+inline fn flip(edit x: [u64]) {
+  claim every i in 0..x.size { x[i] == u64.max_value() - (old x)[i] }
+
+  for edit word in x { word = ~word }
 }
 
 // What's taken off E, so that the next estimate stays a whole unit below 1/D. It covers the carries
@@ -233,6 +309,8 @@ inline fn multiply(
   require first + out.size <= a.size + b.size
   require scratch.size >= band.scratch_size(min(a.size, b.size), out.size)
   require scratch.size >= a.size + b.size + karatsuba.scratch_size(a.size, b.size)
+  claim if floats_were_right() { is_estimate(value(out), out.size, a, b, first) }
+  claim if min(a.size, b.size) < direct.fewest_rows { floats_were_right() }
 
   match products {
     :windows => {
@@ -244,6 +322,8 @@ inline fn multiply(
       size = a.size + b.size
       karatsuba.multiply(edit scratch[..size], a, b, edit scratch[size..], edit tally)
       out.copy_from(scratch[first..first + out.size])
+      prove out == scratch[..size][first..first + out.size]
+      proof estimates.words_are_estimate(scratch[..size], a, b, first, first + out.size)
     }
   }
 }
@@ -305,6 +385,7 @@ fn multiplications_to(size: Size) -> Int {
 // Finds the copy of `estimate_unrolled` for y.size, among those from `least` to `most`.
 fn choose_estimate<least, most>(edit y: [u64], fraction: [u64]) {
   require least <= y.size <= most, fraction.size == y.size
+  claim is_near(y, fraction)
 
   if least == most {
     estimate_unrolled<least>(edit y, fraction)
@@ -318,12 +399,15 @@ fn choose_estimate<least, most>(edit y: [u64], fraction: [u64]) {
 // Sets `y` as `estimate` sets y[2..].
 fn estimate_unrolled<size>(edit y: [u64], fraction: [u64]) {
   require y.size == size, fraction.size == size
+  claim is_near(y, fraction)
 
   if size == 1 {
     // D's top 64 bits are less than D by a part in 2^63, which makes the quotient up to 2 too
     // large.
     top = (u64(1) << 63) | (fraction[0] >> 1)
-    y[0] = (u64.max_value() >> 1).div_wide(u64.max_value(), top).0 - 3
+    quotient = (u64.max_value() >> 1).div_wide(u64.max_value(), top).0
+    y[0] = quotient - 3
+    proof reciprocals.first_estimate(y, fraction, top, quotient)
   } else if size == 2 or size == 4 {
     refine_unrolled<size / 2, size / 2>(edit y, fraction)
   } else {
@@ -334,11 +418,14 @@ fn estimate_unrolled<size>(edit y: [u64], fraction: [u64]) {
 // Makes the estimate of `known` words, and then does what `refine` does.
 fn refine_unrolled<known, gained>(edit y: [u64], fraction: [u64]) {
   require y.size == known + gained, fraction.size == y.size
+  claim is_near(y, fraction)
 
   estimate_unrolled<known>(edit y[gained..], fraction[gained..])
+  spec old_estimate = y[gained..]
   var product = [u64(0); gained + 2]
   product[1] = margin(known)
   product[gained + 1] = y[gained]
+  spec start = product
   unrolled.add_columns<known + gained, known, known - 1, gained + 2>(
     edit product,
     fraction,
@@ -347,11 +434,50 @@ fn refine_unrolled<known, gained>(edit y: [u64], fraction: [u64]) {
 
   var residual = [u64(0); gained + 1], correction = [u64(0); gained + 2]
   for i in 0..gained + 1 { residual[i] = ~product[i + 1] }
+  proof {
+    summed_residual(residual, start, product, old_estimate, fraction)
+    numbers.zeros(correction)
+  }
+
   unrolled.add_columns<known, gained + 1, known - 1, gained + 2>(
     edit correction,
     y[gained..],
     residual,
   )
   for i in 0..gained { y[i] = correction[i + 1] }
-  _ = words.add_word(edit y[gained..], correction[gained + 1])
+  prove y[gained..] == old_estimate
+  _overflow = words.add_word(edit y[gained..], correction[gained + 1])
+  proof {
+    sum = column_sum(old_estimate, residual, known - 1, gained + 2)
+    estimates.sum_is_estimate(gained + 2, old_estimate, residual, known - 1)
+    estimates.same_words(sum, value(correction), gained + 2, old_estimate, residual, known - 1)
+    (error, next_error) = (worst_error(known), worst_error(known + gained))
+    reciprocals.refined(
+      y, _overflow, old_estimate, fraction, residual, correction, error, next_error,
+    )
+  }
+}
+
+// An unrolled step starts its sum with the margin and Y, where `refine` adds them afterward.
+proof fn summed_residual(residual: [u64], start: [u64], sum: [u64], y: [u64], fraction: [u64]) {
+  spec (known, gained) = (y.size, fraction.size - y.size)
+  spec x = column_sum(fraction, y, known - 1, gained + 2)
+
+  require keeps_bounds(known, fraction.size), is_near(y, fraction[gained..])
+  require start.size == gained + 2, sum.size == gained + 2, residual.size == gained + 1
+  require start[0] == 0,
+    start[1] == known + 4,
+    start[gained + 1] == y[0],
+    every i in 2..gained + 1 { start[i] == 0 }
+  require numbers.is_congruent(value(sum), value(start) + x, gained + 2)
+  require every i in 0..gained + 1 { residual[i] == u64.max_value() - sum[i + 1] }
+
+  claim is_residual(residual, y, fraction)
+
+  numbers.one_more_word(start, gained + 1)
+  numbers.split_slice(start, 0, 2, gained + 1)
+  numbers.zeros(start[2..gained + 1])
+  numbers.short_values(start[..2])
+  estimates.sum_is_estimate(gained + 2, fraction, y, known - 1)
+  reciprocals.flipped_is_residual(residual, sum, x, y, fraction, worst_error(known))
 }

@@ -256,3 +256,26 @@ pub proof fn quotient_fits(x: Int, start: Int, size: Int) {
 
   weights_multiply(start, size)
 }
+
+pub proof fn without_lowest(x: [u64]) {
+  require x.size > 0
+  claim value(x) == x[0] + base() * value(x[1..])
+
+  unfold value(x)
+}
+
+pub proof fn flipped(x: [u64], y: [u64]) {
+  require x.size == y.size, every i in 0..x.size { x[i] == u64.max_value() - y[i] }
+  claim value(x) + value(y) == weight(x.size) - 1
+  decreases x.size
+
+  unfold value(x)
+  unfold value(y)
+  unfold weight(x.size)
+  if x.size > 0 { flipped(x[1..], y[1..]) }
+}
+
+pub proof fn cancel(x: Int, y: Int, factor: Int) {
+  require factor > 0, x * factor <= y * factor
+  claim x <= y
+}
