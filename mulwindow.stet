@@ -18,6 +18,7 @@ import ./core/direct { floats_were_right }
 import ./core/karatsuba
 import ./core/newton
 import ./core/numbers
+import ./core/quotients
 import ./core/windows
 import ./core/words { Tally }
 
@@ -160,6 +161,8 @@ pub fn reciprocal(edit out: [u64], divisor: [u64], edit scratch: [u64]) -> Work 
   require divisor.size > 0, divisor[divisor.size - 1] != 0
   require scratch.size >= reciprocal_scratch_size(out.size)
   tested claim value(out) == reciprocal_words(divisor, out.size)
+  claim if floats_were_right() { value(out) == reciprocal_words(divisor, out.size) }
+  claim if out.size < 12 { floats_were_right() }
   claim never allocates
   claim terminates
   claim is_untouched_from(reciprocal_scratch_size(out.size), old scratch, scratch)
@@ -167,6 +170,7 @@ pub fn reciprocal(edit out: [u64], divisor: [u64], edit scratch: [u64]) -> Work 
   var tally = Tally {}
   quoted = reciprocal_scratch_size(out.size)
   newton.exact(edit out, divisor, :windows, edit scratch[..quoted], edit tally)
+  proof quotients.by_division(out, divisor, true)
   work_of(tally)
 }
 
@@ -179,6 +183,11 @@ pub fn approximate_reciprocal(
   require divisor.size > 0, divisor[divisor.size - 1] != 0
   require scratch.size >= reciprocal_scratch_size(out.size)
   tested claim 0 <= reciprocal_words(divisor, out.size) - value(out) <= result.max_error
+  claim if floats_were_right() {
+    0 <= reciprocal_words(divisor, out.size) - value(out) <= result.max_error
+  }
+
+  claim if out.size < 12 { floats_were_right() }
   claim never allocates
   claim terminates
   claim is_untouched_from(reciprocal_scratch_size(out.size), old scratch, scratch)
@@ -186,6 +195,7 @@ pub fn approximate_reciprocal(
   var tally = Tally {}
   quoted = reciprocal_scratch_size(out.size)
   is_exact = newton.approximate(edit out, divisor, :windows, edit scratch[..quoted], edit tally)
+  proof quotients.by_division(out, divisor, is_exact)
   Approximation { max_error: Int(not is_exact), work: work_of(tally) }
 }
 
@@ -195,6 +205,8 @@ pub fn reciprocal_by_full_products(edit out: [u64], divisor: [u64], edit scratch
   require divisor.size > 0, divisor[divisor.size - 1] != 0
   require scratch.size >= reciprocal_scratch_size(out.size)
   tested claim value(out) == reciprocal_words(divisor, out.size)
+  claim if floats_were_right() { value(out) == reciprocal_words(divisor, out.size) }
+  claim if out.size < 12 { floats_were_right() }
   claim never allocates
   claim terminates
   claim is_untouched_from(reciprocal_scratch_size(out.size), old scratch, scratch)
@@ -202,6 +214,7 @@ pub fn reciprocal_by_full_products(edit out: [u64], divisor: [u64], edit scratch
   var tally = Tally {}
   quoted = reciprocal_scratch_size(out.size)
   newton.exact(edit out, divisor, :full, edit scratch[..quoted], edit tally)
+  proof quotients.by_division(out, divisor, true)
   work_of(tally)
 }
 

@@ -12,6 +12,7 @@ import ./direct { floats_were_right }
 import ./estimates { is_estimate }
 import ./karatsuba
 import ./numbers { base, value, weight }
+import ./quotients { is_answer, is_fraction, is_shifted, leads_at }
 import ./reciprocals { is_reciprocal, is_residual, is_step }
 import ./unrolled
 import ./windows
@@ -32,6 +33,8 @@ pub inline fn exact(
   edit tally: Tally,
 ) {
   require divisor.size > 0, divisor[divisor.size - 1] != 0, scratch.size >= scratch_size(out.size)
+  claim if floats_were_right() { is_answer(out, divisor, true) }
+  claim if out.size < direct.fewest_rows { floats_were_right() }
 
   if not approximate(edit out, divisor, products, edit scratch, edit tally) {
     settle(edit out, divisor, edit scratch, edit tally)
@@ -42,11 +45,22 @@ pub inline fn exact(
 // B that one word of it shows which is greater.
 fn settle(edit out: [u64], divisor: [u64], edit scratch: [u64], edit tally: Tally) {
   require divisor.size > 0, scratch.size >= scratch_size(out.size)
+  proved require value(out) < weight(out.size) - 1
+  claim if floats_were_right() and is_answer(old out, divisor, false) {
+    is_answer(out, divisor, true)
+  }
+
+  claim if out.size < direct.fewest_rows { floats_were_right() }
 
   _ = words.add_word(edit out, 1)
+  prove value(out) == value(old out) + 1, out.size > 0 by { numbers.first_weights() }
   var sign = [u64(0)]
   windows.exact(edit sign, divisor, out, divisor.size - 1, edit scratch, edit tally)
-  if not words.has_top_bit(sign[0]) { _ = words.subtract_word(edit out, 1) }
+  proof quotients.sign_decides(sign, out, divisor)
+  if not words.has_top_bit(sign[0]) {
+    _ = words.subtract_word(edit out, 1)
+    prove value(out) == value(old out) by { numbers.fits(out) }
+  }
 }
 
 // Sets `out` as `exact` does, or to one less. Returns true if it's sure that it's exact.
@@ -58,10 +72,19 @@ pub inline fn approximate(
   edit tally: Tally,
 ) -> Bool {
   require divisor.size > 0, divisor[divisor.size - 1] != 0, scratch.size >= scratch_size(out.size)
+  claim if floats_were_right() { is_answer(out, divisor, result) }
+  claim result or value(out) < weight(out.size) - 1
+  claim if out.size < direct.fewest_rows { floats_were_right() }
+
+  proof {
+    numbers.first_weights()
+    numbers.fits(out)
+    quotients.cannot_grow(out, divisor)
+  }
 
   if out.is_empty() { return true }
 
-  shift = divisor[divisor.size - 1].bit_width() - 1
+  shift = leading_bit(divisor[divisor.size - 1])
   is_short = products is :windows and out.size <= min(divisor.size, longest_unrolled)
   is_sure = if is_short and not needs_guard_word(longest_unrolled, shift) {
     tally.count(unrolled_multiplications[out.size])
@@ -70,13 +93,27 @@ pub inline fn approximate(
     approximate_any(edit out, divisor, shift, products, edit scratch, edit tally)
   }
 
+  proof {
+    numbers.fits(out)
+    quotients.cannot_grow(out, divisor)
+  }
+
   is_sure or words.is_all_ones(out)
+}
+
+inline fn leading_bit(word: u64) -> Int {
+  require word != 0
+  claim 0 <= result < 64, 1 << result <= word < 2 * (1 << result)
+
+  word.bit_width() - 1
 }
 
 // Y has as many bits beneath the answer as the divisor's top word has beneath its leading one,
 // which is bit `shift`. Those guard the answer from Y's error. If they're too few, so does another
 // word.
 inline fn needs_guard_word(size: Size, shift: Int) -> Bool {
+  claim if not result and shift < 64 { 0 <= shift and 2 * (error_bound(size) + 2) <= 1 << shift }
+
   error_bound(size).bit_width() + 32 > shift
 }
 
@@ -89,6 +126,9 @@ fn approximate_any(
   edit tally: Tally,
 ) -> Bool {
   require divisor.size > 0, 0 <= shift < 64, out.size > 0, scratch.size >= scratch_size(out.size)
+  proved require leads_at(divisor, shift)
+  claim if floats_were_right() { is_answer(out, divisor, result) }
+  claim if out.size < direct.fewest_rows { floats_were_right() }
 
   extra = Int(needs_guard_word(out.size, shift))
   size = out.size + extra
@@ -100,15 +140,47 @@ fn approximate_any(
   estimate(edit scratch[y_at..], scratch[rest..y_at], products, edit scratch[..rest], edit tally)
 
   y = scratch[y_at + 2..]
+  prove y == scratch[y_at..][2..]
+  is_sure = take_answer(edit out, y, shift)
+  proof {
+    numbers.first_weights()
+    reciprocals.is_within_more(y, scratch[rest..y_at], worst_error(size), error_bound(size))
+    quotients.answered(out, y, scratch[rest..y_at], divisor, 1 << shift, error_bound(size))
+  }
+
+  is_sure
+}
+
+// Sets `out` to an estimate without its guard bits, and its guard word if it has one. Returns
+// whether those have room for its error.
+inline fn take_answer(edit out: [u64], y: [u64], shift: Int) -> Bool {
+  require 0 <= shift < 64, 0 < out.size <= y.size <= out.size + 1
+  spec unit = weight(y.size - out.size) * (1 << shift)
+  proved require y.size > out.size or error_bound(y.size) <= 1 << shift
+  claim value(out) * unit <= value(y) < (value(out) + 1) * unit
+  claim result == (value(y) + error_bound(y.size) < (value(out) + 1) * unit)
+
+  extra = y.size - out.size
   shift_down(edit out[..out.size - 1], y[extra..], shift)
-  out[out.size - 1] = y[size - 1] >> shift
-  error = u64(error_bound(size))
+  out[out.size - 1] = y[y.size - 1] >> shift
+  proof {
+    prove out[out.size - 1] == y[y.size - 1] / (1 << shift)
+    numbers.first_weights()
+    numbers.one_more_word(out, out.size - 1)
+    numbers.without_lowest(y)
+    prove value(out) * (1 << shift) + y[extra] % (1 << shift) == value(y[extra..])
+  }
+
+  error = u64(error_bound(y.size))
   stays_below(y[extra], if extra == 0 { error } else { u64(y[0] +% error < error) }, shift)
 }
 
 // Whether adding to a word leaves its bits from `shift` on as they are.
 inline fn stays_below(word: u64, error: u64, shift: Int) -> Bool {
   require 0 <= shift < 64
+  claim if error <= 1 << shift { result == (word % (1 << shift) + error < 1 << shift) } by {
+    cases shift
+  }
 
   ((word +% error) ^ word) >> shift == 0
 }
@@ -117,26 +189,70 @@ inline fn stays_below(word: u64, error: u64, shift: Int) -> Bool {
 // word.
 inline fn take_fraction(edit fraction: [u64], divisor: [u64], shift: Int) {
   require divisor.size > 0, 0 <= shift < 64
+  proved require leads_at(divisor, shift)
+  claim is_fraction(fraction, divisor, 1 << shift)
 
   if fraction.size < divisor.size {
     shift_down(edit fraction, divisor[divisor.size - fraction.size - 1..], shift)
+    proof quotients.top_is_fraction(
+      fraction,
+      divisor[divisor.size - fraction.size - 1..],
+      divisor,
+      1 << shift,
+    )
   } else {
     lowest = fraction.size - divisor.size
     for i in 0..lowest { fraction[i] = 0 }
-    fraction[lowest] = bits_from(0, divisor[0], shift)
-    shift_down(edit fraction[lowest + 1..], divisor, shift)
+    shift_down_over(edit fraction[lowest..], 0, divisor, shift)
+    proof quotients.padded_is_fraction(fraction, divisor, 1 << shift)
+  }
+}
+
+// Like `shift_down`, for a number whose lowest word is apart from the rest.
+inline fn shift_down_over(edit out: [u64], lowest: u64, x: [u64], shift: Int) {
+  require x.size == out.size > 0, 0 <= shift < 64
+  claim is_shifted(out, [lowest] + x, 1 << shift)
+
+  out[0] = bits_from(lowest, x[0], shift)
+  shift_down(edit out[1..], x, shift)
+  proof {
+    prove ([lowest] + x)[1..] == x
+    numbers.without_lowest(out)
+    numbers.without_lowest([lowest] + x)
+    numbers.next_weight(out.size - 1)
   }
 }
 
 inline fn shift_down(edit out: [u64], x: [u64], shift: Int) {
   require x.size == out.size + 1, 0 <= shift < 64
+  claim is_shifted(out, x, 1 << shift)
 
-  for i in 0..out.size { out[i] = bits_from(x[i], x[i + 1], shift) }
+  spec bit = 1 << shift
+  proof {
+    numbers.first_weights()
+    numbers.zeros(out[..0])
+    numbers.zeros(x[..0])
+  }
+
+  for i in 0..out.size {
+    invariant value(out[..i]) * bit + x[0] % bit == value(x[..i]) + weight(i) * (x[i] % bit)
+
+    out[i] = bits_from(x[i], x[i + 1], shift)
+    proof {
+      numbers.one_more_word(out, i)
+      numbers.one_more_word(x, i)
+    }
+  }
+
+  proof numbers.one_more_word(x, out.size)
 }
 
 // The 64 bits of two words from bit `shift` on.
 inline fn bits_from(low: u64, high: u64, shift: Int) -> u64 {
   require 0 <= shift < 64
+  claim result * (1 << shift) + low % (1 << shift) == low + base() * (high % (1 << shift)) by {
+    cases shift
+  }
 
   (low >> shift) | ((high <<% 1) <<% (63 - shift))
 }
@@ -334,6 +450,8 @@ const longest_unrolled = 23
 // Finds the copy of `approximate_unrolled` for out.size, among those from `least` to `most`.
 fn choose_approximate<least, most>(edit out: [u64], divisor: [u64], shift: Int) -> Bool {
   require least <= out.size <= most, out.size <= divisor.size, 0 <= shift < 64
+  proved require leads_at(divisor, shift), 2 * error_bound(longest_unrolled) <= 1 << shift
+  claim is_answer(out, divisor, result)
 
   if least == most {
     approximate_unrolled<least>(edit out, divisor, shift)
@@ -347,16 +465,23 @@ fn choose_approximate<least, most>(edit out: [u64], divisor: [u64], shift: Int) 
 // What `approximate_any` does, for a divisor that isn't short and needs no extra guard word.
 fn approximate_unrolled<size>(edit out: [u64], divisor: [u64], shift: Int) -> Bool {
   require out.size == size, size <= divisor.size, 0 <= shift < 64
+  proved require leads_at(divisor, shift), 2 * error_bound(longest_unrolled) <= 1 << shift
+  claim is_answer(out, divisor, result)
 
   top = divisor[divisor.size - size..]
   var fraction = [u64(0); size], y = [u64(0); size]
   below = if divisor.size > size { divisor[divisor.size - size - 1] } else { 0 }
-  fraction[0] = bits_from(below, top[0], shift)
-  shift_down(edit fraction[1..], top, shift)
+  shift_down_over(edit fraction, below, top, shift)
+  proof quotients.top_is_fraction(fraction, [below] + top, divisor, 1 << shift)
   estimate_unrolled<size>(edit y, fraction)
-  shift_down(edit out[..size - 1], y, shift)
-  out[size - 1] = y[size - 1] >> shift
-  stays_below(y[0], u64(error_bound(size)), shift)
+  is_sure = take_answer(edit out, y, shift)
+  proof {
+    numbers.first_weights()
+    reciprocals.is_within_more(y, fraction, worst_error(size), error_bound(size))
+    quotients.answered(out, y, fraction, divisor, 1 << shift, error_bound(size))
+  }
+
+  is_sure
 }
 
 // What `estimate_unrolled` multiplies, for each size.

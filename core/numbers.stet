@@ -279,3 +279,8 @@ pub proof fn cancel(x: Int, y: Int, factor: Int) {
   require factor > 0, x * factor <= y * factor
   claim x <= y
 }
+
+pub proof fn cancel_strictly(x: Int, y: Int, factor: Int) {
+  require factor > 0, x * factor < y * factor
+  claim x < y
+}

@@ -14,6 +14,15 @@ pub spec fn is_reciprocal(y: [u64], fraction: [u64], error: Int) -> Bool {
   fraction.size == y.size and (value(y) + 1) * (d + 1) <= one * one <= (value(y) + error) * d
 }
 
+pub proof fn is_within_more(y: [u64], fraction: [u64], error: Int, more: Int) {
+  require error <= more
+  claim if is_reciprocal(y, fraction, error) { is_reciprocal(y, fraction, more) }
+
+  unfold is_reciprocal(y, fraction, error)
+  unfold is_reciprocal(y, fraction, more)
+  mul_monotonic(error, more, weight(y.size) + value(fraction))
+}
+
 // The first estimate, from the quotient of 2^127 - 1 by D's top 64 bits.
 pub proof fn first_estimate(y: [u64], fraction: [u64], top: u64, quotient: u64) {
   require y.size == 1, fraction.size == 1, top == (base() + fraction[0]) / 2, y[0] == quotient - 3

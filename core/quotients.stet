@@ -1,0 +1,217 @@
+// Why Newton's last estimate gives the reciprocal's words, or shows that they're a close call. None
+// of this is compiled.
+
+import ./carries { is_exact, words_from }
+import ./numbers { base, value, weight }
+import ./reciprocals { is_reciprocal }
+
+// The reciprocal of `count` words is this, less one, over the divisor.
+pub spec fn dividend(divisor: [u64], count: Int) -> Int { weight(divisor.size + count - 1) }
+
+pub spec fn is_quotient(x: Int, divisor: [u64], count: Int) -> Bool {
+  x * value(divisor) < dividend(divisor, count) <= (x + 1) * value(divisor)
+}
+
+// Whether the dividend over the divisor is within a half of `x`, so that the reciprocal is `x` or
+// one less.
+pub spec fn is_borderline(x: Int, divisor: [u64], count: Int) -> Bool {
+  -value(divisor) < 2 * (x * value(divisor) - dividend(divisor, count)) < value(divisor)
+}
+
+// What an approximate reciprocal is, if it's sure and if it isn't.
+pub spec fn is_answer(out: [u64], divisor: [u64], is_sure: Bool) -> Bool {
+  if is_sure {
+    is_quotient(value(out), divisor, out.size)
+  } else {
+    is_borderline(value(out) + 1, divisor, out.size)
+  }
+}
+
+// Whether bit `shift` of the top word is the divisor's leading one.
+pub spec fn leads_at(divisor: [u64], shift: Int) -> Bool {
+  divisor.size > 0
+    and 0 <= shift < 64
+    and 1 << shift <= divisor[divisor.size - 1] < 2 * (1 << shift)
+}
+
+// Whether `fraction` is the divisor's first bits beneath its leading one, which is worth `bit` in
+// the top word.
+pub spec fn is_fraction(fraction: [u64], divisor: [u64], bit: Int) -> Bool {
+  opaque
+
+  (d, leading) = (weight(fraction.size) + value(fraction), weight(divisor.size - 1) * bit)
+  d * leading <= value(divisor) * weight(fraction.size) < (d + 1) * leading
+}
+
+// Whether `out` is `x` shifted down until `bit` is its lowest, without what's left of its top word.
+pub spec fn is_shifted(out: [u64], x: [u64], bit: Int) -> Bool {
+  x.size == out.size + 1
+    and bit > 0
+    and (value(out) + weight(out.size) * (x[out.size] / bit)) * bit + x[0] % bit == value(x)
+}
+
+// A fraction is the divisor's top words, shifted down. It has zeros beneath its lowest.
+pub proof fn top_is_fraction(fraction: [u64], top: [u64], divisor: [u64], bit: Int) {
+  spec spare = divisor.size - top.size
+
+  require divisor.size > 0,
+    is_shifted(fraction, top, bit),
+    bit <= divisor[divisor.size - 1] < 2 * bit
+  require every i in 0..top.size {
+    top[i] == if i + spare < 0 { 0 } else { divisor[i + spare] }
+  }
+
+  claim is_fraction(fraction, divisor, bit)
+
+  unfold is_fraction(fraction, divisor, bit)
+  (d, unit) = (weight(fraction.size) + value(fraction), weight(divisor.size - 1))
+  numbers.is_quotient(top[fraction.size], bit, 1, top[fraction.size] - bit)
+  prove d * bit <= value(top) < (d + 1) * bit
+  mul_monotonic(d * bit, value(top), unit)
+  mul_monotonic(value(top) + 1, (d + 1) * bit, unit)
+  if spare >= 0 {
+    prove top == divisor[spare..]
+    numbers.split_at(divisor, spare)
+    numbers.fits(divisor[..spare])
+    numbers.weights_multiply(spare, fraction.size)
+    mul_monotonic(value(top) * weight(spare), value(divisor), weight(fraction.size))
+    mul_monotonic(value(divisor) + 1, (value(top) + 1) * weight(spare), weight(fraction.size))
+  } else {
+    prove top[-spare..] == divisor
+    numbers.split_at(top, -spare)
+    numbers.zeros(top[..-spare])
+    numbers.weights_multiply(-spare, divisor.size - 1)
+    prove value(top) * unit == value(divisor) * weight(fraction.size)
+  }
+}
+
+// The same, for a fraction that has all of the divisor's bits and then zeros.
+pub proof fn padded_is_fraction(fraction: [u64], divisor: [u64], bit: Int) {
+  spec lowest = fraction.size - divisor.size
+
+  require divisor.size > 0, lowest >= 0, bit <= divisor[divisor.size - 1] < 2 * bit
+  require is_shifted(fraction[lowest..], [u64(0)] + divisor, bit),
+    every i in 0..lowest { fraction[i] == 0 }
+
+  claim is_fraction(fraction, divisor, bit)
+
+  top = fraction[..lowest] + ([u64(0)] + divisor)
+  numbers.split_at(fraction, lowest)
+  numbers.zeros(fraction[..lowest])
+  numbers.joined(fraction[..lowest], [u64(0)] + divisor)
+  numbers.weights_multiply(lowest, divisor.size)
+  top_is_fraction(fraction, top, divisor, bit)
+}
+
+// An estimate of 1/D is one of the dividend over the divisor, with more bits beneath it.
+proof fn estimate_of_quotient(y: [u64], fraction: [u64], divisor: [u64], bit: Int, error: Int) {
+  spec scaled = weight(y.size) * weight(divisor.size - 1) * bit
+
+  require bit > 0,
+    error >= 0,
+    is_reciprocal(y, fraction, error),
+    is_fraction(fraction, divisor, bit)
+
+  claim (value(y) + 1) * value(divisor) < scaled <= (value(y) + error) * value(divisor)
+
+  unfold is_reciprocal(y, fraction, error)
+  unfold is_fraction(fraction, divisor, bit)
+  (one, leading) = (weight(y.size), weight(divisor.size - 1) * bit)
+  d = one + value(fraction)
+  mul_monotonic(value(divisor) * one + 1, (d + 1) * leading, value(y) + 1)
+  mul_monotonic((value(y) + 1) * (d + 1), one * one, leading)
+  numbers.cancel_strictly((value(y) + 1) * value(divisor), scaled, one)
+  mul_monotonic(one * one, (value(y) + error) * d, leading)
+  mul_monotonic(d * leading, value(divisor) * one, value(y) + error)
+  numbers.cancel(scaled, (value(y) + error) * value(divisor), one)
+}
+
+// The answer is the estimate without `guard` units, which are its bits beneath the answer's last.
+pub proof fn answered(out: [u64], y: [u64], fraction: [u64], divisor: [u64], bit: Int, error: Int) {
+  spec unit = weight(y.size - out.size) * bit
+  spec guard = value(y) - value(out) * unit
+
+  require divisor.size > 0, out.size <= y.size, bit > 0, 0 <= guard < unit, 0 <= 2 * error <= unit
+
+  claim if is_reciprocal(y, fraction, error) and is_fraction(fraction, divisor, bit) {
+    is_answer(out, divisor, guard + error < unit)
+  }
+
+  if not is_reciprocal(y, fraction, error) or not is_fraction(fraction, divisor, bit) { return }
+  estimate_of_quotient(y, fraction, divisor, bit, error)
+  numbers.weights_multiply(out.size, y.size - out.size)
+  numbers.weights_multiply(divisor.size - 1, out.size)
+  (x, whole, d) = (value(out), dividend(divisor, out.size), value(divisor))
+  prove (value(y) + 1) * d < whole * unit <= (value(y) + error) * d
+  if guard + error < unit {
+    mul_monotonic(x * unit, value(y) + 1, d)
+    numbers.cancel_strictly(x * d, whole, unit)
+    mul_monotonic(value(y) + error, (x + 1) * unit, d)
+    numbers.cancel(whole, (x + 1) * d, unit)
+  } else {
+    prove d > 0
+    mul_monotonic(2 * (x + 1) * unit - unit, 2 * (value(y) + 1), d)
+    numbers.cancel_strictly(2 * (x + 1) * d - d, 2 * whole, unit)
+    mul_monotonic(2 * (value(y) + error) + 1, 2 * (x + 1) * unit + unit, d)
+    numbers.cancel_strictly(2 * whole, 2 * (x + 1) * d + d, unit)
+  }
+}
+
+// The quotient fits, so no carry can be missing from an answer that's all ones. Nor from an empty
+// one.
+pub proof fn cannot_grow(out: [u64], divisor: [u64]) {
+  require divisor.size > 0, divisor[divisor.size - 1] != 0
+  claim if value(out) == weight(out.size) - 1
+      and (out.size == 0 or is_answer(out, divisor, false)) {
+    is_answer(out, divisor, true)
+  }
+
+  numbers.first_weights()
+  numbers.one_more_word(divisor, divisor.size - 1)
+  numbers.weights_multiply(divisor.size - 1, out.size)
+  mul_monotonic(1, divisor[divisor.size - 1], weight(divisor.size - 1))
+  mul_monotonic(weight(divisor.size - 1), value(divisor), weight(out.size))
+}
+
+// A borderline number's product with the divisor is so near to the dividend that one word of it
+// shows which is greater.
+pub proof fn sign_decides(sign: [u64], x: [u64], divisor: [u64]) {
+  require sign.size == 1, x.size > 0, divisor.size > 0
+  claim if is_borderline(value(x), divisor, x.size)
+      and is_exact(sign, divisor, x, divisor.size - 1) {
+    is_quotient(value(x) - Int(2 * sign[0] < base()), divisor, x.size)
+  }
+
+  if not is_borderline(value(x), divisor, x.size)
+      or not is_exact(sign, divisor, x, divisor.size - 1) {
+    return
+  }
+
+  (product, unit) = (value(divisor) * value(x), weight(divisor.size - 1))
+  excess = product - dividend(divisor, x.size)
+  above = words_from(divisor, x, divisor.size - 1) - base() * weight(x.size - 1)
+  numbers.first_weights()
+  numbers.short_values(sign)
+  numbers.fits(divisor)
+  numbers.next_weight(divisor.size - 1)
+  numbers.next_weight(x.size - 1)
+  numbers.weights_multiply(divisor.size - 1, x.size)
+  prove above * unit <= excess < (above + 1) * unit
+  numbers.cancel_strictly(2 * above, base(), unit)
+  numbers.cancel_strictly(-base(), 2 * (above + 1), unit)
+  prove (excess >= 0) == (above >= 0)
+  prove sign[0] == if above >= 0 { above } else { above + base() }
+}
+
+// What an answer is, in terms of division.
+pub proof fn by_division(out: [u64], divisor: [u64], is_sure: Bool) {
+  claim if is_answer(out, divisor, is_sure) {
+    value(divisor) > 0
+      and 0 <= (dividend(divisor, out.size) - 1) / value(divisor) - value(out) <= Int(not is_sure)
+  }
+
+  if not is_answer(out, divisor, is_sure) { return }
+  quotient = if is_quotient(value(out), divisor, out.size) { value(out) } else { value(out) + 1 }
+  rest = dividend(divisor, out.size) - 1 - quotient * value(divisor)
+  numbers.is_quotient(dividend(divisor, out.size) - 1, value(divisor), quotient, rest)
+}
