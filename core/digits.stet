@@ -6,7 +6,7 @@
 // second one gives exactly what was rounded away. Floats are kept in scratch space as their bits.
 
 import ./estimates { is_close }
-import ./lanes { Lanes, move_up, shift_signed, two_52 }
+import ./lanes { Lanes, are_within, in_radix, move_up, shift_signed, signed_value, two_52 }
 
 const digit_bits = 48
 const digit_mask: u64 = (1 << digit_bits) - 1
@@ -14,9 +14,42 @@ const digit_mask: u64 = (1 << digit_bits) - 1
 // A vector has eight digits, which are six words.
 const vector_words = 6
 
-// Each operand has to fill a vector. With the most rows, a column's sum still fits in 63 bits.
+// Each operand has to fill a vector. With the most rows, a column's sum still fits in 63 bits, as
+// `Strip.sum` makes its callers prove.
 pub const shortest = 8
-pub const most_rows = 16_384
+pub const most_rows = 16_383
+
+// Rounding to the nearest leaves a product's high and low parts within these.
+const most_high = (1 << digit_bits) - 2
+const most_low = 1 << (digit_bits - 1)
+
+pub proof fn parts_are_bounded(x: u64, y: u64, high: Int, low: Int) {
+  require x <= digit_mask, y <= digit_mask
+  require x * y == high * (1 << digit_bits) + low, -(1 << digit_bits) <= 2 * low <= 1 << digit_bits
+  claim 0 <= high <= most_high, -most_low <= low <= most_low
+}
+
+// What some columns carry into the next, given the sum of each one's products.
+spec fn carry_from(sums: [Int]) -> Int {
+  last = sums.last() else return 0
+  (carry_from(sums[..sums.size - 1]) + last) / (1 << digit_bits)
+}
+
+// Leaving out any number of columns is within the bound that `estimate` gives, and `is_close`
+// needs.
+pub proof fn shortfall_is_small(sums: [Int], b_size: Int) {
+  spec rows = 4 * ((b_size + 2) / 3)
+
+  require shortest <= b_size <= most_rows,
+    every sum in sums { 0 <= sum <= rows * digit_mask * digit_mask }
+
+  claim 0 <= carry_from(sums) <= rows * digit_mask
+  claim carry_from(sums) + 1 < (1 << 49) * b_size <= 1 << 63
+
+  decreases sums.size
+
+  if sums.size > 0 { shortfall_is_small(sums[..sums.size - 1], b_size) }
+}
 
 // Up to three vectors of columns are summed at a time. Their terms past either end of `a` are read
 // from a margin of zeros.
@@ -55,6 +88,9 @@ pub simd fn estimate(
 
   var carries = Carries {}, column = 4 * first_triple, done = -guards.size
   while done < out.size {
+    invariant vector_words * (column - 4 * first_triple) == 8 * (done + guards.size)
+    invariant is_small(carries.overflows[7])
+
     // A single vector would spend its time waiting for its own sums, so four make two pairs.
     left = (out.size - done + 5) / vector_words
     vectors = if left == 4 { 2 } else { min(left, 3) }
@@ -66,6 +102,9 @@ pub simd fn estimate(
     }
 
     for v in 0..vectors {
+      invariant vector_words * (column + 8 * v - 4 * first_triple) == 8 * (done + guards.size)
+      invariant is_small(carries.overflows[7])
+
       words = join(carries.propagate(strip.lows[v], strip.highs[v]))
 
       // The first vector of a window has its two guard words, and then the window's own.
@@ -112,6 +151,20 @@ const low_start: F64 = 1.5 * two_52
 // Two floats take turns, so that neither has to wait for its last sum.
 const batch_rows = 32
 
+// Whether a float's bits count in steps of this size, as far as a batch's products can move it.
+fn has_room(start: F64, step: Int, most_per_product: Int) -> Bool {
+  require -(1 << 52) <= most_per_product <= 1 << 52
+
+  count = batch_rows / 2 * most_per_product
+  (start + F64(count) * F64(step)).bits() -% start.bits() == u64.wrap(count)
+}
+
+const batches_have_room: Bool = has_room(high_start, 1 << digit_bits, most_high)
+  and has_room(low_start, 1, most_low)
+  and has_room(low_start, 1, -most_low)
+
+claim batches_have_room
+
 // For each column, the sums of its products' low parts, which are signed, and high parts.
 type Strip { lows: [Lanes; 3] = [[0; 8]; 3], highs: [Lanes; 3] = [[0; 8]; 3] }
 
@@ -119,6 +172,7 @@ type Strip { lows: [Lanes; 3] = [[0; 8]; 3], highs: [Lanes; 3] = [[0; 8]; 3] }
 // It isn't inline, because its sums need all of the registers.
 simd fn Strip.sum<vectors>(edit self, xs: [u64], ys: [u64], column: Int) {
   require 0 <= column <= 1 << 60, xs.size >= 2 * strip_digits
+  proved require ys.size * (most_high + most_low) < 1 << 63
 
   start = column - (xs.size - 2 * strip_digits)
   end = min(ys.size, column + 8 * vectors)
@@ -200,29 +254,74 @@ type Carries { highs: Lanes = [0; 8], overflows: Lanes = [0; 8] }
 
 // Turns a vector of columns' sums into digits.
 inline fn Carries.propagate(edit self, lows: Lanes, highs: Lanes) -> Lanes {
-  var digits = move_up(highs, @highs), overflows: Lanes = [0; 8]
+  proved require is_small(@overflows[7])
+  claim is_small(@overflows[7])
+
+  var digits = move_up(highs, @highs)
   for k in 0..8 { digits[k] = digits[k] +% lows[k] }
-  carry_once(edit digits, edit overflows, @overflows)
+  @highs = highs
+  carry_fully(edit digits, edit @overflows)
+  digits
+}
+
+// Eight digits, and what they carry to the next eight.
+spec fn total_of(digits: Lanes, overflow: u64) -> Int {
+  in_radix(digits, 1 << digit_bits) + (1 << (8 * digit_bits)) * signed_value(overflow)
+}
+
+// Brings each digit into range, however far a carry or a borrow runs. The last lane of `carried` is
+// what comes in, and then what goes out.
+inline fn carry_fully(edit digits: Lanes, edit carried: Lanes) {
+  spec total = in_radix(old digits, 1 << digit_bits) + signed_value((old carried)[7])
+  proved require is_small(carried[7])
+  claim total_of(digits, carried[7]) == total, is_small(carried[7])
+  claim every k in 0..8 { digits[k] <= digit_mask }
+
+  var overflows: Lanes = [0; 8]
+  carry_once(edit digits, edit overflows, carried)
 
   // On random words, a digit almost never overflows again. Each pass settles at least one more.
-  for _ in 0..8 {
+  for _pass in 0..8 {
+    invariant total_of(digits, overflows[7]) == total, are_within(digits, 2 << digit_bits)
+    invariant -(1 << 15) - 2 * _pass <= signed_value(overflows[7]) <= (1 << 15) + 2 * _pass
+    invariant every k in 0.._pass { digits[k] <= digit_mask }
+
     if not lanes.any_above(digits, digit_mask) { break }
     carry_once(edit digits, edit overflows, [0; 8])
   }
 
-  @highs = highs
-  @overflows = overflows
-  digits
+  carried = overflows
 }
+
+spec fn is_small(carry: u64) -> Bool { -(1 << 16) <= signed_value(carry) <= 1 << 16 }
 
 // Moves what's too much for each digit to the next, and adds it to `overflows` too.
 inline fn carry_once(edit digits: Lanes, edit overflows: Lanes, below: Lanes) {
+  proved require is_small(below[7]), is_small(overflows[7])
+  claim total_of(digits, overflows[7])
+    == total_of(old digits, (old overflows)[7]) + signed_value(below[7])
+  claim are_within(digits, 2 << digit_bits)
+  claim signed_value(overflows[7]) - signed_value((old overflows)[7])
+    == signed_value((old digits)[7]) >> digit_bits
+  claim below[7] != 0 or digits[0] <= digit_mask
+  claim every k in 1..8 { (old digits)[k - 1] > digit_mask or digits[k] <= digit_mask }
+
   var excess: Lanes = [0; 8]
   for k in 0..8 { excess[k] = shift_signed(digits[k], digit_bits) }
+  prove every k in 0..8 {
+    is_small(excess[k])
+      and signed_value(digits[k])
+        == (digits[k] & digit_mask) + (1 << digit_bits) * signed_value(excess[k])
+  }
+
   moved = move_up(excess, below)
   for k in 0..8 {
     digits[k] = (digits[k] & digit_mask) +% moved[k]
     overflows[k] = overflows[k] +% excess[k]
+  }
+
+  prove every k in 0..8 {
+    signed_value(digits[k]) == ((old digits)[k] & digit_mask) + signed_value(moved[k])
   }
 }
 
@@ -232,7 +331,19 @@ const next_digit_of_word: [Int; 8] = [1, 2, 3, 5, 6, 7, 7, 7]
 const bit_of_word: [Int; 8] = [0, 16, 32, 0, 16, 32, 32, 32]
 const bits_from_digit: [Int; 8] = [48, 32, 16, 48, 32, 16, 16, 16]
 
+// Whether three words are the same number as four digits.
+spec fn is_joined(words: Lanes, digits: Lanes, half: Int) -> Bool {
+  require 0 <= half <= 1
+
+  (w, d) = (words[3 * half..], digits[4 * half..])
+  w[0] + (w[1] << 64) + (w[2] << 128) == d[0] + (d[1] << 48) + (d[2] << 96) + (d[3] << 144)
+}
+
 inline fn join(digits: Lanes) -> Lanes {
+  claim if every k in 0..8 { digits[k] <= digit_mask } {
+    is_joined(result, digits, 0) and is_joined(result, digits, 1)
+  }
+
   var words: Lanes = [0; 8]
   for k in 0..8 {
     low = digits[digit_of_word[k]] >> bit_of_word[k]

@@ -65,3 +65,11 @@ test "a column of the most rows doesn't overflow" {
   estimate(edit out[1..], edit out[..1], a, a, most_rows + 1, edit scratch)
   expect out[1..] == [model.ones; 3]
 }
+
+test "nor does one whose high parts and rounding errors are all nearly as large as they can be" {
+  // The square of this digit's distance from 2^48 is just under 2^47, and is its own square's low
+  // part.
+  a = repeated(digit_mask + 1 - 11_863_283, most_rows)
+  product = Nat.from_limbs(a).mul(Nat.from_limbs(a)).limbs
+  check(a, a, product, most_rows - 6, 12)
+}
