@@ -11,6 +11,13 @@ import ./roots { Complex, Roots }
 pub const row_size = 16
 pub const most_rows = 2 * roots.block_count
 
+// The most that each operation rounds by, in tenths of 2^-53 of its operands' norms. A product with
+// a root has 20 from its arithmetic and 9 from the root's own error. A product of rows has one of
+// those, and then 9 roundings of terms that may be sqrt(2) times as large as the result.
+pub const sum_error = 10
+pub const root_product_error = 29
+pub const row_product_error = 160
+
 type Floats = [F64; 8]
 type Row { re: Floats = [0.0; 8], im: Floats = [0.0; 8] }
 

@@ -36,3 +36,12 @@ test "a block's root is a square root of its parent's, or of the negative of tha
     expect 2 * Int(angle_of(2 * block + 1)) == angle_of(block) + turn / 2
   }
 }
+
+test "the table that transforms read holds just those points" {
+  for block in 1..block_count {
+    angle = Int(angle_of(2 * block))
+    expect angle % 4 == 0
+    expect of_block[block]
+      == Roots { first: point(angle), square: point(2 * angle), cube: point(3 * angle) }
+  }
+}

@@ -10,12 +10,14 @@
 // modulo the sum and difference of highly composite numbers", 2003), a column's error is at most
 // the product of the polynomials' Euclidean norms, times the sum of the relative errors of the
 // operations on the way to it. In units of 2^-53, a sum's is 1, and a product's with a root is 2.9.
-// Each of the three transforms has at most 11 sums and 6 such products on any path, and the product
-// of two rows adds 16 more. That comes to 102, and `is_precise` keeps the bound below 1/2.
+// `rounding_error` adds those up, and `is_precise` is proved to keep the bound below 1/2. That the
+// code rounds no more than this is measured, in fourier.tests and wrapped.tests.
 
 import ./estimates { is_close }
 import ./fourier { row_size }
-import ./lanes { Lanes, load_padded, move_up, shift_signed, two_52 }
+import ./lanes {
+  Lanes, are_within, in_radix, load_padded, move_up, shift_signed, signed_value, two_52,
+}
 import ./words
 
 // Each operand has to fill a vector beneath its top word.
@@ -31,14 +33,43 @@ pub inline fn scratch_size(side: Side) -> Int { 8 * side }
 // Whether the product of any operands of these sizes comes out exactly.
 pub inline fn is_precise(a_size: Size, b_size: Size, side: Side) -> Bool {
   require a_size <= 2 * side, b_size <= 2 * side
+  claim if result {
+    square_norm(a_size, side) * square_norm(b_size, side) <= most_norm * most_norm
+  }
 
-  // 2^32 * 9800 * 102 * 2^-53 is 0.477.
-  square_norm(a_size, side) * square_norm(b_size, side) <= 9800 * 9800
+  square_norm(a_size, side) * square_norm(b_size, side) <= most_norm * most_norm
+}
+
+// The most that the product of the two norms may be, in units of 2^32. No column is larger than
+// that.
+const most_norm = 9800
+const most_column = most_norm << 32
+
+// Percival's bound is below 1/2 for every side. For the longest, it's 0.474.
+pub proof fn rounding_is_harmless(side: Side) {
+  claim 2 * most_column * rounding_error(side) < 10 << 53
+}
+
+// `collect` rounds a column by adding `whole`, and moves half of it up 16 bits for `propagate`.
+claim most_column < 1 << 51, (most_column / 2 + 1) * ((1 << 16) + 1) + half_mask <= most_half
+
+// What the columns below a band carry or borrow is less than `estimate` allows for.
+claim most_column / 0xffff + 2 < most_borrow, 2 * most_borrow <= 1 << 32
+
+// A bound on a column's error, in tenths of 2^-53 of the norms' product. A path through each of the
+// three transforms has a sum at each level, and a product with a root at every other. One more
+// tenth covers the errors' products with each other.
+inline fn rounding_error(side: Side) -> Int {
+  levels = (4 * side / row_size).bit_width() - 1
+  per_transform = levels * fourier.sum_error + (levels + 1) / 2 * fourier.root_product_error
+  3 * per_transform + fourier.row_product_error + 1
 }
 
 // A bound on the sum of the digits' squares, in units of 2^32. A digit is at most 2^15, but the top
 // one may be twice that, and so may those that another has wrapped around onto.
 inline fn square_norm(size: Size, side: Side) -> Int { size + 2 * max(size - side, 0) + 2 }
+
+const most_borrow: u64 = 1 << 31
 
 // Sets `guards` and then `out` to the words of a * b from `first` on. Unless that's 0, they're too
 // low by less than 2^32.
@@ -70,9 +101,9 @@ pub fn estimate(
   fourier.multiply_cyclic(edit scratch[..size], edit scratch[size..2 * size])
   collect(edit out, edit guards, scratch[..size], first, :cyclic)
 
-  // Digits have signs, so the columns below may have left out a borrow, of less than 2^31.
+  // Digits have signs, so the columns below may have left out a borrow.
   if first == 0 { return }
-  _ = words.subtract_word(edit out, words.subtract_word(edit guards, 1 << 31))
+  _ = words.subtract_word(edit out, words.subtract_word(edit guards, most_borrow))
 
   // That mustn't take a product's top words below zero. They're all ones only if its operands' are.
   is_at_top = first + guards.size + out.size >= a.size + b.size
@@ -164,14 +195,40 @@ inline fn digits_of(x: [u64], at: Size) -> Pairs {
   below = load_padded(x[..x.size - 1], at - 1)
   var pairs = Pairs {}
   for k in 0..8 {
-    tops = (these[k] & (0x8000 * in_both), these[k] & (0x8000_0000 * in_both))
-    carried_in = ((these[k] <<% 1) | (below[k] >> 63)) & in_both
-    carried_out = if at + k == x.size - 1 { tops.1 & half_mask } else { tops.1 }
-    pairs.even[k] = (these[k] & (0xffff * in_both)) +% carried_in -% (tops.0 <<% 1)
-    pairs.odd[k] = ((these[k] >> 16) & (0xffff * in_both)) +% (tops.0 >> 15) -% (carried_out >> 15)
+    (pairs.even[k], pairs.odd[k]) = digits_of_word(these[k], below[k], at + k == x.size - 1)
   }
 
   pairs
+}
+
+// The lower (0) or the upper (1) digit of a pair.
+spec fn digit_in(pair: u64, place: Int) -> Int {
+  lifted = pair +% lift * in_both
+  Int(if place == 0 { lifted & half_mask } else { lifted >> 32 }) - lift
+}
+
+spec fn is_digit(digit: Int) -> Bool { -(1 << 15) <= digit <= 1 << 15 }
+
+inline fn digits_of_word(word: u64, below: u64, is_top: Bool) -> (u64, u64) {
+  // The digits are as small as `square_norm` says.
+  claim is_digit(digit_in(result.0, 0)),
+    is_digit(digit_in(result.1, 0)),
+    is_digit(digit_in(result.0, 1))
+  claim if is_top { 0 <= digit_in(result.1, 1) <= 1 << 16 } else { is_digit(digit_in(result.1, 1)) }
+
+  // They make the word, with the top bit that it takes from the one below and gives to the next.
+  claim digit_in(result.0, 0)
+      + digit_in(result.1, 0) * (1 << 16)
+      + digit_in(result.0, 1) * (1 << 32)
+      + digit_in(result.1, 1) * (1 << 48)
+    == word + (below >> 63) - if is_top { 0 } else { (word >> 63) * (1 << 64) }
+
+  tops = (word & (0x8000 * in_both), word & (0x8000_0000 * in_both))
+  carried_in = ((word <<% 1) | (below >> 63)) & in_both
+  carried_out = if is_top { tops.1 & half_mask } else { tops.1 }
+  even = (word & (0xffff * in_both)) +% carried_in -% (tops.0 <<% 1)
+  odd = ((word >> 16) & (0xffff * in_both)) +% (tops.0 >> 15) -% (carried_out >> 15)
+  (even, odd)
 }
 
 // Sets `guards` and `out` to half of the negacyclic product's words from `first` on, or adds half
@@ -244,34 +301,121 @@ inline fn every_other(x: Lanes, y: Lanes, start: Int) -> Lanes {
   chosen
 }
 
+// What `propagate` can take in a half, and pass from one word to the next.
+const most_half = 1 << 62
+const most_carry = 1 << 31
+
+// Eight words in signed halves, and what they carry to the next eight.
+spec fn total_of(lows: Lanes, highs: Lanes, overflow: u64) -> Int {
+  in_radix(lows, 1 << 64)
+    + (1 << 32) * in_radix(highs, 1 << 64)
+    + (1 << 512) * signed_value(overflow)
+}
+
+spec fn is_small(carry: u64) -> Bool { -most_carry <= signed_value(carry) <= most_carry }
+
 // Makes words of signed halves. The last lane of `carried` is what one group passes to the next.
 inline fn propagate(edit lows: Lanes, edit highs: Lanes, edit carried: Lanes) -> Lanes {
-  var overflows: Lanes = [0; 8]
-  carry_halves(edit lows, edit highs)
-  carry_words(edit lows, edit highs, edit overflows, carried)
-
-  // On random words, a word almost never overflows again. Each pass settles at least one more.
-  for _ in 0..8 {
-    if not lanes.any_above(highs, half_mask) { break }
-    carry_words(edit lows, edit highs, edit overflows, [0; 8])
-  }
-
-  carried = overflows
+  carry_fully(edit lows, edit highs, edit carried)
   for k in 0..8 { lows[k] |= highs[k] <<% 32 }
 
   lows
 }
 
+// Brings each half into range, however far a carry or a borrow runs.
+inline fn carry_fully(edit lows: Lanes, edit highs: Lanes, edit carried: Lanes) {
+  spec total = total_of(old lows, old highs, 0) + signed_value((old carried)[7])
+  spec fits = are_within(old lows, most_half)
+    and are_within(old highs, most_half)
+    and is_small((old carried)[7])
+  claim if fits {
+    total_of(lows, highs, carried[7]) == total and is_small(carried[7])
+  }
+
+  claim if fits {
+    every k in 0..8 { lows[k] <= half_mask and highs[k] <= half_mask }
+  }
+
+  var overflows: Lanes = [0; 8]
+  carry_halves(edit lows, edit highs)
+  prove if fits { are_within(highs, most_half + most_carry) }
+  carry_words(edit lows, edit highs, edit overflows, carried)
+
+  // On random words, a word almost never overflows again. Each pass settles at least one more.
+  for _pass in 0..8 {
+    invariant every k in 0..8 { lows[k] <= half_mask }
+    invariant if fits {
+      total_of(lows, highs, overflows[7]) == total and are_within(highs, 1 << 33)
+    }
+
+    invariant if fits {
+      -(1 << 30) - 1 - 2 * _pass <= signed_value(overflows[7]) <= (1 << 30) + 2 * _pass
+    }
+
+    invariant if fits {
+      every k in 0.._pass { highs[k] <= half_mask }
+    }
+
+    if not lanes.any_above(highs, half_mask) { break }
+    carry_words(edit lows, edit highs, edit overflows, [0; 8])
+  }
+
+  carried = overflows
+}
+
 inline fn carry_halves(edit lows: Lanes, edit highs: Lanes) {
+  spec fits = are_within(old highs, most_half)
+  claim every k in 0..8 { lows[k] == (old lows)[k] & half_mask }
+  claim if fits {
+    every k in 0..8 {
+      signed_value(highs[k]) == signed_value((old highs)[k]) + (signed_value((old lows)[k]) >> 32)
+    }
+  }
+
+  claim if fits { total_of(lows, highs, 0) == total_of(old lows, old highs, 0) }
+
   for k in 0..8 {
     highs[k] = highs[k] +% shift_signed(lows[k], 32)
     lows[k] &= half_mask
   }
+
+  prove if fits {
+    every k in 0..8 {
+      signed_value(lows[k]) + (1 << 32) * signed_value(highs[k])
+        == signed_value((old lows)[k]) + (1 << 32) * signed_value((old highs)[k])
+    }
+  }
 }
 
 inline fn carry_words(edit lows: Lanes, edit highs: Lanes, edit overflows: Lanes, below: Lanes) {
+  spec fits = is_small(below[7]) and is_small((old overflows)[7])
+  proved require every k in 0..8 { lows[k] <= half_mask }
+  claim every k in 0..8 { lows[k] <= half_mask }
+  claim if fits {
+    total_of(lows, highs, overflows[7])
+      == total_of(old lows, old highs, (old overflows)[7]) + signed_value(below[7])
+  }
+
+  claim if fits {
+    signed_value(overflows[7])
+      == signed_value((old overflows)[7]) + (signed_value((old highs)[7]) >> 32)
+  }
+
+  claim if fits {
+    are_within(highs, 1 << 33) and (below[7] != 0 or highs[0] <= half_mask)
+  }
+
+  claim if fits {
+    every k in 1..8 { (old highs)[k - 1] > half_mask or highs[k] <= half_mask }
+  }
+
   var excess: Lanes = [0; 8]
   for k in 0..8 { excess[k] = shift_signed(highs[k], 32) }
+  prove every k in 0..8 {
+    is_small(excess[k])
+      and signed_value(highs[k]) == (highs[k] & half_mask) + (1 << 32) * signed_value(excess[k])
+  }
+
   moved = move_up(excess, below)
   for k in 0..8 {
     lows[k] = lows[k] +% moved[k]
@@ -279,5 +423,18 @@ inline fn carry_words(edit lows: Lanes, edit highs: Lanes, edit overflows: Lanes
     overflows[k] = overflows[k] +% excess[k]
   }
 
+  prove every k in 0..8 { signed_value(highs[k]) == (old highs)[k] & half_mask }
+  prove if fits {
+    every k in 0..8 {
+      signed_value(lows[k]) == (old lows)[k] + signed_value(moved[k])
+    }
+  }
+
+  prove if fits {
+    total_of(lows, highs, overflows[7])
+      == total_of(old lows, old highs, (old overflows)[7]) + signed_value(below[7])
+  }
+
+  prove are_within(highs, most_half)
   carry_halves(edit lows, edit highs)
 }

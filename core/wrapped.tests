@@ -41,3 +41,71 @@ test "the largest digits come out exactly, in the longest operands that are allo
     most_side,
   )
 }
+
+// Operands whose digits are all as large as they can be. Their signs follow a square wave, which
+// puts most of their norm in a few of the transform's values, or else are random.
+type Signs = same | alternating | slow_wave | fast_wave | random
+
+fn loudest(edit rng: random.Rng, signs: Signs, size: Size) -> List<u64> {
+  var words = List.filled(size, u64(0))
+  for at in 0..4 * size {
+    is_negative = match signs {
+      :same => true
+      :alternating => at % 2 == 0
+      :slow_wave => at / 1021 % 2 == 0
+      :fast_wave => at * 10 / 31 % 2 == 0
+      :random => rng.below(2) == 0
+    }
+
+    // The top digit has no sign, and so can be twice as large.
+    bits: u64 = if at == 4 * size - 1 { 0xffff } else if is_negative { 0x8000 } else { 0x7fff }
+    words[at / 4] |= bits << (16 * (at % 4))
+  }
+
+  words
+}
+
+fn sum_of_squares(rows: [u64]) -> F64 {
+  var sum = 0.0
+  for bits in rows { sum += F64.from_bits(bits) * F64.from_bits(bits) }
+  sum
+}
+
+// This follows `is_precise`, so that it tries any longer operands that a change lets through.
+fn longest_partner(a_size: Size, side: Side) -> Size {
+  var size = a_size
+  while not is_precise(a_size, size, side) { size -= 1 }
+  size
+}
+
+test "the longest operands keep to their norms, and round by under a sixth of the bound" {
+  var rng = random.new(26)
+  signs = each(Signs.all)
+  side = each(least_side, 512, most_side / 2, most_side)
+  a_size = each(side, side * 5 / 4, 2 * side)
+  a = loudest(edit rng, signs, a_size)
+  b = loudest(edit rng, signs, longest_partner(a_size, side))
+  var xs = List.filled(4 * side, junk), ys = List.filled(4 * side, junk)
+  for wrap in Wrap.all {
+    spread(edit xs, a, wrap)
+    spread(edit ys, b, wrap)
+    expect sum_of_squares(xs) <= F64(square_norm(a.size, side) << 32)
+    expect sum_of_squares(ys) <= F64(square_norm(b.size, side) << 32)
+
+    norms = (sum_of_squares(xs) * sum_of_squares(ys)).sqrt()
+    bound = norms * F64(rounding_error(side)) / 10.0 / F64(1 << 53)
+    match wrap {
+      :negacyclic => fourier.multiply_negacyclic(edit xs, edit ys)
+      :cyclic => fourier.multiply_cyclic(edit xs, edit ys)
+    }
+
+    var worst = 0.0
+    for bits in xs {
+      column = F64.from_bits(bits) * F64(row_size) / F64(xs.size)
+      worst = max(worst, (column - column.round()).abs())
+    }
+
+    // The most that has been measured is an eighth.
+    expect worst <= bound / 6.0 and bound < 0.5
+  }
+}
