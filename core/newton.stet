@@ -203,23 +203,10 @@ inline fn take_fraction(edit fraction: [u64], divisor: [u64], shift: Int) {
   } else {
     lowest = fraction.size - divisor.size
     for i in 0..lowest { fraction[i] = 0 }
-    shift_down_over(edit fraction[lowest..], 0, divisor, shift)
+    fraction[lowest] = bits_from(0, divisor[0], shift)
+    shift_down(edit fraction[lowest + 1..], divisor, shift)
+    proof quotients.shifted_over(fraction[lowest..], 0, divisor, 1 << shift)
     proof quotients.padded_is_fraction(fraction, divisor, 1 << shift)
-  }
-}
-
-// Like `shift_down`, for a number whose lowest word is apart from the rest.
-inline fn shift_down_over(edit out: [u64], lowest: u64, x: [u64], shift: Int) {
-  require x.size == out.size > 0, 0 <= shift < 64
-  claim is_shifted(out, [lowest] + x, 1 << shift)
-
-  out[0] = bits_from(lowest, x[0], shift)
-  shift_down(edit out[1..], x, shift)
-  proof {
-    prove ([lowest] + x)[1..] == x
-    numbers.without_lowest(out)
-    numbers.without_lowest([lowest] + x)
-    numbers.next_weight(out.size - 1)
   }
 }
 
@@ -471,7 +458,9 @@ fn approximate_unrolled<size>(edit out: [u64], divisor: [u64], shift: Int) -> Bo
   top = divisor[divisor.size - size..]
   var fraction = [u64(0); size], y = [u64(0); size]
   below = if divisor.size > size { divisor[divisor.size - size - 1] } else { 0 }
-  shift_down_over(edit fraction, below, top, shift)
+  fraction[0] = bits_from(below, top[0], shift)
+  shift_down(edit fraction[1..], top, shift)
+  proof quotients.shifted_over(fraction, below, top, 1 << shift)
   proof quotients.top_is_fraction(fraction, [below] + top, divisor, 1 << shift)
   estimate_unrolled<size>(edit y, fraction)
   is_sure = take_answer(edit out, y, shift)

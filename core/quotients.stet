@@ -50,6 +50,19 @@ pub spec fn is_shifted(out: [u64], x: [u64], bit: Int) -> Bool {
     and (value(out) + weight(out.size) * (x[out.size] / bit)) * bit + x[0] % bit == value(x)
 }
 
+// One more word, beneath a number that has been shifted.
+pub proof fn shifted_over(out: [u64], lowest: u64, x: [u64], bit: Int) {
+  require out.size > 0, is_shifted(out[1..], x, bit)
+  require out[0] * bit + lowest % bit == lowest + base() * (x[0] % bit)
+  claim is_shifted(out, [lowest] + x, bit)
+
+  prove ([lowest] + x)[1..] == x
+
+  numbers.without_lowest(out)
+  numbers.without_lowest([lowest] + x)
+  numbers.next_weight(out.size - 1)
+}
+
 // A fraction is the divisor's top words, shifted down. It has zeros beneath its lowest.
 pub proof fn top_is_fraction(fraction: [u64], top: [u64], divisor: [u64], bit: Int) {
   spec spare = divisor.size - top.size
