@@ -39,6 +39,12 @@ fn check_window(a: [u64], b: [u64], product: [u64], start: Size, count: Size) {
   out.fill(junk)
   approximation = approximate_window(edit out, a, b, start, edit scratch)
   expect model.is_within(out, exact, approximation.max_error)
+
+  if start + count == product.size {
+    out.fill(junk)
+    top = approximate_high(edit out, a, b, edit scratch)
+    expect model.is_within(out, exact, top.max_error) and top.work.widenings == 0
+  }
 }
 
 test "every window of every small shape" {
@@ -189,4 +195,58 @@ test "a high half that no carry leads into is known to be exact, even if it's ze
   var out = List.filled(n, junk), scratch = scratch_for(a, b, out)
   approximation = approximate_high(edit out, a, b, edit scratch)
   expect approximation.max_error == 0 and out == model.product(a, b)[n..]
+}
+
+test "approximate high words never widen, even if they're all ones or the product is nearly zero" {
+  n = each(3, 11, 12, 16, 17, 40, 130, 256, 300, 512)
+  all_ones = List.filled(n, ones)
+  a = each(
+    all_ones,
+    model.words_of([], 0, n),
+    model.words_of([1], 0, n),
+    model.words_of(all_ones[..n / 2], 0, n),
+  )
+  b = each(all_ones, all_ones[1..] + [ones >> 1], model.words_of([ones], 0, n))
+  product = model.product(a, b)
+  for count in [1, 6, n - 1, n, n + 1] { check_window(a, b, product, 2 * n - count, count) }
+}
+
+// What a buffer might hold. As floats, these are zero, a NaN, an infinity and a large number.
+const leftovers = [0, ones, 0x7ff0_0000_0000_0000, junk]
+
+// Everything that the calls return, if their output and scratch space start out full of one word.
+fn answers(
+  a: [u64],
+  b: [u64],
+  start: Size,
+  count: Size,
+  word: u64,
+) -> List<(List<u64>, Approximation)> {
+  quote = max(scratch_size(a.size, b.size, count), reciprocal_scratch_size(count))
+  List.filled_by(5, call => {
+    var out = List.filled(count, word), scratch = List.filled(quote, word)
+    approximation = match call {
+      0 => Approximation { max_error: 0, work: low(edit out, a, b, edit scratch) }
+      1 => Approximation { max_error: 0, work: window(edit out, a, b, start, edit scratch) }
+      2 => Approximation { max_error: 0, work: reciprocal(edit out, b, edit scratch) }
+      3 => approximate_window(edit out, a, b, start, edit scratch)
+      else => approximate_reciprocal(edit out, b, edit scratch)
+    }
+
+    (out, approximation)
+  })
+}
+
+test "no answer, stated error or count depends on what the buffers held" {
+  var rng = random.new(29)
+  pattern = each(Pattern.all)
+  n = each(2, 9, 20, 70, 256, 300, 470)
+  for a_size in [n, 2 * n] {
+    a = operand(edit rng, pattern, a_size)
+    b = model.divisor(edit rng, pattern, n)
+    for (start, count) in [(n, n), (n / 2, n), (rng.below(2 * n), rng.below(2 * n))] {
+      first = answers(a, b, start, count, leftovers[0])
+      for word in leftovers[1..] { expect answers(a, b, start, count, word) == first }
+    }
+  }
 }

@@ -10,6 +10,11 @@ fn check(a: [u64], b: [u64], product: [u64], first: Size, width: Size) {
   missing = model.shortfall(out, model.words_of(product, first, width))
   bound = Nat.from_u64(u64(b.size)).shl(49)
   expect missing.is_zero() or (first > 0 and missing.compare(bound) < 0)
+
+  // At the product's top, it mustn't have wrapped around below zero.
+  if first + width >= a.size + b.size {
+    expect Nat.from_limbs(out).compare(Nat.from_limbs(model.words_of(product, first, width))) <= 0
+  }
 }
 
 test "any band is within its bound" (

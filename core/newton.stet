@@ -112,7 +112,7 @@ inline fn leading_bit(word: u64) -> Int {
 // which is bit `shift`. Those guard the answer from Y's error. If they're too few, so does another
 // word.
 inline fn needs_guard_word(size: Size, shift: Int) -> Bool {
-  claim if not result and shift < 64 { 0 <= shift and 2 * (error_bound(size) + 2) <= 1 << shift }
+  claim if not result and shift < 64 { 0 <= shift and error_bound(size) << 32 <= 1 << shift }
 
   error_bound(size).bit_width() + 32 > shift
 }
