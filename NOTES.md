@@ -3,6 +3,7 @@
 ## Open questions
 - The spec gives no sizes. The package is tuned for a few words up to some tens of thousands. Longer numbers work, but their time grows as with Karatsuba's method, since transforms stop at 8,192 words.
 - The spec asks to skip partial products. From about 240 words a transform is much faster than skipping them, but a half that fills one costs what the full product does. Time is taken to matter more, and Mulders' splitting is used between the transforms' sizes and beyond them.
+- Should a window ever cost more than the full product? The spec doesn't rule it out, and from about 120 words on many do, a few by eight times or more (README.md has the shapes). They're left so for now. Ruling it out would take a better choice of method in core/band.stet, and at some sizes more scratch space than is quoted.
 - The spec doesn't say which reciprocal. It's taken to be the one that division needs: the quotient of a run of all-ones words by the divisor, to as many words as the caller asks for.
 
 ## Rules that must always hold

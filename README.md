@@ -39,17 +39,25 @@ Running time depends on the operands' values, so don't use this package on secre
 | Up to 8,192 | A fast Fourier transform that wraps around, so that a middle third costs no more than a half | wrapped, fourier |
 | Between two transforms' sizes, and beyond the last | Mulders' splitting, and Karatsuba's full and middle products, on top of those | band, karatsuba, middle |
 
-The methods in floats are exact, by bounds that hold for all operands. They need a processor with a fused multiply-add, as arm64 has, and x86-64 since AVX2. Elsewhere, including Wasm and JavaScript, that's emulated, so expect operands of 12 words or more to be many times slower. Transforms are about a fifth faster if the scratch space starts on a 64-byte boundary.
+The methods in floats are meant to be exact for all operands, and the last two sections say how far that's proved. They need a processor with a fused multiply-add, as arm64 has, and x86-64 since AVX2. Elsewhere, including Wasm and JavaScript, that's emulated, so expect operands of 12 words or more to be many times slower. Transforms are about a fifth faster if the scratch space starts on a 64-byte boundary.
 
 ## What it saves
-Each call reports its word multiplications. Digits count the words' terms that they stand for, and a transform counts one for every two multiplications of floats. `stet run demo/main.stet` prints them as a share of those with this package's full products:
+Each call reports its word multiplications. Digits count the words' terms that they stand for, and a transform counts one for every two multiplications of floats. This table has them as a share of those with this package's full products, on random words and with just the quoted scratch space. Each cell has the mean over sizes about 2.5% apart, and then the worst of those. bench/savings.stet prints it, and `stet run demo/main.stet` shows a few single sizes.
 
-| Words | Low half | High half | Middle third of 2n × n | Reciprocal |
-|-:|-:|-:|-:|-:|
-| 8 | 56% | 67% | 62% | 64% |
-| 32 | 52% | 55% | 53% | 54% |
-| 128 | 55% | 56% | 50% | 51% |
-| 2048 | 100% | 100% | 50% | 56% |
+| n | 8 to 120 | 121 to 1,024 | 1,025 to 8,192 | 8,193 to 65,536 |
+|-|-:|-:|-:|-:|
+| Low half of n × n | 51.6% (56%) | 73.0% (111%) | 76.8% (134%) | 84.2% (146%) |
+| High half of n × n | 54.6% (67%) | 73.4% (111%) | 76.8% (134%) | 84.2% (146%) |
+| Middle half of n × n | 78.0% (86%) | 101.9% (197%) | 107.7% (201%) | 105.2% (142%) |
+| High quarter of n × n | 14.7% (23%) | 26.3% (47%) | 34.6% (47%) | 27.5% (49%) |
+| Low three quarters of n × n | 88.0% (91%) | 109.3% (156%) | 110.8% (142%) | 101.1% (142%) |
+| Middle third of 2n × n | 53.1% (62%) | 76.4% (174%) | 97.6% (290%) | 67.8% (103%) |
+| High third of 2n × n | 27.4% (34%) | 44.5% (94%) | 55.4% (103%) | 42.3% (73%) |
+| High two thirds of 2n × n | 77.3% (84%) | 130.6% (219%) | 171.2% (281%) | 98.3% (123%) |
+| A random window of n to 3n × n | 48.2% (100%) | 68.6% (232%) | 109.8% (694%) | 63.4% (169%) |
+| Reciprocal | 54.5% (68%) | 57.2% (76%) | 53.0% (65%) | 65.8% (88%) |
+| `full` of n × n, against the schoolbook method | 100.0% (100%) | 53.2% (104%) | 11.7% (40%) | 2.5% (6%) |
+| `full` of 2n × n, against the schoolbook method | 100.0% (100%) | 47.7% (104%) | 8.3% (40%) | 2.5% (6%) |
 
 To time them, run `stet build bench/main.stet -o tmp/bench && tmp/bench`. bench/load.stet times a mix of calls, as a library makes them to divide and reduce. On one x86-64 machine with AVX-512, calls took about this long, and without AVX-512 those in vectors took up to about twice as long:
 
@@ -61,17 +69,36 @@ To time them, run `stet build bench/main.stet -o tmp/bench && tmp/bench`. bench/
 | 1,000 | 114 µs | 15 µs | 14 µs | 14 µs | 25 µs |
 | 10,000 | 950 µs | 420 µs | 190 µs | 420 µs | 420 µs |
 
-There are three cases where a window doesn't pay:
-- A low or high half that nearly fills a transform costs what the full product does. That's at sizes such as 500, 1,000 and 2,048.
+If an operand has fewer than 120 words, a window of random words multiplies only the terms of its own columns and two more. Beyond that, what it saves depends on how its shape fits a transform and its smaller scratch quote, and **a window often costs more than the full product.** If speed matters at such sizes, time your own shapes against `full`. These are the cases that are known:
+- A low or high half that nearly fills a transform costs what the full product does, as at 500, 1,000 and 2,048 words. At some other sizes it costs up to half as much again. The high half at 50,000 takes 122%.
+- A wide window, or one that cuts off both ends of the product, can cost several full products, mostly from about 250 to 8,000 words. The middle n words of n × n take 200% at 1,500 and 6,000, and two to three times as long.
+- Of 6,000 random windows whose shorter operand had 100 to 9,000 words, a third took more multiplications than the full product, and 2% over three times as many. The worst was 8,799 words from word 2,244 of 11,116 × 4,534, at 850% and about ten times as long.
 - At a few words, a window that isn't a half or a middle third can be slower than the full product.
 - If a run of carries spans the whole product, as with all-ones operands, an exact window costs two to four full products. On random words, widening almost never happens.
 
 ## What's proved
+For every call whose arguments are allowed:
 - No operation allocates, and every call ends.
 - The quoted scratch space is always enough, and nothing beyond it is changed. A quote for larger sizes covers smaller ones.
-- A call whose arguments are allowed can't panic, unless it runs out of stack or overflows one of its work counters. Recursion is only logarithmically deep, though that isn't proved.
+- It can't panic, unless it runs out of stack or overflows one of its work counters. Recursion is only logarithmically deep, though that isn't proved.
+- `approximate_high` never widens.
+
+The answers are proved outright if an operand has fewer than 12 words, or a reciprocal does. **For longer ones they're proved on one condition:** that whenever the call used one of the two methods in floats, `digits.estimate` or `wrapped.estimate`, that kept to its bound. The claims call this `floats_were_right`, and it's only tested.
+- `full`, `low`, `high` and `window` give exactly the product's words, however long a run of carries is, and whatever the buffers held.
+- `reciprocal` and `reciprocal_by_full_products` give the true quotient, whatever the buffers held.
+- An approximation is never above the exact answer, and never further below it than its `max_error`.
+
+Those proofs cover all the rest of the way to an answer: the arithmetic on words, the column sums and their unrolled copies, Karatsuba's method, middle products, each way of splitting a band, the guard words, the search for a carry, and Newton's steps.
+
+Within the methods in floats, these parts are proved. They stop a change that lets too long an operand through, but don't add up to a proof of either method.
+- Digits: if each product is split to the nearest, a batch fits its floats, a column's sum fits 63 bits, and the columns that are left out carry less than the bound.
+- Transforms: Percival's bound on the rounding is below 1/2 for all the sizes that are let through. That takes as given his theorem, and the count and size of the roundings on each path. Each word is cut into digits that add up to it and are as small as the bound needs.
+- In both, carries are moved through a vector correctly, if the sums that go in are within those limits.
 
 ## What's only tested
-That exact results are exact, that approximations keep to their stated error, that neither depends on what the buffers held, and the savings. The results are stated as `tested claim`s in mulwindow.stet, and compared with a plain model and with `big.Nat`. The tests cover every window position for operand sizes up to 7 words, shapes around each change of method, runs of carries built to end at chosen words, quotients that are barely whole, the largest digits in the longest transforms, and operands of up to 300,000 words. The bounds on floats' rounding are argued in comments, and tested in that way. test/vectors.sh checks the built code, with and without AVX-512.
+- **The two methods in floats, as wholes.** The prover can't show that a rounding is exact, so that leaves their arithmetic, and how they lay out and gather their digits. Each is compared with a plain model or `big.Nat`, including on the largest digits in the longest operands that it accepts. The transform's rounding is measured too: for each root, for each kind of product, as an average that may grow by only about 2%, and on the loudest operands, which reach an eighth of the bound.
+- **The answers without that condition.** They're `tested claim`s in mulwindow.stet. The tests cover every window position for operand sizes up to 7 words, shapes around each change of method, runs of carries built to end at chosen words, quotients that are barely whole, and operands of up to 300,000 words. test/vectors.sh checks the built code, with and without AVX-512.
+- **That an approximation is seldom unsure,** and that which answer it gives doesn't depend on what the buffers held.
+- **The savings.** test/savings.sh checks the table of shares above. No test checks the times, or the survey of 6,000 windows.
 
-core/ has one module for each method, with the reasoning for its error bounds.
+core/ has one module for each method. The proofs' terms and lemmas are in numbers, columns, estimates, carries, reciprocals and quotients, which aren't compiled.

@@ -250,3 +250,39 @@ test "no answer, stated error or count depends on what the buffers held" {
     }
   }
 }
+
+test "below the transforms' sizes, a window multiplies only its own columns and two more" {
+  var rng = random.new(30)
+  for b_size in 1..120 {
+    a = operand(edit rng, :noise, rng.between(b_size, 3 * b_size))
+    b = operand(edit rng, :noise, b_size)
+    any_start = rng.below(a.size + b_size)
+    for (a_size, start, count) in [
+      (b_size, 0, b_size),
+      (b_size, b_size, b_size),
+      (b_size, b_size / 2, b_size),
+      (a.size, any_start, rng.below(a.size + b_size - any_start + 1)),
+    ] {
+      var out = List.filled(count, junk), scratch = scratch_for(a[..a_size], b, out)
+      work = window(edit out, a[..a_size], b, start, edit scratch)
+      var terms = 0
+      for j in 0..b_size {
+        terms += max(0, min(a_size, start + count - j) - max(0, start - 2 - j))
+      }
+
+      expect work.multiplications <= terms and work.widenings == 0
+    }
+  }
+}
+
+test "a half that fills a transform takes just that one" {
+  var rng = random.new(31)
+
+  // These are counts and not shares, since a share of 100% would hide it if both got worse.
+  (n, most) = each((256, 32_256), (500, 69_120), (512, 69_120), (1000, 147_456))
+  start = each(0, n)
+  a = operand(edit rng, :noise, n)
+  b = operand(edit rng, :noise, n)
+  var out = List.filled(n, junk), scratch = scratch_for(a, b, out)
+  expect window(edit out, a, b, start, edit scratch).multiplications <= most
+}
