@@ -92,11 +92,11 @@ Those proofs cover all the rest of the way to an answer: the arithmetic on words
 
 Within the methods in floats, these parts are proved. They stop a change that lets too long an operand through, but don't add up to a proof of either method.
 - Digits: if each product is split to the nearest, a batch fits its floats, a column's sum fits 63 bits, and the columns that are left out carry less than the bound.
-- Transforms: Percival's bound on the rounding is below 1/2 for all the sizes that are let through. That takes as given his theorem, and the count and size of the roundings on each path. Each word is cut into digits that add up to it and are as small as the bound needs.
+- Transforms: Percival's bound on the rounding is below 1/2 for all the sizes that are let through. That takes as given his theorem, the formula for an operand's norm, and the count and size of the roundings on each path. Each word is cut into digits that add up to it and are as small as the bound needs.
 - In both, carries are moved through a vector correctly, if the sums that go in are within those limits.
 
 ## What's only tested
-- **The two methods in floats, as wholes.** The prover can't show that a rounding is exact, so that leaves their arithmetic, and how they lay out and gather their digits. Each is compared with a plain model or `big.Nat`, including on the largest digits in the longest operands that it accepts. The transform's rounding is measured too: for each root, for each kind of product, as an average that may grow by only about 2%, and on the loudest operands, which reach an eighth of the bound.
+- **The two methods in floats, as wholes.** The prover can't show that a rounding is exact, so that leaves their arithmetic, and how they lay out and gather their digits. Each is compared with a plain model or `big.Nat`, including on the largest digits in the longest operands that it accepts. The norms are measured too, and so is the transform's rounding: for each root, for each kind of product, as an average that may grow by only about 2%, and on the loudest operands, which reach an eighth of the bound.
 - **The answers without that condition.** They're `tested claim`s in mulwindow.stet. The tests cover every window position for operand sizes up to 7 words, shapes around each change of method, runs of carries built to end at chosen words, quotients that are barely whole, and operands of up to 300,000 words. test/vectors.sh checks the built code, with and without AVX-512.
 - **That an approximation is seldom unsure,** and that which answer it gives doesn't depend on what the buffers held.
 - **The savings.** test/savings.sh checks the table of shares above. No test checks the times, or the survey of 6,000 windows.

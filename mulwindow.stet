@@ -68,7 +68,6 @@ pub fn low(edit out: [u64], a: [u64], b: [u64], edit scratch: [u64]) -> Work {
 
   var tally = Tally {}
   quoted = scratch_size(a.size, b.size, out.size)
-  proof numbers.first_weights()
   windows.low(edit out, a, b, edit scratch[..quoted], edit tally)
   work_of(tally)
 }
@@ -170,7 +169,6 @@ pub fn reciprocal(edit out: [u64], divisor: [u64], edit scratch: [u64]) -> Work 
   var tally = Tally {}
   quoted = reciprocal_scratch_size(out.size)
   newton.exact(edit out, divisor, :windows, edit scratch[..quoted], edit tally)
-  proof quotients.by_division(out, divisor, true)
   work_of(tally)
 }
 
@@ -195,7 +193,6 @@ pub fn approximate_reciprocal(
   var tally = Tally {}
   quoted = reciprocal_scratch_size(out.size)
   is_exact = newton.approximate(edit out, divisor, :windows, edit scratch[..quoted], edit tally)
-  proof quotients.by_division(out, divisor, is_exact)
   Approximation { max_error: Int(not is_exact), work: work_of(tally) }
 }
 
@@ -214,7 +211,6 @@ pub fn reciprocal_by_full_products(edit out: [u64], divisor: [u64], edit scratch
   var tally = Tally {}
   quoted = reciprocal_scratch_size(out.size)
   newton.exact(edit out, divisor, :full, edit scratch[..quoted], edit tally)
-  proof quotients.by_division(out, divisor, true)
   work_of(tally)
 }
 

@@ -215,12 +215,6 @@ fn sum_in_slabs(
 
   estimate(edit out, a, b[..slab], first, edit scratch, edit tally)
   for start in slab..b.size by slab {
-    invariant if floats_were_right() {
-      is_estimate(value(out), out.size, a, b[..min(start, b.size)], first)
-    }
-
-    invariant if min(a.size, b.size) < direct.fewest_rows { floats_were_right() }
-
     spec before = value(out)
     add_band(
       edit out,
@@ -232,7 +226,6 @@ fn sum_in_slabs(
     )
     proof {
       done = b[..min(start + slab, b.size)]
-      prove done[..start] == b[..start] and done[start..] == b[start..done.size]
       estimates.join_b(before, value(out) - before, out.size, a, done, start, first)
     }
   }
@@ -258,7 +251,6 @@ fn sum_as_middle(
   scratch[..a_start].fill(0)
   scratch[a_start..a_start + a.size].copy_from(a)
   scratch[a_start + a.size..padded_size].fill(0)
-  prove scratch[..padded_size][a_start..a_start + a.size] == a
   proof columns.padded(scratch[..padded_size], b, a_start, a_start + a.size, b.size - 1, out.size)
   middle.multiply(
     edit scratch[padded_size..sum_end],
@@ -269,7 +261,6 @@ fn sum_as_middle(
   )
   out.copy_from(scratch[padded_size..padded_size + out.size])
   proof {
-    prove out == scratch[padded_size..padded_size + out.size]
     numbers.split_slice(scratch, padded_size, padded_size + out.size, sum_end)
     estimates.summed(out, value(scratch[padded_size + out.size..sum_end]), a, b, first)
   }
@@ -398,7 +389,6 @@ fn add_product(
   karatsuba.multiply(edit scratch[..size], a, b, edit scratch[size..], edit tally)
   _carry = words.add(edit total[start - first..], scratch[start..end])
   proof {
-    prove scratch[..size][start..end] == scratch[start..end]
     estimates.words_are_estimate(scratch[..size], a, b, start, end)
     estimates.added(old total, total, scratch[start..end], _carry, a, b, first)
   }

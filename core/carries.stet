@@ -65,7 +65,6 @@ proof fn drop_words(a: [u64], b: [u64], start: Int, count: Int) {
   claim words_from(a, b, start + count) == words_from(a, b, start) / weight(count)
 
   numbers.weights_multiply(start, count)
-  numbers.divide_twice(value(a) * value(b), weight(start), weight(count))
 }
 
 // Nothing is carried into the first word, or past the last.
@@ -76,15 +75,10 @@ pub proof fn needs_no_guards(out: [u64], a: [u64], b: [u64], start: Int) {
   if not is_estimate(value(out), out.size, a, b, start) { return }
   estimates.error_is_small(value(out), out.size, a, b, start)
   numbers.fits(out)
-  numbers.first_weights()
   if start >= a.size + b.size {
     numbers.product_fits(a, b)
     numbers.weight_grows(a.size + b.size, start)
     numbers.is_quotient(value(a) * value(b), weight(start), 0, value(a) * value(b))
-  }
-
-  if out.size > 0 {
-    numbers.is_remainder(value(out), words_from(a, b, start), out.size)
   }
 }
 
@@ -112,7 +106,6 @@ pub proof fn guards_decide(lower: u64, upper: u64, out: [u64], a: [u64], b: [u64
   carry = (guards + error) / weight(count)
   if start <= 2 or not is_near_overflow(upper, a, b) {
     numbers.is_quotient(guards + error, weight(count), 0, guards + error)
-    numbers.is_remainder(value(out), words_from(a, b, start), out.size)
     return
   }
 
@@ -121,7 +114,6 @@ pub proof fn guards_decide(lower: u64, upper: u64, out: [u64], a: [u64], b: [u64
   if first + size >= a.size + b.size {
     numbers.product_fits(a, b)
     numbers.weight_grows(a.size + b.size, first + size)
-    numbers.weights_multiply(first, size)
     numbers.weights_multiply(2, out.size)
     numbers.quotient_fits(value(a) * value(b), first, size)
     numbers.congruent_and_small(x, exact - error, size)
@@ -141,14 +133,12 @@ proof fn guards_are_true(
   require is_congruent(guards + base() * base() * above + error, words_from(a, b, first), size)
   claim true_guards(a, b, first) == (guards + error) % (base() * base())
 
-  numbers.first_weights()
   numbers.congruent_below(
     guards + base() * base() * above + error,
     words_from(a, b, first),
     size,
     2,
   )
-  unfold true_guards(a, b, first)
 }
 
 // In a close call, the guard words have overflowed if their own columns' sum has.
@@ -157,7 +147,6 @@ pub proof fn columns_have_carried(guards: [u64], overflow: Int, a: [u64], b: [u6
   require value(guards) + weight(2) * overflow == column_sum(a, b, at, 2)
   claim if is_close_call(a, b, at) and 2 * guards[1] < base() { has_carried(a, b, at) }
 
-  numbers.first_weights()
   numbers.short_values(guards)
   columns.words_from_columns(a, b, at, 2)
   guards_are_true(value(guards), overflow, columns.carry_into(a, b, at), a, b, at, 2)
@@ -198,15 +187,12 @@ pub proof fn look_lower(words: [u64], a: [u64], b: [u64], first: Int) {
   unit = weight(size - 2)
   numbers.weight_grows(1, size - 2)
   whole = if x + error < weight(size) { x + error } else { x + error - weight(size) }
-  numbers.congruent_by(whole, x + error, size, if x + error < weight(size) { 0 } else { -1 })
   numbers.congruent_above(0, whole, words_from(a, b, first), size - 2, 2)
   drop_words(a, b, first, size - 2)
   top = whole / unit
-  prove top * unit <= whole < (top + 1) * unit
   prove 0 <= top < base() * base()
   numbers.is_remainder(top, words_from(a, b, at), 2)
   unfold true_guards(a, b, at)
-  prove true_guards(a, b, at) == top
   prove weight(size) == (1 << 128) * unit
   if has_carried(a, b, at) {
     mul_monotonic(top + 1, 1 << 124, unit)
@@ -238,8 +224,6 @@ pub proof fn with_carry(
   if lacks_only_carry(before, a, b, start)
       and value(after) + weight(after.size) * overflow == value(before) + carry {
     numbers.fits(after)
-    numbers.congruent_by(value(after), value(before) + carry, after.size, -overflow)
-    numbers.is_remainder(value(after), words_from(a, b, start), after.size)
   }
 }
 
@@ -255,10 +239,6 @@ pub proof fn without_carry(out: [u64], a: [u64], b: [u64], start: Int) {
   }
 
   numbers.fits(out)
-  mended = value(out) + Int(has_carried(a, b, start - 2))
-  if lacks_only_carry(out, a, b, start) and mended < weight(out.size) {
-    numbers.is_remainder(mended, words_from(a, b, start), out.size)
-  }
 }
 
 pub proof fn top_words_fit(a: [u64], b: [u64], count: Int) {

@@ -38,12 +38,7 @@ pub proof fn part_splits(x: [u64], from: Int, count: Int, more: Int) {
     == part(x, from, count) + weight(count) * part(x, from + count, more)
   decreases count
 
-  unfold part(x, from, count)
-  if count > 0 {
-    part_splits(x, from + 1, count - 1, more)
-    unfold part(x, from, count + more)
-    numbers.next_weight(count - 1)
-  }
+  if count > 0 { part_splits(x, from + 1, count - 1, more) }
 }
 
 pub proof fn part_outside(x: [u64], from: Int, count: Int) {
@@ -59,8 +54,6 @@ proof fn part_inside(x: [u64], from: Int, end: Int) {
   claim part(x, from, end - from) == value(x[from..end])
   decreases end - from
 
-  unfold value(x[from..end])
-  unfold part(x, from, end - from)
   if from < end { part_inside(x, from + 1, end) }
 }
 
@@ -73,7 +66,6 @@ pub proof fn part_is_slice(x: [u64], from: Int, count: Int, start: Int, end: Int
   part_outside(x, from, start)
   part_splits(x, from + start, end - start, count - end)
   part_inside(x, from + start, from + end)
-  part_outside(x, from + end, count - end)
 }
 
 proof fn part_of_pieces(x: [u64], at: Int, from: Int, count: Int) {
@@ -81,20 +73,12 @@ proof fn part_of_pieces(x: [u64], at: Int, from: Int, count: Int) {
   claim part(x, from, count) == part(x[..at], from, count) + part(x[at..], from - at, count)
   decreases count
 
-  unfold part(x, from, count)
-  unfold part(x[..at], from, count)
-  unfold part(x[at..], from - at, count)
   if count > 0 { part_of_pieces(x, at, from + 1, count - 1) }
 }
 
 pub proof fn one_more_row(a: [u64], b: [u64], row: Int, first: Int, count: Int) {
   claim column_sum(a, below(b, row + 1), first, count)
     == column_sum(a, below(b, row), first, count) + word(b, row) * part(a, first - row, count)
-
-  if 0 <= row < b.size {
-    unfold column_sum(a, b[..row + 1], first, count)
-    prove b[..row + 1][..row] == b[..row]
-  }
 }
 
 pub proof fn no_terms(a: [u64], b: [u64], first: Int, count: Int) {
@@ -106,7 +90,6 @@ pub proof fn no_terms(a: [u64], b: [u64], first: Int, count: Int) {
   claim column_sum(a, b, first, count) == 0
   decreases b.size
 
-  unfold column_sum(a, b, first, count)
   if b.size > 0 {
     no_terms(a, b[..b.size - 1], first, count)
     if a.size == 0 {
@@ -131,9 +114,6 @@ pub proof fn split_columns(a: [u64], b: [u64], first: Int, count: Int, more: Int
     == column_sum(a, b, first, count) + weight(count) * column_sum(a, b, first + count, more)
   decreases b.size
 
-  unfold column_sum(a, b, first, count + more)
-  unfold column_sum(a, b, first, count)
-  unfold column_sum(a, b, first + count, more)
   if b.size > 0 {
     split_columns(a, b[..b.size - 1], first, count, more)
     part_splits(a, first - (b.size - 1), count, more)
@@ -146,9 +126,6 @@ pub proof fn split_a(a: [u64], b: [u64], at: Int, first: Int, count: Int) {
     == column_sum(a[..at], b, first, count) + column_sum(a[at..], b, first - at, count)
   decreases b.size
 
-  unfold column_sum(a, b, first, count)
-  unfold column_sum(a[..at], b, first, count)
-  unfold column_sum(a[at..], b, first - at, count)
   if b.size > 0 {
     split_a(a, b[..b.size - 1], at, first, count)
     part_of_pieces(a, at, first - (b.size - 1), count)
@@ -161,12 +138,9 @@ pub proof fn split_b(a: [u64], b: [u64], at: Int, first: Int, count: Int) {
     == column_sum(a, b[..at], first, count) + column_sum(a, b[at..], first - at, count)
   decreases b.size
 
-  unfold column_sum(a, b[at..], first - at, count)
   if at < b.size {
     last = b.size - 1
-    unfold column_sum(a, b, first, count)
     split_b(a, b[..last], at, first, count)
-    prove b[..last][..at] == b[..at] and b[..last][at..] == b[at..][..last - at]
   }
 }
 
@@ -177,9 +151,6 @@ pub proof fn only_rows(a: [u64], b: [u64], from: Int, to: Int, first: Int, count
   claim column_sum(a, below(b, to), first, count) == column_sum(a, b, first, count)
 
   no_terms(a, below(b, from), first, count)
-  end = below(b, to).size
-  split_b(a, b, end, first, count)
-  no_terms(a, b[end..], first - end, count)
 }
 
 // All of the columns together are the product.
@@ -188,8 +159,6 @@ pub proof fn whole_product(a: [u64], b: [u64], count: Int) {
   claim column_sum(a, b, 0, count) == value(a) * value(b)
   decreases b.size
 
-  unfold column_sum(a, b, 0, count)
-  numbers.short_values(b)
   if b.size > 0 {
     last = b.size - 1
     whole_product(a, b[..last], count)
@@ -203,11 +172,9 @@ pub proof fn sum_is_bounded(a: [u64], b: [u64], first: Int, count: Int) {
   claim column_sum(a, b, first, count) <= b.size * (base() - 1) * (weight(count) - 1)
   decreases b.size
 
-  unfold column_sum(a, b, first, count)
   if b.size > 0 {
     last = b.size - 1
     sum_is_bounded(a, b[..last], first, count)
-    prove b[last] * part(a, first - last, count) <= (base() - 1) * (weight(count) - 1)
   }
 }
 
@@ -231,10 +198,7 @@ proof fn one_word_operand(a: [u64], b: [u64], first: Int, count: Int) {
   claim column_sum(a, b, first, count) == a[0] * part(b, first, count)
   decreases b.size
 
-  unfold column_sum(a, b, first, count)
-  if b.size == 0 {
-    empty_part(b, first, count)
-  } else {
+  if b.size == 0 {} else {
     last = b.size - 1
     one_word_operand(a, b[..last], first, count)
     part_of_pieces(b, last, first, count)
@@ -247,8 +211,6 @@ proof fn one_term(a: [u64], b: [u64], from: Int, count: Int) {
   claim b[0] * part(a, from, count) == a[0] * part(b, from, count)
   decreases count
 
-  unfold part(a, from, count)
-  unfold part(b, from, count)
   if count > 0 { one_term(a, b, from + 1, count - 1) }
 }
 
@@ -256,9 +218,6 @@ pub proof fn first_row(a: [u64], b: [u64], first: Int, count: Int) {
   require b.size > 0
   claim column_sum(a, b, first, count)
     == b[0] * part(a, first, count) + column_sum(a, b[1..], first - 1, count)
-
-  split_b(a, b, 1, first, count)
-  unfold column_sum(a, b[..1], first, count) 2
 }
 
 // Columns before the first have no terms.
@@ -269,9 +228,6 @@ pub proof fn shifted_up(a: [u64], b: [u64], shift: Int, count: Int) {
   if count >= shift {
     split_columns(a, b, -shift, shift, count - shift)
     no_terms(a, b, -shift, shift)
-  } else {
-    no_terms(a, b, -shift, count)
-    no_terms(a, b, 0, count - shift)
   }
 }
 
@@ -280,11 +236,9 @@ pub proof fn only_words(a: [u64], b: [u64], from: Int, to: Int, first: Int, coun
   require 0 <= from <= to <= a.size, from <= first + 1 - b.size, to >= first + count
   claim column_sum(a, b, first, count) == column_sum(a[from..to], b, first - from, count)
 
-  split_a(a, b, to, first, count)
   split_a(a[..to], b, from, first, count)
   no_terms(a[to..], b, first - to, count)
   no_terms(a[..to][..from], b, first, count)
-  prove a[..to][from..] == a[from..to]
 }
 
 // Any band's sum fits in two more words than it has columns, with room for a sign.
@@ -294,19 +248,12 @@ pub proof fn sum_fits(a: [u64], b: [u64], first: Int, count: Int) {
   claim weight(count + 2) == base() * base() * weight(count)
 
   sum_is_bounded(a, b, first, count)
-  numbers.next_weight(count)
-  numbers.next_weight(count + 1)
 }
 
 // A column gains one term when `a` gains a word.
 pub proof fn one_more_term(a: [u64], next: u64, b: [u64], column: Int) {
   claim column_sum(a + [next], b, column, 1)
     == column_sum(a, b, column, 1) + next * word(b, column - a.size)
-
-  split_a(a + [next], b, a.size, column, 1)
-  prove (a + [next])[..a.size] == a
-  one_word_operand((a + [next])[a.size..], b, column - a.size, 1)
-  unfold part(b, column - a.size, 1) 2
 }
 
 // Whether `sum` is x + y in the places from `from` up to `to`, given the carry into each.
@@ -322,10 +269,6 @@ pub proof fn parts_add_up(sum: [u64], x: [u64], y: [u64], carries: [u64], from: 
     == part(x, from, count) + part(y, from, count) + word(carries, from)
   decreases count
 
-  unfold part(sum, from, count)
-  unfold part(x, from, count)
-  unfold part(y, from, count)
-  unfold weight(count)
   if count > 0 { parts_add_up(sum, x, y, carries, from + 1, count - 1) }
 }
 
@@ -346,17 +289,12 @@ pub proof fn bands_add_up(
       + column_sum(carries, b, first, 1)
   decreases b.size
 
-  unfold column_sum(sum, b, first, count)
-  unfold column_sum(x, b, first, count)
-  unfold column_sum(y, b, first, count)
   unfold column_sum(carries, b, first, 1)
   unfold column_sum(carries, b, first + count, 1)
   if b.size > 0 {
     last = b.size - 1
     bands_add_up(sum, x, y, carries, b[..last], first, count)
     parts_add_up(sum, x, y, carries, first - last, count)
-    unfold part(carries, first - last, 1) 2
-    unfold part(carries, first + count - last, 1) 2
   }
 }
 
@@ -377,22 +315,14 @@ pub proof fn words_from_columns(a: [u64], b: [u64], first: Int, count: Int) {
 
   low = column_sum(a, b, 0, first)
   more = a.size + b.size
-  sum_is_bounded(a, b, 0, first)
   sum_is_bounded(b, a, 0, first)
   operands_swap(a, b, 0, first)
   numbers.quotient_grows(low, min(a.size, b.size) * (base() - 1) * weight(first), first)
-  if first == 0 { no_terms(a, b, 0, 0) }
   whole_product(a, b, first + count + more)
   split_columns(a, b, 0, first, count + more)
   split_columns(a, b, first, count, more)
   quotient = column_sum(a, b, first, count + more) + carry_into(a, b, first)
   numbers.is_quotient(value(a) * value(b), weight(first), quotient, low % weight(first))
-  numbers.congruent_by(
-    quotient,
-    column_sum(a, b, first, count) + carry_into(a, b, first),
-    count,
-    column_sum(a, b, first + count, more),
-  )
 }
 
 pub proof fn zero_rows(a: [u64], b: [u64], first: Int, count: Int) {
@@ -400,7 +330,6 @@ pub proof fn zero_rows(a: [u64], b: [u64], first: Int, count: Int) {
   claim column_sum(a, b, first, count) == 0
   decreases b.size
 
-  unfold column_sum(a, b, first, count)
   if b.size > 0 { zero_rows(a, b[..b.size - 1], first, count) }
 }
 
@@ -411,11 +340,9 @@ pub proof fn padded(a: [u64], b: [u64], from: Int, to: Int, first: Int, count: I
     every i in to..a.size { a[i] == 0 }
   claim column_sum(a, b, first, count) == column_sum(a[from..to], b, first - from, count)
 
-  split_a(a, b, to, first, count)
   split_a(a[..to], b, from, first, count)
   operands_swap(a[to..], b, first - to, count)
   zero_rows(b, a[to..], first - to, count)
   operands_swap(a[..to][..from], b, first, count)
   zero_rows(b, a[..to][..from], first, count)
-  prove a[..to][from..] == a[from..to]
 }

@@ -88,9 +88,6 @@ pub simd fn estimate(
 
   var carries = Carries {}, column = 4 * first_triple, done = -guards.size
   while done < out.size {
-    invariant vector_words * (column - 4 * first_triple) == 8 * (done + guards.size)
-    invariant is_small(carries.overflows[7])
-
     // A single vector would spend its time waiting for its own sums, so four make two pairs.
     left = (out.size - done + 5) / vector_words
     vectors = if left == 4 { 2 } else { min(left, 3) }
@@ -102,9 +99,6 @@ pub simd fn estimate(
     }
 
     for v in 0..vectors {
-      invariant vector_words * (column + 8 * v - 4 * first_triple) == 8 * (done + guards.size)
-      invariant is_small(carries.overflows[7])
-
       words = join(carries.propagate(strip.lows[v], strip.highs[v]))
 
       // The first vector of a window has its two guard words, and then the window's own.

@@ -162,20 +162,17 @@ fn try_long_transform(
     estimates.close_is_estimate(inner, a[from..to], b, first - from)
     estimates.sum_is_estimate(size, a[..from], b, first)
     estimates.sum_is_estimate(size, a[to..], b, first - to)
-    prove a[..to][..from] == a[..from] and a[..to][from..] == a[from..to]
     estimates.join_a(low, value(inner), size, a[..to], b, from, first)
     estimates.join_a(low + value(inner), high, size, a, b, to, first)
 
     numbers.joined(guards, inner[guards.size..])
     numbers.joined(guards, between)
     numbers.joined(guards, out)
-    prove guards + inner[guards.size..] == inner
     if from == 0 {
       columns.no_terms(a[..from], b, first, size)
       columns.no_terms(a[..from], b, first, out.size)
     }
 
-    numbers.first_weights()
     numbers.congruent_shifted(
       value(between),
       value(inner[guards.size..]) + low,
@@ -222,11 +219,7 @@ inline fn add_low_corner(edit out: [u64], word: [u64], b: [u64], first: Size, ed
     columns.split_columns(b, word, first, 1, 1)
     columns.split_columns(b, word, first, 1, out.size - 1)
     columns.no_terms(b, word, first + 1, 1)
-    columns.no_terms(b, word, first + 1, out.size - 1)
     columns.sum_is_bounded(b, word, first, 1)
-    numbers.first_weights()
-    prove value(corner) == column_sum(word, b, first, out.size)
-    numbers.congruent_by(value(out), value(old out) + value(corner), out.size, -_carry)
   }
 }
 

@@ -51,8 +51,6 @@ proof fn parts_are_at_most_ones(x: [u64], from: Int, count: Int) {
   claim columns.part(x, from, count) <= columns.part(all_ones(x.size), from, count)
   decreases count
 
-  unfold columns.part(x, from, count)
-  unfold columns.part(all_ones(x.size), from, count)
   if count > 0 { parts_are_at_most_ones(x, from + 1, count - 1) }
 }
 
@@ -61,7 +59,6 @@ proof fn terms_below_are_allowed(a: [u64], b: [u64], first: Int) {
   decreases b.size
 
   unfold allowance(a.size, b.size, first)
-  unfold column_sum(a, b, 0, first)
   unfold column_sum(all_ones(a.size), all_ones(b.size), 0, first)
   if b.size > 0 {
     last = b.size - 1
@@ -69,8 +66,6 @@ proof fn terms_below_are_allowed(a: [u64], b: [u64], first: Int) {
     unfold allowance(a.size, last, first)
     prove all_ones(b.size)[..last] == all_ones(last)
     parts_are_at_most_ones(a, -last, first)
-    prove b[last] * columns.part(a, -last, first)
-      <= u64.max_value() * columns.part(all_ones(a.size), -last, first)
   }
 }
 
@@ -80,9 +75,6 @@ pub proof fn allowance_is_small(a_size: Int, b_size: Int, first: Int) {
   claim allowance(a_size, b_size, first) <= min(a_size, b_size) * (base() - 1) * (weight(first) - 1)
   claim if first <= 0 { allowance(a_size, b_size, first) == 0 }
 
-  unfold allowance(a_size, b_size, first)
-  unfold weight(first)
-  columns.sum_is_bounded(all_ones(a_size), all_ones(b_size), 0, first)
   columns.sum_is_bounded(all_ones(b_size), all_ones(a_size), 0, first)
   columns.operands_swap(all_ones(a_size), all_ones(b_size), 0, first)
 }
@@ -93,11 +85,7 @@ proof fn allowances_add_up(a_size: Int, b_size: Int, at: Int, first: Int) {
     == allowance(at, b_size, first) + weight(at) * allowance(a_size - at, b_size, first - at)
 
   (a, b) = (all_ones(a_size), all_ones(b_size))
-  unfold allowance(a_size, b_size, first)
-  unfold allowance(at, b_size, first)
-  unfold allowance(a_size - at, b_size, first - at)
   columns.split_a(a, b, at, 0, first)
-  prove a[..at] == all_ones(at) and a[at..] == all_ones(a_size - at)
   columns.shifted_up(a[at..], b, at, first)
 }
 
@@ -107,24 +95,9 @@ proof fn allowance_is_large(a_size: Int, b_size: Int, first: Int) {
   claim 2 * allowance(a_size, b_size, first) >= base() * weight(first)
 
   (a, b) = (all_ones(a_size), all_ones(b_size))
-  unfold allowance(a_size, b_size, first)
   columns.first_row(a, b, 0, first)
   columns.part_is_slice(a, 0, first, 0, first)
   numbers.ones(a[..first])
-  numbers.next_weight(first - 1)
-}
-
-// Any amount that makes up the difference is at least the shortfall.
-proof fn shortfall_is_least(x: Int, size: Int, product: Int, first: Int, missing: Int) {
-  require missing >= 0
-  require is_congruent(x * weight(first) + missing, product * weight(-first), max(first, 0) + size)
-  claim shortfall(x, size, product, first) <= missing
-
-  prove shortfall(x, size, product, first) < weight(max(first, 0) + size) by {
-    unfold shortfall(x, size, product, first)
-  }
-
-  numbers.least_congruent(shortfall(x, size, product, first), missing, max(first, 0) + size)
 }
 
 // An estimate can be shown by naming what it leaves out.
@@ -137,9 +110,6 @@ proof fn estimate_by(x: Int, size: Int, a: [u64], b: [u64], first: Int, missing:
     max(first, 0) + size,
   )
   claim is_estimate(x, size, a, b, first)
-
-  shortfall_is_least(x, size, value(a) * value(b), first, missing)
-  unfold is_estimate(x, size, a, b, first)
 }
 
 // The columns' own sum is an estimate.
@@ -149,21 +119,17 @@ pub proof fn sum_is_estimate(size: Int, a: [u64], b: [u64], first: Int) {
 
   sum = column_sum(a, b, first, size)
   more = a.size + b.size + max(-first, 0)
-  above = column_sum(a, b, first + size, more)
   columns.split_columns(a, b, first, size, more)
-  unfold weight(min(first, -first))
   if first >= 0 {
     columns.whole_product(a, b, first + size + more)
     columns.split_columns(a, b, 0, first, size + more)
     terms_below_are_allowed(a, b, first)
     numbers.weights_multiply(first, size)
     missing = column_sum(a, b, 0, first)
-    numbers.congruent_by(sum * weight(first) + missing, value(a) * value(b), first + size, -above)
     estimate_by(sum, size, a, b, first, missing)
   } else {
     columns.shifted_up(a, b, -first, size + more)
     columns.whole_product(a, b, first + size + more)
-    numbers.congruent_by(sum, value(a) * value(b) * weight(-first), size, -above)
     estimate_by(sum, size, a, b, first, 0)
   }
 }
@@ -201,17 +167,7 @@ pub proof fn words_are_estimate(product: [u64], a: [u64], b: [u64], first: Int, 
   more = a.size + b.size
   columns.whole_product(a, b, first + more)
   columns.split_columns(a, b, 0, first, more)
-  numbers.split_at(product, first)
-  numbers.congruent_by(
-    missing,
-    column_sum(a, b, 0, first),
-    first,
-    column_sum(a, b, first, more) - value(product[first..]),
-  )
-  numbers.least_congruent(missing, column_sum(a, b, 0, first), first)
   terms_below_are_allowed(a, b, first)
-  unfold weight(-first)
-  numbers.congruent_by(x * weight(first) + missing, value(product), end, -value(product[end..]))
   estimate_by(x, end - first, a, b, first, missing)
 }
 
@@ -221,8 +177,6 @@ pub proof fn same_words(x: Int, y: Int, size: Int, a: [u64], b: [u64], first: In
   claim if is_estimate(x, size, a, b, first) { is_estimate(y, size, a, b, first) }
 
   if not is_estimate(x, size, a, b, first) { return }
-  unfold is_estimate(x, size, a, b, first)
-  unfold weight(min(first, 0))
   numbers.congruent_shifted(x, y, size, max(first, 0))
   estimate_by(y, size, a, b, first, shortfall(x, size, value(a) * value(b), first))
 }
@@ -230,10 +184,6 @@ pub proof fn same_words(x: Int, y: Int, size: Int, a: [u64], b: [u64], first: In
 pub proof fn operands_swap(x: Int, size: Int, a: [u64], b: [u64], first: Int) {
   claim is_estimate(x, size, a, b, first) == is_estimate(x, size, b, a, first)
 
-  unfold is_estimate(x, size, a, b, first)
-  unfold is_estimate(x, size, b, a, first)
-  unfold allowance(a.size, b.size, first)
-  unfold allowance(b.size, a.size, first)
   columns.operands_swap(all_ones(a.size), all_ones(b.size), 0, first)
 }
 
@@ -251,8 +201,6 @@ proof fn moved_up(x: Int, size: Int, product: Int, first: Int, at: Int, missing:
     max(first, 0) + size,
   )
 
-  unfold weight(min(first, -first))
-  unfold weight(min(first - at, at - first))
   if first > at {
     numbers.weights_multiply(first - at, at)
     numbers.congruent_shifted(x * weight(first - at) + missing, product, first - at + size, at)
@@ -283,17 +231,9 @@ pub proof fn join_a(x: Int, y: Int, size: Int, a: [u64], b: [u64], at: Int, firs
   (low_missing, high_missing) =
     (shortfall(x, size, low, first), shortfall(y, size, high, first - at))
   numbers.split_at(a, at)
-  prove value(a) * value(b) == low + high * weight(at)
   allowances_add_up(a.size, b.size, at, first)
   allowance_is_small(a.size - at, b.size, first - at)
   moved_up(y, size, high, first, at, high_missing)
-  numbers.congruent_sum(
-    x * weight(first) + low_missing,
-    low * weight(-first),
-    y * weight(first) + high_missing * weight(at),
-    high * weight(at) * weight(-first),
-    max(first, 0) + size,
-  )
   estimate_by(x + y, size, a, b, first, low_missing + high_missing * weight(at))
 }
 
@@ -305,8 +245,6 @@ pub proof fn join_b(x: Int, y: Int, size: Int, a: [u64], b: [u64], at: Int, firs
   }
 
   operands_swap(x, size, a, b[..at], first)
-  operands_swap(y, size, a, b[at..], first - at)
-  operands_swap(x + y, size, a, b, first)
   join_a(x, y, size, b, a, at, first)
 }
 
@@ -326,20 +264,11 @@ pub proof fn placed(words: [u64], size: Int, a: [u64], b: [u64], first: Int) {
   product = value(a) * value(b)
   missing = shortfall(x, words.size, product, start)
   allowance_is_small(a.size, b.size, start)
-  unfold weight(-start)
-  unfold weight(min(first, 0))
   if start + words.size == a.size + b.size {
     numbers.product_fits(a, b)
     numbers.fits(words)
     numbers.weights_multiply(start, words.size)
-    prove x * weight(start) < weight(start + words.size)
     numbers.congruent_and_small(x * weight(start), product - missing, start + words.size)
-    numbers.congruent_by(
-      x * weight(start - first) * weight(first) + missing,
-      product * weight(-first),
-      start + size,
-      0,
-    )
   } else if first < 0 {
     numbers.congruent_shifted(x, product, words.size, -first)
   }
@@ -371,9 +300,7 @@ pub proof fn error_is_small(x: Int, size: Int, a: [u64], b: [u64], first: Int) {
   }
 
   if not is_estimate(x, size, a, b, first) { return }
-  unfold is_estimate(x, size, a, b, first)
   unfold units_short(x, size, a, b, first)
-  unfold weight(-first)
   allowance_is_small(a.size, b.size, first)
   product = value(a) * value(b)
   missing = shortfall(x, size, product, first)
@@ -391,7 +318,6 @@ pub proof fn lowest_words(words: [u64], a: [u64], b: [u64]) {
 
   if not is_estimate(value(words), words.size, a, b, 0) { return }
   error_is_small(value(words), words.size, a, b, 0)
-  numbers.first_weights()
   numbers.fits(words)
   numbers.product_fits(a, b)
   numbers.is_remainder(value(words), value(a) * value(b), words.size)
@@ -413,8 +339,6 @@ pub proof fn close_is_estimate(words: [u64], a: [u64], b: [u64], first: Int) {
   require 0 <= first <= min(a.size, b.size)
   claim if is_close(words, a, b, first) { is_estimate(value(words), words.size, a, b, first) }
 
-  unfold is_close(words, a, b, first)
-  unfold is_estimate(value(words), words.size, a, b, first)
   if first > 0 { allowance_is_large(a.size, b.size, first) }
 }
 
@@ -440,7 +364,6 @@ pub proof fn added(
 
   placed(words, after.size, a, b, first)
   numbers.edit_within(before, after, at, after.size)
-  numbers.congruent_by(value(words) * weight(at), value(after) - value(before), after.size, carry)
   same_words(value(words) * weight(at), value(after) - value(before), after.size, a, b, first)
 }
 
@@ -458,12 +381,9 @@ pub proof fn shifted_up(words: [u64], a: [u64], b: [u64], first: Int) {
   if first >= 0 or not is_estimate(x, words.size - skipped, a, b, 0) { return }
   numbers.split_at(words, skipped)
   numbers.zeros(words[..skipped])
-  numbers.zeros(words[skipped..])
   empty_band(words.size, a, b, first)
   if skipped < words.size {
     error_is_small(x, words.size - skipped, a, b, 0)
-    numbers.first_weights()
-    unfold weight(first)
     numbers.congruent_shifted(x, value(a) * value(b), words.size - skipped, skipped)
     estimate_by(value(words), words.size, a, b, first, 0)
   }
@@ -476,8 +396,6 @@ proof fn trim_a(x: Int, size: Int, a: [u64], b: [u64], from: Int, to: Int, first
   claim if is_estimate(x, size, a[from..to], b, first - from) { is_estimate(x, size, a, b, first) }
 
   empty_band(size, a[..to][..from], b, first)
-  empty_band(size, a[to..], b, first - to)
-  prove a[..to][from..] == a[from..to]
   join_a(0, x, size, a[..to], b, from, first)
   join_a(x, 0, size, a, b, to, first)
 }
@@ -501,12 +419,9 @@ pub proof fn trimmed(words: [u64], a: [u64], b: [u64], first: Int) {
 
   numbers.split_at(words, width)
   numbers.zeros(words[width..])
-  numbers.first_weights()
   placed(words[..width], size, x, y, first - a_start - b_start)
   operands_swap(value(words), size, x, y, first - a_start - b_start)
   trim_a(value(words), size, b[..b_end], x, b_start, b_end, first - a_start)
-  prove b[..b_end][b_start..b_end] == y
-  operands_swap(value(words), size, x, b[..b_end], first - a_start)
   trim_a(value(words), size, a, b[..b_end], a_start, a_end, first)
   empty_band(size, a, b[b_end..], first - b_end)
   join_b(value(words), 0, size, a, b, b_end, first)
@@ -568,6 +483,5 @@ pub proof fn summed(words: [u64], overflow: Int, a: [u64], b: [u64], first: Int)
 
   if value(words) + weight(words.size) * overflow != sum { return }
   sum_is_estimate(words.size, a, b, first)
-  numbers.congruent_by(sum, value(words), words.size, overflow)
   same_words(sum, value(words), words.size, a, b, first)
 }

@@ -71,7 +71,6 @@ fn multiply_in_squares(
     _carry = words.add(edit out[start..end + n], scratch[..n])
     proof if floats_were_right() {
       prove value(before[..start + n]) == value(a[..start]) * value(b)
-      prove out[..start] == before[..start], scratch[..n] == before[start..start + n]
       numbers.split_slice(before, 0, start, start + n)
       numbers.split_slice(out, 0, start, end + n)
       numbers.split_slice(a, 0, start, end)
@@ -131,14 +130,6 @@ fn multiply_by_halves(edit out: [u64], a: [u64], b: [u64], edit scratch: [u64], 
     numbers.edit_within(summed, out, h, out.size)
     times = if a_is_negative == b_is_negative { Int(_carry) } else { -Int(_carry) }
     prove value(out) == value(summed) - weight(h) * (a0 - a1) * (b0 - b1) + weight(out.size) * times
-    prove value(a) * value(b)
-      == value(halves) + weight(h) * (a0 * b0 + a1 * b1 - (a0 - a1) * (b0 - b1))
-    numbers.congruent_by(
-      value(out),
-      value(summed) - weight(h) * (a0 - a1) * (b0 - b1),
-      out.size,
-      times,
-    )
     numbers.fits(out)
     numbers.product_fits(a, b)
     numbers.congruent_and_small(value(out), value(a) * value(b), out.size)

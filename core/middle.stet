@@ -62,7 +62,6 @@ pub fn multiply(edit out: [u64], a: [u64], b: [u64], edit scratch: [u64], edit t
       numbers.one_more_word(before, width + 1)
       numbers.edit_within(before, out, width - 1, out.size)
       prove value(before) == middle_product(a[..a.size - 1], b)
-      prove value(out) + weight(out.size) * _carry == middle_product(a, b)
     }
   } else if b.size > width {
     multiply_tall(edit out, a, b, edit scratch, edit tally)
@@ -115,13 +114,11 @@ fn square_off(edit out: [u64], a: [u64], b: [u64], edit tally: Tally) {
       columns.carry_into(a, b, first) - estimates.units_short(value(old out), out.size, a, b, first)
     estimates.error_is_small(value(old out), out.size, a, b, first)
     columns.words_from_columns(a, b, first, out.size)
-    prove is_congruent(value(old out), all + change, out.size)
 
     numbers.first_weights()
     numbers.congruent_below(value(old out), all + change, out.size, 2)
     numbers.split_at(old out, 2)
     columns.split_columns(a, b, first, 2, width)
-    prove is_congruent(value(excess), change, 2)
     numbers.read_signed(excess, change)
     numbers.top_bit(excess)
 
@@ -317,7 +314,6 @@ inline fn move_down(edit out: [u64], shared: [u64], is_negated: Bool) {
     proof {
       numbers.edit_within(unsigned, lowered, h + 2, out.size)
       numbers.edit_within(lowered, out, h, out.size)
-      numbers.congruent_by(value(out), expected, out.size, Int(_first) - _second - _third + sign)
     }
   } else {
     _first = words.add(edit out, shared)
@@ -384,34 +380,21 @@ inline fn add_words(edit sum: [u64], x: [u64], y: [u64], b: [u64]) -> (U128, U12
   width = x.size - b.size + 1
   var carry: u64 = 0, entered = U128 {}, left = U128 {}
   spec var carries: [u64] = [0]
-  proof {
-    no_carries(b, b.size - 1)
-    no_carries(b, x.size)
-  }
+  proof no_carries(b, b.size - 1)
 
   for i in 0..b.size - 1 {
     invariant has_added(sum, x, y, carries, i), carries[i] == carry
-    invariant is_edge(entered, carries, b, b.size - 1), is_edge(left, carries, b, x.size)
 
     (sum[i], carry) = add_with_carry(x[i], y[i], carry)
     accumulate(edit entered, masked(b[b.size - 2 - i], carry))
-    proof {
-      columns.one_more_term(carries, carry, b, b.size - 1)
-      columns.one_more_term(carries, carry, b, x.size)
-    }
 
     spec carries = carries + [carry]
   }
 
   for i in b.size - 1..width - 1 {
     invariant has_added(sum, x, y, carries, i), carries[i] == carry
-    invariant is_edge(entered, carries, b, b.size - 1), is_edge(left, carries, b, x.size)
 
     (sum[i], carry) = add_with_carry(x[i], y[i], carry)
-    proof {
-      columns.one_more_term(carries, carry, b, b.size - 1)
-      columns.one_more_term(carries, carry, b, x.size)
-    }
 
     spec carries = carries + [carry]
   }
@@ -422,10 +405,7 @@ inline fn add_words(edit sum: [u64], x: [u64], y: [u64], b: [u64]) -> (U128, U12
 
     (sum[i], carry) = add_with_carry(x[i], y[i], carry)
     accumulate(edit left, masked(b[x.size - 1 - i], carry))
-    proof {
-      columns.one_more_term(carries, carry, b, b.size - 1)
-      columns.one_more_term(carries, carry, b, x.size)
-    }
+    proof columns.one_more_term(carries, carry, b, x.size)
 
     spec carries = carries + [carry]
   }
@@ -449,12 +429,7 @@ spec fn is_edge(total: U128, carries: [u64], b: [u64], column: Int) -> Bool {
   total.value() == column_sum(carries, b, column, 1) and total.high < carries.size
 }
 
-proof fn no_carries(b: [u64], column: Int) {
-  claim column_sum([0], b, column, 1) == 0
-
-  columns.one_more_term([], 0, b, column)
-  columns.no_terms([], b, column, 1)
-}
+proof fn no_carries(b: [u64], column: Int) { claim column_sum([0], b, column, 1) == 0 }
 
 // Sets `out` to the middle product of `a` with the word-by-word difference x - y, and returns
 // false, or does so for y - x and returns true. Either may be negative, and is in two's complement.
@@ -480,7 +455,6 @@ fn multiply_difference(
   out[..y.size].copy_from(y)
   out[y.size..n].fill(0)
   proof {
-    prove out[..n][..y.size] == y
     numbers.split_at(out[..n], y.size)
     numbers.zeros(out[..n][y.size..])
     columns.split_b(a, out[..n], y.size, n - 1, n)
@@ -523,10 +497,7 @@ inline fn subtract_words(edit difference: [u64], x: [u64], y: [u64], a: [u64]) -
 
   // The borrows are the carries of difference + y.
   spec var carries: [u64] = [0]
-  proof {
-    no_carries(a, n - 1)
-    no_carries(a, 2 * n - 1)
-  }
+  proof no_carries(a, 2 * n - 1)
 
   for j in 0..n - 1 {
     invariant has_added(x, difference, y, carries, j), carries[j] == borrow
@@ -535,24 +506,17 @@ inline fn subtract_words(edit difference: [u64], x: [u64], y: [u64], a: [u64]) -
     (difference[j], borrow) = subtract_with_borrow(x[j], y[j], borrow)
     accumulate(edit at_low_edge, masked(a[n - 2 - j], borrow))
     accumulate(edit at_high_edge, masked(a[2 * n - 2 - j], borrow))
-    proof {
-      columns.one_more_term(carries, borrow, a, n - 1)
-      columns.one_more_term(carries, borrow, a, 2 * n - 1)
-    }
 
     spec carries = carries + [borrow]
   }
 
   (difference[n - 1], borrow) = subtract_with_borrow(x[n - 1], y[n - 1], borrow)
   proof {
-    prove has_added(x, difference, y, carries + [borrow], n)
     nothing_is_borrowed(x, difference, y, carries + [borrow])
     columns.one_more_term(carries, borrow, a, n - 1)
     columns.one_more_term(carries, borrow, a, 2 * n - 1)
     columns.bands_add_up(x, difference, y, carries + [borrow], a, n - 1, n)
     columns.operands_swap(a, x, n - 1, n)
-    columns.operands_swap(a, y, n - 1, n)
-    columns.operands_swap(a, difference, n - 1, n)
   }
 
   (at_low_edge, at_high_edge)
@@ -571,7 +535,6 @@ proof fn nothing_is_borrowed(x: [u64], difference: [u64], y: [u64], carries: [u6
   columns.parts_add_up(x, difference, y, carries, 0, n)
   columns.part_is_slice(x, 0, n, 0, n)
   columns.part_is_slice(y, 0, n, 0, n)
-  numbers.first_weights()
 }
 
 // The word if the bit is 1, and otherwise 0. A branch on a carry would be mispredicted half of the

@@ -53,7 +53,6 @@ fn settle(edit out: [u64], divisor: [u64], edit scratch: [u64], edit tally: Tall
   claim if out.size < direct.fewest_rows { floats_were_right() }
 
   _ = words.add_word(edit out, 1)
-  prove value(out) == value(old out) + 1, out.size > 0 by { numbers.first_weights() }
   var sign = [u64(0)]
   windows.exact(edit sign, divisor, out, divisor.size - 1, edit scratch, edit tally)
   proof quotients.sign_decides(sign, out, divisor)
@@ -76,11 +75,7 @@ pub inline fn approximate(
   claim result or value(out) < weight(out.size) - 1
   claim if out.size < direct.fewest_rows { floats_were_right() }
 
-  proof {
-    numbers.first_weights()
-    numbers.fits(out)
-    quotients.cannot_grow(out, divisor)
-  }
+  proof numbers.fits(out)
 
   if out.is_empty() { return true }
 
@@ -93,10 +88,7 @@ pub inline fn approximate(
     approximate_any(edit out, divisor, shift, products, edit scratch, edit tally)
   }
 
-  proof {
-    numbers.fits(out)
-    quotients.cannot_grow(out, divisor)
-  }
+  proof quotients.cannot_grow(out, divisor)
 
   is_sure or words.is_all_ones(out)
 }
@@ -140,10 +132,8 @@ fn approximate_any(
   estimate(edit scratch[y_at..], scratch[rest..y_at], products, edit scratch[..rest], edit tally)
 
   y = scratch[y_at + 2..]
-  prove y == scratch[y_at..][2..]
   is_sure = take_answer(edit out, y, shift)
   proof {
-    numbers.first_weights()
     reciprocals.is_within_more(y, scratch[rest..y_at], worst_error(size), error_bound(size))
     quotients.answered(out, y, scratch[rest..y_at], divisor, 1 << shift, error_bound(size))
   }
@@ -164,10 +154,8 @@ inline fn take_answer(edit out: [u64], y: [u64], shift: Int) -> Bool {
   shift_down(edit out[..out.size - 1], y[extra..], shift)
   out[out.size - 1] = y[y.size - 1] >> shift
   proof {
-    prove out[out.size - 1] == y[y.size - 1] / (1 << shift)
     numbers.first_weights()
     numbers.one_more_word(out, out.size - 1)
-    numbers.without_lowest(y)
     prove value(out) * (1 << shift) + y[extra] % (1 << shift) == value(y[extra..])
   }
 
@@ -178,9 +166,7 @@ inline fn take_answer(edit out: [u64], y: [u64], shift: Int) -> Bool {
 // Whether adding to a word leaves its bits from `shift` on as they are.
 inline fn stays_below(word: u64, error: u64, shift: Int) -> Bool {
   require 0 <= shift < 64
-  claim if error <= 1 << shift { result == (word % (1 << shift) + error < 1 << shift) } by {
-    cases shift
-  }
+  claim if error <= 1 << shift { result == (word % (1 << shift) + error < 1 << shift) }
 
   ((word +% error) ^ word) >> shift == 0
 }
@@ -215,11 +201,6 @@ inline fn shift_down(edit out: [u64], x: [u64], shift: Int) {
   claim is_shifted(out, x, 1 << shift)
 
   spec bit = 1 << shift
-  proof {
-    numbers.first_weights()
-    numbers.zeros(out[..0])
-    numbers.zeros(x[..0])
-  }
 
   for i in 0..out.size {
     invariant value(out[..i]) * bit + x[0] % bit == value(x[..i]) + weight(i) * (x[i] % bit)
@@ -237,9 +218,7 @@ inline fn shift_down(edit out: [u64], x: [u64], shift: Int) {
 // The 64 bits of two words from bit `shift` on.
 inline fn bits_from(low: u64, high: u64, shift: Int) -> u64 {
   require 0 <= shift < 64
-  claim result * (1 << shift) + low % (1 << shift) == low + base() * (high % (1 << shift)) by {
-    cases shift
-  }
+  claim result * (1 << shift) + low % (1 << shift) == low + base() * (high % (1 << shift))
 
   (low >> shift) | ((high <<% 1) <<% (63 - shift))
 }
@@ -301,7 +280,6 @@ fn estimate(
 
   // allow(deep-input): each level halves the size
   estimate(edit y[gained..], fraction[gained..], products, edit scratch, edit tally)
-  prove y[gained..][2..] == y[gained + 2..]
   refine(edit y, gained, fraction, products, edit scratch, edit tally)
 }
 
@@ -371,10 +349,8 @@ fn refine(
     edit tally,
   )
   for i in 0..gained { y[i + 2] = scratch[rest + i + 1] }
-  prove y[width..] == old_estimate
   _overflow = words.add_word(edit y[width..], scratch[rest + width - 1])
   proof {
-    prove y[2..][gained..] == y[width..]
     (error, next_error) = (worst_error(known), worst_error(fraction.size))
     reciprocals.refined(
       y[2..],
@@ -465,7 +441,6 @@ fn approximate_unrolled<size>(edit out: [u64], divisor: [u64], shift: Int) -> Bo
   estimate_unrolled<size>(edit y, fraction)
   is_sure = take_answer(edit out, y, shift)
   proof {
-    numbers.first_weights()
     reciprocals.is_within_more(y, fraction, worst_error(size), error_bound(size))
     quotients.answered(out, y, fraction, divisor, 1 << shift, error_bound(size))
   }
@@ -559,7 +534,6 @@ fn refine_unrolled<known, gained>(edit y: [u64], fraction: [u64]) {
     residual,
   )
   for i in 0..gained { y[i] = correction[i + 1] }
-  prove y[gained..] == old_estimate
   _overflow = words.add_word(edit y[gained..], correction[gained + 1])
   proof {
     sum = column_sum(old_estimate, residual, known - 1, gained + 2)
@@ -591,7 +565,6 @@ proof fn summed_residual(residual: [u64], start: [u64], sum: [u64], y: [u64], fr
   numbers.one_more_word(start, gained + 1)
   numbers.split_slice(start, 0, 2, gained + 1)
   numbers.zeros(start[2..gained + 1])
-  numbers.short_values(start[..2])
   estimates.sum_is_estimate(gained + 2, fraction, y, known - 1)
   reciprocals.flipped_is_residual(residual, sum, x, y, fraction, worst_error(known))
 }

@@ -24,11 +24,6 @@ pub proof fn first_weights() {
   claim weight(0) == 1, weight(1) == base(), weight(2) == base() * base()
 }
 
-pub proof fn next_weight(position: Int) {
-  require position >= 0
-  claim weight(position + 1) == base() * weight(position)
-}
-
 pub proof fn weights_multiply(i: Int, j: Int) {
   require i >= 0, j >= 0
   claim weight(i + j) == weight(i) * weight(j)
@@ -40,8 +35,6 @@ pub proof fn weights_multiply(i: Int, j: Int) {
 pub proof fn weight_grows(i: Int, j: Int) {
   require 0 <= i <= j
   claim weight(i) <= weight(j)
-
-  weights_multiply(i, j - i)
 }
 
 pub proof fn fits(x: [u64]) {
@@ -56,37 +49,24 @@ pub proof fn split_at(x: [u64], at: Int) {
   claim value(x) == value(x[..at]) + weight(at) * value(x[at..])
   decreases at
 
-  if at > 0 {
-    split_at(x[1..], at - 1)
-    prove x[1..][..at - 1] == x[..at][1..] and x[1..][at - 1..] == x[at..]
-    unfold value(x)
-    unfold value(x[..at])
-    next_weight(at - 1)
-  }
+  if at > 0 { split_at(x[1..], at - 1) }
 }
 
 pub proof fn split_slice(x: [u64], from: Int, at: Int, to: Int) {
   require 0 <= from <= at <= to <= x.size
   claim value(x[from..to]) == value(x[from..at]) + weight(at - from) * value(x[at..to])
-
-  split_at(x[from..to], at - from)
 }
 
 pub proof fn short_values(x: [u64]) {
   claim if x.size == 0 { value(x) == 0 }
   claim if x.size == 1 { value(x) == x[0] }
   claim if x.size == 2 { value(x) == x[0] + base() * x[1] }
-
-  unfold value(x) 3
 }
 
 pub proof fn one_more_word(x: [u64], at: Int) {
   require 0 <= at < x.size
   claim value(x[..at + 1]) == value(x[..at]) + weight(at) * x[at]
   claim weight(at + 1) == base() * weight(at)
-
-  split_at(x[..at + 1], at)
-  short_values(x[..at + 1][at..])
 }
 
 // The same for a result and its two operands.
@@ -113,10 +93,7 @@ pub proof fn ones(x: [u64]) {
   claim (value(x) == weight(x.size) - 1) == every i in 0..x.size { x[i] == u64.max_value() }
   decreases x.size
 
-  if x.size > 0 {
-    ones(x[1..])
-    fits(x[1..])
-  }
+  if x.size > 0 { ones(x[1..]) }
 }
 
 // Whether x and y have the same lowest `size` words, in two's complement.
@@ -137,7 +114,6 @@ pub proof fn product_fits(a: [u64], b: [u64]) {
   claim 0 <= value(a) * value(b) < weight(a.size + b.size)
 
   fits(a)
-  fits(b)
   weights_multiply(a.size, b.size)
 }
 
@@ -150,15 +126,6 @@ pub proof fn edit_within(before: [u64], after: [u64], from: Int, to: Int) {
   claim weight(to) == weight(from) * weight(to - from)
 
   split_at(before, to)
-  split_at(after, to)
-  split_slice(before, 0, from, to)
-  split_slice(after, 0, from, to)
-  weights_multiply(from, to - from)
-}
-
-pub proof fn least_congruent(x: Int, y: Int, size: Int) {
-  require is_congruent(x, y, size), x < weight(size), y >= 0
-  claim x <= y
 }
 
 pub proof fn is_remainder(x: Int, y: Int, size: Int) {
@@ -166,17 +133,9 @@ pub proof fn is_remainder(x: Int, y: Int, size: Int) {
   claim x == y % weight(size)
 }
 
-pub proof fn congruent_sum(x: Int, y: Int, p: Int, q: Int, size: Int) {
-  require is_congruent(x, y, size), is_congruent(p, q, size)
-  claim is_congruent(x + p, y + q, size)
-}
-
 pub proof fn congruent_shifted(x: Int, y: Int, size: Int, shift: Int) {
   require is_congruent(x, y, size), size >= 0, shift >= 0
   claim is_congruent(x * weight(shift), y * weight(shift), size + shift)
-
-  weights_multiply(size, shift)
-  congruent_by(x * weight(shift), y * weight(shift), size + shift, (x - y) / weight(size))
 }
 
 // Drops the words below `start` from both sides of a congruence.
@@ -192,7 +151,6 @@ pub proof fn congruent_above(x: Int, rest: Int, y: Int, start: Int, size: Int) {
   times = (x * weight(start) + rest - y) / weight(start + size)
   quotient = x + rest / weight(start) - weight(size) * times
   is_quotient(y, weight(start), quotient, rest % weight(start))
-  congruent_by(x + rest / weight(start), quotient, size, times)
 }
 
 pub proof fn is_quotient(x: Int, divisor: Int, quotient: Int, rest: Int) {
@@ -208,8 +166,6 @@ pub proof fn quotient_grows(x: Int, y: Int, position: Int) {
 // Two slices that make one number.
 pub proof fn joined(low: [u64], high: [u64]) {
   claim value(low + high) == value(low) + weight(low.size) * value(high)
-
-  split_at(low + high, low.size)
 }
 
 pub proof fn congruent_below(x: Int, y: Int, size: Int, fewer: Int) {
@@ -217,7 +173,6 @@ pub proof fn congruent_below(x: Int, y: Int, size: Int, fewer: Int) {
   claim is_congruent(x, y, fewer)
 
   weights_multiply(fewer, size - fewer)
-  congruent_by(x, y, fewer, (x - y) / weight(size) * weight(size - fewer))
 }
 
 // A number's top bit says whether it's in the upper half of its range.
@@ -225,9 +180,6 @@ pub proof fn top_bit(x: [u64]) {
   require x.size > 0
   claim (2 * x[x.size - 1] >= base()) == (2 * value(x) >= weight(x.size))
   claim value(x) < weight(x.size)
-
-  one_more_word(x, x.size - 1)
-  fits(x[..x.size - 1])
 }
 
 // Reads a number in two's complement.
@@ -240,14 +192,11 @@ pub proof fn read_signed(x: [u64], number: Int) {
   claim signed_value(x) == number
 
   fits(x)
-  congruent_and_small(signed_value(x), number, x.size)
 }
 
 pub proof fn divide_twice(x: Int, first: Int, second: Int) {
   require x >= 0, first > 0, second > 0
   claim x / (first * second) == x / first / second
-
-  is_quotient(x, first * second, x / first / second, x / first % second * first + x % first)
 }
 
 pub proof fn quotient_fits(x: Int, start: Int, size: Int) {
@@ -260,8 +209,6 @@ pub proof fn quotient_fits(x: Int, start: Int, size: Int) {
 pub proof fn without_lowest(x: [u64]) {
   require x.size > 0
   claim value(x) == x[0] + base() * value(x[1..])
-
-  unfold value(x)
 }
 
 pub proof fn flipped(x: [u64], y: [u64]) {
@@ -269,9 +216,6 @@ pub proof fn flipped(x: [u64], y: [u64]) {
   claim value(x) + value(y) == weight(x.size) - 1
   decreases x.size
 
-  unfold value(x)
-  unfold value(y)
-  unfold weight(x.size)
   if x.size > 0 { flipped(x[1..], y[1..]) }
 }
 

@@ -56,11 +56,7 @@ pub proof fn shifted_over(out: [u64], lowest: u64, x: [u64], bit: Int) {
   require out[0] * bit + lowest % bit == lowest + base() * (x[0] % bit)
   claim is_shifted(out, [lowest] + x, bit)
 
-  prove ([lowest] + x)[1..] == x
-
-  numbers.without_lowest(out)
   numbers.without_lowest([lowest] + x)
-  numbers.next_weight(out.size - 1)
 }
 
 // A fraction is the divisor's top words, shifted down. It has zeros beneath its lowest.
@@ -76,25 +72,20 @@ pub proof fn top_is_fraction(fraction: [u64], top: [u64], divisor: [u64], bit: I
 
   claim is_fraction(fraction, divisor, bit)
 
-  unfold is_fraction(fraction, divisor, bit)
   (d, unit) = (weight(fraction.size) + value(fraction), weight(divisor.size - 1))
   numbers.is_quotient(top[fraction.size], bit, 1, top[fraction.size] - bit)
-  prove d * bit <= value(top) < (d + 1) * bit
   mul_monotonic(d * bit, value(top), unit)
   mul_monotonic(value(top) + 1, (d + 1) * bit, unit)
   if spare >= 0 {
-    prove top == divisor[spare..]
     numbers.split_at(divisor, spare)
     numbers.fits(divisor[..spare])
     numbers.weights_multiply(spare, fraction.size)
     mul_monotonic(value(top) * weight(spare), value(divisor), weight(fraction.size))
     mul_monotonic(value(divisor) + 1, (value(top) + 1) * weight(spare), weight(fraction.size))
   } else {
-    prove top[-spare..] == divisor
     numbers.split_at(top, -spare)
     numbers.zeros(top[..-spare])
     numbers.weights_multiply(-spare, divisor.size - 1)
-    prove value(top) * unit == value(divisor) * weight(fraction.size)
   }
 }
 
@@ -127,16 +118,11 @@ proof fn estimate_of_quotient(y: [u64], fraction: [u64], divisor: [u64], bit: In
 
   claim (value(y) + 1) * value(divisor) < scaled <= (value(y) + error) * value(divisor)
 
-  unfold is_reciprocal(y, fraction, error)
-  unfold is_fraction(fraction, divisor, bit)
   (one, leading) = (weight(y.size), weight(divisor.size - 1) * bit)
   d = one + value(fraction)
   mul_monotonic(value(divisor) * one + 1, (d + 1) * leading, value(y) + 1)
   mul_monotonic((value(y) + 1) * (d + 1), one * one, leading)
-  numbers.cancel_strictly((value(y) + 1) * value(divisor), scaled, one)
-  mul_monotonic(one * one, (value(y) + error) * d, leading)
   mul_monotonic(d * leading, value(divisor) * one, value(y) + error)
-  numbers.cancel(scaled, (value(y) + error) * value(divisor), one)
 }
 
 // The answer is the estimate without `guard` units, which are its bits beneath the answer's last.
@@ -157,16 +143,9 @@ pub proof fn answered(out: [u64], y: [u64], fraction: [u64], divisor: [u64], bit
   (x, whole, d) = (value(out), dividend(divisor, out.size), value(divisor))
   prove (value(y) + 1) * d < whole * unit <= (value(y) + error) * d
   if guard + error < unit {
-    mul_monotonic(x * unit, value(y) + 1, d)
     numbers.cancel_strictly(x * d, whole, unit)
-    mul_monotonic(value(y) + error, (x + 1) * unit, d)
-    numbers.cancel(whole, (x + 1) * d, unit)
   } else {
-    prove d > 0
-    mul_monotonic(2 * (x + 1) * unit - unit, 2 * (value(y) + 1), d)
     numbers.cancel_strictly(2 * (x + 1) * d - d, 2 * whole, unit)
-    mul_monotonic(2 * (value(y) + error) + 1, 2 * (x + 1) * unit + unit, d)
-    numbers.cancel_strictly(2 * whole, 2 * (x + 1) * d + d, unit)
   }
 }
 
@@ -182,8 +161,6 @@ pub proof fn cannot_grow(out: [u64], divisor: [u64]) {
   numbers.first_weights()
   numbers.one_more_word(divisor, divisor.size - 1)
   numbers.weights_multiply(divisor.size - 1, out.size)
-  mul_monotonic(1, divisor[divisor.size - 1], weight(divisor.size - 1))
-  mul_monotonic(weight(divisor.size - 1), value(divisor), weight(out.size))
 }
 
 // A borderline number's product with the divisor is so near to the dividend that one word of it
@@ -204,27 +181,12 @@ pub proof fn sign_decides(sign: [u64], x: [u64], divisor: [u64]) {
   excess = product - dividend(divisor, x.size)
   above = words_from(divisor, x, divisor.size - 1) - base() * weight(x.size - 1)
   numbers.first_weights()
-  numbers.short_values(sign)
   numbers.fits(divisor)
-  numbers.next_weight(divisor.size - 1)
-  numbers.next_weight(x.size - 1)
   numbers.weights_multiply(divisor.size - 1, x.size)
-  prove above * unit <= excess < (above + 1) * unit
   numbers.cancel_strictly(2 * above, base(), unit)
   numbers.cancel_strictly(-base(), 2 * (above + 1), unit)
   prove (excess >= 0) == (above >= 0)
+
+  // The word is the top of the excess, in two's complement.
   prove sign[0] == if above >= 0 { above } else { above + base() }
-}
-
-// What an answer is, in terms of division.
-pub proof fn by_division(out: [u64], divisor: [u64], is_sure: Bool) {
-  claim if is_answer(out, divisor, is_sure) {
-    value(divisor) > 0
-      and 0 <= (dividend(divisor, out.size) - 1) / value(divisor) - value(out) <= Int(not is_sure)
-  }
-
-  if not is_answer(out, divisor, is_sure) { return }
-  quotient = if is_quotient(value(out), divisor, out.size) { value(out) } else { value(out) + 1 }
-  rest = dividend(divisor, out.size) - 1 - quotient * value(divisor)
-  numbers.is_quotient(dividend(divisor, out.size) - 1, value(divisor), quotient, rest)
 }

@@ -17,10 +17,6 @@ pub spec fn is_reciprocal(y: [u64], fraction: [u64], error: Int) -> Bool {
 pub proof fn is_within_more(y: [u64], fraction: [u64], error: Int, more: Int) {
   require error <= more
   claim if is_reciprocal(y, fraction, error) { is_reciprocal(y, fraction, more) }
-
-  unfold is_reciprocal(y, fraction, error)
-  unfold is_reciprocal(y, fraction, more)
-  mul_monotonic(error, more, weight(y.size) + value(fraction))
 }
 
 // The first estimate, from the quotient of 2^127 - 1 by D's top 64 bits.
@@ -29,12 +25,9 @@ pub proof fn first_estimate(y: [u64], fraction: [u64], top: u64, quotient: u64) 
   require quotient * top < 1 << 127, (quotient + 1) * top >= 1 << 127
   claim is_reciprocal(y, fraction, 4)
 
-  unfold is_reciprocal(y, fraction, 4)
   numbers.first_weights()
   numbers.short_values(y)
-  numbers.short_values(fraction)
   mul_monotonic(base() + fraction[0] + 1, 2 * top + 2, y[0] + 1)
-  mul_monotonic(2 * top, base() + fraction[0], quotient + 1)
 }
 
 // E, in units of the last word of D Y.
@@ -50,17 +43,10 @@ proof fn residual_is_bounded(y: [u64], fraction: [u64], error: Int) {
 
   claim d <= true_residual(y, fraction) <= error * d, d < 2 * weight(fraction.size)
 
-  (u, v) = (weight(y.size), weight(gained))
-  top = u + value(fraction[gained..])
   unfold is_reciprocal(y, fraction[gained..], error)
   numbers.split_at(fraction, gained)
   numbers.fits(fraction[..gained])
-  numbers.fits(fraction)
   numbers.weights_multiply(y.size, gained)
-  mul_monotonic(d, (top + 1) * v, value(y) + 1)
-  mul_monotonic((value(y) + 1) * (top + 1), u * u, v)
-  mul_monotonic(top * v, d, value(y) + error)
-  mul_monotonic(u * u, (value(y) + error) * top, v)
 }
 
 // Whether `residual` is E, in units of the next estimate's last word, less 4 to y.size + 5 of them.
@@ -108,19 +94,13 @@ pub proof fn flipped_is_residual(
   short = estimates.units_short(x, gained + 2, fraction, y, known - 1)
   estimates.error_is_small(x, gained + 2, fraction, y, known - 1)
   numbers.first_weights()
-  numbers.next_weight(gained)
-  numbers.next_weight(gained + 1)
-  numbers.next_weight(known - 1)
   numbers.weights_multiply(known, gained)
-  numbers.without_lowest(sum)
-  numbers.without_lowest(y)
   numbers.flipped(residual, sum[1..])
 
   // Without its guard word, the sum lacks at most `known`.
   lost = (sum[0] + short) / base()
   prove 0 <= lost <= known
   above = value(sum[1..]) - (known + 4) - v * y[0]
-  prove is_congruent(above * weight(1) + (sum[0] + short), product / weight(known - 1), gained + 2)
   numbers.congruent_above(above, sum[0] + short, product / weight(known - 1), 1, gained + 1)
   numbers.divide_twice(product, weight(known - 1), base())
   prove is_congruent(above + lost, product / u, gained + 1)
@@ -128,9 +108,6 @@ pub proof fn flipped_is_residual(
   // The words above those are known, since E is small.
   whole = u * v - 1 - product / u - v * value(y) + lost - (known + 4)
   r = true_residual(y, fraction)
-  prove r == (whole + known + 5 - lost) * u - product % u
-  mul_monotonic(lost, known, u)
-  mul_nonnegative(lost, u)
   prove (whole + 4) * u <= r <= (whole + known + 5) * u
   residual_is_bounded(y, fraction, error)
   numbers.weight_grows(1, gained)
@@ -146,7 +123,6 @@ pub proof fn flipped_is_residual(
   )
   numbers.fits(residual)
   numbers.congruent_and_small(value(residual), whole, gained + 1)
-  unfold is_residual(residual, y, fraction)
 }
 
 // Y + Y E stays below 1/D. Here D Y is u^2 v - r, where u and v are B to the words known and
@@ -165,15 +141,9 @@ proof fn stays_low(y: Int, d: Int, r: Int, residual: Int, correction: Int, u: In
   (next, one) = (y * v + correction, u * v)
   mul_monotonic(correction * u, y * residual, u)
   mul_monotonic((residual + 4) * u, r, y)
-  prove next * u * u <= y * (u * one + r - 4 * u)
   mul_monotonic(next * u * u, y * (u * one + r - 4 * u), d)
   prove y * (u * one + r - 4 * u) * d == (u * one - r) * (u * one + r - 4 * u)
-  mul_nonnegative(r, r)
   mul_monotonic(4 * r, u * one, u)
-  numbers.cancel(next * d, one * one - 3 * one, u * u)
-  mul_nonnegative(y, v)
-  mul_monotonic(one, d, next)
-  numbers.cancel(next, one - 3, one)
 }
 
 // It's below by no more than what rounding has `lost`, and what's `left` of the old error's square.
@@ -196,13 +166,11 @@ proof fn comes_near(
   mul_monotonic(y * (u * one + r), (next + lost) * u * u, d)
   prove y * (u * one + r) * d == (u * one - r) * (u * one + r)
   mul_monotonic(r, error * d, r)
-  mul_monotonic(r, error * d, error * d)
-  prove error * error >= 0
   mul_monotonic(d, 2 * one, error * error)
-  mul_monotonic(2 * error * error * v, left * u, u)
   mul_monotonic(error * error * d, left * u * u, d)
+
+  // D (Y + Y E) is 1 - E^2, and this is all that the square takes away.
   prove r * r <= left * u * u * d
-  numbers.cancel(one * one, (next + lost + left) * d, u * u)
 }
 
 // Whether a step from an estimate within `error` ends within `next_error`. It loses up to 2 known +
@@ -252,15 +220,12 @@ pub proof fn refined(
   correction_is_close(correction, y, residual)
 
   numbers.first_weights()
-  numbers.weight_grows(1, known)
   mul_monotonic(error, 1 << 60, d)
   mul_monotonic(base(), u, u * v)
   stays_low(value(y), d, r, value(residual), c, u, v)
 
   numbers.fits(y)
   mul_monotonic(r, (value(residual) + known + 5) * u, value(y))
-  mul_monotonic(value(y) * value(residual), (c + known + 1) * u, u)
-  mul_monotonic(value(y), u, (known + 5) * u)
   left = next_error - (2 * known + 6)
   square_is_covered(known, gained, error, next_error)
   comes_near(value(y), d, r, c, u, v, error, 2 * known + 6, left)
@@ -268,10 +233,7 @@ pub proof fn refined(
   prove next[..gained] == correction[1..][..gained]
   numbers.split_at(next, gained)
   numbers.one_more_word(correction[1..], gained)
-  numbers.fits(next)
-  numbers.congruent_by(value(y) * v + c, value(next), next.size, overflow)
   numbers.congruent_and_small(value(y) * v + c, value(next), next.size)
-  unfold is_reciprocal(next, fraction, next_error)
 }
 
 proof fn square_is_covered(known: Int, gained: Int, error: Int, next_error: Int) {
@@ -286,8 +248,7 @@ proof fn square_is_covered(known: Int, gained: Int, error: Int, next_error: Int)
   numbers.weights_multiply(known - gained, gained)
   numbers.weight_grows(min(known - gained, 2), known - gained)
   prove 0 <= square <= 1 << 121, error >= 1 << 31 or square <= 1 << 63
-  prove square <= left * spare by { cases left >= square }
-  mul_monotonic(square, left * spare, weight(gained))
+  prove square <= left * spare
 }
 
 proof fn correction_is_close(correction: [u64], y: [u64], residual: [u64]) {
@@ -306,8 +267,5 @@ proof fn correction_is_close(correction: [u64], y: [u64], residual: [u64]) {
   numbers.quotient_fits(product, first, size)
   numbers.fits(correction)
   numbers.congruent_and_small(x, exact - short, size)
-  numbers.without_lowest(correction)
-  numbers.next_weight(first)
-  mul_monotonic(c * base(), exact, weight(first))
   mul_monotonic(exact + 1, (c + y.size + 1) * base(), weight(first))
 }

@@ -16,10 +16,7 @@ pub fn multiply(edit out: [u64], a: [u64], b: [u64], edit tally: Tally) {
   claim value(out) == value(a) * value(b)
 
   out[..a.size].fill(0)
-  proof {
-    numbers.zeros(out[..a.size])
-    numbers.zeros(b[..0])
-  }
+  proof numbers.zeros(out[..a.size])
 
   var row: Size = 0
   while row + 8 <= b.size {
@@ -55,7 +52,6 @@ inline fn add_strip<count>(edit out: [u64], a: [u64], b: [u64], row: Size) {
     numbers.split_slice(old out, 0, row, a.size + row)
     numbers.split_slice(out, 0, row, a.size + row + count)
     numbers.split_slice(b, 0, row, row + count)
-    prove out[..row] == (old out)[..row]
   }
 }
 
@@ -66,10 +62,6 @@ inline fn add_rows<count>(edit out: [u64], a: [u64], b: [u64]) {
 
   // Before the step for a[i], pending[r] has yet to be added to out[i + r].
   var pending = [u64(0); count]
-  proof {
-    numbers.zeros(pending)
-    numbers.zeros(a[..0])
-  }
 
   for i, x in a {
     invariant out[i..] == (old out)[i..]
@@ -92,11 +84,7 @@ inline fn add_step<count>(edit pending: [u64; count], word: u64, x: u64, b: [u64
 
   var carry: u64 = 0, lowest: u64 = 0
   (lowest, carry) = mul_add(x, b[0], word, pending[0])
-  proof {
-    numbers.short_values(pending[..0])
-    numbers.short_values(pending[..1])
-    numbers.short_values(b[..1])
-  }
+  proof numbers.short_values(pending[..0])
 
   for r in 1..count {
     invariant pending[r..] == (old pending)[r..]
@@ -122,15 +110,10 @@ pub fn sum_columns(edit out: [u64], a: [u64], b: [u64], first: Size, edit tally:
   claim value(out) + weight(out.size) * result.value() == column_sum(a, b, first, out.size)
 
   var carried = U128 {}, done: Size = 0
-  proof {
-    numbers.zeros(out[..0])
-    columns.no_terms(a, b, first, 0)
-  }
+  proof columns.no_terms(a, b, first, 0)
 
   if a.size >= 4 {
     while done + 4 <= out.size {
-      invariant has_summed(out, done, carried, a, b, first)
-
       carried = sum_strip<4>(edit out, done, a, b, first, carried, edit tally)
       done += 4
     }
@@ -138,16 +121,12 @@ pub fn sum_columns(edit out: [u64], a: [u64], b: [u64], first: Size, edit tally:
 
   if a.size >= 2 {
     while done + 2 <= out.size {
-      invariant has_summed(out, done, carried, a, b, first)
-
       carried = sum_strip<2>(edit out, done, a, b, first, carried, edit tally)
       done += 2
     }
   }
 
   for at in done..out.size {
-    invariant has_summed(out, at, carried, a, b, first)
-
     carried = sum_strip<1>(edit out, at, a, b, first, carried, edit tally)
   }
 
@@ -176,7 +155,6 @@ inline fn sum_strip<count>(
 
   overflow = set_columns<count>(edit out[done..], a, b, first + done, carried, edit tally)
   proof {
-    prove out[..done] == (old out)[..done]
     numbers.split_slice(out, 0, done, done + count)
     numbers.weights_multiply(done, count)
     columns.split_columns(a, b, first, done, count)
@@ -232,7 +210,6 @@ inline fn set_columns<count>(
 
   start = max(0, first + count - a.size)
   end = min(b.size, first + 1)
-  prove total_of(sum, overflow) == carried.value() + column_sum(a, below(b, start), first, count)
   if start < end {
     terms += count * (end - start)
     xs = a[first + 1 - end..first - start + count]
@@ -243,14 +220,9 @@ inline fn set_columns<count>(
       invariant total_of(sum, overflow)
         == carried.value() + column_sum(a, below(b, end - i), first, count)
 
-      proof {
-        columns.one_more_row(a, b, end - i, first, count)
-        columns.part_is_slice(a, first - (end - i), count, 0, count)
-      }
+      proof columns.one_more_row(a, b, end - i, first, count)
 
       i -= 1
-      prove y == b[end - i - 1]
-        and xs[i..][..count] == a[first + 1 - end + i..first + 1 - end + i + count]
       add_row(edit sum, edit overflow, xs[i..], y, 0, count)
     }
   }
@@ -274,7 +246,6 @@ inline fn set_columns<count>(
 
   tally.multiplications += terms
   for r in 0..count { out[r] = sum[r] }
-  prove out[..count] == sum
   overflow
 }
 
@@ -298,7 +269,6 @@ inline fn add_row<count>(
     == total_of(old sum, old overflow) + y * weight(from) * value(a[..to - from])
 
   var carry: u64 = 0
-  proof numbers.zeros(a[..0])
   for r in from..to {
     invariant sum[r..] == (old sum)[r..]
     invariant value(sum[..r]) + weight(r) * carry

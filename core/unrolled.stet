@@ -21,8 +21,6 @@ pub inline fn add_columns<m, n, first, width>(edit total: [u64; width], a: [u64]
     width,
   )
 
-  proof columns.no_terms(a[..m], below(b[..n], 0), first, width)
-
   // The compiler wouldn't unroll a loop over this much code.
   add_four_rows<m, n, first, width, 0>(edit total, a, b)
   add_four_rows<m, n, first, width, 4>(edit total, a, b)
@@ -98,13 +96,9 @@ inline fn add_terms(edit total: [u64], edit row: [u64], a: [u64], y: u64, from: 
     prove value(total) + weight(top) * dropped == value(old total) + addend
     if top < total.size {
       numbers.fits(a[from + start..from + end])
-      numbers.next_weight(end)
-      prove columns.part(a, from, total.size) < weight(end)
       prove addend <= (base() - 1) * weight(end)
       prove dropped == 0
     }
-
-    numbers.congruent_by(value(total), value(old total) + addend, total.size, -dropped)
   }
 }
 
@@ -114,17 +108,12 @@ inline fn set_row(edit row: [u64], a: [u64], y: u64) -> u64 {
   claim value(row) + weight(row.size) * result == y * value(a)
 
   var high: u64 = 0, carry: u64 = 0
-  proof {
-    numbers.zeros(row[..0])
-    numbers.zeros(a[..0])
-  }
 
   for c in 0..row.size {
     invariant carry <= 1, high < u64.max_value()
     invariant value(row[..c]) + weight(c) * (high + carry) == y * value(a[..c])
 
     term = u128.mul_wide(y, a[c])
-    prove term.value() == y * a[c], y * a[c] <= u64.max_value() * u64.max_value()
     (row[c], carry) = add_with_carry(term.low, high, carry)
     high = term.high
     proof {
@@ -153,8 +142,6 @@ pub inline fn low_half(edit out: [u64], a: [u64], b: [u64], edit tally: Tally) {
   claim is_congruent(value(out), column_sum(a, b, 0, out.size), out.size)
 
   _guard = choose<1, 0, 1, longest_half>(edit out, a, b)
-  proof unfold is_window(out, _guard, a, b, 0)
-  proof numbers.first_weights()
   tally.count(out.size * (out.size + 1) / 2)
 }
 

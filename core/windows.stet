@@ -106,13 +106,10 @@ proof fn unrolled_is_guarded(out: [u64], upper_guard: u64, a: [u64], b: [u64], s
   (first, size) = (start - count, count + out.size)
   sum = column_sum(a, b, first, size)
   words = sum % weight(size)
-  unfold unrolled.is_window(out, upper_guard, a, b, start)
   estimates.sum_is_estimate(size, a, b, first)
-  numbers.congruent_by(sum, words, size, sum / weight(size))
   estimates.same_words(sum, words, size, a, b, first)
   numbers.first_weights()
   guards = words % weight(count)
-  prove words == guards + weight(count) * value(out)
   if start > guard_size { prove upper_guard == guards / base() }
   carries.guards_decide(u64(guards % base()), u64(guards / base()), out, a, b, start)
 }
@@ -152,9 +149,7 @@ fn estimate_any(
     guards[1] = scratch[rest + 1]
     proof {
       beneath = scratch[rest..rest + start - first]
-      prove out == scratch[rest + start - first..]
       numbers.split_slice(scratch, rest, rest + start - first, scratch.size)
-      numbers.fits(beneath)
       numbers.short_values(beneath)
       carries.guards_decide(beneath[0], if start > 1 { guards[1] } else { 0 }, out, a, b, start)
     }
@@ -162,7 +157,6 @@ fn estimate_any(
 
   proof if is_done {
     numbers.joined(guards, out)
-    numbers.fits(guards)
     numbers.short_values(guards)
     carries.guards_decide(guards[0], guards[1], out, a, b, start)
   }
@@ -254,7 +248,6 @@ fn settle(
   proof carries.with_carry(out, out, 0, a, b, start)
   if find_carry(a, b, start - guard_size, edit scratch, edit tally) {
     _carry = words.add_word(edit out, 1)
-    proof carries.with_carry(old out, out, _carry, a, b, start)
   }
 }
 
@@ -275,13 +268,11 @@ fn find_carry(a: [u64], b: [u64], guards_at: Size, edit scratch: [u64], edit tal
   widest = widest_step(short)
   var remaining = guards_at, step = first_step
   loop {
-    invariant remaining > 0
     invariant if floats_were_right() and is_close_call(a, b, guards_at) {
       is_close_call(a, b, remaining)
         and has_carried(a, b, remaining) == has_carried(a, b, guards_at)
     }
 
-    invariant if short < direct.fewest_rows { floats_were_right() }
     decreases remaining
 
     taken = if remaining <= min(growth * step, widest) { remaining } else { step }
@@ -290,7 +281,6 @@ fn find_carry(a: [u64], b: [u64], guards_at: Size, edit scratch: [u64], edit tal
     band.estimate(edit scratch[..width], a, b, remaining, edit scratch[width..], edit tally)
     tally.widenings += 1
     proof carries.look_lower(scratch[..width], a, b, remaining)
-    prove scratch[..width][guard_size..] == scratch[guard_size..width]
     if not words.has_top_bit(scratch[width - 1]) { return true }
 
     is_close = words.is_all_ones(scratch[guard_size..width]) and could_carry(scratch[1], short)

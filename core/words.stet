@@ -108,7 +108,6 @@ pub fn add(edit total: [u64], x: [u64]) -> u64 {
   last_carry = add_word(edit total[x.size..], carry)
   proof {
     numbers.split_at(total, x.size)
-    numbers.split_at(old total, x.size)
     numbers.weights_multiply(x.size, total.size - x.size)
   }
 
@@ -165,8 +164,6 @@ pub fn set_sum(edit out: [u64], x: [u64], y: [u64]) -> u64 {
 
   var carry: u64 = 0
   for i in 0..out.size {
-    invariant carry <= 1, value(out[..i]) + weight(i) * carry == value(x[..i]) + value(y[..i])
-
     (out[i], carry) = add_with_carry(x[i], y[i], carry)
     proof numbers.one_more_word_of_each(out, x, y, i)
   }
@@ -182,7 +179,6 @@ pub fn is_less(x: [u64], y: [u64]) -> Bool {
   proof {
     numbers.split_at(x, y.size)
     numbers.zeros(x[y.size..])
-    numbers.fits(y)
   }
 
   if x[y.size..].any(word => word != 0) { return false }
@@ -211,7 +207,6 @@ pub fn set_distance(edit out: [u64], x: [u64], y: [u64]) -> Bool {
   (larger, smaller) = if is_negative { (y, x[..y.size]) } else { (x[..y.size], y) }
   var borrow: u64 = 0
   for i in 0..y.size {
-    invariant borrow <= 1
     invariant value(out[..i]) - weight(i) * borrow == value(larger[..i]) - value(smaller[..i])
 
     (out[i], borrow) = subtract_with_borrow(larger[i], smaller[i], borrow)

@@ -338,7 +338,6 @@ inline fn carry_fully(edit lows: Lanes, edit highs: Lanes, edit carried: Lanes) 
 
   var overflows: Lanes = [0; 8]
   carry_halves(edit lows, edit highs)
-  prove if fits { are_within(highs, most_half + most_carry) }
   carry_words(edit lows, edit highs, edit overflows, carried)
 
   // On random words, a word almost never overflows again. Each pass settles at least one more.
@@ -423,7 +422,6 @@ inline fn carry_words(edit lows: Lanes, edit highs: Lanes, edit overflows: Lanes
     overflows[k] = overflows[k] +% excess[k]
   }
 
-  prove every k in 0..8 { signed_value(highs[k]) == (old highs)[k] & half_mask }
   prove if fits {
     every k in 0..8 {
       signed_value(lows[k]) == (old lows)[k] + signed_value(moved[k])
