@@ -17,5 +17,6 @@
 ## Other rules that a user would notice
 - An approximate window never wraps around from zero to all ones. Where a missing carry could do that, `approximate_window` widens as `window` does, and returns the exact words. `approximate_high` never widens.
 - Which calls are too close to call depends on the method, and so on the operands' sizes. An approximate reciprocal is unsure on fewer than one in four billion random divisors.
+- On random words, a window takes as many multiplications whichever operand comes first.
 - An operand with no words is zero, and an empty `out` is allowed.
 - A divisor needn't have its top bit set, and a reciprocal may be longer or shorter than its divisor.

@@ -67,12 +67,17 @@ pub inline fn try_window(
 
   claim if min(a.size, b.size) < fewest_rows { floats_were_right() }
 
-  if b.size < fewest_rows { return false }
+  if min(a.size, b.size) < fewest_rows { return false }
+
+  // The methods take the longer operand first.
+  (x, y) = if a.size >= b.size { (a, b) } else { (b, a) }
   end = first + guards.size + out.size
-  if not first < b.size <= a.size <= end <= a.size + b.size { return false }
-  try_transform(edit out, edit guards, a, b, first, :snug, edit scratch, edit tally)
-    or (b.size <= 2 * terms_per_side
-      and try_digits(edit out, edit guards, a, b, first, edit scratch, edit tally))
+  if not first < y.size <= x.size <= end <= x.size + y.size { return false }
+  is_done = try_transform(edit out, edit guards, x, y, first, :snug, edit scratch, edit tally)
+    or (y.size <= 2 * terms_per_side
+      and try_digits(edit out, edit guards, x, y, first, edit scratch, edit tally))
+  proof estimates.operands_swap(value(guards + out), guards.size + out.size, a, b, first)
+  is_done
 }
 
 inline fn try_digits(
