@@ -6,10 +6,15 @@ import random { Rng }
 
 const longest = 1 << 15
 
+// A window's quote may be too small for the transform that the full product uses. That shouldn't
+// cost it more than this many full products.
+const most_full_products = 3
+
 // The words of an a_size by b_size product from `start` on.
 data Shape { a_size: Size, b_size: Size, start: Size, count: Size }
 
 data OrderMatters { shape: Shape, cost: i128, swapped_cost: i128 }
+data TooCostly { shape: Shape, cost: i128, full_cost: i128 }
 
 // Operands are cut from `noise`.
 type Buffers { noise: List<u64>, out: List<u64>, scratch: List<u64> }
@@ -28,6 +33,9 @@ fn main() {
     swapped_cost =
       buffers.window_cost(Shape { ..shape, a_size: shape.b_size, b_size: shape.a_size })
     if swapped_cost != cost { fail OrderMatters { shape, cost, swapped_cost } }
+
+    full_cost = buffers.full_cost(shape)
+    if cost > most_full_products * full_cost { fail TooCostly { shape, cost, full_cost } }
   }
 
   Console.print("all costs are as they should be")
@@ -55,4 +63,9 @@ fn Buffers.window_cost(edit self, shape: Shape) -> i128 {
   }
 
   work.multiplications
+}
+
+fn Buffers.full_cost(edit self, shape: Shape) -> i128 {
+  (a, b) = (@noise[..shape.a_size], @noise.last_items(shape.b_size))
+  mulwindow.full(edit @out[..a.size + b.size], a, b, edit @scratch).multiplications
 }
