@@ -3,7 +3,7 @@
 ## Open questions
 - The spec gives no sizes. The package is tuned for a few words up to some tens of thousands. Longer numbers work, but their time grows as with Karatsuba's method, since transforms stop at 8,192 words.
 - The spec asks to skip partial products. From about 240 words a transform is much faster than skipping them, but a half that fills one costs what the full product does. Time is taken to matter more, and Mulders' splitting is used between the transforms' sizes and beyond them.
-- Should a window ever cost more than the full product? The spec doesn't rule it out, and from about 120 words on many do, a few by eight times or more (README.md has the shapes). They're left so for now. Ruling it out would take a better choice of method in core/band.stet, and at some sizes more scratch space than is quoted.
+- Should a window ever cost more than the full product? The spec doesn't rule it out, and from about 120 words on one in seven does, by up to 2.7 times (README.md has the shapes). Most of those lack the scratch space for the full product's transform, so the cure would be larger quotes. Small quotes are taken to matter more.
 - The spec doesn't say which reciprocal. It's taken to be the one that division needs: the quotient of a run of all-ones words by the divisor, to as many words as the caller asks for.
 
 ## Rules that must always hold
@@ -17,6 +17,6 @@
 ## Other rules that a user would notice
 - An approximate window never wraps around from zero to all ones. Where a missing carry could do that, `approximate_window` widens as `window` does, and returns the exact words. `approximate_high` never widens.
 - Which calls are too close to call depends on the method, and so on the operands' sizes. An approximate reciprocal is unsure on fewer than one in four billion random divisors.
-- On random words, a window takes as many multiplications whichever operand comes first.
+- On random words, a window takes as many multiplications whichever operand comes first, and at most three times as many as the full product.
 - An operand with no words is zero, and an empty `out` is allowed.
 - A divisor needn't have its top bit set, and a reciprocal may be longer or shorter than its divisor.

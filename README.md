@@ -37,7 +37,7 @@ Running time depends on the operands' values, so don't use this package on secre
 | Up to about 16 | The schoolbook method, unrolled for halves, middle thirds and Newton's steps | unrolled, schoolbook |
 | Up to about 240 | The same in vectors of floats, on 48-bit digits | digits |
 | Up to 8,192 | A fast Fourier transform that wraps around, so that a middle third costs no more than a half | wrapped, fourier |
-| Between two transforms' sizes, and beyond the last | Mulders' splitting, and Karatsuba's full and middle products, on top of those | band, karatsuba, middle |
+| Between two transforms' sizes, and beyond the last | Mulders' splitting, tiles of one transform each, and Karatsuba's full and middle products, on top of those | band, karatsuba, middle |
 
 The methods in floats are meant to be exact for all operands, and the last two sections say how far that's proved. They need a processor with a fused multiply-add, as arm64 has, and x86-64 since AVX2. Elsewhere, including Wasm and JavaScript, that's emulated, so expect operands of 12 words or more to be many times slower. Transforms are about a fifth faster if the scratch space starts on a 64-byte boundary.
 
@@ -46,16 +46,16 @@ Each call reports its word multiplications. Digits count the words' terms that t
 
 | n | 8 to 120 | 121 to 1,024 | 1,025 to 8,192 | 8,193 to 65,536 |
 |-|-:|-:|-:|-:|
-| Low half of n × n | 51.6% (56%) | 73.0% (111%) | 76.8% (134%) | 84.2% (146%) |
-| High half of n × n | 54.6% (67%) | 73.4% (111%) | 76.8% (134%) | 84.2% (146%) |
-| Middle half of n × n | 78.0% (86%) | 101.9% (197%) | 107.7% (201%) | 105.2% (142%) |
-| High quarter of n × n | 14.7% (23%) | 26.3% (47%) | 34.6% (47%) | 27.5% (49%) |
-| Low three quarters of n × n | 88.0% (91%) | 109.3% (156%) | 110.8% (142%) | 101.1% (142%) |
-| Middle third of 2n × n | 53.1% (62%) | 76.4% (174%) | 97.6% (290%) | 67.8% (103%) |
-| High third of 2n × n | 27.4% (34%) | 44.5% (94%) | 55.4% (103%) | 42.3% (73%) |
-| High two thirds of 2n × n | 77.3% (84%) | 130.6% (219%) | 171.2% (281%) | 98.3% (123%) |
-| A random window of n to 3n × n | 48.2% (100%) | 68.6% (232%) | 109.8% (694%) | 63.4% (169%) |
-| Reciprocal | 54.5% (68%) | 57.2% (76%) | 53.0% (65%) | 65.8% (88%) |
+| Low half of n × n | 51.6% (56%) | 73.0% (111%) | 76.8% (134%) | 81.1% (133%) |
+| High half of n × n | 54.6% (67%) | 73.4% (111%) | 76.8% (134%) | 83.9% (137%) |
+| Middle half of n × n | 78.0% (86%) | 101.5% (188%) | 103.1% (189%) | 95.4% (133%) |
+| High quarter of n × n | 14.7% (23%) | 26.3% (47%) | 34.6% (47%) | 27.1% (44%) |
+| Low three quarters of n × n | 88.0% (91%) | 95.4% (120%) | 86.8% (153%) | 93.2% (133%) |
+| Middle third of 2n × n | 53.1% (62%) | 73.3% (148%) | 88.5% (176%) | 64.8% (100%) |
+| High third of 2n × n | 27.4% (34%) | 44.1% (70%) | 54.5% (79%) | 41.9% (69%) |
+| High two thirds of 2n × n | 77.3% (84%) | 119.3% (188%) | 132.7% (189%) | 88.5% (119%) |
+| A random window of n to 3n × n | 48.2% (100%) | 61.9% (171%) | 73.5% (168%) | 57.9% (145%) |
+| Reciprocal | 54.5% (68%) | 56.0% (67%) | 53.0% (65%) | 66.1% (91%) |
 | `full` of n × n, against the schoolbook method | 100.0% (100%) | 53.2% (104%) | 11.7% (40%) | 2.5% (6%) |
 | `full` of 2n × n, against the schoolbook method | 100.0% (100%) | 47.7% (104%) | 8.3% (40%) | 2.5% (6%) |
 
@@ -69,10 +69,10 @@ To time them, run `stet build bench/main.stet -o tmp/bench && tmp/bench`. bench/
 | 1,000 | 114 µs | 15 µs | 14 µs | 14 µs | 25 µs |
 | 10,000 | 950 µs | 420 µs | 190 µs | 420 µs | 420 µs |
 
-If an operand has fewer than 120 words, a window of random words multiplies only the terms of its own columns and two more. Beyond that, what it saves depends on how its shape fits a transform and its smaller scratch quote, and **a window often costs more than the full product.** If speed matters at such sizes, time your own shapes against `full`. These are the cases that are known:
+If an operand has fewer than 120 words, a window of random words multiplies only the terms of its own columns and two more. Beyond that, what it saves depends on how its shape fits a transform and its smaller scratch quote, and **a window can cost more than the full product,** though no window of random words has been found to take three times its multiplications. If speed matters at such sizes, time your own shapes against `full`. These are the cases that are known:
 - A low or high half that nearly fills a transform costs what the full product does, as at 500, 1,000 and 2,048 words. At some other sizes it costs up to half as much again. The high half at 50,000 takes 122%.
-- A wide window, or one that cuts off both ends of the product, can cost several full products, mostly from about 250 to 8,000 words. The middle n words of n × n take 200% at 1,500 and 6,000, and two to three times as long.
-- Of 6,000 random windows whose shorter operand had 100 to 9,000 words, a third took more multiplications than the full product, and 2% over three times as many. The worst was 8,799 words from word 2,244 of 11,116 × 4,534, at 850% and about ten times as long.
+- A wide window, or one that cuts off both ends of the product, can cost about two full products, mostly from about 200 to 8,000 words. Its quote is too small for the transform that the full product uses.
+- Of 42,000 random windows whose shorter operand had 120 to 9,000 words, one in seven took over 2% more multiplications than the full product, and one in 1,000 over twice as many. The worst that a search found is 878 words from word 80 of 784 × 240, at 265%.
 - At a few words, a window that isn't a half or a middle third can be slower than the full product.
 - If a run of carries spans the whole product, as with all-ones operands, an exact window costs two to four full products. On random words, widening almost never happens.
 
@@ -99,6 +99,6 @@ Within the methods in floats, these parts are proved. They stop a change that le
 - **The two methods in floats, as wholes.** The prover can't show that a rounding is exact, so that leaves their arithmetic, and how they lay out and gather their digits. Each is compared with a plain model or `big.Nat`, including on the largest digits in the longest operands that it accepts. The norms are measured too, and so is the transform's rounding: for each root, for each kind of product, as an average that may grow by only about 2%, and on the loudest operands, which reach an eighth of the bound.
 - **The answers without that condition.** They're `tested claim`s in mulwindow.stet. The tests cover every window position for operand sizes up to 7 words, shapes around each change of method, runs of carries built to end at chosen words, quotients that are barely whole, and operands of up to 300,000 words. test/vectors.sh checks the built code, with and without AVX-512.
 - **That an approximation is seldom unsure,** and that which answer it gives doesn't depend on what the buffers held.
-- **The savings.** test/savings.sh checks the table of shares above. No test checks the times, or the survey of 6,000 windows.
+- **The savings.** test/savings.sh checks the table of shares above. test/costs.sh checks, on 10,000 random windows, that none takes over three full products' multiplications, and that the operands' order doesn't matter. No test checks the times, or the survey of 42,000 windows.
 
 core/ has one module for each method. The proofs' terms and lemmas are in numbers, columns, estimates, carries, reciprocals and quotients, which aren't compiled.

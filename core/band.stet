@@ -24,6 +24,9 @@ const digits_limit = 320
 // Beyond this, a middle product's splitting needs fewer transforms than slabs of rows do.
 const most_slabs = 3
 
+// With this many tiles' sides in its rows, a band needs fewer transforms by Karatsuba's methods.
+const tiles_limit = 3
+
 // The scratch space that `estimate` needs for `width` words, if the shorter operand has `short`.
 pub fn scratch_size(short: Size, width: Int) -> Int {
   require 0 <= width <= 1 << 58
@@ -149,7 +152,12 @@ fn estimate_trimmed(
     return
   }
 
-  if direct.try_band(edit out, a, b, first, digits_limit, edit scratch, edit tally) { return }
+  // A wide band may be too large for any transform that fits. Tiles suit it better than digits do,
+  // or than splits that keep their parts' sums in the space that a transform needs.
+  tile = direct.tile_side(n, scratch.size)
+  suits_tiles = n < tiles_limit * tile and out.size > tile and m + n > 2 * tile
+  limit = if suits_tiles { 0 } else { digits_limit }
+  if direct.try_band(edit out, a, b, first, limit, edit scratch, edit tally) { return }
 
   slab = if is_narrow and n <= 2 * out.size {
     direct.rows_within(out.size, max(scratch.size - out.size, 0))
@@ -159,6 +167,11 @@ fn estimate_trimmed(
 
   if slab < n <= most_slabs * slab and scratch.size >= scratch_for_part(out.size, slab) {
     sum_in_slabs(edit out, a, b, first, slab, edit scratch, edit tally)
+    return
+  }
+
+  if suits_tiles {
+    sum_in_tiles(edit out, a, b, first, tile, edit scratch, edit tally)
     return
   }
 
@@ -228,6 +241,89 @@ fn sum_in_slabs(
       done = b[..min(start + slab, b.size)]
       estimates.join_b(before, value(out) - before, out.size, a, done, start, first)
     }
+  }
+}
+
+// Cuts the band into *tiles*, which are rectangles whose products each fit a transform of this
+// side. A square one holds the most terms, so the rows are shared evenly among slabs of about a
+// side.
+fn sum_in_tiles(
+  edit out: [u64],
+  a: [u64],
+  b: [u64],
+  first: Size,
+  side: Size,
+  edit scratch: [u64],
+  edit tally: Tally,
+) {
+  require side > 0, b.size > 0, a.size + b.size > 2 * side, scratch.size >= 10 * side
+  claim if floats_were_right() { is_estimate(value(out), out.size, a, b, first) }
+  decreases (a.size + b.size, 0)
+
+  out.fill(0)
+  proof {
+    numbers.zeros(out)
+    estimates.empty_band(out.size, a, b[..0], first)
+  }
+
+  slabs = b.size.ceil_div(side * 11 / 8)
+  rows = b.size.ceil_div(slabs)
+  for start in 0..b.size by rows {
+    invariant if floats_were_right() {
+      is_estimate(value(out), out.size, a, b[..min(start, b.size)], first)
+    }
+
+    spec before = value(out)
+    end = min(start + rows, b.size)
+    add_tiles(edit out, a, b[start..end], first - start, side, edit scratch, edit tally)
+    proof estimates.join_b(before, value(out) - before, out.size, a, b[..end], start, first)
+  }
+}
+
+// Adds one slab's tiles, over just the words of `a` that have a term in the band.
+fn add_tiles(
+  edit total: [u64],
+  a: [u64],
+  b: [u64],
+  first: Int,
+  side: Size,
+  edit scratch: [u64],
+  edit tally: Tally,
+) {
+  require -(1 << 57) <= first <= 1 << 57, 0 < b.size < 2 * side, scratch.size >= 10 * side
+  claim if floats_were_right() {
+    is_estimate(value(total) - value(old total), total.size, a, b, first)
+  }
+
+  decreases (2 * side, 4)
+
+  from = (first - (b.size - 1)).clamp(0, a.size)
+  to = (first + total.size).clamp(from, a.size)
+  length = 2 * side - b.size
+  proof estimates.empty_band(total.size, a[..from], b, first)
+  for start in from..to by length {
+    invariant if floats_were_right() {
+      is_estimate(value(total) - value(old total), total.size, a[..min(start, to)], b, first)
+    }
+
+    spec before = value(total) - value(old total)
+    end = min(start + length, to)
+    x = a[start..end]
+
+    // A band can skip a tile's corners, but asks for more space than a product does.
+    if scratch.size >= scratch_for_part(min(total.size, x.size + b.size), min(x.size, b.size)) {
+      add_band(edit total, x, b, first - start, edit scratch, edit tally)
+    } else {
+      add_product(edit total, x, b, first - start, edit scratch, edit tally)
+    }
+
+    spec added = value(total) - value(old total) - before
+    proof estimates.join_a(before, added, total.size, a[..end], b, start, first)
+  }
+
+  proof {
+    estimates.empty_band(total.size, a[to..], b, first - to)
+    estimates.join_a(value(total) - value(old total), 0, total.size, a, b, to, first)
   }
 }
 

@@ -64,3 +64,17 @@ test "bands that are long enough for transforms are within their bound" {
     for above in [0, 1, n / 2, n - 1, n] { check(a, b, product, below, m + n - below - above) }
   }
 }
+
+test "bands that are too large for one transform are within their bound" {
+  var rng = random.new(34)
+  pattern = each(Pattern.all)
+
+  // With this little scratch space, these are one slab of tiles or two, of side 256 or 512.
+  (m, n) = each((1100, 120), (669, 293), (760, 353), (1213, 515))
+  a = operand(edit rng, pattern, m)
+  b = operand(edit rng, pattern, n)
+  product = Nat.from_limbs(a).mul(Nat.from_limbs(b)).low_limbs(m + n)
+  for (below, above) in [(0, 0), (1, n / 3), (n / 2, n / 2), (n - 1, 0), (n - 1, n)] {
+    check(a, b, product, below, m + n - below - above)
+  }
+}

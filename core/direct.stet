@@ -257,6 +257,14 @@ pub inline fn square_within(size: Size, scratch_size: Size) -> Size {
   if most < 2 * terms_per_side { 0 } else { 1 << (most.bit_width() - 1) }
 }
 
+// The side of the largest transform that fits in the scratch space beside its product. It's 0 if
+// that would be slower than digits, for a band with so many rows.
+pub inline fn tile_side(rows: Size, scratch_size: Size) -> Size {
+  claim 10 * result <= scratch_size, rows >= fewest_rows or result == 0
+
+  if rows < terms_per_side { 0 } else { square_within(scratch_size / 10, scratch_size) }
+}
+
 // The most rows of a middle product with `width` columns that make one transform, or 0.
 pub fn rows_within(width: Size, scratch_size: Size) -> Size {
   side = square_within(width, scratch_size)
