@@ -40,6 +40,10 @@ fn check_window(a: [u64], b: [u64], product: [u64], start: Size, count: Size) {
   approximation = approximate_window(edit out, a, b, start, edit scratch)
   expect model.is_within(out, exact, approximation.max_error)
 
+  // It may widen only to find out whether all ones wrap around to zero.
+  is_at_wrap = exact.all(word => word == ones) or exact.all(word => word == 0)
+  expect approximation.work.widenings == 0 or is_at_wrap
+
   if start + count == product.size {
     out.fill(junk)
     top = approximate_high(edit out, a, b, edit scratch)

@@ -90,3 +90,16 @@ test "reciprocals whose steps are transforms" {
   n = each(255, 256, 257, 511, 512, 513, 600)
   check(model.divisor(edit rng, pattern, n), n)
 }
+
+test "an approximate reciprocal reports a close call, and does no more work to settle it" {
+  var rng = random.new(35)
+  (size, divisor_size) = each((2, 9), (7, 12), (40, 150))
+  close = model.reciprocal(model.divisor(edit rng, :noise, size), divisor_size)
+  ordinary = model.operand(edit rng, :noise, divisor_size - 1) + [close[divisor_size - 1]]
+  var out = List.filled(size, junk)
+  var scratch = List.filled(mulwindow.reciprocal_scratch_size(size), junk)
+  usual = mulwindow.approximate_reciprocal(edit out, ordinary, edit scratch)
+  unsure = mulwindow.approximate_reciprocal(edit out, close, edit scratch)
+  expect usual.max_error == 0 and unsure.max_error == 1
+  expect unsure.work == usual.work and unsure.work.widenings == 0
+}
