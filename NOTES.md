@@ -1,9 +1,10 @@
 # Notes
 
 ## Open questions
-- The spec gives no sizes. The package is tuned for a few words up to some tens of thousands. Longer numbers work, but their time grows as with Karatsuba's method, since transforms stop at 8,192 words.
+- The spec gives no sizes. The package is tuned for a few words up to some tens of thousands. Longer numbers work, but their time grows as with Karatsuba's method, since transforms stop at 8,192 words. From about 100,000 words, `big.Nat.mul` gives the whole product sooner than this package gives half of it.
 - The spec asks to skip partial products. From about 240 words a transform is much faster than skipping them, but a half that fills one costs what the full product does. Time is taken to matter more, and Mulders' splitting is used between the transforms' sizes and beyond them.
 - Should a window ever cost more than the full product? The spec doesn't rule it out, and from about 120 words on one in seven does, by up to 2.7 times (README.md has the shapes). Most of those lack the scratch space for the full product's transform, so the cure would be larger quotes. Small quotes are taken to matter more.
+- Should a short divisor get long division? The spec asks for a Newton reciprocal, so every divisor gets that. Four million words of a one-word divisor's reciprocal take 12 s, where division takes 30 ms.
 - The spec doesn't say which reciprocal. It's taken to be the one that division needs: the quotient of a run of all-ones words by the divisor, to as many words as the caller asks for.
 
 ## Rules that must always hold

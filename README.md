@@ -74,7 +74,8 @@ If an operand has fewer than 120 words, a window of random words multiplies only
 - A wide window, or one that cuts off both ends of the product, can cost about two full products, mostly from about 200 to 8,000 words. Its quote is too small for the transform that the full product uses.
 - Of 42,000 random windows whose shorter operand had 120 to 9,000 words, one in seven took over 2% more multiplications than the full product, and one in 1,000 over twice as many. The worst that a search found is 878 words from word 80 of 784 × 240, at 265%.
 - At a few words, a window that isn't a half or a middle third can be slower than the full product.
-- If a run of carries spans the whole product, as with all-ones operands, an exact window costs two to four full products. On random words, widening almost never happens.
+- If a run of carries spans the whole product, as with all-ones operands, an exact window can cost several full products, and the worst that a search found is 5.6. So can an approximate window whose words are all ones or all zeros, unless it reaches the product's top. On random words, widening almost never happens.
+- A reciprocal takes as long for a short divisor as for a long one. For a one-word divisor, `big.Nat`'s division is about 20 times as fast at 10,000 words of quotient, and 200 times at a million.
 
 ## What's proved
 For every call whose arguments are allowed:
@@ -98,7 +99,7 @@ Within the methods in floats, these parts are proved. They stop a change that le
 ## What's only tested
 - **The two methods in floats, as wholes.** The prover can't show that a rounding is exact, so that leaves their arithmetic, and how they lay out and gather their digits. Each is compared with a plain model or `big.Nat`, including on the largest digits in the longest operands that it accepts. The norms are measured too, and so is the transform's rounding: for each root, for each kind of product, as an average that may grow by only about 2%, and on the loudest operands, which reach an eighth of the bound.
 - **The answers without that condition.** They're `tested claim`s in mulwindow.stet. The tests cover every window position for operand sizes up to 7 words, shapes around each change of method, runs of carries built to end at chosen words, quotients that are barely whole, and operands of up to 300,000 words. test/vectors.sh checks the built code, with and without AVX-512.
-- **That an approximation is seldom unsure,** and that which answer it gives doesn't depend on what the buffers held.
+- **That an approximation is seldom unsure,** that `approximate_window` and `approximate_reciprocal` skip the work of settling a close call, and that which answer an approximation gives doesn't depend on what the buffers held.
 - **The savings.** test/savings.sh checks the table of shares above. test/costs.sh checks, on 10,000 random windows, that none takes over three full products' multiplications, and that the operands' order doesn't matter. No test checks the times, or the survey of 42,000 windows.
 
 core/ has one module for each method. The proofs' terms and lemmas are in numbers, columns, estimates, carries, reciprocals and quotients, which aren't compiled.
