@@ -269,6 +269,7 @@ fn sum_in_tiles(
   slabs = b.size.ceil_div(side * 11 / 8)
   rows = b.size.ceil_div(slabs)
   for start in 0..b.size by rows {
+    // `out` is an estimate for the slabs so far.
     invariant if floats_were_right() {
       is_estimate(value(out), out.size, a, b[..min(start, b.size)], first)
     }
@@ -300,6 +301,8 @@ fn add_tiles(
   from = (first - (b.size - 1)).clamp(0, a.size)
   to = (first + total.size).clamp(from, a.size)
   length = 2 * side - b.size
+
+  // The words before `from` have all of their terms below the band.
   proof estimates.empty_band(total.size, a[..from], b, first)
   for start in from..to by length {
     invariant if floats_were_right() {

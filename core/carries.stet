@@ -78,7 +78,6 @@ pub proof fn needs_no_guards(out: [u64], a: [u64], b: [u64], start: Int) {
   if start >= a.size + b.size {
     numbers.product_fits(a, b)
     numbers.weight_grows(a.size + b.size, start)
-    numbers.is_quotient(value(a) * value(b), weight(start), 0, value(a) * value(b))
   }
 }
 
@@ -114,9 +113,7 @@ pub proof fn guards_decide(lower: u64, upper: u64, out: [u64], a: [u64], b: [u64
   if first + size >= a.size + b.size {
     numbers.product_fits(a, b)
     numbers.weight_grows(a.size + b.size, first + size)
-    numbers.weights_multiply(2, out.size)
     numbers.quotient_fits(value(a) * value(b), first, size)
-    numbers.congruent_and_small(x, exact - error, size)
   }
 }
 

@@ -182,7 +182,6 @@ pub proof fn operands_swap(a: [u64], b: [u64], first: Int, count: Int) {
   claim column_sum(a, b, first, count) == column_sum(b, a, first, count)
   decreases b.size
 
-  unfold column_sum(a, b, first, count)
   if b.size == 0 {
     no_terms(b, a, first, count)
   } else {
@@ -238,7 +237,6 @@ pub proof fn only_words(a: [u64], b: [u64], from: Int, to: Int, first: Int, coun
 
   split_a(a[..to], b, from, first, count)
   no_terms(a[to..], b, first - to, count)
-  no_terms(a[..to][..from], b, first, count)
 }
 
 // Any band's sum fits in two more words than it has columns, with room for a sign.
@@ -343,6 +341,5 @@ pub proof fn padded(a: [u64], b: [u64], from: Int, to: Int, first: Int, count: I
   split_a(a[..to], b, from, first, count)
   operands_swap(a[to..], b, first - to, count)
   zero_rows(b, a[to..], first - to, count)
-  operands_swap(a[..to][..from], b, first, count)
   zero_rows(b, a[..to][..from], first, count)
 }

@@ -58,8 +58,6 @@ proof fn terms_below_are_allowed(a: [u64], b: [u64], first: Int) {
   claim column_sum(a, b, 0, first) <= allowance(a.size, b.size, first)
   decreases b.size
 
-  unfold allowance(a.size, b.size, first)
-  unfold column_sum(all_ones(a.size), all_ones(b.size), 0, first)
   if b.size > 0 {
     last = b.size - 1
     terms_below_are_allowed(a, b[..last], first)

@@ -179,10 +179,7 @@ fn multiply_wide(edit out: [u64], a: [u64], b: [u64], edit scratch: [u64], edit 
   width = out.size - 2
   side = b.size + b.size % 2
   out[..2].fill(0)
-  proof {
-    numbers.zeros(out[..2])
-    columns.no_terms(a, b, b.size - 1, 0)
-  }
+  proof numbers.zeros(out[..2])
 
   for start in 0..width by side {
     invariant if floats_were_right() {
@@ -497,7 +494,6 @@ inline fn subtract_words(edit difference: [u64], x: [u64], y: [u64], a: [u64]) -
 
   // The borrows are the carries of difference + y.
   spec var carries: [u64] = [0]
-  proof no_carries(a, 2 * n - 1)
 
   for j in 0..n - 1 {
     invariant has_added(x, difference, y, carries, j), carries[j] == borrow

@@ -133,11 +133,7 @@ fn approximate_any(
 
   y = scratch[y_at + 2..]
   is_sure = take_answer(edit out, y, shift)
-  proof {
-    reciprocals.is_within_more(y, scratch[rest..y_at], worst_error(size), error_bound(size))
-    quotients.answered(out, y, scratch[rest..y_at], divisor, 1 << shift, error_bound(size))
-  }
-
+  proof quotients.answered(out, y, scratch[rest..y_at], divisor, 1 << shift, error_bound(size))
   is_sure
 }
 
@@ -320,14 +316,9 @@ fn refine(
   spec residual = y[1..width]
   proof {
     prove y[width..] == old_estimate, sum[..width - 1] == with_margin[..width - 1]
-    prove value(with_margin[1..]) + weight(width - 1) * _carry == value(middle[1..]) + known + 4
-    numbers.without_lowest(middle)
     numbers.without_lowest(with_margin)
     numbers.one_more_word(with_margin, width - 1)
     numbers.one_more_word(sum, width - 1)
-    wanted = value(middle) + base() * (known + 4) + weight(width - 1) * old_estimate[0]
-    last_carry = Int(with_margin[width - 1] + old_estimate[0] >= base())
-    numbers.congruent_by(wanted, value(sum), width, last_carry + _carry)
     reciprocals.flipped_is_residual(
       residual,
       sum,

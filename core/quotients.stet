@@ -55,8 +55,6 @@ pub proof fn shifted_over(out: [u64], lowest: u64, x: [u64], bit: Int) {
   require out.size > 0, is_shifted(out[1..], x, bit)
   require out[0] * bit + lowest % bit == lowest + base() * (x[0] % bit)
   claim is_shifted(out, [lowest] + x, bit)
-
-  numbers.without_lowest([lowest] + x)
 }
 
 // A fraction is the divisor's top words, shifted down. It has zeros beneath its lowest.
@@ -158,7 +156,6 @@ pub proof fn cannot_grow(out: [u64], divisor: [u64]) {
     is_answer(out, divisor, true)
   }
 
-  numbers.first_weights()
   numbers.one_more_word(divisor, divisor.size - 1)
   numbers.weights_multiply(divisor.size - 1, out.size)
 }
@@ -185,6 +182,8 @@ pub proof fn sign_decides(sign: [u64], x: [u64], divisor: [u64]) {
   numbers.weights_multiply(divisor.size - 1, x.size)
   numbers.cancel_strictly(2 * above, base(), unit)
   numbers.cancel_strictly(-base(), 2 * (above + 1), unit)
+
+  // Dropping the excess's lower words doesn't change its sign.
   prove (excess >= 0) == (above >= 0)
 
   // The word is the top of the excess, in two's complement.

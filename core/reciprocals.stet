@@ -113,7 +113,6 @@ pub proof fn flipped_is_residual(
   numbers.weight_grows(1, gained)
   numbers.cancel(v, whole + known + 5, u)
   mul_monotonic(error, 1 << 60, u * v + value(fraction))
-  numbers.cancel(whole + 4, (1 << 61) * v, u)
   prove 0 <= whole < weight(gained + 1)
   numbers.congruent_by(
     value(residual) + (above + lost - product / u),
@@ -121,7 +120,6 @@ pub proof fn flipped_is_residual(
     gained + 1,
     1 - weight(known - 1) + value(y[1..]),
   )
-  numbers.fits(residual)
   numbers.congruent_and_small(value(residual), whole, gained + 1)
 }
 
@@ -164,6 +162,8 @@ proof fn comes_near(
 
   (next, one) = (y * v + correction, u * v)
   mul_monotonic(y * (u * one + r), (next + lost) * u * u, d)
+
+  // This is why a step squares the error.
   prove y * (u * one + r) * d == (u * one - r) * (u * one + r)
   mul_monotonic(r, error * d, r)
   mul_monotonic(d, 2 * one, error * error)
@@ -219,7 +219,6 @@ pub proof fn refined(
   unfold is_residual(residual, y, fraction)
   correction_is_close(correction, y, residual)
 
-  numbers.first_weights()
   mul_monotonic(error, 1 << 60, d)
   mul_monotonic(base(), u, u * v)
   stays_low(value(y), d, r, value(residual), c, u, v)
@@ -230,7 +229,6 @@ pub proof fn refined(
   square_is_covered(known, gained, error, next_error)
   comes_near(value(y), d, r, c, u, v, error, 2 * known + 6, left)
 
-  prove next[..gained] == correction[1..][..gained]
   numbers.split_at(next, gained)
   numbers.one_more_word(correction[1..], gained)
   numbers.congruent_and_small(value(y) * v + c, value(next), next.size)

@@ -110,7 +110,6 @@ pub fn sum_columns(edit out: [u64], a: [u64], b: [u64], first: Size, edit tally:
   claim value(out) + weight(out.size) * result.value() == column_sum(a, b, first, out.size)
 
   var carried = U128 {}, done: Size = 0
-  proof columns.no_terms(a, b, first, 0)
 
   if a.size >= 4 {
     while done + 4 <= out.size {
@@ -270,7 +269,6 @@ inline fn add_row<count>(
 
   var carry: u64 = 0
   for r in from..to {
-    invariant sum[r..] == (old sum)[r..]
     invariant value(sum[..r]) + weight(r) * carry
       == value((old sum)[..r]) + y * weight(from) * value(a[..r - from])
 
@@ -284,7 +282,6 @@ inline fn add_row<count>(
   }
 
   for r in to..count {
-    invariant sum[r..] == (old sum)[r..]
     invariant value(sum[..r]) + weight(r) * carry
       == value((old sum)[..r]) + y * weight(from) * value(a[..to - from])
 

@@ -62,7 +62,6 @@ pub inline fn add_word(edit total: [u64], word: u64) -> u64 {
     proof {
       numbers.one_more_word(total, i)
       numbers.one_more_word(old total, i)
-      numbers.split_at(total, i + 1)
       numbers.split_at(old total, i + 1)
     }
 
