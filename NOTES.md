@@ -1,11 +1,7 @@
 # Notes
 
 ## Open questions
-- The spec gives no sizes. The package is tuned for a few words up to some tens of thousands. Longer numbers work, but their time grows as with Karatsuba's method, since transforms stop at 8,192 words. From about 100,000 words, `big.Nat.mul` gives the whole product sooner than this package gives half of it.
-- The spec asks to skip partial products. From about 240 words a transform is much faster than skipping them, but a half that fills one costs what the full product does. Time is taken to matter more, and Mulders' splitting is used between the transforms' sizes and beyond them.
 - Should a window ever cost more than the full product? The spec doesn't rule it out, and from about 120 words on one in seven does, by up to 2.7 times (README.md has the shapes). Most of those lack the scratch space for the full product's transform, so the cure would be larger quotes. Small quotes are taken to matter more.
-- Should a short divisor get long division? The spec asks for a Newton reciprocal, so every divisor gets that. Four million words of a one-word divisor's reciprocal take 12 s, where division takes 30 ms.
-- The spec doesn't say which reciprocal. It's taken to be the one that division needs: the quotient of a run of all-ones words by the divisor, to as many words as the caller asks for.
 
 ## Rules that must always hold
 1. An exact window has the same words as the full product, however long a run of carries leads into it.
@@ -21,3 +17,7 @@
 - On random words, a window takes as many multiplications whichever operand comes first, and at most three times as many as the full product.
 - An operand with no words is zero, and an empty `out` is allowed.
 - A divisor needn't have its top bit set, and a reciprocal may be longer or shorter than its divisor.
+- The reciprocal is the one that division needs: the quotient of a run of all-ones words by the divisor. Every divisor gets Newton's method, however short it is.
+- The sizes that matter are up to some tens of thousands of words. Longer numbers have to work, but `big.Nat` may be faster.
+- A half that fills a transform may cost what the full product does.
+- The two methods in floats needn't be proved, and may be slow where they're emulated, so long as README.md says both.

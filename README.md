@@ -69,6 +69,8 @@ To time them, run `stet build bench/main.stet -o tmp/bench && tmp/bench`. bench/
 | 1,000 | 114 µs | 15 µs | 14 µs | 14 µs | 25 µs |
 | 10,000 | 950 µs | 420 µs | 190 µs | 420 µs | 420 µs |
 
+The package is meant for up to some tens of thousands of words. Its transforms stop at 8,192, so beyond that its time grows as with Karatsuba's method. **`big.Nat.mul` overtakes `full` at about 65,000 words,** and from about 100,000 it gives the whole product sooner than this package gives half of it. At a million words it's three times as fast.
+
 If an operand has fewer than 120 words, a window of random words multiplies only the terms of its own columns and two more. Beyond that, what it saves depends on how its shape fits a transform and its smaller scratch quote, and **a window can cost more than the full product,** though no window of random words has been found to take three times its multiplications. If speed matters at such sizes, time your own shapes against `full`. These are the cases that are known:
 - A low or high half that nearly fills a transform costs what the full product does, as at 500, 1,000 and 2,048 words. At some other sizes it costs up to half as much again. The high half at 50,000 takes 122%.
 - A wide window, or one that cuts off both ends of the product, can cost about two full products, mostly from about 200 to 8,000 words. Its quote is too small for the transform that the full product uses.
