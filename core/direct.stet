@@ -8,7 +8,7 @@ import ./digits
 import ./estimates { is_close, is_estimate }
 import ./numbers { is_congruent, value, weight }
 import ./schoolbook
-import ./words { Tally }
+import ./words { Cost, Tally }
 import ./wrapped
 
 // A band with fewer rows or columns than these is summed faster in words.
@@ -47,6 +47,22 @@ pub inline fn try_band(
   try_transform(edit out, edit guards, a, b, first, :loose, edit scratch, edit tally)
     or (min(b.size, out.size) < limit
       and try_digits(edit out, edit guards, a, b, first, edit scratch, edit tally))
+}
+
+// What `try_band` costs for an m by n product, or none if it would return false.
+pub fn band_cost(m: Size, n: Size, first: Size, width: Size, limit: Size, room: Size) -> Cost? {
+  require n <= m <= first + width, first < n or n == 0
+
+  if n < fewest_rows { return none }
+  if transform_for(m, n, first, 0, width, :loose, room) is some(transform) {
+    return transform.cost(m)
+  }
+
+  if min(n, width) < limit and suits_digits(m, n, width, room) {
+    cost_of_terms(m, n, first, width)
+  } else {
+    none
+  }
 }
 
 // A shortcut for a band that needs no trimming or splitting, as most don't. Its lowest words go to
@@ -94,12 +110,18 @@ inline fn try_digits(
     is_estimate(value(guards + out), guards.size + out.size, a, b, first)
   }
 
-  if b.size < fewest_rows or b.size > digits.most_rows or out.size < fewest_columns { return false }
-  if a.size > most_words or scratch.size < digits.scratch_size(a.size, b.size) { return false }
+  if not suits_digits(a.size, b.size, out.size, scratch.size) { return false }
   digits.estimate(edit out, edit guards, a, b, first, edit scratch)
   proof estimates.close_is_estimate(guards + out, a, b, first)
   tally.count(terms(a.size, b.size, first, guards.size + out.size))
   true
+}
+
+inline fn suits_digits(m: Size, n: Size, width: Size, room: Size) -> Bool {
+  fewest_rows <= n <= digits.most_rows
+    and width >= fewest_columns
+    and m <= most_words
+    and room >= digits.scratch_size(m, n)
 }
 
 // A transform takes as long as digits do for this many terms, for each word of its side.
@@ -107,6 +129,50 @@ const terms_per_side = 120
 
 // Transforms come only in powers of two, and a snug one is over three quarters full.
 type Fit = snug | loose
+
+// A transform of the longer operand's words from `from` up to `to`.
+data Transform { side: wrapped.Side, from: Size, to: Size }
+
+// The transform for a band of `guard_count` words and then `count` more, if it's worth making and
+// fits in `room` words of scratch space.
+inline fn transform_for(
+  m: Size,
+  n: Size,
+  first: Size,
+  guard_count: Size,
+  count: Size,
+  fit: Fit,
+  room: Size,
+) -> Transform? {
+  require first < n <= m <= first + guard_count + count, guard_count <= 2
+
+  if min(n, count) < terms_per_side { return none }
+
+  // Guard words would double the transform for a middle product whose size is a power of two. So
+  // the words at either end of `a` are left over, if they have only a few terms in the band.
+  end = first + guard_count + count
+  from = Int(guard_count == 0 and first == n - 1)
+  to = if first == 0 { m } else { min(m, end - 2) }
+  span = max(end - from, to + n - first)
+  if span > 2 * wrapped.most_side { return none }
+  side = 1 << ((span - 1).bit_width() - 1)
+  if fit is :snug and 2 * span <= 3 * side { return none }
+  if room < wrapped.scratch_size(side)
+      or terms(m, n, first, end - first) < terms_per_side * side
+      or not wrapped.is_precise(to - from, n, side) {
+    return none
+  }
+
+  Transform { side, from, to }
+}
+
+// Two of its multiplications take about as long as one of words does in digits.
+inline fn Transform.multiplications(self) -> Int { wrapped.float_multiplications(@side) / 2 }
+
+// With the terms of the words that are left over, out of `m`.
+inline fn Transform.cost(self, m: Size) -> Cost {
+  F64(@multiplications() + @from + if @to < m { m - @to + 1 } else { 0 })
+}
 
 inline fn try_transform(
   edit out: [u64],
@@ -134,28 +200,14 @@ fn try_long_transform(
   edit scratch: [u64],
   edit tally: Tally,
 ) -> Bool {
-  require first < b.size <= a.size <= first + guards.size + out.size,
-    guards.size <= 2,
-    min(b.size, out.size) >= terms_per_side
+  require first < b.size <= a.size <= first + guards.size + out.size, guards.size <= 2
   claim if result and floats_were_right() {
     is_estimate(value(guards + out), guards.size + out.size, a, b, first)
   }
 
-  // Guard words would double the transform for a middle product whose size is a power of two. So
-  // the words at either end of `a` are left over, if they have only a few terms in the band.
-  end = first + guards.size + out.size
-  from = Int(guards.is_empty() and first == b.size - 1)
-  to = if first == 0 { a.size } else { min(a.size, end - 2) }
-  span = max(end - from, to + b.size - first)
-  if span > 2 * wrapped.most_side { return false }
-  side = 1 << ((span - 1).bit_width() - 1)
-  if fit is :snug and 2 * span <= 3 * side { return false }
-  if scratch.size < wrapped.scratch_size(side)
-      or terms(a.size, b.size, first, end - first) < terms_per_side * side
-      or not wrapped.is_precise(to - from, b.size, side) {
-    return false
-  }
-
+  transform =
+    transform_for(a.size, b.size, first, guards.size, out.size, fit, scratch.size) else return false
+  Transform { side, from, to } = transform
   wrapped.estimate(edit out, edit guards, a[from..to], b, first - from, side, edit scratch)
   spec inner = guards + out
   add_low_corner(edit out, a[..from], b, first, edit tally)
@@ -205,8 +257,7 @@ fn try_long_transform(
     estimates.same_words(low + value(inner) + high, value(guards + out), size, a, b, first)
   }
 
-  // Two of its multiplications take about as long as one of words does in digits.
-  tally.count(wrapped.float_multiplications(side) / 2)
+  tally.count(transform.multiplications())
   true
 }
 
@@ -285,4 +336,10 @@ inline fn terms(a_size: Size, b_size: Size, first: Size, width: Size) -> Int {
 
   above = max(a_size + b_size - 1 - first - width, 0)
   a_size * b_size - (first * (first + 1) + above * (above + 1)) / 2
+}
+
+// The same for operands of any size.
+pub inline fn cost_of_terms(m: Size, n: Size, first: Size, width: Size) -> Cost {
+  (below, above) = (F64(first), F64(max(m + n - 1 - first - width, 0)))
+  F64(m) * F64(n) - (below * (below + 1.0) + above * (above + 1.0)) / 2.0
 }

@@ -4,7 +4,7 @@ import ./direct { floats_were_right }
 import ./estimates
 import ./numbers { is_congruent, value, weight }
 import ./schoolbook
-import ./words { Tally }
+import ./words { Cost, Tally }
 
 // An operand that's shorter than this is multiplied faster by the schoolbook method.
 pub const threshold = 24
@@ -39,6 +39,25 @@ pub fn multiply(edit out: [u64], a: [u64], b: [u64], edit scratch: [u64], edit t
     multiply_in_squares(edit out, long, short, edit scratch, edit tally)
   } else {
     multiply_by_halves(edit out, long, short, edit scratch, edit tally)
+  }
+}
+
+// What `multiply` costs.
+pub fn cost(a_size: Size, b_size: Size, room: Size) -> Cost {
+  require a_size + b_size <= 1 << 56, room >= scratch_size(a_size, b_size)
+  claim terminates
+  decreases a_size + b_size
+
+  (m, n) = (max(a_size, b_size), min(a_size, b_size))
+  if direct.band_cost(m, n, 0, m + n, digits_limit, room) is some(in_one) { return in_one }
+  if n < threshold { return F64(m) * F64(n) }
+
+  // allow(deep-input): each level halves the longer operand
+  h = (m + 1) / 2
+  if n <= h {
+    cost(n, n, room) + F64(m / n - 1) * cost(n, n, room - n) + cost(m % n, n, room - n)
+  } else {
+    2.0 * cost(h, h, room - 2 * h) + cost(m - h, n - h, room - 2 * h)
   }
 }
 

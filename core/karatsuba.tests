@@ -42,3 +42,15 @@ test "each doubling takes three times the multiplications" {
   multiply(edit out, a, a, edit scratch, edit tally)
   expect tally.multiplications == 27 * (threshold - 1) * (threshold - 1)
 }
+
+test "a product's cost is known beforehand, whatever room it has" {
+  var rng = random.new(35)
+  for _ in 0..60 {
+    a = operand(edit rng, :noise, rng.below(1 + rng.below(900)))
+    b = operand(edit rng, :noise, rng.below(1 + rng.below(900)))
+    var out = List.filled(a.size + b.size, junk), tally = Tally {}
+    var scratch = List.filled(scratch_size(a.size, b.size) + rng.below(8 * out.size + 1), junk)
+    multiply(edit out, a, b, edit scratch, edit tally)
+    expect cost(a.size, b.size, scratch.size) == F64(tally.multiplications)
+  }
+}

@@ -11,7 +11,7 @@ import ./direct { floats_were_right }
 import ./estimates { is_estimate }
 import ./numbers { base, is_congruent, signed_value, value, weight }
 import ./schoolbook
-import ./words { Tally, accumulate, add_with_carry, subtract_with_borrow }
+import ./words { Cost, Tally, accumulate, add_with_carry, subtract_with_borrow }
 
 // A parallelogram with a side shorter than this is summed faster by the schoolbook method.
 pub const threshold = 32
@@ -70,6 +70,41 @@ pub fn multiply(edit out: [u64], a: [u64], b: [u64], edit scratch: [u64], edit t
   } else {
     multiply_by_halves(edit out, a, b, edit scratch, edit tally)
   }
+}
+
+// What `multiply` costs.
+pub fn cost(rows: Size, width: Size, room: Size) -> Cost {
+  require rows + width < 1 << 56, room >= scratch_size(rows, width)
+  claim terminates
+  decreases rows + width
+
+  if min(rows, width) < threshold { return F64(rows) * F64(width) }
+  if direct.band_cost(rows + width - 1, rows, rows - 1, width + 2, digits_limit, room)
+      is some(in_one) {
+    // `square_off` sums two columns at each edge.
+    return in_one + F64(4 * rows - 3)
+  }
+
+  // allow(deep-input): at least every third level halves the longer side
+  if width % 2 == 1 { return F64(rows) + cost(rows, width - 1, room) }
+  if rows > width {
+    rest = room - width - 2
+    more_squares = if rows < 2 * width {
+      0.0
+    } else {
+      F64(rows / width - 1) * cost(width, width, rest)
+    }
+
+    return cost(width, width, room) + more_squares + cost(rows % width, width, rest)
+  }
+
+  if 2 * rows <= width {
+    side = rows + rows % 2
+    return F64(width / side) * cost(rows, side, room) + cost(rows, width % side, room)
+  }
+
+  h = width / 2
+  cost(rows - h, h, room - rows + 1) + cost(h, h, room - width + 1) + cost(h, h, room - width - 2)
 }
 
 fn multiply_by_schoolbook(edit out: [u64], a: [u64], b: [u64], edit tally: Tally) {

@@ -58,3 +58,16 @@ test "with room to spare, a middle product is made from an estimate" (
   multiply(edit out, a, b, edit scratch, edit tally)
   expect out == model.column_sum(a, b, b.size - 1, width)
 }
+
+test "a middle product's cost is known beforehand, whatever room it has" {
+  var rng = random.new(36)
+  for _ in 0..60 {
+    (rows, width) = (1 + rng.below(1 + rng.below(900)), 1 + rng.below(1 + rng.below(900)))
+    a = operand(edit rng, :noise, rows + width - 1)
+    b = operand(edit rng, :noise, rows)
+    var out = List.filled(width + 2, junk), tally = Tally {}
+    var scratch = List.filled(scratch_size(rows, width) + rng.below(6 * a.size), junk)
+    multiply(edit out, a, b, edit scratch, edit tally)
+    expect cost(rows, width, scratch.size) == F64(tally.multiplications)
+  }
+}

@@ -13,6 +13,11 @@ pub inline fn Tally.count(edit self, multiplications: Int) {
   @multiplications += multiplications
 }
 
+// The multiplications that a method would count, worked out beforehand from the sizes alone. Such
+// functions call the operands' sizes `m` and `n`, and the scratch space's `room`. A cost only
+// chooses between methods, so it's a float, which can't overflow and is exact up to 2^53.
+pub type Cost = F64
+
 // Returns the low and high words of x * y + c + d, which always fits in two.
 pub inline fn mul_add(x: u64, y: u64, c: u64, d: u64) -> (u64, u64) {
   claim result.0 + base() * result.1 == x * y + c + d
