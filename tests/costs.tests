@@ -28,3 +28,38 @@ test "a wide window isn't much dearer for lacking the scratch space for one tran
   b = operand(edit rng, :noise, b_size)
   expect window_cost(a, b, start, count) <= 2 * full_cost(a, b)
 }
+
+test "a window takes at most a tenth more than the full product, in either order" {
+  var rng = random.new(37)
+  (a_size, b_size, start, count, most) =
+    each((784, 240, 80, 878, 76_032), (3018, 951, 951, 2190, 344_678))
+  a = operand(edit rng, :noise, a_size)
+  b = operand(edit rng, :noise, b_size)
+  cost = window_cost(a, b, start, count)
+  expect cost <= most and window_cost(b, a, start, count) == cost
+}
+
+test "so do the high words, exact or approximate" {
+  var rng = random.new(38)
+  a = operand(edit rng, :noise, 2000)
+  b = operand(edit rng, :noise, 1000)
+  var out = List.filled(2000, junk)
+  var scratch = List.filled(mulwindow.scratch_size(a.size, b.size, out.size), junk)
+  expect mulwindow.high(edit out, a, b, edit scratch).multiplications <= 324_403
+  expect mulwindow.approximate_high(edit out, a, b, edit scratch).work.multiplications <= 324_403
+}
+
+test "so does a half that's far too long for one transform" {
+  var rng = random.new(39)
+  a = operand(edit rng, :noise, 50_000)
+  b = operand(edit rng, :noise, 50_000)
+  expect window_cost(a, b, 50_000, 50_000) <= 41_604_710
+  expect mulwindow.scratch_size(50_000, 50_000, 50_000) <= 900_012
+}
+
+test "halves and middle thirds that suit their methods stay cheap" {
+  var rng = random.new(40)
+  (a_size, n, most) = each((100, 100, 5149), (2000, 1000, 147_459), (10_000, 10_000, 2_027_522))
+  a = operand(edit rng, :noise, a_size)
+  expect window_cost(a, operand(edit rng, :noise, n), n, n) <= most
+}
