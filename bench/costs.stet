@@ -6,15 +6,17 @@ import random { Rng }
 
 const longest = 1 << 15
 
-// A window's quote may be too small for the transform that the full product uses. That shouldn't
-// cost it more than this many full products.
-const most_full_products = 3
+// The most that any part of a product may cost, as a percentage of the whole.
+const most_percent = 110
+
+// A call takes `start` from the shape only if it has such a parameter.
+type Call = low | high | window | approximate_high | approximate_window
 
 // The words of an a_size by b_size product from `start` on.
 data Shape { a_size: Size, b_size: Size, start: Size, count: Size }
 
-data OrderMatters { shape: Shape, cost: i128, swapped_cost: i128 }
-data TooCostly { shape: Shape, cost: i128, full_cost: i128 }
+data OrderMatters { call: Call, shape: Shape, cost: i128, swapped_cost: i128 }
+data TooCostly { call: Call, shape: Shape, cost: i128, full_cost: i128 }
 
 // Operands are cut from `noise`.
 type Buffers { noise: List<u64>, out: List<u64>, scratch: List<u64> }
@@ -29,13 +31,13 @@ fn main() {
 
   for _ in 0..10_000 {
     shape = any_shape(edit rng)
-    cost = buffers.window_cost(shape)
-    swapped_cost =
-      buffers.window_cost(Shape { ..shape, a_size: shape.b_size, b_size: shape.a_size })
-    if swapped_cost != cost { fail OrderMatters { shape, cost, swapped_cost } }
-
+    swapped = Shape { ..shape, a_size: shape.b_size, b_size: shape.a_size }
     full_cost = buffers.full_cost(shape)
-    if cost > most_full_products * full_cost { fail TooCostly { shape, cost, full_cost } }
+    for call in Call.all {
+      (cost, swapped_cost) = (buffers.cost(call, shape), buffers.cost(call, swapped))
+      if swapped_cost != cost { fail OrderMatters { call, shape, cost, swapped_cost } }
+      if 100 * cost > most_percent * full_cost { fail TooCostly { call, shape, cost, full_cost } }
+    }
   }
 
   Console.print("all costs are as they should be")
@@ -54,12 +56,16 @@ fn any_shape(edit rng: Rng) -> Shape {
   Shape { a_size, b_size, start: min(ends[0], ends[1]), count: (ends[0] - ends[1]).abs() }
 }
 
-fn Buffers.window_cost(edit self, shape: Shape) -> i128 {
+fn Buffers.cost(edit self, call: Call, shape: Shape) -> i128 {
   (a, b) = (@noise[..shape.a_size], @noise.last_items(shape.b_size))
-  work = if shape.start == 0 {
-    mulwindow.low(edit @out[..shape.count], a, b, edit @scratch)
-  } else {
-    mulwindow.window(edit @out[..shape.count], a, b, shape.start, edit @scratch)
+  edit out = @out[..shape.count]
+  work = match call {
+    :low => mulwindow.low(edit out, a, b, edit @scratch)
+    :high => mulwindow.high(edit out, a, b, edit @scratch)
+    :window => mulwindow.window(edit out, a, b, shape.start, edit @scratch)
+    :approximate_high => mulwindow.approximate_high(edit out, a, b, edit @scratch).work
+    :approximate_window =>
+      mulwindow.approximate_window(edit out, a, b, shape.start, edit @scratch).work
   }
 
   work.multiplications
