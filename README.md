@@ -46,16 +46,16 @@ Each call reports its word multiplications. Digits count the words' terms that t
 
 | n | 8 to 120 | 121 to 1,024 | 1,025 to 8,192 | 8,193 to 65,536 |
 |-|-:|-:|-:|-:|
-| Low half of n × n | 51.6% (56%) | 73.0% (111%) | 76.8% (134%) | 81.1% (133%) |
-| High half of n × n | 54.6% (67%) | 73.4% (111%) | 76.8% (134%) | 83.9% (137%) |
-| Middle half of n × n | 78.0% (86%) | 101.5% (188%) | 103.1% (189%) | 95.4% (133%) |
-| High quarter of n × n | 14.7% (23%) | 26.3% (47%) | 34.6% (47%) | 27.1% (44%) |
-| Low three quarters of n × n | 88.0% (91%) | 95.4% (120%) | 86.8% (153%) | 93.2% (133%) |
-| Middle third of 2n × n | 53.1% (62%) | 73.3% (148%) | 88.5% (176%) | 64.8% (100%) |
-| High third of 2n × n | 27.4% (34%) | 44.1% (70%) | 54.5% (79%) | 41.9% (69%) |
-| High two thirds of 2n × n | 77.3% (84%) | 119.3% (188%) | 132.7% (189%) | 88.5% (119%) |
-| A random window of n to 3n × n | 48.2% (100%) | 61.9% (171%) | 73.5% (168%) | 57.9% (145%) |
-| Reciprocal | 54.5% (68%) | 56.0% (67%) | 53.0% (65%) | 66.1% (91%) |
+| Low half of n × n | 51.6% (56%) | 72.9% (111%) | 76.1% (127%) | 80.4% (133%) |
+| High half of n × n | 54.6% (67%) | 73.4% (111%) | 76.8% (134%) | 82.2% (136%) |
+| Middle half of n × n | 78.0% (86%) | 95.9% (146%) | 91.2% (153%) | 91.2% (113%) |
+| High quarter of n × n | 14.7% (23%) | 26.3% (47%) | 34.6% (47%) | 26.6% (44%) |
+| Low three quarters of n × n | 88.0% (91%) | 95.0% (120%) | 84.9% (131%) | 88.8% (100%) |
+| Middle third of 2n × n | 53.1% (62%) | 72.6% (148%) | 84.3% (176%) | 62.1% (74%) |
+| High third of 2n × n | 27.4% (34%) | 44.1% (70%) | 54.5% (79%) | 41.1% (68%) |
+| High two thirds of 2n × n | 77.3% (84%) | 115.4% (182%) | 128.4% (186%) | 87.5% (118%) |
+| A random window of n to 3n × n | 48.2% (100%) | 60.1% (140%) | 70.5% (168%) | 55.8% (145%) |
+| Reciprocal | 54.5% (68%) | 55.8% (64%) | 51.1% (65%) | 62.4% (88%) |
 | `full` of n × n, against the schoolbook method | 100.0% (100%) | 53.2% (104%) | 11.7% (40%) | 2.5% (6%) |
 | `full` of 2n × n, against the schoolbook method | 100.0% (100%) | 47.7% (104%) | 8.3% (40%) | 2.5% (6%) |
 

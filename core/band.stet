@@ -5,6 +5,8 @@
 // words, so it's harmless to include them. Terms below reach them only by their carries, so
 // including some just makes the result more exact. A fast method may therefore overlap either
 // corner, and the choices between methods here affect speed but never the bound on the error.
+//
+// `plans` works out what each function here costs, so a change to one's steps belongs there too.
 
 import ./columns
 import ./direct { floats_were_right }
@@ -12,20 +14,9 @@ import ./estimates { is_estimate }
 import ./karatsuba
 import ./middle
 import ./numbers { value }
+import ./plans { Corner, Shape, digits_limit, mulders_threshold }
 import ./schoolbook
 import ./words { Tally }
-
-// Below this, half of a schoolbook product is faster than Mulders' splitting.
-const mulders_threshold = 64
-
-// A band with fewer rows or columns than this is summed faster in digits than by splitting.
-const digits_limit = 320
-
-// Beyond this, a middle product's splitting needs fewer transforms than slabs of rows do.
-const most_slabs = 3
-
-// With this many tiles' sides in its rows, a band needs fewer transforms by Karatsuba's methods.
-const tiles_limit = 3
 
 // The scratch space that `estimate` needs for `width` words, if the shorter operand has `short`.
 pub fn scratch_size(short: Size, width: Int) -> Int {
@@ -49,7 +40,7 @@ pub fn estimate(
   claim if floats_were_right() { is_estimate(value(out), out.size, a, b, first) }
   claim if min(a.size, b.size) < direct.fewest_rows { floats_were_right() }
   claim terminates
-  decreases (a.size + b.size, 2)
+  decreases (a.size + b.size, 3)
 
   // For small operands, choosing a method would take a good part of the time.
   is_thin = b.size < direct.fewest_rows or (out.size < direct.fewest_columns and b.size < 64)
@@ -128,72 +119,51 @@ fn estimate_trimmed(
   require scratch.size >= scratch_size(b.size, out.size)
   claim if floats_were_right() { is_estimate(value(out), out.size, a, b, first) }
   claim if min(a.size, b.size) < direct.fewest_rows { floats_were_right() }
+  decreases (a.size + b.size, 2)
+
+  shape = Shape { m: a.size, n: b.size, first, width: out.size }
+  match plans.cheapest_cut(shape, scratch.size) {
+    :uncut => sum_uncut(edit out, a, b, first, edit scratch, edit tally)
+    :around_square(side) =>
+      sum_around_square(edit out, a, b, first, side, shape.corner(), edit scratch, edit tally)
+    :slabs(rows) => sum_in_slabs(edit out, a, b, first, rows, edit scratch, edit tally)
+    :tiles(side) => sum_in_tiles(edit out, a, b, first, side, edit scratch, edit tally)
+  }
+}
+
+// Uses a vector method if one suits the band, and otherwise the method that its shape calls for.
+inline fn sum_uncut(
+  edit out: [u64],
+  a: [u64],
+  b: [u64],
+  first: Size,
+  edit scratch: [u64],
+  edit tally: Tally,
+) {
+  require first < b.size <= a.size <= first + out.size <= a.size + b.size
+  require scratch.size >= scratch_size(b.size, out.size)
+  claim if floats_were_right() { is_estimate(value(out), out.size, a, b, first) }
+  claim if min(a.size, b.size) < direct.fewest_rows { floats_were_right() }
   decreases (a.size + b.size, 1)
 
-  m = a.size
-  n = b.size
-  columns_above = m + n - 1 - first - out.size
-  corner = if first > columns_above { Corner.low } else { Corner.high }
+  if direct.try_band(edit out, a, b, first, digits_limit, edit scratch, edit tally) { return }
 
-  // A middle product costs about as much as a full product with `out` in place of `a`.
-  is_narrow = 8 * (m - out.size) >= 3 * n
-
-  // Unless a corner is nearly as large as it can be, splitting it off costs more than it saves.
-  has_large_corner = 8 * max(first, columns_above) >= 7 * n
-
-  // If a transform would be nearly half empty, it's better to use a smaller one and split off the
-  // rest.
-  side = if has_large_corner and not is_narrow { direct.square_within(n, scratch.size) } else { 0 }
-  if side < m < 2 * side and scratch.size >= scratch_for_part(out.size, m - side) {
-    if not try_shortcut(edit out, a, b, first, edit scratch, edit tally) {
-      sum_around_square(edit out, a, b, first, side, corner, edit scratch, edit tally)
-    }
-
-    return
-  }
-
-  // A wide band may be too large for any transform that fits. Tiles suit it better than digits do,
-  // or than splits that keep their parts' sums in the space that a transform needs.
-  tile = direct.tile_side(n, scratch.size)
-  suits_tiles = n < tiles_limit * tile and out.size > tile and m + n > 2 * tile
-  limit = if suits_tiles { 0 } else { digits_limit }
-  if direct.try_band(edit out, a, b, first, limit, edit scratch, edit tally) { return }
-
-  slab = if is_narrow and n <= 2 * out.size {
-    direct.rows_within(out.size, max(scratch.size - out.size, 0))
-  } else {
-    0
-  }
-
-  if slab < n <= most_slabs * slab and scratch.size >= scratch_for_part(out.size, slab) {
-    sum_in_slabs(edit out, a, b, first, slab, edit scratch, edit tally)
-    return
-  }
-
-  if suits_tiles {
-    sum_in_tiles(edit out, a, b, first, tile, edit scratch, edit tally)
-    return
-  }
-
-  is_small = if is_narrow {
-    min(n, out.size) < middle.threshold
-  } else {
-    n < if has_large_corner { mulders_threshold } else { karatsuba.threshold }
-  }
-
-  if is_small {
+  (m, n) = (a.size, b.size)
+  shape = Shape { m, n, first, width: out.size }
+  if shape.is_small() {
     sum_by_schoolbook(edit out, a, b, first, edit tally)
     return
   }
 
-  if is_narrow {
+  if shape.is_narrow() {
     sum_as_middle(edit out, a, b, first, edit scratch, edit tally)
     return
   }
 
+  corner = shape.corner()
   out.fill(0)
   proof numbers.zeros(out)
-  if not has_large_corner {
+  if not shape.has_large_corner() {
     add_product(edit out, a, b, first, edit scratch, edit tally)
   } else if 2 * m <= 3 * n {
     add_by_mulders(edit out, a, b, first, corner, edit scratch, edit tally)
@@ -244,8 +214,16 @@ fn sum_in_slabs(
   }
 }
 
+// How many rows of a band go in each slab of tiles. A square tile holds the most terms, so they're
+// shared evenly among slabs of about a side.
+pub inline fn tile_rows(n: Size, side: Size) -> Size {
+  require n > 0, side > 0
+  claim 0 < result < 2 * side
+
+  n.ceil_div(n.ceil_div(side * 11 / 8))
+}
+
 // Cuts the band into *tiles*, which are rectangles whose products each fit a transform of this
-// side. A square one holds the most terms, so the rows are shared evenly among slabs of about a
 // side.
 fn sum_in_tiles(
   edit out: [u64],
@@ -266,8 +244,7 @@ fn sum_in_tiles(
     estimates.empty_band(out.size, a, b[..0], first)
   }
 
-  slabs = b.size.ceil_div(side * 11 / 8)
-  rows = b.size.ceil_div(slabs)
+  rows = tile_rows(b.size, side)
   for start in 0..b.size by rows {
     // `out` is an estimate for the slabs so far.
     invariant if floats_were_right() {
@@ -296,7 +273,7 @@ fn add_tiles(
     is_estimate(value(total) - value(old total), total.size, a, b, first)
   }
 
-  decreases (2 * side, 4)
+  decreases (2 * side, 5)
 
   from = (first - (b.size - 1)).clamp(0, a.size)
   to = (first + total.size).clamp(from, a.size)
@@ -365,11 +342,12 @@ fn sum_as_middle(
   }
 }
 
-type Corner = low | high
+// Under Karatsuba the best strips for Mulders' splitting are about 0.3 of the side, for about 0.8
+// of a full product's multiplications.
+pub inline fn mulders_strip(n: Size) -> Size { n * 3 / 10 }
 
 // Mulders' splitting: one full product that overlaps the unwanted corner, and two strips along that
-// corner's edges, which are mostly unwanted and so are smaller bands. Under Karatsuba the best
-// strips are about 0.3 of the side, for about 0.8 of a full product's multiplications.
+// corner's edges, which are mostly unwanted and so are smaller bands.
 fn add_by_mulders(
   edit total: [u64],
   a: [u64],
@@ -387,7 +365,7 @@ fn add_by_mulders(
 
   decreases (a.size + b.size, 0)
 
-  strip = b.size * 3 / 10
+  strip = mulders_strip(b.size)
   match corner {
     :low => {
       add_product(edit total, a[strip..], b[strip..], first - 2 * strip, edit scratch, edit tally)
@@ -493,7 +471,7 @@ fn add_product(
   }
 }
 
-inline fn scratch_for_part(width: Size, short: Size) -> Int { 3 * width + 6 * short }
+pub inline fn scratch_for_part(width: Size, short: Size) -> Int { 3 * width + 6 * short }
 
 // Like `add_product`, but adds an estimate.
 fn add_band(
@@ -511,7 +489,7 @@ fn add_band(
   }
 
   claim if min(a.size, b.size) < direct.fewest_rows { floats_were_right() }
-  decreases (a.size + b.size, 3)
+  decreases (a.size + b.size, 4)
 
   start = max(first, 0)
   width = min(first + total.size, a.size + b.size) - start

@@ -127,6 +127,9 @@ inline fn suits_digits(m: Size, n: Size, width: Size, room: Size) -> Bool {
 // A transform takes as long as digits do for this many terms, for each word of its side.
 const terms_per_side = 120
 
+// So a band with fewer rows or columns than this never has a transform.
+pub const shortest_transformed = terms_per_side
+
 // Transforms come only in powers of two, and a snug one is over three quarters full.
 type Fit = snug | loose
 
@@ -146,7 +149,7 @@ inline fn transform_for(
 ) -> Transform? {
   require first < n <= m <= first + guard_count + count, guard_count <= 2
 
-  if min(n, count) < terms_per_side { return none }
+  if min(n, count) < shortest_transformed { return none }
 
   // Guard words would double the transform for a middle product whose size is a power of two. So
   // the words at either end of `a` are left over, if they have only a few terms in the band.
@@ -164,6 +167,21 @@ inline fn transform_for(
   }
 
   Transform { side, from, to }
+}
+
+// Whether a band is one snug transform.
+pub fn fills_transform(
+  m: Size,
+  n: Size,
+  first: Size,
+  guard_count: Size,
+  count: Size,
+  room: Size,
+) -> Bool {
+  require guard_count <= 2
+
+  first < n <= m <= first + guard_count + count <= m + n
+    and transform_for(m, n, first, guard_count, count, :snug, room) is not none
 }
 
 // Two of its multiplications take about as long as one of words does in digits.
@@ -186,7 +204,7 @@ inline fn try_transform(
 ) -> Bool {
   require first < b.size <= a.size <= first + guards.size + out.size, guards.size <= 2
 
-  min(b.size, out.size) >= terms_per_side
+  min(b.size, out.size) >= shortest_transformed
     and try_long_transform(edit out, edit guards, a, b, first, fit, edit scratch, edit tally)
 }
 
@@ -308,12 +326,13 @@ pub inline fn square_within(size: Size, scratch_size: Size) -> Size {
   if most < 2 * terms_per_side { 0 } else { 1 << (most.bit_width() - 1) }
 }
 
-// The side of the largest transform that fits in the scratch space beside its product. It's 0 if
-// that would be slower than digits, for a band with so many rows.
-pub inline fn tile_side(rows: Size, scratch_size: Size) -> Size {
-  claim 10 * result <= scratch_size, rows >= fewest_rows or result == 0
+// The side of the largest transform that's too small for a product of `size` words, and fits in the
+// scratch space beside its own product. It's 0 if that would be slower than digits.
+pub inline fn tile_side(size: Size, scratch_size: Size) -> Size {
+  require size >= 3
+  claim 10 * result <= scratch_size, 2 * result < size
 
-  if rows < terms_per_side { 0 } else { square_within(scratch_size / 10, scratch_size) }
+  min(square_within(scratch_size / 10, scratch_size), 1 << ((size - 1).bit_width() - 2))
 }
 
 // The most rows of a middle product with `width` columns that make one transform, or 0.

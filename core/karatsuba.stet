@@ -52,9 +52,9 @@ pub fn cost(a_size: Size, b_size: Size, room: Size) -> Cost {
   if direct.band_cost(m, n, 0, m + n, digits_limit, room) is some(in_one) { return in_one }
   if n < threshold { return F64(m) * F64(n) }
 
-  // allow(deep-input): each level halves the longer operand
   h = (m + 1) / 2
   if n <= h {
+    // allow(deep-input): each level halves the longer operand
     cost(n, n, room) + F64(m / n - 1) * cost(n, n, room - n) + cost(m % n, n, room - n)
   } else {
     2.0 * cost(h, h, room - 2 * h) + cost(m - h, n - h, room - 2 * h)
