@@ -1,7 +1,7 @@
 # Notes
 
 ## Open questions
-- Should a window ever cost more than the full product? The spec doesn't rule it out, and from about 120 words on one in seven does, by up to 2.7 times (README.md has the shapes). Most of those lack the scratch space for the full product's transform, so the cure would be larger quotes. Small quotes are taken to matter more.
+None.
 
 ## Rules that must always hold
 1. An exact window has the same words as the full product, however long a run of carries leads into it.
@@ -10,11 +10,13 @@
 4. The scratch space that was quoted is always enough, and nothing beyond it is touched.
 5. No operation allocates.
 6. An answer doesn't depend on what the output or the scratch space held before.
+7. On random words, no part of a product takes over a tenth more multiplications than the whole of it.
 
 ## Other rules that a user would notice
 - An approximate window never wraps around from zero to all ones. Where a missing carry could do that, `approximate_window` widens as `window` does, and returns the exact words. `approximate_high` never widens.
 - Which calls are too close to call depends on the method, and so on the operands' sizes. An approximate reciprocal is unsure on fewer than one in four billion random divisors.
-- On random words, a window takes as many multiplications whichever operand comes first, and at most three times as many as the full product.
+- On random words, a window takes as many multiplications whichever operand comes first.
+- Time matters more than scratch space. But a quote stays small where an operand, a window or a reciprocal has fewer than 120 words, and never grows with the longer operand's length.
 - An operand with no words is zero, and an empty `out` is allowed.
 - A divisor needn't have its top bit set, and a reciprocal may be longer or shorter than its divisor.
 - The reciprocal is the one that division needs: the quotient of a run of all-ones words by the divisor. Every divisor gets Newton's method, however short it is.

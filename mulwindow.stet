@@ -15,10 +15,10 @@ must only panic explicitly
 
 import ./core/carries
 import ./core/direct { floats_were_right }
-import ./core/karatsuba
 import ./core/newton
 import ./core/numbers
 import ./core/quotients
+import ./core/routes
 import ./core/windows
 import ./core/words { Tally }
 
@@ -37,7 +37,7 @@ pub type MaxError = Int where 0 <= it <= 1
 
 // The words of scratch space that are enough for any product or window up to these sizes.
 pub fn scratch_size(a_size: Size, b_size: Size, out_size: Size) -> Int {
-  windows.scratch_size(a_size, b_size, out_size)
+  routes.scratch_size(a_size, b_size, out_size)
 }
 
 // Sets `out` to all of a * b.
@@ -52,7 +52,7 @@ pub fn full(edit out: [u64], a: [u64], b: [u64], edit scratch: [u64]) -> Work {
 
   var tally = Tally {}
   quoted = scratch_size(a.size, b.size, out.size)
-  karatsuba.multiply(edit out, a, b, edit scratch[..quoted], edit tally)
+  routes.multiply(edit out, a, b, edit scratch[..quoted], edit tally)
   work_of(tally)
 }
 
@@ -68,7 +68,11 @@ pub fn low(edit out: [u64], a: [u64], b: [u64], edit scratch: [u64]) -> Work {
 
   var tally = Tally {}
   quoted = scratch_size(a.size, b.size, out.size)
-  windows.low(edit out, a, b, edit scratch[..quoted], edit tally)
+  match routes.choose(:low, a.size, b.size, 0, out.size) {
+    :band(room) => windows.low(edit out, a, b, edit scratch[..room], edit tally)
+    :product => routes.take_from_product(edit out, a, b, 0, edit scratch[..quoted], edit tally)
+  }
+
   work_of(tally)
 }
 
@@ -84,7 +88,11 @@ pub fn window(edit out: [u64], a: [u64], b: [u64], start: Size, edit scratch: [u
 
   var tally = Tally {}
   quoted = scratch_size(a.size, b.size, out.size)
-  windows.exact(edit out, a, b, start, edit scratch[..quoted], edit tally)
+  match routes.choose(:estimate, a.size, b.size, start, out.size) {
+    :band(room) => windows.exact(edit out, a, b, start, edit scratch[..room], edit tally)
+    :product => routes.take_from_product(edit out, a, b, start, edit scratch[..quoted], edit tally)
+  }
+
   work_of(tally)
 }
 
@@ -128,7 +136,14 @@ pub fn approximate_window(
 
   var tally = Tally {}
   quoted = scratch_size(a.size, b.size, out.size)
-  is_exact = windows.approximate(edit out, a, b, start, edit scratch[..quoted], edit tally)
+  is_exact = match routes.choose(:estimate, a.size, b.size, start, out.size) {
+    :band(room) => windows.approximate(edit out, a, b, start, edit scratch[..room], edit tally)
+    :product => {
+      routes.take_from_product(edit out, a, b, start, edit scratch[..quoted], edit tally)
+      true
+    }
+  }
+
   Approximation { max_error: Int(not is_exact), work: work_of(tally) }
 }
 

@@ -290,3 +290,18 @@ test "a half that fills a transform takes just that one" {
   var out = List.filled(n, junk), scratch = scratch_for(a, b, out)
   expect window(edit out, a, b, start, edit scratch).multiplications <= most
 }
+
+test "short operands and narrow windows keep their small quotes" {
+  expect scratch_size(100, 100, 100) == 906
+  expect scratch_size(1_000_000, 1000, 4) == scratch_size(100_000, 1000, 4)
+}
+
+test "a wide window of all ones is exact, and leaves the space past its quote alone" {
+  (a, b) = (List.filled(784, ones), List.filled(240, ones))
+  quote = scratch_size(784, 240, 878)
+  var out = List.filled(878, junk), scratch = List.filled(quote + 5000, junk)
+  _ = window(edit out, a, b, 80, edit scratch)
+  expect out
+    == List.filled(160, u64(0)) + List.filled(544, ones) + [ones - 1] + List.filled(173, ones)
+  expect scratch[quote..].all(word => word == junk)
+}

@@ -22,6 +22,13 @@ pub proof fn smaller_reciprocals_need_no_more(out: Size, max_out: Size) {
 
 // The figures that README.md gives.
 pub proof fn quotes_are_linear(a: Size, b: Size, out: Size) {
-  claim scratch_size(a, b, out) <= 3 * max(out, min(a, b)) + 6 * min(a, b) + 10
+  spec short = min(a, b)
+  spec figure = 3 * max(out, short) + 6 * short
+  claim scratch_size(a, b, out) <= if min(short, out) < 120 { figure + 10 } else { 2 * figure + 12 }
   claim reciprocal_scratch_size(out) == 9 * out + 32
+}
+
+pub proof fn quotes_ignore_the_longer_operand(short: Size, long: Size, longer: Size, out: Size) {
+  require short <= long <= longer
+  claim scratch_size(long, short, out) == scratch_size(longer, short, out)
 }

@@ -44,13 +44,14 @@ fn main() {
 }
 
 // Each doubling of the shorter operand is as likely. Windows often end where a caller's would: at
-// either end of the product, or at an operand's size.
+// either end of the product, or at an operand's size, give or take a few words.
 fn any_shape(edit rng: Rng) -> Shape {
   least = 1 << rng.below(longest.trailing_zeros())
   b_size = least + rng.below(least)
   a_size = [b_size, 2 * b_size, b_size + rng.below(3 * b_size)][min(rng.below(6), 2)]
   ends = List.filled_by(2, _ => {
-    [0, b_size, a_size, a_size + b_size, rng.below(a_size + b_size)][min(rng.below(10), 4)]
+    end = [0, b_size, a_size, a_size + b_size, rng.below(a_size + b_size)][min(rng.below(10), 4)]
+    if rng.below(4) == 0 { (end + rng.between(-3, 3)).clamp(0, a_size + b_size) } else { end }
   })
 
   Shape { a_size, b_size, start: min(ends[0], ends[1]), count: (ends[0] - ends[1]).abs() }

@@ -90,11 +90,38 @@ pub inline fn try_window(
   end = first + guards.size + out.size
   if not first < y.size <= x.size <= end <= x.size + y.size { return false }
   is_done = try_transform(edit out, edit guards, x, y, first, :snug, edit scratch, edit tally)
-    or (y.size <= 2 * terms_per_side
+    or (y.size <= most_shortcut_rows
       and try_digits(edit out, edit guards, x, y, first, edit scratch, edit tally))
   proof estimates.operands_swap(value(guards + out), guards.size + out.size, a, b, first)
   is_done
 }
+
+// What `try_window` costs, or none if it would return false.
+pub fn window_cost(
+  a_size: Size,
+  b_size: Size,
+  first: Size,
+  guard_count: Size,
+  count: Size,
+  room: Size,
+) -> Cost? {
+  require guard_count <= 2
+
+  (m, n) = (max(a_size, b_size), min(a_size, b_size))
+  if not first < n <= m <= first + guard_count + count <= m + n { return none }
+  if transform_for(m, n, first, guard_count, count, :snug, room) is some(transform) {
+    return transform.cost(m)
+  }
+
+  if n <= most_shortcut_rows and suits_digits(m, n, count, room) {
+    cost_of_terms(m, n, first, guard_count + count)
+  } else {
+    none
+  }
+}
+
+// With more rows than this, `try_window` leaves digits to be weighed against the other methods.
+pub const most_shortcut_rows = 2 * terms_per_side
 
 inline fn try_digits(
   edit out: [u64],
@@ -170,18 +197,10 @@ inline fn transform_for(
 }
 
 // Whether a band is one snug transform.
-pub fn fills_transform(
-  m: Size,
-  n: Size,
-  first: Size,
-  guard_count: Size,
-  count: Size,
-  room: Size,
-) -> Bool {
-  require guard_count <= 2
+pub fn fills_transform(m: Size, n: Size, first: Size, width: Size, room: Size) -> Bool {
+  require first < n <= m <= first + width
 
-  first < n <= m <= first + guard_count + count <= m + n
-    and transform_for(m, n, first, guard_count, count, :snug, room) is not none
+  transform_for(m, n, first, 0, width, :snug, room) is not none
 }
 
 // Two of its multiplications take about as long as one of words does in digits.

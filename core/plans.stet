@@ -88,7 +88,7 @@ fn plan(shape: Shape, room: Size) -> Plan {
   Shape { m, n, first, width } = shape
   var best = Plan { cut: :uncut, cost: uncut_cost(shape, room) }
   if min(n, width) < direct.shortest_transformed
-      or direct.fills_transform(m, n, first, 0, width, room) {
+      or direct.fills_transform(m, n, first, width, room) {
     return best
   }
 

@@ -11,11 +11,12 @@ import ./columns { column_sum }
 import ./direct { floats_were_right }
 import ./estimates
 import ./numbers { base, value, weight }
+import ./plans
 import ./schoolbook
 import ./unrolled
-import ./words { Tally }
+import ./words { Cost, Tally }
 
-const guard_size = 2
+pub const guard_size = 2
 
 // The search for a carry looks at this many more columns first, and then at `growth` times as many
 // on each pass. Growing quickly keeps the passes before the last one cheap.
@@ -62,6 +63,13 @@ pub inline fn low(edit out: [u64], a: [u64], b: [u64], edit scratch: [u64], edit
   proof carries.needs_no_guards(out, a, b, 0)
 }
 
+// What `low` costs.
+pub fn low_cost(m: Size, n: Size, count: Size, room: Size) -> Cost {
+  require m + n <= 1 << 56, room >= scratch_size(m, n, count)
+
+  direct.window_cost(m, n, 0, 0, count, room) else plans.band_cost(m, n, 0, count, room)
+}
+
 // Sets `out` to the words of a * b from `start` on, or to one less, modulo B^out.size. Returns true
 // if it's sure that they're exact.
 pub inline fn estimate(
@@ -96,6 +104,22 @@ pub inline fn estimate(
   }
 
   estimate_any(edit out, a, b, start, edit scratch, edit tally)
+}
+
+// What `estimate` costs, unless it's a close call.
+pub fn estimate_cost(m: Size, n: Size, start: Size, count: Size, room: Size) -> Cost {
+  require m + n <= 1 << 56, room >= scratch_size(m, n, count)
+
+  if start == 0 or start >= m + n or count == 0 { return plans.band_cost(m, n, start, count, room) }
+
+  first = max(start - guard_size, 0)
+  if start >= guard_size
+      and direct.window_cost(m, n, first, guard_size, count, room) is some(cost) {
+    return cost
+  }
+
+  width = count + start - first
+  plans.band_cost(m, n, first, width, room - width)
 }
 
 proof fn unrolled_is_guarded(out: [u64], upper_guard: u64, a: [u64], b: [u64], start: Int) {

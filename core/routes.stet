@@ -1,0 +1,147 @@
+// Keeps a part of a product from costing more than all of it.
+//
+// A window can be summed as a band, or its words can be taken from the whole product. Transforms
+// come in only a few sizes, so either may be much the cheaper, and both costs are worked out first.
+// A long window's quote is twice what its band needs. That leaves room for the product, beside the
+// scratch space that the product needs, unless the window is too small a part for that to pay.
+
+import ./carries { is_exact }
+import ./direct { floats_were_right }
+import ./karatsuba
+import ./numbers { value }
+import ./windows
+import ./words { Cost, Tally }
+
+// No long operands' product takes fewer multiplications than this for each of its words. The
+// cheapest is 130 by 130.
+const least_cost_per_word = 48
+
+// Any other window has too few terms to cost more than the product does.
+inline fn is_long(m: Size, n: Size, count: Size) -> Bool {
+  min(min(m, n), count) >= direct.shortest_transformed
+}
+
+// The scratch space that any route may use, for a window of `count` words.
+pub inline fn scratch_size(m: Size, n: Size, count: Size) -> Int {
+  least = windows.scratch_size(m, n, count)
+  if is_long(m, n, count) { 2 * least } else { least }
+}
+
+// A band, with the words of scratch space to give it, or the whole product.
+pub type Route = band(Size) | product
+
+// The function in `windows` that would sum the band.
+pub type Summer = low | estimate
+
+// The cheapest route to `count` words of an m by n product, from `start` on.
+pub inline fn choose(summer: Summer, m: Size, n: Size, start: Size, count: Size) -> Route {
+  require m + n <= 1 << 56, scratch_size(m, n, count) <= 1 << 56
+  claim is_possible(result, m, n, start, count)
+
+  if is_long(m, n, count) {
+    plan(summer, max(m, n), min(m, n), start, count).route
+  } else {
+    :band(windows.scratch_size(m, n, count))
+  }
+}
+
+spec fn is_possible(route: Route, m: Size, n: Size, start: Size, count: Size) -> Bool {
+  match route {
+    :band(room) => windows.scratch_size(m, n, count) <= room <= scratch_size(m, n, count)
+    :product => is_long(m, n, count) and has_product(m, n, start, scratch_size(m, n, count))
+  }
+}
+
+// Whether a window starts within the product, and there's room to compute that.
+inline fn has_product(m: Size, n: Size, start: Size, room: Int) -> Bool {
+  start < m + n and room >= m + n + karatsuba.scratch_size(m, n)
+}
+
+data Plan { route: Route, cost: Cost }
+
+inline fn Plan.or_cheaper(self, route: Route, cost: Cost) -> Plan {
+  if cost < @cost { Plan { route, cost } } else { self }
+}
+
+fn plan(summer: Summer, m: Size, n: Size, start: Size, count: Size) -> Plan {
+  require n <= m, is_long(m, n, count), m + n <= 1 << 56, scratch_size(m, n, count) <= 1 << 56
+  claim is_possible(result.route, m, n, start, count)
+
+  // A method takes any transform that fits, even a half-empty one. So a band is sometimes cheaper
+  // with less room, and is tried with both amounts.
+  (least, quoted) = (windows.scratch_size(m, n, count), scratch_size(m, n, count))
+  var best = Plan { route: :band(least), cost: band_cost(summer, m, n, start, count, least) }
+  if best.cost <= F64(least_cost_per_word) * F64(m + n) { return best }
+
+  // The commonest long calls are one snug transform. Nothing is much cheaper, and planning would
+  // slow them.
+  guard_count = min(start, windows.guard_size)
+  if n > direct.most_shortcut_rows
+      and direct.window_cost(m, n, start - guard_count, guard_count, count, least) == best.cost {
+    return best
+  }
+
+  best = best.or_cheaper(:band(quoted), band_cost(summer, m, n, start, count, quoted))
+  if not has_product(m, n, start, quoted) { return best }
+  best.or_cheaper(:product, karatsuba.cost(m, n, karatsuba_room(m, n, quoted - m - n)))
+}
+
+inline fn band_cost(
+  summer: Summer,
+  m: Size,
+  n: Size,
+  start: Size,
+  count: Size,
+  room: Size,
+) -> Cost {
+  require m + n <= 1 << 56, room >= windows.scratch_size(m, n, count)
+
+  match summer {
+    :low => windows.low_cost(m, n, count, room)
+    :estimate => windows.estimate_cost(m, n, start, count, room)
+  }
+}
+
+// With more than this, Karatsuba's method would end in transforms that cost more than they save.
+inline fn karatsuba_room(m: Size, n: Size, room: Size) -> Size {
+  require m + n <= 1 << 56
+
+  min(room, windows.scratch_size(m, n, m + n))
+}
+
+// Sets `out` to a * b.
+pub inline fn multiply(
+  edit out: [u64],
+  a: [u64],
+  b: [u64],
+  edit scratch: [u64],
+  edit tally: Tally,
+) {
+  require out.size == a.size + b.size, scratch.size >= karatsuba.scratch_size(a.size, b.size)
+  claim if floats_were_right() { value(out) == value(a) * value(b) }
+  claim if min(a.size, b.size) < direct.fewest_rows { floats_were_right() }
+
+  room = karatsuba_room(a.size, b.size, scratch.size)
+  karatsuba.multiply(edit out, a, b, edit scratch[..room], edit tally)
+}
+
+// Sets `out` to exactly the words of a * b from `start` on, by computing all of them.
+pub fn take_from_product(
+  edit out: [u64],
+  a: [u64],
+  b: [u64],
+  start: Size,
+  edit scratch: [u64],
+  edit tally: Tally,
+) {
+  require has_product(a.size, b.size, start, scratch.size)
+  claim if floats_were_right() { is_exact(out, a, b, start) }
+
+  // The product goes at the end of the scratch space, since vectors are faster where it's aligned.
+  rest = scratch.size - a.size - b.size
+  multiply(edit scratch[rest..], a, b, edit scratch[..rest], edit tally)
+  product = scratch[rest..]
+  count = min(out.size, product.size - start)
+  out[..count].copy_from(product[start..start + count])
+  out[count..].fill(0)
+}
