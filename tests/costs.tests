@@ -63,3 +63,10 @@ test "halves and middle thirds that suit their methods stay cheap" {
   a = operand(edit rng, :noise, a_size)
   expect window_cost(a, operand(edit rng, :noise, n), n, n) <= most
 }
+
+test "a full product of very unequal operands is about as cheap as a window of every word" {
+  var rng = random.new(44)
+  long = operand(edit rng, :noise, 20_000)
+  short = operand(edit rng, :noise, 1000)
+  expect full_cost(long, short) <= 2_189_721 and full_cost(short, long) <= 2_189_721
+}
