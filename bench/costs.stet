@@ -6,7 +6,8 @@ import random { Rng }
 
 const longest = 1 << 15
 
-// The most that any part of a product may cost, as a percentage of the whole.
+// The most that any part of a product may cost, as a percentage of the whole. `full` may cost as
+// much, against a window of every word.
 const most_percent = 110
 
 // A call takes `start` from the shape only if it has such a parameter.
@@ -17,6 +18,7 @@ data Shape { a_size: Size, b_size: Size, start: Size, count: Size }
 
 data OrderMatters { call: Call, shape: Shape, cost: i128, swapped_cost: i128 }
 data TooCostly { call: Call, shape: Shape, cost: i128, full_cost: i128 }
+data FullTooCostly { call: Call, whole: Shape, cost: i128, full_cost: i128 }
 
 // Operands are cut from `noise`.
 type Buffers { noise: List<u64>, out: List<u64>, scratch: List<u64> }
@@ -38,17 +40,27 @@ fn main() {
       if swapped_cost != cost { fail OrderMatters { call, shape, cost, swapped_cost } }
       if 100 * cost > most_percent * full_cost { fail TooCostly { call, shape, cost, full_cost } }
     }
+
+    whole = Shape { ..shape, start: 0, count: shape.a_size + shape.b_size }
+    for call in [Call.low, :window] {
+      cost = buffers.cost(call, whole)
+      if 100 * full_cost > most_percent * cost {
+        fail FullTooCostly { call, whole, cost, full_cost }
+      }
+    }
   }
 
   Console.print("all costs are as they should be")
 }
 
-// Each doubling of the shorter operand is as likely. Windows often end where a caller's would: at
+// Each doubling of the shorter operand is as likely, and the other is up to 4 times as long, or now
+// and then 40. Windows often end where a caller's would: at
 // either end of the product, or at an operand's size, give or take a few words.
 fn any_shape(edit rng: Rng) -> Shape {
   least = 1 << rng.below(longest.trailing_zeros())
   b_size = least + rng.below(least)
-  a_size = [b_size, 2 * b_size, b_size + rng.below(3 * b_size)][min(rng.below(6), 2)]
+  most = min(b_size * if rng.below(6) == 0 { 40 } else { 4 }, 4 * longest)
+  a_size = [b_size, 2 * b_size, rng.between(b_size, most)][min(rng.below(6), 2)]
   ends = List.filled_by(2, _ => {
     end = [0, b_size, a_size, a_size + b_size, rng.below(a_size + b_size)][min(rng.below(10), 4)]
     if rng.below(4) == 0 { (end + rng.between(-3, 3)).clamp(0, a_size + b_size) } else { end }
