@@ -15,6 +15,7 @@ None.
 ## Other rules that a user would notice
 - An approximate window never wraps around from zero to all ones. Where a missing carry could do that, `approximate_window` widens as `window` does, and returns the exact words. `approximate_high` never widens.
 - Which calls are too close to call depends on the method, and so on the operands' sizes. An approximate reciprocal is unsure on fewer than one in four billion random divisors.
+- `full` takes at most a tenth more multiplications than a window of every word.
 - On random words, a window takes as many multiplications whichever operand comes first.
 - Time matters more than scratch space. But a quote stays small where an operand, a window or a reciprocal has fewer than 120 words, and never grows with the longer operand's length.
 - An operand with no words is zero, and an empty `out` is allowed.

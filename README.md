@@ -39,7 +39,7 @@ Running time depends on the operands' values, so don't use this package on secre
 | Up to 8,192 | A fast Fourier transform that wraps around, so that a middle third costs no more than a half | wrapped, fourier |
 | Between two transforms' sizes, and beyond the last | Mulders' splitting, tiles of one transform each, and Karatsuba's full and middle products, on top of those | band, karatsuba, middle |
 
-From 120 words on, a call first works out from the sizes what its methods would cost (plans and routes, in core/). It cuts the window in whichever way is cheapest, or takes its words from the whole product if that's cheaper still.
+From 120 words on, a call first works out from the sizes what its methods would cost (plans, products and routes, in core/). It cuts the window in whichever way is cheapest, or takes its words from the whole product if that's cheaper still. `full` weighs the same cuts against Karatsuba's method.
 
 The methods in floats are meant to be exact for all operands, and the last two sections say how far that's proved. They need a processor with a fused multiply-add, as arm64 has, and x86-64 since AVX2. Elsewhere, including Wasm and JavaScript, that's emulated, so expect operands of 12 words or more to be many times slower. Transforms are about a fifth faster if the scratch space starts on a 64-byte boundary.
 
@@ -48,18 +48,18 @@ Each call reports its word multiplications. Digits count the words' terms that t
 
 | n | 8 to 120 | 121 to 1,024 | 1,025 to 8,192 | 8,193 to 65,536 |
 |-|-:|-:|-:|-:|
-| Low half of n × n | 51.6% (56%) | 72.8% (100%) | 74.0% (100%) | 72.1% (100%) |
-| High half of n × n | 54.6% (67%) | 73.2% (100%) | 74.2% (100%) | 73.2% (100%) |
-| Middle half of n × n | 78.0% (86%) | 83.9% (100%) | 72.7% (100%) | 88.4% (100%) |
-| High quarter of n × n | 14.7% (23%) | 26.3% (47%) | 34.6% (47%) | 26.6% (44%) |
-| Low three quarters of n × n | 88.0% (91%) | 92.1% (100%) | 81.4% (100%) | 88.8% (100%) |
-| Middle third of 2n × n | 53.1% (62%) | 58.6% (95%) | 63.2% (95%) | 60.9% (74%) |
-| High third of 2n × n | 27.4% (34%) | 41.8% (65%) | 49.1% (79%) | 41.1% (68%) |
-| High two thirds of 2n × n | 77.3% (84%) | 90.2% (100%) | 86.8% (100%) | 81.6% (100%) |
-| A random window of n to 3n × n | 48.2% (100%) | 51.3% (100%) | 51.7% (100%) | 53.5% (100%) |
+| Low half of n × n | 51.6% (56%) | 77.1% (100%) | 85.8% (100%) | 78.3% (100%) |
+| High half of n × n | 54.6% (67%) | 77.5% (100%) | 86.0% (100%) | 79.8% (100%) |
+| Middle half of n × n | 78.0% (86%) | 88.0% (100%) | 82.7% (100%) | 96.4% (100%) |
+| High quarter of n × n | 14.7% (23%) | 28.2% (47%) | 40.0% (47%) | 29.2% (47%) |
+| Low three quarters of n × n | 88.0% (91%) | 97.6% (100%) | 96.4% (100%) | 97.1% (100%) |
+| Middle third of 2n × n | 53.1% (62%) | 66.0% (95%) | 72.4% (95%) | 69.3% (98%) |
+| High third of 2n × n | 27.4% (34%) | 46.9% (65%) | 56.2% (79%) | 45.7% (68%) |
+| High two thirds of 2n × n | 77.4% (84%) | 98.9% (100%) | 100.0% (100%) | 92.2% (100%) |
+| A random window of n to 3n × n | 48.2% (100%) | 60.7% (100%) | 63.8% (100%) | 60.4% (100%) |
 | Reciprocal | 54.5% (68%) | 55.8% (64%) | 51.1% (65%) | 62.4% (88%) |
-| `full` of n × n, against the schoolbook method | 100.0% (100%) | 53.2% (104%) | 11.7% (40%) | 2.5% (6%) |
-| `full` of 2n × n, against the schoolbook method | 100.0% (100%) | 47.7% (104%) | 8.3% (40%) | 2.5% (6%) |
+| `full` of n × n, against the schoolbook method | 100.0% (100%) | 49.5% (100%) | 8.5% (23%) | 2.1% (3%) |
+| `full` of 2n × n, against the schoolbook method | 99.9% (100%) | 41.2% (96%) | 6.2% (14%) | 2.0% (3%) |
 
 To time them, run `stet build bench/main.stet -o tmp/bench && tmp/bench`. bench/load.stet times a mix of calls, as a library makes them to divide and reduce. On one x86-64 machine with AVX-512, calls took about this long, and without AVX-512 those in vectors took up to about twice as long:
 
@@ -73,7 +73,7 @@ To time them, run `stet build bench/main.stet -o tmp/bench && tmp/bench`. bench/
 
 The package is meant for up to some tens of thousands of words. Its transforms stop at 8,192, so beyond that its time grows as with Karatsuba's method. **`big.Nat.mul` overtakes `full` at about 65,000 words,** and from about 100,000 it gives the whole product sooner than this package gives half of it. At a million words it's three times as fast.
 
-**On random words, no part of a product takes over a tenth more multiplications than `full` does,** and the operands' order makes no difference. If an operand has fewer than 120 words, a window multiplies only the terms of its own columns and two more. Beyond that, what it saves depends on how its shape fits a transform. These cases save little or nothing:
+**On random words, no part of a product takes over a tenth more multiplications than `full` does,** and the operands' order makes no difference. Nor does `full` take over a tenth more than a window of every word. If an operand has fewer than 120 words, a window multiplies only the terms of its own columns and two more. Beyond that, what it saves depends on how its shape fits a transform. These cases save little or nothing:
 - A low or high half that nearly fills a transform costs what the full product does, as at 500, 1,000 and 2,048 words. So do some longer halves, such as that of 50,000 words.
 - A wide window often costs just what the full product does.
 - At a few words, a window that isn't a half or a middle third can be slower than the full product.
@@ -103,6 +103,6 @@ Within the methods in floats, these parts are proved. They stop a change that le
 - **The two methods in floats, as wholes.** The prover can't show that a rounding is exact, so that leaves their arithmetic, and how they lay out and gather their digits. Each is compared with a plain model or `big.Nat`, including on the largest digits in the longest operands that it accepts. The norms are measured too, and so is the transform's rounding: for each root, for each kind of product, as an average that may grow by only about 2%, and on the loudest operands, which reach an eighth of the bound.
 - **The answers without that condition.** They're `tested claim`s in mulwindow.stet. The tests cover every window position for operand sizes up to 7 words, shapes around each change of method, runs of carries built to end at chosen words, quotients that are barely whole, and operands of up to 300,000 words. test/vectors.sh checks the built code, with and without AVX-512.
 - **That an approximation is seldom unsure,** that `approximate_window` and `approximate_reciprocal` skip the work of settling a close call, and that which answer an approximation gives doesn't depend on what the buffers held.
-- **The savings.** test/savings.sh checks the table of shares above. test/costs.sh checks all five calls on 10,000 random windows: that none takes over 1.1 times the multiplications of `full`, and that the operands' order doesn't matter. No test checks the times.
+- **The savings.** test/savings.sh checks the table of shares above. test/costs.sh checks all five calls on 10,000 random windows: that none takes over 1.1 times the multiplications of `full`, that `full` keeps as close to a window of every word, and that the operands' order doesn't matter. No test checks the times.
 
 core/ has one module for each method. The proofs' terms and lemmas are in numbers, columns, estimates, carries, reciprocals and quotients, which aren't compiled.

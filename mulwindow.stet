@@ -17,6 +17,7 @@ import ./core/carries
 import ./core/direct { floats_were_right }
 import ./core/newton
 import ./core/numbers
+import ./core/products
 import ./core/quotients
 import ./core/routes
 import ./core/windows
@@ -52,7 +53,7 @@ pub fn full(edit out: [u64], a: [u64], b: [u64], edit scratch: [u64]) -> Work {
 
   var tally = Tally {}
   quoted = scratch_size(a.size, b.size, out.size)
-  routes.multiply(edit out, a, b, edit scratch[..quoted], edit tally)
+  products.multiply(edit out, a, b, edit scratch[..quoted], edit tally)
   work_of(tally)
 }
 

@@ -8,7 +8,7 @@
 import ./carries { is_exact }
 import ./direct { floats_were_right }
 import ./karatsuba
-import ./numbers { value }
+import ./products
 import ./windows
 import ./words { Cost, Tally }
 
@@ -83,7 +83,7 @@ fn plan(summer: Summer, m: Size, n: Size, start: Size, count: Size) -> Plan {
 
   best = best.or_cheaper(:band(quoted), band_cost(summer, m, n, start, count, quoted))
   if not has_product(m, n, start, quoted) { return best }
-  best.or_cheaper(:product, karatsuba.cost(m, n, karatsuba_room(m, n, quoted - m - n)))
+  best.or_cheaper(:product, products.plan(m, n, quoted - m - n).cost)
 }
 
 inline fn band_cost(
@@ -102,29 +102,6 @@ inline fn band_cost(
   }
 }
 
-// With more than this, Karatsuba's method would end in transforms that cost more than they save.
-inline fn karatsuba_room(m: Size, n: Size, room: Size) -> Size {
-  require m + n <= 1 << 56
-
-  min(room, windows.scratch_size(m, n, m + n))
-}
-
-// Sets `out` to a * b.
-pub inline fn multiply(
-  edit out: [u64],
-  a: [u64],
-  b: [u64],
-  edit scratch: [u64],
-  edit tally: Tally,
-) {
-  require out.size == a.size + b.size, scratch.size >= karatsuba.scratch_size(a.size, b.size)
-  claim if floats_were_right() { value(out) == value(a) * value(b) }
-  claim if min(a.size, b.size) < direct.fewest_rows { floats_were_right() }
-
-  room = karatsuba_room(a.size, b.size, scratch.size)
-  karatsuba.multiply(edit out, a, b, edit scratch[..room], edit tally)
-}
-
 // Sets `out` to exactly the words of a * b from `start` on, by computing all of them.
 pub fn take_from_product(
   edit out: [u64],
@@ -139,7 +116,7 @@ pub fn take_from_product(
 
   // The product goes at the end of the scratch space, since vectors are faster where it's aligned.
   rest = scratch.size - a.size - b.size
-  multiply(edit scratch[rest..], a, b, edit scratch[..rest], edit tally)
+  products.multiply(edit scratch[rest..], a, b, edit scratch[..rest], edit tally)
   product = scratch[rest..]
   count = min(out.size, product.size - start)
   out[..count].copy_from(product[start..start + count])
