@@ -48,18 +48,18 @@ Each call reports its word multiplications. Digits count the words' terms that t
 
 | n | 8 to 120 | 121 to 1,024 | 1,025 to 8,192 | 8,193 to 65,536 |
 |-|-:|-:|-:|-:|
-| Low half of n × n | 51.6% (56%) | 77.1% (100%) | 85.8% (100%) | 78.3% (100%) |
-| High half of n × n | 54.6% (67%) | 77.5% (100%) | 86.0% (100%) | 79.8% (100%) |
-| Middle half of n × n | 78.0% (86%) | 88.0% (100%) | 82.7% (100%) | 96.4% (100%) |
-| High quarter of n × n | 14.7% (23%) | 28.2% (47%) | 40.0% (47%) | 29.2% (47%) |
-| Low three quarters of n × n | 88.0% (91%) | 97.6% (100%) | 96.4% (100%) | 97.1% (100%) |
-| Middle third of 2n × n | 53.1% (62%) | 66.0% (95%) | 72.4% (95%) | 69.3% (98%) |
-| High third of 2n × n | 27.4% (34%) | 46.9% (65%) | 56.2% (79%) | 45.7% (68%) |
-| High two thirds of 2n × n | 77.4% (84%) | 98.9% (100%) | 100.0% (100%) | 92.2% (100%) |
-| A random window of n to 3n × n | 48.2% (100%) | 60.7% (100%) | 63.8% (100%) | 60.4% (100%) |
-| Reciprocal | 54.5% (68%) | 55.8% (64%) | 51.1% (65%) | 62.4% (88%) |
-| `full` of n × n, against the schoolbook method | 100.0% (100%) | 49.5% (100%) | 8.5% (23%) | 2.1% (3%) |
-| `full` of 2n × n, against the schoolbook method | 99.9% (100%) | 41.2% (96%) | 6.2% (14%) | 2.0% (3%) |
+| Low half of n × n | 51.6% (56%) | 77.0% (100%) | 85.8% (100%) | 78.8% (100%) |
+| High half of n × n | 54.6% (67%) | 77.4% (100%) | 85.8% (100%) | 80.9% (100%) |
+| Middle half of n × n | 78.0% (86%) | 87.9% (106%) | 82.6% (100%) | 96.4% (100%) |
+| High quarter of n × n | 14.7% (23%) | 28.1% (47%) | 39.9% (47%) | 29.5% (47%) |
+| Low three quarters of n × n | 88.0% (91%) | 97.5% (104%) | 96.2% (100%) | 97.0% (100%) |
+| Middle third of 2n × n | 53.1% (62%) | 66.0% (100%) | 73.8% (100%) | 72.3% (100%) |
+| High third of 2n × n | 27.4% (34%) | 47.8% (70%) | 56.0% (79%) | 46.3% (69%) |
+| High two thirds of 2n × n | 77.3% (84%) | 98.8% (100%) | 100.0% (100%) | 92.3% (100%) |
+| A random window of n to 3n × n | 48.2% (100%) | 61.1% (101%) | 64.2% (100%) | 60.6% (100%) |
+| Reciprocal | 54.5% (68%) | 55.9% (67%) | 51.6% (65%) | 64.5% (91%) |
+| `full` of n × n, against the schoolbook method | 100.0% (100%) | 49.6% (104%) | 8.6% (23%) | 2.1% (3%) |
+| `full` of 2n × n, against the schoolbook method | 100.0% (100%) | 41.5% (100%) | 6.2% (14%) | 2.0% (3%) |
 
 To time them, run `stet build bench/main.stet -o tmp/bench && tmp/bench`. bench/load.stet times a mix of calls, as a library makes them to divide and reduce. On one x86-64 machine with AVX-512, calls took about this long, and without AVX-512 those in vectors took up to about twice as long:
 

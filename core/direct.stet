@@ -348,10 +348,11 @@ pub inline fn square_within(size: Size, scratch_size: Size) -> Size {
 // The side of the largest transform that's too small for a product of `size` words, and fits in the
 // scratch space beside its own product. It's 0 if that would be slower than digits.
 pub inline fn tile_side(size: Size, scratch_size: Size) -> Size {
-  require size >= 3
+  require size > 0
   claim 10 * result <= scratch_size, 2 * result < size
 
-  min(square_within(scratch_size / 10, scratch_size), 1 << ((size - 1).bit_width() - 2))
+  side = square_within(scratch_size / 10, scratch_size)
+  if 2 * side < size { side } else { square_within((size - 1) / 2, scratch_size) }
 }
 
 // The most rows of a middle product with `width` columns that make one transform, or 0.

@@ -21,6 +21,10 @@ const most_slabs = 8
 // With this many tiles' sides in its rows, a band needs fewer transforms by Karatsuba's methods.
 const tiles_limit = 3
 
+// A cut leaves ends that are summed in digits, which take longer for their count than a transform
+// does. So it's only faster than one transform if it costs at most this share of that.
+const worth_cutting = 0.8
+
 // The `width` columns from `first` on of an m by n product, whose words all have a term there.
 pub data Shape { m: Size, n: Size, first: Size, width: Size }
   where first < n <= m <= first + width <= m + n <= 1 << 56
@@ -86,30 +90,44 @@ fn plan(shape: Shape, room: Size) -> Plan {
   decreases (shape.m + shape.n, 2)
 
   Shape { m, n, first, width } = shape
-  var best = Plan { cut: :uncut, cost: uncut_cost(shape, room) }
   if min(n, width) < direct.shortest_transformed
       or direct.fills_transform(m, n, first, width, room) {
-    return best
+    return Plan { cut: :uncut, cost: uncut_cost(shape, room) }
   }
 
-  if shape.is_narrow() {
-    rows = direct.rows_within(width, max(room - width, 0))
-    if rows < n <= most_slabs * rows and room >= scratch_for_part(width, rows) {
-      best = best.or_cheaper(:slabs(rows), slabs_cost(shape, rows, room))
-    }
-  } else if shape.has_large_corner() {
-    side = direct.square_within(n, room)
-    if side < m < 2 * side and room >= scratch_for_part(width, m - side) {
-      best = best.or_cheaper(:around_square(side), square_cost(shape, side, room))
-    }
+  // A band with a large corner suits a square so well that only one larger transform competes.
+  loose = direct.band_cost(m, n, first, width, 0, room)
+  is_half = shape.has_large_corner() and not shape.is_narrow()
+  side = if is_half { direct.square_within(n, room) } else { 0 }
+  if side < m < 2 * side and room >= scratch_for_part(width, m - side) {
+    square = Plan { cut: :around_square(side), cost: square_cost(shape, side, room) }
+    return if loose is some(cost) { square.or_cheaper(:uncut, cost) } else { square }
   }
 
+  // A wide band is faster in tiles than by Karatsuba's methods, even if it counts a little more.
   tile = direct.tile_side(m + n, room)
-  if n < tiles_limit * tile {
+  has_tiles = n < tiles_limit * tile
+  needs_cut =
+    has_tiles and width > tile and direct.band_cost(m, n, first, width, digits_limit, room) is none
+  var best = Plan {
+    cut: :uncut,
+    cost: if needs_cut { F64.infinity() } else { uncut_cost(shape, room) },
+  }
+
+  rows = if shape.is_narrow() { direct.rows_within(width, max(room - width, 0)) } else { 0 }
+  if rows < n <= most_slabs * rows and room >= scratch_for_part(width, rows) {
+    best = best.or_cheaper(:slabs(rows), slabs_cost(shape, rows, room))
+  }
+
+  if has_tiles {
     best = best.or_cheaper(:tiles(tile), tiles_cost(shape, tile, room))
   }
 
-  best
+  if loose is some(cost) and best.cost > worth_cutting * cost {
+    Plan { cut: :uncut, cost }
+  } else {
+    best
+  }
 }
 
 // What `band.estimate` costs.

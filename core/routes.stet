@@ -5,6 +5,7 @@
 // A long window's quote is twice what its band needs. That leaves room for the product, beside the
 // scratch space that the product needs, unless the window is too small a part for that to pay.
 
+import hint
 import ./carries { is_exact }
 import ./direct { floats_were_right }
 import ./karatsuba
@@ -12,13 +13,9 @@ import ./products
 import ./windows
 import ./words { Cost, Tally }
 
-// No long operands' product takes fewer multiplications than this for each of its words. The
-// cheapest is 130 by 130.
-const least_cost_per_word = 48
-
-// Any other window has too few terms to cost more than the product does.
+// Only a long window is planned. Any other has too few terms to cost more than the product does.
 inline fn is_long(m: Size, n: Size, count: Size) -> Bool {
-  min(min(m, n), count) >= direct.shortest_transformed
+  count >= direct.shortest_transformed and min(m, n) >= direct.shortest_transformed
 }
 
 // The scratch space that any route may use, for a window of `count` words.
@@ -59,10 +56,6 @@ inline fn has_product(m: Size, n: Size, start: Size, room: Int) -> Bool {
 
 data Plan { route: Route, cost: Cost }
 
-inline fn Plan.or_cheaper(self, route: Route, cost: Cost) -> Plan {
-  if cost < @cost { Plan { route, cost } } else { self }
-}
-
 fn plan(summer: Summer, m: Size, n: Size, start: Size, count: Size) -> Plan {
   require n <= m, is_long(m, n, count), m + n <= 1 << 56, scratch_size(m, n, count) <= 1 << 56
   claim is_possible(result.route, m, n, start, count)
@@ -71,19 +64,32 @@ fn plan(summer: Summer, m: Size, n: Size, start: Size, count: Size) -> Plan {
   // with less room, and is tried with both amounts.
   (least, quoted) = (windows.scratch_size(m, n, count), scratch_size(m, n, count))
   var best = Plan { route: :band(least), cost: band_cost(summer, m, n, start, count, least) }
-  if best.cost <= F64(least_cost_per_word) * F64(m + n) { return best }
 
-  // The commonest long calls are one snug transform. Nothing is much cheaper, and planning would
-  // slow them.
+  // Planning takes time too, so it stops if no product could be a tenth cheaper. For each of their
+  // words, the cheapest take 48.75 multiplications in digits, at 130 by 130, and 63 by transforms.
+  is_in_digits = n <= direct.most_shortcut_rows
+  if best.cost <= F64(m + n) * if is_in_digits { 53.0 } else { 68.0 } { return best }
+
+  // Nor is any much cheaper than one snug transform, which the commonest long calls are.
   guard_count = min(start, windows.guard_size)
-  if n > direct.most_shortcut_rows
+  if not is_in_digits
       and direct.window_cost(m, n, start - guard_count, guard_count, count, least) == best.cost {
     return best
   }
 
-  best = best.or_cheaper(:band(quoted), band_cost(summer, m, n, start, count, quoted))
+  roomy_cost = band_cost(summer, m, n, start, count, quoted)
+  if roomy_cost < best.cost { best = Plan { route: :band(quoted), cost: roomy_cost } }
   if not has_product(m, n, start, quoted) { return best }
-  best.or_cheaper(:product, products.plan(m, n, quoted - m - n).cost)
+
+  // The product has more words to gather and carry, so it has to save something. A short one has to
+  // save more, since Karatsuba's additions may take a good part of its time.
+  tolerance = if n <= 2 * direct.most_shortcut_rows { 1.0625 } else { 1.01 }
+  product_cost = products.plan(m, n, quoted - m - n).cost
+  if best.cost > tolerance * product_cost {
+    Plan { route: :product, cost: product_cost }
+  } else {
+    best
+  }
 }
 
 inline fn band_cost(
@@ -113,6 +119,9 @@ pub fn take_from_product(
 ) {
   require has_product(a.size, b.size, start, scratch.size)
   claim if floats_were_right() { is_exact(out, a, b, start) }
+
+  // Inlined, this would slow the calls on a few words.
+  hint.no_inline()
 
   // The product goes at the end of the scratch space, since vectors are faster where it's aligned.
   rest = scratch.size - a.size - b.size
