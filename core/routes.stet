@@ -54,9 +54,10 @@ inline fn has_product(m: Size, n: Size, start: Size, room: Int) -> Bool {
   start < m + n and room >= m + n + karatsuba.scratch_size(m, n)
 }
 
-data Plan { route: Route, cost: Cost }
+pub data Plan { route: Route, cost: Cost }
 
-fn plan(summer: Summer, m: Size, n: Size, start: Size, count: Size) -> Plan {
+// The route for a long window, with the longer operand first, and what it costs.
+pub fn plan(summer: Summer, m: Size, n: Size, start: Size, count: Size) -> Plan {
   require n <= m, is_long(m, n, count), m + n <= 1 << 56, scratch_size(m, n, count) <= 1 << 56
   claim is_possible(result.route, m, n, start, count)
 

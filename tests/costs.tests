@@ -70,3 +70,19 @@ test "a full product of very unequal operands is about as cheap as a window of e
   short = operand(edit rng, :noise, 1000)
   expect full_cost(long, short) <= 2_189_721 and full_cost(short, long) <= 2_189_721
 }
+
+test "windows keep to the limit where the full product is unusually cheap" {
+  var rng = random.new(46)
+
+  // Each product is just past a change of method, or just fills its transforms or its squares.
+  (a_size, b_size, start, count) = each(
+    (129, 128, 3, 252),
+    (1025, 1025, 332, 582),
+    (10_937, 5448, 5357, 2625),
+    (11_330, 5057, 9018, 7114),
+    (32_767, 16_383, 2, 23_270),
+  )
+  a = operand(edit rng, :noise, a_size)
+  b = operand(edit rng, :noise, b_size)
+  expect 10 * window_cost(a, b, start, count) <= 11 * full_cost(a, b)
+}
