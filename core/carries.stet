@@ -248,3 +248,29 @@ pub proof fn top_words_fit(a: [u64], b: [u64], count: Int) {
   numbers.product_fits(a, b)
   numbers.quotient_fits(value(a) * value(b), a.size + b.size - count, count)
 }
+
+// The product's own words are exact, with zeros for any past its end.
+pub proof fn copied_is_exact(out: [u64], product: [u64], a: [u64], b: [u64], start: Int) {
+  spec count = min(out.size, product.size - start)
+
+  require 0 <= start <= product.size, out[..count] == product[start..start + count]
+  require every i in count..out.size { out[i] == 0 }
+
+  claim if value(product) == value(a) * value(b) { is_exact(out, a, b, start) }
+
+  if value(product) != value(a) * value(b) { return }
+  numbers.split_at(out, count)
+  numbers.zeros(out[count..])
+  numbers.fits(out)
+  numbers.split_at(product, start)
+  numbers.fits(product[..start])
+  numbers.is_quotient(
+    value(product),
+    weight(start),
+    value(product[start..]),
+    value(product[..start]),
+  )
+  numbers.split_slice(product, start, start + count, product.size)
+  above = value(product[start + count..])
+  numbers.is_quotient(value(product[start..]), weight(out.size), above, value(out))
+}

@@ -131,4 +131,5 @@ pub fn take_from_product(
   count = min(out.size, product.size - start)
   out[..count].copy_from(product[start..start + count])
   out[count..].fill(0)
+  proof carries.copied_is_exact(out, product, a, b, start)
 }
