@@ -262,8 +262,6 @@ pub proof fn copied_is_exact(out: [u64], product: [u64], a: [u64], b: [u64], sta
   numbers.split_at(out, count)
   numbers.zeros(out[count..])
   numbers.fits(out)
-  numbers.split_at(product, start)
-  numbers.fits(product[..start])
   numbers.is_quotient(
     value(product),
     weight(start),
