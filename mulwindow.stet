@@ -69,9 +69,10 @@ pub fn low(edit out: [u64], a: [u64], b: [u64], edit scratch: [u64]) -> Work {
 
   var tally = Tally {}
   quoted = scratch_size(a.size, b.size, out.size)
-  match routes.choose(:low, a.size, b.size, 0, out.size) {
-    :band(room) => windows.low(edit out, a, b, edit scratch[..room], edit tally)
-    :product => routes.take_from_product(edit out, a, b, 0, edit scratch[..quoted], edit tally)
+  if routes.is_long(a.size, b.size, out.size) {
+    routes.low(edit out, a, b, edit scratch[..quoted], edit tally)
+  } else {
+    windows.low(edit out, a, b, edit scratch[..quoted], edit tally)
   }
 
   work_of(tally)
@@ -89,9 +90,10 @@ pub fn window(edit out: [u64], a: [u64], b: [u64], start: Size, edit scratch: [u
 
   var tally = Tally {}
   quoted = scratch_size(a.size, b.size, out.size)
-  match routes.choose(:estimate, a.size, b.size, start, out.size) {
-    :band(room) => windows.exact(edit out, a, b, start, edit scratch[..room], edit tally)
-    :product => routes.take_from_product(edit out, a, b, start, edit scratch[..quoted], edit tally)
+  if routes.is_long(a.size, b.size, out.size) {
+    routes.exact(edit out, a, b, start, edit scratch[..quoted], edit tally)
+  } else {
+    windows.exact(edit out, a, b, start, edit scratch[..quoted], edit tally)
   }
 
   work_of(tally)
@@ -137,12 +139,10 @@ pub fn approximate_window(
 
   var tally = Tally {}
   quoted = scratch_size(a.size, b.size, out.size)
-  is_exact = match routes.choose(:estimate, a.size, b.size, start, out.size) {
-    :band(room) => windows.approximate(edit out, a, b, start, edit scratch[..room], edit tally)
-    :product => {
-      routes.take_from_product(edit out, a, b, start, edit scratch[..quoted], edit tally)
-      true
-    }
+  is_exact = if routes.is_long(a.size, b.size, out.size) {
+    routes.approximate(edit out, a, b, start, edit scratch[..quoted], edit tally)
+  } else {
+    windows.approximate(edit out, a, b, start, edit scratch[..quoted], edit tally)
   }
 
   Approximation { max_error: Int(not is_exact), work: work_of(tally) }

@@ -6,15 +6,16 @@
 // scratch space that the product needs, unless the window is too small a part for that to pay.
 
 import hint
-import ./carries { is_exact }
+import ./carries { is_exact, words_from }
 import ./direct { floats_were_right }
 import ./karatsuba
+import ./numbers { value, weight }
 import ./products
 import ./windows
 import ./words { Cost, Tally }
 
 // Only a long window is planned. Any other has too few terms to cost more than the product does.
-inline fn is_long(m: Size, n: Size, count: Size) -> Bool {
+pub inline fn is_long(m: Size, n: Size, count: Size) -> Bool {
   count >= direct.shortest_transformed and min(m, n) >= direct.shortest_transformed
 }
 
@@ -24,28 +25,73 @@ pub inline fn scratch_size(m: Size, n: Size, count: Size) -> Int {
   if is_long(m, n, count) { 2 * least } else { least }
 }
 
+// These three do for a long window what their namesakes in `windows` do. Inlined, they would slow
+// the calls on a few words.
+
+pub fn low(edit out: [u64], a: [u64], b: [u64], edit scratch: [u64], edit tally: Tally) {
+  require is_long(a.size, b.size, out.size), scratch.size == scratch_size(a.size, b.size, out.size)
+  claim if floats_were_right() { is_exact(out, a, b, 0) }
+
+  hint.no_inline()
+  match plan(:low, a.size, b.size, 0, out.size).route {
+    :band(room) => windows.low(edit out, a, b, edit scratch[..room], edit tally)
+    :product => take_from_product(edit out, a, b, 0, edit scratch, edit tally)
+  }
+}
+
+pub fn exact(
+  edit out: [u64],
+  a: [u64],
+  b: [u64],
+  start: Size,
+  edit scratch: [u64],
+  edit tally: Tally,
+) {
+  require is_long(a.size, b.size, out.size), scratch.size == scratch_size(a.size, b.size, out.size)
+  claim if floats_were_right() { is_exact(out, a, b, start) }
+
+  hint.no_inline()
+  match plan(:estimate, a.size, b.size, start, out.size).route {
+    :band(room) => windows.exact(edit out, a, b, start, edit scratch[..room], edit tally)
+    :product => take_from_product(edit out, a, b, start, edit scratch, edit tally)
+  }
+}
+
+pub fn approximate(
+  edit out: [u64],
+  a: [u64],
+  b: [u64],
+  start: Size,
+  edit scratch: [u64],
+  edit tally: Tally,
+) -> Bool {
+  require is_long(a.size, b.size, out.size), scratch.size == scratch_size(a.size, b.size, out.size)
+  claim if floats_were_right() {
+    0 <= words_from(a, b, start) % weight(out.size) - value(out) <= Int(not result)
+  }
+
+  claim if start + out.size >= a.size + b.size { tally.widenings == old tally.widenings }
+
+  hint.no_inline()
+  match plan(:estimate, a.size, b.size, start, out.size).route {
+    :band(room) => windows.approximate(edit out, a, b, start, edit scratch[..room], edit tally)
+    :product => {
+      take_from_product(edit out, a, b, start, edit scratch, edit tally)
+      true
+    }
+  }
+}
+
 // A band, with the words of scratch space to give it, or the whole product.
 pub type Route = band(Size) | product
 
 // The function in `windows` that would sum the band.
 pub type Summer = low | estimate
 
-// The cheapest route to `count` words of an m by n product, from `start` on.
-pub inline fn choose(summer: Summer, m: Size, n: Size, start: Size, count: Size) -> Route {
-  require m + n <= 1 << 56, scratch_size(m, n, count) <= 1 << 56
-  claim is_possible(result, m, n, start, count)
-
-  if is_long(m, n, count) {
-    plan(summer, max(m, n), min(m, n), start, count).route
-  } else {
-    :band(windows.scratch_size(m, n, count))
-  }
-}
-
 spec fn is_possible(route: Route, m: Size, n: Size, start: Size, count: Size) -> Bool {
   match route {
     :band(room) => windows.scratch_size(m, n, count) <= room <= scratch_size(m, n, count)
-    :product => is_long(m, n, count) and has_product(m, n, start, scratch_size(m, n, count))
+    :product => has_product(m, n, start, scratch_size(m, n, count))
   }
 }
 
@@ -56,10 +102,13 @@ inline fn has_product(m: Size, n: Size, start: Size, room: Int) -> Bool {
 
 pub data Plan { route: Route, cost: Cost }
 
-// The route for a long window, with the longer operand first, and what it costs.
-pub fn plan(summer: Summer, m: Size, n: Size, start: Size, count: Size) -> Plan {
-  require n <= m, is_long(m, n, count), m + n <= 1 << 56, scratch_size(m, n, count) <= 1 << 56
-  claim is_possible(result.route, m, n, start, count)
+// The route to `count` words of a product from `start` on, and what it costs.
+pub fn plan(summer: Summer, a_size: Size, b_size: Size, start: Size, count: Size) -> Plan {
+  require is_long(a_size, b_size, count), a_size + b_size <= 1 << 56
+  require scratch_size(a_size, b_size, count) <= 1 << 56
+  claim is_possible(result.route, a_size, b_size, start, count)
+
+  (m, n) = (max(a_size, b_size), min(a_size, b_size))
 
   // A method takes any transform that fits, even a half-empty one. So a band is sometimes cheaper
   // with less room, and is tried with both amounts.
@@ -110,7 +159,7 @@ inline fn band_cost(
 }
 
 // Sets `out` to exactly the words of a * b from `start` on, by computing all of them.
-pub fn take_from_product(
+fn take_from_product(
   edit out: [u64],
   a: [u64],
   b: [u64],
@@ -120,9 +169,6 @@ pub fn take_from_product(
 ) {
   require has_product(a.size, b.size, start, scratch.size)
   claim if floats_were_right() { is_exact(out, a, b, start) }
-
-  // Inlined, this would slow the calls on a few words.
-  hint.no_inline()
 
   // The product goes at the end of the scratch space, since vectors are faster where it's aligned.
   rest = scratch.size - a.size - b.size

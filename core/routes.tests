@@ -25,7 +25,7 @@ test "words that are taken from the product are exact, with zeros past its end" 
   b = operand(edit rng, pattern, 130)
   product = model.product(a, b)
   for (start, count) in [(0, 250), (0, 270), (0, 300), (3, 260), (20, 250), (20, 290)] {
-    expect choose(:estimate, a.size, b.size, start, count) == :product
+    expect plan(:estimate, a.size, b.size, start, count).route == :product
     var out = List.filled(count, junk)
     var scratch = List.filled(scratch_size(a.size, b.size, count), junk)
     _ = mulwindow.window(edit out, a, b, start, edit scratch)
