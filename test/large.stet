@@ -21,6 +21,13 @@ fn main() {
     check(edit rng, a, runs(edit rng, 1 + rng.below(900)))
   }
 
+  // Most of these are cut into tiles or slabs, or have their windows taken from the whole product.
+  for _ in 0..60 {
+    b = noise(edit rng, rng.between(120, rng.between(120, 9000)))
+    check(edit rng, noise(edit rng, rng.between(b.size, 6 * b.size)), b)
+    check(edit rng, runs(edit rng, rng.between(b.size, 6 * b.size)), runs(edit rng, b.size))
+  }
+
   // Halves and middle thirds on each side of every transform's size, where the methods change.
   for side in [128, 256, 512, 1024, 2048, 4096, 8192] {
     for n in [side * 7 / 8, side - 1, side, side + 1, side * 5 / 4] {
