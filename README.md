@@ -27,7 +27,7 @@ fn main() {
 | `approximate_high`, `approximate_window`, `approximate_reciprocal` | The same as the exact call, or less by at most the `max_error` that it returns. That's 1 if a carry was too close to call, and otherwise 0 |
 | `reciprocal_by_full_products` | The same as `reciprocal`, without the savings, for comparison |
 
-Products need `scratch_size(a.size, b.size, out.size)` words of scratch, which for half of an n by n product is at most 9n + 10 below 120 words, and 18n + 12 from there on. A window of fewer than 120 words keeps the smaller quote, and no quote grows with the longer operand's length. Reciprocals need `reciprocal_scratch_size(out.size)`, which is 9n + 32. Too little scratch, too large an `out` for `high`, a wrong size for `full`, or a divisor whose top word is zero is a caller's mistake, and panics.
+Products need `scratch_size(a.size, b.size, out.size)` words of scratch. If the shorter operand has n words, and w is the larger of n and `out.size`, that's at most 3w + 6n + 10, or 6w + 12n + 12 once both operands and `out` have 120 words or more. So half of a long n by n product needs 18n + 12, and the longer operand's length makes no difference. Reciprocals need `reciprocal_scratch_size(out.size)`, which is 9n + 32. Too little scratch, too large an `out` for `high`, a wrong size for `full`, or a divisor whose top word is zero is a caller's mistake, and panics.
 
 Running time depends on the operands' values, so don't use this package on secrets.
 
@@ -39,7 +39,7 @@ Running time depends on the operands' values, so don't use this package on secre
 | Up to 8,192 | A fast Fourier transform that wraps around, so that a middle third costs no more than a half | wrapped, fourier |
 | Between two transforms' sizes, and beyond the last | Mulders' splitting, tiles of one transform each, and Karatsuba's full and middle products, on top of those | band, karatsuba, middle |
 
-From 120 words on, a call first works out from the sizes what its methods would cost (plans, products and routes, in core/). It cuts the window in whichever way is cheapest, or takes its words from the whole product if that's cheaper still. `full` weighs the same cuts against Karatsuba's method.
+From 120 words on, a call first works out from the sizes what its methods would cost (plans, products and routes, in core/). It cuts the window in the cheapest way that suits its shape, or takes its words from the whole product if that's cheaper still. `full` weighs the same cuts against Karatsuba's method.
 
 The methods in floats are meant to be exact for all operands, and the last two sections say how far that's proved. They need a processor with a fused multiply-add, as arm64 has, and x86-64 since AVX2. Elsewhere, including Wasm and JavaScript, that's emulated, so expect operands of 12 words or more to be many times slower. Transforms are about a fifth faster if the scratch space starts on a 64-byte boundary.
 
@@ -69,21 +69,22 @@ To time them, run `stet build bench/main.stet -o tmp/bench && tmp/bench`. bench/
 | 16 | 125 ns | 98 ns | 56 ns | 82 ns | 97 ns |
 | 100 | 2.9 µs | 1.3 µs | 0.65 µs | 1.1 µs | 1.2 µs |
 | 1,000 | 114 µs | 15 µs | 14 µs | 14 µs | 25 µs |
-| 10,000 | 950 µs | 420 µs | 190 µs | 420 µs | 420 µs |
+| 10,000 | 950 µs | 300 µs | 190 µs | 420 µs | 420 µs |
 
 The package is meant for up to some tens of thousands of words. Its transforms stop at 8,192, so beyond that its time grows as with Karatsuba's method. **`big.Nat.mul` overtakes `full` at about 65,000 words,** and from about 100,000 it gives the whole product sooner than this package gives half of it. At a million words it's three times as fast.
 
-**On random words, no part of a product takes over a tenth more multiplications than `full` does,** and the operands' order makes no difference. Nor does `full` take over a tenth more than a window of every word. If an operand has fewer than 120 words, a window multiplies only the terms of its own columns and two more. Beyond that, what it saves depends on how its shape fits a transform. These cases save little or nothing:
+**On random words, no part of a product takes over a tenth more multiplications than `full` does,** and the operands' order makes no difference. Nor does `full` take over a tenth more than a window of every word. If an operand has fewer than 120 words, a window multiplies only the terms of its own columns and two more. Beyond that, what it saves depends on how its shape fits a transform. These are the cases that save least:
 - A low or high half that nearly fills a transform costs what the full product does, as at 500, 1,000 and 2,048 words. So do some longer halves, such as that of 50,000 words.
 - A wide window often costs just what the full product does.
+- Time follows the count only roughly, since digits take longer for theirs than a transform does. Of 7,600 random windows of 120 to 12,000 words, one in 300 took over 1.15 times as long as `full`, and the worst took 1.4 times. Those save almost none of its multiplications.
 - At a few words, a window that isn't a half or a middle third can be slower than the full product.
-- If a run of carries spans the whole product, as with all-ones operands, an exact window can cost several full products, and the worst that a search found is 5.6. So can an approximate window whose words are all ones or all zeros, unless it reaches the product's top. On random words, widening almost never happens.
+- If a run of carries spans the whole product, as with all-ones operands, an exact window can cost several full products, and searches have found between five and six. So can an approximate window whose words are all ones or all zeros, unless it reaches the product's top. On random words, widening almost never happens.
 - A reciprocal takes as long for a short divisor as for a long one. For a one-word divisor, `big.Nat`'s division is about 20 times as fast at 10,000 words of quotient, and 200 times at a million.
 
 ## What's proved
 For every call whose arguments are allowed:
 - No operation allocates, and every call ends.
-- The quoted scratch space is always enough, and nothing beyond it is changed. A quote for larger sizes covers smaller ones.
+- The quoted scratch space is always enough, and nothing beyond it is changed. A quote for larger sizes covers smaller ones, and the quotes keep to the figures above.
 - It can't panic, unless it runs out of stack or overflows one of its work counters. Recursion is only logarithmically deep, though that isn't proved.
 - `approximate_high` never widens.
 
@@ -92,7 +93,7 @@ The answers are proved outright if an operand has fewer than 12 words, or a reci
 - `reciprocal` and `reciprocal_by_full_products` give the true quotient, whatever the buffers held.
 - An approximation is never above the exact answer, and never further below it than its `max_error`.
 
-Those proofs cover all the rest of the way to an answer: the arithmetic on words, the column sums and their unrolled copies, Karatsuba's method, middle products, each way of splitting a band, the guard words, the search for a carry, and Newton's steps.
+Those proofs cover all the rest of the way to an answer: the arithmetic on words, the column sums and their unrolled copies, Karatsuba's method, middle products, each way of splitting a band, taking a window from the whole product, the guard words, the search for a carry, and Newton's steps.
 
 Within the methods in floats, these parts are proved. They stop a change that lets too long an operand through, but don't add up to a proof of either method.
 - Digits: if each product is split to the nearest, a batch fits its floats, a column's sum fits 63 bits, and the columns that are left out carry less than the bound.
@@ -103,6 +104,6 @@ Within the methods in floats, these parts are proved. They stop a change that le
 - **The two methods in floats, as wholes.** The prover can't show that a rounding is exact, so that leaves their arithmetic, and how they lay out and gather their digits. Each is compared with a plain model or `big.Nat`, including on the largest digits in the longest operands that it accepts. The norms are measured too, and so is the transform's rounding: for each root, for each kind of product, as an average that may grow by only about 2%, and on the loudest operands, which reach an eighth of the bound.
 - **The answers without that condition.** They're `tested claim`s in mulwindow.stet. The tests cover every window position for operand sizes up to 7 words, shapes around each change of method, runs of carries built to end at chosen words, quotients that are barely whole, and operands of up to 300,000 words. test/vectors.sh checks the built code, with and without AVX-512.
 - **That an approximation is seldom unsure,** that `approximate_window` and `approximate_reciprocal` skip the work of settling a close call, and that which answer an approximation gives doesn't depend on what the buffers held.
-- **The savings.** test/savings.sh checks the table of shares above. test/costs.sh checks all five calls on 10,000 random windows: that none takes over 1.1 times the multiplications of `full`, that `full` keeps as close to a window of every word, and that the operands' order doesn't matter. No test checks the times.
+- **The savings.** test/savings.sh checks the table of shares above. test/costs.sh checks all five calls on 10,000 random windows: that none takes over 1.1 times the multiplications of `full`, that `full` keeps as close to a window of every word, and that the operands' order doesn't matter. It checks the first two on the planned costs of eight million more, with shorter operands of up to two million words, and other tests check that a call costs what was planned. No test checks the times.
 
 core/ has one module for each method. The proofs' terms and lemmas are in numbers, columns, estimates, carries, reciprocals and quotients, which aren't compiled.
