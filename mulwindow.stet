@@ -70,7 +70,7 @@ pub fn low(edit out: [u64], a: [u64], b: [u64], edit scratch: [u64]) -> Work {
   var tally = Tally {}
   quoted = scratch_size(a.size, b.size, out.size)
   if routes.is_long(a.size, b.size, out.size) {
-    routes.low(edit out, a, b, edit scratch[..quoted], edit tally)
+    _ = routes.compute(:low, edit out, a, b, 0, edit scratch[..quoted], edit tally)
   } else {
     windows.low(edit out, a, b, edit scratch[..quoted], edit tally)
   }
@@ -91,7 +91,7 @@ pub fn window(edit out: [u64], a: [u64], b: [u64], start: Size, edit scratch: [u
   var tally = Tally {}
   quoted = scratch_size(a.size, b.size, out.size)
   if routes.is_long(a.size, b.size, out.size) {
-    routes.exact(edit out, a, b, start, edit scratch[..quoted], edit tally)
+    _ = routes.compute(:exact, edit out, a, b, start, edit scratch[..quoted], edit tally)
   } else {
     windows.exact(edit out, a, b, start, edit scratch[..quoted], edit tally)
   }
@@ -140,7 +140,7 @@ pub fn approximate_window(
   var tally = Tally {}
   quoted = scratch_size(a.size, b.size, out.size)
   is_exact = if routes.is_long(a.size, b.size, out.size) {
-    routes.approximate(edit out, a, b, start, edit scratch[..quoted], edit tally)
+    routes.compute(:approximate, edit out, a, b, start, edit scratch[..quoted], edit tally)
   } else {
     windows.approximate(edit out, a, b, start, edit scratch[..quoted], edit tally)
   }

@@ -4,14 +4,14 @@
 
 import random { Rng }
 import /core/products
-import /core/routes { Summer }
+import /core/routes { Call }
 
 const most_full_products = 1.1
 
 // `count` words of an m by n product, from `start` on.
 data Shape { m: Size, n: Size, start: Size, count: Size }
 
-data TooCostly { summer: Summer, shape: Shape, share: F64 }
+data TooCostly { call: Call, shape: Shape, share: F64 }
 data FullTooCostly { m: Size, n: Size, share: F64 }
 
 fn main() {
@@ -31,13 +31,13 @@ fn main() {
 fn check(shape: Shape) {
   Shape { m, n, start, count } = shape
   full_cost = products.plan(m, n, routes.scratch_size(m, n, m + n)).cost
-  for summer in Summer.all {
-    from = if summer is :low { 0 } else { start }
-    share = routes.plan(summer, m, n, from, count).cost / full_cost
-    if share > most_full_products { fail TooCostly { summer, shape, share } }
+  for call in [Call.low, :exact] {
+    from = if call is :low { 0 } else { start }
+    share = routes.plan(call, m, n, from, count).cost / full_cost
+    if share > most_full_products { fail TooCostly { call, shape, share } }
   }
 
-  share = full_cost / routes.plan(:estimate, m, n, 0, m + n).cost
+  share = full_cost / routes.plan(:exact, m, n, 0, m + n).cost
   if share > most_full_products { fail FullTooCostly { m, n, share } }
 }
 

@@ -5,7 +5,6 @@
 // A long window's quote is twice what its band needs. That leaves room for the product, beside the
 // scratch space that the product needs, unless the window is too small a part for that to pay.
 
-import hint
 import ./carries { is_exact, words_from }
 import ./direct { floats_were_right }
 import ./karatsuba
@@ -25,39 +24,13 @@ pub inline fn scratch_size(m: Size, n: Size, count: Size) -> Int {
   if is_long(m, n, count) { 2 * least } else { least }
 }
 
-// These three do for a long window what their namesakes in `windows` do. Inlined, they would slow
-// the calls on a few words.
+// A function in `windows`.
+pub type Call = low | exact | approximate
 
-pub fn low(edit out: [u64], a: [u64], b: [u64], edit scratch: [u64], edit tally: Tally) {
-  require is_long(a.size, b.size, out.size), scratch.size == scratch_size(a.size, b.size, out.size)
-  claim if floats_were_right() { is_exact(out, a, b, 0) }
-
-  hint.no_inline()
-  match plan(:low, a.size, b.size, 0, out.size).route {
-    :band(room) => windows.low(edit out, a, b, edit scratch[..room], edit tally)
-    :product => take_from_product(edit out, a, b, 0, edit scratch, edit tally)
-  }
-}
-
-pub fn exact(
-  edit out: [u64],
-  a: [u64],
-  b: [u64],
-  start: Size,
-  edit scratch: [u64],
-  edit tally: Tally,
-) {
-  require is_long(a.size, b.size, out.size), scratch.size == scratch_size(a.size, b.size, out.size)
-  claim if floats_were_right() { is_exact(out, a, b, start) }
-
-  hint.no_inline()
-  match plan(:estimate, a.size, b.size, start, out.size).route {
-    :band(room) => windows.exact(edit out, a, b, start, edit scratch[..room], edit tally)
-    :product => take_from_product(edit out, a, b, start, edit scratch, edit tally)
-  }
-}
-
-pub fn approximate(
+// Does what that function does, for a long window, and returns true if it's sure that `out` is
+// exact. The calls share this so that it isn't inlined, which would slow those on a few words.
+pub fn compute(
+  call: Call,
   edit out: [u64],
   a: [u64],
   b: [u64],
@@ -66,27 +39,33 @@ pub fn approximate(
   edit tally: Tally,
 ) -> Bool {
   require is_long(a.size, b.size, out.size), scratch.size == scratch_size(a.size, b.size, out.size)
+  require call is not :low or start == 0
+  claim result or call is :approximate
   claim if floats_were_right() {
     0 <= words_from(a, b, start) % weight(out.size) - value(out) <= Int(not result)
   }
 
-  claim if start + out.size >= a.size + b.size { tally.widenings == old tally.widenings }
-
-  hint.no_inline()
-  match plan(:estimate, a.size, b.size, start, out.size).route {
-    :band(room) => windows.approximate(edit out, a, b, start, edit scratch[..room], edit tally)
-    :product => {
-      take_from_product(edit out, a, b, start, edit scratch, edit tally)
-      true
-    }
+  claim if call is :approximate and start + out.size >= a.size + b.size {
+    tally.widenings == old tally.widenings
   }
+
+  :band(room) = plan(call, a.size, b.size, start, out.size).route else {
+    take_from_product(edit out, a, b, start, edit scratch, edit tally)
+    return true
+  }
+
+  match call {
+    :low => windows.low(edit out, a, b, edit scratch[..room], edit tally)
+    :exact => windows.exact(edit out, a, b, start, edit scratch[..room], edit tally)
+    :approximate =>
+      return windows.approximate(edit out, a, b, start, edit scratch[..room], edit tally)
+  }
+
+  true
 }
 
 // A band, with the words of scratch space to give it, or the whole product.
 pub type Route = band(Size) | product
-
-// The function in `windows` that would sum the band.
-pub type Summer = low | estimate
 
 spec fn is_possible(route: Route, m: Size, n: Size, start: Size, count: Size) -> Bool {
   match route {
@@ -103,7 +82,7 @@ inline fn has_product(m: Size, n: Size, start: Size, room: Int) -> Bool {
 pub data Plan { route: Route, cost: Cost }
 
 // The route to `count` words of a product from `start` on, and what it costs.
-pub fn plan(summer: Summer, a_size: Size, b_size: Size, start: Size, count: Size) -> Plan {
+pub fn plan(call: Call, a_size: Size, b_size: Size, start: Size, count: Size) -> Plan {
   require is_long(a_size, b_size, count), a_size + b_size <= 1 << 56
   require scratch_size(a_size, b_size, count) <= 1 << 56
   claim is_possible(result.route, a_size, b_size, start, count)
@@ -113,7 +92,7 @@ pub fn plan(summer: Summer, a_size: Size, b_size: Size, start: Size, count: Size
   // A method takes any transform that fits, even a half-empty one. So a band is sometimes cheaper
   // with less room, and is tried with both amounts.
   (least, quoted) = (windows.scratch_size(m, n, count), scratch_size(m, n, count))
-  var best = Plan { route: :band(least), cost: band_cost(summer, m, n, start, count, least) }
+  var best = Plan { route: :band(least), cost: band_cost(call, m, n, start, count, least) }
 
   // Planning takes time too, so it stops if no product could be a tenth cheaper. For each of their
   // words, the cheapest take 48.75 multiplications in digits, at 130 by 130, and 63 by transforms.
@@ -127,7 +106,7 @@ pub fn plan(summer: Summer, a_size: Size, b_size: Size, start: Size, count: Size
     return best
   }
 
-  roomy_cost = band_cost(summer, m, n, start, count, quoted)
+  roomy_cost = band_cost(call, m, n, start, count, quoted)
   if roomy_cost < best.cost { best = Plan { route: :band(quoted), cost: roomy_cost } }
   if not has_product(m, n, start, quoted) { return best }
 
@@ -142,19 +121,12 @@ pub fn plan(summer: Summer, a_size: Size, b_size: Size, start: Size, count: Size
   }
 }
 
-inline fn band_cost(
-  summer: Summer,
-  m: Size,
-  n: Size,
-  start: Size,
-  count: Size,
-  room: Size,
-) -> Cost {
+inline fn band_cost(call: Call, m: Size, n: Size, start: Size, count: Size, room: Size) -> Cost {
   require m + n <= 1 << 56, room >= windows.scratch_size(m, n, count)
 
-  match summer {
+  match call {
     :low => windows.low_cost(m, n, count, room)
-    :estimate => windows.estimate_cost(m, n, start, count, room)
+    :exact | :approximate => windows.estimate_cost(m, n, start, count, room)
   }
 }
 

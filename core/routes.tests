@@ -11,7 +11,7 @@ test "a long window costs what was planned" {
     var out = List.filled(rng.between(120, a.size + b.size), junk)
     var scratch = List.filled(scratch_size(a.size, b.size, out.size), junk)
     work = mulwindow.window(edit out, a, b, start, edit scratch)
-    expect plan(:estimate, a.size, b.size, start, out.size).cost == F64(work.multiplications)
+    expect plan(:exact, a.size, b.size, start, out.size).cost == F64(work.multiplications)
 
     low_work = mulwindow.low(edit out, a, b, edit scratch)
     expect plan(:low, a.size, b.size, 0, out.size).cost == F64(low_work.multiplications)
@@ -25,7 +25,7 @@ test "words that are taken from the product are exact, with zeros past its end" 
   b = operand(edit rng, pattern, 130)
   product = model.product(a, b)
   for (start, count) in [(0, 250), (0, 270), (0, 300), (3, 260), (20, 250), (20, 290)] {
-    expect plan(:estimate, a.size, b.size, start, count).route == :product
+    expect plan(:exact, a.size, b.size, start, count).route == :product
     var out = List.filled(count, junk)
     var scratch = List.filled(scratch_size(a.size, b.size, count), junk)
     _ = mulwindow.window(edit out, a, b, start, edit scratch)
