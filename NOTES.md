@@ -11,6 +11,9 @@ None.
 5. No operation allocates.
 6. An answer doesn't depend on what the output or the scratch space held before.
 7. On random words, no part of a product takes over a tenth more multiplications than the whole of it.
+8. The quotient times the divisor, plus the remainder, is the dividend, and the remainder is less than the divisor. Either one alone is the same as with the other, prepared or not.
+9. Dividing doesn't change a prepared divisor. Even with one that was altered, a call ends, and writes only to its outputs and quoted scratch space.
+10. On random words, no division takes more than 5P + 100 multiplications, where P is those of `full` for the quotient's size by the divisor's.
 
 ## Other rules that a user would notice
 - An approximate window never wraps around from zero to all ones. Where a missing carry could do that, `approximate_window` widens as `window` does, and returns the exact words. `approximate_high` never widens.
@@ -24,3 +27,7 @@ None.
 - The sizes that matter are up to some tens of thousands of words. Longer numbers have to work, but `big.Nat` may be faster.
 - A half that fills a transform may cost what the full product does.
 - The two methods in floats needn't be proved, and may be slow where they're emulated, so long as README.md says both.
+- On random words, no division is more than a fifth slower than `big.Nat`'s, and long ones are several times faster.
+- The quotient alone doesn't pay for the remainder. If it's much shorter than the divisor, its cost doesn't grow with the divisor's length.
+- A dividend that's at or near a multiple of the divisor may cost more.
+- The space for dividing, for preparing and for a prepared divisor is quoted from the divisor's size alone, and is at most proportional to it. A quote for a longer divisor covers a shorter one.
