@@ -16,7 +16,7 @@ import ./quotients { is_answer, is_fraction, is_shifted, leads_at }
 import ./reciprocals { is_reciprocal, is_residual, is_step }
 import ./unrolled
 import ./windows
-import ./words { Tally }
+import ./words { Tally, leading_bit }
 
 // How a step multiplies. Full products are only there to measure what the windows save.
 pub type Products = windows | full
@@ -91,13 +91,6 @@ pub inline fn approximate(
   proof quotients.cannot_grow(out, divisor)
 
   is_sure or words.is_all_ones(out)
-}
-
-inline fn leading_bit(word: u64) -> Int {
-  require word != 0
-  claim 0 <= result < 64, 1 << result <= word < 2 * (1 << result)
-
-  word.bit_width() - 1
 }
 
 // Y has as many bits beneath the answer as the divisor's top word has beneath its leading one,

@@ -253,3 +253,17 @@ pub fn has_top_bit(word: u64) -> Bool {
 
   word >> 63 == 1
 }
+
+pub inline fn leading_bit(word: u64) -> Int {
+  require word != 0
+  claim 0 <= result < 64, 1 << result <= word < 2 * (1 << result)
+
+  word.bit_width() - 1
+}
+
+// The 64 bits of two words that end with bit `shift` of the upper one.
+pub inline fn bits_through(low: u64, high: u64, shift: Int) -> u64 {
+  require 0 <= shift < 64
+
+  (high <<% (63 - shift)) | ((low >> 1) >> shift)
+}

@@ -119,3 +119,16 @@ pub fn divisor(edit rng: Rng, pattern: Pattern, size: Size) -> List<u64> {
   words[size - 1] = (words[size - 1] | (u64(1) << 63)) >> shift
   words
 }
+
+pub data Division { quotient: List<u64>, remainder: List<u64> }
+
+// Each has as many words as the package gives it.
+pub fn division(dividend: [u64], by: [u64]) -> Division {
+  exact = Nat.from_limbs(dividend).long_div_rem(Nat.from_limbs(by)) else panic("it's by zero")
+  size = if dividend.size < by.size { 0 } else { dividend.size - by.size + 1 }
+  expect exact.quotient.limbs.size <= size
+  Division {
+    quotient: words_of(exact.quotient.limbs, 0, size),
+    remainder: words_of(exact.remainder.limbs, 0, by.size),
+  }
+}
