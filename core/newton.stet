@@ -93,6 +93,17 @@ pub inline fn approximate(
   is_sure or words.is_all_ones(out)
 }
 
+// Two words of Y, for a divisor that starts with these three, whose leading one is bit `shift`.
+pub inline fn two_words(top: [u64; 3], shift: Int, edit tally: Tally) -> [u64; 2] {
+  require 0 <= shift < 64
+
+  var fraction = [u64(0); 2], y = [u64(0); 2]
+  shift_down(edit fraction, top, shift)
+  estimate_unrolled<2>(edit y, fraction)
+  tally.count(unrolled_multiplications[2])
+  y
+}
+
 // Y has as many bits beneath the answer as the divisor's top word has beneath its leading one,
 // which is bit `shift`. Those guard the answer from Y's error. If they're too few, so does another
 // word.

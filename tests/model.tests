@@ -132,3 +132,19 @@ pub fn division(dividend: [u64], by: [u64]) -> Division {
     remainder: words_of(exact.remainder.limbs, 0, by.size),
   }
 }
+
+// Dividends of `size` words that are at or near a multiple of `by`, and so are close calls.
+pub fn near_multiples(edit rng: Rng, pattern: Pattern, size: Size, by: [u64]) -> List<List<u64>> {
+  (d, one) = (Nat.from_limbs(by), Nat.from_u64(1))
+  multiple = d.mul(Nat.from_limbs(division(operand(edit rng, pattern, size), by).quotient))
+
+  // This is a little too small to show in a guess's guard bits, or a little too large.
+  offset = d.shr(rng.between(56, 68))
+  [
+    multiple,
+    multiple.add(one),
+    multiple.add(offset),
+    multiple.checked_sub(one) else one,
+    multiple.checked_sub(offset) else one,
+  ].map(dividend => words_of(dividend.limbs, 0, size))
+}
