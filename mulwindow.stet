@@ -1,4 +1,4 @@
-// Computes just the words of a long product that a caller needs.
+// Computes just the words of a long product that a caller needs, and divides with their help.
 //
 // A number is a slice of 64-bit words with the lowest first, and may have zeros at the top or no
 // words at all. The size of `out` says how many words are wanted. What `out` and `scratch` hold
@@ -15,6 +15,7 @@ must only panic explicitly
 
 import ./core/carries
 import ./core/direct { floats_were_right }
+import ./core/division
 import ./core/newton
 import ./core/numbers
 import ./core/products
@@ -230,6 +231,68 @@ pub fn reciprocal_by_full_products(edit out: [u64], divisor: [u64], edit scratch
   work_of(tally)
 }
 
+// The words of scratch space that are enough to divide any dividend, by a divisor up to this size.
+pub fn division_scratch_size(divisor_size: Size) -> Int { division.scratch_size(divisor_size) }
+
+// How many words a quotient has. A remainder has as many as the divisor.
+pub fn quotient_size(dividend_size: Size, divisor_size: Size) -> Int {
+  max(dividend_size - divisor_size + 1, 0)
+}
+
+// Sets both answers of a division, whose quotient is rounded down. Here and in the calls below, the
+// divisor's top word mustn't be zero.
+pub fn divide(
+  edit quotient: [u64],
+  edit remainder: [u64],
+  dividend: [u64],
+  divisor: [u64],
+  edit scratch: [u64],
+) -> Work {
+  require divisor.size > 0, divisor[divisor.size - 1] != 0
+  require quotient.size == quotient_size(dividend.size, divisor.size), remainder.size == divisor.size
+  require scratch.size >= division_scratch_size(divisor.size)
+  tested claim is_division(quotient, remainder, dividend, divisor)
+  claim never allocates
+  claim terminates
+  claim is_untouched_from(division_scratch_size(divisor.size), old scratch, scratch)
+
+  var tally = Tally {}
+  quoted = division_scratch_size(divisor.size)
+  division.divide(edit quotient, edit remainder, dividend, divisor, edit scratch[..quoted], edit tally)
+  work_of(tally)
+}
+
+// Sets `out` to just the quotient.
+pub fn quotient(edit out: [u64], dividend: [u64], divisor: [u64], edit scratch: [u64]) -> Work {
+  require divisor.size > 0, divisor[divisor.size - 1] != 0
+  require out.size == quotient_size(dividend.size, divisor.size)
+  require scratch.size >= division_scratch_size(divisor.size)
+  tested claim value(out) == quotient_of(dividend, divisor)
+  claim never allocates
+  claim terminates
+  claim is_untouched_from(division_scratch_size(divisor.size), old scratch, scratch)
+
+  var tally = Tally {}, unwanted = [u64(0); 0]
+  quoted = division_scratch_size(divisor.size)
+  division.divide(edit out, edit unwanted, dividend, divisor, edit scratch[..quoted], edit tally)
+  work_of(tally)
+}
+
+// Sets `out` to just the remainder.
+pub fn remainder(edit out: [u64], dividend: [u64], divisor: [u64], edit scratch: [u64]) -> Work {
+  require divisor.size > 0, divisor[divisor.size - 1] != 0
+  require out.size == divisor.size, scratch.size >= division_scratch_size(divisor.size)
+  tested claim value(out) == remainder_of(dividend, divisor)
+  claim never allocates
+  claim terminates
+  claim is_untouched_from(division_scratch_size(divisor.size), old scratch, scratch)
+
+  var tally = Tally {}, unwanted = [u64(0); 0]
+  quoted = division_scratch_size(divisor.size)
+  division.divide(edit unwanted, edit out, dividend, divisor, edit scratch[..quoted], edit tally)
+  work_of(tally)
+}
+
 fn work_of(tally: Tally) -> Work {
   Work { multiplications: tally.multiplications, widenings: tally.widenings }
 }
@@ -252,6 +315,19 @@ pub spec fn product_words(a: [u64], b: [u64], start: Int, count: Int) -> Int {
 
 pub spec fn reciprocal_words(divisor: [u64], count: Int) -> Int {
   if value(divisor) == 0 { 0 } else { (weight(divisor.size + count - 1) - 1) / value(divisor) }
+}
+
+pub spec fn is_division(quotient: [u64], remainder: [u64], dividend: [u64], divisor: [u64]) -> Bool {
+  value(quotient) * value(divisor) + value(remainder) == value(dividend)
+    and value(remainder) < value(divisor)
+}
+
+pub spec fn quotient_of(dividend: [u64], divisor: [u64]) -> Int {
+  if value(divisor) == 0 { 0 } else { value(dividend) / value(divisor) }
+}
+
+pub spec fn remainder_of(dividend: [u64], divisor: [u64]) -> Int {
+  if value(divisor) == 0 { 0 } else { value(dividend) % value(divisor) }
 }
 
 pub spec fn is_untouched_from(start: Int, before: [u64], after: [u64]) -> Bool {

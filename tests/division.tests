@@ -1,0 +1,130 @@
+import big { Nat }
+import mulwindow
+import random
+import sim
+import tasks
+import ./model { Division, Length, Pattern, junk, ones, operand }
+
+fn scratch_for(divisor: [u64]) -> List<u64> {
+  List.filled(mulwindow.division_scratch_size(divisor.size), junk)
+}
+
+// Each call starts with junk in its outputs, and in just its quoted space.
+fn expect_answers(dividend: [u64], divisor: [u64], exact: Division) {
+  expect mulwindow.quotient_size(dividend.size, divisor.size) == exact.quotient.size
+  var quotient = List.filled(exact.quotient.size, junk), remainder = List.filled(divisor.size, junk)
+  var scratch = scratch_for(divisor)
+  _ = mulwindow.divide(edit quotient, edit remainder, dividend, divisor, edit scratch)
+  expect Division { quotient, remainder } == exact
+
+  quotient.fill(junk)
+  scratch.fill(junk)
+  _ = mulwindow.quotient(edit quotient, dividend, divisor, edit scratch)
+  remainder.fill(junk)
+  scratch.fill(junk)
+  _ = mulwindow.remainder(edit remainder, dividend, divisor, edit scratch)
+  expect Division { quotient, remainder } == exact
+}
+
+fn check(dividend: [u64], divisor: [u64]) {
+  expect_answers(dividend, divisor, model.division(dividend, divisor))
+}
+
+fn zeros(count: Size) -> List<u64> { List.filled(count, 0) }
+
+fn less_one(x: [u64]) -> List<u64> {
+  less = Nat.from_limbs(x).checked_sub(Nat.from_u64(1)) else panic("it's zero")
+  model.words_of(less.limbs, 0, x.size)
+}
+
+test "a few words by a few" {
+  expect_answers([7, 5, 3], [1, 1], Division { quotient: [2, 3], remainder: [5, 0] })
+  tenth: List<u64> = [0x9999_9999_9999_9999, 0x1999_9999_9999_9999, 0]
+  expect_answers([0, 0, 1], [10], Division { quotient: tenth, remainder: [6] })
+  expect_answers([0, 0, 0, 1], [1, 0, 1], Division { quotient: [ones, 0], remainder: [1, ones, 0] })
+}
+
+test "a dividend that's less than the divisor is the remainder" {
+  expect_answers([9], [0, 0, 4], Division { quotient: [], remainder: [9, 0, 0] })
+  expect_answers([], [3], Division { quotient: [], remainder: [0] })
+  expect_answers([5, 0, 0], [6, 1], Division { quotient: [0, 0], remainder: [5, 0] })
+}
+
+test "2,000 all-ones words by 1,000, and one less" {
+  (dividend, divisor) = (List.filled(2000, ones), List.filled(1000, ones))
+  exact = Division { quotient: [u64(1)] + zeros(999) + [1], remainder: zeros(1000) }
+  expect_answers(dividend, divisor, exact)
+
+  remainder = [ones - 1] + List.filled(999, ones)
+  expect_answers(less_one(dividend), divisor, Division { quotient: zeros(1000) + [1], remainder })
+}
+
+test "a multiple of a long divisor, and one less" {
+  var rng = random.new(42)
+  (q_size, d_size, top) = each((10, 10_000, rng.next()), (3000, 700, 1))
+  q = operand(edit rng, :noise, q_size)
+  d = operand(edit rng, :noise, d_size - 1) + [top]
+  product = model.words_of(Nat.from_limbs(q).mul(Nat.from_limbs(d)).limbs, 0, q_size + d_size)
+  expect_answers(product, d, Division { quotient: q + [0], remainder: zeros(d_size) })
+  less = Division { quotient: less_one(q) + [0], remainder: less_one(d) }
+  expect_answers(less_one(product), d, less)
+}
+
+test "every small shape, on ordinary dividends and close calls" {
+  var rng = random.new(43)
+  pattern = each(Pattern.all)
+  for n in 1..=8 {
+    for m in 0..=2 * n + 3 {
+      divisor = model.divisor(edit rng, pattern, n)
+      check(operand(edit rng, pattern, m), divisor)
+      for near in model.near_multiples(edit rng, pattern, m, divisor) { check(near, divisor) }
+    }
+  }
+}
+
+test "any division agrees with the standard library's" (
+  more_words: Length,
+  size: Length,
+  pattern: Pattern,
+  divisor_pattern: Pattern,
+  seed: u32,
+) {
+  var rng = random.new(seed)
+  divisor = model.divisor(edit rng, divisor_pattern, more_words + 1)
+  check(operand(edit rng, pattern, divisor.size + size), divisor)
+  check(
+    model.near_multiples(edit rng, pattern, divisor.size + size, divisor)[rng.below(5)],
+    divisor,
+  )
+}
+
+type Answer = both | quotient | remainder
+
+// Whether dividing (7, 5, 3) panics, given outputs and scratch space of these sizes.
+fn is_refused(answer: Answer, divisor: [u64], q_size: Size, r_size: Size, room: Size) -> Bool {
+  sim.allow_panics(1)
+  _ = tasks.isolated(() => {
+    var q = zeros(q_size), r = zeros(r_size), scratch = zeros(room)
+    match answer {
+      :both => mulwindow.divide(edit q, edit r, [7, 5, 3], divisor, edit scratch)
+      :quotient => mulwindow.quotient(edit q, [7, 5, 3], divisor, edit scratch)
+      :remainder => mulwindow.remainder(edit r, [7, 5, 3], divisor, edit scratch)
+    }
+  }) catch _ {
+    return true
+  }
+
+  false
+}
+
+test "a caller's mistake panics" {
+  answer = each(Answer.all)
+  quote = mulwindow.division_scratch_size(2)
+  expect not is_refused(answer, [1, 1], 2, 2, quote)
+  expect is_refused(answer, [5, 0], 2, 2, quote) and is_refused(answer, [], 4, 0, quote)
+  expect is_refused(answer, [1, 1], 2, 2, quote - 1)
+  for size in [0, 1, 3] {
+    expect is_refused(answer, [1, 1], size, 2, quote) == (answer is not :remainder)
+    expect is_refused(answer, [1, 1], 2, size, quote) == (answer is not :quotient)
+  }
+}
