@@ -21,6 +21,19 @@ pub fn divide(
   require quotient.is_empty() or quotient.size == dividend.size - divisor.size + 1
 
   head = head_of(divisor, edit tally)
+  take_steps(edit quotient, edit remainder, dividend, divisor, head, edit tally)
+}
+
+inline fn take_steps(
+  edit quotient: [u64],
+  edit remainder: [u64],
+  dividend: [u64],
+  divisor: [u64],
+  head: Head,
+  edit tally: Tally,
+) {
+  require 2 <= divisor.size <= dividend.size, remainder.size == divisor.size
+  require quotient.is_empty() or quotient.size == dividend.size - divisor.size + 1
 
   // The quotient's top word is often zero, and then takes no step.
   top = dividend.size - divisor.size
@@ -34,6 +47,65 @@ pub fn divide(
     if not quotient.is_empty() { quotient[i] = word }
     tally.count(guess_cost + divisor.size)
   }
+}
+
+// Sets just `quotient`, with a divisor's worth of scratch space.
+pub inline fn quotient_alone(
+  edit quotient: [u64],
+  dividend: [u64],
+  divisor: [u64],
+  edit scratch: [u64],
+  edit tally: Tally,
+) {
+  require 2 <= divisor.size <= dividend.size, divisor[divisor.size - 1] != 0
+  require quotient.size == dividend.size - divisor.size + 1, scratch.size == divisor.size
+
+  if divisor.size > last_row_size {
+    if try_short_rows(edit quotient, edit scratch, dividend, divisor, edit tally) { return }
+    tally.widenings += 1
+  }
+
+  divide(edit quotient, edit scratch, dividend, divisor, edit tally)
+}
+
+// The divisor's top word may be as small as 1, and what's left out of a row reaches the lowest of
+// these. So one more word keeps close calls rare.
+const last_row_size = 3
+
+// Sets `quotient`, but leaves out the terms below column `first`, which can seldom change it. So
+// each of the last rows is a word shorter than the one before. Returns false on a close call.
+fn try_short_rows(
+  edit quotient: [u64],
+  edit rest: [u64],
+  dividend: [u64],
+  divisor: [u64],
+  edit tally: Tally,
+) -> Bool {
+  require last_row_size < divisor.size <= dividend.size, divisor[divisor.size - 1] != 0
+  require quotient.size == dividend.size - divisor.size + 1, rest.size == divisor.size
+
+  head = head_of(divisor, edit tally)
+  first = divisor.size - last_row_size
+  short_rows = min(first, quotient.size - 1)
+  skipped = first - short_rows
+  take_steps(
+    edit quotient[short_rows..],
+    edit rest[skipped..],
+    dividend[first..],
+    divisor[skipped..],
+    head,
+    edit tally,
+  )
+
+  for i in reverse 0..short_rows {
+    from = first - i
+    if not words.is_less(rest[from..], divisor[from..]) { return false }
+    quotient[i] = step(edit rest[from..], rest[from - 1], divisor[from..], head)
+    tally.count(guess_cost + divisor.size - from)
+  }
+
+  // Each row has left out less than one unit of this word, and what remains has to cover them all.
+  rest[first + 1] > u64(short_rows) or rest[first + 2] != 0
 }
 
 // What a guess needs to know of the divisor. Its leading one is bit `shift` of its top word, and

@@ -11,6 +11,11 @@ fn check(dividend: [u64], divisor: [u64]) {
   remainder.fill(junk)
   divide(edit quotient[..0], edit remainder, dividend, divisor, edit tally)
   expect remainder == exact.remainder
+
+  quotient.fill(junk)
+  remainder.fill(junk)
+  quotient_alone(edit quotient, dividend, divisor, edit remainder, edit tally)
+  expect quotient == exact.quotient
 }
 
 test "every three extreme words by two" {

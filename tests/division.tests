@@ -1,5 +1,5 @@
 import big { Nat }
-import mulwindow
+import mulwindow { Work }
 import random
 import sim
 import tasks
@@ -127,4 +127,51 @@ test "a caller's mistake panics" {
     expect is_refused(answer, [1, 1], size, 2, quote) == (answer is not :remainder)
     expect is_refused(answer, [1, 1], 2, size, quote) == (answer is not :quotient)
   }
+}
+
+// What each answer costs.
+data Costs { both: Work, quotient: Work, remainder: Work }
+
+fn costs(dividend: [u64], divisor: [u64]) -> Costs {
+  var q = zeros(mulwindow.quotient_size(dividend.size, divisor.size)), r = zeros(divisor.size)
+  var scratch = scratch_for(divisor)
+  Costs {
+    both: mulwindow.divide(edit q, edit r, dividend, divisor, edit scratch),
+    quotient: mulwindow.quotient(edit q, dividend, divisor, edit scratch),
+    remainder: mulwindow.remainder(edit r, dividend, divisor, edit scratch),
+  }
+}
+
+fn random_costs(m: Size, n: Size) -> Costs {
+  var rng = random.new(44)
+  costs(operand(edit rng, :noise, m), operand(edit rng, :noise, n))
+}
+
+test "a one-word divisor and a short quotient are cheap" {
+  expect random_costs(10_000, 1).both.multiplications <= 50_100
+  expect random_costs(10_009, 10_000).quotient.multiplications <= 1000
+}
+
+test "the quotient alone costs less than both answers, and ordinary words need no widening" {
+  n = each(4, 5, 9, 20, 50, 130)
+  work = random_costs(n + each(1, 5, n, 4 * n), n)
+  expect work.quotient.multiplications < work.both.multiplications
+  expect work.quotient.widenings == 0 and work.both.widenings == 0 and work.remainder == work.both
+}
+
+test "a short quotient costs the same however long the divisor is" {
+  var rng = random.new(45)
+  size = each(1, 2, 10, 40, 150)
+  dividend = operand(edit rng, :noise, 2000 + size - 1)
+  divisor = operand(edit rng, :noise, 2000)
+  skipped = 2000 - (3 * size + 1)
+  expect costs(dividend, divisor).quotient
+    == costs(dividend[skipped..], divisor[skipped..]).quotient
+}
+
+test "the quotient alone widens when the dividend is just below a multiple" {
+  var rng = random.new(46)
+  n = each(5, 100)
+  (q, d) = (operand(edit rng, :noise, n), operand(edit rng, :noise, n))
+  expect costs(less_one(model.product(q, d)), d).quotient.widenings == 1
 }
