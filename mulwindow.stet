@@ -249,7 +249,8 @@ pub fn divide(
   edit scratch: [u64],
 ) -> Work {
   require divisor.size > 0, divisor[divisor.size - 1] != 0
-  require quotient.size == quotient_size(dividend.size, divisor.size), remainder.size == divisor.size
+  require quotient.size == quotient_size(dividend.size, divisor.size),
+    remainder.size == divisor.size
   require scratch.size >= division_scratch_size(divisor.size)
   tested claim is_division(quotient, remainder, dividend, divisor)
   claim never allocates
@@ -258,7 +259,14 @@ pub fn divide(
 
   var tally = Tally {}
   quoted = division_scratch_size(divisor.size)
-  division.divide(edit quotient, edit remainder, dividend, divisor, edit scratch[..quoted], edit tally)
+  division.divide(
+    edit quotient,
+    edit remainder,
+    dividend,
+    divisor,
+    edit scratch[..quoted],
+    edit tally,
+  )
   work_of(tally)
 }
 
@@ -317,7 +325,12 @@ pub spec fn reciprocal_words(divisor: [u64], count: Int) -> Int {
   if value(divisor) == 0 { 0 } else { (weight(divisor.size + count - 1) - 1) / value(divisor) }
 }
 
-pub spec fn is_division(quotient: [u64], remainder: [u64], dividend: [u64], divisor: [u64]) -> Bool {
+pub spec fn is_division(
+  quotient: [u64],
+  remainder: [u64],
+  dividend: [u64],
+  divisor: [u64],
+) -> Bool {
   value(quotient) * value(divisor) + value(remainder) == value(dividend)
     and value(remainder) < value(divisor)
 }

@@ -160,6 +160,18 @@ pub fn subtract(edit total: [u64], x: [u64]) -> u64 {
   last_borrow
 }
 
+// Sets `out` to x less what it held, and returns the borrow.
+pub fn subtract_from(edit out: [u64], x: [u64]) -> u64 {
+  require x.size == out.size
+
+  var borrow: u64 = 0
+  for i in 0..out.size {
+    (out[i], borrow) = subtract_with_borrow(x[i], out[i], borrow)
+  }
+
+  borrow
+}
+
 // Sets `out` to x + y, and returns the carry.
 pub fn set_sum(edit out: [u64], x: [u64], y: [u64]) -> u64 {
   require x.size == out.size, y.size == out.size

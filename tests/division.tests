@@ -175,3 +175,19 @@ test "the quotient alone widens when the dividend is just below a multiple" {
   (q, d) = (operand(edit rng, :noise, n), operand(edit rng, :noise, n))
   expect costs(less_one(model.product(q, d)), d).quotient.widenings == 1
 }
+
+test "both answers for 2,000 words by 1,000 take under four full products" {
+  expect random_costs(2000, 1000).both.multiplications <= 560_000
+}
+
+test "shapes around each change of method" {
+  var rng = random.new(48)
+  pattern = each(Pattern.all)
+  n = each(3, 4, 23, 24, 25, 117, 118, 120, 256)
+  for size in [11, 12, 31, 32, n / 2, n / 2 + 1, n + 1, n + 2, 2 * n + 2] {
+    divisor = model.divisor(edit rng, pattern, n)
+    m = n + size - 1
+    check(operand(edit rng, pattern, m), divisor)
+    check(model.near_multiples(edit rng, pattern, m, divisor)[rng.below(5)], divisor)
+  }
+}
