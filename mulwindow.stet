@@ -231,7 +231,8 @@ pub fn reciprocal_by_full_products(edit out: [u64], divisor: [u64], edit scratch
   work_of(tally)
 }
 
-// The words of scratch space that are enough to divide any dividend, by a divisor up to this size.
+// The words of scratch space that are enough to prepare a divisor up to this size, or to divide any
+// dividend by one.
 pub fn division_scratch_size(divisor_size: Size) -> Int { division.scratch_size(divisor_size) }
 
 // How many words a quotient has. A remainder has as many as the divisor.
@@ -264,6 +265,7 @@ pub fn divide(
     edit remainder,
     dividend,
     divisor,
+    [],
     edit scratch[..quoted],
     edit tally,
   )
@@ -282,7 +284,15 @@ pub fn quotient(edit out: [u64], dividend: [u64], divisor: [u64], edit scratch: 
 
   var tally = Tally {}, unwanted = [u64(0); 0]
   quoted = division_scratch_size(divisor.size)
-  division.divide(edit out, edit unwanted, dividend, divisor, edit scratch[..quoted], edit tally)
+  division.divide(
+    edit out,
+    edit unwanted,
+    dividend,
+    divisor,
+    [],
+    edit scratch[..quoted],
+    edit tally,
+  )
   work_of(tally)
 }
 
@@ -297,7 +307,145 @@ pub fn remainder(edit out: [u64], dividend: [u64], divisor: [u64], edit scratch:
 
   var tally = Tally {}, unwanted = [u64(0); 0]
   quoted = division_scratch_size(divisor.size)
-  division.divide(edit unwanted, edit out, dividend, divisor, edit scratch[..quoted], edit tally)
+  division.divide(
+    edit unwanted,
+    edit out,
+    dividend,
+    divisor,
+    [],
+    edit scratch[..quoted],
+    edit tally,
+  )
+  work_of(tally)
+}
+
+// The words that are enough to hold a prepared divisor up to this size.
+pub fn prepared_size(divisor_size: Size) -> Int { division.prepared_size(divisor_size) }
+
+// Puts a copy of the divisor and its reciprocal in `prepared`, for the three calls below. Those
+// only read it. If it's altered, they may panic or give a wrong answer.
+pub fn prepare(edit prepared: [u64], divisor: [u64], edit scratch: [u64]) -> Work {
+  require divisor.size > 0, divisor[divisor.size - 1] != 0
+  require prepared.size >= prepared_size(divisor.size)
+  require scratch.size >= division_scratch_size(divisor.size)
+  claim has_divisor(prepared) and divisor_in(prepared) == divisor
+  tested claim is_prepared(prepared)
+  claim never allocates
+  claim terminates
+  claim is_untouched_from(prepared_size(divisor.size), old prepared, prepared)
+  claim is_untouched_from(division_scratch_size(divisor.size), old scratch, scratch)
+
+  var tally = Tally {}
+  (size, quoted) = (prepared_size(divisor.size), division_scratch_size(divisor.size))
+  division.prepare(edit prepared[..size], divisor, edit scratch[..quoted], edit tally)
+  work_of(tally)
+}
+
+// Whether `prepared` has the form of a prepared divisor. Its reciprocal isn't checked.
+pub fn has_divisor(prepared: [u64]) -> Bool { division.has_divisor(prepared) }
+
+// The divisor that was prepared.
+pub fn divisor_in(prepared: [u64]) -> [u64] {
+  require has_divisor(prepared)
+
+  division.divisor_in(prepared)
+}
+
+// Like `divide`.
+pub fn divide_prepared(
+  edit quotient: [u64],
+  edit remainder: [u64],
+  dividend: [u64],
+  prepared: [u64],
+  edit scratch: [u64],
+) -> Work {
+  require has_divisor(prepared), remainder.size == divisor_in(prepared).size
+  require quotient.size == quotient_size(dividend.size, divisor_in(prepared).size)
+  require scratch.size >= division_scratch_size(divisor_in(prepared).size)
+  tested claim if is_prepared(prepared) {
+    is_division(quotient, remainder, dividend, divisor_in(prepared))
+  }
+
+  claim never allocates
+  claim terminates
+  claim is_untouched_from(division_scratch_size(divisor_in(prepared).size), old scratch, scratch)
+
+  var tally = Tally {}
+  (divisor, inverses) = (divisor_in(prepared), division.inverses_in(prepared))
+  quoted = division_scratch_size(divisor.size)
+  division.divide(
+    edit quotient,
+    edit remainder,
+    dividend,
+    divisor,
+    inverses,
+    edit scratch[..quoted],
+    edit tally,
+  )
+  work_of(tally)
+}
+
+// Like `quotient`.
+pub fn quotient_prepared(
+  edit out: [u64],
+  dividend: [u64],
+  prepared: [u64],
+  edit scratch: [u64],
+) -> Work {
+  require has_divisor(prepared), out.size == quotient_size(dividend.size, divisor_in(prepared).size)
+  require scratch.size >= division_scratch_size(divisor_in(prepared).size)
+  tested claim if is_prepared(prepared) {
+    value(out) == quotient_of(dividend, divisor_in(prepared))
+  }
+
+  claim never allocates
+  claim terminates
+  claim is_untouched_from(division_scratch_size(divisor_in(prepared).size), old scratch, scratch)
+
+  var tally = Tally {}, unwanted = [u64(0); 0]
+  (divisor, inverses) = (divisor_in(prepared), division.inverses_in(prepared))
+  quoted = division_scratch_size(divisor.size)
+  division.divide(
+    edit out,
+    edit unwanted,
+    dividend,
+    divisor,
+    inverses,
+    edit scratch[..quoted],
+    edit tally,
+  )
+  work_of(tally)
+}
+
+// Like `remainder`.
+pub fn remainder_prepared(
+  edit out: [u64],
+  dividend: [u64],
+  prepared: [u64],
+  edit scratch: [u64],
+) -> Work {
+  require has_divisor(prepared), out.size == divisor_in(prepared).size
+  require scratch.size >= division_scratch_size(divisor_in(prepared).size)
+  tested claim if is_prepared(prepared) {
+    value(out) == remainder_of(dividend, divisor_in(prepared))
+  }
+
+  claim never allocates
+  claim terminates
+  claim is_untouched_from(division_scratch_size(divisor_in(prepared).size), old scratch, scratch)
+
+  var tally = Tally {}, unwanted = [u64(0); 0]
+  (divisor, inverses) = (divisor_in(prepared), division.inverses_in(prepared))
+  quoted = division_scratch_size(divisor.size)
+  division.divide(
+    edit unwanted,
+    edit out,
+    dividend,
+    divisor,
+    inverses,
+    edit scratch[..quoted],
+    edit tally,
+  )
   work_of(tally)
 }
 
@@ -341,6 +489,13 @@ pub spec fn quotient_of(dividend: [u64], divisor: [u64]) -> Int {
 
 pub spec fn remainder_of(dividend: [u64], divisor: [u64]) -> Int {
   if value(divisor) == 0 { 0 } else { value(dividend) % value(divisor) }
+}
+
+// Whether `prepared` has a divisor and its true reciprocal.
+pub spec fn is_prepared(prepared: [u64]) -> Bool {
+  prepared.size <= 1 << 56
+    and has_divisor(prepared)
+    and division.are_inverses(division.inverses_in(prepared), divisor_in(prepared))
 }
 
 pub spec fn is_untouched_from(start: Int, before: [u64], after: [u64]) -> Bool {

@@ -1,7 +1,11 @@
-// Chooses how to divide.
+// Chooses how to divide, and prepares divisors.
+//
+// A prepared divisor has its size n, its n words, and then its *inverses*. The first two words of
+// those are for dividing a word at a time, and the other n + 2 are for blocks.
 
 import ./blocks
-import ./longhand
+import ./guesses
+import ./longhand { Head }
 import ./newton
 import ./one_word
 import ./words { Tally }
@@ -9,6 +13,56 @@ import ./words { Tally }
 // The scratch space that this module's functions need for a divisor of `n` words. It includes a
 // reciprocal and a remainder.
 pub inline fn scratch_size(n: Size) -> Int { blocks.scratch_size(n) + (n + 2) + n }
+
+pub inline fn prepared_size(n: Size) -> Int { 1 + n + (n + 4) }
+
+pub spec fn are_inverses(inverses: [u64], divisor: [u64]) -> Bool {
+  inverses.size == divisor.size + 4
+    and divisor.size > 0
+    and guesses.is_inverse(inverses[2..], divisor)
+    and if divisor.size == 1 {
+      one_word.is_inverse(inverses[0], divisor[0])
+    } else {
+      longhand.is_inverse([inverses[0], inverses[1]], divisor)
+    }
+}
+
+pub fn prepare(edit prepared: [u64], divisor: [u64], edit scratch: [u64], edit tally: Tally) {
+  require divisor.size > 0, divisor[divisor.size - 1] != 0
+  require prepared.size == prepared_size(divisor.size), scratch.size >= scratch_size(divisor.size)
+
+  n = divisor.size
+  short = if n == 1 {
+    [one_word.invert(divisor[0]), 0]
+  } else {
+    longhand.head_of(divisor, edit tally).inverse
+  }
+
+  prepared[0] = u64(n)
+  prepared[1..n + 1].copy_from(divisor)
+  prepared[n + 1..n + 3].copy_from(short)
+  invert(edit prepared[n + 3..], divisor, edit scratch, edit tally)
+}
+
+// Whether it's safe to divide by these words, even if they aren't what `prepare` made.
+pub inline fn has_divisor(prepared: [u64]) -> Bool {
+  prepared.size >= prepared_size(1)
+    and 1 <= prepared[0] <= u64((prepared.size - prepared_size(0)) / 2)
+    and prepared[prepared[0]] != 0
+}
+
+pub inline fn divisor_in(prepared: [u64]) -> [u64] {
+  require has_divisor(prepared)
+
+  prepared[1..Int(prepared[0]) + 1]
+}
+
+pub inline fn inverses_in(prepared: [u64]) -> [u64] {
+  require has_divisor(prepared)
+
+  n = Int(prepared[0])
+  prepared[n + 1..prepared_size(n)]
+}
 
 // Whether outputs of these sizes suit m words by n. One of them may be empty, if it isn't wanted.
 pub inline fn are_outputs(quotient: Size, remainder: Size, m: Size, n: Size) -> Bool {
@@ -19,29 +73,55 @@ pub inline fn are_outputs(quotient: Size, remainder: Size, m: Size, n: Size) -> 
   }
 }
 
-// Sets `quotient` and `remainder`, or whichever isn't empty.
+// Sets `quotient` and `remainder`, or whichever isn't empty. If the divisor wasn't prepared,
+// `inverses` is empty, and it works out just as much of them as it needs.
 pub fn divide(
   edit quotient: [u64],
   edit remainder: [u64],
   dividend: [u64],
   divisor: [u64],
+  inverses: [u64],
   edit scratch: [u64],
   edit tally: Tally,
 ) {
   require divisor.size > 0, divisor[divisor.size - 1] != 0
+  require inverses.is_empty() or inverses.size == divisor.size + 4
   require are_outputs(quotient.size, remainder.size, dividend.size, divisor.size)
   require scratch.size >= scratch_size(divisor.size)
 
-  (m, n) = (dividend.size, divisor.size)
+  (m, n, is_prepared) = (dividend.size, divisor.size, not inverses.is_empty())
   if m < n or (m == n and words.is_less(dividend, divisor)) {
     if not quotient.is_empty() { quotient[0] = 0 }
     if remainder.is_empty() { return }
     remainder[..m].copy_from(dividend)
     remainder[m..].fill(0)
   } else if n == 1 {
-    rest = one_word.divide(edit quotient, dividend, divisor[0], edit tally)
+    inverse = if is_prepared { inverses[0] } else { one_word.invert(divisor[0]) }
+    rest = one_word.divide(edit quotient, dividend, divisor[0], inverse, edit tally)
     if not remainder.is_empty() { remainder[0] = rest }
-  } else if suits_blocks(m - n + 1, n) {
+  } else if not suits_blocks(m - n + 1, n, is_prepared) {
+    head = if is_prepared {
+      Head { shift: words.leading_bit(divisor[n - 1]), inverse: [inverses[0], inverses[1]] }
+    } else {
+      longhand.head_of(divisor, edit tally)
+    }
+
+    if remainder.is_empty() {
+      longhand.quotient_alone(edit quotient, dividend, divisor, head, edit scratch[..n], edit tally)
+    } else {
+      longhand.divide(edit quotient, edit remainder, dividend, divisor, head, edit tally)
+    }
+  } else if is_prepared {
+    divide_in_blocks(
+      edit quotient,
+      edit remainder,
+      dividend,
+      divisor,
+      inverses[2..],
+      edit scratch,
+      edit tally,
+    )
+  } else {
     rest = scratch.size - (block_size(m - n + 1, n) + 2)
     invert(edit scratch[rest..], divisor, edit scratch[..rest], edit tally)
     divide_in_blocks(
@@ -53,15 +133,17 @@ pub fn divide(
       edit scratch[..rest],
       edit tally,
     )
-  } else if remainder.is_empty() {
-    longhand.quotient_alone(edit quotient, dividend, divisor, edit scratch[..n], edit tally)
-  } else {
-    longhand.divide(edit quotient, edit remainder, dividend, divisor, edit tally)
   }
 }
 
 // Whether blocks are faster than single words, for a quotient of `k` words and a divisor of `n`.
-inline fn suits_blocks(k: Size, n: Size) -> Bool { (k >= 32 and n >= 4) or (k >= 12 and n >= 24) }
+inline fn suits_blocks(k: Size, n: Size, is_prepared: Bool) -> Bool {
+  if is_prepared {
+    k >= min(n, 12) and n >= 4
+  } else {
+    (k >= 32 and n >= 4) or (k >= 12 and n >= 24)
+  }
+}
 
 // Shorter blocks need less of the reciprocal, but more products with the whole divisor.
 inline fn block_size(k: Size, n: Size) -> Size {

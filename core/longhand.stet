@@ -8,23 +8,26 @@ import ./guesses
 import ./newton
 import ./words { Tally, add_with_carry, bits_through, mul_add, subtract_with_borrow }
 
-// Sets `remainder`, and `quotient` too unless it's empty.
-pub fn divide(
-  edit quotient: [u64],
-  edit remainder: [u64],
-  dividend: [u64],
-  divisor: [u64],
-  edit tally: Tally,
-) {
-  require 2 <= divisor.size <= dividend.size, divisor[divisor.size - 1] != 0
-  require remainder.size == divisor.size
-  require quotient.is_empty() or quotient.size == dividend.size - divisor.size + 1
+// What a guess needs to know of the divisor. Its leading one is bit `shift` of its top word, and
+// `inverse` is the start of its reciprocal.
+pub data Head { shift: Int, inverse: [u64; 2] } where 0 <= shift < 64
 
-  head = head_of(divisor, edit tally)
-  take_steps(edit quotient, edit remainder, dividend, divisor, head, edit tally)
+// Whether `y` is Newton's estimate of two words, for every divisor that starts with the same three.
+pub spec fn is_inverse(y: [u64; 2], divisor: [u64]) -> Bool {
+  divisor.size >= 2
+    and divisor[divisor.size - 1] != 0
+    and newton.is_two_words(y, top_three(divisor, 0), words.leading_bit(divisor[divisor.size - 1]))
 }
 
-inline fn take_steps(
+pub inline fn head_of(divisor: [u64], edit tally: Tally) -> Head {
+  require divisor.size >= 2, divisor[divisor.size - 1] != 0
+
+  shift = words.leading_bit(divisor[divisor.size - 1])
+  Head { shift, inverse: newton.two_words(top_three(divisor, 0), shift, edit tally) }
+}
+
+// Sets `remainder`, and `quotient` too unless it's empty.
+pub fn divide(
   edit quotient: [u64],
   edit remainder: [u64],
   dividend: [u64],
@@ -32,7 +35,8 @@ inline fn take_steps(
   head: Head,
   edit tally: Tally,
 ) {
-  require 2 <= divisor.size <= dividend.size, remainder.size == divisor.size
+  require 2 <= divisor.size <= dividend.size
+  require remainder.size == divisor.size
   require quotient.is_empty() or quotient.size == dividend.size - divisor.size + 1
 
   // The quotient's top word is often zero, and then takes no step.
@@ -54,18 +58,19 @@ pub inline fn quotient_alone(
   edit quotient: [u64],
   dividend: [u64],
   divisor: [u64],
+  head: Head,
   edit scratch: [u64],
   edit tally: Tally,
 ) {
-  require 2 <= divisor.size <= dividend.size, divisor[divisor.size - 1] != 0
+  require 2 <= divisor.size <= dividend.size
   require quotient.size == dividend.size - divisor.size + 1, scratch.size == divisor.size
 
   if divisor.size > last_row_size {
-    if try_short_rows(edit quotient, edit scratch, dividend, divisor, edit tally) { return }
+    if try_short_rows(edit quotient, edit scratch, dividend, divisor, head, edit tally) { return }
     tally.widenings += 1
   }
 
-  divide(edit quotient, edit scratch, dividend, divisor, edit tally)
+  divide(edit quotient, edit scratch, dividend, divisor, head, edit tally)
 }
 
 // The divisor's top word may be as small as 1, and what's left out of a row reaches the lowest of
@@ -79,16 +84,16 @@ fn try_short_rows(
   edit rest: [u64],
   dividend: [u64],
   divisor: [u64],
+  head: Head,
   edit tally: Tally,
 ) -> Bool {
-  require last_row_size < divisor.size <= dividend.size, divisor[divisor.size - 1] != 0
+  require last_row_size < divisor.size <= dividend.size
   require quotient.size == dividend.size - divisor.size + 1, rest.size == divisor.size
 
-  head = head_of(divisor, edit tally)
   first = divisor.size - last_row_size
   short_rows = min(first, quotient.size - 1)
   skipped = first - short_rows
-  take_steps(
+  divide(
     edit quotient[short_rows..],
     edit rest[skipped..],
     dividend[first..],
@@ -108,17 +113,6 @@ fn try_short_rows(
   rest[first + 1] > u64(short_rows) or rest[first + 2] != 0
 }
 
-// What a guess needs to know of the divisor. Its leading one is bit `shift` of its top word, and
-// `inverse` is the start of its reciprocal.
-data Head { shift: Int, inverse: [u64; 2] } where 0 <= shift < 64
-
-inline fn head_of(divisor: [u64], edit tally: Tally) -> Head {
-  require divisor.size >= 2, divisor[divisor.size - 1] != 0
-
-  shift = words.leading_bit(divisor[divisor.size - 1])
-  Head { shift, inverse: newton.two_words(top_three(divisor, 0), shift, edit tally) }
-}
-
 // The top words of `x`, with `next` beneath its lowest.
 inline fn top_three(x: [u64], next: u64) -> [u64; 3] {
   require x.size >= 2
@@ -133,7 +127,9 @@ inline fn step(edit remainder: [u64], next: u64, divisor: [u64], head: Head) -> 
 
   (word, is_sure) = guess(top_three(remainder, next), head)
   subtract_row(edit remainder, next, divisor, word)
-  if is_sure { word } else { word + u64(guesses.settle(edit remainder, divisor)) }
+
+  // This can only wrap around if `head` is from a prepared divisor that was altered.
+  if is_sure { word } else { word +% u64(guesses.settle(edit remainder, divisor)) }
 }
 
 const guess_cost = 3

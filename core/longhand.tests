@@ -5,16 +5,17 @@ fn check(dividend: [u64], divisor: [u64]) {
   exact = model.division(dividend, divisor)
   var quotient = List.filled(exact.quotient.size, junk), tally = Tally {}
   var remainder = List.filled(divisor.size, junk)
-  divide(edit quotient, edit remainder, dividend, divisor, edit tally)
+  head = head_of(divisor, edit tally)
+  divide(edit quotient, edit remainder, dividend, divisor, head, edit tally)
   expect quotient == exact.quotient and remainder == exact.remainder
 
   remainder.fill(junk)
-  divide(edit quotient[..0], edit remainder, dividend, divisor, edit tally)
+  divide(edit quotient[..0], edit remainder, dividend, divisor, head, edit tally)
   expect remainder == exact.remainder
 
   quotient.fill(junk)
   remainder.fill(junk)
-  quotient_alone(edit quotient, dividend, divisor, edit remainder, edit tally)
+  quotient_alone(edit quotient, dividend, divisor, head, edit remainder, edit tally)
   expect quotient == exact.quotient
 }
 

@@ -93,6 +93,11 @@ pub inline fn approximate(
   is_sure or words.is_all_ones(out)
 }
 
+pub spec fn is_two_words(y: [u64], top: [u64], shift: Int) -> Bool {
+  0 <= shift < 64
+    and value(y) * (value(top) + 1) <= (1 << 256) * (1 << shift) <= (value(y) + 41) * value(top)
+}
+
 // Two words of Y, for a divisor that starts with these three, whose leading one is bit `shift`.
 pub inline fn two_words(top: [u64; 3], shift: Int, edit tally: Tally) -> [u64; 2] {
   require 0 <= shift < 64

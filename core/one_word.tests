@@ -3,10 +3,11 @@ import /tests/model { Pattern, junk, ones }
 
 fn check(dividend: [u64], divisor: u64) {
   exact = model.division(dividend, [divisor])
+  inverse = invert(divisor)
   var quotient = List.filled(dividend.size, junk), tally = Tally {}
-  expect [divide(edit quotient, dividend, divisor, edit tally)] == exact.remainder
+  expect [divide(edit quotient, dividend, divisor, inverse, edit tally)] == exact.remainder
   expect quotient == exact.quotient
-  expect [divide(edit quotient[..0], dividend, divisor, edit tally)] == exact.remainder
+  expect [divide(edit quotient[..0], dividend, divisor, inverse, edit tally)] == exact.remainder
 }
 
 test "every two extreme words by one" {

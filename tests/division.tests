@@ -9,6 +9,13 @@ fn scratch_for(divisor: [u64]) -> List<u64> {
   List.filled(mulwindow.division_scratch_size(divisor.size), junk)
 }
 
+fn prepare(divisor: [u64]) -> List<u64> {
+  var prepared = List.filled(mulwindow.prepared_size(divisor.size), junk)
+  var scratch = scratch_for(divisor)
+  _ = mulwindow.prepare(edit prepared, divisor, edit scratch)
+  prepared
+}
+
 // Each call starts with junk in its outputs, and in just its quoted space.
 fn expect_answers(dividend: [u64], divisor: [u64], exact: Division) {
   expect mulwindow.quotient_size(dividend.size, divisor.size) == exact.quotient.size
@@ -23,6 +30,21 @@ fn expect_answers(dividend: [u64], divisor: [u64], exact: Division) {
   remainder.fill(junk)
   scratch.fill(junk)
   _ = mulwindow.remainder(edit remainder, dividend, divisor, edit scratch)
+  expect Division { quotient, remainder } == exact
+
+  prepared = prepare(divisor)
+  quotient.fill(junk)
+  remainder.fill(junk)
+  scratch.fill(junk)
+  _ = mulwindow.divide_prepared(edit quotient, edit remainder, dividend, prepared, edit scratch)
+  expect Division { quotient, remainder } == exact
+
+  quotient.fill(junk)
+  scratch.fill(junk)
+  _ = mulwindow.quotient_prepared(edit quotient, dividend, prepared, edit scratch)
+  remainder.fill(junk)
+  scratch.fill(junk)
+  _ = mulwindow.remainder_prepared(edit remainder, dividend, prepared, edit scratch)
   expect Division { quotient, remainder } == exact
 }
 
