@@ -36,7 +36,57 @@ fn main() {
     }
   }
 
+  check_divisions(edit rng)
   Console.print("all answers agree")
+}
+
+fn check_divisions(edit rng: Rng) {
+  for (m, n) in [(1_000_000, 50), (300_000, 1), (300_000, 3), (60_000, 30_000), (40_100, 40_000)] {
+    check_division(noise(edit rng, m), noise(edit rng, n))
+  }
+
+  for _ in 0..1500 {
+    n = 1 + rng.below(1 << rng.below(11))
+    top = max(rng.next() >> rng.below(64), 1)
+    divisor =
+      (if rng.below(2) == 0 { noise(edit rng, n - 1) } else { runs(edit rng, n - 1) }) + [top]
+    size = 1 + rng.below(1 << rng.below(11))
+    check_division(runs(edit rng, n + size - 1), divisor)
+
+    multiple = Nat.from_limbs(noise(edit rng, size)).mul(Nat.from_limbs(divisor))
+    check_division(multiple.limbs, divisor)
+    check_division((multiple.checked_sub(Nat.from_u64(1)) else multiple).limbs, divisor)
+  }
+}
+
+// Checks all three answers, prepared and not, and the words past the quoted scratch space.
+fn check_division(a: [u64], b: [u64]) {
+  exact = Nat.from_limbs(a).div_rem(Nat.from_limbs(b)) else panic("the divisor isn't zero")
+  quotient = exact.quotient.low_limbs(mulwindow.quotient_size(a.size, b.size))
+  remainder = exact.remainder.low_limbs(b.size)
+  quote = mulwindow.division_scratch_size(b.size)
+  var scratch = List.filled(quote + 100, ones)
+  var prepared = List.filled(mulwindow.prepared_size(b.size), ones)
+  _ = mulwindow.prepare(edit prepared, b, edit scratch)
+  for call in 0..4 {
+    var q = List.filled(quotient.size, ones), r = List.filled(b.size, ones)
+    match call {
+      0 => _ = mulwindow.divide(edit q, edit r, a, b, edit scratch)
+      1 => _ = mulwindow.divide_prepared(edit q, edit r, a, prepared, edit scratch)
+      2 => {
+        _ = mulwindow.quotient(edit q, a, b, edit scratch)
+        _ = mulwindow.remainder(edit r, a, b, edit scratch)
+      }
+      else => {
+        _ = mulwindow.quotient_prepared(edit q, a, prepared, edit scratch)
+        _ = mulwindow.remainder_prepared(edit r, a, prepared, edit scratch)
+      }
+    }
+
+    if q != quotient or r != remainder { fail wrong("division {call}", a, b) }
+  }
+
+  if scratch[quote..].any(word => word != ones) { fail wrong("division's scratch space", a, b) }
 }
 
 fn check(edit rng: Rng, a: [u64], b: [u64]) {
