@@ -158,6 +158,13 @@ pub proof fn is_quotient(x: Int, divisor: Int, quotient: Int, rest: Int) {
   claim x / divisor == quotient, x % divisor == rest
 }
 
+// Whether these are the answers of a division. The quotient may be empty, if it isn't wanted.
+pub spec fn is_divided(quotient: [u64], remainder: Int, dividend: Int, divisor: Int) -> Bool {
+  divisor > 0
+    and remainder == dividend % divisor
+    and (quotient.size == 0 or value(quotient) == dividend / divisor)
+}
+
 pub proof fn quotient_grows(x: Int, y: Int, position: Int) {
   require 0 <= x <= y
   claim x / weight(position) <= y / weight(position)

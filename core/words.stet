@@ -276,6 +276,12 @@ pub inline fn leading_bit(word: u64) -> Int {
 // The 64 bits of two words that end with bit `shift` of the upper one.
 pub inline fn bits_through(low: u64, high: u64, shift: Int) -> u64 {
   require 0 <= shift < 64
+  spec unit = 2 * (1 << shift)
+  claim result * unit + low % unit == low + base() * (high % unit)
 
-  (high <<% (63 - shift)) | ((low >> 1) >> shift)
+  (upper, lower) = (high <<% (63 - shift), (low >> 1) >> shift)
+  prove upper | lower == upper + lower by bits
+  prove lower * unit + low % unit == low
+  prove upper * unit == base() * (high % unit) by { cases shift }
+  upper | lower
 }
