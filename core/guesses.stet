@@ -2,7 +2,7 @@
 // high, and has guard bits beneath it. Unless those are about to overflow, it's sure to be right.
 // Otherwise it's a close call, and what it leaves is near to the divisor, on one side or the other.
 
-import ./numbers { value, weight }
+import ./numbers { is_congruent, value, weight }
 import ./words
 
 // Whether `x` is the divisor's reciprocal, or one less.
@@ -10,13 +10,119 @@ pub spec fn is_inverse(x: [u64], divisor: [u64]) -> Bool {
   value(x) * value(divisor) < weight(divisor.size + x.size - 1) <= (value(x) + 2) * value(divisor)
 }
 
+// What a guess at part / divisor is, if it's sure and if it isn't.
+pub spec fn is_guess(guess: Int, part: Int, divisor: Int, is_sure: Bool) -> Bool {
+  left = part - guess * divisor
+  if is_sure { 0 <= left < divisor } else { divisor < 2 * left < 3 * divisor }
+}
+
+// Multiplying `top`, the part without its words below `unit`, by the reciprocal gives `estimate`.
+// That's the quotient times `scale`, but for the errors in the reciprocal and the product, and one
+// more for the words that were left out.
+pub proof fn estimate_is_near(
+  estimate: Int,
+  top: Int,
+  inverse: Int,
+  part: Int,
+  divisor: Int,
+  unit: Int,
+  scale: Int,
+  one: Int,
+  inverse_error: Int,
+  product_error: Int,
+) {
+  require divisor > 0, unit > 0, scale > 0, inverse_error >= 0, 0 <= top < one, 0 <= inverse < one
+  require top * unit <= part < (top + 1) * unit
+  require inverse * divisor <= scale * one * unit <= (inverse + inverse_error) * divisor
+  require estimate * one <= top * inverse < (estimate + product_error) * one
+
+  claim estimate * divisor
+    <= part * scale
+    < (estimate + product_error + inverse_error + 1) * divisor
+
+  mul_monotonic(estimate * one, top * inverse, divisor)
+  mul_monotonic(inverse * divisor, scale * one * unit, top)
+  mul_monotonic(top * unit, part, scale * one)
+  numbers.cancel(estimate * divisor, part * scale, one)
+
+  most = estimate + product_error + inverse_error + 1
+  mul_monotonic(top + 1, one, inverse_error)
+  mul_monotonic((top + 1) * (inverse + inverse_error), most * one, divisor)
+  mul_monotonic(scale * one * unit, (inverse + inverse_error) * divisor, top + 1)
+  mul_monotonic(part + 1, (top + 1) * unit, scale * one)
+  numbers.cancel_strictly(part * scale, most * divisor, one)
+}
+
+// A guess is such an estimate without its guard.
+pub proof fn guard_decides(
+  guess: Int,
+  guard: Int,
+  part: Int,
+  divisor: Int,
+  scale: Int,
+  error: Int,
+) {
+  spec estimate = guess * scale + guard
+
+  require divisor > 0, 0 <= guard < scale, 0 <= 2 * error <= scale
+  require estimate * divisor <= part * scale < (estimate + error) * divisor
+
+  claim is_guess(guess, part, divisor, guard + error <= scale)
+
+  left = part - guess * divisor
+  prove guard * divisor <= left * scale < (guard + error) * divisor
+  if guard + error <= scale {
+    numbers.cancel(0, left, scale)
+    numbers.cancel_strictly(left, divisor, scale)
+  } else {
+    numbers.cancel_strictly(divisor, 2 * left, scale)
+    numbers.cancel_strictly(2 * left, 3 * divisor, scale)
+  }
+}
+
+// What a close call left, given as many of its words as the divisor has.
+pub spec fn unwrapped(left: [u64], divisor: [u64]) -> Int {
+  if 2 * value(left) > value(divisor) { value(left) } else { value(left) + weight(left.size) }
+}
+
+// So those words are enough, after any guess.
+pub proof fn low_words_suffice(left: [u64], guess: Int, part: Int, divisor: [u64], is_sure: Bool) {
+  spec exact = part - guess * value(divisor)
+
+  require left.size == divisor.size, is_guess(guess, part, value(divisor), is_sure)
+  require is_congruent(value(left), exact, left.size)
+
+  claim exact == if is_sure { value(left) } else { unwrapped(left, divisor) }
+
+  numbers.fits(left)
+  numbers.fits(divisor)
+  if exact < weight(left.size) {
+    numbers.congruent_and_small(value(left), exact, left.size)
+  } else {
+    numbers.congruent_and_small(value(left), exact - weight(left.size), left.size)
+  }
+}
+
 // Makes `remainder` exact after a close call, and returns true if the guess was one too low. Only
 // as many words as the divisor has are needed, since they hold the difference and its sign.
 pub fn settle(edit remainder: [u64], divisor: [u64]) -> Bool {
   require remainder.size == divisor.size > 0
+  spec left = unwrapped(old remainder, divisor)
+  claim if value(divisor) < 2 * left < 3 * value(divisor) {
+    result == (left >= value(divisor))
+      and value(remainder) == if result { left - value(divisor) } else { left }
+  }
+
+  proof {
+    numbers.fits(remainder)
+    numbers.fits(divisor)
+  }
 
   _borrow = words.subtract(edit remainder, divisor)
+  proof numbers.top_bit(remainder)
+  prove _borrow <= 1
   if not words.has_top_bit(remainder[remainder.size - 1]) { return true }
   _carry = words.add(edit remainder, divisor)
+  proof numbers.fits(remainder)
   false
 }

@@ -3,10 +3,12 @@
 // Neither operand is shifted or copied, so it needs no space but the remainder's. Each step brings
 // down a word of the dividend, and moves the remainder up a word as it subtracts from it.
 
-import u128
 import ./guesses
 import ./newton
-import ./words { Tally, add_with_carry, bits_through, mul_add, subtract_with_borrow }
+import ./numbers { base, is_divided, value, weight }
+import ./omissions { has_rows }
+import ./rows
+import ./words { Tally, bits_through, mul_add }
 
 // What a guess needs to know of the divisor. Its leading one is bit `shift` of its top word, and
 // `inverse` is the start of its reciprocal.
@@ -16,11 +18,16 @@ pub data Head { shift: Int, inverse: [u64; 2] } where 0 <= shift < 64
 pub spec fn is_inverse(y: [u64; 2], divisor: [u64]) -> Bool {
   divisor.size >= 2
     and divisor[divisor.size - 1] != 0
-    and newton.is_two_words(y, top_three(divisor, 0), words.leading_bit(divisor[divisor.size - 1]))
+    and newton.is_two_words(y, top_value(divisor, 0), words.leading_bit(divisor[divisor.size - 1]))
+}
+
+pub spec fn is_head(head: Head, divisor: [u64]) -> Bool {
+  is_inverse(head.inverse, divisor) and head.shift == words.leading_bit(divisor[divisor.size - 1])
 }
 
 pub inline fn head_of(divisor: [u64], edit tally: Tally) -> Head {
   require divisor.size >= 2, divisor[divisor.size - 1] != 0
+  claim is_head(result, divisor)
 
   shift = words.leading_bit(divisor[divisor.size - 1])
   Head { shift, inverse: newton.two_words(top_three(divisor, 0), shift, edit tally) }
@@ -38,6 +45,9 @@ pub fn divide(
   require 2 <= divisor.size <= dividend.size
   require remainder.size == divisor.size
   require quotient.is_empty() or quotient.size == dividend.size - divisor.size + 1
+  claim if is_head(head, divisor) {
+    is_divided(quotient, value(remainder), value(dividend), value(divisor))
+  }
 
   // The quotient's top word is often zero, and then takes no step.
   top = dividend.size - divisor.size
@@ -45,11 +55,34 @@ pub fn divide(
   remainder[remainder.size - 1] = 0
   remainder[..dividend.size - steps].copy_from(dividend[steps..])
   if not quotient.is_empty() { quotient[top] = 0 }
+  spec var total = 0
+  proof {
+    prove remainder[..dividend.size - steps] == dividend[steps..]
+    numbers.split_at(remainder, dividend.size - steps)
+    numbers.zeros(remainder[dividend.size - steps..])
+    if not quotient.is_empty() { numbers.zeros(quotient[steps..]) }
+    numbers.fits(dividend[steps..])
+    numbers.one_more_word(divisor, divisor.size - 1)
+    prove if is_head(head, divisor) { value(remainder) < value(divisor) }
+  }
 
   for i in reverse 0..steps {
+    invariant quotient.is_empty() or value(quotient[i..]) == total
+    invariant if is_head(head, divisor) {
+      value(dividend[i..]) == total * value(divisor) + value(remainder)
+        and value(remainder) < value(divisor)
+    }
+
     word = step(edit remainder, dividend[i], divisor, head)
     if not quotient.is_empty() { quotient[i] = word }
     tally.count(guess_cost + divisor.size)
+    spec total = base() * total + word
+    proof numbers.without_lowest(dividend[i..])
+    proof if not quotient.is_empty() { numbers.without_lowest(quotient[i..]) }
+  }
+
+  proof if is_head(head, divisor) {
+    numbers.is_quotient(value(dividend), value(divisor), total, value(remainder))
   }
 }
 
@@ -64,6 +97,7 @@ pub inline fn quotient_alone(
 ) {
   require 2 <= divisor.size <= dividend.size
   require quotient.size == dividend.size - divisor.size + 1, scratch.size == divisor.size
+  claim if is_head(head, divisor) { is_quotient(quotient, dividend, divisor) }
 
   if divisor.size > last_row_size {
     if try_short_rows(edit quotient, edit scratch, dividend, divisor, head, edit tally) { return }
@@ -71,6 +105,10 @@ pub inline fn quotient_alone(
   }
 
   divide(edit quotient, edit scratch, dividend, divisor, head, edit tally)
+}
+
+spec fn is_quotient(quotient: [u64], dividend: [u64], divisor: [u64]) -> Bool {
+  value(divisor) > 0 and value(quotient) == value(dividend) / value(divisor)
 }
 
 // The divisor's top word may be as small as 1, and what's left out of a row reaches the lowest of
@@ -89,6 +127,7 @@ fn try_short_rows(
 ) -> Bool {
   require last_row_size < divisor.size <= dividend.size
   require quotient.size == dividend.size - divisor.size + 1, rest.size == divisor.size
+  claim if result and is_head(head, divisor) { is_quotient(quotient, dividend, divisor) }
 
   first = divisor.size - last_row_size
   short_rows = min(first, quotient.size - 1)
@@ -101,12 +140,63 @@ fn try_short_rows(
     head,
     edit tally,
   )
+  proof if is_head(head, divisor) {
+    omissions.first_rows(
+      quotient[short_rows..],
+      value(rest[skipped..]),
+      dividend,
+      divisor,
+      first,
+      short_rows,
+    )
+  }
 
   for i in reverse 0..short_rows {
+    invariant if is_head(head, divisor) {
+      has_rows(
+        value(quotient[i..]),
+        value(rest[first - i..]),
+        dividend,
+        divisor,
+        first,
+        i,
+        short_rows - i + 1,
+      )
+    }
+
     from = first - i
+    spec (before, above) = (value(rest[from - 1..]), value(quotient[i + 1..]))
+    proof numbers.without_lowest(rest[from - 1..])
     if not words.is_less(rest[from..], divisor[from..]) { return false }
     quotient[i] = step(edit rest[from..], rest[from - 1], divisor[from..], head)
     tally.count(guess_cost + divisor.size - from)
+    proof if is_head(head, divisor) {
+      numbers.without_lowest(quotient[i..])
+      omissions.one_more_row(
+        above,
+        quotient[i],
+        before,
+        value(rest[from..]),
+        dividend,
+        divisor,
+        first,
+        i,
+        short_rows - i,
+      )
+    }
+  }
+
+  proof if is_head(head, divisor) {
+    numbers.without_lowest(rest[first..])
+    numbers.short_values(rest[first + 1..])
+    omissions.last_row(
+      value(quotient),
+      value(rest[first..]),
+      dividend,
+      divisor,
+      first,
+      short_rows + 1,
+    )
   }
 
   // Each row has left out less than one unit of this word, and what remains has to cover them all.
@@ -116,17 +206,61 @@ fn try_short_rows(
 // The top words of `x`, with `next` beneath its lowest.
 inline fn top_three(x: [u64], next: u64) -> [u64; 3] {
   require x.size >= 2
+  claim value(result) == top_value(x, next), result[2] == x[x.size - 1]
 
-  [if x.size > 2 { x[x.size - 3] } else { next }, x[x.size - 2], x[x.size - 1]]
+  top = [if x.size > 2 { x[x.size - 3] } else { next }, x[x.size - 2], x[x.size - 1]]
+  proof numbers.without_lowest(top)
+  proof numbers.short_values(top[1..])
+  top
+}
+
+spec fn top_value(x: [u64], next: u64) -> Int {
+  if x.size < 2 { return 0 }
+  lowest = if x.size > 2 { x[x.size - 3] } else { next }
+  lowest + base() * (x[x.size - 2] + base() * x[x.size - 1])
+}
+
+proof fn top_is_near(x: [u64], next: u64) {
+  spec unit = weight(x.size - 2)
+
+  require x.size >= 2
+
+  claim top_value(x, next) * unit <= next + base() * value(x) < (top_value(x, next) + 1) * unit
+
+  numbers.short_values(x[x.size - 2..])
+  numbers.first_weights()
+  if x.size > 2 {
+    numbers.split_at(x, x.size - 3)
+    numbers.fits(x[..x.size - 3])
+    numbers.without_lowest(x[x.size - 3..])
+    prove unit == base() * weight(x.size - 3)
+  }
 }
 
 // Divides `remainder`, with `next` beneath it, and returns the quotient. That's one word, since
 // `remainder` is less than the divisor.
 inline fn step(edit remainder: [u64], next: u64, divisor: [u64], head: Head) -> u64 {
   require remainder.size == divisor.size >= 2
+  spec part = next + base() * value(old remainder)
+  spec is_valid = is_head(head, divisor) and value(old remainder) < value(divisor)
+  claim if is_valid {
+    part == result * value(divisor) + value(remainder) and value(remainder) < value(divisor)
+  }
 
-  (word, is_sure) = guess(top_three(remainder, next), head)
-  subtract_row(edit remainder, next, divisor, word)
+  (lower, upper) = estimate(top_three(remainder, next), head)
+  (word, guard) = ((upper <<% 1) | (lower >> 63), lower % (1 << 63))
+  is_sure = guard + guess_error <= 1 << 63
+  proof if is_valid {
+    estimate_is_near(lower + base() * upper, remainder, next, divisor, head)
+    prove word * (1 << 63) + guard == lower + base() * upper
+    guesses.guard_decides(word, guard, part, value(divisor), 1 << 63, guess_error)
+  }
+
+  rows.subtract(edit remainder, next, divisor, word)
+  proof if is_valid {
+    guesses.low_words_suffice(remainder, word, part, divisor, is_sure)
+    prove if part - word * value(divisor) >= value(divisor) { word + 1 < base() }
+  }
 
   // This can only wrap around if `head` is from a prepared divisor that was altered.
   if is_sure { word } else { word +% u64(guesses.settle(edit remainder, divisor)) }
@@ -137,47 +271,62 @@ const guess_cost = 3
 // A guess has 63 guard bits, and is too low by less than this many units of the last.
 const guess_error = 45
 
-// Returns a step's quotient or one less, and whether it's sure to be right.
-inline fn guess(top: [u64; 3], head: Head) -> (u64, Bool) {
+// A step's quotient and its guard bits, as two words.
+inline fn estimate(top: [u64; 3], head: Head) -> (u64, u64) {
+  spec unit = 2 * (1 << head.shift)
+  claim if top[2] < unit {
+    is_product(result.0 + base() * result.1, value(top) / unit, value(head.inverse))
+  }
+
   high = bits_through(top[1], top[2], head.shift)
   low = bits_through(top[0], top[1], head.shift)
+  proof {
+    numbers.without_lowest(top)
+    numbers.short_values(top[1..])
+    numbers.short_values(head.inverse)
+    if top[2] < unit {
+      prove top[2] % unit == top[2]
+      numbers.is_quotient(value(top), unit, low + base() * high, top[0] % unit)
+    }
+  }
+
   (y0, y1) = (head.inverse[0], head.inverse[1])
   (lower, upper) = mul_add(high, y1, low.mul_high(y1), high.mul_high(y0))
-  ((upper <<% 1) | (lower >> 63), lower % (1 << 63) + guess_error <= 1 << 63)
+  proof mul_monotonic(low, base() - 1, y0)
+  prove is_product(lower + base() * upper, low + base() * high, y0 + base() * y1)
+  (lower, upper)
 }
 
-// Puts `next` beneath `remainder`, subtracts word * divisor, and keeps all but the top word.
-inline fn subtract_row(edit remainder: [u64], next: u64, divisor: [u64], word: u64) {
-  require remainder.size == divisor.size
-
-  var row = Row { done: 0, next, owed: 0 }
-  while row.done + 8 <= divisor.size { subtract_strip<8>(edit remainder, edit row, divisor, word) }
-  if row.done + 4 <= divisor.size { subtract_strip<4>(edit remainder, edit row, divisor, word) }
-  if row.done + 2 <= divisor.size { subtract_strip<2>(edit remainder, edit row, divisor, word) }
-  if row.done < divisor.size { subtract_strip<1>(edit remainder, edit row, divisor, word) }
+// Whether `x` is the high half of a product of two words by two, or at most 2 less.
+spec fn is_product(x: Int, a: Int, b: Int) -> Bool {
+  x * (1 << 128) <= a * b < (x + 3) * (1 << 128)
 }
 
-// How many words of a row are done, the word that moves up next, and what has to be taken from it.
-data Row { done: Size, next: u64, owed: u64 }
+proof fn estimate_is_near(x: Int, remainder: [u64], next: u64, divisor: [u64], head: Head) {
+  spec (part, unit) = (next + base() * value(remainder), 2 * (1 << head.shift))
+  spec top = top_value(remainder, next) / unit
 
-// Does `count` more words. The processor has one carry flag, so their product is finished before
-// it's subtracted.
-inline fn subtract_strip<count>(edit remainder: [u64], edit row: Row, divisor: [u64], word: u64) {
-  require row.done + count <= divisor.size, remainder.size == divisor.size
+  require remainder.size == divisor.size, is_head(head, divisor), value(remainder) < value(divisor)
+  require remainder[remainder.size - 1] >= unit or is_product(x, top, value(head.inverse))
 
-  var product = [u64(0); count], high = row.owed, carry: u64 = 0
-  for c in 0..count {
-    term = u128.mul_wide(word, divisor[row.done + c])
-    (product[c], carry) = add_with_carry(term.low, high, carry)
-    high = term.high
-  }
+  claim x * value(divisor) <= part * (1 << 63) < (x + guess_error) * value(divisor)
+  claim x < 1 << 127
 
-  high = add_with_carry(high, 0, carry).0
-  var next = row.next, borrow: u64 = 0, difference: u64 = 0
-  for c in 0..count {
-    (difference, borrow) = subtract_with_borrow(next, product[c], borrow)
-    next = replace(edit remainder[row.done + c], difference)
-  }
+  (d, y, below) = (value(divisor), value(head.inverse), weight(divisor.size - 2))
+  (three, divisor_top) = (top_value(remainder, next), top_value(divisor, 0))
+  top_is_near(remainder, next)
+  top_is_near(divisor, 0)
+  numbers.cancel_strictly(three, divisor_top + 1, below)
+  prove three < (1 << 128) * unit, remainder[remainder.size - 1] < unit
+  numbers.cancel_strictly(top, 1 << 128, unit)
+  mul_monotonic(top * unit, three, below)
+  mul_monotonic(three + 1, (top + 1) * unit, below)
 
-  row = Row { done: row.done + count, next, owed: high +% borrow }
+  numbers.short_values(head.inverse)
+  mul_monotonic(base() * d, (divisor_top + 1) * below, y)
+  mul_monotonic(y * (divisor_top + 1), (1 << 255) * unit, below)
+  mul_monotonic(divisor_top * below, base() * d, y + 41)
+  mul_monotonic((1 << 255) * unit, (y + 41) * divisor_top, below)
+  guesses.estimate_is_near(x, top, y, part, d, unit * below, 1 << 63, 1 << 128, 41, 3)
+  numbers.cancel_strictly(x, 1 << 127, d)
 }

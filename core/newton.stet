@@ -93,20 +93,38 @@ pub inline fn approximate(
   is_sure or words.is_all_ones(out)
 }
 
-pub spec fn is_two_words(y: [u64], top: [u64], shift: Int) -> Bool {
-  0 <= shift < 64
-    and value(y) * (value(top) + 1) <= (1 << 256) * (1 << shift) <= (value(y) + 41) * value(top)
+pub spec fn is_two_words(y: [u64], top: Int, shift: Int) -> Bool {
+  0 <= shift < 64 and value(y) * (top + 1) <= (1 << 256) * (1 << shift) <= (value(y) + 41) * top
 }
 
 // Two words of Y, for a divisor that starts with these three, whose leading one is bit `shift`.
 pub inline fn two_words(top: [u64; 3], shift: Int, edit tally: Tally) -> [u64; 2] {
   require 0 <= shift < 64
+  proved require leads_at(top, shift)
+  claim is_two_words(result, value(top), shift)
 
   var fraction = [u64(0); 2], y = [u64(0); 2]
   shift_down(edit fraction, top, shift)
   estimate_unrolled<2>(edit y, fraction)
+  proof two_words_suit_top(y, fraction, top, shift)
   tally.count(unrolled_multiplications[2])
   y
+}
+
+proof fn two_words_suit_top(y: [u64], fraction: [u64], top: [u64], shift: Int) {
+  require y.size == 2, top.size == 3, leads_at(top, shift)
+  require is_shifted(fraction, top, 1 << shift), is_near(y, fraction)
+  claim is_two_words(y, value(top), shift)
+
+  (bit, d) = (1 << shift, weight(2) + value(fraction))
+  numbers.first_weights()
+  unfold is_reciprocal(y, fraction, 41)
+  numbers.is_quotient(top[2], bit, 1, top[2] - bit)
+  prove d * bit <= value(top) < (d + 1) * bit
+  mul_monotonic(value(top) + 1, (d + 1) * bit, value(y))
+  mul_monotonic(value(y) * (d + 1), 1 << 256, bit)
+  mul_monotonic(d * bit, value(top), value(y) + 41)
+  mul_monotonic(1 << 256, (value(y) + 41) * d, bit)
 }
 
 // Y has as many bits beneath the answer as the divisor's top word has beneath its leading one,
