@@ -5,8 +5,10 @@
 // The low words of that guess times the divisor give the new remainder. A reciprocal of s + 2 words
 // makes blocks of s words, and a first one of up to s + 1.
 
-import ./direct
-import ./guesses
+import ./carries
+import ./direct { floats_were_right }
+import ./guesses { is_guess, is_inverse }
+import ./numbers { base, is_congruent, value, weight }
 import ./routes
 import ./windows
 import ./words { Tally }
@@ -30,9 +32,15 @@ pub fn divide(
   edit scratch: [u64],
   edit tally: Tally,
 ) {
-  require 2 <= divisor.size < dividend.size, 3 <= inverse.size <= divisor.size + 2
+  require divisor.size >= 2, divisor[divisor.size - 1] != 0
+  require divisor.size < dividend.size, 3 <= inverse.size <= divisor.size + 2
   require quotient.is_empty() or quotient.size == dividend.size - divisor.size + 1
   require remainder.size == divisor.size, scratch.size >= scratch_size(divisor.size)
+  claim if floats_were_right() and is_inverse(inverse, divisor) {
+    has_answers(quotient, remainder, wants_remainder, value(dividend), value(divisor))
+  }
+
+  claim if divisor.size + 2 < direct.fewest_rows { floats_were_right() }
 
   // The first block is the short one, since the quotient alone saves the last one's product.
   size = inverse.size - 2
@@ -48,10 +56,24 @@ pub fn divide(
     edit scratch,
     edit tally,
   )
+  proof numbers.division_fits(dividend[at..], divisor)
 
   // The part goes at the end of the scratch space, since vectors are faster where it's aligned.
   rest = scratch.size - size - divisor.size
   for block in reverse 0..lower_blocks {
+    invariant at == block * size, at <= dividend.size - divisor.size
+    invariant if divisor.size + 2 < direct.fewest_rows { floats_were_right() }
+    invariant if floats_were_right() and is_inverse(inverse, divisor) {
+      has_answers(
+        quotient[min(at, quotient.size)..],
+        remainder,
+        wants_remainder or at > 0,
+        value(dividend[at..]),
+        value(divisor),
+      )
+    }
+
+    spec (above, left) = (quotient[min(at, quotient.size)..], remainder)
     at -= size
     scratch[rest..rest + size].copy_from(dividend[at..at + size])
     scratch[rest + size..].copy_from(remainder)
@@ -66,7 +88,45 @@ pub fn divide(
       edit scratch[..rest],
       edit tally,
     )
+    proof if floats_were_right() and is_inverse(inverse, divisor) {
+      prove scratch[rest..rest + size] == dividend[at..at + size], scratch[rest + size..] == left
+      numbers.split_slice(scratch, rest, rest + size, scratch.size)
+      brought_down(dividend[at..], size, value(scratch[rest..]), value(divisor))
+      if not quotient.is_empty() {
+        prove quotient[to..] == above
+        numbers.split_slice(quotient, from, to, quotient.size)
+      }
+    }
   }
+}
+
+pub spec fn has_answers(
+  quotient: [u64],
+  remainder: [u64],
+  wants_remainder: Bool,
+  dividend: Int,
+  divisor: Int,
+) -> Bool {
+  divisor > 0
+    and (quotient.size == 0 or value(quotient) == dividend / divisor)
+    and (not wants_remainder or value(remainder) == dividend % divisor)
+}
+
+// Dividing a part gives the next `size` words of the quotient, and the remainder so far.
+proof fn brought_down(x: [u64], size: Int, part: Int, divisor: Int) {
+  require 0 <= size <= x.size, divisor > 0
+  require part == value(x[..size]) + weight(size) * (value(x[size..]) % divisor)
+  claim value(x) / divisor
+    == part / divisor % weight(size) + weight(size) * (value(x[size..]) / divisor)
+  claim value(x) % divisor == part % divisor
+
+  numbers.split_at(x, size)
+  numbers.fits(x[..size])
+  mul_monotonic(value(x[size..]) % divisor + 1, divisor, weight(size))
+  numbers.cancel_strictly(part / divisor, weight(size), divisor)
+  numbers.is_quotient(part / divisor, weight(size), 0, part / divisor)
+  whole = part / divisor + weight(size) * (value(x[size..]) / divisor)
+  numbers.is_quotient(value(x), divisor, whole, part % divisor)
 }
 
 // A guess is too low by less than this many units of its guard word.
@@ -85,7 +145,14 @@ fn divide_part(
 ) {
   require 2 <= divisor.size <= part.size, remainder.size == divisor.size
   require out.size < part.size - divisor.size + 2 <= inverse.size <= divisor.size + 2
-  require scratch.size >= part_scratch_size(divisor.size)
+  require scratch.size >= part_scratch_size(divisor.size), divisor[divisor.size - 1] != 0
+  claim if floats_were_right() and is_inverse(inverse, divisor) {
+    value(divisor) > 0
+      and value(out) == value(part) / value(divisor) % weight(out.size)
+      and (not needs_remainder or value(remainder) == value(part) % value(divisor))
+  }
+
+  claim if divisor.size + 2 < direct.fewest_rows { floats_were_right() }
 
   top = part[divisor.size - 2..]
   rest = scratch.size - top.size
@@ -97,7 +164,12 @@ fn divide_part(
     edit tally,
   )
 
-  is_sure = scratch[rest] <= u64.max_value() - guess_error
+  is_sure = scratch[rest] <= u64.max_value() - (guess_error - 1)
+  spec guess = value(scratch[rest + 1..])
+  proof if floats_were_right() and is_inverse(inverse, divisor) {
+    high_half_is_guess(scratch[rest..], part, divisor, inverse)
+  }
+
   if needs_remainder or not is_sure {
     subtract_multiple(
       edit remainder,
@@ -107,20 +179,83 @@ fn divide_part(
       edit scratch[..rest],
       edit tally,
     )
+    proof if floats_were_right() and is_inverse(inverse, divisor) {
+      guesses.low_words_suffice(remainder, guess, value(part), divisor, is_sure)
+      numbers.division_fits(part, divisor)
+    }
+
     if not needs_remainder { tally.widenings += 1 }
     if not is_sure and guesses.settle(edit remainder, divisor) {
       _carry = words.add_word(edit scratch[rest + 1..], 1)
+      proof if floats_were_right() and is_inverse(inverse, divisor) {
+        numbers.is_quotient(value(part), value(divisor), guess + 1, value(remainder))
+        prove _carry == 0
+      }
     }
   }
 
   out.copy_from(scratch[rest + 1..rest + 1 + out.size])
+  proof if floats_were_right() and is_inverse(inverse, divisor) {
+    exact = scratch[rest + 1..]
+    numbers.is_quotient(
+      value(part),
+      value(divisor),
+      value(exact),
+      value(part) - value(exact) * value(divisor),
+    )
+    prove out == exact[..out.size]
+    numbers.split_at(exact, out.size)
+    numbers.fits(out)
+    numbers.is_quotient(value(exact), weight(out.size), value(exact[out.size..]), value(out))
+  }
+}
+
+// Whether `x` is the high half of a * b, or one less.
+spec fn is_high_half(x: [u64], a: [u64], b: [u64]) -> Bool {
+  0 <= value(a) * value(b) / weight(x.size) - value(x) <= 1
+}
+
+proof fn high_half_is_guess(x: [u64], part: [u64], divisor: [u64], inverse: [u64]) {
+  spec (below, spare) = (divisor.size - 2, inverse.size - x.size)
+
+  require 2 <= divisor.size <= part.size, x.size == part.size - below, spare >= 0
+  require is_inverse(inverse, divisor), is_high_half(x, part[below..], inverse[spare..])
+
+  claim value(divisor) > 0
+  claim is_guess(value(x[1..]), value(part), value(divisor), x[0] + guess_error <= base())
+
+  (top, y, d) = (value(part[below..]), value(inverse[spare..]), value(divisor))
+  numbers.split_at(part, below)
+  numbers.fits(part[..below])
+  numbers.fits(part[below..])
+  numbers.fits(inverse[spare..])
+  guesses.top_is_inverse(inverse, divisor, spare)
+  numbers.weights_multiply(x.size, below)
+  prove weight(divisor.size + x.size - 1) == base() * weight(x.size + below)
+  guesses.estimate_is_near(
+    value(x),
+    top,
+    y,
+    value(part),
+    d,
+    weight(below),
+    base(),
+    weight(x.size),
+    2,
+    2,
+  )
+  numbers.without_lowest(x)
+  guesses.guard_decides(value(x[1..]), x[0], value(part), d, base(), guess_error)
 }
 
 // Sets `out` to the high half of a * b, or to one less.
 inline fn high_half(edit out: [u64], a: [u64], b: [u64], edit scratch: [u64], edit tally: Tally) {
   require a.size == out.size, b.size == out.size
   require scratch.size >= routes.scratch_size(a.size, b.size, out.size)
+  claim if floats_were_right() { is_high_half(out, a, b) }
+  claim if out.size < direct.fewest_rows { floats_were_right() }
 
+  proof carries.top_words_fit(a, b, out.size)
   quoted = routes.scratch_size(a.size, b.size, out.size)
   _is_exact = if routes.is_long(a.size, b.size, out.size) {
     routes.compute(:approximate, edit out, a, b, out.size, edit scratch[..quoted], edit tally)
@@ -140,6 +275,11 @@ inline fn subtract_multiple(
 ) {
   require divisor.size == out.size <= part.size
   require scratch.size >= routes.scratch_size(out.size, out.size, out.size)
+  claim if floats_were_right() {
+    is_congruent(value(out), value(part) - value(guess) * value(divisor), out.size)
+  }
+
+  claim if out.size < direct.fewest_rows { floats_were_right() }
 
   factor = guess[..min(guess.size, out.size)]
   quoted = routes.scratch_size(divisor.size, factor.size, out.size)
@@ -149,5 +289,20 @@ inline fn subtract_multiple(
     windows.low(edit out, divisor, factor, edit scratch[..quoted], edit tally)
   }
 
+  spec low_words = value(out)
   _borrow = words.subtract_from(edit out, part[..out.size])
+  proof if floats_were_right() {
+    numbers.first_weights()
+    numbers.split_at(part, out.size)
+    numbers.split_at(guess, factor.size)
+    numbers.short_values(guess[factor.size..])
+    product = value(divisor) * value(factor)
+    prove low_words == product % weight(out.size)
+    prove value(guess) == value(factor) + weight(out.size) * value(guess[factor.size..])
+    times = _borrow
+      - value(part[out.size..])
+      + product / weight(out.size)
+      + value(guess[factor.size..]) * value(divisor)
+    numbers.congruent_by(value(out), value(part) - value(guess) * value(divisor), out.size, times)
+  }
 }

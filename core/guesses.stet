@@ -10,6 +10,20 @@ pub spec fn is_inverse(x: [u64], divisor: [u64]) -> Bool {
   value(x) * value(divisor) < weight(divisor.size + x.size - 1) <= (value(x) + 2) * value(divisor)
 }
 
+pub proof fn top_is_inverse(x: [u64], divisor: [u64], from: Int) {
+  require 0 <= from < x.size, divisor.size > 0, is_inverse(x, divisor)
+  claim is_inverse(x[from..], divisor), value(divisor) > 0
+
+  (top, d, whole) = (value(x[from..]), value(divisor), weight(divisor.size + x.size - from - 1))
+  numbers.split_at(x, from)
+  numbers.fits(x[..from])
+  numbers.weights_multiply(divisor.size + x.size - from - 1, from)
+  mul_monotonic(top * weight(from), value(x), d)
+  mul_monotonic(value(x) + 2, (top + 2) * weight(from), d)
+  numbers.cancel_strictly(top * d, whole, weight(from))
+  numbers.cancel(whole, (top + 2) * d, weight(from))
+}
+
 // What a guess at part / divisor is, if it's sure and if it isn't.
 pub spec fn is_guess(guess: Int, part: Int, divisor: Int, is_sure: Bool) -> Bool {
   left = part - guess * divisor

@@ -165,6 +165,21 @@ pub spec fn is_divided(quotient: [u64], remainder: Int, dividend: Int, divisor: 
     and (quotient.size == 0 or value(quotient) == dividend / divisor)
 }
 
+// A quotient has at most one word more than the dividend's lead over the divisor.
+pub proof fn division_fits(dividend: [u64], divisor: [u64]) {
+  require divisor.size > 0, divisor[divisor.size - 1] != 0
+  claim value(divisor) > 0
+  claim value(dividend) / value(divisor) < weight(dividend.size - divisor.size + 1)
+
+  one_more_word(divisor, divisor.size - 1)
+  fits(dividend)
+  size = max(dividend.size - divisor.size + 1, 0)
+  weights_multiply(size, divisor.size - 1)
+  weight_grows(dividend.size, size + divisor.size - 1)
+  mul_monotonic(weight(divisor.size - 1), value(divisor), weight(size))
+  cancel_strictly(value(dividend) / value(divisor), weight(size), value(divisor))
+}
+
 pub proof fn quotient_grows(x: Int, y: Int, position: Int) {
   require 0 <= x <= y
   claim x / weight(position) <= y / weight(position)

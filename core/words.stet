@@ -163,10 +163,15 @@ pub fn subtract(edit total: [u64], x: [u64]) -> u64 {
 // Sets `out` to x less what it held, and returns the borrow.
 pub fn subtract_from(edit out: [u64], x: [u64]) -> u64 {
   require x.size == out.size
+  claim value(out) - weight(out.size) * result == value(x) - value(old out)
 
   var borrow: u64 = 0
   for i in 0..out.size {
+    invariant borrow <= 1, out[i..] == (old out)[i..]
+    invariant value(out[..i]) - weight(i) * borrow == value(x[..i]) - value((old out)[..i])
+
     (out[i], borrow) = subtract_with_borrow(x[i], out[i], borrow)
+    proof numbers.one_more_word_of_each(out, old out, x, i)
   }
 
   borrow
