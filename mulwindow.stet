@@ -254,6 +254,8 @@ pub fn divide(
     remainder.size == divisor.size
   require scratch.size >= division_scratch_size(divisor.size)
   tested claim is_division(quotient, remainder, dividend, divisor)
+  claim if floats_were_right() { is_division(quotient, remainder, dividend, divisor) }
+  claim if is_short_division(dividend, divisor) { floats_were_right() }
   claim never allocates
   claim terminates
   claim is_untouched_from(division_scratch_size(divisor.size), old scratch, scratch)
@@ -278,6 +280,8 @@ pub fn quotient(edit out: [u64], dividend: [u64], divisor: [u64], edit scratch: 
   require out.size == quotient_size(dividend.size, divisor.size)
   require scratch.size >= division_scratch_size(divisor.size)
   tested claim value(out) == quotient_of(dividend, divisor)
+  claim if floats_were_right() { value(out) == quotient_of(dividend, divisor) }
+  claim if is_short_division(dividend, divisor) { floats_were_right() }
   claim never allocates
   claim terminates
   claim is_untouched_from(division_scratch_size(divisor.size), old scratch, scratch)
@@ -301,6 +305,8 @@ pub fn remainder(edit out: [u64], dividend: [u64], divisor: [u64], edit scratch:
   require divisor.size > 0, divisor[divisor.size - 1] != 0
   require out.size == divisor.size, scratch.size >= division_scratch_size(divisor.size)
   tested claim value(out) == remainder_of(dividend, divisor)
+  claim if floats_were_right() { value(out) == remainder_of(dividend, divisor) }
+  claim if is_short_division(dividend, divisor) { floats_were_right() }
   claim never allocates
   claim terminates
   claim is_untouched_from(division_scratch_size(divisor.size), old scratch, scratch)
@@ -330,6 +336,8 @@ pub fn prepare(edit prepared: [u64], divisor: [u64], edit scratch: [u64]) -> Wor
   require scratch.size >= division_scratch_size(divisor.size)
   claim has_divisor(prepared) and divisor_in(prepared) == divisor
   tested claim is_prepared(prepared)
+  claim if floats_were_right() { is_prepared(prepared) }
+  claim if divisor.size < 10 { floats_were_right() }
   claim never allocates
   claim terminates
   claim is_untouched_from(prepared_size(divisor.size), old prepared, prepared)
@@ -366,6 +374,11 @@ pub fn divide_prepared(
     is_division(quotient, remainder, dividend, divisor_in(prepared))
   }
 
+  claim if floats_were_right() and is_prepared(prepared) {
+    is_division(quotient, remainder, dividend, divisor_in(prepared))
+  }
+
+  claim if is_short_division(dividend, divisor_in(prepared)) { floats_were_right() }
   claim never allocates
   claim terminates
   claim is_untouched_from(division_scratch_size(divisor_in(prepared).size), old scratch, scratch)
@@ -398,6 +411,11 @@ pub fn quotient_prepared(
     value(out) == quotient_of(dividend, divisor_in(prepared))
   }
 
+  claim if floats_were_right() and is_prepared(prepared) {
+    value(out) == quotient_of(dividend, divisor_in(prepared))
+  }
+
+  claim if is_short_division(dividend, divisor_in(prepared)) { floats_were_right() }
   claim never allocates
   claim terminates
   claim is_untouched_from(division_scratch_size(divisor_in(prepared).size), old scratch, scratch)
@@ -430,6 +448,11 @@ pub fn remainder_prepared(
     value(out) == remainder_of(dividend, divisor_in(prepared))
   }
 
+  claim if floats_were_right() and is_prepared(prepared) {
+    value(out) == remainder_of(dividend, divisor_in(prepared))
+  }
+
+  claim if is_short_division(dividend, divisor_in(prepared)) { floats_were_right() }
   claim never allocates
   claim terminates
   claim is_untouched_from(division_scratch_size(divisor_in(prepared).size), old scratch, scratch)
@@ -491,7 +514,12 @@ pub spec fn remainder_of(dividend: [u64], divisor: [u64]) -> Int {
   if value(divisor) == 0 { 0 } else { value(dividend) % value(divisor) }
 }
 
-// Whether `prepared` has a divisor and its true reciprocal.
+// Whether the divisor or the quotient has fewer than 10 words.
+pub spec fn is_short_division(dividend: [u64], divisor: [u64]) -> Bool {
+  min(divisor.size, dividend.size - divisor.size + 1) < 10
+}
+
+// Whether `prepared` has a divisor and its reciprocal, as `prepare` leaves them.
 pub spec fn is_prepared(prepared: [u64]) -> Bool {
   prepared.size <= 1 << 56
     and has_divisor(prepared)

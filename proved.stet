@@ -1,6 +1,6 @@
 // Laws about more than one call. This file is only here for its proofs.
 
-import ./mulwindow { reciprocal_scratch_size, scratch_size }
+import ./mulwindow { division_scratch_size, prepared_size, reciprocal_scratch_size, scratch_size }
 
 // Space that was quoted for the largest call is enough for any smaller one.
 pub proof fn smaller_products_need_no_more(
@@ -20,12 +20,23 @@ pub proof fn smaller_reciprocals_need_no_more(out: Size, max_out: Size) {
   claim 0 <= reciprocal_scratch_size(out) <= reciprocal_scratch_size(max_out)
 }
 
+pub proof fn shorter_divisors_need_no_more(n: Size, max_n: Size) {
+  require n <= max_n
+  claim 0 <= division_scratch_size(n) <= division_scratch_size(max_n)
+  claim 0 <= prepared_size(n) <= prepared_size(max_n)
+}
+
 // The figures that README.md gives.
 pub proof fn quotes_are_linear(a: Size, b: Size, out: Size) {
   spec short = min(a, b)
   spec figure = 3 * max(out, short) + 6 * short
   claim scratch_size(a, b, out) <= if min(short, out) < 120 { figure + 10 } else { 2 * figure + 12 }
   claim reciprocal_scratch_size(out) == 9 * out + 32
+}
+
+pub proof fn division_quotes_are_linear(n: Size) {
+  claim division_scratch_size(n) == if n < 118 { 14 * n + 52 } else { 23 * n + 52 }
+  claim prepared_size(n) == 2 * n + 5
 }
 
 pub proof fn quotes_ignore_the_longer_operand(short: Size, long: Size, longer: Size, out: Size) {

@@ -4,9 +4,11 @@
 // those are for dividing a word at a time, and the other n + 2 are for blocks.
 
 import ./blocks
+import ./direct { floats_were_right }
 import ./guesses
 import ./longhand { Head }
 import ./newton
+import ./numbers { value }
 import ./one_word
 import ./words { Tally }
 
@@ -27,9 +29,15 @@ pub spec fn are_inverses(inverses: [u64], divisor: [u64]) -> Bool {
     }
 }
 
+// A divisor or a quotient with fewer words than this never reaches a method in floats.
+const fewest_in_floats = direct.fewest_rows - 2
+
 pub fn prepare(edit prepared: [u64], divisor: [u64], edit scratch: [u64], edit tally: Tally) {
   require divisor.size > 0, divisor[divisor.size - 1] != 0
   require prepared.size == prepared_size(divisor.size), scratch.size >= scratch_size(divisor.size)
+  claim prepared[0] == divisor.size, prepared[1..divisor.size + 1] == divisor
+  claim if floats_were_right() { are_inverses(prepared[divisor.size + 1..], divisor) }
+  claim if divisor.size < fewest_in_floats { floats_were_right() }
 
   n = divisor.size
   short = if n == 1 {
@@ -73,6 +81,17 @@ pub inline fn are_outputs(quotient: Size, remainder: Size, m: Size, n: Size) -> 
   }
 }
 
+// Whether each output that isn't empty has its answer. An empty quotient may be the answer too.
+pub spec fn are_answers(
+  quotient: [u64],
+  remainder: [u64],
+  dividend: [u64],
+  divisor: [u64],
+) -> Bool {
+  blocks.has_answers(quotient, remainder, remainder.size > 0, value(dividend), value(divisor))
+    and (dividend.size >= divisor.size or value(quotient) == value(dividend) / value(divisor))
+}
+
 // Sets `quotient` and `remainder`, or whichever isn't empty. If the divisor wasn't prepared,
 // `inverses` is empty, and it works out just as much of them as it needs.
 pub fn divide(
@@ -88,17 +107,39 @@ pub fn divide(
   require inverses.is_empty() or inverses.size == divisor.size + 4
   require are_outputs(quotient.size, remainder.size, dividend.size, divisor.size)
   require scratch.size >= scratch_size(divisor.size)
+  claim if floats_were_right() and (inverses.is_empty() or are_inverses(inverses, divisor)) {
+    are_answers(quotient, remainder, dividend, divisor)
+  }
+
+  claim if min(divisor.size, dividend.size - divisor.size + 1) < fewest_in_floats {
+    floats_were_right()
+  }
 
   (m, n, is_prepared) = (dividend.size, divisor.size, not inverses.is_empty())
   if m < n or (m == n and words.is_less(dividend, divisor)) {
     if not quotient.is_empty() { quotient[0] = 0 }
+    proof {
+      numbers.division_fits(dividend, divisor)
+      numbers.first_weights()
+      numbers.short_values(quotient)
+      prove value(dividend) < value(divisor)
+      numbers.is_quotient(value(dividend), value(divisor), 0, value(dividend))
+    }
+
     if remainder.is_empty() { return }
     remainder[..m].copy_from(dividend)
     remainder[m..].fill(0)
+    proof {
+      prove remainder[..m] == dividend
+      numbers.split_at(remainder, m)
+      numbers.zeros(remainder[m..])
+    }
   } else if n == 1 {
     inverse = if is_prepared { inverses[0] } else { one_word.invert(divisor[0]) }
     rest = one_word.divide(edit quotient, dividend, divisor[0], inverse, edit tally)
     if not remainder.is_empty() { remainder[0] = rest }
+    proof numbers.short_values(divisor)
+    proof numbers.short_values(remainder)
   } else if not suits_blocks(m - n + 1, n, is_prepared) {
     head = if is_prepared {
       Head { shift: words.leading_bit(divisor[n - 1]), inverse: [inverses[0], inverses[1]] }
@@ -148,6 +189,7 @@ inline fn suits_blocks(k: Size, n: Size, is_prepared: Bool) -> Bool {
 // Shorter blocks need less of the reciprocal, but more products with the whole divisor.
 inline fn block_size(k: Size, n: Size) -> Size {
   require k >= 2, n >= 1
+  claim 1 <= result <= n
 
   count = if 2 * k <= n { 1 } else { (k - 1).ceil_div(n) + 1 }
   (k - 1).ceil_div(count)
@@ -157,6 +199,8 @@ inline fn block_size(k: Size, n: Size) -> Size {
 fn invert(edit out: [u64], divisor: [u64], edit scratch: [u64], edit tally: Tally) {
   require divisor.size > 0, divisor[divisor.size - 1] != 0
   require scratch.size >= newton.scratch_size(out.size)
+  claim if floats_were_right() { guesses.is_inverse(out, divisor) }
+  claim if out.size < direct.fewest_rows { floats_were_right() }
 
   _is_exact = newton.approximate(edit out, divisor, :windows, edit scratch, edit tally)
 }
@@ -170,9 +214,15 @@ inline fn divide_in_blocks(
   edit scratch: [u64],
   edit tally: Tally,
 ) {
-  require 2 <= divisor.size < dividend.size, 3 <= inverse.size <= divisor.size + 2
+  require divisor.size >= 2, divisor[divisor.size - 1] != 0
+  require divisor.size < dividend.size, 3 <= inverse.size <= divisor.size + 2
   require are_outputs(quotient.size, remainder.size, dividend.size, divisor.size)
   require scratch.size >= blocks.scratch_size(divisor.size) + divisor.size
+  claim if floats_were_right() and guesses.is_inverse(inverse, divisor) {
+    are_answers(quotient, remainder, dividend, divisor)
+  }
+
+  claim if divisor.size < fewest_in_floats { floats_were_right() }
 
   if remainder.is_empty() {
     rest = scratch.size - divisor.size
