@@ -62,7 +62,6 @@ pub fn divide(
   rest = scratch.size - size - divisor.size
   for block in reverse 0..lower_blocks {
     invariant at == block * size, at <= dividend.size - divisor.size
-    invariant if divisor.size + 2 < direct.fewest_rows { floats_were_right() }
     invariant if floats_were_right() and is_inverse(inverse, divisor) {
       has_answers(
         quotient[min(at, quotient.size)..],
@@ -122,11 +121,7 @@ proof fn brought_down(x: [u64], size: Int, part: Int, divisor: Int) {
 
   numbers.split_at(x, size)
   numbers.fits(x[..size])
-  mul_monotonic(value(x[size..]) % divisor + 1, divisor, weight(size))
-  numbers.cancel_strictly(part / divisor, weight(size), divisor)
   numbers.is_quotient(part / divisor, weight(size), 0, part / divisor)
-  whole = part / divisor + weight(size) * (value(x[size..]) / divisor)
-  numbers.is_quotient(value(x), divisor, whole, part % divisor)
 }
 
 // A guess is too low by less than this many units of its guard word.
@@ -203,10 +198,8 @@ fn divide_part(
       value(exact),
       value(part) - value(exact) * value(divisor),
     )
-    prove out == exact[..out.size]
     numbers.split_at(exact, out.size)
     numbers.fits(out)
-    numbers.is_quotient(value(exact), weight(out.size), value(exact[out.size..]), value(out))
   }
 }
 
@@ -227,8 +220,6 @@ proof fn high_half_is_guess(x: [u64], part: [u64], divisor: [u64], inverse: [u64
   (top, y, d) = (value(part[below..]), value(inverse[spare..]), value(divisor))
   numbers.split_at(part, below)
   numbers.fits(part[..below])
-  numbers.fits(part[below..])
-  numbers.fits(inverse[spare..])
   guesses.top_is_inverse(inverse, divisor, spare)
   numbers.weights_multiply(x.size, below)
   prove weight(divisor.size + x.size - 1) == base() * weight(x.size + below)
@@ -244,7 +235,6 @@ proof fn high_half_is_guess(x: [u64], part: [u64], divisor: [u64], inverse: [u64
     2,
     2,
   )
-  numbers.without_lowest(x)
   guesses.guard_decides(value(x[1..]), x[0], value(part), d, base(), guess_error)
 }
 
@@ -289,16 +279,11 @@ inline fn subtract_multiple(
     windows.low(edit out, divisor, factor, edit scratch[..quoted], edit tally)
   }
 
-  spec low_words = value(out)
   _borrow = words.subtract_from(edit out, part[..out.size])
   proof if floats_were_right() {
     numbers.first_weights()
     numbers.split_at(part, out.size)
-    numbers.split_at(guess, factor.size)
-    numbers.short_values(guess[factor.size..])
     product = value(divisor) * value(factor)
-    prove low_words == product % weight(out.size)
-    prove value(guess) == value(factor) + weight(out.size) * value(guess[factor.size..])
     times = _borrow
       - value(part[out.size..])
       + product / weight(out.size)

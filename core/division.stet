@@ -118,19 +118,12 @@ pub fn divide(
   (m, n, is_prepared) = (dividend.size, divisor.size, not inverses.is_empty())
   if m < n or (m == n and words.is_less(dividend, divisor)) {
     if not quotient.is_empty() { quotient[0] = 0 }
-    proof {
-      numbers.division_fits(dividend, divisor)
-      numbers.first_weights()
-      numbers.short_values(quotient)
-      prove value(dividend) < value(divisor)
-      numbers.is_quotient(value(dividend), value(divisor), 0, value(dividend))
-    }
+    proof numbers.division_fits(dividend, divisor)
 
     if remainder.is_empty() { return }
     remainder[..m].copy_from(dividend)
     remainder[m..].fill(0)
     proof {
-      prove remainder[..m] == dividend
       numbers.split_at(remainder, m)
       numbers.zeros(remainder[m..])
     }
@@ -138,7 +131,6 @@ pub fn divide(
     inverse = if is_prepared { inverses[0] } else { one_word.invert(divisor[0]) }
     rest = one_word.divide(edit quotient, dividend, divisor[0], inverse, edit tally)
     if not remainder.is_empty() { remainder[0] = rest }
-    proof numbers.short_values(divisor)
     proof numbers.short_values(remainder)
   } else if not suits_blocks(m - n + 1, n, is_prepared) {
     head = if is_prepared {

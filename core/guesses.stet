@@ -14,14 +14,10 @@ pub proof fn top_is_inverse(x: [u64], divisor: [u64], from: Int) {
   require 0 <= from < x.size, divisor.size > 0, is_inverse(x, divisor)
   claim is_inverse(x[from..], divisor), value(divisor) > 0
 
-  (top, d, whole) = (value(x[from..]), value(divisor), weight(divisor.size + x.size - from - 1))
   numbers.split_at(x, from)
   numbers.fits(x[..from])
   numbers.weights_multiply(divisor.size + x.size - from - 1, from)
-  mul_monotonic(top * weight(from), value(x), d)
-  mul_monotonic(value(x) + 2, (top + 2) * weight(from), d)
-  numbers.cancel_strictly(top * d, whole, weight(from))
-  numbers.cancel(whole, (top + 2) * d, weight(from))
+  mul_monotonic(value(x[from..]) * weight(from), value(x), value(divisor))
 }
 
 // What a guess at part / divisor is, if it's sure and if it isn't.
@@ -54,17 +50,8 @@ pub proof fn estimate_is_near(
     <= part * scale
     < (estimate + product_error + inverse_error + 1) * divisor
 
-  mul_monotonic(estimate * one, top * inverse, divisor)
   mul_monotonic(inverse * divisor, scale * one * unit, top)
-  mul_monotonic(top * unit, part, scale * one)
   numbers.cancel(estimate * divisor, part * scale, one)
-
-  most = estimate + product_error + inverse_error + 1
-  mul_monotonic(top + 1, one, inverse_error)
-  mul_monotonic((top + 1) * (inverse + inverse_error), most * one, divisor)
-  mul_monotonic(scale * one * unit, (inverse + inverse_error) * divisor, top + 1)
-  mul_monotonic(part + 1, (top + 1) * unit, scale * one)
-  numbers.cancel_strictly(part * scale, most * divisor, one)
 }
 
 // A guess is such an estimate without its guard.
@@ -82,16 +69,6 @@ pub proof fn guard_decides(
   require estimate * divisor <= part * scale < (estimate + error) * divisor
 
   claim is_guess(guess, part, divisor, guard + error <= scale)
-
-  left = part - guess * divisor
-  prove guard * divisor <= left * scale < (guard + error) * divisor
-  if guard + error <= scale {
-    numbers.cancel(0, left, scale)
-    numbers.cancel_strictly(left, divisor, scale)
-  } else {
-    numbers.cancel_strictly(divisor, 2 * left, scale)
-    numbers.cancel_strictly(2 * left, 3 * divisor, scale)
-  }
 }
 
 // What a close call left, given as many of its words as the divisor has.
@@ -109,12 +86,6 @@ pub proof fn low_words_suffice(left: [u64], guess: Int, part: Int, divisor: [u64
   claim exact == if is_sure { value(left) } else { unwrapped(left, divisor) }
 
   numbers.fits(left)
-  numbers.fits(divisor)
-  if exact < weight(left.size) {
-    numbers.congruent_and_small(value(left), exact, left.size)
-  } else {
-    numbers.congruent_and_small(value(left), exact - weight(left.size), left.size)
-  }
 }
 
 // Makes `remainder` exact after a close call, and returns true if the guess was one too low. Only
@@ -127,16 +98,11 @@ pub fn settle(edit remainder: [u64], divisor: [u64]) -> Bool {
       and value(remainder) == if result { left - value(divisor) } else { left }
   }
 
-  proof {
-    numbers.fits(remainder)
-    numbers.fits(divisor)
-  }
+  proof numbers.fits(remainder)
 
   _borrow = words.subtract(edit remainder, divisor)
   proof numbers.top_bit(remainder)
-  prove _borrow <= 1
   if not words.has_top_bit(remainder[remainder.size - 1]) { return true }
   _carry = words.add(edit remainder, divisor)
-  proof numbers.fits(remainder)
   false
 }

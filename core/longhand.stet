@@ -57,13 +57,10 @@ pub fn divide(
   if not quotient.is_empty() { quotient[top] = 0 }
   spec var total = 0
   proof {
-    prove remainder[..dividend.size - steps] == dividend[steps..]
     numbers.split_at(remainder, dividend.size - steps)
     numbers.zeros(remainder[dividend.size - steps..])
-    if not quotient.is_empty() { numbers.zeros(quotient[steps..]) }
     numbers.fits(dividend[steps..])
     numbers.one_more_word(divisor, divisor.size - 1)
-    prove if is_head(head, divisor) { value(remainder) < value(divisor) }
   }
 
   for i in reverse 0..steps {
@@ -76,13 +73,11 @@ pub fn divide(
     word = step(edit remainder, dividend[i], divisor, head)
     if not quotient.is_empty() { quotient[i] = word }
     tally.count(guess_cost + divisor.size)
+
+    // The dividend so far and the quotient so far each gain a lowest word.
     spec total = base() * total + word
     proof numbers.without_lowest(dividend[i..])
     proof if not quotient.is_empty() { numbers.without_lowest(quotient[i..]) }
-  }
-
-  proof if is_head(head, divisor) {
-    numbers.is_quotient(value(dividend), value(divisor), total, value(remainder))
   }
 }
 
@@ -166,12 +161,10 @@ fn try_short_rows(
 
     from = first - i
     spec (before, above) = (value(rest[from - 1..]), value(quotient[i + 1..]))
-    proof numbers.without_lowest(rest[from - 1..])
     if not words.is_less(rest[from..], divisor[from..]) { return false }
     quotient[i] = step(edit rest[from..], rest[from - 1], divisor[from..], head)
     tally.count(guess_cost + divisor.size - from)
     proof if is_head(head, divisor) {
-      numbers.without_lowest(quotient[i..])
       omissions.one_more_row(
         above,
         quotient[i],
@@ -208,10 +201,7 @@ inline fn top_three(x: [u64], next: u64) -> [u64; 3] {
   require x.size >= 2
   claim value(result) == top_value(x, next), result[2] == x[x.size - 1]
 
-  top = [if x.size > 2 { x[x.size - 3] } else { next }, x[x.size - 2], x[x.size - 1]]
-  proof numbers.without_lowest(top)
-  proof numbers.short_values(top[1..])
-  top
+  [if x.size > 2 { x[x.size - 3] } else { next }, x[x.size - 2], x[x.size - 1]]
 }
 
 spec fn top_value(x: [u64], next: u64) -> Int {
@@ -233,7 +223,6 @@ proof fn top_is_near(x: [u64], next: u64) {
     numbers.split_at(x, x.size - 3)
     numbers.fits(x[..x.size - 3])
     numbers.without_lowest(x[x.size - 3..])
-    prove unit == base() * weight(x.size - 3)
   }
 }
 
@@ -259,7 +248,6 @@ inline fn step(edit remainder: [u64], next: u64, divisor: [u64], head: Head) -> 
   rows.subtract(edit remainder, next, divisor, word)
   proof if is_valid {
     guesses.low_words_suffice(remainder, word, part, divisor, is_sure)
-    prove if part - word * value(divisor) >= value(divisor) { word + 1 < base() }
   }
 
   // This can only wrap around if `head` is from a prepared divisor that was altered.
@@ -281,11 +269,9 @@ inline fn estimate(top: [u64; 3], head: Head) -> (u64, u64) {
   high = bits_through(top[1], top[2], head.shift)
   low = bits_through(top[0], top[1], head.shift)
   proof {
-    numbers.without_lowest(top)
     numbers.short_values(top[1..])
     numbers.short_values(head.inverse)
     if top[2] < unit {
-      prove top[2] % unit == top[2]
       numbers.is_quotient(value(top), unit, low + base() * high, top[0] % unit)
     }
   }
@@ -315,18 +301,12 @@ proof fn estimate_is_near(x: Int, remainder: [u64], next: u64, divisor: [u64], h
   (d, y, below) = (value(divisor), value(head.inverse), weight(divisor.size - 2))
   (three, divisor_top) = (top_value(remainder, next), top_value(divisor, 0))
   top_is_near(remainder, next)
-  top_is_near(divisor, 0)
   numbers.cancel_strictly(three, divisor_top + 1, below)
   prove three < (1 << 128) * unit, remainder[remainder.size - 1] < unit
-  numbers.cancel_strictly(top, 1 << 128, unit)
-  mul_monotonic(top * unit, three, below)
-  mul_monotonic(three + 1, (top + 1) * unit, below)
 
-  numbers.short_values(head.inverse)
   mul_monotonic(base() * d, (divisor_top + 1) * below, y)
   mul_monotonic(y * (divisor_top + 1), (1 << 255) * unit, below)
   mul_monotonic(divisor_top * below, base() * d, y + 41)
   mul_monotonic((1 << 255) * unit, (y + 41) * divisor_top, below)
   guesses.estimate_is_near(x, top, y, part, d, unit * below, 1 << 63, 1 << 128, 41, 3)
-  numbers.cancel_strictly(x, 1 << 127, d)
 }

@@ -118,12 +118,9 @@ proof fn two_words_suit_top(y: [u64], fraction: [u64], top: [u64], shift: Int) {
 
   (bit, d) = (1 << shift, weight(2) + value(fraction))
   numbers.first_weights()
-  unfold is_reciprocal(y, fraction, 41)
   numbers.is_quotient(top[2], bit, 1, top[2] - bit)
   prove d * bit <= value(top) < (d + 1) * bit
-  mul_monotonic(value(top) + 1, (d + 1) * bit, value(y))
   mul_monotonic(value(y) * (d + 1), 1 << 256, bit)
-  mul_monotonic(d * bit, value(top), value(y) + 41)
   mul_monotonic(1 << 256, (value(y) + 41) * d, bit)
 }
 

@@ -175,9 +175,7 @@ pub proof fn division_fits(dividend: [u64], divisor: [u64]) {
   fits(dividend)
   size = max(dividend.size - divisor.size + 1, 0)
   weights_multiply(size, divisor.size - 1)
-  weight_grows(dividend.size, size + divisor.size - 1)
   mul_monotonic(weight(divisor.size - 1), value(divisor), weight(size))
-  cancel_strictly(value(dividend) / value(divisor), weight(size), value(divisor))
 }
 
 pub proof fn quotient_grows(x: Int, y: Int, position: Int) {

@@ -37,9 +37,6 @@ pub proof fn first_rows(
   require is_divided(quotient, rest, value(dividend[first..]), value(divisor[first - at..]))
   claim has_rows(value(quotient), rest, dividend, divisor, first, at, 1)
 
-  numbers.short_values(quotient)
-  numbers.short_values(divisor[..first - at])
-  prove value(dividend[first..]) - rest == value(quotient) * value(divisor[first - at..])
   left_out(value(quotient), divisor, first, at)
 }
 
@@ -61,7 +58,6 @@ pub proof fn one_more_row(
   claim has_rows(base() * above + word, rest, dividend, divisor, first, at, rows + 1)
 
   unfold has_rows(above, before, dividend, divisor, first, at + 1, rows)
-  prove weight(at + 1) == base() * weight(at)
   left_out(word, divisor, first, at)
 }
 
@@ -72,15 +68,9 @@ proof fn left_out(word: Int, divisor: [u64], first: Int, at: Int) {
     <= word * weight(at) * value(divisor) - word * value(divisor[first - at..]) * weight(first)
     <= base() * weight(first)
 
-  low = value(divisor[..first - at])
   numbers.split_at(divisor, first - at)
   numbers.fits(divisor[..first - at])
   numbers.weights_multiply(at, first - at)
-  numbers.first_weights()
-  prove weight(at) * value(divisor)
-    == weight(at) * low + value(divisor[first - at..]) * weight(first)
-  mul_monotonic(low, weight(first - at), weight(at))
-  if at < first { mul_monotonic(word, base(), weight(at) * low) }
 }
 
 pub proof fn last_row(
@@ -102,8 +92,4 @@ pub proof fn last_row(
   numbers.split_at(dividend, first)
   numbers.split_at(divisor, first)
   numbers.fits(dividend[..first])
-  mul_monotonic(rows * base(), rest, weight(first))
-  mul_monotonic(rest + 1, value(divisor[first..]), weight(first))
-  left = value(dividend) - quotient * value(divisor)
-  numbers.is_quotient(value(dividend), value(divisor), quotient, left)
 }

@@ -41,8 +41,6 @@ pub fn divide(
   spec unit = 2 * (1 << shift)
   spec var total = 0
   prove shifted * unit == base() * divisor
-  proof numbers.short_values(dividend[dividend.size..])
-  proof numbers.short_values(quotient[quotient.size..])
 
   for i in reverse 0..dividend.size {
     invariant quotient.is_empty() or value(quotient[i..]) == total
@@ -56,8 +54,6 @@ pub fn divide(
     (word, rest) = step(rest, next, shifted, inverse)
     if not quotient.is_empty() { quotient[i] = word }
     spec total = base() * total + word
-    proof numbers.without_lowest(dividend[i..])
-    proof if not quotient.is_empty() { numbers.without_lowest(quotient[i..]) }
   }
 
   tally.count(2 * dividend.size)
@@ -87,7 +83,6 @@ inline fn step(high: u64, low: u64, divisor: u64, inverse: u64) -> (u64, u64) {
   left = low -% estimate.high *% divisor
   proof if inverts(inverse, divisor) and high < divisor {
     whole = ((base() + inverse) * high + low) / base()
-    prove estimate.low == ((base() + inverse) * high + low) % base()
     prove estimate.high == (whole + 1) % base()
     estimate_is_near(high, low, divisor, inverse, whole, estimate.low)
     exact = base() * high + low - (whole + 1) * divisor
@@ -119,11 +114,11 @@ proof fn estimate_is_near(
   claim -divisor <= left, fraction - base() < left, left < max(base() - divisor, fraction)
 
   (excess, gap) = (base() * base() - (base() + inverse) * divisor, base() - divisor)
-  mul_monotonic(high, divisor - 1, base() + inverse)
   prove base() * left == high * excess + low * gap + fraction * divisor - base() * divisor
-  mul_monotonic(excess, divisor, high)
   mul_monotonic(high, divisor - 1, divisor)
   mul_monotonic(low, base(), gap)
+
+  // This is B times a weighted mean of the gap and the fraction.
   prove base() * left < gap * gap + fraction * divisor
   mul_monotonic(gap, max(gap, fraction), gap)
   mul_monotonic(fraction, max(gap, fraction), divisor)

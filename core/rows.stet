@@ -11,9 +11,8 @@ pub inline fn subtract(edit remainder: [u64], next: u64, divisor: [u64], word: u
   claim is_congruent(value(remainder), left, remainder.size)
 
   var row = Row { done: 0, next, owed: 0 }
-  proof numbers.first_weights()
-  proof numbers.short_values(remainder[..0])
   while row.done + 8 <= divisor.size {
+    // What's done and what's still to come always make up the answer.
     invariant row.done <= divisor.size, row.outcome(remainder, divisor, word) == left
     decreases divisor.size - row.done
 

@@ -285,7 +285,6 @@ pub inline fn bits_through(low: u64, high: u64, shift: Int) -> u64 {
   claim result * unit + low % unit == low + base() * (high % unit)
 
   (upper, lower) = (high <<% (63 - shift), (low >> 1) >> shift)
-  prove upper | lower == upper + lower by bits
   prove lower * unit + low % unit == low
   prove upper * unit == base() * (high % unit) by { cases shift }
   upper | lower
