@@ -28,6 +28,4 @@ None.
 - A half that fills a transform may cost what the full product does.
 - The two methods in floats needn't be proved, and may be slow where they're emulated, so long as README.md says both.
 - On random words, no division is more than a fifth slower than `big.Nat`'s, and long ones are several times faster.
-- The quotient alone doesn't pay for the remainder. If it's much shorter than the divisor, its cost doesn't grow with the divisor's length.
-- A dividend that's at or near a multiple of the divisor may cost more.
-- The space for dividing, for preparing and for a prepared divisor is quoted from the divisor's size alone, and is at most proportional to it. A quote for a longer divisor covers a shorter one.
+- The space for dividing, for preparing and for a prepared divisor stays at most proportional to the divisor's size, and never grows with the dividend's.

@@ -1,6 +1,6 @@
 # mulwindow
 
-A Stet package that computes just the low, high or middle words of a long product. It skips the partial products that can't matter, by Mulders' splitting and middle products. It bounds the carries that it left out, and computes more columns only when one of them could change the answer.
+A Stet package that computes just the low, high or middle words of a long product. It skips the partial products that can't matter, by Mulders' splitting and middle products. It bounds the carries that it left out, and computes more columns only when one of them could change the answer. It also [divides](#dividing), with the help of those.
 
 Add it with `stet add PATH_TO_THIS_FOLDER local/mulwindow`. A number is a slice of `u64` words, lowest first. You provide the output, whose size says how many words you want, and the scratch space.
 
@@ -30,6 +30,64 @@ fn main() {
 Products need `scratch_size(a.size, b.size, out.size)` words of scratch. If the shorter operand has n words, and w is the larger of n and `out.size`, that's at most 3w + 6n + 10, or 6w + 12n + 12 once both operands and `out` have 120 words or more. So half of a long n by n product needs 18n + 12, and the longer operand's length makes no difference. Reciprocals need `reciprocal_scratch_size(out.size)`, which is 9n + 32. Too little scratch, too large an `out` for `high`, a wrong size for `full`, or a divisor whose top word is zero is a caller's mistake, and panics.
 
 Running time depends on the operands' values, so don't use this package on secrets.
+
+## Dividing
+This prepares 2¹²⁷ − 1 once, and then squares 3 modulo it, seven times over.
+
+```stet
+import local/mulwindow
+
+fn main() {
+  p = [u64.max_value(), u64.max_value() >> 1]
+  quote = max(mulwindow.division_scratch_size(p.size), mulwindow.scratch_size(2, 2, 4))
+  var scratch = List.filled(quote, u64(0))
+  var prepared = List.filled(mulwindow.prepared_size(p.size), u64(0))
+  _ = mulwindow.prepare(edit prepared, p, edit scratch)
+
+  var x = [u64(3), 0], square = [u64(0); 4]
+  for _ in 0..7 {
+    _ = mulwindow.full(edit square, x, x, edit scratch)
+    _ = mulwindow.remainder_prepared(edit x, square, prepared, edit scratch)
+  }
+
+  Console.print("{x[1].hex(16)} {x[0].hex(16)}")  // 64588f7cfb7bf211 120f36363f20d7e0
+}
+```
+
+| Call | Sets |
+|-|-|
+| `divide(quotient, remainder, dividend, divisor, scratch)` | The quotient, rounded down, and the remainder |
+| `quotient(out, dividend, divisor, scratch)` | Just the quotient |
+| `remainder(out, dividend, divisor, scratch)` | Just the remainder |
+| `prepare(prepared, divisor, scratch)` | `prepared` to a copy of the divisor, with its reciprocal |
+| `divide_prepared`, `quotient_prepared`, `remainder_prepared` | The same answers, with `prepared` in place of `divisor` |
+
+For a dividend of m words and a divisor of n, the quotient has exactly `quotient_size(m, n)` words, which is m − n + 1, or none if m is less than n. The remainder has exactly n. The dividend may have any length, or zeros at the top. The divisor's top word mustn't be zero, but needn't have its top bit set.
+
+All of these calls need `division_scratch_size(n)` words of scratch, however long the dividend is. That's 14n + 52, or 23n + 52 once n is 118 or more. A prepared divisor needs `prepared_size(n)` words, which is 2n + 5. Space for a longer divisor serves a shorter one. An empty divisor, one whose top word is zero, an output of the wrong size or too little space is a caller's mistake, and panics.
+
+Dividing only reads a prepared divisor, so several can be in use at once, and share one scratch space with each other and with products. It holds its own copy of the divisor, which `divisor_in(prepared)` returns, so it can't be paired with the wrong one. **But its words can be altered, and that mostly goes unnoticed.** A call panics if the size in its first word doesn't fit the call's other arguments, or if the divisor's top word has become zero. Otherwise it may give a wrong answer. It can't hang, or write outside its outputs and quoted scratch space.
+
+A one-word divisor takes Möller and Granlund's method (one_word, in core/). A short quotient or divisor takes long division, a word at a time (longhand). The rest take Barrett's method, which finds each block of the quotient from a high half, and its remainder from a low one (blocks).
+
+**On random words, no division takes more than 5P + 100 multiplications,** where P is what `full` takes for the quotient's size by the divisor's. The most that searches have found is about 4.7P. Both answers for 2,000 words by 1,000 take 510,736, or 294,912 if the divisor is prepared. The one processor division that starts a reciprocal isn't counted.
+
+The quotient alone leaves out the terms that only the remainder needs, if the divisor has over three words. If it's at most a third as long as the divisor, its cost doesn't depend on the divisor's length: 10,009 words by 10,000 take 109 multiplications. But a dividend that's at or near a multiple of the divisor may need the remainder after all, and that counts as a widening. The remainder alone costs what both answers do.
+
+To time them, run `stet build bench/division.stet -o tmp/division && tmp/division`. On one x86-64 machine with AVX-512, calls on random words took about this long:
+
+| Words | `big.Nat.div_rem` | `divide` | `quotient` | `divide_prepared` | `quotient_prepared` |
+|-:|-:|-:|-:|-:|-:|
+| 8 by 4 | 62 ns | 45 ns | 49 ns | 39 ns | 30 ns |
+| 32 by 16 | 390 ns | 310 ns | 250 ns | 180 ns | 120 ns |
+| 200 by 100 | 8.5 µs | 3.3 µs | 2.4 µs | 2.3 µs | 1.2 µs |
+| 2,000 by 1,000 | 290 µs | 73 µs | 55 µs | 40 µs | 20 µs |
+| 20,000 by 10,000 | 7.1 ms | 1.1 ms | 0.81 ms | 0.64 ms | 0.32 ms |
+| 10,000 by 1 | 41 µs | 44 µs | 44 µs | 44 µs | 44 µs |
+| 10,000 by 50 | 470 µs | 150 µs | 160 µs | 160 µs | 160 µs |
+| 10,009 by 10,000 | 77 µs | 70 µs | 150 ns | 75 µs | 160 ns |
+
+With `--all`, it compares 400 shapes, with quotients and divisors of 1 to 30,000 words. With or without AVX-512, the slowest of those took about 1.1 times as long as `big.Nat`. A dividend that's far shorter than the divisor can take longer than that, just to fill the top of its remainder with zeros.
 
 ## How it multiplies
 | Words | Method | In core/ |
@@ -79,7 +137,7 @@ The package is meant for up to some tens of thousands of words. Its transforms s
 - Time follows the count only roughly, since digits take longer for theirs than a transform does. Of 7,600 random windows of 120 to 12,000 words, one in 300 took over 1.15 times as long as `full`, and the worst took 1.4 times. Those save almost none of its multiplications.
 - At a few words, a window that isn't a half or a middle third can be slower than the full product.
 - If a run of carries spans the whole product, as with all-ones operands, an exact window can cost several full products, and searches have found between five and six. So can an approximate window whose words are all ones or all zeros, unless it reaches the product's top. On random words, widening almost never happens.
-- A reciprocal takes as long for a short divisor as for a long one. For a one-word divisor, `big.Nat`'s division is about 20 times as fast at 10,000 words of quotient, and 200 times at a million.
+- A reciprocal takes as long for a short divisor as for a long one. For a one-word divisor, `big.Nat`'s division is about 20 times as fast at 10,000 words of quotient, and 200 times at a million. So use `quotient` for those.
 
 ## What's proved
 For every call whose arguments are allowed:
@@ -95,6 +153,12 @@ The answers are proved outright if an operand has fewer than 12 words, or a reci
 
 Those proofs cover all the rest of the way to an answer: the arithmetic on words, the column sums and their unrolled copies, Karatsuba's method, middle products, each way of splitting a band, taking a window from the whole product, the guard words, the search for a carry, and Newton's steps.
 
+Division is proved outright if the divisor or the quotient has fewer than 10 words, and preparing is if the divisor does. **Longer ones are proved on the same condition.**
+- The quotient times the divisor, plus the remainder, is the dividend, and the remainder is less than the divisor. Either one alone is that same number, whatever the buffers held.
+- `prepare` leaves a copy of the divisor and a reciprocal that's close enough. From any such prepared divisor, the three calls give those same answers.
+
+The first list above needs no condition, and holds even for a prepared divisor that was altered, if the call doesn't refuse it. Nor does `prepare` change any words past `prepared_size`.
+
 Within the methods in floats, these parts are proved. They stop a change that lets too long an operand through, but don't add up to a proof of either method.
 - Digits: if each product is split to the nearest, a batch fits its floats, a column's sum fits 63 bits, and the columns that are left out carry less than the bound.
 - Transforms: Percival's bound on the rounding is below 1/2 for all the sizes that are let through. That takes as given his theorem, the formula for an operand's norm, and the count and size of the roundings on each path. Each word is cut into digits that add up to it and are as small as the bound needs.
@@ -103,7 +167,9 @@ Within the methods in floats, these parts are proved. They stop a change that le
 ## What's only tested
 - **The two methods in floats, as wholes.** The prover can't show that a rounding is exact, so that leaves their arithmetic, and how they lay out and gather their digits. Each is compared with a plain model or `big.Nat`, including on the largest digits in the longest operands that it accepts. The norms are measured too, and so is the transform's rounding: for each root, for each kind of product, as an average that may grow by only about 2%, and on the loudest operands, which reach an eighth of the bound.
 - **The answers without that condition.** They're `tested claim`s in mulwindow.stet. The tests cover every window position for operand sizes up to 7 words, shapes around each change of method, runs of carries built to end at chosen words, quotients that are barely whole, and operands of up to 300,000 words. test/vectors.sh checks the built code, with and without AVX-512.
+- **Division's answers without that condition.** They're compared with `big.Nat`'s on every small shape, around each change of method, on dividends at and near a multiple of the divisor, and in the built code on up to a million words.
+- **What division costs.** test/costs.sh checks 5P + 100, and that the quotient alone saves something wherever it has two words and the divisor four, on 8,000 shapes of up to 65,536 words each way. Other tests check that a short quotient's cost doesn't grow with the divisor, and that neither a count nor a prepared divisor depends on what the buffers held. No test checks the times.
 - **That an approximation is seldom unsure,** that `approximate_window` and `approximate_reciprocal` skip the work of settling a close call, and that which answer an approximation gives doesn't depend on what the buffers held.
 - **The savings.** test/savings.sh checks the table of shares above. test/costs.sh checks all five calls on 10,000 random windows: that none takes over 1.1 times the multiplications of `full`, that `full` keeps as close to a window of every word, and that the operands' order doesn't matter. It checks the first two on the planned costs of eight million more, with shorter operands of up to two million words, and other tests check that a call costs what was planned. No test checks the times.
 
-core/ has one module for each method. The proofs' terms and lemmas are in numbers, columns, estimates, carries, reciprocals and quotients, which aren't compiled.
+core/ has one module for each method. The proofs' terms and lemmas are in numbers, columns, estimates, carries, reciprocals, quotients and omissions, which aren't compiled.
