@@ -25,6 +25,9 @@ pub inline fn subtract(edit remainder: [u64], next: u64, divisor: [u64], word: u
   proof {
     numbers.short_values(remainder[row.done..])
     numbers.short_values(divisor[row.done..])
+
+    // The word that's left over is worth a multiple of what `remainder` can hold.
+    prove row.done == divisor.size, row.outcome(remainder, divisor, word) == left
     numbers.congruent_by(value(remainder), left, remainder.size, row.owed - row.next)
   }
 }
