@@ -168,7 +168,7 @@ Within the methods in floats, these parts are proved. They stop a change that le
 - **The two methods in floats, as wholes.** The prover can't show that a rounding is exact, so that leaves their arithmetic, and how they lay out and gather their digits. Each is compared with a plain model or `big.Nat`, including on the largest digits in the longest operands that it accepts. The norms are measured too, and so is the transform's rounding: for each root, for each kind of product, as an average that may grow by only about 2%, and on the loudest operands, which reach an eighth of the bound.
 - **The answers without that condition.** They're `tested claim`s in mulwindow.stet. The tests cover every window position for operand sizes up to 7 words, shapes around each change of method, runs of carries built to end at chosen words, quotients that are barely whole, and operands of up to 300,000 words. test/vectors.sh checks the built code, with and without AVX-512.
 - **Division's answers without that condition.** They're compared with `big.Nat`'s on every small shape, around each change of method, on dividends at and near a multiple of the divisor, and in the built code on up to a million words.
-- **What division costs.** test/costs.sh checks 5P + 100, and that the quotient alone saves something wherever it has two words and the divisor four, on 8,000 shapes of up to 65,536 words each way. Other tests check that a short quotient's cost doesn't grow with the divisor, and that neither a count nor a prepared divisor depends on what the buffers held. No test checks the times.
+- **What division costs.** test/division_costs.sh checks 5P + 100, and that the quotient alone saves something wherever it has two words and the divisor four, on 8,000 shapes of up to 65,536 words each way. Other tests check that a short quotient's cost doesn't grow with the divisor, and that neither a count nor a prepared divisor depends on what the buffers held. No test checks the times.
 - **That an approximation is seldom unsure,** that `approximate_window` and `approximate_reciprocal` skip the work of settling a close call, and that which answer an approximation gives doesn't depend on what the buffers held.
 - **The savings.** test/savings.sh checks the table of shares above. test/costs.sh checks all five calls on 10,000 random windows: that none takes over 1.1 times the multiplications of `full`, that `full` keeps as close to a window of every word, and that the operands' order doesn't matter. It checks the first two on the planned costs of eight million more, with shorter operands of up to two million words, and other tests check that a call costs what was planned. No test checks the times.
 

@@ -1,5 +1,5 @@
 // Checks what divisions of random words cost, on more shapes and longer operands than the tests
-// have time for. test/costs.sh runs it.
+// have time for. test/division_costs.sh runs it.
 
 import mulwindow { Work }
 import random { Rng }
