@@ -41,6 +41,8 @@ pub fn divide(
   spec unit = 2 * (1 << shift)
   spec var total = 0
   prove shifted * unit == base() * divisor
+  proof numbers.short_values(dividend[dividend.size..])
+  proof numbers.short_values(quotient[quotient.size..])
 
   for i in reverse 0..dividend.size {
     invariant quotient.is_empty() or value(quotient[i..]) == total
@@ -53,7 +55,11 @@ pub fn divide(
     next = bits_through(if i > 0 { dividend[i - 1] } else { 0 }, dividend[i], shift)
     (word, rest) = step(rest, next, shifted, inverse)
     if not quotient.is_empty() { quotient[i] = word }
+
+    // The dividend so far and the quotient so far each gain a lowest word.
     spec total = base() * total + word
+    proof numbers.without_lowest(dividend[i..])
+    proof if not quotient.is_empty() { numbers.without_lowest(quotient[i..]) }
   }
 
   tally.count(2 * dividend.size)
