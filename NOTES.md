@@ -1,7 +1,7 @@
 # Notes
 
 ## Open questions
-None.
+- **Is a panic right for a quotient of `quotient_size(m, n)` words that can't hold its answer?** The ticket on fixed widths allows that size, but zeros at the top of a divisor make the quotient longer than it: (7, 5, 3, 1) by (1, 1, 0) needs three words, and not two. Dropping a word would break rule 8, so just those calls panic, as with any output that's too short. A quotient as wide as the dividend is always enough.
 
 ## Rules that must always hold
 1. An exact window has the same words as the full product, however long a run of carries leads into it.
@@ -11,9 +11,10 @@ None.
 5. No operation allocates.
 6. An answer doesn't depend on what the output or the scratch space held before.
 7. On random words, no part of a product takes over a tenth more multiplications than the whole of it.
-8. The quotient times the divisor, plus the remainder, is the dividend, and the remainder is less than the divisor. Either one alone is the same as with the other, prepared or not.
+8. The quotient times the divisor, plus the remainder, is the dividend, and the remainder is less than the divisor. Either one alone is the same as with the other, prepared or not. That's of the whole of each output, so the words above an answer are zeros, and an answer is never cut short.
 9. Dividing doesn't change a prepared divisor. Even with one that was altered, a call ends, and writes only to its outputs and quoted scratch space.
 10. On random words, no division takes more than 5P + 100 multiplications, where P is those of `full` for the quotient's size by the divisor's.
+11. Zeros at the top of a dividend or a divisor change neither the answers nor the multiplications that they take.
 
 ## Other rules that a user would notice
 - An approximate window never wraps around from zero to all ones. Where a missing carry could do that, `approximate_window` widens as `window` does, and returns the exact words. `approximate_high` never widens.
@@ -29,3 +30,5 @@ None.
 - The two methods in floats needn't be proved, and may be slow where they're emulated, so long as README.md says both.
 - On random words, no division is more than a fifth slower than `big.Nat`'s, and long ones are several times faster.
 - The space for dividing, for preparing and for a prepared divisor stays at most proportional to the divisor's size, and never grows with the dividend's.
+- A division's outputs may be any amount longer than its answers. They may also be as short as they could be if neither operand had zeros at the top, and are otherwise too short.
+- A divisor may have zeros at the top, but can't be empty or all zeros. The quotes are for its whole width, and a prepared divisor gives it back without the zeros.
