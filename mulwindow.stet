@@ -235,13 +235,13 @@ pub fn reciprocal_by_full_products(edit out: [u64], divisor: [u64], edit scratch
 // dividend by one.
 pub fn division_scratch_size(divisor_size: Size) -> Int { division.scratch_size(divisor_size) }
 
-// How many words a quotient has. A remainder has as many as the divisor.
+// How many words a quotient needs. A remainder needs as many as the divisor.
 pub fn quotient_size(dividend_size: Size, divisor_size: Size) -> Int {
   max(dividend_size - divisor_size + 1, 0)
 }
 
 // Sets both answers of a division, whose quotient is rounded down. Here and in the calls below, the
-// divisor's top word mustn't be zero.
+// divisor's top word mustn't be zero, and an output's words above its answer are set to zero.
 pub fn divide(
   edit quotient: [u64],
   edit remainder: [u64],
@@ -250,8 +250,8 @@ pub fn divide(
   edit scratch: [u64],
 ) -> Work {
   require divisor.size > 0, divisor[divisor.size - 1] != 0
-  require quotient.size == quotient_size(dividend.size, divisor.size),
-    remainder.size == divisor.size
+  require quotient.size >= quotient_size(dividend.size, divisor.size),
+    remainder.size >= divisor.size
   require scratch.size >= division_scratch_size(divisor.size)
   tested claim is_division(quotient, remainder, dividend, divisor)
   claim if floats_were_right() { is_division(quotient, remainder, dividend, divisor) }
@@ -277,7 +277,7 @@ pub fn divide(
 // Sets `out` to just the quotient.
 pub fn quotient(edit out: [u64], dividend: [u64], divisor: [u64], edit scratch: [u64]) -> Work {
   require divisor.size > 0, divisor[divisor.size - 1] != 0
-  require out.size == quotient_size(dividend.size, divisor.size)
+  require out.size >= quotient_size(dividend.size, divisor.size)
   require scratch.size >= division_scratch_size(divisor.size)
   tested claim value(out) == quotient_of(dividend, divisor)
   claim if floats_were_right() { value(out) == quotient_of(dividend, divisor) }
@@ -303,7 +303,7 @@ pub fn quotient(edit out: [u64], dividend: [u64], divisor: [u64], edit scratch: 
 // Sets `out` to just the remainder.
 pub fn remainder(edit out: [u64], dividend: [u64], divisor: [u64], edit scratch: [u64]) -> Work {
   require divisor.size > 0, divisor[divisor.size - 1] != 0
-  require out.size == divisor.size, scratch.size >= division_scratch_size(divisor.size)
+  require out.size >= divisor.size, scratch.size >= division_scratch_size(divisor.size)
   tested claim value(out) == remainder_of(dividend, divisor)
   claim if floats_were_right() { value(out) == remainder_of(dividend, divisor) }
   claim if is_short_division(dividend, divisor) { floats_were_right() }
@@ -367,8 +367,8 @@ pub fn divide_prepared(
   prepared: [u64],
   edit scratch: [u64],
 ) -> Work {
-  require has_divisor(prepared), remainder.size == divisor_in(prepared).size
-  require quotient.size == quotient_size(dividend.size, divisor_in(prepared).size)
+  require has_divisor(prepared), remainder.size >= divisor_in(prepared).size
+  require quotient.size >= quotient_size(dividend.size, divisor_in(prepared).size)
   require scratch.size >= division_scratch_size(divisor_in(prepared).size)
   tested claim if is_prepared(prepared) {
     is_division(quotient, remainder, dividend, divisor_in(prepared))
@@ -405,7 +405,7 @@ pub fn quotient_prepared(
   prepared: [u64],
   edit scratch: [u64],
 ) -> Work {
-  require has_divisor(prepared), out.size == quotient_size(dividend.size, divisor_in(prepared).size)
+  require has_divisor(prepared), out.size >= quotient_size(dividend.size, divisor_in(prepared).size)
   require scratch.size >= division_scratch_size(divisor_in(prepared).size)
   tested claim if is_prepared(prepared) {
     value(out) == quotient_of(dividend, divisor_in(prepared))
@@ -442,7 +442,7 @@ pub fn remainder_prepared(
   prepared: [u64],
   edit scratch: [u64],
 ) -> Work {
-  require has_divisor(prepared), out.size == divisor_in(prepared).size
+  require has_divisor(prepared), out.size >= divisor_in(prepared).size
   require scratch.size >= division_scratch_size(divisor_in(prepared).size)
   tested claim if is_prepared(prepared) {
     value(out) == remainder_of(dividend, divisor_in(prepared))

@@ -92,9 +92,45 @@ pub spec fn are_answers(
     and (dividend.size >= divisor.size or value(quotient) == value(dividend) / value(divisor))
 }
 
-// Sets `quotient` and `remainder`, or whichever isn't empty. If the divisor wasn't prepared,
-// `inverses` is empty, and it works out just as much of them as it needs.
+// Sets `quotient` and `remainder`, or whichever isn't empty, with zeros above each answer. If the
+// divisor wasn't prepared, `inverses` is empty, and it works out just as much of them as it needs.
 pub fn divide(
+  edit quotient: [u64],
+  edit remainder: [u64],
+  dividend: [u64],
+  divisor: [u64],
+  inverses: [u64],
+  edit scratch: [u64],
+  edit tally: Tally,
+) {
+  require divisor.size > 0, divisor[divisor.size - 1] != 0
+  require inverses.is_empty() or inverses.size == divisor.size + 4
+  require scratch.size >= scratch_size(divisor.size)
+  claim if floats_were_right() and (inverses.is_empty() or are_inverses(inverses, divisor)) {
+    are_answers(quotient, remainder, dividend, divisor)
+  }
+
+  claim if min(divisor.size, dividend.size - divisor.size + 1) < fewest_in_floats {
+    floats_were_right()
+  }
+
+  (m, n) = (dividend.size, divisor.size)
+  (quotient_end, remainder_end) = (min(quotient.size, max(m - n + 1, 0)), min(remainder.size, n))
+  divide_trimmed(
+    edit quotient[..quotient_end],
+    edit remainder[..remainder_end],
+    dividend,
+    divisor,
+    inverses,
+    edit scratch,
+    edit tally,
+  )
+  words.clear_from(edit quotient, quotient_end)
+  words.clear_from(edit remainder, remainder_end)
+}
+
+// The same, for outputs with no words to spare.
+inline fn divide_trimmed(
   edit quotient: [u64],
   edit remainder: [u64],
   dividend: [u64],

@@ -257,6 +257,14 @@ pub fn set_distance(edit out: [u64], x: [u64], y: [u64]) -> Bool {
   is_negative
 }
 
+// Sets the words from `start` on to zero. There are often none, and the test saves a call.
+pub inline fn clear_from(edit x: [u64], start: Size) {
+  require start <= x.size
+  claim value(x) == value((old x)[..start])
+
+  if start < x.size { x[start..].fill(0) }
+}
+
 pub fn is_all_ones(x: [u64]) -> Bool {
   claim result == (value(x) == weight(x.size) - 1)
 

@@ -3,49 +3,17 @@ import mulwindow { Work }
 import random
 import sim
 import tasks
+import ./calls
 import ./model { Division, Length, Pattern, junk, ones, operand }
 
 fn scratch_for(divisor: [u64]) -> List<u64> {
   List.filled(mulwindow.division_scratch_size(divisor.size), junk)
 }
 
-fn prepare(divisor: [u64]) -> List<u64> {
-  var prepared = List.filled(mulwindow.prepared_size(divisor.size), junk)
-  var scratch = scratch_for(divisor)
-  _ = mulwindow.prepare(edit prepared, divisor, edit scratch)
-  prepared
-}
-
-// Each call starts with junk in its outputs, and in just its quoted space.
 fn expect_answers(dividend: [u64], divisor: [u64], exact: Division) {
   expect mulwindow.quotient_size(dividend.size, divisor.size) == exact.quotient.size
-  var quotient = List.filled(exact.quotient.size, junk), remainder = List.filled(divisor.size, junk)
-  var scratch = scratch_for(divisor)
-  _ = mulwindow.divide(edit quotient, edit remainder, dividend, divisor, edit scratch)
-  expect Division { quotient, remainder } == exact
-
-  quotient.fill(junk)
-  scratch.fill(junk)
-  _ = mulwindow.quotient(edit quotient, dividend, divisor, edit scratch)
-  remainder.fill(junk)
-  scratch.fill(junk)
-  _ = mulwindow.remainder(edit remainder, dividend, divisor, edit scratch)
-  expect Division { quotient, remainder } == exact
-
-  prepared = prepare(divisor)
-  quotient.fill(junk)
-  remainder.fill(junk)
-  scratch.fill(junk)
-  _ = mulwindow.divide_prepared(edit quotient, edit remainder, dividend, prepared, edit scratch)
-  expect Division { quotient, remainder } == exact
-
-  quotient.fill(junk)
-  scratch.fill(junk)
-  _ = mulwindow.quotient_prepared(edit quotient, dividend, prepared, edit scratch)
-  remainder.fill(junk)
-  scratch.fill(junk)
-  _ = mulwindow.remainder_prepared(edit remainder, dividend, prepared, edit scratch)
-  expect Division { quotient, remainder } == exact
+  expect divisor.size == exact.remainder.size
+  _ = calls.expect_outputs(dividend, divisor, exact, junk)
 }
 
 fn check(dividend: [u64], divisor: [u64]) {
@@ -145,7 +113,7 @@ test "a caller's mistake panics" {
   expect not is_refused(answer, [1, 1], 2, 2, quote)
   expect is_refused(answer, [5, 0], 2, 2, quote) and is_refused(answer, [], 4, 0, quote)
   expect is_refused(answer, [1, 1], 2, 2, quote - 1)
-  for size in [0, 1, 3] {
+  for size in [0, 1] {
     expect is_refused(answer, [1, 1], size, 2, quote) == (answer is not :remainder)
     expect is_refused(answer, [1, 1], 2, size, quote) == (answer is not :quotient)
   }

@@ -156,7 +156,7 @@ test "a caller's mistake with a prepared divisor panics" {
   (prepared, quote) = (prepare([1, 1], mulwindow.prepared_size(2), edit scratch), scratch.size)
   expect not is_refused(answer, prepared, 2, 2, quote)
   expect is_refused(answer, prepared, 2, 2, quote - 1)
-  for size in [0, 1, 3] {
+  for size in [0, 1] {
     expect is_refused(answer, prepared, size, 2, quote) == (answer is not :remainder)
     expect is_refused(answer, prepared, 2, size, quote) == (answer is not :quotient)
   }
