@@ -114,12 +114,14 @@ pub fn divide(
     floats_were_right()
   }
 
-  (m, n) = (dividend.size, divisor.size)
+  // Once the dividend is shorter than the divisor, trimming it further would save nothing.
+  n = divisor.size
+  m = words.trimmed_size(dividend, n - 1)
   (quotient_end, remainder_end) = (min(quotient.size, max(m - n + 1, 0)), min(remainder.size, n))
   divide_trimmed(
     edit quotient[..quotient_end],
     edit remainder[..remainder_end],
-    dividend,
+    dividend[..m],
     divisor,
     inverses,
     edit scratch,

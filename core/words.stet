@@ -257,6 +257,13 @@ pub fn set_distance(edit out: [u64], x: [u64], y: [u64]) -> Bool {
   is_negative
 }
 
+// The size of `x` without the zeros at its top. It doesn't trim it to fewer than `least` words.
+pub inline fn trimmed_size(x: [u64], least: Size = 0) -> Size {
+  var size = x.size
+  while size > least and x[size - 1] == 0 { size -= 1 }
+  size
+}
+
 // Sets the words from `start` on to zero. There are often none, and the test saves a call.
 pub inline fn clear_from(edit x: [u64], start: Size) {
   require start <= x.size

@@ -39,3 +39,14 @@ test "longer outputs get the same answers for the same work" {
       == calls.expect_outputs(dividend, divisor, exact, ones)
   }
 }
+
+test "zeros at the top of the dividend cost no multiplications" {
+  var rng = random.new(54)
+  pattern = each(Pattern.all)
+  for (m, n) in shapes {
+    (dividend, divisor) = (operand(edit rng, pattern, m), model.divisor(edit rng, pattern, n))
+    wide = held_in(m + [1, 2, 40][rng.below(3)], dividend)
+    expect calls.expect_outputs(wide, divisor, model.division(wide, divisor), ones)
+      == calls.expect_outputs(dividend, divisor, model.division(dividend, divisor), ones)
+  }
+}
