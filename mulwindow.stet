@@ -235,13 +235,24 @@ pub fn reciprocal_by_full_products(edit out: [u64], divisor: [u64], edit scratch
 // dividend by one.
 pub fn division_scratch_size(divisor_size: Size) -> Int { division.scratch_size(divisor_size) }
 
-// How many words a quotient needs. A remainder needs as many as the divisor.
+// The size of a number without the zeros at its top.
+pub inline fn trimmed_size(number: [u64]) -> Size { words.trimmed_size(number) }
+
+// The words that are enough for a quotient, if `divisor_size` is the divisor's trimmed size. A
+// remainder needs as many as that.
 pub fn quotient_size(dividend_size: Size, divisor_size: Size) -> Int {
   max(dividend_size - divisor_size + 1, 0)
 }
 
+// Whether an output of `size` words is long enough for this quotient. One as wide as the dividend
+// always is.
+pub inline fn holds_quotient(size: Size, dividend: [u64], divisor: [u64]) -> Bool {
+  division.holds_quotient(size, dividend, divisor)
+}
+
 // Sets both answers of a division, whose quotient is rounded down. Here and in the calls below, the
-// divisor's top word mustn't be zero, and an output's words above its answer are set to zero.
+// divisor mustn't be zero, zeros at the top of an operand cost no multiplications, and an output's
+// words above its answer are set to zero.
 pub fn divide(
   edit quotient: [u64],
   edit remainder: [u64],
@@ -249,9 +260,8 @@ pub fn divide(
   divisor: [u64],
   edit scratch: [u64],
 ) -> Work {
-  require divisor.size > 0, divisor[divisor.size - 1] != 0
-  require quotient.size >= quotient_size(dividend.size, divisor.size),
-    remainder.size >= divisor.size
+  require 0 < trimmed_size(divisor) <= remainder.size
+  require holds_quotient(quotient.size, dividend, divisor)
   require scratch.size >= division_scratch_size(divisor.size)
   tested claim is_division(quotient, remainder, dividend, divisor)
   claim if floats_were_right() { is_division(quotient, remainder, dividend, divisor) }
@@ -261,12 +271,13 @@ pub fn divide(
   claim is_untouched_from(division_scratch_size(divisor.size), old scratch, scratch)
 
   var tally = Tally {}
-  quoted = division_scratch_size(divisor.size)
+  n = trimmed_size(divisor)
+  quoted = division_scratch_size(n)
   division.divide(
     edit quotient,
     edit remainder,
     dividend,
-    divisor,
+    divisor[..n],
     [],
     edit scratch[..quoted],
     edit tally,
@@ -276,8 +287,7 @@ pub fn divide(
 
 // Sets `out` to just the quotient.
 pub fn quotient(edit out: [u64], dividend: [u64], divisor: [u64], edit scratch: [u64]) -> Work {
-  require divisor.size > 0, divisor[divisor.size - 1] != 0
-  require out.size >= quotient_size(dividend.size, divisor.size)
+  require trimmed_size(divisor) > 0, holds_quotient(out.size, dividend, divisor)
   require scratch.size >= division_scratch_size(divisor.size)
   tested claim value(out) == quotient_of(dividend, divisor)
   claim if floats_were_right() { value(out) == quotient_of(dividend, divisor) }
@@ -287,12 +297,13 @@ pub fn quotient(edit out: [u64], dividend: [u64], divisor: [u64], edit scratch: 
   claim is_untouched_from(division_scratch_size(divisor.size), old scratch, scratch)
 
   var tally = Tally {}, unwanted = [u64(0); 0]
-  quoted = division_scratch_size(divisor.size)
+  n = trimmed_size(divisor)
+  quoted = division_scratch_size(n)
   division.divide(
     edit out,
     edit unwanted,
     dividend,
-    divisor,
+    divisor[..n],
     [],
     edit scratch[..quoted],
     edit tally,
@@ -302,8 +313,8 @@ pub fn quotient(edit out: [u64], dividend: [u64], divisor: [u64], edit scratch: 
 
 // Sets `out` to just the remainder.
 pub fn remainder(edit out: [u64], dividend: [u64], divisor: [u64], edit scratch: [u64]) -> Work {
-  require divisor.size > 0, divisor[divisor.size - 1] != 0
-  require out.size >= divisor.size, scratch.size >= division_scratch_size(divisor.size)
+  require 0 < trimmed_size(divisor) <= out.size
+  require scratch.size >= division_scratch_size(divisor.size)
   tested claim value(out) == remainder_of(dividend, divisor)
   claim if floats_were_right() { value(out) == remainder_of(dividend, divisor) }
   claim if is_short_division(dividend, divisor) { floats_were_right() }
@@ -312,12 +323,13 @@ pub fn remainder(edit out: [u64], dividend: [u64], divisor: [u64], edit scratch:
   claim is_untouched_from(division_scratch_size(divisor.size), old scratch, scratch)
 
   var tally = Tally {}, unwanted = [u64(0); 0]
-  quoted = division_scratch_size(divisor.size)
+  n = trimmed_size(divisor)
+  quoted = division_scratch_size(n)
   division.divide(
     edit unwanted,
     edit out,
     dividend,
-    divisor,
+    divisor[..n],
     [],
     edit scratch[..quoted],
     edit tally,
@@ -331,28 +343,29 @@ pub fn prepared_size(divisor_size: Size) -> Int { division.prepared_size(divisor
 // Puts a copy of the divisor and its reciprocal in `prepared`, for the three calls below. Those
 // only read it. If it's altered, they may panic or give a wrong answer.
 pub fn prepare(edit prepared: [u64], divisor: [u64], edit scratch: [u64]) -> Work {
-  require divisor.size > 0, divisor[divisor.size - 1] != 0
-  require prepared.size >= prepared_size(divisor.size)
+  require trimmed_size(divisor) > 0, prepared.size >= prepared_size(divisor.size)
   require scratch.size >= division_scratch_size(divisor.size)
-  claim has_divisor(prepared) and divisor_in(prepared) == divisor
+  claim has_divisor(prepared) and divisor_in(prepared) == divisor[..trimmed_size(divisor)]
   tested claim is_prepared(prepared)
   claim if floats_were_right() { is_prepared(prepared) }
-  claim if divisor.size < 10 { floats_were_right() }
+  claim if trimmed_size(divisor) < 10 { floats_were_right() }
   claim never allocates
   claim terminates
   claim is_untouched_from(prepared_size(divisor.size), old prepared, prepared)
   claim is_untouched_from(division_scratch_size(divisor.size), old scratch, scratch)
 
   var tally = Tally {}
-  (size, quoted) = (prepared_size(divisor.size), division_scratch_size(divisor.size))
-  division.prepare(edit prepared[..size], divisor, edit scratch[..quoted], edit tally)
+  n = trimmed_size(divisor)
+  (size, quoted) = (prepared_size(n), division_scratch_size(n))
+  division.prepare(edit prepared[..size], divisor[..n], edit scratch[..quoted], edit tally)
+  words.clear_from(edit prepared[..prepared_size(divisor.size)], size)
   work_of(tally)
 }
 
 // Whether `prepared` has the form of a prepared divisor. Its reciprocal isn't checked.
 pub fn has_divisor(prepared: [u64]) -> Bool { division.has_divisor(prepared) }
 
-// The divisor that was prepared.
+// The divisor that was prepared, without any zeros at its top.
 pub fn divisor_in(prepared: [u64]) -> [u64] {
   require has_divisor(prepared)
 
@@ -368,7 +381,7 @@ pub fn divide_prepared(
   edit scratch: [u64],
 ) -> Work {
   require has_divisor(prepared), remainder.size >= divisor_in(prepared).size
-  require quotient.size >= quotient_size(dividend.size, divisor_in(prepared).size)
+  require holds_quotient(quotient.size, dividend, divisor_in(prepared))
   require scratch.size >= division_scratch_size(divisor_in(prepared).size)
   tested claim if is_prepared(prepared) {
     is_division(quotient, remainder, dividend, divisor_in(prepared))
@@ -405,7 +418,7 @@ pub fn quotient_prepared(
   prepared: [u64],
   edit scratch: [u64],
 ) -> Work {
-  require has_divisor(prepared), out.size >= quotient_size(dividend.size, divisor_in(prepared).size)
+  require has_divisor(prepared), holds_quotient(out.size, dividend, divisor_in(prepared))
   require scratch.size >= division_scratch_size(divisor_in(prepared).size)
   tested claim if is_prepared(prepared) {
     value(out) == quotient_of(dividend, divisor_in(prepared))
@@ -514,9 +527,9 @@ pub spec fn remainder_of(dividend: [u64], divisor: [u64]) -> Int {
   if value(divisor) == 0 { 0 } else { value(dividend) % value(divisor) }
 }
 
-// Whether the divisor or the quotient has fewer than 10 words.
+// Whether the divisor or the quotient has fewer than 10 words, once the operands are trimmed.
 pub spec fn is_short_division(dividend: [u64], divisor: [u64]) -> Bool {
-  min(divisor.size, dividend.size - divisor.size + 1) < 10
+  min(trimmed_size(divisor), trimmed_size(dividend) - trimmed_size(divisor) + 1) < 10
 }
 
 // Whether `prepared` has a divisor and its reciprocal, as `prepare` leaves them.

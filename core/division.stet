@@ -72,6 +72,13 @@ pub inline fn inverses_in(prepared: [u64]) -> [u64] {
   prepared[n + 1..prepared_size(n)]
 }
 
+// Whether `size` words are enough for the quotient of the trimmed operands.
+pub inline fn holds_quotient(size: Size, dividend: [u64], divisor: [u64]) -> Bool {
+  if size >= dividend.size { return true }
+  (above, n) = (dividend[size..], words.trimmed_size(divisor))
+  above.size < n or words.trimmed_size(above) < n
+}
+
 // Whether outputs of these sizes suit m words by n. One of them may be empty, if it isn't wanted.
 pub inline fn are_outputs(quotient: Size, remainder: Size, m: Size, n: Size) -> Bool {
   if quotient == max(m - n + 1, 0) {

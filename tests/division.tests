@@ -111,7 +111,7 @@ test "a caller's mistake panics" {
   answer = each(Answer.all)
   quote = mulwindow.division_scratch_size(2)
   expect not is_refused(answer, [1, 1], 2, 2, quote)
-  expect is_refused(answer, [5, 0], 2, 2, quote) and is_refused(answer, [], 4, 0, quote)
+  expect is_refused(answer, [0, 0], 4, 2, quote) and is_refused(answer, [], 4, 0, quote)
   expect is_refused(answer, [1, 1], 2, 2, quote - 1)
   for size in [0, 1] {
     expect is_refused(answer, [1, 1], size, 2, quote) == (answer is not :remainder)

@@ -129,7 +129,7 @@ fn is_preparing_refused(divisor: [u64], size: Size, room: Size) -> Bool {
 test "a caller's mistake in preparing panics" {
   (size, quote) = (mulwindow.prepared_size(2), mulwindow.division_scratch_size(2))
   expect not is_preparing_refused([1, 1], size, quote)
-  expect is_preparing_refused([5, 0], size, quote) and is_preparing_refused([], size, quote)
+  expect is_preparing_refused([0, 0], size, quote) and is_preparing_refused([], size, quote)
   expect is_preparing_refused([1, 1], size - 1, quote)
   expect is_preparing_refused([1, 1], size, quote - 1)
 }

@@ -1,8 +1,11 @@
 // Division of numbers that are held in more words than they need.
 
+import mulwindow { Work }
 import random
+import sim
+import tasks
 import ./calls
-import ./model { Division, Pattern, ones, operand }
+import ./model { Division, Pattern, junk, ones, operand }
 
 fn expect_outputs(dividend: [u64], divisor: [u64], quotient: [u64], remainder: [u64]) {
   _ = calls.expect_outputs(dividend, divisor, Division { quotient, remainder }, ones)
@@ -49,4 +52,127 @@ test "zeros at the top of the dividend cost no multiplications" {
     expect calls.expect_outputs(wide, divisor, model.division(wide, divisor), ones)
       == calls.expect_outputs(dividend, divisor, model.division(dividend, divisor), ones)
   }
+}
+
+test "numbers of four words" {
+  expect_outputs([7, 5, 3, 0], [1, 1, 0, 0], [2, 3, 0, 0], [5, 0, 0, 0])
+  tenth: List<u64> = [0x9999_9999_9999_9999, 0x1999_9999_9999_9999, 0, 0]
+  expect_outputs([0, 0, 1, 0], [10, 0, 0, 0], tenth, [6, 0, 0, 0])
+  expect_outputs([9, 0, 0, 0], [0, 0, 4, 0], [0, 0, 0, 0], [9, 0, 0, 0])
+  expect_outputs([ones; 4], [ones, ones, 0, 0], [1, 0, 1, 0], [0, 0, 0, 0])
+}
+
+test "operands and outputs of different widths" {
+  expect_outputs([], [3, 0], [0, 0], [0, 0])
+  expect_outputs([7, 5, 3, 0], [1, 1, 0], [2, 3], [5, 0, 0])
+  expect_outputs([7, 5, 3, 0], [1, 1, 0], [2, 3], [5, 0])
+}
+
+// Holds each operand and each output in `width` words.
+fn check_at_width(width: Size, dividend: [u64], divisor: [u64]) {
+  exact = model.division(dividend, divisor)
+  wide = Division {
+    quotient: held_in(width, exact.quotient),
+    remainder: held_in(width, exact.remainder),
+  }
+
+  expect calls.expect_outputs(held_in(width, dividend), held_in(width, divisor), wide, ones)
+    == calls.expect_outputs(dividend, divisor, exact, ones)
+}
+
+test "a fixed width changes neither the answers nor the work" {
+  var rng = random.new(55)
+  pattern = each(Pattern.all)
+  for (m, n) in shapes {
+    divisor = model.divisor(edit rng, pattern, n)
+    check_at_width(64, operand(edit rng, pattern, m), divisor)
+    check_at_width(64, model.near_multiples(edit rng, pattern, m, divisor)[rng.below(5)], divisor)
+  }
+}
+
+test "nor does it for long numbers, though a wider divisor's quote has more room" {
+  var rng = random.new(56)
+  (width, m, n) = each((1000, 20, 10), (4096, 2000, 700), (1000, 400, 117))
+  check_at_width(width, operand(edit rng, :noise, m), operand(edit rng, :noise, n))
+}
+
+test "a modular power at a width of 16 words" {
+  p = held_in(16, List.filled(8, ones) + [511])
+  quote = max(mulwindow.division_scratch_size(16), mulwindow.scratch_size(16, 16, 32))
+  var scratch = List.filled(quote, ones), prepared = List.filled(mulwindow.prepared_size(16), ones)
+  _ = mulwindow.prepare(edit prepared, p, edit scratch)
+
+  // p is 2^521 - 1, so every bit of the exponent is set, but for the lowest.
+  var power = held_in(16, [1]), product = [ones; 32]
+  for bit in reverse 0..521 {
+    for factor in [copy power, held_in(16, [if bit > 0 { 3 } else { 1 }])] {
+      _ = mulwindow.full(edit product, power, factor, edit scratch)
+      power.fill(ones)
+      _ = mulwindow.remainder_prepared(edit power, product, prepared, edit scratch)
+    }
+  }
+
+  expect power == held_in(16, [1])
+}
+
+test "a wide divisor is prepared as its trimmed self, with zeros up to its quote" {
+  var scratch = List.filled(mulwindow.division_scratch_size(5), junk)
+  var narrow = List.filled(mulwindow.prepared_size(2), junk)
+  var wide = List.filled(mulwindow.prepared_size(5) + 1, junk)
+  _ = mulwindow.prepare(edit narrow, [4, 7], edit scratch)
+  _ = mulwindow.prepare(edit wide, [4, 7, 0, 0, 0], edit scratch)
+  expect wide == held_in(mulwindow.prepared_size(5), narrow) + [junk]
+  expect mulwindow.divisor_in(wide) == [4, 7]
+}
+
+fn panics(call: concurrent fn() -> Work) -> Bool {
+  sim.allow_panics(1)
+  _ = tasks.isolated(() => call()) catch _ { return true }
+  false
+}
+
+type Answer = both | quotient | remainder
+
+// Whether a call panics, given outputs of these sizes. It has to be the same prepared and not.
+fn is_refused(answer: Answer, a: [u64], d: [u64], q_size: Size, r_size: Size) -> Bool {
+  [plain, once_prepared] = [false, true].map(prepares => panics(() => {
+    var q = List.filled(q_size, ones), r = List.filled(r_size, ones)
+    var scratch = List.filled(mulwindow.division_scratch_size(d.size), ones)
+    var prepared = List.filled(mulwindow.prepared_size(d.size), ones)
+    if prepares { _ = mulwindow.prepare(edit prepared, d, edit scratch) }
+    match (answer, prepares) {
+      (:both, false) => mulwindow.divide(edit q, edit r, a, d, edit scratch)
+      (:quotient, false) => mulwindow.quotient(edit q, a, d, edit scratch)
+      (:remainder, false) => mulwindow.remainder(edit r, a, d, edit scratch)
+      (:both, true) => mulwindow.divide_prepared(edit q, edit r, a, prepared, edit scratch)
+      (:quotient, true) => mulwindow.quotient_prepared(edit q, a, prepared, edit scratch)
+      (:remainder, true) => mulwindow.remainder_prepared(edit r, a, prepared, edit scratch)
+    }
+  })) else panic("there are two")
+
+  expect plain == once_prepared
+  plain
+}
+
+test "a divisor of only zeros panics" {
+  answer = each(Answer.all)
+  expect is_refused(answer, [7, 5, 3], [0, 0, 0], 3, 3) and is_refused(answer, [], [0], 3, 3)
+  expect not is_refused(answer, [7, 5, 3], [1, 0, 0], 3, 3)
+}
+
+test "an output that's too short panics, and an answer is never cut short" {
+  answer = each(Answer.all)
+  expect is_refused(answer, [7, 5, 3, 0], [1, 1, 0], 4, 1) == (answer is not :quotient)
+
+  // These quotients have the size that goes with the operands' widths, but need more.
+  expect is_refused(answer, [7, 5, 3, 1], [1, 1, 0], 2, 3) == (answer is not :remainder)
+  expect is_refused(answer, [7, 5, 3, 0], [1, 1, 0, 0], 1, 4) == (answer is not :remainder)
+  expect is_refused(answer, [9], [3, 0], 0, 2) == (answer is not :remainder)
+}
+
+test "a reciprocal still refuses a divisor with a zero at the top" {
+  expect panics(() => {
+    var out = [ones; 2], scratch = List.filled(mulwindow.reciprocal_scratch_size(2), ones)
+    mulwindow.reciprocal(edit out, [5, 0], edit scratch)
+  })
 }
