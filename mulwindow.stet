@@ -245,9 +245,10 @@ pub fn quotient_size(dividend_size: Size, divisor_size: Size) -> Int {
 }
 
 // Whether an output of `size` words is long enough for this quotient. One as wide as the dividend
-// always is.
+// always is. So is the `quotient_size` of the trimmed operands. That of their whole widths may be
+// less, and is enough only if the answer fits.
 pub inline fn holds_quotient(size: Size, dividend: [u64], divisor: [u64]) -> Bool {
-  division.holds_quotient(size, dividend, divisor)
+  division.holds_quotient(size, dividend, divisor, divisor.size)
 }
 
 // Sets both answers of a division, whose quotient is rounded down. Here and in the calls below, the
@@ -372,6 +373,13 @@ pub fn divisor_in(prepared: [u64]) -> [u64] {
   division.divisor_in(prepared)
 }
 
+// Like `holds_quotient`. The divisor's width is taken to be the most that `prepared` has room for.
+pub inline fn holds_quotient_prepared(size: Size, dividend: [u64], prepared: [u64]) -> Bool {
+  require has_divisor(prepared)
+
+  division.holds_quotient(size, dividend, divisor_in(prepared), division.width_of(prepared))
+}
+
 // Like `divide`.
 pub fn divide_prepared(
   edit quotient: [u64],
@@ -381,7 +389,7 @@ pub fn divide_prepared(
   edit scratch: [u64],
 ) -> Work {
   require has_divisor(prepared), remainder.size >= divisor_in(prepared).size
-  require holds_quotient(quotient.size, dividend, divisor_in(prepared))
+  require holds_quotient_prepared(quotient.size, dividend, prepared)
   require scratch.size >= division_scratch_size(divisor_in(prepared).size)
   tested claim if is_prepared(prepared) {
     is_division(quotient, remainder, dividend, divisor_in(prepared))
@@ -418,7 +426,7 @@ pub fn quotient_prepared(
   prepared: [u64],
   edit scratch: [u64],
 ) -> Work {
-  require has_divisor(prepared), holds_quotient(out.size, dividend, divisor_in(prepared))
+  require has_divisor(prepared), holds_quotient_prepared(out.size, dividend, prepared)
   require scratch.size >= division_scratch_size(divisor_in(prepared).size)
   tested claim if is_prepared(prepared) {
     value(out) == quotient_of(dividend, divisor_in(prepared))

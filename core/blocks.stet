@@ -21,7 +21,8 @@ inline fn part_scratch_size(n: Size) -> Int {
   n + 2 + 48 + if n + 2 < direct.shortest_transformed { 9 * n } else { 18 * n }
 }
 
-// Sets `quotient`, unless it's empty. `remainder` is just more scratch space, unless it's wanted.
+// Sets `quotient`, which may be empty or lack its top word. `remainder` is just more scratch space,
+// unless it's wanted.
 pub fn divide(
   edit quotient: [u64],
   edit remainder: [u64],
@@ -34,7 +35,7 @@ pub fn divide(
 ) {
   require divisor.size >= 2, divisor[divisor.size - 1] != 0
   require divisor.size < dividend.size, 3 <= inverse.size <= divisor.size + 2
-  require quotient.is_empty() or quotient.size == dividend.size - divisor.size + 1
+  require quotient.is_empty() or 0 <= quotient.size - (dividend.size - divisor.size) <= 1
   require remainder.size == divisor.size, scratch.size >= scratch_size(divisor.size)
   claim if floats_were_right() and is_inverse(inverse, divisor) {
     has_answers(quotient, remainder, wants_remainder, value(dividend), value(divisor))

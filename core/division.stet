@@ -52,10 +52,17 @@ pub fn prepare(edit prepared: [u64], divisor: [u64], edit scratch: [u64], edit t
   invert(edit prepared[n + 3..], divisor, edit scratch, edit tally)
 }
 
+// The longest divisor that `prepared` has room for.
+pub inline fn width_of(prepared: [u64]) -> Size {
+  require prepared.size >= prepared_size(0)
+
+  (prepared.size - prepared_size(0)) / 2
+}
+
 // Whether it's safe to divide by these words, even if they aren't what `prepare` made.
 pub inline fn has_divisor(prepared: [u64]) -> Bool {
   prepared.size >= prepared_size(1)
-    and 1 <= prepared[0] <= u64((prepared.size - prepared_size(0)) / 2)
+    and 1 <= prepared[0] <= u64(width_of(prepared))
     and prepared[prepared[0]] != 0
 }
 
@@ -72,16 +79,20 @@ pub inline fn inverses_in(prepared: [u64]) -> [u64] {
   prepared[n + 1..prepared_size(n)]
 }
 
-// Whether `size` words are enough for the quotient of the trimmed operands.
-pub inline fn holds_quotient(size: Size, dividend: [u64], divisor: [u64]) -> Bool {
+// Whether `size` words are what a quotient of the trimmed operands takes, or more. One fewer will
+// do if that top word is zero, and if the operands' widths don't call for it. The divisor's is
+// `width`.
+pub inline fn holds_quotient(size: Size, dividend: [u64], divisor: [u64], width: Size) -> Bool {
   if size >= dividend.size { return true }
   (above, n) = (dividend[size..], words.trimmed_size(divisor))
-  above.size < n or words.trimmed_size(above) < n
+  if above.size < n or words.trimmed_size(above) < n { return true }
+  above.size < width and words.is_less(above, divisor[..n])
 }
 
-// Whether outputs of these sizes suit m words by n. One of them may be empty, if it isn't wanted.
+// Whether outputs of these sizes suit m words by n. One of them may be empty, if it isn't wanted,
+// and the quotient may lack its top word.
 pub inline fn are_outputs(quotient: Size, remainder: Size, m: Size, n: Size) -> Bool {
-  if quotient == max(m - n + 1, 0) {
+  if m - n <= quotient <= max(m - n + 1, 0) {
     remainder == n or remainder == 0
   } else {
     quotient == 0 and remainder == n

@@ -33,7 +33,7 @@ pub inline fn head_of(divisor: [u64], edit tally: Tally) -> Head {
   Head { shift, inverse: newton.two_words(top_three(divisor, 0), shift, edit tally) }
 }
 
-// Sets `remainder`, and `quotient` too unless it's empty.
+// Sets `remainder`, and as many of the quotient's words as `quotient` has.
 pub fn divide(
   edit quotient: [u64],
   edit remainder: [u64],
@@ -44,7 +44,7 @@ pub fn divide(
 ) {
   require 2 <= divisor.size <= dividend.size
   require remainder.size == divisor.size
-  require quotient.is_empty() or quotient.size == dividend.size - divisor.size + 1
+  require quotient.size <= dividend.size - divisor.size + 1
   claim if is_head(head, divisor) {
     is_divided(quotient, value(remainder), value(dividend), value(divisor))
   }
@@ -54,7 +54,7 @@ pub fn divide(
   steps = top + Int(not words.is_less(dividend[top..], divisor))
   remainder[remainder.size - 1] = 0
   remainder[..dividend.size - steps].copy_from(dividend[steps..])
-  if not quotient.is_empty() { quotient[top] = 0 }
+  if top < quotient.size { quotient[top] = 0 }
   spec var total = 0
   proof {
     numbers.split_at(remainder, dividend.size - steps)
@@ -71,7 +71,7 @@ pub fn divide(
     }
 
     word = step(edit remainder, dividend[i], divisor, head)
-    if not quotient.is_empty() { quotient[i] = word }
+    if i < quotient.size { quotient[i] = word }
     tally.count(guess_cost + divisor.size)
 
     // The dividend so far and the quotient so far each gain a lowest word.
@@ -81,7 +81,7 @@ pub fn divide(
   }
 }
 
-// Sets just `quotient`, with a divisor's worth of scratch space.
+// Sets just `quotient`, which may lack its top word, with a divisor's worth of scratch space.
 pub inline fn quotient_alone(
   edit quotient: [u64],
   dividend: [u64],
@@ -91,7 +91,7 @@ pub inline fn quotient_alone(
   edit tally: Tally,
 ) {
   require 2 <= divisor.size <= dividend.size
-  require quotient.size == dividend.size - divisor.size + 1, scratch.size == divisor.size
+  require 0 <= quotient.size - (dividend.size - divisor.size) <= 1, scratch.size == divisor.size
   claim if is_head(head, divisor) { is_quotient(quotient, dividend, divisor) }
 
   if divisor.size > last_row_size {
@@ -121,11 +121,11 @@ fn try_short_rows(
   edit tally: Tally,
 ) -> Bool {
   require last_row_size < divisor.size <= dividend.size
-  require quotient.size == dividend.size - divisor.size + 1, rest.size == divisor.size
+  require 0 <= quotient.size - (dividend.size - divisor.size) <= 1, rest.size == divisor.size
   claim if result and is_head(head, divisor) { is_quotient(quotient, dividend, divisor) }
 
   first = divisor.size - last_row_size
-  short_rows = min(first, quotient.size - 1)
+  short_rows = min(first, dividend.size - divisor.size)
   skipped = first - short_rows
   divide(
     edit quotient[short_rows..],

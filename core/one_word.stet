@@ -23,7 +23,7 @@ pub inline fn invert(divisor: u64) -> u64 {
   (~shifted).div_wide(u64.max_value(), shifted).0
 }
 
-// Sets `quotient`, unless it's empty, and returns the remainder.
+// Sets as many of the quotient's words as `quotient` has, and returns the remainder.
 pub fn divide(
   edit quotient: [u64],
   dividend: [u64],
@@ -31,7 +31,7 @@ pub fn divide(
   inverse: u64,
   edit tally: Tally,
 ) -> u64 {
-  require divisor != 0, dividend.size > 0, quotient.is_empty() or quotient.size == dividend.size
+  require divisor != 0, dividend.size > 0, quotient.size <= dividend.size
   claim if is_inverse(inverse, divisor) { is_divided(quotient, result, value(dividend), divisor) }
 
   // The dividend is shifted up as far as the divisor is.
@@ -54,7 +54,7 @@ pub fn divide(
 
     next = bits_through(if i > 0 { dividend[i - 1] } else { 0 }, dividend[i], shift)
     (word, rest) = step(rest, next, shifted, inverse)
-    if not quotient.is_empty() { quotient[i] = word }
+    if i < quotient.size { quotient[i] = word }
 
     // The dividend so far and the quotient so far each gain a lowest word.
     spec total = base() * total + word

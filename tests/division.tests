@@ -4,7 +4,7 @@ import random
 import sim
 import tasks
 import ./calls
-import ./model { Division, Length, Pattern, junk, ones, operand }
+import ./model { Division, Length, Pattern, junk, less_one, ones, operand }
 
 fn scratch_for(divisor: [u64]) -> List<u64> {
   List.filled(mulwindow.division_scratch_size(divisor.size), junk)
@@ -21,11 +21,6 @@ fn check(dividend: [u64], divisor: [u64]) {
 }
 
 fn zeros(count: Size) -> List<u64> { List.filled(count, 0) }
-
-fn less_one(x: [u64]) -> List<u64> {
-  less = Nat.from_limbs(x).checked_sub(Nat.from_u64(1)) else panic("it's zero")
-  model.words_of(less.limbs, 0, x.size)
-}
 
 test "a few words by a few" {
   expect_answers([7, 5, 3], [1, 1], Division { quotient: [2, 3], remainder: [5, 0] })

@@ -44,6 +44,11 @@ pub fn words_of(number: [u64], start: Size, count: Size) -> List<u64> {
   List.filled_by(count, i => if start + i < number.size { number[start + i] } else { 0 })
 }
 
+pub fn less_one(x: [u64]) -> List<u64> {
+  less = Nat.from_limbs(x).checked_sub(Nat.from_u64(1)) else panic("it's zero")
+  words_of(less.limbs, 0, x.size)
+}
+
 // What has to be added to `estimate` to make `exact`, if carries out of the top are dropped.
 pub fn shortfall(estimate: [u64], exact: [u64]) -> Nat {
   difference = Nat.from_limbs(exact + [1]).checked_sub(Nat.from_limbs(estimate))

@@ -170,6 +170,35 @@ test "an output that's too short panics, and an answer is never cut short" {
   expect is_refused(answer, [9], [3, 0], 0, 2) == (answer is not :remainder)
 }
 
+test "a quotient of the size that goes with the operands' widths is enough if its answer fits" {
+  expect_outputs([7, 5, 0, 1], [0, 2, 0], [2, 1 << 63], [7, 1, 0])
+  expect_outputs([5], [6, 0], [], [5, 0])
+
+  var rng = random.new(57)
+  pattern = each(Pattern.all)
+  for (size, n) in [(0, 3), (4, 1), (5, 2), (2, 12), (9, 5), (40, 5), (14, 30), (70, 30)] {
+    divisor = model.divisor(edit rng, pattern, n)
+    less = model.less_one(divisor)
+
+    // The second has the largest quotient that fits.
+    for low in [operand(edit rng, pattern, size), List.filled(size, ones)] {
+      (dividend, wide) = (low + less, divisor + [0])
+      expect mulwindow.quotient_size(dividend.size, wide.size) == size
+      exact = model.division(dividend, divisor)
+      short = Division { ..exact, quotient: exact.quotient[..size] }
+      expect calls.expect_outputs(dividend, wide, short, ones)
+        == calls.expect_outputs(dividend, divisor, exact, ones)
+    }
+  }
+}
+
+test "that size panics as soon as the answer doesn't fit, and a smaller one always does" {
+  answer = each(Answer.both, :quotient)
+  expect not is_refused(answer, [ones, ones, 0, 2], [1, 2, 0], 2, 3)
+  expect is_refused(answer, [0, 0, 1, 2], [1, 2, 0], 2, 3)
+  expect is_refused(answer, [ones, ones, 0, 2], [1, 2], 2, 2)
+}
+
 test "a reciprocal still refuses a divisor with a zero at the top" {
   expect panics(() => {
     var out = [ones; 2], scratch = List.filled(mulwindow.reciprocal_scratch_size(2), ones)
