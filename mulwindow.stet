@@ -254,6 +254,7 @@ pub inline fn holds_quotient(size: Size, dividend: [u64], divisor: [u64]) -> Boo
 // Sets both answers of a division, whose quotient is rounded down. Here and in the calls below, the
 // divisor mustn't be zero, zeros at the top of an operand cost no multiplications, and an output's
 // words above its answer are set to zero.
+// allow(slow-guard): it skips the same zeros anyway.
 pub fn divide(
   edit quotient: [u64],
   edit remainder: [u64],
@@ -272,13 +273,12 @@ pub fn divide(
   claim is_untouched_from(division_scratch_size(divisor.size), old scratch, scratch)
 
   var tally = Tally {}
-  n = trimmed_size(divisor)
-  quoted = division_scratch_size(n)
+  quoted = division_scratch_size(divisor.size)
   division.divide(
     edit quotient,
     edit remainder,
     dividend,
-    divisor[..n],
+    divisor,
     [],
     edit scratch[..quoted],
     edit tally,
@@ -287,6 +287,7 @@ pub fn divide(
 }
 
 // Sets `out` to just the quotient.
+// allow(slow-guard): it skips the same zeros anyway.
 pub fn quotient(edit out: [u64], dividend: [u64], divisor: [u64], edit scratch: [u64]) -> Work {
   require trimmed_size(divisor) > 0, holds_quotient(out.size, dividend, divisor)
   require scratch.size >= division_scratch_size(divisor.size)
@@ -298,13 +299,12 @@ pub fn quotient(edit out: [u64], dividend: [u64], divisor: [u64], edit scratch: 
   claim is_untouched_from(division_scratch_size(divisor.size), old scratch, scratch)
 
   var tally = Tally {}, unwanted = [u64(0); 0]
-  n = trimmed_size(divisor)
-  quoted = division_scratch_size(n)
+  quoted = division_scratch_size(divisor.size)
   division.divide(
     edit out,
     edit unwanted,
     dividend,
-    divisor[..n],
+    divisor,
     [],
     edit scratch[..quoted],
     edit tally,
@@ -313,6 +313,7 @@ pub fn quotient(edit out: [u64], dividend: [u64], divisor: [u64], edit scratch: 
 }
 
 // Sets `out` to just the remainder.
+// allow(slow-guard): it skips the same zeros anyway.
 pub fn remainder(edit out: [u64], dividend: [u64], divisor: [u64], edit scratch: [u64]) -> Work {
   require 0 < trimmed_size(divisor) <= out.size
   require scratch.size >= division_scratch_size(divisor.size)
@@ -324,13 +325,12 @@ pub fn remainder(edit out: [u64], dividend: [u64], divisor: [u64], edit scratch:
   claim is_untouched_from(division_scratch_size(divisor.size), old scratch, scratch)
 
   var tally = Tally {}, unwanted = [u64(0); 0]
-  n = trimmed_size(divisor)
-  quoted = division_scratch_size(n)
+  quoted = division_scratch_size(divisor.size)
   division.divide(
     edit unwanted,
     edit out,
     dividend,
-    divisor[..n],
+    divisor,
     [],
     edit scratch[..quoted],
     edit tally,
@@ -343,6 +343,7 @@ pub fn prepared_size(divisor_size: Size) -> Int { division.prepared_size(divisor
 
 // Puts a copy of the divisor and its reciprocal in `prepared`, for the three calls below. Those
 // only read it. If it's altered, they may panic or give a wrong answer.
+// allow(slow-guard): it skips the same zeros anyway.
 pub fn prepare(edit prepared: [u64], divisor: [u64], edit scratch: [u64]) -> Work {
   require trimmed_size(divisor) > 0, prepared.size >= prepared_size(divisor.size)
   require scratch.size >= division_scratch_size(divisor.size)
@@ -381,6 +382,7 @@ pub inline fn holds_quotient_prepared(size: Size, dividend: [u64], prepared: [u6
 }
 
 // Like `divide`.
+// allow(slow-guard): it skips the same zeros anyway.
 pub fn divide_prepared(
   edit quotient: [u64],
   edit remainder: [u64],
@@ -420,6 +422,7 @@ pub fn divide_prepared(
 }
 
 // Like `quotient`.
+// allow(slow-guard): it skips the same zeros anyway.
 pub fn quotient_prepared(
   edit out: [u64],
   dividend: [u64],

@@ -3,6 +3,7 @@
 // A prepared divisor has its size n, its n words, and then its *inverses*. The first two words of
 // those are for dividing a word at a time, and the other n + 2 are for blocks.
 
+import hint
 import ./blocks
 import ./direct { floats_were_right }
 import ./guesses
@@ -83,9 +84,19 @@ pub inline fn inverses_in(prepared: [u64]) -> [u64] {
 // do if that top word is zero, and if the operands' widths don't call for it. The divisor's is
 // `width`.
 pub inline fn holds_quotient(size: Size, dividend: [u64], divisor: [u64], width: Size) -> Bool {
-  if size >= dividend.size { return true }
+  if size >= dividend.size or (words.is_trimmed(divisor) and size > dividend.size - divisor.size) {
+    return true
+  }
+
+  holds_quotient_once_trimmed(size, dividend, divisor, width)
+}
+
+fn holds_quotient_once_trimmed(size: Size, dividend: [u64], divisor: [u64], width: Size) -> Bool {
+  require size < dividend.size
+
+  hint.no_inline()
   (above, n) = (dividend[size..], words.trimmed_size(divisor))
-  if above.size < n or words.trimmed_size(above) < n { return true }
+  if words.trimmed_size(above) < n { return true }
   above.size < width and words.is_less(above, divisor[..n])
 }
 
@@ -112,7 +123,7 @@ pub spec fn are_answers(
 
 // Sets `quotient` and `remainder`, or whichever isn't empty, with zeros above each answer. If the
 // divisor wasn't prepared, `inverses` is empty, and it works out just as much of them as it needs.
-pub fn divide(
+pub inline fn divide(
   edit quotient: [u64],
   edit remainder: [u64],
   dividend: [u64],
@@ -121,8 +132,51 @@ pub fn divide(
   edit scratch: [u64],
   edit tally: Tally,
 ) {
-  require divisor.size > 0, divisor[divisor.size - 1] != 0
-  require inverses.is_empty() or inverses.size == divisor.size + 4
+  require scratch.size >= scratch_size(divisor.size)
+  claim if floats_were_right() and (inverses.is_empty() or are_inverses(inverses, divisor)) {
+    are_answers(quotient, remainder, dividend, divisor)
+  }
+
+  claim if min(divisor.size, dividend.size - divisor.size + 1) < fewest_in_floats {
+    floats_were_right()
+  }
+
+  // Trimming would add half to the time of a call on a word or two.
+  if words.is_trimmed(dividend)
+      and words.is_trimmed(divisor)
+      and quotient.size <= max(dividend.size - divisor.size + 1, 0)
+      and remainder.size <= divisor.size {
+    divide_trimmed(
+      edit quotient,
+      edit remainder,
+      dividend,
+      divisor,
+      inverses,
+      edit scratch,
+      edit tally,
+    )
+  } else {
+    trim_and_divide(
+      edit quotient,
+      edit remainder,
+      dividend,
+      divisor,
+      inverses,
+      edit scratch,
+      edit tally,
+    )
+  }
+}
+
+fn trim_and_divide(
+  edit quotient: [u64],
+  edit remainder: [u64],
+  dividend: [u64],
+  divisor: [u64],
+  inverses: [u64],
+  edit scratch: [u64],
+  edit tally: Tally,
+) {
   require scratch.size >= scratch_size(divisor.size)
   claim if floats_were_right() and (inverses.is_empty() or are_inverses(inverses, divisor)) {
     are_answers(quotient, remainder, dividend, divisor)
@@ -133,24 +187,26 @@ pub fn divide(
   }
 
   // Once the dividend is shorter than the divisor, trimming it further would save nothing.
-  n = divisor.size
+  n = words.trimmed_size(divisor)
   m = words.trimmed_size(dividend, n - 1)
   (quotient_end, remainder_end) = (min(quotient.size, max(m - n + 1, 0)), min(remainder.size, n))
+
+  // The scratch space is cut too, since more room could change the method.
   divide_trimmed(
     edit quotient[..quotient_end],
     edit remainder[..remainder_end],
     dividend[..m],
-    divisor,
+    divisor[..n],
     inverses,
-    edit scratch,
+    edit scratch[..scratch_size(n)],
     edit tally,
   )
   words.clear_from(edit quotient, quotient_end)
   words.clear_from(edit remainder, remainder_end)
 }
 
-// The same, for outputs with no words to spare.
-inline fn divide_trimmed(
+// The same, for a divisor with no zeros at the top, and outputs with no words to spare.
+fn divide_trimmed(
   edit quotient: [u64],
   edit remainder: [u64],
   dividend: [u64],

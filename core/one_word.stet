@@ -54,7 +54,9 @@ pub fn divide(
 
     next = bits_through(if i > 0 { dividend[i - 1] } else { 0 }, dividend[i], shift)
     (word, rest) = step(rest, next, shifted, inverse)
-    if i < quotient.size { quotient[i] = word }
+
+    // The first test gives the remainder alone a faster loop of its own.
+    if not quotient.is_empty() and i < quotient.size { quotient[i] = word }
 
     // The dividend so far and the quotient so far each gain a lowest word.
     spec total = base() * total + word

@@ -1,6 +1,7 @@
 // Addition and subtraction of long numbers. Here, as in the whole package, a number is a slice of
 // 64-bit words with the lowest first, and B is 2^64.
 
+import hint
 import u128 { U128 }
 import ./numbers { base, value, weight }
 
@@ -259,10 +260,22 @@ pub fn set_distance(edit out: [u64], x: [u64], y: [u64]) -> Bool {
 
 // The size of `x` without the zeros at its top. It doesn't trim it to fewer than `least` words.
 pub inline fn trimmed_size(x: [u64], least: Size = 0) -> Size {
+  claim min(least, x.size) <= result <= x.size
+
+  if is_trimmed(x) { return x.size }
+  hint.cold_path()
   var size = x.size
-  while size > least and x[size - 1] == 0 { size -= 1 }
+  while size > least and x[size - 1] == 0 {
+    invariant min(least, x.size) <= size <= x.size
+
+    size -= 1
+  }
+
   size
 }
+
+// Whether `x` has a top word, which isn't zero.
+pub inline fn is_trimmed(x: [u64]) -> Bool { x.size > 0 and x[x.size - 1] != 0 }
 
 // Sets the words from `start` on to zero. There are often none, and the test saves a call.
 pub inline fn clear_from(edit x: [u64], start: Size) {
