@@ -1,13 +1,10 @@
-// Checks the built package against the standard library, on operands that are too long for the
-// tests and on more shapes than they have time for.
+// Checks the built package's products and reciprocals against the standard library, on operands
+// that are too long for the tests and on more shapes than they have time for.
 
 import big { Nat }
 import mulwindow
 import random { Rng }
-
-const ones = u64.max_value()
-
-data WrongAnswer { operation: Text, a_size: Int, b_size: Int }
+import ./operands { noise, ones, runs, wrong }
 
 fn main() {
   var rng = random.new(1)
@@ -36,57 +33,7 @@ fn main() {
     }
   }
 
-  check_divisions(edit rng)
   Console.print("all answers agree")
-}
-
-fn check_divisions(edit rng: Rng) {
-  for (m, n) in [(1_000_000, 50), (300_000, 1), (300_000, 3), (60_000, 30_000), (40_100, 40_000)] {
-    check_division(noise(edit rng, m), noise(edit rng, n))
-  }
-
-  for _ in 0..1500 {
-    n = 1 + rng.below(1 << rng.below(11))
-    top = max(rng.next() >> rng.below(64), 1)
-    divisor =
-      (if rng.below(2) == 0 { noise(edit rng, n - 1) } else { runs(edit rng, n - 1) }) + [top]
-    size = 1 + rng.below(1 << rng.below(11))
-    check_division(runs(edit rng, n + size - 1), divisor)
-
-    multiple = Nat.from_limbs(noise(edit rng, size)).mul(Nat.from_limbs(divisor))
-    check_division(multiple.limbs, divisor)
-    check_division((multiple.checked_sub(Nat.from_u64(1)) else multiple).limbs, divisor)
-  }
-}
-
-// Checks all three answers, prepared and not, and the words past the quoted scratch space.
-fn check_division(a: [u64], b: [u64]) {
-  exact = Nat.from_limbs(a).div_rem(Nat.from_limbs(b)) else panic("the divisor isn't zero")
-  quotient = exact.quotient.low_limbs(mulwindow.quotient_size(a.size, b.size))
-  remainder = exact.remainder.low_limbs(b.size)
-  quote = mulwindow.division_scratch_size(b.size)
-  var scratch = List.filled(quote + 100, ones)
-  var prepared = List.filled(mulwindow.prepared_size(b.size), ones)
-  _ = mulwindow.prepare(edit prepared, b, edit scratch)
-  for call in 0..4 {
-    var q = List.filled(quotient.size, ones), r = List.filled(b.size, ones)
-    match call {
-      0 => _ = mulwindow.divide(edit q, edit r, a, b, edit scratch)
-      1 => _ = mulwindow.divide_prepared(edit q, edit r, a, prepared, edit scratch)
-      2 => {
-        _ = mulwindow.quotient(edit q, a, b, edit scratch)
-        _ = mulwindow.remainder(edit r, a, b, edit scratch)
-      }
-      else => {
-        _ = mulwindow.quotient_prepared(edit q, a, prepared, edit scratch)
-        _ = mulwindow.remainder_prepared(edit r, a, prepared, edit scratch)
-      }
-    }
-
-    if q != quotient or r != remainder { fail wrong("division {call}", a, b) }
-  }
-
-  if scratch[quote..].any(word => word != ones) { fail wrong("division's scratch space", a, b) }
 }
 
 fn check(edit rng: Rng, a: [u64], b: [u64]) {
@@ -133,26 +80,8 @@ fn check(edit rng: Rng, a: [u64], b: [u64]) {
   if remainder.compare(divisor) >= 0 { fail wrong("reciprocal", a, b) }
 }
 
-fn wrong(operation: Str, a: [u64], b: [u64]) -> WrongAnswer {
-  WrongAnswer { operation, a_size: a.size, b_size: b.size }
-}
-
-fn noise(edit rng: Rng, size: Size) -> List<u64> { List.filled_by(size, _ => rng.next()) }
-
 // A transform rounds the most when its signed digits are all as large as they can be.
 fn largest_digits(edit rng: Rng, size: Size) -> List<u64> {
   choices = [u64(0x8000_8000_8000_8000), 0x7fff_7fff_7fff_7fff, 0x7fff_8000_7fff_8000]
   List.filled(size, choices[rng.below(3)])
-}
-
-// Long runs of zeros and of ones, with some noise between them, make for long runs of carries.
-fn runs(edit rng: Rng, size: Size) -> List<u64> {
-  var words = List<u64>()
-  while words.size < size {
-    words.grow_by(rng.below(size), if rng.below(2) == 0 { 0 } else { ones })
-    words.append(noise(edit rng, rng.below(3)))
-  }
-
-  words.truncate(size)
-  words
 }

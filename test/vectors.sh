@@ -1,8 +1,11 @@
 #!/bin/sh
-# Tests run vector code a lane at a time. This runs large.stet's checks on the instructions
-# themselves, in the widest vectors that the processor has, and then without AVX-512.
+# Tests run vector code a lane at a time. This runs the checks of large.stet and large_divisions.stet
+# on the instructions themselves, in the widest vectors that the processor has, and then without
+# AVX-512.
 set -e
-stet build test/large.stet -o tmp/large-widest
-tmp/large-widest
-stet build test/large.stet --no-avx512 -o tmp/large-narrower
-tmp/large-narrower
+for name in large large_divisions; do
+  stet build test/$name.stet -o tmp/$name-widest
+  tmp/$name-widest
+  stet build test/$name.stet --no-avx512 -o tmp/$name-narrower
+  tmp/$name-narrower
+done
