@@ -236,7 +236,12 @@ pub fn reciprocal_by_full_products(edit out: [u64], divisor: [u64], edit scratch
 pub fn division_scratch_size(divisor_size: Size) -> Int { division.scratch_size(divisor_size) }
 
 // The size of a number without the zeros at its top.
-pub inline fn trimmed_size(number: [u64]) -> Size { words.trimmed_size(number) }
+pub inline fn trimmed_size(number: [u64]) -> Size {
+  claim result == length(number)
+  claim never allocates
+
+  words.trimmed_size(number)
+}
 
 // The words that are enough for a quotient, if `divisor_size` is the divisor's trimmed size. A
 // remainder needs as many as that.
@@ -248,6 +253,13 @@ pub fn quotient_size(dividend_size: Size, divisor_size: Size) -> Int {
 // always is. So is the `quotient_size` of the trimmed operands. That of their whole widths may be
 // less, and is enough only if the answer fits.
 pub inline fn holds_quotient(size: Size, dividend: [u64], divisor: [u64]) -> Bool {
+  claim if length(divisor) > 0 {
+    result == is_room_for_quotient(size, dividend, divisor, divisor.size)
+  }
+
+  claim never allocates
+
+  proof if length(divisor) > 0 { numbers.trimmed_division_fits(dividend, divisor, size) }
   division.holds_quotient(size, dividend, divisor, divisor.size)
 }
 
@@ -274,6 +286,7 @@ pub fn divide(
 
   var tally = Tally {}
   quoted = division_scratch_size(divisor.size)
+  proof division.room_suffices(quotient.size, dividend, divisor, divisor.size)
   division.divide(
     edit quotient,
     edit remainder,
@@ -300,6 +313,7 @@ pub fn quotient(edit out: [u64], dividend: [u64], divisor: [u64], edit scratch: 
 
   var tally = Tally {}, unwanted = [u64(0); 0]
   quoted = division_scratch_size(divisor.size)
+  proof division.room_suffices(out.size, dividend, divisor, divisor.size)
   division.divide(
     edit out,
     edit unwanted,
@@ -377,7 +391,15 @@ pub fn divisor_in(prepared: [u64]) -> [u64] {
 // Like `holds_quotient`. The divisor's width is taken to be the most that `prepared` has room for.
 pub inline fn holds_quotient_prepared(size: Size, dividend: [u64], prepared: [u64]) -> Bool {
   require has_divisor(prepared)
+  claim result == is_room_for_quotient(
+    size,
+    dividend,
+    divisor_in(prepared),
+    (prepared.size - prepared_size(0)) / 2,
+  )
+  claim never allocates
 
+  proof numbers.trimmed_division_fits(dividend, divisor_in(prepared), size)
   division.holds_quotient(size, dividend, divisor_in(prepared), division.width_of(prepared))
 }
 
@@ -409,6 +431,7 @@ pub fn divide_prepared(
   var tally = Tally {}
   (divisor, inverses) = (divisor_in(prepared), division.inverses_in(prepared))
   quoted = division_scratch_size(divisor.size)
+  proof division.room_suffices(quotient.size, dividend, divisor, division.width_of(prepared))
   division.divide(
     edit quotient,
     edit remainder,
@@ -447,6 +470,7 @@ pub fn quotient_prepared(
   var tally = Tally {}, unwanted = [u64(0); 0]
   (divisor, inverses) = (divisor_in(prepared), division.inverses_in(prepared))
   quoted = division_scratch_size(divisor.size)
+  proof division.room_suffices(out.size, dividend, divisor, division.width_of(prepared))
   division.divide(
     edit out,
     edit unwanted,
@@ -512,6 +536,14 @@ pub spec fn weight(position: Int) -> Int {
   numbers.weight(position)
 }
 
+// The size of a number without the zeros at its top.
+pub spec fn length(number: [u64]) -> Int {
+  claim 0 <= result <= number.size, result == 0 or number[result - 1] != 0
+  claim every i in result..number.size { number[i] == 0 }
+
+  numbers.length(number)
+}
+
 pub spec fn product_words(a: [u64], b: [u64], start: Int, count: Int) -> Int {
   value(a) * value(b) / weight(start) % weight(count)
 }
@@ -538,9 +570,16 @@ pub spec fn remainder_of(dividend: [u64], divisor: [u64]) -> Int {
   if value(divisor) == 0 { 0 } else { value(dividend) % value(divisor) }
 }
 
+// Whether `size` is at least the `quotient_size` of the trimmed operands, or else is at least that
+// of their widths and the answer fits.
+pub spec fn is_room_for_quotient(size: Int, dividend: [u64], divisor: [u64], width: Int) -> Bool {
+  size >= length(dividend) - length(divisor) + 1
+    or (size >= dividend.size - width + 1 and quotient_of(dividend, divisor) < weight(size))
+}
+
 // Whether the divisor or the quotient has fewer than 10 words, once the operands are trimmed.
 pub spec fn is_short_division(dividend: [u64], divisor: [u64]) -> Bool {
-  min(trimmed_size(divisor), trimmed_size(dividend) - trimmed_size(divisor) + 1) < 10
+  min(length(divisor), length(dividend) - length(divisor) + 1) < 10
 }
 
 // Whether `prepared` has a divisor and its reciprocal, as `prepare` leaves them.

@@ -1,6 +1,9 @@
 // Laws about more than one call. This file is only here for its proofs.
 
-import ./mulwindow { division_scratch_size, prepared_size, reciprocal_scratch_size, scratch_size }
+import ./mulwindow {
+  division_scratch_size, holds_quotient, prepared_size, quotient_size, reciprocal_scratch_size,
+  scratch_size, trimmed_size,
+}
 
 // Space that was quoted for the largest call is enough for any smaller one.
 pub proof fn smaller_products_need_no_more(
@@ -42,4 +45,12 @@ pub proof fn division_quotes_are_linear(n: Size) {
 pub proof fn quotes_ignore_the_longer_operand(short: Size, long: Size, longer: Size, out: Size) {
   require short <= long <= longer
   claim scratch_size(long, short, out) == scratch_size(longer, short, out)
+}
+
+// Each size that README.md gives for a quotient is accepted.
+pub proof fn quotients_have_room(size: Size, dividend: [u64], divisor: [u64]) {
+  require trimmed_size(divisor) > 0
+  require size >= dividend.size
+    or size >= quotient_size(trimmed_size(dividend), trimmed_size(divisor))
+  claim holds_quotient(size, dividend, divisor)
 }

@@ -8,7 +8,7 @@
 import ./carries
 import ./direct { floats_were_right }
 import ./guesses { is_guess, is_inverse }
-import ./numbers { base, is_congruent, value, weight }
+import ./numbers { base, is_congruent, is_held, value, weight }
 import ./routes
 import ./windows
 import ./words { Tally }
@@ -95,6 +95,7 @@ pub fn divide(
       if not quotient.is_empty() {
         prove quotient[to..] == above
         numbers.split_slice(quotient, from, to, quotient.size)
+        numbers.weights_multiply(size, quotient.size - to)
       }
     }
   }
@@ -108,7 +109,7 @@ pub spec fn has_answers(
   divisor: Int,
 ) -> Bool {
   divisor > 0
-    and (quotient.size == 0 or value(quotient) == dividend / divisor)
+    and is_held(quotient, dividend / divisor)
     and (not wants_remainder or value(remainder) == dividend % divisor)
 }
 

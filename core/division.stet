@@ -9,7 +9,7 @@ import ./direct { floats_were_right }
 import ./guesses
 import ./longhand { Head }
 import ./newton
-import ./numbers { value }
+import ./numbers { length, value, weight }
 import ./one_word
 import ./words { Tally }
 
@@ -84,6 +84,8 @@ pub inline fn inverses_in(prepared: [u64]) -> [u64] {
 // do if that top word is zero, and if the operands' widths don't call for it. The divisor's is
 // `width`.
 pub inline fn holds_quotient(size: Size, dividend: [u64], divisor: [u64], width: Size) -> Bool {
+  claim if length(divisor) > 0 { result == is_room(size, dividend, divisor, width) }
+
   if size >= dividend.size or (words.is_trimmed(divisor) and size > dividend.size - divisor.size) {
     return true
   }
@@ -93,11 +95,43 @@ pub inline fn holds_quotient(size: Size, dividend: [u64], divisor: [u64], width:
 
 fn holds_quotient_once_trimmed(size: Size, dividend: [u64], divisor: [u64], width: Size) -> Bool {
   require size < dividend.size
+  claim if length(divisor) > 0 { result == is_room(size, dividend, divisor, width) }
 
   hint.no_inline()
   (above, n) = (dividend[size..], words.trimmed_size(divisor))
+  proof if n > 0 {
+    numbers.trimmed(divisor, n)
+    numbers.trimmed_division_fits(dividend, divisor, size)
+    numbers.fits_if_less(dividend, value(divisor), size)
+    prove length(above) == max(length(dividend) - size, 0)
+  }
+
   if words.trimmed_size(above) < n { return true }
   above.size < width and words.is_less(above, divisor[..n])
+}
+
+pub spec fn is_room(size: Int, dividend: [u64], divisor: [u64], width: Int) -> Bool {
+  size > length(dividend) - length(divisor)
+    or (size > dividend.size - width
+      and value(divisor) > 0
+      and value(dividend) / value(divisor) < weight(size))
+}
+
+// Such an output lacks at most the top word, and the answer fits.
+pub proof fn room_suffices(size: Int, dividend: [u64], divisor: [u64], width: Int) {
+  require size >= 0, length(divisor) > 0, is_room(size, dividend, divisor, width)
+  claim size >= length(dividend) - length(divisor)
+  claim value(divisor) > 0, value(dividend) / value(divisor) < weight(size)
+
+  numbers.trimmed_division_fits(dividend, divisor, size)
+  if size < length(dividend) - length(divisor) {
+    numbers.fits_if_less(dividend, value(divisor), size)
+    numbers.trimmed(divisor, length(divisor))
+    numbers.fits(divisor[..length(divisor)])
+    numbers.split_at(dividend[size..], length(divisor))
+    numbers.zeros(dividend[size..][length(divisor)..])
+    prove dividend[size..][length(divisor)..][length(dividend) - 1 - size - length(divisor)] != 0
+  }
 }
 
 // Whether outputs of these sizes suit m words by n. One of them may be empty, if it isn't wanted,
@@ -110,7 +144,7 @@ pub inline fn are_outputs(quotient: Size, remainder: Size, m: Size, n: Size) -> 
   }
 }
 
-// Whether each output that isn't empty has its answer. An empty quotient may be the answer too.
+// Whether `quotient` has its answer if that fits, and `remainder` has its own unless it's empty.
 pub spec fn are_answers(
   quotient: [u64],
   remainder: [u64],
@@ -118,7 +152,22 @@ pub spec fn are_answers(
   divisor: [u64],
 ) -> Bool {
   blocks.has_answers(quotient, remainder, remainder.size > 0, value(dividend), value(divisor))
-    and (dividend.size >= divisor.size or value(quotient) == value(dividend) / value(divisor))
+}
+
+// Whether outputs of these sizes can be cut to suit the trimmed operands. Only a trimmed divisor
+// has inverses.
+pub spec fn can_divide(
+  quotient: Int,
+  remainder: Int,
+  dividend: [u64],
+  divisor: [u64],
+  inverses: [u64],
+) -> Bool {
+  n = length(divisor)
+  n > 0
+    and (inverses.size == 0 or (n == divisor.size and inverses.size == n + 4))
+    and (remainder >= n or remainder == 0)
+    and (quotient >= length(dividend) - n or (quotient == 0 and remainder > 0))
 }
 
 // Sets `quotient` and `remainder`, or whichever isn't empty, with zeros above each answer. If the
@@ -132,12 +181,13 @@ pub inline fn divide(
   edit scratch: [u64],
   edit tally: Tally,
 ) {
+  proved require can_divide(quotient.size, remainder.size, dividend, divisor, inverses)
   require scratch.size >= scratch_size(divisor.size)
   claim if floats_were_right() and (inverses.is_empty() or are_inverses(inverses, divisor)) {
     are_answers(quotient, remainder, dividend, divisor)
   }
 
-  claim if min(divisor.size, dividend.size - divisor.size + 1) < fewest_in_floats {
+  claim if min(length(divisor), length(dividend) - length(divisor) + 1) < fewest_in_floats {
     floats_were_right()
   }
 
@@ -177,12 +227,13 @@ fn trim_and_divide(
   edit scratch: [u64],
   edit tally: Tally,
 ) {
+  proved require can_divide(quotient.size, remainder.size, dividend, divisor, inverses)
   require scratch.size >= scratch_size(divisor.size)
   claim if floats_were_right() and (inverses.is_empty() or are_inverses(inverses, divisor)) {
     are_answers(quotient, remainder, dividend, divisor)
   }
 
-  claim if min(divisor.size, dividend.size - divisor.size + 1) < fewest_in_floats {
+  claim if min(length(divisor), length(dividend) - length(divisor) + 1) < fewest_in_floats {
     floats_were_right()
   }
 
@@ -203,6 +254,11 @@ fn trim_and_divide(
   )
   words.clear_from(edit quotient, quotient_end)
   words.clear_from(edit remainder, remainder_end)
+  proof {
+    numbers.trimmed(dividend, m)
+    numbers.trimmed(divisor, n)
+    numbers.division_fits(dividend[..m], divisor[..n])
+  }
 }
 
 // The same, for a divisor with no zeros at the top, and outputs with no words to spare.

@@ -5,7 +5,7 @@
 
 import ./guesses
 import ./newton
-import ./numbers { base, is_divided, value, weight }
+import ./numbers { base, is_divided, is_held, value, weight }
 import ./omissions { has_rows }
 import ./rows
 import ./words { Tally, bits_through, mul_add }
@@ -64,7 +64,7 @@ pub fn divide(
   }
 
   for i in reverse 0..steps {
-    invariant quotient.is_empty() or value(quotient[i..]) == total
+    invariant is_held(quotient[min(i, quotient.size)..], total)
     invariant if is_head(head, divisor) {
       value(dividend[i..]) == total * value(divisor) + value(remainder)
         and value(remainder) < value(divisor)
@@ -75,9 +75,9 @@ pub fn divide(
     tally.count(guess_cost + divisor.size)
 
     // The dividend so far and the quotient so far each gain a lowest word.
+    proof numbers.held_with_lowest(quotient, i, total, word)
     spec total = base() * total + word
     proof numbers.without_lowest(dividend[i..])
-    proof if not quotient.is_empty() { numbers.without_lowest(quotient[i..]) }
   }
 }
 
@@ -103,7 +103,7 @@ pub inline fn quotient_alone(
 }
 
 spec fn is_quotient(quotient: [u64], dividend: [u64], divisor: [u64]) -> Bool {
-  value(divisor) > 0 and value(quotient) == value(dividend) / value(divisor)
+  value(divisor) > 0 and is_held(quotient, value(dividend) / value(divisor))
 }
 
 // The divisor's top word may be as small as 1, and what's left out of a row reaches the lowest of
@@ -135,38 +135,36 @@ fn try_short_rows(
     head,
     edit tally,
   )
+  spec var total = value(dividend[first..]) / max(value(divisor[skipped..]), 1)
   proof if is_head(head, divisor) {
-    omissions.first_rows(
-      quotient[short_rows..],
-      value(rest[skipped..]),
-      dividend,
-      divisor,
-      first,
-      short_rows,
-    )
+    numbers.division_fits(dividend[first..], divisor[skipped..])
+    numbers.first_weights()
+    omissions.first_rows(total, value(rest[skipped..]), dividend, divisor, first, short_rows)
   }
 
   for i in reverse 0..short_rows {
     invariant if is_head(head, divisor) {
-      has_rows(
-        value(quotient[i..]),
-        value(rest[first - i..]),
-        dividend,
-        divisor,
-        first,
-        i,
-        short_rows - i + 1,
-      )
+      is_held(quotient[i..], total)
+        and has_rows(
+          total,
+          value(rest[first - i..]),
+          dividend,
+          divisor,
+          first,
+          i,
+          short_rows - i + 1,
+        )
     }
 
     from = first - i
-    spec (before, above) = (value(rest[from - 1..]), value(quotient[i + 1..]))
+    spec before = value(rest[from - 1..])
     if not words.is_less(rest[from..], divisor[from..]) { return false }
     quotient[i] = step(edit rest[from..], rest[from - 1], divisor[from..], head)
     tally.count(guess_cost + divisor.size - from)
     proof if is_head(head, divisor) {
+      numbers.held_with_lowest(quotient, i, total, quotient[i])
       omissions.one_more_row(
-        above,
+        total,
         quotient[i],
         before,
         value(rest[from..]),
@@ -177,19 +175,14 @@ fn try_short_rows(
         short_rows - i,
       )
     }
+
+    spec total = base() * total + quotient[i]
   }
 
   proof if is_head(head, divisor) {
     numbers.without_lowest(rest[first..])
     numbers.short_values(rest[first + 1..])
-    omissions.last_row(
-      value(quotient),
-      value(rest[first..]),
-      dividend,
-      divisor,
-      first,
-      short_rows + 1,
-    )
+    omissions.last_row(total, value(rest[first..]), dividend, divisor, first, short_rows + 1)
   }
 
   // Each row has left out less than one unit of this word, and what remains has to cover them all.

@@ -158,11 +158,42 @@ pub proof fn is_quotient(x: Int, divisor: Int, quotient: Int, rest: Int) {
   claim x / divisor == quotient, x % divisor == rest
 }
 
+// The size of `x` without the zeros at its top.
+pub spec fn length(x: [u64]) -> Int {
+  opaque
+
+  claim 0 <= result <= x.size, result == 0 or x[result - 1] != 0
+  claim every i in result..x.size { x[i] == 0 }
+  decreases x.size
+
+  if x.size == 0 or x[x.size - 1] != 0 { x.size } else { length(x[..x.size - 1]) }
+}
+
+// Zeros at the top can be cut off.
+pub proof fn trimmed(x: [u64], size: Int) {
+  require length(x) <= size <= x.size
+  claim value(x[..size]) == value(x)
+
+  split_at(x, size)
+  zeros(x[size..])
+}
+
+// Whether `x` is this number, or else is too short for it.
+pub spec fn is_held(x: [u64], number: Int) -> Bool {
+  value(x) == number or number >= weight(x.size)
+}
+
+// A number gains a lowest word, which is word `at` of `x` if that has one.
+pub proof fn held_with_lowest(x: [u64], at: Int, above: Int, word: u64) {
+  require at >= 0, is_held(x[min(at + 1, x.size)..], above), at >= x.size or x[at] == word
+  claim is_held(x[min(at, x.size)..], base() * above + word)
+
+  if at < x.size { without_lowest(x[at..]) }
+}
+
 // Whether these are the answers of a division. The quotient may be empty, if it isn't wanted.
 pub spec fn is_divided(quotient: [u64], remainder: Int, dividend: Int, divisor: Int) -> Bool {
-  divisor > 0
-    and remainder == dividend % divisor
-    and (quotient.size == 0 or value(quotient) == dividend / divisor)
+  divisor > 0 and remainder == dividend % divisor and is_held(quotient, dividend / divisor)
 }
 
 // A quotient has at most one word more than the dividend's lead over the divisor.
@@ -176,6 +207,32 @@ pub proof fn division_fits(dividend: [u64], divisor: [u64]) {
   size = max(dividend.size - divisor.size + 1, 0)
   weights_multiply(size, divisor.size - 1)
   mul_monotonic(weight(divisor.size - 1), value(divisor), weight(size))
+}
+
+// A quotient fits in `size` words just if the dividend's words above those are less than the
+// divisor.
+pub proof fn fits_if_less(dividend: [u64], divisor: Int, size: Int) {
+  require 0 <= size <= dividend.size, divisor > 0
+  claim (value(dividend) / divisor < weight(size)) == (value(dividend[size..]) < divisor)
+
+  split_at(dividend, size)
+  fits(dividend[..size])
+}
+
+// The same bound as `division_fits`, for operands with zeros at the top.
+pub proof fn trimmed_division_fits(dividend: [u64], divisor: [u64], size: Int) {
+  require length(divisor) > 0, size >= 0
+  claim value(divisor) > 0
+  claim if size > length(dividend) - length(divisor) {
+    value(dividend) / value(divisor) < weight(size)
+  }
+
+  trimmed(dividend, length(dividend))
+  trimmed(divisor, length(divisor))
+  division_fits(dividend[..length(dividend)], divisor[..length(divisor)])
+  if size > length(dividend) - length(divisor) {
+    weight_grows(max(length(dividend) - length(divisor) + 1, 0), size)
+  }
 }
 
 pub proof fn quotient_grows(x: Int, y: Int, position: Int) {

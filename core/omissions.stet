@@ -1,7 +1,7 @@
 // Why long division can leave out its rows' lowest terms, if only the quotient is wanted. None of
 // this is compiled.
 
-import ./numbers { base, is_divided, value, weight }
+import ./numbers { base, value, weight }
 
 // Whether `quotient` and `rest` are the answers down to the quotient's word `at`, but for what this
 // many rows have left out beneath column `first`.
@@ -25,19 +25,20 @@ pub spec fn has_rows(
 
 // The rows above word `at` are whole, or else there's only one of them.
 pub proof fn first_rows(
-  quotient: [u64],
+  quotient: Int,
   rest: Int,
   dividend: [u64],
   divisor: [u64],
   first: Int,
   at: Int,
 ) {
-  require 0 <= at <= first <= min(dividend.size, divisor.size), quotient.size > 0
-  require at == first or quotient.size == 1
-  require is_divided(quotient, rest, value(dividend[first..]), value(divisor[first - at..]))
-  claim has_rows(value(quotient), rest, dividend, divisor, first, at, 1)
+  require 0 <= at <= first <= min(dividend.size, divisor.size), quotient >= 0
+  require at == first or quotient < base()
+  require value(dividend[first..]) == quotient * value(divisor[first - at..]) + rest,
+    0 <= rest < value(divisor[first - at..])
+  claim has_rows(quotient, rest, dividend, divisor, first, at, 1)
 
-  left_out(value(quotient), divisor, first, at)
+  left_out(quotient, divisor, first, at)
 }
 
 pub proof fn one_more_row(

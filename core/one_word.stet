@@ -3,7 +3,7 @@
 // division does.
 
 import u128 { U128 }
-import ./numbers { base, is_divided, value }
+import ./numbers { base, is_divided, is_held, value }
 import ./words { Tally, bits_through, leading_bit }
 
 // Whether B + x is (B^2 - 1) / divisor, once the divisor is shifted up until its top bit is set.
@@ -45,7 +45,7 @@ pub fn divide(
   proof numbers.short_values(quotient[quotient.size..])
 
   for i in reverse 0..dividend.size {
-    invariant quotient.is_empty() or value(quotient[i..]) == total
+    invariant is_held(quotient[min(i, quotient.size)..], total)
     invariant if inverts(inverse, shifted) {
       rest < shifted
         and (total * shifted + rest) * unit
@@ -59,9 +59,9 @@ pub fn divide(
     if not quotient.is_empty() and i < quotient.size { quotient[i] = word }
 
     // The dividend so far and the quotient so far each gain a lowest word.
+    proof numbers.held_with_lowest(quotient, i, total, word)
     spec total = base() * total + word
     proof numbers.without_lowest(dividend[i..])
-    proof if not quotient.is_empty() { numbers.without_lowest(quotient[i..]) }
   }
 
   tally.count(2 * dividend.size)

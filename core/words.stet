@@ -3,7 +3,7 @@
 
 import hint
 import u128 { U128 }
-import ./numbers { base, value, weight }
+import ./numbers { base, length, value, weight }
 
 // Counts work where it's done.
 pub data Tally { multiplications: i128 = 0, widenings: Int = 0 }
@@ -261,12 +261,14 @@ pub fn set_distance(edit out: [u64], x: [u64], y: [u64]) -> Bool {
 // The size of `x` without the zeros at its top. It doesn't trim it to fewer than `least` words.
 pub inline fn trimmed_size(x: [u64], least: Size = 0) -> Size {
   claim min(least, x.size) <= result <= x.size
+  claim result == max(length(x), min(least, x.size))
 
   if is_trimmed(x) { return x.size }
   hint.cold_path()
   var size = x.size
   while size > least and x[size - 1] == 0 {
-    invariant min(least, x.size) <= size <= x.size
+    invariant min(least, x.size) <= size <= x.size, length(x) <= size
+    decreases size
 
     size -= 1
   }
@@ -280,9 +282,10 @@ pub inline fn is_trimmed(x: [u64]) -> Bool { x.size > 0 and x[x.size - 1] != 0 }
 // Sets the words from `start` on to zero. There are often none, and the test saves a call.
 pub inline fn clear_from(edit x: [u64], start: Size) {
   require start <= x.size
-  claim value(x) == value((old x)[..start])
+  claim x[..start] == (old x)[..start], value(x) == value((old x)[..start])
 
   if start < x.size { x[start..].fill(0) }
+  proof numbers.trimmed(x, start)
 }
 
 pub fn is_all_ones(x: [u64]) -> Bool {
