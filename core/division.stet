@@ -129,8 +129,6 @@ pub proof fn room_suffices(size: Int, dividend: [u64], divisor: [u64], width: In
     numbers.trimmed(divisor, length(divisor))
     numbers.fits(divisor[..length(divisor)])
     numbers.split_at(dividend[size..], length(divisor))
-    numbers.zeros(dividend[size..][length(divisor)..])
-    prove dividend[size..][length(divisor)..][length(dividend) - 1 - size - length(divisor)] != 0
   }
 }
 
@@ -256,7 +254,6 @@ fn trim_and_divide(
   words.clear_from(edit remainder, remainder_end)
   proof {
     numbers.trimmed(dividend, m)
-    numbers.trimmed(divisor, n)
     numbers.division_fits(dividend[..m], divisor[..n])
   }
 }

@@ -64,6 +64,7 @@ pub fn divide(
   }
 
   for i in reverse 0..steps {
+    // `total` is the quotient so far, with any words that have no place in `quotient`.
     invariant is_held(quotient[min(i, quotient.size)..], total)
     invariant if is_head(head, divisor) {
       value(dividend[i..]) == total * value(divisor) + value(remainder)

@@ -173,9 +173,6 @@ pub spec fn length(x: [u64]) -> Int {
 pub proof fn trimmed(x: [u64], size: Int) {
   require length(x) <= size <= x.size
   claim value(x[..size]) == value(x)
-
-  split_at(x, size)
-  zeros(x[size..])
 }
 
 // Whether `x` is this number, or else is too short for it.
@@ -187,8 +184,6 @@ pub spec fn is_held(x: [u64], number: Int) -> Bool {
 pub proof fn held_with_lowest(x: [u64], at: Int, above: Int, word: u64) {
   require at >= 0, is_held(x[min(at + 1, x.size)..], above), at >= x.size or x[at] == word
   claim is_held(x[min(at, x.size)..], base() * above + word)
-
-  if at < x.size { without_lowest(x[at..]) }
 }
 
 // Whether these are the answers of a division. The quotient may be empty, if it isn't wanted.
@@ -228,11 +223,7 @@ pub proof fn trimmed_division_fits(dividend: [u64], divisor: [u64], size: Int) {
   }
 
   trimmed(dividend, length(dividend))
-  trimmed(divisor, length(divisor))
   division_fits(dividend[..length(dividend)], divisor[..length(divisor)])
-  if size > length(dividend) - length(divisor) {
-    weight_grows(max(length(dividend) - length(divisor) + 1, 0), size)
-  }
 }
 
 pub proof fn quotient_grows(x: Int, y: Int, position: Int) {

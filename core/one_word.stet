@@ -45,6 +45,7 @@ pub fn divide(
   proof numbers.short_values(quotient[quotient.size..])
 
   for i in reverse 0..dividend.size {
+    // `total` is the quotient so far, with any words that have no place in `quotient`.
     invariant is_held(quotient[min(i, quotient.size)..], total)
     invariant if inverts(inverse, shifted) {
       rest < shifted

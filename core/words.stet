@@ -267,7 +267,6 @@ pub inline fn trimmed_size(x: [u64], least: Size = 0) -> Size {
   hint.cold_path()
   var size = x.size
   while size > least and x[size - 1] == 0 {
-    invariant min(least, x.size) <= size <= x.size, length(x) <= size
     decreases size
 
     size -= 1
