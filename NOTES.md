@@ -30,5 +30,4 @@
 - The two methods in floats needn't be proved, and may be slow where they're emulated, so long as README.md says both.
 - On random words, no division is more than a fifth slower than `big.Nat`'s, and long ones are several times faster.
 - The space for dividing, for preparing and for a prepared divisor stays at most proportional to the divisor's size, and never grows with the dividend's.
-- A division's outputs may be any amount longer than its answers. They may also be as short as they could be if neither operand had zeros at the top, and are otherwise too short.
-- A divisor may have zeros at the top, but can't be empty or all zeros. The quotes are for its whole width, and a prepared divisor gives it back without the zeros.
+- `prepare` sets every word up to its quote, with zeros where a trimmed divisor doesn't need them. Dividing by the result needs only the trimmed divisor's scratch space.

@@ -27,7 +27,7 @@ fn main() {
 | `approximate_high`, `approximate_window`, `approximate_reciprocal` | The same as the exact call, or less by at most the `max_error` that it returns. That's 1 if a carry was too close to call, and otherwise 0 |
 | `reciprocal_by_full_products` | The same as `reciprocal`, without the savings, for comparison |
 
-Products need `scratch_size(a.size, b.size, out.size)` words of scratch. If the shorter operand has n words, and w is the larger of n and `out.size`, that's at most 3w + 6n + 10, or 6w + 12n + 12 once both operands and `out` have 120 words or more. So half of a long n by n product needs 18n + 12, and the longer operand's length makes no difference. Reciprocals need `reciprocal_scratch_size(out.size)`, which is 9n + 32. Too little scratch, too large an `out` for `high`, a wrong size for `full`, or a divisor whose top word is zero is a caller's mistake, and panics.
+Products need `scratch_size(a.size, b.size, out.size)` words of scratch. If the shorter operand has n words, and w is the larger of n and `out.size`, that's at most 3w + 6n + 10, or 6w + 12n + 12 once both operands and `out` have 120 words or more. So half of a long n by n product needs 18n + 12, and the longer operand's length makes no difference. Reciprocals need `reciprocal_scratch_size(out.size)`, which is 9n + 32. Too little scratch, too large an `out` for `high`, a wrong size for `full`, or a reciprocal of a divisor whose top word is zero is a caller's mistake, and panics.
 
 Running time depends on the operands' values, so don't use this package on secrets.
 
@@ -62,11 +62,16 @@ fn main() {
 | `prepare(prepared, divisor, scratch)` | `prepared` to a copy of the divisor, with its reciprocal |
 | `divide_prepared`, `quotient_prepared`, `remainder_prepared` | The same answers, with `prepared` in place of `divisor` |
 
-For a dividend of m words and a divisor of n, the quotient has exactly `quotient_size(m, n)` words, which is m − n + 1, or none if m is less than n. The remainder has exactly n. The dividend may have any length, or zeros at the top. The divisor's top word mustn't be zero, but needn't have its top bit set.
+**Numbers that are kept at one width can be passed as they are,** with outputs of that width. Either operand may have any length, and zeros at the top, and the divisor needn't have its top bit set. Those zeros cost no multiplications, just the time to pass over them. An output's words above its answer are set to zero.
 
-All of these calls need `division_scratch_size(n)` words of scratch, however long the dividend is. That's 14n + 52, or 23n + 52 once n is 118 or more. A prepared divisor needs `prepared_size(n)` words, which is 2n + 5. Space for a longer divisor serves a shorter one. An empty divisor, one whose top word is zero, an output of the wrong size or too little space is a caller's mistake, and panics.
+If the dividend has m words without those zeros, and the divisor n, as `trimmed_size` counts them, then:
+- The remainder needs n words or more.
+- The quotient needs `quotient_size(m, n)` or more, which is m − n + 1, or none if m is less than n. The dividend's width is always enough.
+- **The `quotient_size` of the two whole widths may be too few,** since zeros at the top of a divisor don't shorten its quotient. That size or more is accepted if the answer fits, and otherwise the call panics, so an answer is never cut short. `holds_quotient` and `holds_quotient_prepared` say beforehand whether a size will do. A prepared divisor's width counts as the most that its buffer has room for.
 
-Dividing only reads a prepared divisor, so several can be in use at once, and share one scratch space with each other and with products. It holds its own copy of the divisor, which `divisor_in(prepared)` returns, so it can't be paired with the wrong one. **But its words can be altered, and that mostly goes unnoticed.** A call panics if the size in its first word doesn't fit the call's other arguments, or if the divisor's top word has become zero. Otherwise it may give a wrong answer. It can't hang, or write outside its outputs and quoted scratch space.
+For a divisor that's held in n words, all of these calls need `division_scratch_size(n)` words of scratch, however long the dividend and the outputs are. That's 14n + 52, or 23n + 52 once n is 118 or more. A prepared divisor needs `prepared_size(n)` words, which is 2n + 5. Space for a longer divisor serves a shorter one. A divisor that's empty or all zeros, an output that's too short or too little space is a caller's mistake, and panics.
+
+Dividing only reads a prepared divisor, so several can be in use at once, and share one scratch space with each other and with products. It holds its own copy of the divisor, without any zeros at the top, which `divisor_in(prepared)` returns, so it can't be paired with the wrong one. **But its words can be altered, and that mostly goes unnoticed.** A call panics if the size in its first word doesn't fit the call's other arguments, or if the divisor's top word has become zero. Otherwise it may give a wrong answer. It can't hang, or write outside its outputs and quoted scratch space.
 
 A one-word divisor takes Möller and Granlund's method (one_word, in core/). A short quotient or divisor takes long division, a word at a time (longhand). The rest take Barrett's method, which finds each block of the quotient from a high half, and its remainder from a low one (blocks).
 
@@ -87,7 +92,7 @@ To time them, run `stet build bench/division.stet -o tmp/division && tmp/divisio
 | 10,000 by 50 | 470 µs | 150 µs | 160 µs | 160 µs | 160 µs |
 | 10,009 by 10,000 | 77 µs | 70 µs | 150 ns | 75 µs | 160 ns |
 
-With `--all`, it compares 400 shapes, with quotients and divisors of 1 to 30,000 words. With or without AVX-512, the slowest of those took about 1.1 times as long as `big.Nat`. A dividend that's far shorter than the divisor can take longer than that, just to fill the top of its remainder with zeros.
+With `--all`, it compares 400 shapes, with quotients and divisors of 1 to 30,000 words. With or without AVX-512, the slowest of those took about 1.1 times as long as `big.Nat`. A dividend that's far shorter than the divisor can take longer than that, just to fill the top of its remainder with zeros. Passing over zeros also shows in short calls: 20 words by 10 take a few hundred nanoseconds if everything is 64 words wide, and up to 3 µs at 1,000.
 
 ## How it multiplies
 | Words | Method | In core/ |
@@ -153,11 +158,11 @@ The answers are proved outright if an operand has fewer than 12 words, or a reci
 
 Those proofs cover all the rest of the way to an answer: the arithmetic on words, the column sums and their unrolled copies, Karatsuba's method, middle products, each way of splitting a band, taking a window from the whole product, the guard words, the search for a carry, and Newton's steps.
 
-Division is proved outright if the divisor or the quotient has fewer than 10 words, and preparing is if the divisor does. **Longer ones are proved on the same condition.**
-- The quotient times the divisor, plus the remainder, is the dividend, and the remainder is less than the divisor. Either one alone is that same number, whatever the buffers held.
-- `prepare` leaves a copy of the divisor and a reciprocal that's close enough. From any such prepared divisor, the three calls give those same answers.
+Division is proved outright if the divisor or the quotient has fewer than 10 words, and preparing is if the divisor does. Those sizes are the n and m − n + 1 of the trimmed operands. **Longer ones are proved on the same condition.**
+- The quotient times the divisor, plus the remainder, is the dividend, and the remainder is less than the divisor. Either one alone is that same number, whatever the buffers held. That's of the whole of each output, so the words above an answer are zeros.
+- `prepare` leaves a copy of the trimmed divisor and a reciprocal that's close enough. From any such prepared divisor, the three calls give those same answers.
 
-The first list above needs no condition, and holds even for a prepared divisor that was altered, if the call doesn't refuse it. Nor does `prepare` change any words past `prepared_size`.
+The first list above needs no condition, and holds even for a prepared divisor that was altered, if the call doesn't refuse it. Nor does `prepare` change any words past `prepared_size`. And for a divisor that isn't zero, `holds_quotient` and its prepared form accept just the sizes that are [given above](#dividing).
 
 Within the methods in floats, these parts are proved. They stop a change that lets too long an operand through, but don't add up to a proof of either method.
 - Digits: if each product is split to the nearest, a batch fits its floats, a column's sum fits 63 bits, and the columns that are left out carry less than the bound.
@@ -167,8 +172,8 @@ Within the methods in floats, these parts are proved. They stop a change that le
 ## What's only tested
 - **The two methods in floats, as wholes.** The prover can't show that a rounding is exact, so that leaves their arithmetic, and how they lay out and gather their digits. Each is compared with a plain model or `big.Nat`, including on the largest digits in the longest operands that it accepts. The norms are measured too, and so is the transform's rounding: for each root, for each kind of product, as an average that may grow by only about 2%, and on the loudest operands, which reach an eighth of the bound.
 - **The answers without that condition.** They're `tested claim`s in mulwindow.stet. The tests cover every window position for operand sizes up to 7 words, shapes around each change of method, runs of carries built to end at chosen words, quotients that are barely whole, and operands of up to 300,000 words. test/vectors.sh checks the built code, with and without AVX-512.
-- **Division's answers without that condition.** They're compared with `big.Nat`'s on every small shape, around each change of method, on dividends at and near a multiple of the divisor, and in the built code on up to a million words.
-- **What division costs.** test/division_costs.sh checks 5P + 100, and that the quotient alone saves something wherever it has two words and the divisor four, on 8,000 shapes of up to 65,536 words each way. Other tests check that a short quotient's cost doesn't grow with the divisor, and that neither a count nor a prepared divisor depends on what the buffers held. No test checks the times.
+- **Division's answers without that condition.** They're compared with `big.Nat`'s on every small shape, around each change of method, on dividends at and near a multiple of the divisor, and in the built code on up to a million words, both trimmed and at a fixed width.
+- **What division costs.** test/division_costs.sh checks 5P + 100, and that the quotient alone saves something wherever it has two words and the divisor four, on 8,000 shapes of up to 65,536 words each way. Other tests check that zeros at the top and longer outputs leave the count just as it was, that a short quotient's cost doesn't grow with the divisor, and that neither a count nor a prepared divisor depends on what the buffers held. No test checks the times.
 - **That an approximation is seldom unsure,** that `approximate_window` and `approximate_reciprocal` skip the work of settling a close call, and that which answer an approximation gives doesn't depend on what the buffers held.
 - **The savings.** test/savings.sh checks the table of shares above. test/costs.sh checks all five calls on 10,000 random windows: that none takes over 1.1 times the multiplications of `full`, that `full` keeps as close to a window of every word, and that the operands' order doesn't matter. It checks the first two on the planned costs of eight million more, with shorter operands of up to two million words, and other tests check that a call costs what was planned. No test checks the times.
 

@@ -90,7 +90,7 @@ test "a fixed width changes neither the answers nor the work" {
   }
 }
 
-test "nor does it for long numbers, though a wider divisor's quote has more room" {
+test "long numbers take the same work too, though a wider divisor's quote has more room" {
   var rng = random.new(56)
   (width, m, n) = each((1000, 20, 10), (4096, 2000, 700), (1000, 400, 117))
   check_at_width(width, operand(edit rng, :noise, m), operand(edit rng, :noise, n))
