@@ -3,7 +3,6 @@
 // A prepared divisor has its size n, its n words, and then its *inverses*. The first two words of
 // those are for dividing a word at a time, and the other n + 2 are for blocks.
 
-import hint
 import ./blocks
 import ./direct { floats_were_right }
 import ./guesses
@@ -97,7 +96,6 @@ fn holds_quotient_once_trimmed(size: Size, dividend: [u64], divisor: [u64], widt
   require size < dividend.size
   claim if length(divisor) > 0 { result == is_room(size, dividend, divisor, width) }
 
-  hint.no_inline()
   (above, n) = (dividend[size..], words.trimmed_size(divisor))
   proof if n > 0 {
     numbers.trimmed(divisor, n)

@@ -1,7 +1,6 @@
 // Addition and subtraction of long numbers. Here, as in the whole package, a number is a slice of
 // 64-bit words with the lowest first, and B is 2^64.
 
-import hint
 import u128 { U128 }
 import ./numbers { base, length, value, weight }
 
@@ -264,7 +263,6 @@ pub inline fn trimmed_size(x: [u64], least: Size = 0) -> Size {
   claim result == max(length(x), min(least, x.size))
 
   if is_trimmed(x) { return x.size }
-  hint.cold_path()
   var size = x.size
   while size > least and x[size - 1] == 0 {
     decreases size
