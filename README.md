@@ -145,29 +145,34 @@ The package is meant for up to some tens of thousands of words. Its transforms s
 - A reciprocal takes as long for a short divisor as for a long one. For a one-word divisor, `big.Nat`'s division is about 20 times as fast at 10,000 words of quotient, and 200 times at a million. So use `quotient` for those.
 
 ## What's proved
-For every call whose arguments are allowed:
-- No operation allocates, and every call ends.
-- The quoted scratch space is always enough, and nothing beyond it is changed. A quote for larger sizes covers smaller ones, and the quotes keep to the figures above.
-- It can't panic, unless it runs out of stack or overflows one of its work counters. Recursion is only logarithmically deep, though that isn't proved.
-- `approximate_high` never widens.
+**These hold for every call whose arguments are allowed,** even with a prepared divisor that was altered:
+- The call ends, and doesn't allocate. That doesn't cover a JavaScript build, or the copy that the compiler makes if you pass one List as both an output and an operand.
+- The quoted scratch space is enough, and nothing beyond it is changed. Nor does `prepare` change any words past `prepared_size`.
+- A quote for larger sizes covers smaller ones, and the quotes keep to the figures above.
+- The call can't panic, unless it runs out of stack or overflows one of its work counters. Recursion is only logarithmically deep, though that isn't proved.
+- For a divisor that isn't zero, `holds_quotient` and its prepared form accept just the sizes that are [given above](#dividing).
+- `approximate_high` reports no widenings. Nothing else about the work that a call reports is proved.
 
-The answers are proved outright if an operand has fewer than 12 words, or a reciprocal does. **For longer ones they're proved on one condition:** that whenever the call used one of the two methods in floats, `digits.estimate` or `wrapped.estimate`, that kept to its bound. The claims call this `floats_were_right`, and it's only tested.
-- `full`, `low`, `high` and `window` give exactly the product's words, however long a run of carries is, and whatever the buffers held.
-- `reciprocal` and `reciprocal_by_full_products` give the true quotient, whatever the buffers held.
-- An approximation is never above the exact answer, and never further below it than its `max_error`.
+**The answers are proved outright for short numbers, and on one condition for longer ones.** Whatever the outputs and the scratch space held before:
+- `full`, `low`, `high` and `window` give exactly the product's words, however long a run of carries is.
+- `reciprocal` and `reciprocal_by_full_products` give the true quotient.
+- An approximation is never above the exact answer, and never further below it than its `max_error`, which is 0 or 1.
+- In a division, the quotient times the divisor, plus the remainder, is the dividend, and the remainder is less than the divisor. Asking for just one of them gives the same number. The words above an answer are zeros.
+- A prepared divisor gives the same answers as the divisor itself, so long as it isn't altered.
 
-Those proofs cover all the rest of the way to an answer: the arithmetic on words, the column sums and their unrolled copies, Karatsuba's method, middle products, each way of splitting a band, taking a window from the whole product, the guard words, the search for a carry, and Newton's steps.
+The condition is that the two methods in floats, `digits.estimate` and `wrapped.estimate`, kept to their error bounds whenever they were used. **That's only tested.** The claims call it `floats_were_right`. Every other step on the way to an answer is proved, and these calls never use either method:
 
-Division is proved outright if the divisor or the quotient has fewer than 10 words, and preparing is if the divisor does. Those sizes are the n and m − n + 1 of the trimmed operands. **Longer ones are proved on the same condition.**
-- The quotient times the divisor, plus the remainder, is the dividend, and the remainder is less than the divisor. Either one alone is that same number, whatever the buffers held. That's of the whole of each output, so the words above an answer are zeros.
-- `prepare` leaves a copy of the trimmed divisor and a reciprocal that's close enough. From any such prepared divisor, the three calls give those same answers.
+| Call | Needs no condition if |
+|-|-|
+| A product, or a part of one | Either operand has fewer than 12 words |
+| A reciprocal | `out` has fewer than 12 words |
+| A division | The divisor or the quotient has fewer than 10 words. Those are n and m − n + 1, without the operands' zeros at the top |
+| Preparing, and then dividing | The divisor has fewer than 10 words, without its zeros at the top |
 
-The first list above needs no condition, and holds even for a prepared divisor that was altered, if the call doesn't refuse it. Nor does `prepare` change any words past `prepared_size`. And for a divisor that isn't zero, `holds_quotient` and its prepared form accept just the sizes that are [given above](#dividing).
-
-Within the methods in floats, these parts are proved. They stop a change that lets too long an operand through, but don't add up to a proof of either method.
-- Digits: if each product is split to the nearest, a batch fits its floats, a column's sum fits 63 bits, and the columns that are left out carry less than the bound.
-- Transforms: Percival's bound on the rounding is below 1/2 for all the sizes that are let through. That takes as given his theorem, the formula for an operand's norm, and the count and size of the roundings on each path. Each word is cut into digits that add up to it and are as small as the bound needs.
-- In both, carries are moved through a vector correctly, if the sums that go in are within those limits.
+**Parts of the two methods in floats are proved too.** They would catch a change that lets too long an operand through, but they don't add up to a proof of either method.
+- Digits: no sum outgrows the float or the word that holds it, and the columns that are left out carry less than the error bound. That takes as given that the floats split each product exactly into a high part and a low one.
+- Transforms: at every size that's used, Percival's bound on the rounding error is below 1/2, which is too little to change an answer. That takes as given his theorem, the formula for an operand's norm, and how often and how much the code rounds. Each word is cut into digits that add up to it, and are as small as the bound needs.
+- In both, carries are passed along a vector correctly, if the sums that go in are within those limits.
 
 ## What's only tested
 - **The two methods in floats, as wholes.** The prover can't show that a rounding is exact, so that leaves their arithmetic, and how they lay out and gather their digits. Each is compared with a plain model or `big.Nat`, including on the largest digits in the longest operands that it accepts. The norms are measured too, and so is the transform's rounding: for each root, for each kind of product, as an average that may grow by only about 2%, and on the loudest operands, which reach an eighth of the bound.
