@@ -133,14 +133,23 @@ fn panics(call: concurrent fn() -> Work) -> Bool {
 
 type Answer = both | quotient | remainder
 
-// Whether a call panics, given outputs of these sizes. It has to be the same prepared and not.
-fn is_refused(answer: Answer, a: [u64], d: [u64], q_size: Size, r_size: Size) -> Bool {
-  [plain, once_prepared] = [false, true].map(prepares => panics(() => {
+// What a call leaves in outputs of these sizes, or none if it panics. If there's a `room`, the
+// divisor is first prepared in that many words.
+fn outputs(
+  answer: Answer,
+  a: [u64],
+  d: [u64],
+  room: Size?,
+  q_size: Size,
+  r_size: Size,
+) -> Division? {
+  sim.allow_panics(1)
+  tasks.isolated(() => {
     var q = List.filled(q_size, ones), r = List.filled(r_size, ones)
     var scratch = List.filled(mulwindow.division_scratch_size(d.size), ones)
-    var prepared = List.filled(mulwindow.prepared_size(d.size), ones)
-    if prepares { _ = mulwindow.prepare(edit prepared, d, edit scratch) }
-    match (answer, prepares) {
+    var prepared = List.filled(room else 0, ones)
+    if room is not none { _ = mulwindow.prepare(edit prepared, d, edit scratch) }
+    _ = match (answer, room is not none) {
       (:both, false) => mulwindow.divide(edit q, edit r, a, d, edit scratch)
       (:quotient, false) => mulwindow.quotient(edit q, a, d, edit scratch)
       (:remainder, false) => mulwindow.remainder(edit r, a, d, edit scratch)
@@ -148,10 +157,18 @@ fn is_refused(answer: Answer, a: [u64], d: [u64], q_size: Size, r_size: Size) ->
       (:quotient, true) => mulwindow.quotient_prepared(edit q, a, prepared, edit scratch)
       (:remainder, true) => mulwindow.remainder_prepared(edit r, a, prepared, edit scratch)
     }
-  })) else panic("there are two")
 
-  expect plain == once_prepared
-  plain
+    Division { quotient: q, remainder: r }
+  }) catch _ {
+    return none
+  }
+}
+
+// Whether a call panics, given outputs of these sizes. It has to be the same prepared and not.
+fn is_refused(answer: Answer, a: [u64], d: [u64], q_size: Size, r_size: Size) -> Bool {
+  plain = outputs(answer, a, d, none, q_size, r_size)
+  expect outputs(answer, a, d, mulwindow.prepared_size(d.size), q_size, r_size) == plain
+  plain is none
 }
 
 test "a divisor of only zeros panics" {
@@ -197,6 +214,30 @@ test "that size panics as soon as the answer doesn't fit, and a smaller one alwa
   expect not is_refused(answer, [ones, ones, 0, 2], [1, 2, 0], 2, 3)
   expect is_refused(answer, [0, 0, 1, 2], [1, 2, 0], 2, 3)
   expect is_refused(answer, [ones, ones, 0, 2], [1, 2], 2, 2)
+}
+
+// Expects these answers, or else a panic, however much room the divisor is held or prepared in.
+fn expect_in_any_room(a: [u64], d: [u64], q_size: Size, exact: Division?) {
+  least = mulwindow.prepared_size(d.size)
+  for (spare, room) in [(0, none), (1, none), (0, some(least)), (0, some(200))] {
+    wide = held_in(d.size + spare, d)
+    expect outputs(:both, a, wide, room, q_size, d.size) == exact
+    expect outputs(:quotient, a, wide, room, q_size, 0)?.quotient == exact?.quotient
+  }
+}
+
+test "a quotient that fits is accepted, whatever room the divisor has" {
+  expect_in_any_room([7, 0, 1], [1, 1], 1, Division { quotient: [ones], remainder: [8, 0] })
+  expect_in_any_room([ones, 0, 1], [1, 1], 1, Division { quotient: [ones], remainder: [0, 1] })
+  expect_in_any_room([7, 5, 3, 1], [1, 1], 3, Division { quotient: [3, 2, 1], remainder: [4, 0] })
+  expect_in_any_room([3, 1], [4, 1], 0, Division { quotient: [], remainder: [3, 1] })
+}
+
+test "a quotient that doesn't fit panics, and so does a remainder shorter than the divisor" {
+  expect_in_any_room([0, 1, 1], [1, 1], 1, none)
+  expect_in_any_room([7, 5, 3, 1], [1, 1], 2, none)
+  expect_in_any_room([4, 1], [4, 1], 0, none)
+  expect is_refused(each(Answer.both, :remainder), [7, 5, 3], [1, 1], 2, 1)
 }
 
 test "a reciprocal still refuses a divisor with a zero at the top" {
