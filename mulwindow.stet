@@ -253,10 +253,7 @@ pub fn quotient_size(dividend_size: Size, divisor_size: Size) -> Int {
 // always is. So is the `quotient_size` of the trimmed operands. That of their whole widths may be
 // less, and is enough only if the answer fits.
 pub inline fn holds_quotient(size: Size, dividend: [u64], divisor: [u64]) -> Bool {
-  claim if length(divisor) > 0 {
-    result == is_room_for_quotient(size, dividend, divisor, divisor.size)
-  }
-
+  claim if length(divisor) > 0 { result == (quotient_of(dividend, divisor) < weight(size)) }
   claim never allocates
 
   proof if length(divisor) > 0 { numbers.trimmed_division_fits(dividend, divisor, size) }
@@ -391,12 +388,7 @@ pub fn divisor_in(prepared: [u64]) -> [u64] {
 // Like `holds_quotient`. The divisor's width is taken to be the most that `prepared` has room for.
 pub inline fn holds_quotient_prepared(size: Size, dividend: [u64], prepared: [u64]) -> Bool {
   require has_divisor(prepared)
-  claim result == is_room_for_quotient(
-    size,
-    dividend,
-    divisor_in(prepared),
-    (prepared.size - prepared_size(0)) / 2,
-  )
+  claim result == (quotient_of(dividend, divisor_in(prepared)) < weight(size))
   claim never allocates
 
   proof numbers.trimmed_division_fits(dividend, divisor_in(prepared), size)
@@ -568,13 +560,6 @@ pub spec fn quotient_of(dividend: [u64], divisor: [u64]) -> Int {
 
 pub spec fn remainder_of(dividend: [u64], divisor: [u64]) -> Int {
   if value(divisor) == 0 { 0 } else { value(dividend) % value(divisor) }
-}
-
-// Whether `size` is at least the `quotient_size` of the trimmed operands, or else is at least that
-// of their widths and the answer fits.
-pub spec fn is_room_for_quotient(size: Int, dividend: [u64], divisor: [u64], width: Int) -> Bool {
-  size >= length(dividend) - length(divisor) + 1
-    or (size >= dividend.size - width + 1 and quotient_of(dividend, divisor) < weight(size))
 }
 
 // Whether the divisor or the quotient has fewer than 10 words, once the operands are trimmed.

@@ -1,5 +1,6 @@
 // Division of numbers that are held in more words than they need.
 
+import big { Nat }
 import mulwindow { Work }
 import random
 import sim
@@ -238,6 +239,48 @@ test "a quotient that doesn't fit panics, and so does a remainder shorter than t
   expect_in_any_room([7, 5, 3, 1], [1, 1], 2, none)
   expect_in_any_room([4, 1], [4, 1], 0, none)
   expect is_refused(each(Answer.both, :remainder), [7, 5, 3], [1, 1], 2, 1)
+}
+
+type Few = Int where 0 <= it <= 6
+
+test "a quotient's output is accepted just if its value fits, and the helpers say so" (
+  m: Few,
+  more_words: Few,
+  spare: (Few, Few, Few),
+  pattern: Pattern,
+  seed: u32,
+) {
+  var rng = random.new(seed)
+  n = more_words + 1
+  divisor = model.divisor(edit rng, pattern, n)
+
+  // The last two have the largest quotient of m words, and the smallest of one more.
+  dividends = [
+    operand(edit rng, pattern, m + rng.below(n + 2)),
+    List.filled(m, ones) + model.less_one(divisor),
+    List.filled(m, u64(0)) + divisor,
+  ]
+
+  d = held_in(n + spare.0, divisor)
+  var prepared = List.filled(mulwindow.prepared_size(d.size) + spare.1, junk)
+  var scratch = List.filled(mulwindow.division_scratch_size(d.size), junk)
+  _ = mulwindow.prepare(edit prepared, d, edit scratch)
+  for dividend in dividends {
+    (a, exact) = (held_in(dividend.size + spare.2, dividend), model.division(dividend, divisor))
+    needed = Nat.from_limbs(exact.quotient).limbs.size
+    for size in max(needed - 2, 0)..=needed + 1 {
+      fits = size >= needed
+      expect mulwindow.holds_quotient(size, a, d) == fits
+      expect mulwindow.holds_quotient_prepared(size, a, prepared) == fits
+
+      answers = Division { ..exact, quotient: model.words_of(exact.quotient, 0, size) }
+      wanted = if fits { some(answers) } else { none }
+      for room in [none, some(prepared.size)] {
+        expect outputs(:both, a, d, room, size, n) == wanted
+        expect outputs(:quotient, a, d, room, size, 0)?.quotient == wanted?.quotient
+      }
+    }
+  }
 }
 
 test "a reciprocal still refuses a divisor with a zero at the top" {
