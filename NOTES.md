@@ -1,7 +1,7 @@
 # Notes
 
 ## Open questions
-- **Is a panic right for a quotient of `quotient_size(m, n)` words that can't hold its answer?** The ticket on fixed widths allows that size, but zeros at the top of a divisor make the quotient longer than it: (7, 5, 3, 1) by (1, 1, 0) needs three words, and not two. Dropping a word would break rule 8, so just those calls panic, as with any output that's too short. A quotient as wide as the dividend is always enough.
+None.
 
 ## Rules that must always hold
 1. An exact window has the same words as the full product, however long a run of carries leads into it.
@@ -15,6 +15,7 @@
 9. Dividing doesn't change a prepared divisor. Even with one that was altered, a call ends, and writes only to its outputs and quoted scratch space.
 10. On random words, no division takes more than 5P + 100 multiplications, where P is those of `full` for the quotient's size by the divisor's.
 11. Zeros at the top of a dividend or a divisor change neither the answers nor the multiplications that they take.
+12. An output for a quotient is accepted exactly when the quotient's value fits in it, whatever room the operands or a prepared divisor are held in.
 
 ## Other rules that a user would notice
 - An approximate window never wraps around from zero to all ones. Where a missing carry could do that, `approximate_window` widens as `window` does, and returns the exact words. `approximate_high` never widens.

@@ -65,9 +65,10 @@ fn main() {
 **Numbers that are kept at one width can be passed as they are,** with outputs of that width. Either operand may have any length, and zeros at the top, and the divisor needn't have its top bit set. Those zeros cost no multiplications, just the time to pass over them. An output's words above its answer are set to zero.
 
 If the dividend has m words without those zeros, and the divisor n, as `trimmed_size` counts them, then:
-- The remainder needs n words or more.
-- The quotient needs `quotient_size(m, n)` or more, which is m − n + 1, or none if m is less than n. The dividend's width is always enough.
-- **The `quotient_size` of the two whole widths may be too few,** since zeros at the top of a divisor don't shorten its quotient. That size or more is accepted if the answer fits, and otherwise the call panics, so an answer is never cut short. `holds_quotient` and `holds_quotient_prepared` say beforehand whether a size will do. A prepared divisor's width counts as the most that its buffer has room for.
+- The remainder needs n words or more, even if its value would fit in fewer.
+- **A quotient's output is accepted exactly when the quotient's value fits in it.** Otherwise the call panics, so an answer is never cut short. The operands' widths and the size of a prepared divisor's buffer play no part.
+- `quotient_size(m, n)` words are always enough, which is m − n + 1, or none if m is less than n. So is the dividend's width.
+- **A smaller output is only safe if you know the values.** The `quotient_size` of the two whole widths may be smaller, since zeros at the top of a divisor don't shorten its quotient. `holds_quotient(size, dividend, divisor)` and `holds_quotient_prepared` say beforehand whether a size will do.
 
 For a divisor that's held in n words, all of these calls need `division_scratch_size(n)` words of scratch, however long the dividend and the outputs are. That's 14n + 52, or 23n + 52 once n is 118 or more. A prepared divisor needs `prepared_size(n)` words, which is 2n + 5. Space for a longer divisor serves a shorter one. A divisor that's empty or all zeros, an output that's too short or too little space is a caller's mistake, and panics.
 
@@ -150,7 +151,7 @@ The package is meant for up to some tens of thousands of words. Its transforms s
 - The quoted scratch space is enough, and nothing beyond it is changed. Nor does `prepare` change any words past `prepared_size`.
 - A quote for larger sizes covers smaller ones, and the quotes keep to the figures above.
 - The call can't panic, unless it runs out of stack or overflows one of its work counters. Recursion is only logarithmically deep, though that isn't proved.
-- For a divisor that isn't zero, `holds_quotient` and its prepared form accept just the sizes that are [given above](#dividing).
+- For a divisor that isn't zero, `holds_quotient` and its prepared form accept a size just if the quotient's value fits in it. Those that are [called always enough](#dividing) are accepted.
 - `approximate_high` reports no widenings. Nothing else about the work that a call reports is proved.
 
 **The answers are proved outright for short numbers, and on one condition for longer ones.** Whatever the outputs and the scratch space held before:

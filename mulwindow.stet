@@ -243,21 +243,26 @@ pub inline fn trimmed_size(number: [u64]) -> Size {
   words.trimmed_size(number)
 }
 
-// The words that are enough for a quotient, if `divisor_size` is the divisor's trimmed size. A
-// remainder needs as many as that.
+// The words that are always enough for a quotient, if `divisor_size` is the divisor's trimmed size.
+// A remainder needs as many as that.
 pub fn quotient_size(dividend_size: Size, divisor_size: Size) -> Int {
   max(dividend_size - divisor_size + 1, 0)
 }
 
-// Whether an output of `size` words is long enough for this quotient. One as wide as the dividend
-// always is. So is the `quotient_size` of the trimmed operands. That of their whole widths may be
-// less, and is enough only if the answer fits.
+// Whether the quotient's value fits in `size` words, which is all that its output has to allow.
 pub inline fn holds_quotient(size: Size, dividend: [u64], divisor: [u64]) -> Bool {
   claim if length(divisor) > 0 { result == (quotient_of(dividend, divisor) < weight(size)) }
   claim never allocates
 
-  proof if length(divisor) > 0 { numbers.trimmed_division_fits(dividend, divisor, size) }
-  division.holds_quotient(size, dividend, divisor, divisor.size)
+  proof if length(divisor) > 0 { numbers.fits_by_lengths(dividend, divisor, size) }
+
+  // The usual sizes need no pass over the words.
+  if size >= dividend.size or (words.is_trimmed(divisor) and size > dividend.size - divisor.size) {
+    return true
+  }
+
+  (m, n) = (trimmed_size(dividend), trimmed_size(divisor))
+  size > m - n or (size == m - n and words.is_less(dividend[size..m], divisor[..n]))
 }
 
 // Sets both answers of a division, whose quotient is rounded down. Here and in the calls below, the
@@ -283,7 +288,7 @@ pub fn divide(
 
   var tally = Tally {}
   quoted = division_scratch_size(divisor.size)
-  proof division.room_suffices(quotient.size, dividend, divisor, divisor.size)
+  proof numbers.fits_by_lengths(dividend, divisor, quotient.size)
   division.divide(
     edit quotient,
     edit remainder,
@@ -310,7 +315,7 @@ pub fn quotient(edit out: [u64], dividend: [u64], divisor: [u64], edit scratch: 
 
   var tally = Tally {}, unwanted = [u64(0); 0]
   quoted = division_scratch_size(divisor.size)
-  proof division.room_suffices(out.size, dividend, divisor, divisor.size)
+  proof numbers.fits_by_lengths(dividend, divisor, out.size)
   division.divide(
     edit out,
     edit unwanted,
@@ -385,14 +390,13 @@ pub fn divisor_in(prepared: [u64]) -> [u64] {
   division.divisor_in(prepared)
 }
 
-// Like `holds_quotient`. The divisor's width is taken to be the most that `prepared` has room for.
+// Like `holds_quotient`.
 pub inline fn holds_quotient_prepared(size: Size, dividend: [u64], prepared: [u64]) -> Bool {
   require has_divisor(prepared)
   claim result == (quotient_of(dividend, divisor_in(prepared)) < weight(size))
   claim never allocates
 
-  proof numbers.trimmed_division_fits(dividend, divisor_in(prepared), size)
-  division.holds_quotient(size, dividend, divisor_in(prepared), division.width_of(prepared))
+  holds_quotient(size, dividend, divisor_in(prepared))
 }
 
 // Like `divide`.
@@ -423,7 +427,7 @@ pub fn divide_prepared(
   var tally = Tally {}
   (divisor, inverses) = (divisor_in(prepared), division.inverses_in(prepared))
   quoted = division_scratch_size(divisor.size)
-  proof division.room_suffices(quotient.size, dividend, divisor, division.width_of(prepared))
+  proof numbers.fits_by_lengths(dividend, divisor, quotient.size)
   division.divide(
     edit quotient,
     edit remainder,
@@ -462,7 +466,7 @@ pub fn quotient_prepared(
   var tally = Tally {}, unwanted = [u64(0); 0]
   (divisor, inverses) = (divisor_in(prepared), division.inverses_in(prepared))
   quoted = division_scratch_size(divisor.size)
-  proof division.room_suffices(out.size, dividend, divisor, division.width_of(prepared))
+  proof numbers.fits_by_lengths(dividend, divisor, out.size)
   division.divide(
     edit out,
     edit unwanted,

@@ -47,7 +47,7 @@ pub proof fn quotes_ignore_the_longer_operand(short: Size, long: Size, longer: S
   claim scratch_size(long, short, out) == scratch_size(longer, short, out)
 }
 
-// Each size that README.md gives for a quotient is accepted.
+// Each size that README.md calls always enough for a quotient is accepted.
 pub proof fn quotients_have_room(size: Size, dividend: [u64], divisor: [u64]) {
   require trimmed_size(divisor) > 0
   require size >= dividend.size

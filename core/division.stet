@@ -53,7 +53,7 @@ pub fn prepare(edit prepared: [u64], divisor: [u64], edit scratch: [u64], edit t
 }
 
 // The longest divisor that `prepared` has room for.
-pub inline fn width_of(prepared: [u64]) -> Size {
+inline fn width_of(prepared: [u64]) -> Size {
   require prepared.size >= prepared_size(0)
 
   (prepared.size - prepared_size(0)) / 2
@@ -77,57 +77,6 @@ pub inline fn inverses_in(prepared: [u64]) -> [u64] {
 
   n = Int(prepared[0])
   prepared[n + 1..prepared_size(n)]
-}
-
-// Whether `size` words are what a quotient of the trimmed operands takes, or more. One fewer will
-// do if that top word is zero, and if the operands' widths don't call for it. The divisor's is
-// `width`.
-pub inline fn holds_quotient(size: Size, dividend: [u64], divisor: [u64], width: Size) -> Bool {
-  claim if length(divisor) > 0 { result == is_room(size, dividend, divisor, width) }
-
-  if size >= dividend.size or (words.is_trimmed(divisor) and size > dividend.size - divisor.size) {
-    return true
-  }
-
-  holds_quotient_once_trimmed(size, dividend, divisor, width)
-}
-
-fn holds_quotient_once_trimmed(size: Size, dividend: [u64], divisor: [u64], width: Size) -> Bool {
-  require size < dividend.size
-  claim if length(divisor) > 0 { result == is_room(size, dividend, divisor, width) }
-
-  (above, n) = (dividend[size..], words.trimmed_size(divisor))
-  proof if n > 0 {
-    numbers.trimmed(divisor, n)
-    numbers.trimmed_division_fits(dividend, divisor, size)
-    numbers.fits_if_less(dividend, value(divisor), size)
-    prove length(above) == max(length(dividend) - size, 0)
-  }
-
-  if words.trimmed_size(above) < n { return true }
-  above.size < width and words.is_less(above, divisor[..n])
-}
-
-pub spec fn is_room(size: Int, dividend: [u64], divisor: [u64], width: Int) -> Bool {
-  size > length(dividend) - length(divisor)
-    or (size > dividend.size - width
-      and value(divisor) > 0
-      and value(dividend) / value(divisor) < weight(size))
-}
-
-// Such an output lacks at most the top word, and the answer fits.
-pub proof fn room_suffices(size: Int, dividend: [u64], divisor: [u64], width: Int) {
-  require size >= 0, length(divisor) > 0, is_room(size, dividend, divisor, width)
-  claim size >= length(dividend) - length(divisor)
-  claim value(divisor) > 0, value(dividend) / value(divisor) < weight(size)
-
-  numbers.trimmed_division_fits(dividend, divisor, size)
-  if size < length(dividend) - length(divisor) {
-    numbers.fits_if_less(dividend, value(divisor), size)
-    numbers.trimmed(divisor, length(divisor))
-    numbers.fits(divisor[..length(divisor)])
-    numbers.split_at(dividend[size..], length(divisor))
-  }
 }
 
 // Whether outputs of these sizes suit m words by n. One of them may be empty, if it isn't wanted,

@@ -226,6 +226,31 @@ pub proof fn trimmed_division_fits(dividend: [u64], divisor: [u64], size: Int) {
   division_fits(dividend[..length(dividend)], divisor[..length(divisor)])
 }
 
+// So a quotient needs as many words as the dividend's lead over the divisor, and one more unless
+// the dividend's top words are less than the divisor.
+pub proof fn fits_by_lengths(dividend: [u64], divisor: [u64], size: Int) {
+  spec m = length(dividend)
+  spec n = length(divisor)
+
+  require n > 0, size >= 0
+
+  claim value(divisor) > 0
+  claim (value(dividend) / value(divisor) < weight(size))
+    == (size > m - n or (size == m - n and value(dividend[size..m]) < value(divisor[..n])))
+
+  trimmed_division_fits(dividend, divisor, size)
+  if size <= m - n {
+    trimmed(dividend, m)
+    trimmed(divisor, n)
+    fits_if_less(dividend[..m], value(divisor), size)
+    if size < m - n {
+      fits(divisor[..n])
+      split_at(dividend[size..m], n)
+      zeros(dividend[size..m][n..])
+    }
+  }
+}
+
 pub proof fn quotient_grows(x: Int, y: Int, position: Int) {
   require 0 <= x <= y
   claim x / weight(position) <= y / weight(position)

@@ -34,6 +34,9 @@ fn check_division(edit rng: Rng, a: [u64], b: [u64]) {
   (q, r) = (exact.quotient, exact.remainder)
   size = mulwindow.quotient_size(a.size, b.size)
   works = check_outputs(a, b, q.low_limbs(size), r.low_limbs(b.size))
+  if q.limbs.size < size and check_outputs(a, b, q.limbs, r.low_limbs(b.size)) != works {
+    fail wrong("the cost with no word to spare", a, b)
+  }
 
   // Either everything has one width, or the quotient has as few words as its answer allows.
   width = max(a.size, b.size) + 1 + rng.below(b.size + 64)

@@ -210,11 +210,11 @@ test "a quotient of the size that goes with the operands' widths is enough if it
   }
 }
 
-test "that size panics as soon as the answer doesn't fit, and a smaller one always does" {
+test "that size panics as soon as the answer doesn't fit" {
   answer = each(Answer.both, :quotient)
   expect not is_refused(answer, [ones, ones, 0, 2], [1, 2, 0], 2, 3)
   expect is_refused(answer, [0, 0, 1, 2], [1, 2, 0], 2, 3)
-  expect is_refused(answer, [ones, ones, 0, 2], [1, 2], 2, 2)
+  expect not is_refused(answer, [ones, ones, 0, 2], [1, 2], 2, 2)
 }
 
 // Expects these answers, or else a panic, however much room the divisor is held or prepared in.
@@ -227,17 +227,18 @@ fn expect_in_any_room(a: [u64], d: [u64], q_size: Size, exact: Division?) {
   }
 }
 
-test "a quotient that fits is accepted, whatever room the divisor has" {
+test "a quotient is accepted just if it fits, whatever room the divisor has" {
   expect_in_any_room([7, 0, 1], [1, 1], 1, Division { quotient: [ones], remainder: [8, 0] })
   expect_in_any_room([ones, 0, 1], [1, 1], 1, Division { quotient: [ones], remainder: [0, 1] })
   expect_in_any_room([7, 5, 3, 1], [1, 1], 3, Division { quotient: [3, 2, 1], remainder: [4, 0] })
   expect_in_any_room([3, 1], [4, 1], 0, Division { quotient: [], remainder: [3, 1] })
-}
 
-test "a quotient that doesn't fit panics, and so does a remainder shorter than the divisor" {
   expect_in_any_room([0, 1, 1], [1, 1], 1, none)
   expect_in_any_room([7, 5, 3, 1], [1, 1], 2, none)
   expect_in_any_room([4, 1], [4, 1], 0, none)
+}
+
+test "a remainder needs as many words as the divisor, even if its value would fit in fewer" {
   expect is_refused(each(Answer.both, :remainder), [7, 5, 3], [1, 1], 2, 1)
 }
 
