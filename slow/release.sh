@@ -1,0 +1,19 @@
+#!/bin/sh
+# Adds the package to a new project as README.md says, and releases a program that divides. With
+# nothing cached, that takes a few minutes. Run it from the package's top.
+set -e
+package=$PWD
+work=$(mktemp -d)
+trap 'rm -rf "$work"' EXIT
+
+# Writes one of test/importers/ as its author would have.
+write() {
+  sed 's|^import mulwindow|import local/mulwindow|' "$package/test/importers/$1" > "$2"
+}
+
+stet new "$work/program" tool empty > /dev/null
+cd "$work/program"
+stet add "$package" local/mulwindow
+write program.stet src/main.stet
+stet release
+out/main
