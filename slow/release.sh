@@ -1,6 +1,7 @@
 #!/bin/sh
-# Adds the package to a new project as README.md says, and releases a program that divides. With
-# nothing cached, that takes a few minutes. Run it from the package's top.
+# Adds the package to a new project as README.md says, and releases a program that divides. Then
+# does the same for a library. With nothing cached, that takes a few minutes. Run it from the
+# package's top.
 set -e
 package=$PWD
 work=$(mktemp -d)
@@ -17,3 +18,9 @@ stet add "$package" local/mulwindow
 write program.stet src/main.stet
 stet release
 out/main
+
+stet new "$work/library" package empty > /dev/null
+cd "$work/library"
+stet add "$package" local/mulwindow
+write library.stet library.stet
+stet release
