@@ -43,6 +43,7 @@ fn main() {
   var scratch = List.filled(quote, u64(0))
   var prepared = List.filled(mulwindow.prepared_size(p.size), u64(0))
   _ = mulwindow.prepare(edit prepared, p, edit scratch)
+  if not mulwindow.has_divisor(prepared) { panic("it was just prepared") }
 
   var x = [u64(3), 0], square = [u64(0); 4]
   for _ in 0..7 {
@@ -94,6 +95,44 @@ To time them, run `stet build bench/division.stet -o tmp/division && tmp/divisio
 | 10,009 by 10,000 | 77 µs | 70 µs | 150 ns | 75 µs | 160 ns |
 
 With `--all`, it compares 400 shapes, with quotients and divisors of 1 to 30,000 words. With or without AVX-512, the slowest of those took about 1.1 times as long as `big.Nat`. A dividend that's far shorter than the divisor can take longer than that, just to fill the top of its remainder with zeros. Passing over zeros also shows in short calls: 20 words by 10 take a few hundred nanoseconds if everything is 64 words wide, and up to 3 µs at 1,000.
+
+## Releasing a program that divides
+Under `must only panic explicitly`, which every new library has, `stet release` has to prove each call's conditions. Sizes settle most of them, and you test the rest first. This divides at a width of four words:
+
+```stet
+must only panic explicitly
+
+import local/mulwindow
+
+fn print_answers(dividend: [u64; 4], divisor: [u64; 4]) {
+  var q = [u64(0); 4], r = [u64(0); 4]
+  var scratch = List.filled(mulwindow.division_scratch_size(4), u64(0))
+  if mulwindow.trimmed_size(divisor) == 0 { panic("the divisor is zero") }
+  _ = mulwindow.divide(edit q, edit r, dividend, divisor, edit scratch)
+  Console.print("{q} {r}")  // [2, 3, 0, 0] [5, 0, 0, 0]
+
+  var prepared = List.filled(mulwindow.prepared_size(4), u64(0))
+  _ = mulwindow.prepare(edit prepared, divisor, edit scratch)
+  if not mulwindow.has_divisor(prepared) { panic("it was just prepared") }
+  _ = mulwindow.divide_prepared(edit q, edit r, dividend, prepared, edit scratch)
+  Console.print("{q} {r}")  // The same.
+}
+
+fn main() { print_answers([7, 5, 3, 0], [1, 1, 0, 0]) }
+```
+
+| Test | Unless |
+|-|-|
+| `trimmed_size(divisor) > 0` | The divisor is a constant, or its top word is known not to be zero |
+| `has_divisor(prepared)` | You already have, since it was last changed. It needs this even just after `prepare` |
+| That the remainder has `trimmed_size(divisor)` words or more, or `divisor_in(prepared).size` | It's as wide as the divisor |
+| `holds_quotient` or `holds_quotient_prepared` | The quotient has a size that's always enough |
+
+If a function is handed a prepared divisor, it also tests that its scratch space has the quote for `divisor_in(prepared).size`. A `require` on your own function does as well as a test, and passes the job to its callers.
+
+Without the `must` line the tests are optional, but a call whose conditions aren't proved draws a `slow-guard` warning, since checking them may loop over the operands. The same tests remove it. Or write `// allow(slow-guard): why` above the call, as the check takes no longer than a pass over its operands.
+
+**A program under `must not panic` can't be released with this package,** since that line needs a proved depth for every recursion.
 
 ## How it multiplies
 | Words | Method | In core/ |
@@ -180,6 +219,7 @@ The condition is that the two methods in floats, `digits.estimate` and `wrapped.
 - **The answers without that condition.** They're `tested claim`s in mulwindow.stet. The tests cover every window position for operand sizes up to 7 words, shapes around each change of method, runs of carries built to end at chosen words, quotients that are barely whole, and operands of up to 300,000 words. test/vectors.sh checks the built code, with and without AVX-512.
 - **Division's answers without that condition.** They're compared with `big.Nat`'s on every small shape, around each change of method, on dividends at and near a multiple of the divisor, and in the built code on up to a million words, both trimmed and at a fixed width.
 - **What division costs.** test/division_costs.sh checks 5P + 100, and that the quotient alone saves something wherever it has two words and the divisor four, on 8,000 shapes of up to 65,536 words each way. Other tests check that zeros at the top and longer outputs leave the count just as it was, that a short quotient's cost doesn't grow with the divisor, and that neither a count nor a prepared divisor depends on what the buffers held. No test checks the times.
+- **That a user's program can be released.** test/importers.sh checks that a program and a library that make every call are left with no guard or warning, and slow/release.sh adds the package to each and releases it.
 - **That an approximation is seldom unsure,** that `approximate_window` and `approximate_reciprocal` skip the work of settling a close call, and that which answer an approximation gives doesn't depend on what the buffers held.
 - **The savings.** test/savings.sh checks the table of shares above. test/costs.sh checks all five calls on 10,000 random windows: that none takes over 1.1 times the multiplications of `full`, that `full` keeps as close to a window of every word, and that the operands' order doesn't matter. It checks the first two on the planned costs of eight million more, with shorter operands of up to two million words, and other tests check that a call costs what was planned. No test checks the times.
 

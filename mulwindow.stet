@@ -235,9 +235,14 @@ pub fn reciprocal_by_full_products(edit out: [u64], divisor: [u64], edit scratch
 // dividend by one.
 pub fn division_scratch_size(divisor_size: Size) -> Int { division.scratch_size(divisor_size) }
 
-// The size of a number without the zeros at its top.
-pub inline fn trimmed_size(number: [u64]) -> Size {
+// The size of a number without the zeros at its top. It isn't inline, so that a caller's test of it
+// counts towards the `require` clauses below.
+pub fn trimmed_size(number: [u64]) -> Size {
   claim result == length(number)
+
+  // A user's release needs that spelled out, since it doesn't follow a recursive spec.
+  claim result <= number.size, result == 0 or number[result - 1] != 0
+  claim every i in result..number.size { number[i] == 0 }
   claim never allocates
 
   words.trimmed_size(number)
@@ -364,6 +369,10 @@ pub fn prepare(edit prepared: [u64], divisor: [u64], edit scratch: [u64]) -> Wor
   require trimmed_size(divisor) > 0, prepared.size >= prepared_size(divisor.size)
   require scratch.size >= division_scratch_size(divisor.size)
   claim has_divisor(prepared) and divisor_in(prepared) == divisor[..trimmed_size(divisor)]
+
+  // A user's release needs these parts of that, since it doesn't follow a claim that runs a loop.
+  claim divisor_in(prepared).size <= divisor.size
+  claim if words.is_trimmed(divisor) { divisor_in(prepared) == divisor }
   tested claim is_prepared(prepared)
   claim if floats_were_right() { is_prepared(prepared) }
   claim if trimmed_size(divisor) < 10 { floats_were_right() }

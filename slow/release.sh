@@ -12,15 +12,16 @@ write() {
   sed 's|^import mulwindow|import local/mulwindow|' "$package/test/importers/$1" > "$2"
 }
 
-stet new "$work/program" tool empty > /dev/null
+mkdir "$work/program" "$work/library"
 cd "$work/program"
+stet new . tool empty > /dev/null
 stet add "$package" local/mulwindow
 write program.stet src/main.stet
 stet release
 out/main
 
-stet new "$work/library" package empty > /dev/null
 cd "$work/library"
+stet new . package empty --name library > /dev/null
 stet add "$package" local/mulwindow
 write library.stet library.stet
 stet release
