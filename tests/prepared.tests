@@ -2,7 +2,8 @@ import mulwindow { Work }
 import random
 import sim
 import tasks
-import ./model { Pattern, junk, ones, operand }
+import ./calls
+import ./model { Division, Pattern, junk, ones, operand }
 
 fn scratch_for(n: Size) -> List<u64> { List.filled(mulwindow.division_scratch_size(n), junk) }
 
@@ -136,16 +137,23 @@ test "a caller's mistake in preparing panics" {
 
 type Answer = both | quotient | remainder
 
-// Whether dividing (7, 5, 3) panics, given outputs and scratch space of these sizes.
-fn is_refused(answer: Answer, prepared: [u64], q_size: Size, r_size: Size, room: Size) -> Bool {
+// Whether dividing `a` panics, given outputs and scratch space of these sizes.
+fn is_refused(
+  answer: Answer,
+  prepared: [u64],
+  q_size: Size,
+  r_size: Size,
+  room: Size,
+  a: [u64] = [7, 5, 3],
+) -> Bool {
   panics(() => {
     var q = List.filled(q_size, junk)
     var r = List.filled(r_size, junk)
     var scratch = List.filled(room, junk)
     match answer {
-      :both => mulwindow.divide_prepared(edit q, edit r, [7, 5, 3], prepared, edit scratch)
-      :quotient => mulwindow.quotient_prepared(edit q, [7, 5, 3], prepared, edit scratch)
-      :remainder => mulwindow.remainder_prepared(edit r, [7, 5, 3], prepared, edit scratch)
+      :both => mulwindow.divide_prepared(edit q, edit r, a, prepared, edit scratch)
+      :quotient => mulwindow.quotient_prepared(edit q, a, prepared, edit scratch)
+      :remainder => mulwindow.remainder_prepared(edit r, a, prepared, edit scratch)
     }
   })
 }
@@ -166,4 +174,22 @@ test "a caller's mistake with a prepared divisor panics" {
   for word in [0, ones] {
     expect is_refused(answer, List.filled(prepared.size, word), 2, 2, quote)
   }
+}
+
+// 2^224 - 2^96 + 1
+const p224: [u64; 4] = [1, 0xffff_ffff_0000_0000, ones, 0xffff_ffff]
+
+test "a plain divisor that's passed as a prepared one panics" {
+  (answer, dividend) = (each(Answer.all), model.words_of([7, 5, 3], 0, 16))
+  quote = mulwindow.division_scratch_size(16)
+  divisors: List<List<u64>> = [[1, 1], [5, 0, 0, 0, 0, 1], p224]
+  for divisor in divisors {
+    expect is_refused(answer, model.words_of(divisor, 0, 16), 16, 16, quote, dividend)
+  }
+}
+
+test "that modulus divides once it's prepared" {
+  a = model.words_of([7, 5, 3], 0, 16)
+  exact = Division { quotient: List.filled(16, 0), remainder: a }
+  _ = calls.expect_outputs(a, model.words_of(p224, 0, 16), exact, junk)
 }
