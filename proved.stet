@@ -1,8 +1,8 @@
 // Laws about more than one call. This file is only here for its proofs.
 
 import ./mulwindow {
-  division_scratch_size, holds_quotient, prepared_size, quotient_size, reciprocal_scratch_size,
-  scratch_size, trimmed_size,
+  division_scratch_size, divisor_in, has_divisor, holds_quotient, prepared_size, quotient_size,
+  reciprocal_scratch_size, scratch_size, trimmed_size,
 }
 
 // Space that was quoted for the largest call is enough for any smaller one.
@@ -53,4 +53,25 @@ pub proof fn quotients_have_room(size: Size, dividend: [u64], divisor: [u64]) {
   require size >= dividend.size
     or size >= quotient_size(trimmed_size(dividend), trimmed_size(divisor))
   claim holds_quotient(size, dividend, divisor)
+}
+
+// A number whose lowest word is near 0, 2^63 or 2^64, as in most moduli, isn't taken for a prepared
+// divisor.
+pub proof fn ordinary_numbers_are_not_prepared(x: [u64]) {
+  spec near = 1 << 60
+
+  require x.size == 0 or x[0] % (1 << 63) < near or x[0] % (1 << 63) > (1 << 63) - near
+
+  claim not has_divisor(x)
+}
+
+// Nor is a random one, since the lowest words that pass are fewer than half of a number's size.
+pub proof fn few_numbers_look_prepared(x: [u64], y: [u64]) {
+  require has_divisor(x), has_divisor(y)
+  claim x[0] - y[0] + 1 < x.size / 2
+}
+
+pub proof fn a_longer_buffer_has_the_same_divisor(buffer: [u64], size: Size) {
+  require size <= buffer.size, has_divisor(buffer[..size])
+  claim has_divisor(buffer) and divisor_in(buffer) == divisor_in(buffer[..size])
 }

@@ -193,3 +193,41 @@ test "that modulus divides once it's prepared" {
   exact = Division { quotient: List.filled(16, 0), remainder: a }
   _ = calls.expect_outputs(a, model.words_of(p224, 0, 16), exact, junk)
 }
+
+test "no ordinary number is taken for a prepared divisor" {
+  var rng = random.new(58)
+  for size in 1..=64 {
+    for word in [0, ones] { expect not mulwindow.has_divisor(List.filled(size, word)) }
+    for lowest in 0..=100 {
+      expect not mulwindow.has_divisor([u64(lowest)] + operand(edit rng, :noise, size - 1))
+    }
+
+    for pattern in Pattern.all {
+      expect not mulwindow.has_divisor(operand(edit rng, pattern, size))
+    }
+  }
+}
+
+type Few = Int where 0 <= it <= 40
+
+test "whatever was prepared is taken for it, and so is a copy in a longer buffer" (
+  more_words: Few,
+  zeros: Few,
+  spare: Few,
+  pattern: Pattern,
+  seed: u32,
+) {
+  var rng = random.new(seed)
+  n = more_words + 1
+  (divisor, a) = (model.divisor(edit rng, pattern, n), operand(edit rng, pattern, 2 * n))
+  var scratch = scratch_for(n + zeros)
+  wide = model.words_of(divisor, 0, n + zeros)
+  prepared = prepare(wide, mulwindow.prepared_size(wide.size), edit scratch)
+  for held in [copy prepared, prepared + operand(edit rng, pattern, spare)] {
+    expect mulwindow.has_divisor(held) and mulwindow.divisor_in(held) == divisor
+
+    var q = List.filled(n + 1, junk), r = List.filled(n, junk)
+    _ = mulwindow.divide_prepared(edit q, edit r, a, held, edit scratch)
+    expect Division { quotient: q, remainder: r } == model.division(a, divisor)
+  }
+}
