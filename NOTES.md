@@ -17,6 +17,7 @@ None.
 11. Zeros at the top of a dividend or a divisor change neither the answers nor the multiplications that they take.
 12. An output for a quotient is accepted exactly when the quotient's value fits in it, whatever room the operands or a prepared divisor are held in.
 13. A program under `must only panic explicitly` can be released with any call, once it has tested what the sizes can't show. One that could be released before still can, unchanged.
+14. A prepared divisor bears a mark that an ordinary number wouldn't have by accident. Without it, the prepared calls panic, and `has_divisor` says no.
 
 ## Other rules that a user would notice
 - An approximate window never wraps around from zero to all ones. Where a missing carry could do that, `approximate_window` widens as `window` does, and returns the exact words. `approximate_high` never widens.

@@ -73,7 +73,11 @@ If the dividend has m words without those zeros, and the divisor n, as `trimmed_
 
 For a divisor that's held in n words, all of these calls need `division_scratch_size(n)` words of scratch, however long the dividend and the outputs are. That's 14n + 52, or 23n + 52 once n is 118 or more. A prepared divisor needs `prepared_size(n)` words, which is 2n + 5. Space for a longer divisor serves a shorter one. A divisor that's empty or all zeros, an output that's too short or too little space is a caller's mistake, and panics.
 
-Dividing only reads a prepared divisor, so several can be in use at once, and share one scratch space with each other and with products. It holds its own copy of the divisor, without any zeros at the top, which `divisor_in(prepared)` returns, so it can't be paired with the wrong one. **But its words can be altered, and that mostly goes unnoticed.** A call panics if the size in its first word doesn't fit the call's other arguments, or if the divisor's top word has become zero. Otherwise it may give a wrong answer. It can't hang, or write outside its outputs and quoted scratch space.
+Dividing only reads a prepared divisor, so several can be in use at once, and share one scratch space with each other and with products. It holds its own copy of the divisor, without any zeros at the top, which `divisor_in(prepared)` returns, so it can't be paired with the wrong one.
+
+**A prepared divisor bears a mark, so a plain one that's passed in its place panics.** `has_divisor(prepared)` says whether it's there. A copy keeps it, even in a longer buffer, but divisors from versions before the mark have to be prepared again. The mark is in the first word, and w random words have it by accident fewer than w times in 2⁶⁵. It has two limits:
+- **Altered words may still go unnoticed.** A call panics if the mark is gone, if the size that's kept with it doesn't fit the call's other arguments, or if the divisor's top word has become zero. Otherwise it may give a wrong answer. It can't hang, or write outside its outputs and quoted scratch space.
+- **A prepared divisor that's passed as a plain one is read as a number,** and gives that number's answers.
 
 A one-word divisor takes Möller and Granlund's method (one_word, in core/). A short quotient or divisor takes long division, a word at a time (longhand). The rest take Barrett's method, which finds each block of the quotient from a high half, and its remainder from a low one (blocks).
 
@@ -191,6 +195,7 @@ The package is meant for up to some tens of thousands of words. Its transforms s
 - A quote for larger sizes covers smaller ones, and the quotes keep to the figures above.
 - The call can't panic, unless it runs out of stack or overflows one of its work counters. Recursion is only logarithmically deep, though that isn't proved.
 - For a divisor that isn't zero, `holds_quotient` and its prepared form accept a size just if the quotient's value fits in it. Those that are [called always enough](#dividing) are accepted.
+- `has_divisor` says yes to whatever `prepare` made, and finds the same divisor in a longer buffer. It says no if the lowest word is less than 2⁶⁰ away from 0, 2⁶³ or 2⁶⁴, and of all lowest words it accepts fewer than w/2 in a buffer of w.
 - `approximate_high` reports no widenings. Nothing else about the work that a call reports is proved.
 
 **The answers are proved outright for short numbers, and on one condition for longer ones.** Whatever the outputs and the scratch space held before:

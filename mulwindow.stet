@@ -389,7 +389,8 @@ pub fn prepare(edit prepared: [u64], divisor: [u64], edit scratch: [u64]) -> Wor
   work_of(tally)
 }
 
-// Whether `prepared` has the form of a prepared divisor. Its reciprocal isn't checked.
+// Whether `prepared` has the form of a prepared divisor, with the mark that tells one from a plain
+// number. Its reciprocal isn't checked.
 pub fn has_divisor(prepared: [u64]) -> Bool { division.has_divisor(prepared) }
 
 // The divisor that was prepared, without any zeros at its top.

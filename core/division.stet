@@ -1,7 +1,7 @@
 // Chooses how to divide, and prepares divisors.
 //
-// A prepared divisor has its size n, its n words, and then its *inverses*. The first two words of
-// those are for dividing a word at a time, and the other n + 2 are for blocks.
+// A prepared divisor has `mark` plus its size n, its n words, and then its *inverses*. The first
+// two words of those are for dividing a word at a time, and the other n + 2 are for blocks.
 
 import ./blocks
 import ./direct { floats_were_right }
@@ -11,6 +11,10 @@ import ./newton
 import ./numbers { length, value, weight }
 import ./one_word
 import ./words { Tally }
+
+// Tells a prepared divisor from a plain number. It's arbitrary, since a modulus may well hold a
+// round number or a well-known constant. Sharing a word with the size costs no space.
+const mark: u64 = 0x6d3b_a7c4_91e5_2f86
 
 // The scratch space that this module's functions need for a divisor of `n` words. It includes a
 // reciprocal and a remainder.
@@ -35,7 +39,7 @@ const fewest_in_floats = direct.fewest_rows - 2
 pub fn prepare(edit prepared: [u64], divisor: [u64], edit scratch: [u64], edit tally: Tally) {
   require divisor.size > 0, divisor[divisor.size - 1] != 0
   require prepared.size == prepared_size(divisor.size), scratch.size >= scratch_size(divisor.size)
-  claim prepared[0] == divisor.size, prepared[1..divisor.size + 1] == divisor
+  claim prepared[0] == mark + divisor.size, prepared[1..divisor.size + 1] == divisor
   claim if floats_were_right() { are_inverses(prepared[divisor.size + 1..], divisor) }
   claim if divisor.size < fewest_in_floats { floats_were_right() }
 
@@ -46,7 +50,7 @@ pub fn prepare(edit prepared: [u64], divisor: [u64], edit scratch: [u64], edit t
     longhand.head_of(divisor, edit tally).inverse
   }
 
-  prepared[0] = u64(n)
+  prepared[0] = mark + u64(n)
   prepared[1..n + 1].copy_from(divisor)
   prepared[n + 1..n + 3].copy_from(short)
   invert(edit prepared[n + 3..], divisor, edit scratch, edit tally)
@@ -59,23 +63,23 @@ inline fn width_of(prepared: [u64]) -> Size {
   (prepared.size - prepared_size(0)) / 2
 }
 
-// Whether it's safe to divide by these words, even if they aren't what `prepare` made.
+// Whether these words have the mark, and are safe to divide by even if they've been altered.
 pub inline fn has_divisor(prepared: [u64]) -> Bool {
   prepared.size >= prepared_size(1)
-    and 1 <= prepared[0] <= u64(width_of(prepared))
-    and prepared[prepared[0]] != 0
+    and mark < prepared[0] <= mark + u64(width_of(prepared))
+    and prepared[prepared[0] - mark] != 0
 }
 
 pub inline fn divisor_in(prepared: [u64]) -> [u64] {
   require has_divisor(prepared)
 
-  prepared[1..Int(prepared[0]) + 1]
+  prepared[1..Int(prepared[0] - mark) + 1]
 }
 
 pub inline fn inverses_in(prepared: [u64]) -> [u64] {
   require has_divisor(prepared)
 
-  n = Int(prepared[0])
+  n = Int(prepared[0] - mark)
   prepared[n + 1..prepared_size(n)]
 }
 
