@@ -1,7 +1,7 @@
 # Notes
 
 ## Open questions
-None.
+- **Does a remainder that's mostly zeros have "words to spare", for the limit on time?** It's taken to. One word by 1,000 has to have a remainder of 1,000 words, and filling that takes over four times as long as `big.Nat`'s whole division, which is past the limit.
 
 ## Rules that must always hold
 1. An exact window has the same words as the full product, however long a run of carries leads into it.
@@ -31,6 +31,6 @@ None.
 - The sizes that matter are up to some tens of thousands of words. Longer numbers have to work, but `big.Nat` may be faster.
 - A half that fills a transform may cost what the full product does.
 - The two methods in floats needn't be proved, and may be slow where they're emulated, so long as README.md says both.
-- On random words, no division is more than a fifth slower than `big.Nat`'s, and long ones are several times faster.
+- On random words, no division takes more than a fifth longer than `big.Nat`'s, and 5 ns on top. That's for operands and outputs with no words to spare. Long ones are several times faster.
 - The space for dividing, for preparing and for a prepared divisor stays at most proportional to the divisor's size, and never grows with the dividend's.
 - `prepare` sets every word up to its quote, with zeros where a trimmed divisor doesn't need them. Dividing by the result needs only the trimmed divisor's scratch space.

@@ -89,16 +89,18 @@ To time them, run `stet build bench/division.stet -o tmp/division && tmp/divisio
 
 | Words | `big.Nat.div_rem` | `divide` | `quotient` | `divide_prepared` | `quotient_prepared` |
 |-:|-:|-:|-:|-:|-:|
-| 8 by 4 | 62 ns | 45 ns | 49 ns | 39 ns | 30 ns |
-| 32 by 16 | 390 ns | 310 ns | 250 ns | 180 ns | 120 ns |
-| 200 by 100 | 8.5 µs | 3.3 µs | 2.4 µs | 2.3 µs | 1.2 µs |
-| 2,000 by 1,000 | 290 µs | 73 µs | 55 µs | 40 µs | 20 µs |
-| 20,000 by 10,000 | 7.1 ms | 1.1 ms | 0.81 ms | 0.64 ms | 0.32 ms |
-| 10,000 by 1 | 41 µs | 44 µs | 44 µs | 44 µs | 44 µs |
-| 10,000 by 50 | 470 µs | 150 µs | 160 µs | 160 µs | 160 µs |
-| 10,009 by 10,000 | 77 µs | 70 µs | 150 ns | 75 µs | 160 ns |
+| 8 by 4 | 59 ns | 44 ns | 48 ns | 38 ns | 29 ns |
+| 32 by 16 | 360 ns | 300 ns | 230 ns | 170 ns | 110 ns |
+| 200 by 100 | 7.8 µs | 3.2 µs | 2.3 µs | 2.2 µs | 1.2 µs |
+| 2,000 by 1,000 | 260 µs | 72 µs | 52 µs | 38 µs | 19 µs |
+| 20,000 by 10,000 | 6.6 ms | 1.0 ms | 0.81 ms | 0.61 ms | 0.30 ms |
+| 10,000 by 1 | 39 µs | 40 µs | 40 µs | 40 µs | 40 µs |
+| 10,000 by 50 | 440 µs | 150 µs | 160 µs | 150 µs | 150 µs |
+| 10,009 by 10,000 | 70 µs | 63 µs | 130 ns | 63 µs | 130 ns |
 
-With `--all`, it compares 400 shapes, with quotients and divisors of 1 to 30,000 words. With or without AVX-512, the slowest of those took about 1.1 times as long as `big.Nat`. A dividend that's far shorter than the divisor can take longer than that, just to fill the top of its remainder with zeros. Passing over zeros also shows in short calls: 20 words by 10 take a few hundred nanoseconds if everything is 64 words wide, and up to 3 µs at 1,000.
+With `--all`, it compares 400 shapes, with quotients and divisors of 1 to 30,000 words, and no words to spare. In three runs with AVX-512 and three without, the slowest was always 5 words by 5 or 8 by 8, at 1.09 to 1.12 times as long as `big.Nat`, and 3 by 3 took 0.99 to 1.03 times. Those calls take about 30 ns or less, so a nanosecond or two on another machine may put them past 1.2. Every shape was at least 6 ns within the limit, which is a fifth slower than `big.Nat` and 5 ns on top.
+
+Words to spare take time to pass over or to fill, and that limit doesn't cover them. 20 words by 10 take up to 210 ns if everything is 64 words wide, and 1 µs at 1,000, where `big.Nat` takes 170 ns on the trimmed numbers. One word by 1,000 takes 46 ns to its 10, just to fill the top of the remainder with zeros.
 
 ## Releasing a program that divides
 Under `must only panic explicitly`, which every new library has, `stet release` has to prove each call's conditions. Sizes settle most of them, and you test the rest first. This divides at a width of four words:

@@ -1,5 +1,6 @@
 // Times division beside the standard library's. With `--all`, it goes through several hundred
 // shapes, and prints the slowest of the six calls as a share of the standard library's time.
+// It ends with the shape that's nearest to NOTES.md's limit, or furthest past it.
 
 import big { Nat }
 import mulwindow
@@ -29,15 +30,20 @@ fn main() {
   }
 
   Console.print("n \\ k {sizes.map(k => "{k}".pad_start(5)).join(" ")}")
+  var margins = List<(F64, Text)>()
   for n in sizes {
     shares = sizes.map(k => {
       times = time_shape(n + k - 1, n, 5ms).cases.map(timed => timed.best())
       slowest = times[1..].max() else panic("there are six calls")
+      margins.push((1.2 * times[0] + 5.0 - slowest, "{n + k - 1} by {n}"))
       (slowest / times[0]).to_fixed(2).pad_start(5)
     })
 
     Console.print("{"{n}".pad_start(5)} {shares.join(" ")}")
   }
+
+  (margin, shape) = margins.min_by(entry => entry.0) else panic("there are shapes")
+  Console.print("{shape} has the least to spare: {margin.to_fixed(1)} ns")
 }
 
 fn time_shape(m: Size, n: Size, time_per_case: Duration) -> timing.Report {
