@@ -293,7 +293,6 @@ pub fn divide(
 
   var tally = Tally {}
   quoted = division_scratch_size(divisor.size)
-  proof numbers.fits_by_lengths(dividend, divisor, quotient.size)
   division.divide(
     edit quotient,
     edit remainder,
@@ -320,7 +319,6 @@ pub fn quotient(edit out: [u64], dividend: [u64], divisor: [u64], edit scratch: 
 
   var tally = Tally {}, unwanted = [u64(0); 0]
   quoted = division_scratch_size(divisor.size)
-  proof numbers.fits_by_lengths(dividend, divisor, out.size)
   division.divide(
     edit out,
     edit unwanted,
@@ -437,7 +435,6 @@ pub fn divide_prepared(
   var tally = Tally {}
   (divisor, inverses) = (divisor_in(prepared), division.inverses_in(prepared))
   quoted = division_scratch_size(divisor.size)
-  proof numbers.fits_by_lengths(dividend, divisor, quotient.size)
   division.divide(
     edit quotient,
     edit remainder,
@@ -476,7 +473,6 @@ pub fn quotient_prepared(
   var tally = Tally {}, unwanted = [u64(0); 0]
   (divisor, inverses) = (divisor_in(prepared), division.inverses_in(prepared))
   quoted = division_scratch_size(divisor.size)
-  proof numbers.fits_by_lengths(dividend, divisor, out.size)
   division.divide(
     edit out,
     edit unwanted,

@@ -241,7 +241,6 @@ pub proof fn fits_by_lengths(dividend: [u64], divisor: [u64], size: Int) {
   trimmed_division_fits(dividend, divisor, size)
   if size <= m - n {
     trimmed(dividend, m)
-    trimmed(divisor, n)
     fits_if_less(dividend[..m], value(divisor), size)
     if size < m - n {
       fits(divisor[..n])
