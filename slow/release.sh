@@ -7,21 +7,21 @@ package=$PWD
 work=$(mktemp -d)
 trap 'rm -rf "$work"' EXIT
 
-# Writes one of test/importers/ as its author would have.
+# Writes a file from test/ as a user would have.
 write() {
-  sed 's|^import mulwindow|import local/mulwindow|' "$package/test/importers/$1" > "$2"
+  sed 's|^import mulwindow|import local/mulwindow|' "$package/test/$1" > "$2"
 }
 
 mkdir "$work/program" "$work/library"
 cd "$work/program"
 stet new . tool empty > /dev/null
 stet add "$package" local/mulwindow
-write program.stet src/main.stet
+write user_program.stet src/main.stet
 stet release
 out/main
 
 cd "$work/library"
 stet new . package empty --name library > /dev/null
 stet add "$package" local/mulwindow
-write library.stet library.stet
+write user_library.stet library.stet
 stet release

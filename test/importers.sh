@@ -4,7 +4,7 @@
 # use claims that theirs can't. slow/release.sh makes the releases themselves.
 set -e
 mkdir -p tmp
-for file in test/importers/*.stet; do
+for file in test/user_program.stet test/user_library.stet; do
   stet check -v "$file" > tmp/importers.txt
   if grep "^$file:" tmp/importers.txt | grep -v "It's an explicit panic"; then exit 1; fi
 done
