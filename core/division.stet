@@ -8,7 +8,7 @@ import ./direct { floats_were_right }
 import ./guesses
 import ./longhand { Head }
 import ./newton
-import ./numbers { length, value, weight }
+import ./numbers { length, value }
 import ./one_word
 import ./words { Tally }
 

@@ -1,7 +1,7 @@
 #!/bin/sh
 # Checks that a user's code can meet each call's conditions, with no warning and no guard left but
-# its own panics. `stet check` proves no more than their release would, where `stet prove` here could
-# use claims that theirs can't. slow/release.sh makes the releases themselves.
+# its own panics. `stet check` proves no more than their release would, where `stet prove` here
+# could use claims that theirs can't. slow/release.sh makes the releases themselves.
 set -e
 mkdir -p tmp
 for file in test/user_program.stet test/user_library.stet; do
