@@ -1,6 +1,6 @@
 // Times division beside the standard library's. With `--all`, it goes through several hundred
 // shapes, and prints the slowest of the six calls as a share of the standard library's time.
-// It ends with the shape that's nearest to NOTES.md's limit, or furthest past it.
+// It ends with the shape that's nearest to README.md's limit, or furthest past it.
 
 import big { Nat }
 import mulwindow
