@@ -1,14 +1,6 @@
 import random
+import /tests/calls { full_cost, scratch_for }
 import /tests/model { Length, Pattern, junk, ones, operand }
-
-fn scratch_for(a: [u64], b: [u64], out: [u64]) -> List<u64> {
-  List.filled(scratch_size(a.size, b.size, out.size), junk)
-}
-
-fn full_cost(a: [u64], b: [u64]) -> i128 {
-  var out = List.filled(a.size + b.size, junk), scratch = scratch_for(a, b, out)
-  full(edit out, a, b, edit scratch).multiplications
-}
 
 test "a full product of two words by two" {
   var out = [junk; 4], scratch = List.filled(scratch_size(2, 2, 4), junk)

@@ -1,10 +1,10 @@
 import mulwindow
 import random
+import ./calls { full_cost, scratch_for }
 import ./model { junk, operand }
 
 fn window_cost(a: [u64], b: [u64], start: Size, count: Size) -> i128 {
-  var out = List.filled(count, junk)
-  var scratch = List.filled(mulwindow.scratch_size(a.size, b.size, count), junk)
+  var out = List.filled(count, junk), scratch = scratch_for(a, b, out)
   mulwindow.window(edit out, a, b, start, edit scratch).multiplications
 }
 
@@ -13,12 +13,6 @@ test "a window costs no more if its shorter operand comes first" {
   long = operand(edit rng, :noise, 1490)
   short = operand(edit rng, :noise, 956)
   expect window_cost(short, long, 894, 1066) == window_cost(long, short, 894, 1066)
-}
-
-fn full_cost(a: [u64], b: [u64]) -> i128 {
-  var out = List.filled(a.size + b.size, junk)
-  var scratch = List.filled(mulwindow.scratch_size(a.size, b.size, out.size), junk)
-  mulwindow.full(edit out, a, b, edit scratch).multiplications
 }
 
 test "a wide window isn't much dearer for lacking the scratch space for one transform" {
@@ -43,8 +37,7 @@ test "so do the high words, exact or approximate" {
   var rng = random.new(38)
   a = operand(edit rng, :noise, 2000)
   b = operand(edit rng, :noise, 1000)
-  var out = List.filled(2000, junk)
-  var scratch = List.filled(mulwindow.scratch_size(a.size, b.size, out.size), junk)
+  var out = List.filled(2000, junk), scratch = scratch_for(a, b, out)
   expect mulwindow.high(edit out, a, b, edit scratch).multiplications <= 324_403
   expect mulwindow.approximate_high(edit out, a, b, edit scratch).work.multiplications <= 324_403
 }

@@ -1,14 +1,8 @@
 import big { Nat }
 import mulwindow { Work }
 import random
-import sim
-import tasks
-import ./calls
-import ./model { Division, Length, Pattern, junk, less_one, ones, operand }
-
-fn scratch_for(divisor: [u64]) -> List<u64> {
-  List.filled(mulwindow.division_scratch_size(divisor.size), junk)
-}
+import ./calls { Answer, is_refused }
+import ./model { Division, Length, Pattern, junk, less_one, ones, operand, zeros }
 
 fn expect_answers(dividend: [u64], divisor: [u64], exact: Division) {
   expect mulwindow.quotient_size(dividend.size, divisor.size) == exact.quotient.size
@@ -19,8 +13,6 @@ fn expect_answers(dividend: [u64], divisor: [u64], exact: Division) {
 fn check(dividend: [u64], divisor: [u64]) {
   expect_answers(dividend, divisor, model.division(dividend, divisor))
 }
-
-fn zeros(count: Size) -> List<u64> { List.filled(count, 0) }
 
 test "a few words by a few" {
   expect_answers([7, 5, 3], [1, 1], Division { quotient: [2, 3], remainder: [5, 0] })
@@ -83,34 +75,16 @@ test "any division agrees with the standard library's" (
   )
 }
 
-type Answer = both | quotient | remainder
-
-// Whether dividing (7, 5, 3) panics, given outputs and scratch space of these sizes.
-fn is_refused(answer: Answer, divisor: [u64], q_size: Size, r_size: Size, room: Size) -> Bool {
-  sim.allow_panics(1)
-  _ = tasks.isolated(() => {
-    var q = zeros(q_size), r = zeros(r_size), scratch = zeros(room)
-    match answer {
-      :both => mulwindow.divide(edit q, edit r, [7, 5, 3], divisor, edit scratch)
-      :quotient => mulwindow.quotient(edit q, [7, 5, 3], divisor, edit scratch)
-      :remainder => mulwindow.remainder(edit r, [7, 5, 3], divisor, edit scratch)
-    }
-  }) catch _ {
-    return true
-  }
-
-  false
-}
-
-test "a caller's mistake panics" {
+test "a caller's mistake in dividing panics, prepared or not" {
   answer = each(Answer.all)
+  a: List<u64> = [7, 5, 3]
   quote = mulwindow.division_scratch_size(2)
-  expect not is_refused(answer, [1, 1], 2, 2, quote)
-  expect is_refused(answer, [0, 0], 4, 2, quote) and is_refused(answer, [], 4, 0, quote)
-  expect is_refused(answer, [1, 1], 2, 2, quote - 1)
+  expect not is_refused(answer, a, [1, 1], 2, 2, quote)
+  expect is_refused(answer, a, [0, 0], 4, 2, quote) and is_refused(answer, a, [], 4, 0, quote)
+  expect is_refused(answer, a, [1, 1], 2, 2, quote - 1)
   for size in [0, 1] {
-    expect is_refused(answer, [1, 1], size, 2, quote) == (answer is not :remainder)
-    expect is_refused(answer, [1, 1], 2, size, quote) == (answer is not :quotient)
+    expect is_refused(answer, a, [1, 1], size, 2, quote) == (answer is not :remainder)
+    expect is_refused(answer, a, [1, 1], 2, size, quote) == (answer is not :quotient)
   }
 }
 
@@ -119,7 +93,7 @@ data Costs { both: Work, quotient: Work, remainder: Work }
 
 fn costs(dividend: [u64], divisor: [u64]) -> Costs {
   var q = zeros(mulwindow.quotient_size(dividend.size, divisor.size)), r = zeros(divisor.size)
-  var scratch = scratch_for(divisor)
+  var scratch = calls.division_scratch(divisor.size)
   Costs {
     both: mulwindow.divide(edit q, edit r, dividend, divisor, edit scratch),
     quotient: mulwindow.quotient(edit q, dividend, divisor, edit scratch),

@@ -44,6 +44,14 @@ pub fn words_of(number: [u64], start: Size, count: Size) -> List<u64> {
   List.filled_by(count, i => if start + i < number.size { number[start + i] } else { 0 })
 }
 
+pub fn zeros(count: Size) -> List<u64> { List.filled(count, 0) }
+
+pub fn held_in(width: Size, number: [u64]) -> List<u64> {
+  require number.size <= width
+
+  words_of(number, 0, width)
+}
+
 pub fn less_one(x: [u64]) -> List<u64> {
   less = Nat.from_limbs(x).checked_sub(Nat.from_u64(1)) else panic("it's zero")
   words_of(less.limbs, 0, x.size)

@@ -1,68 +1,22 @@
-import mulwindow { Work }
+import mulwindow
 import random
-import sim
-import tasks
-import ./calls
+import ./calls { Answer, Sizes, division_scratch, outputs, panics, prepare }
 import ./model { Division, Pattern, junk, ones, operand }
-
-fn scratch_for(n: Size) -> List<u64> { List.filled(mulwindow.division_scratch_size(n), junk) }
-
-fn prepare(divisor: [u64], room: Size, edit scratch: [u64]) -> List<u64> {
-  var prepared = List.filled(room, junk)
-  _ = mulwindow.prepare(edit prepared, divisor, edit scratch)
-  prepared
-}
 
 test "a prepared divisor of 1,000 words divides 2,000 for about two full products" {
   var rng = random.new(49)
-  var q = List.filled(1001, junk), r = List.filled(1000, junk), scratch = scratch_for(1000)
+  var q = List.filled(1001, junk), r = List.filled(1000, junk), scratch = division_scratch(1000)
   prepared = prepare(operand(edit rng, :noise, 1000), mulwindow.prepared_size(1000), edit scratch)
   dividend = operand(edit rng, :noise, 2000)
   work = mulwindow.divide_prepared(edit q, edit r, dividend, prepared, edit scratch)
   expect work.multiplications <= 320_000
 }
 
-// 3 to the power p - 1 modulo p, where p is 2^bits - 1.
-type Power { bits: Size, prepared: List<u64>, so_far: List<u64> }
-
-fn Power.new(bits: Size, edit scratch: [u64]) -> Power {
-  p = List.filled(bits / 64, ones) + [ones >> (64 - bits % 64)]
-  prepared = prepare(p, mulwindow.prepared_size(p.size), edit scratch)
-  Power { bits, prepared, so_far: model.words_of([1], 0, p.size) }
-}
-
-// Every bit of the exponent is set, but for the lowest.
-fn Power.take_bit(edit self, bit: Size, edit scratch: [u64]) {
-  if bit >= @bits { return }
-  @multiply(copy @so_far, edit scratch)
-  if bit > 0 { @multiply([3], edit scratch) }
-}
-
-fn Power.multiply(edit self, factor: [u64], edit scratch: [u64]) {
-  var product = List.filled(@so_far.size + factor.size, junk)
-  _ = mulwindow.full(edit product, @so_far, factor, edit scratch)
-  _ = mulwindow.remainder_prepared(edit @so_far, product, @prepared, edit scratch)
-}
-
-test "two modular powers take turns in one scratch space" {
-  quote = max(mulwindow.division_scratch_size(20), mulwindow.scratch_size(20, 20, 40))
-  var scratch = List.filled(quote, junk)
-  var p = Power.new(521, edit scratch), r = Power.new(1279, edit scratch)
-  before = [copy p.prepared, copy r.prepared]
-  for bit in reverse 0..1279 {
-    p.take_bit(bit, edit scratch)
-    r.take_bit(bit, edit scratch)
-  }
-
-  expect p.so_far == model.words_of([1], 0, 9) and r.so_far == model.words_of([1], 0, 20)
-  expect [p.prepared, r.prepared] == before
-}
-
 test "space for a longer divisor serves a shorter one, and what's past its quote is left alone" {
   var rng = random.new(50)
   n = each(1, 2, 9, 130)
   (divisor, dividend) = (model.divisor(edit rng, :noise, n), operand(edit rng, :noise, 3 * n))
-  var scratch = scratch_for(200), r = List.filled(n, junk)
+  var scratch = division_scratch(200), r = List.filled(n, junk)
   prepared = prepare(divisor, mulwindow.prepared_size(200), edit scratch)
   _ = mulwindow.remainder_prepared(edit r, dividend, prepared, edit scratch)
   expect r == model.division(dividend, divisor).remainder
@@ -100,7 +54,7 @@ test "an altered divisor or reciprocal can't make a call hang or leave its quote
   var rng = random.new(52)
   pattern = each(Pattern.all)
   n = each(1, 2, 5, 30, 130)
-  var scratch = scratch_for(n + 9)
+  var scratch = division_scratch(n + 9)
   var prepared =
     prepare(model.divisor(edit rng, :noise, n), mulwindow.prepared_size(n), edit scratch)
   prepared[1..].copy_from(model.divisor(edit rng, pattern, n) + operand(edit rng, pattern, n + 4))
@@ -114,16 +68,10 @@ test "an altered divisor or reciprocal can't make a call hang or leave its quote
   expect scratch[mulwindow.division_scratch_size(n)..].all(word => word == junk)
 }
 
-fn panics(call: concurrent fn() -> Work) -> Bool {
-  sim.allow_panics(1)
-  _ = tasks.isolated(() => call()) catch _ { return true }
-  false
-}
-
 fn is_preparing_refused(divisor: [u64], size: Size, room: Size) -> Bool {
   panics(() => {
-    var prepared = List.filled(size, junk), scratch = List.filled(room, junk)
-    mulwindow.prepare(edit prepared, divisor, edit scratch)
+    var scratch = List.filled(room, junk)
+    prepare(divisor, size, edit scratch)
   })
 }
 
@@ -135,44 +83,18 @@ test "a caller's mistake in preparing panics" {
   expect is_preparing_refused([1, 1], size, quote - 1)
 }
 
-type Answer = both | quotient | remainder
-
-// Whether dividing `a` panics, given outputs and scratch space of these sizes.
-fn is_refused(
-  answer: Answer,
-  prepared: [u64],
-  q_size: Size,
-  r_size: Size,
-  room: Size,
-  a: [u64] = [7, 5, 3],
-) -> Bool {
-  panics(() => {
-    var q = List.filled(q_size, junk)
-    var r = List.filled(r_size, junk)
-    var scratch = List.filled(room, junk)
-    match answer {
-      :both => mulwindow.divide_prepared(edit q, edit r, a, prepared, edit scratch)
-      :quotient => mulwindow.quotient_prepared(edit q, a, prepared, edit scratch)
-      :remainder => mulwindow.remainder_prepared(edit r, a, prepared, edit scratch)
-    }
-  })
-}
-
-test "a caller's mistake with a prepared divisor panics" {
+test "a prepared divisor that was cut short, or words that were never prepared, panic" {
   answer = each(Answer.all)
-  var scratch = scratch_for(2)
-  (prepared, quote) = (prepare([1, 1], mulwindow.prepared_size(2), edit scratch), scratch.size)
-  expect not is_refused(answer, prepared, 2, 2, quote)
-  expect is_refused(answer, prepared, 2, 2, quote - 1)
-  for size in [0, 1] {
-    expect is_refused(answer, prepared, size, 2, quote) == (answer is not :remainder)
-    expect is_refused(answer, prepared, 2, size, quote) == (answer is not :quotient)
+  var scratch = division_scratch(2)
+  prepared = prepare([1, 1], mulwindow.prepared_size(2), edit scratch)
+  sizes = Sizes { quotient: 2, remainder: 2, scratch: scratch.size }
+  expect outputs(answer, [7, 5, 3], prepared, :as_prepared, sizes) is not none
+  for size in [0, prepared.size - 1] {
+    expect outputs(answer, [7, 5, 3], prepared[..size], :as_prepared, sizes) is none
   }
 
-  // These were cut short, or never prepared.
-  for size in [0, prepared.size - 1] { expect is_refused(answer, prepared[..size], 2, 2, quote) }
   for word in [0, ones] {
-    expect is_refused(answer, List.filled(prepared.size, word), 2, 2, quote)
+    expect outputs(answer, [7, 5, 3], List.filled(prepared.size, word), :as_prepared, sizes) is none
   }
 }
 
@@ -181,10 +103,10 @@ const p224: [u64; 4] = [1, 0xffff_ffff_0000_0000, ones, 0xffff_ffff]
 
 test "a plain divisor that's passed as a prepared one panics" {
   (answer, dividend) = (each(Answer.all), model.words_of([7, 5, 3], 0, 16))
-  quote = mulwindow.division_scratch_size(16)
+  sizes = Sizes { quotient: 16, remainder: 16 }
   divisors: List<List<u64>> = [[1, 1], [5, 0, 0, 0, 0, 1], p224]
   for divisor in divisors {
-    expect is_refused(answer, model.words_of(divisor, 0, 16), 16, 16, quote, dividend)
+    expect outputs(answer, dividend, model.words_of(divisor, 0, 16), :as_prepared, sizes) is none
   }
 }
 
@@ -220,7 +142,7 @@ test "whatever was prepared is taken for it, and so is a copy in a longer buffer
   var rng = random.new(seed)
   n = more_words + 1
   (divisor, a) = (model.divisor(edit rng, pattern, n), operand(edit rng, pattern, 2 * n))
-  var scratch = scratch_for(n + zeros)
+  var scratch = division_scratch(n + zeros)
   wide = model.words_of(divisor, 0, n + zeros)
   prepared = prepare(wide, mulwindow.prepared_size(wide.size), edit scratch)
   for held in [copy prepared, prepared + operand(edit rng, pattern, spare)] {

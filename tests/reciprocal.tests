@@ -1,6 +1,7 @@
 import big { Nat }
 import mulwindow
 import random
+import ./calls { panics }
 import ./model { Length, Pattern, junk, ones }
 
 fn check(divisor: [u64], size: Size) {
@@ -102,4 +103,11 @@ test "an approximate reciprocal reports a close call, and does no more work to s
   unsure = mulwindow.approximate_reciprocal(edit out, close, edit scratch)
   expect usual.max_error == 0 and unsure.max_error == 1
   expect unsure.work == usual.work and unsure.work.widenings == 0
+}
+
+test "a reciprocal refuses a divisor with a zero at the top" {
+  expect panics(() => {
+    var out = [ones; 2], scratch = List.filled(mulwindow.reciprocal_scratch_size(2), ones)
+    mulwindow.reciprocal(edit out, [5, 0], edit scratch)
+  })
 }

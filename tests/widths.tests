@@ -1,21 +1,13 @@
 // Division of numbers that are held in more words than they need.
 
 import big { Nat }
-import mulwindow { Work }
+import mulwindow
 import random
-import sim
-import tasks
-import ./calls
-import ./model { Division, Pattern, junk, ones, operand }
+import ./calls { Answer, Passing, Sizes, division_scratch, is_refused, outputs, prepare }
+import ./model { Division, Pattern, held_in, junk, ones, operand }
 
 fn expect_outputs(dividend: [u64], divisor: [u64], quotient: [u64], remainder: [u64]) {
   _ = calls.expect_outputs(dividend, divisor, Division { quotient, remainder }, ones)
-}
-
-fn held_in(width: Size, number: [u64]) -> List<u64> {
-  require number.size <= width
-
-  model.words_of(number, 0, width)
 }
 
 test "the words above an answer are set to zero" {
@@ -97,79 +89,12 @@ test "long numbers take the same work too, though a wider divisor's quote has mo
   check_at_width(width, operand(edit rng, :noise, m), operand(edit rng, :noise, n))
 }
 
-test "a modular power at a width of 16 words" {
-  p = held_in(16, List.filled(8, ones) + [511])
-  quote = max(mulwindow.division_scratch_size(16), mulwindow.scratch_size(16, 16, 32))
-  var scratch = List.filled(quote, ones), prepared = List.filled(mulwindow.prepared_size(16), ones)
-  _ = mulwindow.prepare(edit prepared, p, edit scratch)
-
-  // p is 2^521 - 1, so every bit of the exponent is set, but for the lowest.
-  var power = held_in(16, [1]), product = [ones; 32]
-  for bit in reverse 0..521 {
-    for factor in [copy power, held_in(16, [if bit > 0 { 3 } else { 1 }])] {
-      _ = mulwindow.full(edit product, power, factor, edit scratch)
-      power.fill(ones)
-      _ = mulwindow.remainder_prepared(edit power, product, prepared, edit scratch)
-    }
-  }
-
-  expect power == held_in(16, [1])
-}
-
 test "a wide divisor is prepared as its trimmed self, with zeros up to its quote" {
-  var scratch = List.filled(mulwindow.division_scratch_size(5), junk)
-  var narrow = List.filled(mulwindow.prepared_size(2), junk)
-  var wide = List.filled(mulwindow.prepared_size(5) + 1, junk)
-  _ = mulwindow.prepare(edit narrow, [4, 7], edit scratch)
-  _ = mulwindow.prepare(edit wide, [4, 7, 0, 0, 0], edit scratch)
+  var scratch = division_scratch(5)
+  narrow = prepare([4, 7], mulwindow.prepared_size(2), edit scratch)
+  wide = prepare([4, 7, 0, 0, 0], mulwindow.prepared_size(5) + 1, edit scratch)
   expect wide == held_in(mulwindow.prepared_size(5), narrow) + [junk]
   expect mulwindow.divisor_in(wide) == [4, 7]
-}
-
-fn panics(call: concurrent fn() -> Work) -> Bool {
-  sim.allow_panics(1)
-  _ = tasks.isolated(() => call()) catch _ { return true }
-  false
-}
-
-type Answer = both | quotient | remainder
-
-// What a call leaves in outputs of these sizes, or none if it panics. If there's a `room`, the
-// divisor is first prepared in that many words.
-fn outputs(
-  answer: Answer,
-  a: [u64],
-  d: [u64],
-  room: Size?,
-  q_size: Size,
-  r_size: Size,
-) -> Division? {
-  sim.allow_panics(1)
-  tasks.isolated(() => {
-    var q = List.filled(q_size, ones), r = List.filled(r_size, ones)
-    var scratch = List.filled(mulwindow.division_scratch_size(d.size), ones)
-    var prepared = List.filled(room else 0, ones)
-    if room is not none { _ = mulwindow.prepare(edit prepared, d, edit scratch) }
-    _ = match (answer, room is not none) {
-      (:both, false) => mulwindow.divide(edit q, edit r, a, d, edit scratch)
-      (:quotient, false) => mulwindow.quotient(edit q, a, d, edit scratch)
-      (:remainder, false) => mulwindow.remainder(edit r, a, d, edit scratch)
-      (:both, true) => mulwindow.divide_prepared(edit q, edit r, a, prepared, edit scratch)
-      (:quotient, true) => mulwindow.quotient_prepared(edit q, a, prepared, edit scratch)
-      (:remainder, true) => mulwindow.remainder_prepared(edit r, a, prepared, edit scratch)
-    }
-
-    Division { quotient: q, remainder: r }
-  }) catch _ {
-    return none
-  }
-}
-
-// Whether a call panics, given outputs of these sizes. It has to be the same prepared and not.
-fn is_refused(answer: Answer, a: [u64], d: [u64], q_size: Size, r_size: Size) -> Bool {
-  plain = outputs(answer, a, d, none, q_size, r_size)
-  expect outputs(answer, a, d, mulwindow.prepared_size(d.size), q_size, r_size) == plain
-  plain is none
 }
 
 test "a divisor of only zeros panics" {
@@ -217,13 +142,31 @@ test "that size panics as soon as the answer doesn't fit" {
   expect not is_refused(answer, [ones, ones, 0, 2], [1, 2], 2, 2)
 }
 
-// Expects these answers, or else a panic, however much room the divisor is held or prepared in.
+// Expects these answers from both calls that give a quotient, or else that both panic.
+fn expect_if_accepted(
+  a: [u64],
+  d: [u64],
+  passing: Passing,
+  quotient: Size,
+  remainder: Size,
+  exact: Division?,
+) {
+  expect outputs(:both, a, d, passing, Sizes { quotient, remainder }) == exact
+  alone = outputs(:quotient, a, d, passing, Sizes { quotient, remainder: 0 })
+  expect alone?.quotient == exact?.quotient
+}
+
+// The same, however much room the divisor is held or prepared in.
 fn expect_in_any_room(a: [u64], d: [u64], q_size: Size, exact: Division?) {
   least = mulwindow.prepared_size(d.size)
-  for (spare, room) in [(0, none), (1, none), (0, some(least)), (0, some(200))] {
-    wide = held_in(d.size + spare, d)
-    expect outputs(:both, a, wide, room, q_size, d.size) == exact
-    expect outputs(:quotient, a, wide, room, q_size, 0)?.quotient == exact?.quotient
+  ways: List<(Size, Passing)> = [
+    (0, :plain),
+    (1, :plain),
+    (0, :prepared_in(least)),
+    (0, :prepared_in(200)),
+  ]
+  for (spare, passing) in ways {
+    expect_if_accepted(a, held_in(d.size + spare, d), passing, q_size, d.size, exact)
   }
 }
 
@@ -263,9 +206,8 @@ test "a quotient's output is accepted just if its value fits, and the helpers sa
   ]
 
   d = held_in(n + spare.0, divisor)
-  var prepared = List.filled(mulwindow.prepared_size(d.size) + spare.1, junk)
-  var scratch = List.filled(mulwindow.division_scratch_size(d.size), junk)
-  _ = mulwindow.prepare(edit prepared, d, edit scratch)
+  var scratch = division_scratch(d.size)
+  prepared = prepare(d, mulwindow.prepared_size(d.size) + spare.1, edit scratch)
   for dividend in dividends {
     (a, exact) = (held_in(dividend.size + spare.2, dividend), model.division(dividend, divisor))
     needed = Nat.from_limbs(exact.quotient).limbs.size
@@ -276,17 +218,9 @@ test "a quotient's output is accepted just if its value fits, and the helpers sa
 
       answers = Division { ..exact, quotient: model.words_of(exact.quotient, 0, size) }
       wanted = if fits { some(answers) } else { none }
-      for room in [none, some(prepared.size)] {
-        expect outputs(:both, a, d, room, size, n) == wanted
-        expect outputs(:quotient, a, d, room, size, 0)?.quotient == wanted?.quotient
+      for passing in [Passing.plain, :prepared_in(prepared.size)] {
+        expect_if_accepted(a, d, passing, size, n, wanted)
       }
     }
   }
-}
-
-test "a reciprocal still refuses a divisor with a zero at the top" {
-  expect panics(() => {
-    var out = [ones; 2], scratch = List.filled(mulwindow.reciprocal_scratch_size(2), ones)
-    mulwindow.reciprocal(edit out, [5, 0], edit scratch)
-  })
 }
