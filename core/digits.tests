@@ -71,7 +71,7 @@ test "a column of the most rows doesn't overflow" {
   expect out[1..] == [model.ones; 3]
 }
 
-test "nor does one whose high parts and rounding errors are all nearly as large as they can be" {
+test "a column doesn't overflow if its high parts and rounding errors are all nearly the largest" {
   // The square of this digit's distance from 2^48 is just under 2^47, and is its own square's low
   // part.
   a = repeated(digit_mask + 1 - 11_863_283, most_rows)

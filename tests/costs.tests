@@ -15,12 +15,12 @@ test "a window costs no more if its shorter operand comes first" {
   expect window_cost(short, long, 894, 1066) == window_cost(long, short, 894, 1066)
 }
 
-test "a wide window isn't much dearer for lacking the scratch space for one transform" {
+test "a window that's too wide for one transform takes at most a tenth more than the product" {
   var rng = random.new(33)
   (a_size, b_size, start, count) = each((11_116, 4534, 2244, 8799), (2181, 1715, 1206, 1620))
   a = operand(edit rng, :noise, a_size)
   b = operand(edit rng, :noise, b_size)
-  expect window_cost(a, b, start, count) <= 2 * full_cost(a, b)
+  expect 10 * window_cost(a, b, start, count) <= 11 * full_cost(a, b)
 }
 
 test "a window takes at most a tenth more than the full product, in either order" {
@@ -33,7 +33,7 @@ test "a window takes at most a tenth more than the full product, in either order
   expect cost <= most and window_cost(b, a, start, count) == cost
 }
 
-test "so do the high words, exact or approximate" {
+test "the high words, exact or approximate, take at most a tenth more than the full product" {
   var rng = random.new(38)
   a = operand(edit rng, :noise, 2000)
   b = operand(edit rng, :noise, 1000)
@@ -42,7 +42,7 @@ test "so do the high words, exact or approximate" {
   expect mulwindow.approximate_high(edit out, a, b, edit scratch).work.multiplications <= 324_403
 }
 
-test "so does a half that's far too long for one transform" {
+test "a half that's far too long for one transform takes at most a tenth more than the product" {
   var rng = random.new(39)
   a = operand(edit rng, :noise, 50_000)
   b = operand(edit rng, :noise, 50_000)
@@ -64,7 +64,7 @@ test "a full product of very unequal operands is about as cheap as a window of e
   expect full_cost(long, short) <= 2_189_721 and full_cost(short, long) <= 2_189_721
 }
 
-test "windows keep to the limit where the full product is unusually cheap" {
+test "a window takes at most a tenth more even than an unusually cheap full product" {
   var rng = random.new(46)
 
   // Each product is just past a change of method, or just fills its transforms or its squares.

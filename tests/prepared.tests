@@ -110,7 +110,7 @@ test "a plain divisor that's passed as a prepared one panics" {
   }
 }
 
-test "that modulus divides once it's prepared" {
+test "a modulus whose lowest word is 1 divides once it's prepared" {
   a = model.words_of([7, 5, 3], 0, 16)
   exact = Division { quotient: List.filled(16, 0), remainder: a }
   _ = calls.expect_outputs(a, model.words_of(p224, 0, 16), exact, junk)

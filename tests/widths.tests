@@ -107,13 +107,13 @@ test "an output that's too short panics, and an answer is never cut short" {
   answer = each(Answer.all)
   expect is_refused(answer, [7, 5, 3, 0], [1, 1, 0], 4, 1) == (answer is not :quotient)
 
-  // These quotients have the size that goes with the operands' widths, but need more.
+  // Zeros at the top of a divisor don't shorten its quotient.
   expect is_refused(answer, [7, 5, 3, 1], [1, 1, 0], 2, 3) == (answer is not :remainder)
   expect is_refused(answer, [7, 5, 3, 0], [1, 1, 0, 0], 1, 4) == (answer is not :remainder)
   expect is_refused(answer, [9], [3, 0], 0, 2) == (answer is not :remainder)
 }
 
-test "a quotient of the size that goes with the operands' widths is enough if its answer fits" {
+test "a quotient whose top word is zero fits in a word less, for the same work" {
   expect_outputs([7, 5, 0, 1], [0, 2, 0], [2, 1 << 63], [7, 1, 0])
   expect_outputs([5], [6, 0], [], [5, 0])
 
@@ -135,7 +135,7 @@ test "a quotient of the size that goes with the operands' widths is enough if it
   }
 }
 
-test "that size panics as soon as the answer doesn't fit" {
+test "two words hold the largest quotient that fits in them, and the next one panics" {
   answer = each(Answer.both, :quotient)
   expect not is_refused(answer, [ones, ones, 0, 2], [1, 2, 0], 2, 3)
   expect is_refused(answer, [0, 0, 1, 2], [1, 2, 0], 2, 3)
