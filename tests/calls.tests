@@ -65,7 +65,7 @@ pub fn expect_outputs(dividend: [u64], divisor: [u64], exact: Division, filler: 
 }
 
 // What `call` returns, or none if it panics.
-fn attempt<T: Owned + Copy>(call: concurrent fn() -> T) -> T? {
+pub fn attempt<T: Owned + Copy>(call: concurrent fn() -> T) -> T? {
   sim.allow_panics(1)
   tasks.isolated(() => call()) catch _ { return none }
 }

@@ -153,3 +153,28 @@ test "whatever was prepared is taken for it, and so is a copy in a longer buffer
     expect Division { quotient: q, remainder: r } == model.division(a, divisor)
   }
 }
+
+// Callers may have saved these words, so their layout mustn't change.
+const saved: List<List<u64>> = [
+  [
+    0x6d3b_a7c4_91e5_2f87, 10, 0x9999_9999_9999_9999, 0, 0x9999_9999_9999_9999,
+    0x9999_9999_9999_9999, 0x1999_9999_9999_9999,
+  ],
+  [0x6d3b_a7c4_91e5_2f88, 1, 1, ones - 13, ones - 1, 0, ones, 0, ones],
+  [0x6d3b_a7c4_91e5_2f8a, 3, 1, 4, 1, 0, ones - 3, 3615, ones - 917, 232, ones - 58, 14, ones - 3],
+]
+
+test "divisors that an earlier version prepared still work, by each method" {
+  var rng = random.new(59)
+  divisors: List<List<u64>> = [[10], [1, 1], [3, 1, 4, 1]]
+  for i, divisor in divisors {
+    var scratch = division_scratch(divisor.size)
+    expect prepare(divisor, saved[i].size, edit scratch) == saved[i]
+    for size in [2, 20] {
+      a = operand(edit rng, :noise, divisor.size + size - 1)
+      var q = List.filled(size, junk), r = List.filled(divisor.size, junk)
+      _ = mulwindow.divide_prepared(edit q, edit r, a, saved[i], edit scratch)
+      expect Division { quotient: q, remainder: r } == model.division(a, divisor)
+    }
+  }
+}
