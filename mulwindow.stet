@@ -16,6 +16,7 @@ must only panic explicitly
 import ./core/carries
 import ./core/direct { floats_were_right }
 import ./core/division
+import ./core/divisors { Divisor }
 import ./core/newton
 import ./core/numbers
 import ./core/products
@@ -297,8 +298,7 @@ pub fn divide(
     edit quotient,
     edit remainder,
     dividend,
-    divisor,
-    [],
+    Divisor { number: divisor },
     edit scratch[..quoted],
     edit tally,
   )
@@ -323,8 +323,7 @@ pub fn quotient(edit out: [u64], dividend: [u64], divisor: [u64], edit scratch: 
     edit out,
     edit unwanted,
     dividend,
-    divisor,
-    [],
+    Divisor { number: divisor },
     edit scratch[..quoted],
     edit tally,
   )
@@ -349,8 +348,7 @@ pub fn remainder(edit out: [u64], dividend: [u64], divisor: [u64], edit scratch:
     edit unwanted,
     edit out,
     dividend,
-    divisor,
-    [],
+    Divisor { number: divisor },
     edit scratch[..quoted],
     edit tally,
   )
@@ -358,7 +356,7 @@ pub fn remainder(edit out: [u64], dividend: [u64], divisor: [u64], edit scratch:
 }
 
 // The words that are enough to hold a prepared divisor up to this size.
-pub fn prepared_size(divisor_size: Size) -> Int { division.prepared_size(divisor_size) }
+pub fn prepared_size(divisor_size: Size) -> Int { divisors.prepared_size(divisor_size) }
 
 // Puts a copy of the divisor and its reciprocal in `prepared`, for the three calls below. Those
 // only read it. If it's altered, they may panic or give a wrong answer.
@@ -382,20 +380,20 @@ pub fn prepare(edit prepared: [u64], divisor: [u64], edit scratch: [u64]) -> Wor
   var tally = Tally {}
   n = trimmed_size(divisor)
   (size, quoted) = (prepared_size(n), division_scratch_size(n))
-  division.prepare(edit prepared[..size], divisor[..n], edit scratch[..quoted], edit tally)
+  divisors.prepare(edit prepared[..size], divisor[..n], edit scratch[..quoted], edit tally)
   words.clear_from(edit prepared[..prepared_size(divisor.size)], size)
   work_of(tally)
 }
 
 // Whether `prepared` has the form of a prepared divisor, with the mark that tells one from a plain
 // number. Its reciprocal isn't checked.
-pub fn has_divisor(prepared: [u64]) -> Bool { division.has_divisor(prepared) }
+pub fn has_divisor(prepared: [u64]) -> Bool { divisors.has_divisor(prepared) }
 
 // The divisor that was prepared, without any zeros at its top.
 pub fn divisor_in(prepared: [u64]) -> [u64] {
   require has_divisor(prepared)
 
-  division.divisor_in(prepared)
+  divisors.divisor_in(prepared)
 }
 
 // Like `holds_quotient`.
@@ -433,14 +431,12 @@ pub fn divide_prepared(
   claim is_untouched_from(division_scratch_size(divisor_in(prepared).size), old scratch, scratch)
 
   var tally = Tally {}
-  (divisor, inverses) = (divisor_in(prepared), division.inverses_in(prepared))
-  quoted = division_scratch_size(divisor.size)
+  quoted = division_scratch_size(divisor_in(prepared).size)
   division.divide(
     edit quotient,
     edit remainder,
     dividend,
-    divisor,
-    inverses,
+    divisors.unpack(prepared),
     edit scratch[..quoted],
     edit tally,
   )
@@ -471,14 +467,12 @@ pub fn quotient_prepared(
   claim is_untouched_from(division_scratch_size(divisor_in(prepared).size), old scratch, scratch)
 
   var tally = Tally {}, unwanted = [u64(0); 0]
-  (divisor, inverses) = (divisor_in(prepared), division.inverses_in(prepared))
-  quoted = division_scratch_size(divisor.size)
+  quoted = division_scratch_size(divisor_in(prepared).size)
   division.divide(
     edit out,
     edit unwanted,
     dividend,
-    divisor,
-    inverses,
+    divisors.unpack(prepared),
     edit scratch[..quoted],
     edit tally,
   )
@@ -508,14 +502,12 @@ pub fn remainder_prepared(
   claim is_untouched_from(division_scratch_size(divisor_in(prepared).size), old scratch, scratch)
 
   var tally = Tally {}, unwanted = [u64(0); 0]
-  (divisor, inverses) = (divisor_in(prepared), division.inverses_in(prepared))
-  quoted = division_scratch_size(divisor.size)
+  quoted = division_scratch_size(divisor_in(prepared).size)
   division.divide(
     edit unwanted,
     edit out,
     dividend,
-    divisor,
-    inverses,
+    divisors.unpack(prepared),
     edit scratch[..quoted],
     edit tally,
   )
@@ -579,9 +571,7 @@ pub spec fn is_short_division(dividend: [u64], divisor: [u64]) -> Bool {
 
 // Whether `prepared` has a divisor and its reciprocal, as `prepare` leaves them.
 pub spec fn is_prepared(prepared: [u64]) -> Bool {
-  prepared.size <= 1 << 56
-    and has_divisor(prepared)
-    and division.are_inverses(division.inverses_in(prepared), divisor_in(prepared))
+  prepared.size <= 1 << 56 and has_divisor(prepared) and divisors.unpack(prepared).is_intact()
 }
 
 pub spec fn is_untouched_from(start: Int, before: [u64], after: [u64]) -> Bool {

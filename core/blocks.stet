@@ -8,6 +8,7 @@
 import ./carries
 import ./direct { floats_were_right }
 import ./guesses { is_guess, is_inverse }
+import ./newton
 import ./numbers { base, is_congruent, is_held, value, weight }
 import ./routes
 import ./windows
@@ -19,6 +20,22 @@ pub inline fn scratch_size(n: Size) -> Int { part_scratch_size(n) + 2 * n }
 // A guess, and what its two products need.
 inline fn part_scratch_size(n: Size) -> Int {
   n + 2 + 48 + if n + 2 < direct.shortest_transformed { 9 * n } else { 18 * n }
+}
+
+// The words of the reciprocal that blocks of `size` words need.
+pub inline fn reciprocal_size(size: Size) -> Int { size + 2 }
+
+// A divisor or a block with fewer words than this never reaches a method in floats.
+pub const fewest_in_floats = direct.fewest_rows - reciprocal_size(0)
+
+// Sets `out` to the divisor's reciprocal, or to one less.
+pub fn invert(edit out: [u64], divisor: [u64], edit scratch: [u64], edit tally: Tally) {
+  require divisor.size > 0, divisor[divisor.size - 1] != 0
+  require scratch.size >= newton.scratch_size(out.size)
+  claim if floats_were_right() { is_inverse(out, divisor) }
+  claim if out.size < direct.fewest_rows { floats_were_right() }
+
+  _is_exact = newton.approximate(edit out, divisor, :windows, edit scratch, edit tally)
 }
 
 // Sets `quotient`, which may be empty or lack its top word. `remainder` is just more scratch space,
@@ -41,7 +58,7 @@ pub fn divide(
     has_answers(quotient, remainder, wants_remainder, value(dividend), value(divisor))
   }
 
-  claim if divisor.size + 2 < direct.fewest_rows { floats_were_right() }
+  claim if divisor.size < fewest_in_floats { floats_were_right() }
 
   // The first block is the short one, since the quotient alone saves the last one's product.
   size = inverse.size - 2
@@ -149,7 +166,7 @@ fn divide_part(
       and (not needs_remainder or value(remainder) == value(part) % value(divisor))
   }
 
-  claim if divisor.size + 2 < direct.fewest_rows { floats_were_right() }
+  claim if divisor.size < fewest_in_floats { floats_were_right() }
 
   top = part[divisor.size - 2..]
   rest = scratch.size - top.size

@@ -1,86 +1,17 @@
-// Chooses how to divide, and prepares divisors.
-//
-// A prepared divisor has `mark` plus its size n, its n words, and then its *inverses*. The first
-// two words of those are for dividing a word at a time, and the other n + 2 are for blocks.
+// Chooses how to divide.
 
-import ./blocks
+import ./blocks { fewest_in_floats }
 import ./direct { floats_were_right }
+import ./divisors { Divisor }
 import ./guesses
 import ./longhand { Head }
-import ./newton
 import ./numbers { length, value }
 import ./one_word
 import ./words { Tally }
 
-// Tells a prepared divisor from a plain number. It's arbitrary, since a modulus may well hold a
-// round number or a well-known constant. Sharing a word with the size costs no space.
-const mark: u64 = 0x6d3b_a7c4_91e5_2f86
-
-// The scratch space that this module's functions need for a divisor of `n` words. It includes a
-// reciprocal and a remainder.
-pub inline fn scratch_size(n: Size) -> Int { blocks.scratch_size(n) + (n + 2) + n }
-
-pub inline fn prepared_size(n: Size) -> Int { 1 + n + (n + 4) }
-
-pub spec fn are_inverses(inverses: [u64], divisor: [u64]) -> Bool {
-  inverses.size == divisor.size + 4
-    and divisor.size > 0
-    and guesses.is_inverse(inverses[2..], divisor)
-    and if divisor.size == 1 {
-      one_word.is_inverse(inverses[0], divisor[0])
-    } else {
-      longhand.is_inverse([inverses[0], inverses[1]], divisor)
-    }
-}
-
-// A divisor or a quotient with fewer words than this never reaches a method in floats.
-const fewest_in_floats = direct.fewest_rows - 2
-
-pub fn prepare(edit prepared: [u64], divisor: [u64], edit scratch: [u64], edit tally: Tally) {
-  require divisor.size > 0, divisor[divisor.size - 1] != 0
-  require prepared.size == prepared_size(divisor.size), scratch.size >= scratch_size(divisor.size)
-  claim prepared[0] == mark + divisor.size, prepared[1..divisor.size + 1] == divisor
-  claim if floats_were_right() { are_inverses(prepared[divisor.size + 1..], divisor) }
-  claim if divisor.size < fewest_in_floats { floats_were_right() }
-
-  n = divisor.size
-  short = if n == 1 {
-    [one_word.invert(divisor[0]), 0]
-  } else {
-    longhand.head_of(divisor, edit tally).inverse
-  }
-
-  prepared[0] = mark + u64(n)
-  prepared[1..n + 1].copy_from(divisor)
-  prepared[n + 1..n + 3].copy_from(short)
-  invert(edit prepared[n + 3..], divisor, edit scratch, edit tally)
-}
-
-// The longest divisor that `prepared` has room for.
-inline fn width_of(prepared: [u64]) -> Size {
-  require prepared.size >= prepared_size(0)
-
-  (prepared.size - prepared_size(0)) / 2
-}
-
-// Whether these words have the mark, and are safe to divide by even if they've been altered.
-pub inline fn has_divisor(prepared: [u64]) -> Bool {
-  prepared.size >= prepared_size(1)
-    and mark < prepared[0] <= mark + u64(width_of(prepared))
-    and prepared[prepared[0] - mark] != 0
-}
-
-pub inline fn divisor_in(prepared: [u64]) -> [u64] {
-  require has_divisor(prepared)
-
-  prepared[1..Int(prepared[0] - mark) + 1]
-}
-
-pub inline fn inverses_in(prepared: [u64]) -> [u64] {
-  require has_divisor(prepared)
-
-  n = Int(prepared[0] - mark)
-  prepared[n + 1..prepared_size(n)]
+// The scratch space for a divisor of `n` words. It includes a reciprocal and a remainder.
+pub inline fn scratch_size(n: Size) -> Int {
+  blocks.scratch_size(n) + blocks.reciprocal_size(n) + n
 }
 
 // Whether outputs of these sizes suit m words by n. One of them may be empty, if it isn't wanted,
@@ -103,67 +34,44 @@ pub spec fn are_answers(
   blocks.has_answers(quotient, remainder, remainder.size > 0, value(dividend), value(divisor))
 }
 
-// Whether outputs of these sizes can be cut to suit the trimmed operands. Only a trimmed divisor
-// has inverses.
-pub spec fn can_divide(
-  quotient: Int,
-  remainder: Int,
-  dividend: [u64],
-  divisor: [u64],
-  inverses: [u64],
-) -> Bool {
-  n = length(divisor)
+// Whether outputs of these sizes can be cut to suit the trimmed operands.
+pub spec fn can_divide(quotient: Int, remainder: Int, dividend: [u64], divisor: Divisor) -> Bool {
+  n = length(divisor.number)
   n > 0
-    and (inverses.size == 0 or (n == divisor.size and inverses.size == n + 4))
+    and divisor.is_well_formed()
     and (remainder >= n or remainder == 0)
     and (quotient >= length(dividend) - n or (quotient == 0 and remainder > 0))
 }
 
 // Sets `quotient` and `remainder`, or whichever isn't empty, with zeros above each answer. If the
-// divisor wasn't prepared, `inverses` is empty, and it works out just as much of them as it needs.
+// divisor wasn't prepared, it works out just as much of the inverses as it needs.
 pub inline fn divide(
   edit quotient: [u64],
   edit remainder: [u64],
   dividend: [u64],
-  divisor: [u64],
-  inverses: [u64],
+  divisor: Divisor,
   edit scratch: [u64],
   edit tally: Tally,
 ) {
-  proved require can_divide(quotient.size, remainder.size, dividend, divisor, inverses)
-  require scratch.size >= scratch_size(divisor.size)
-  claim if floats_were_right() and (inverses.is_empty() or are_inverses(inverses, divisor)) {
-    are_answers(quotient, remainder, dividend, divisor)
+  proved require can_divide(quotient.size, remainder.size, dividend, divisor)
+  require scratch.size >= scratch_size(divisor.number.size)
+  claim if floats_were_right() and divisor.is_intact() {
+    are_answers(quotient, remainder, dividend, divisor.number)
   }
 
-  claim if min(length(divisor), length(dividend) - length(divisor) + 1) < fewest_in_floats {
+  claim if min(length(divisor.number), length(dividend) - length(divisor.number) + 1)
+      < fewest_in_floats {
     floats_were_right()
   }
 
   // Trimming would add half to the time of a call on a word or two.
   if words.is_trimmed(dividend)
-      and words.is_trimmed(divisor)
-      and quotient.size <= max(dividend.size - divisor.size + 1, 0)
-      and remainder.size <= divisor.size {
-    divide_trimmed(
-      edit quotient,
-      edit remainder,
-      dividend,
-      divisor,
-      inverses,
-      edit scratch,
-      edit tally,
-    )
+      and words.is_trimmed(divisor.number)
+      and quotient.size <= max(dividend.size - divisor.number.size + 1, 0)
+      and remainder.size <= divisor.number.size {
+    divide_trimmed(edit quotient, edit remainder, dividend, divisor, edit scratch, edit tally)
   } else {
-    trim_and_divide(
-      edit quotient,
-      edit remainder,
-      dividend,
-      divisor,
-      inverses,
-      edit scratch,
-      edit tally,
-    )
+    trim_and_divide(edit quotient, edit remainder, dividend, divisor, edit scratch, edit tally)
   }
 }
 
@@ -171,23 +79,24 @@ fn trim_and_divide(
   edit quotient: [u64],
   edit remainder: [u64],
   dividend: [u64],
-  divisor: [u64],
-  inverses: [u64],
+  divisor: Divisor,
   edit scratch: [u64],
   edit tally: Tally,
 ) {
-  proved require can_divide(quotient.size, remainder.size, dividend, divisor, inverses)
-  require scratch.size >= scratch_size(divisor.size)
-  claim if floats_were_right() and (inverses.is_empty() or are_inverses(inverses, divisor)) {
-    are_answers(quotient, remainder, dividend, divisor)
+  proved require can_divide(quotient.size, remainder.size, dividend, divisor)
+  require scratch.size >= scratch_size(divisor.number.size)
+  claim if floats_were_right() and divisor.is_intact() {
+    are_answers(quotient, remainder, dividend, divisor.number)
   }
 
-  claim if min(length(divisor), length(dividend) - length(divisor) + 1) < fewest_in_floats {
+  claim if min(length(divisor.number), length(dividend) - length(divisor.number) + 1)
+      < fewest_in_floats {
     floats_were_right()
   }
 
   // Once the dividend is shorter than the divisor, trimming it further would save nothing.
-  n = words.trimmed_size(divisor)
+  d = divisor.number
+  n = words.trimmed_size(d)
   m = words.trimmed_size(dividend, n - 1)
   (quotient_end, remainder_end) = (min(quotient.size, max(m - n + 1, 0)), min(remainder.size, n))
 
@@ -196,8 +105,7 @@ fn trim_and_divide(
     edit quotient[..quotient_end],
     edit remainder[..remainder_end],
     dividend[..m],
-    divisor[..n],
-    inverses,
+    Divisor { ..divisor, number: d[..n] },
     edit scratch[..scratch_size(n)],
     edit tally,
   )
@@ -205,7 +113,7 @@ fn trim_and_divide(
   words.clear_from(edit remainder, remainder_end)
   proof {
     numbers.trimmed(dividend, m)
-    numbers.division_fits(dividend[..m], divisor[..n])
+    numbers.division_fits(dividend[..m], d[..n])
   }
 }
 
@@ -214,27 +122,27 @@ fn divide_trimmed(
   edit quotient: [u64],
   edit remainder: [u64],
   dividend: [u64],
-  divisor: [u64],
-  inverses: [u64],
+  divisor: Divisor,
   edit scratch: [u64],
   edit tally: Tally,
 ) {
-  require divisor.size > 0, divisor[divisor.size - 1] != 0
-  require inverses.is_empty() or inverses.size == divisor.size + 4
-  require are_outputs(quotient.size, remainder.size, dividend.size, divisor.size)
-  require scratch.size >= scratch_size(divisor.size)
-  claim if floats_were_right() and (inverses.is_empty() or are_inverses(inverses, divisor)) {
-    are_answers(quotient, remainder, dividend, divisor)
+  require words.is_trimmed(divisor.number)
+  require divisor.is_well_formed()
+  require are_outputs(quotient.size, remainder.size, dividend.size, divisor.number.size)
+  require scratch.size >= scratch_size(divisor.number.size)
+  claim if floats_were_right() and divisor.is_intact() {
+    are_answers(quotient, remainder, dividend, divisor.number)
   }
 
-  claim if min(divisor.size, dividend.size - divisor.size + 1) < fewest_in_floats {
+  claim if min(divisor.number.size, dividend.size - divisor.number.size + 1) < fewest_in_floats {
     floats_were_right()
   }
 
-  (m, n, is_prepared) = (dividend.size, divisor.size, not inverses.is_empty())
-  if m < n or (m == n and words.is_less(dividend, divisor)) {
+  d = divisor.number
+  (m, n) = (dividend.size, d.size)
+  if m < n or (m == n and words.is_less(dividend, d)) {
     if not quotient.is_empty() { quotient[0] = 0 }
-    proof numbers.division_fits(dividend, divisor)
+    proof numbers.division_fits(dividend, d)
 
     if remainder.is_empty() { return }
     remainder[..m].copy_from(dividend)
@@ -244,40 +152,40 @@ fn divide_trimmed(
       numbers.zeros(remainder[m..])
     }
   } else if n == 1 {
-    inverse = if is_prepared { inverses[0] } else { one_word.invert(divisor[0]) }
-    rest = one_word.divide(edit quotient, dividend, divisor[0], inverse, edit tally)
+    inverse = if divisor.inverses is some(known) { known.short[0] } else { one_word.invert(d[0]) }
+    rest = one_word.divide(edit quotient, dividend, d[0], inverse, edit tally)
     if not remainder.is_empty() { remainder[0] = rest }
     proof numbers.short_values(remainder)
-  } else if not suits_blocks(m - n + 1, n, is_prepared) {
-    head = if is_prepared {
-      Head { shift: words.leading_bit(divisor[n - 1]), inverse: [inverses[0], inverses[1]] }
+  } else if not suits_blocks(m - n + 1, n, divisor.inverses is not none) {
+    head = if divisor.inverses is some(known) {
+      Head { shift: words.leading_bit(d[n - 1]), inverse: known.short }
     } else {
-      longhand.head_of(divisor, edit tally)
+      longhand.head_of(d, edit tally)
     }
 
     if remainder.is_empty() {
-      longhand.quotient_alone(edit quotient, dividend, divisor, head, edit scratch[..n], edit tally)
+      longhand.quotient_alone(edit quotient, dividend, d, head, edit scratch[..n], edit tally)
     } else {
-      longhand.divide(edit quotient, edit remainder, dividend, divisor, head, edit tally)
+      longhand.divide(edit quotient, edit remainder, dividend, d, head, edit tally)
     }
-  } else if is_prepared {
+  } else if divisor.inverses is some(known) {
     divide_in_blocks(
       edit quotient,
       edit remainder,
       dividend,
-      divisor,
-      inverses[2..],
+      d,
+      known.reciprocal,
       edit scratch,
       edit tally,
     )
   } else {
-    rest = scratch.size - (block_size(m - n + 1, n) + 2)
-    invert(edit scratch[rest..], divisor, edit scratch[..rest], edit tally)
+    rest = scratch.size - blocks.reciprocal_size(block_size(m - n + 1, n))
+    blocks.invert(edit scratch[rest..], d, edit scratch[..rest], edit tally)
     divide_in_blocks(
       edit quotient,
       edit remainder,
       dividend,
-      divisor,
+      d,
       scratch[rest..],
       edit scratch[..rest],
       edit tally,
@@ -301,16 +209,6 @@ inline fn block_size(k: Size, n: Size) -> Size {
 
   count = if 2 * k <= n { 1 } else { (k - 1).ceil_div(n) + 1 }
   (k - 1).ceil_div(count)
-}
-
-// Sets `out` to the divisor's reciprocal, or to one less.
-fn invert(edit out: [u64], divisor: [u64], edit scratch: [u64], edit tally: Tally) {
-  require divisor.size > 0, divisor[divisor.size - 1] != 0
-  require scratch.size >= newton.scratch_size(out.size)
-  claim if floats_were_right() { guesses.is_inverse(out, divisor) }
-  claim if out.size < direct.fewest_rows { floats_were_right() }
-
-  _is_exact = newton.approximate(edit out, divisor, :windows, edit scratch, edit tally)
 }
 
 inline fn divide_in_blocks(
