@@ -16,7 +16,7 @@ must only panic explicitly
 import ./core/carries
 import ./core/direct { floats_were_right }
 import ./core/division
-import ./core/divisors { Divisor }
+import ./core/divisors { plain, unpack }
 import ./core/newton
 import ./core/numbers
 import ./core/products
@@ -292,17 +292,7 @@ pub fn divide(
   claim terminates
   claim is_untouched_from(division_scratch_size(divisor.size), old scratch, scratch)
 
-  var tally = Tally {}
-  quoted = division_scratch_size(divisor.size)
-  division.divide(
-    edit quotient,
-    edit remainder,
-    dividend,
-    Divisor { number: divisor },
-    edit scratch[..quoted],
-    edit tally,
-  )
-  work_of(tally)
+  work_of(division.both(edit quotient, edit remainder, dividend, plain(divisor), edit scratch))
 }
 
 // Sets `out` to just the quotient.
@@ -317,17 +307,7 @@ pub fn quotient(edit out: [u64], dividend: [u64], divisor: [u64], edit scratch: 
   claim terminates
   claim is_untouched_from(division_scratch_size(divisor.size), old scratch, scratch)
 
-  var tally = Tally {}, unwanted = [u64(0); 0]
-  quoted = division_scratch_size(divisor.size)
-  division.divide(
-    edit out,
-    edit unwanted,
-    dividend,
-    Divisor { number: divisor },
-    edit scratch[..quoted],
-    edit tally,
-  )
-  work_of(tally)
+  work_of(division.quotient_alone(edit out, dividend, plain(divisor), edit scratch))
 }
 
 // Sets `out` to just the remainder.
@@ -342,17 +322,7 @@ pub fn remainder(edit out: [u64], dividend: [u64], divisor: [u64], edit scratch:
   claim terminates
   claim is_untouched_from(division_scratch_size(divisor.size), old scratch, scratch)
 
-  var tally = Tally {}, unwanted = [u64(0); 0]
-  quoted = division_scratch_size(divisor.size)
-  division.divide(
-    edit unwanted,
-    edit out,
-    dividend,
-    Divisor { number: divisor },
-    edit scratch[..quoted],
-    edit tally,
-  )
-  work_of(tally)
+  work_of(division.remainder_alone(edit out, dividend, plain(divisor), edit scratch))
 }
 
 // The words that are enough to hold a prepared divisor up to this size.
@@ -430,17 +400,7 @@ pub fn divide_prepared(
   claim terminates
   claim is_untouched_from(division_scratch_size(divisor_in(prepared).size), old scratch, scratch)
 
-  var tally = Tally {}
-  quoted = division_scratch_size(divisor_in(prepared).size)
-  division.divide(
-    edit quotient,
-    edit remainder,
-    dividend,
-    divisors.unpack(prepared),
-    edit scratch[..quoted],
-    edit tally,
-  )
-  work_of(tally)
+  work_of(division.both(edit quotient, edit remainder, dividend, unpack(prepared), edit scratch))
 }
 
 // Like `quotient`.
@@ -466,17 +426,7 @@ pub fn quotient_prepared(
   claim terminates
   claim is_untouched_from(division_scratch_size(divisor_in(prepared).size), old scratch, scratch)
 
-  var tally = Tally {}, unwanted = [u64(0); 0]
-  quoted = division_scratch_size(divisor_in(prepared).size)
-  division.divide(
-    edit out,
-    edit unwanted,
-    dividend,
-    divisors.unpack(prepared),
-    edit scratch[..quoted],
-    edit tally,
-  )
-  work_of(tally)
+  work_of(division.quotient_alone(edit out, dividend, unpack(prepared), edit scratch))
 }
 
 // Like `remainder`.
@@ -501,17 +451,7 @@ pub fn remainder_prepared(
   claim terminates
   claim is_untouched_from(division_scratch_size(divisor_in(prepared).size), old scratch, scratch)
 
-  var tally = Tally {}, unwanted = [u64(0); 0]
-  quoted = division_scratch_size(divisor_in(prepared).size)
-  division.divide(
-    edit unwanted,
-    edit out,
-    dividend,
-    divisors.unpack(prepared),
-    edit scratch[..quoted],
-    edit tally,
-  )
-  work_of(tally)
+  work_of(division.remainder_alone(edit out, dividend, unpack(prepared), edit scratch))
 }
 
 fn work_of(tally: Tally) -> Work {
@@ -571,7 +511,7 @@ pub spec fn is_short_division(dividend: [u64], divisor: [u64]) -> Bool {
 
 // Whether `prepared` has a divisor and its reciprocal, as `prepare` leaves them.
 pub spec fn is_prepared(prepared: [u64]) -> Bool {
-  prepared.size <= 1 << 56 and has_divisor(prepared) and divisors.unpack(prepared).is_intact()
+  prepared.size <= 1 << 56 and has_divisor(prepared) and unpack(prepared).is_intact()
 }
 
 pub spec fn is_untouched_from(start: Int, before: [u64], after: [u64]) -> Bool {

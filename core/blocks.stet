@@ -5,11 +5,12 @@
 // The low words of that guess times the divisor give the new remainder. A reciprocal of s + 2 words
 // makes blocks of s words, and a first one of up to s + 1.
 
+import ./answers { Wanted, are_answers }
 import ./carries
 import ./direct { floats_were_right }
 import ./guesses { is_guess, is_inverse }
 import ./newton
-import ./numbers { base, is_congruent, is_held, value, weight }
+import ./numbers { base, is_congruent, value, weight }
 import ./routes
 import ./windows
 import ./words { Tally }
@@ -38,12 +39,12 @@ pub fn invert(edit out: [u64], divisor: [u64], edit scratch: [u64], edit tally: 
   _is_exact = newton.approximate(edit out, divisor, :windows, edit scratch, edit tally)
 }
 
-// Sets `quotient`, which may be empty or lack its top word. `remainder` is just more scratch space,
-// unless it's wanted.
+// Sets the answers that are wanted. `quotient` may lack its top word, and `remainder` is just more
+// scratch space if it isn't wanted.
 pub fn divide(
+  wanted: Wanted,
   edit quotient: [u64],
   edit remainder: [u64],
-  wants_remainder: Bool,
   dividend: [u64],
   divisor: [u64],
   inverse: [u64],
@@ -52,10 +53,10 @@ pub fn divide(
 ) {
   require divisor.size >= 2, divisor[divisor.size - 1] != 0
   require divisor.size < dividend.size, 3 <= inverse.size <= divisor.size + 2
-  require quotient.is_empty() or 0 <= quotient.size - (dividend.size - divisor.size) <= 1
+  require answers.suits_quotient(wanted, quotient.size, dividend.size, divisor.size)
   require remainder.size == divisor.size, scratch.size >= scratch_size(divisor.size)
   claim if floats_were_right() and is_inverse(inverse, divisor) {
-    has_answers(quotient, remainder, wants_remainder, value(dividend), value(divisor))
+    are_answers(wanted, quotient, remainder, dividend, divisor)
   }
 
   claim if divisor.size < fewest_in_floats { floats_were_right() }
@@ -67,7 +68,7 @@ pub fn divide(
   divide_part(
     edit quotient[min(at, quotient.size)..],
     edit remainder,
-    wants_remainder or at > 0,
+    wanted is not :quotient or at > 0,
     dividend[at..],
     divisor,
     inverse,
@@ -81,12 +82,12 @@ pub fn divide(
   for block in reverse 0..lower_blocks {
     invariant at == block * size, at <= dividend.size - divisor.size
     invariant if floats_were_right() and is_inverse(inverse, divisor) {
-      has_answers(
+      are_answers(
+        if at > 0 { :both } else { wanted },
         quotient[min(at, quotient.size)..],
         remainder,
-        wants_remainder or at > 0,
-        value(dividend[at..]),
-        value(divisor),
+        dividend[at..],
+        divisor,
       )
     }
 
@@ -94,11 +95,11 @@ pub fn divide(
     at -= size
     scratch[rest..rest + size].copy_from(dividend[at..at + size])
     scratch[rest + size..].copy_from(remainder)
-    (from, to) = if quotient.is_empty() { (0, 0) } else { (at, at + size) }
+    (from, to) = if wanted is :remainder { (0, 0) } else { (at, at + size) }
     divide_part(
       edit quotient[from..to],
       edit remainder,
-      wants_remainder or block > 0,
+      wanted is not :quotient or block > 0,
       scratch[rest..],
       divisor,
       inverse,
@@ -109,25 +110,13 @@ pub fn divide(
       prove scratch[rest..rest + size] == dividend[at..at + size], scratch[rest + size..] == left
       numbers.split_slice(scratch, rest, rest + size, scratch.size)
       brought_down(dividend[at..], size, value(scratch[rest..]), value(divisor))
-      if not quotient.is_empty() {
+      if wanted is not :remainder {
         prove quotient[to..] == above
         numbers.split_slice(quotient, from, to, quotient.size)
         numbers.weights_multiply(size, quotient.size - to)
       }
     }
   }
-}
-
-pub spec fn has_answers(
-  quotient: [u64],
-  remainder: [u64],
-  wants_remainder: Bool,
-  dividend: Int,
-  divisor: Int,
-) -> Bool {
-  divisor > 0
-    and is_held(quotient, dividend / divisor)
-    and (not wants_remainder or value(remainder) == dividend % divisor)
 }
 
 // Dividing a part gives the next `size` words of the quotient, and the remainder so far.

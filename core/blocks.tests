@@ -3,22 +3,22 @@ import /tests/model { Pattern, junk }
 
 fn check(dividend: [u64], divisor: [u64], inverse: [u64]) {
   exact = model.division(dividend, divisor)
-  for (wants_quotient, wants_remainder) in [(true, true), (true, false), (false, true)] {
-    var quotient = List.filled(if wants_quotient { exact.quotient.size } else { 0 }, junk)
+  for wanted in Wanted.all {
+    var quotient = List.filled(if wanted is :remainder { 0 } else { exact.quotient.size }, junk)
     var remainder = List.filled(divisor.size, junk), tally = Tally {}
     var scratch = List.filled(scratch_size(divisor.size), junk)
     divide(
+      wanted,
       edit quotient,
       edit remainder,
-      wants_remainder,
       dividend,
       divisor,
       inverse,
       edit scratch,
       edit tally,
     )
-    expect not wants_quotient or quotient == exact.quotient
-    expect not wants_remainder or remainder == exact.remainder
+    expect wanted is :remainder or quotient == exact.quotient
+    expect wanted is :quotient or remainder == exact.remainder
   }
 }
 

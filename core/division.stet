@@ -1,11 +1,12 @@
 // Chooses how to divide.
 
+import ./answers { Wanted, are_answers }
 import ./blocks { fewest_in_floats }
 import ./direct { floats_were_right }
 import ./divisors { Divisor }
 import ./guesses
 import ./longhand { Head }
-import ./numbers { length, value }
+import ./numbers { length }
 import ./one_word
 import ./words { Tally }
 
@@ -14,49 +15,80 @@ pub inline fn scratch_size(n: Size) -> Int {
   blocks.scratch_size(n) + blocks.reciprocal_size(n) + n
 }
 
-// Whether outputs of these sizes suit m words by n. One of them may be empty, if it isn't wanted,
-// and the quotient may lack its top word.
-pub inline fn are_outputs(quotient: Size, remainder: Size, m: Size, n: Size) -> Bool {
-  if m - n <= quotient <= max(m - n + 1, 0) {
-    remainder == n or remainder == 0
-  } else {
-    quotient == 0 and remainder == n
-  }
-}
-
-// Whether `quotient` has its answer if that fits, and `remainder` has its own unless it's empty.
-pub spec fn are_answers(
-  quotient: [u64],
-  remainder: [u64],
-  dividend: [u64],
-  divisor: [u64],
-) -> Bool {
-  blocks.has_answers(quotient, remainder, remainder.size > 0, value(dividend), value(divisor))
+// Whether outputs of these sizes suit m words by n, with no words to spare.
+inline fn are_outputs(wanted: Wanted, quotient: Size, remainder: Size, m: Size, n: Size) -> Bool {
+  answers.suits_quotient(wanted, quotient, m, n)
+    and remainder == if wanted is :quotient { 0 } else { n }
 }
 
 // Whether outputs of these sizes can be cut to suit the trimmed operands.
-pub spec fn can_divide(quotient: Int, remainder: Int, dividend: [u64], divisor: Divisor) -> Bool {
+spec fn can_divide(
+  wanted: Wanted,
+  quotient: Int,
+  remainder: Int,
+  dividend: [u64],
+  divisor: Divisor,
+) -> Bool {
   n = length(divisor.number)
   n > 0
     and divisor.is_well_formed()
-    and (remainder >= n or remainder == 0)
-    and (quotient >= length(dividend) - n or (quotient == 0 and remainder > 0))
+    and (if wanted is :remainder { quotient == 0 } else { quotient >= length(dividend) - n })
+    and (if wanted is :quotient { remainder == 0 } else { remainder >= n })
 }
 
-// Sets `quotient` and `remainder`, or whichever isn't empty, with zeros above each answer. If the
-// divisor wasn't prepared, it works out just as much of the inverses as it needs.
-pub inline fn divide(
+// These three set their outputs, with zeros above each answer, and return what that cost. They use
+// just the quoted scratch space.
+pub inline fn both(
   edit quotient: [u64],
   edit remainder: [u64],
   dividend: [u64],
   divisor: Divisor,
   edit scratch: [u64],
-  edit tally: Tally,
-) {
-  proved require can_divide(quotient.size, remainder.size, dividend, divisor)
+) -> Tally {
+  proved require can_divide(:both, quotient.size, remainder.size, dividend, divisor)
+  require scratch.size >= scratch_size(divisor.number.size)
+
+  divide(:both, edit quotient, edit remainder, dividend, divisor, edit scratch)
+}
+
+pub inline fn quotient_alone(
+  edit out: [u64],
+  dividend: [u64],
+  divisor: Divisor,
+  edit scratch: [u64],
+) -> Tally {
+  proved require can_divide(:quotient, out.size, 0, dividend, divisor)
+  require scratch.size >= scratch_size(divisor.number.size)
+
+  var no_remainder = [u64(0); 0]
+  divide(:quotient, edit out, edit no_remainder, dividend, divisor, edit scratch)
+}
+
+pub inline fn remainder_alone(
+  edit out: [u64],
+  dividend: [u64],
+  divisor: Divisor,
+  edit scratch: [u64],
+) -> Tally {
+  proved require can_divide(:remainder, 0, out.size, dividend, divisor)
+  require scratch.size >= scratch_size(divisor.number.size)
+
+  var no_quotient = [u64(0); 0]
+  divide(:remainder, edit no_quotient, edit out, dividend, divisor, edit scratch)
+}
+
+inline fn divide(
+  wanted: Wanted,
+  edit quotient: [u64],
+  edit remainder: [u64],
+  dividend: [u64],
+  divisor: Divisor,
+  edit scratch: [u64],
+) -> Tally {
+  proved require can_divide(wanted, quotient.size, remainder.size, dividend, divisor)
   require scratch.size >= scratch_size(divisor.number.size)
   claim if floats_were_right() and divisor.is_intact() {
-    are_answers(quotient, remainder, dividend, divisor.number)
+    are_answers(wanted, quotient, remainder, dividend, divisor.number)
   }
 
   claim if min(length(divisor.number), length(dividend) - length(divisor.number) + 1)
@@ -64,18 +96,41 @@ pub inline fn divide(
     floats_were_right()
   }
 
+  var tally = Tally {}
+  (m, n) = (dividend.size, divisor.number.size)
+  edit quoted = scratch[..scratch_size(n)]
+
   // Trimming would add half to the time of a call on a word or two.
   if words.is_trimmed(dividend)
       and words.is_trimmed(divisor.number)
-      and quotient.size <= max(dividend.size - divisor.number.size + 1, 0)
-      and remainder.size <= divisor.number.size {
-    divide_trimmed(edit quotient, edit remainder, dividend, divisor, edit scratch, edit tally)
+      and quotient.size <= max(m - n + 1, 0)
+      and remainder.size <= n {
+    divide_trimmed(
+      wanted,
+      edit quotient,
+      edit remainder,
+      dividend,
+      divisor,
+      edit quoted,
+      edit tally,
+    )
   } else {
-    trim_and_divide(edit quotient, edit remainder, dividend, divisor, edit scratch, edit tally)
+    trim_and_divide(
+      wanted,
+      edit quotient,
+      edit remainder,
+      dividend,
+      divisor,
+      edit quoted,
+      edit tally,
+    )
   }
+
+  tally
 }
 
 fn trim_and_divide(
+  wanted: Wanted,
   edit quotient: [u64],
   edit remainder: [u64],
   dividend: [u64],
@@ -83,10 +138,10 @@ fn trim_and_divide(
   edit scratch: [u64],
   edit tally: Tally,
 ) {
-  proved require can_divide(quotient.size, remainder.size, dividend, divisor)
+  proved require can_divide(wanted, quotient.size, remainder.size, dividend, divisor)
   require scratch.size >= scratch_size(divisor.number.size)
   claim if floats_were_right() and divisor.is_intact() {
-    are_answers(quotient, remainder, dividend, divisor.number)
+    are_answers(wanted, quotient, remainder, dividend, divisor.number)
   }
 
   claim if min(length(divisor.number), length(dividend) - length(divisor.number) + 1)
@@ -102,6 +157,7 @@ fn trim_and_divide(
 
   // The scratch space is cut too, since more room could change the method.
   divide_trimmed(
+    wanted,
     edit quotient[..quotient_end],
     edit remainder[..remainder_end],
     dividend[..m],
@@ -119,6 +175,7 @@ fn trim_and_divide(
 
 // The same, for a divisor with no zeros at the top, and outputs with no words to spare.
 fn divide_trimmed(
+  wanted: Wanted,
   edit quotient: [u64],
   edit remainder: [u64],
   dividend: [u64],
@@ -128,10 +185,10 @@ fn divide_trimmed(
 ) {
   require words.is_trimmed(divisor.number)
   require divisor.is_well_formed()
-  require are_outputs(quotient.size, remainder.size, dividend.size, divisor.number.size)
+  require are_outputs(wanted, quotient.size, remainder.size, dividend.size, divisor.number.size)
   require scratch.size >= scratch_size(divisor.number.size)
   claim if floats_were_right() and divisor.is_intact() {
-    are_answers(quotient, remainder, dividend, divisor.number)
+    are_answers(wanted, quotient, remainder, dividend, divisor.number)
   }
 
   claim if min(divisor.number.size, dividend.size - divisor.number.size + 1) < fewest_in_floats {
@@ -141,10 +198,10 @@ fn divide_trimmed(
   d = divisor.number
   (m, n) = (dividend.size, d.size)
   if m < n or (m == n and words.is_less(dividend, d)) {
-    if not quotient.is_empty() { quotient[0] = 0 }
+    if quotient.size == 1 { quotient[0] = 0 }
     proof numbers.division_fits(dividend, d)
 
-    if remainder.is_empty() { return }
+    if wanted is :quotient { return }
     remainder[..m].copy_from(dividend)
     remainder[m..].fill(0)
     proof {
@@ -154,7 +211,7 @@ fn divide_trimmed(
   } else if n == 1 {
     inverse = if divisor.inverses is some(known) { known.short[0] } else { one_word.invert(d[0]) }
     rest = one_word.divide(edit quotient, dividend, d[0], inverse, edit tally)
-    if not remainder.is_empty() { remainder[0] = rest }
+    if wanted is not :quotient { remainder[0] = rest }
     proof numbers.short_values(remainder)
   } else if not suits_blocks(m - n + 1, n, divisor.inverses is not none) {
     head = if divisor.inverses is some(known) {
@@ -163,13 +220,14 @@ fn divide_trimmed(
       longhand.head_of(d, edit tally)
     }
 
-    if remainder.is_empty() {
+    if wanted is :quotient {
       longhand.quotient_alone(edit quotient, dividend, d, head, edit scratch[..n], edit tally)
     } else {
       longhand.divide(edit quotient, edit remainder, dividend, d, head, edit tally)
     }
   } else if divisor.inverses is some(known) {
     divide_in_blocks(
+      wanted,
       edit quotient,
       edit remainder,
       dividend,
@@ -182,6 +240,7 @@ fn divide_trimmed(
     rest = scratch.size - blocks.reciprocal_size(block_size(m - n + 1, n))
     blocks.invert(edit scratch[rest..], d, edit scratch[..rest], edit tally)
     divide_in_blocks(
+      wanted,
       edit quotient,
       edit remainder,
       dividend,
@@ -212,6 +271,7 @@ inline fn block_size(k: Size, n: Size) -> Size {
 }
 
 inline fn divide_in_blocks(
+  wanted: Wanted,
   edit quotient: [u64],
   edit remainder: [u64],
   dividend: [u64],
@@ -222,20 +282,20 @@ inline fn divide_in_blocks(
 ) {
   require divisor.size >= 2, divisor[divisor.size - 1] != 0
   require divisor.size < dividend.size, 3 <= inverse.size <= divisor.size + 2
-  require are_outputs(quotient.size, remainder.size, dividend.size, divisor.size)
+  require are_outputs(wanted, quotient.size, remainder.size, dividend.size, divisor.size)
   require scratch.size >= blocks.scratch_size(divisor.size) + divisor.size
   claim if floats_were_right() and guesses.is_inverse(inverse, divisor) {
-    are_answers(quotient, remainder, dividend, divisor)
+    are_answers(wanted, quotient, remainder, dividend, divisor)
   }
 
   claim if divisor.size < fewest_in_floats { floats_were_right() }
 
-  if remainder.is_empty() {
+  if wanted is :quotient {
     rest = scratch.size - divisor.size
     blocks.divide(
+      wanted,
       edit quotient,
       edit scratch[rest..],
-      false,
       dividend,
       divisor,
       inverse,
@@ -244,9 +304,9 @@ inline fn divide_in_blocks(
     )
   } else {
     blocks.divide(
+      wanted,
       edit quotient,
       edit remainder,
-      true,
       dividend,
       divisor,
       inverse,

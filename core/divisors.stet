@@ -15,11 +15,13 @@ import ./one_word
 import ./words { Tally }
 
 // A divisor's words, and its inverses if it was prepared. Such a one has no zeros at the top.
-pub data Divisor { number: [u64], inverses: Inverses? = none }
+pub data Divisor { number: [u64], inverses: Inverses? }
 
 // What each method would otherwise have to work out. `short` is for `longhand`, or its first word
 // is for `one_word`.
 pub data Inverses { short: [u64; 2], reciprocal: [u64] }
+
+pub inline fn plain(number: [u64]) -> Divisor { Divisor { number, inverses: none } }
 
 // Whether it's safe to divide by, which even an altered one is.
 pub inline fn Divisor.is_well_formed(self) -> Bool {

@@ -3,9 +3,10 @@
 // Neither operand is shifted or copied, so it needs no space but the remainder's. Each step brings
 // down a word of the dividend, and moves the remainder up a word as it subtracts from it.
 
+import ./answers { are_answers }
 import ./guesses
 import ./newton
-import ./numbers { base, is_divided, is_held, value, weight }
+import ./numbers { base, is_held, value, weight }
 import ./omissions { has_rows }
 import ./rows
 import ./words { Tally, bits_through, mul_add }
@@ -45,9 +46,7 @@ pub fn divide(
   require 2 <= divisor.size <= dividend.size
   require remainder.size == divisor.size
   require quotient.size <= dividend.size - divisor.size + 1
-  claim if is_head(head, divisor) {
-    is_divided(quotient, value(remainder), value(dividend), value(divisor))
-  }
+  claim if is_head(head, divisor) { are_answers(:both, quotient, remainder, dividend, divisor) }
 
   // The quotient's top word is often zero, and then takes no step.
   top = dividend.size - divisor.size
@@ -93,7 +92,7 @@ pub inline fn quotient_alone(
 ) {
   require 2 <= divisor.size <= dividend.size
   require 0 <= quotient.size - (dividend.size - divisor.size) <= 1, scratch.size == divisor.size
-  claim if is_head(head, divisor) { is_quotient(quotient, dividend, divisor) }
+  claim if is_head(head, divisor) { are_answers(:quotient, quotient, [], dividend, divisor) }
 
   if divisor.size > last_row_size {
     if try_short_rows(edit quotient, edit scratch, dividend, divisor, head, edit tally) { return }
@@ -101,10 +100,6 @@ pub inline fn quotient_alone(
   }
 
   divide(edit quotient, edit scratch, dividend, divisor, head, edit tally)
-}
-
-spec fn is_quotient(quotient: [u64], dividend: [u64], divisor: [u64]) -> Bool {
-  value(divisor) > 0 and is_held(quotient, value(dividend) / value(divisor))
 }
 
 // The divisor's top word may be as small as 1, and what's left out of a row reaches the lowest of
@@ -123,7 +118,9 @@ fn try_short_rows(
 ) -> Bool {
   require last_row_size < divisor.size <= dividend.size
   require 0 <= quotient.size - (dividend.size - divisor.size) <= 1, rest.size == divisor.size
-  claim if result and is_head(head, divisor) { is_quotient(quotient, dividend, divisor) }
+  claim if result and is_head(head, divisor) {
+    are_answers(:quotient, quotient, [], dividend, divisor)
+  }
 
   first = divisor.size - last_row_size
   short_rows = min(first, dividend.size - divisor.size)

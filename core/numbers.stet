@@ -186,11 +186,6 @@ pub proof fn held_with_lowest(x: [u64], at: Int, above: Int, word: u64) {
   claim is_held(x[min(at, x.size)..], base() * above + word)
 }
 
-// Whether these are the answers of a division. The quotient may be empty, if it isn't wanted.
-pub spec fn is_divided(quotient: [u64], remainder: Int, dividend: Int, divisor: Int) -> Bool {
-  divisor > 0 and remainder == dividend % divisor and is_held(quotient, dividend / divisor)
-}
-
 // A quotient has at most one word more than the dividend's lead over the divisor.
 pub proof fn division_fits(dividend: [u64], divisor: [u64]) {
   require divisor.size > 0, divisor[divisor.size - 1] != 0

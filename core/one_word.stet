@@ -3,7 +3,8 @@
 // division does.
 
 import u128 { U128 }
-import ./numbers { base, is_divided, is_held, value }
+import ./answers { are_answers }
+import ./numbers { base, is_held, value }
 import ./words { Tally, bits_through, leading_bit }
 
 // Whether B + x is (B^2 - 1) / divisor, once the divisor is shifted up until its top bit is set.
@@ -32,7 +33,9 @@ pub fn divide(
   edit tally: Tally,
 ) -> u64 {
   require divisor != 0, dividend.size > 0, quotient.size <= dividend.size
-  claim if is_inverse(inverse, divisor) { is_divided(quotient, result, value(dividend), divisor) }
+  claim if is_inverse(inverse, divisor) {
+    are_answers(:both, quotient, [result], dividend, [divisor])
+  }
 
   // The dividend is shifted up as far as the divisor is.
   shift = leading_bit(divisor)
@@ -72,6 +75,8 @@ pub fn divide(
     prove rest * unit == base() * left
     prove rest == left * (1 << (63 - shift))
     numbers.is_quotient(value(dividend), divisor, total, left)
+    numbers.short_values([divisor])
+    numbers.short_values([rest >> (63 - shift)])
   }
 
   rest >> (63 - shift)
