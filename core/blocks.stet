@@ -26,6 +26,11 @@ inline fn part_scratch_size(n: Size) -> Int {
 // The words of the reciprocal that blocks of `size` words need.
 pub inline fn reciprocal_size(size: Size) -> Int { size + 2 }
 
+// A block has at least a word, and is no longer than the divisor's `n`.
+pub inline fn is_reciprocal_size(size: Size, n: Size) -> Bool {
+  reciprocal_size(1) <= size <= reciprocal_size(n)
+}
+
 // A divisor or a block with fewer words than this never reaches a method in floats.
 pub const fewest_in_floats = direct.fewest_rows - reciprocal_size(0)
 
@@ -52,7 +57,7 @@ pub fn divide(
   edit tally: Tally,
 ) {
   require divisor.size >= 2, divisor[divisor.size - 1] != 0
-  require divisor.size < dividend.size, 3 <= inverse.size <= divisor.size + 2
+  require divisor.size < dividend.size, is_reciprocal_size(inverse.size, divisor.size)
   require answers.suits_quotient(wanted, quotient.size, dividend.size, divisor.size)
   require remainder.size == divisor.size, scratch.size >= scratch_size(divisor.size)
   claim if floats_were_right() and is_inverse(inverse, divisor) {
@@ -62,7 +67,7 @@ pub fn divide(
   claim if divisor.size < fewest_in_floats { floats_were_right() }
 
   // The first block is the short one, since the quotient alone saves the last one's product.
-  size = inverse.size - 2
+  size = inverse.size - reciprocal_size(0)
   lower_blocks = (dividend.size - divisor.size - 1) / size
   var at = lower_blocks * size
   divide_part(

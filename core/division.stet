@@ -1,12 +1,16 @@
-// Chooses how to divide.
+// Trims a division's operands and outputs, and chooses its method.
+//
+// Every function here is inline, so that each of the package's six divisions has a copy that
+// needn't test what's wanted or prepared. With one shared copy, a word by a word takes 2 or 3 ns
+// longer.
 
 import ./answers { Wanted, are_answers }
 import ./blocks { fewest_in_floats }
 import ./direct { floats_were_right }
 import ./divisors { Divisor }
 import ./guesses
-import ./longhand { Head }
-import ./numbers { length }
+import ./longhand
+import ./numbers { length, value }
 import ./one_word
 import ./words { Tally }
 
@@ -77,6 +81,7 @@ pub inline fn remainder_alone(
   divide(:remainder, edit no_quotient, edit out, dividend, divisor, edit scratch)
 }
 
+// Sets the outputs that are wanted. Any other has no words.
 inline fn divide(
   wanted: Wanted,
   edit quotient: [u64],
@@ -96,59 +101,6 @@ inline fn divide(
     floats_were_right()
   }
 
-  var tally = Tally {}
-  (m, n) = (dividend.size, divisor.number.size)
-  edit quoted = scratch[..scratch_size(n)]
-
-  // Trimming would add half to the time of a call on a word or two.
-  if words.is_trimmed(dividend)
-      and words.is_trimmed(divisor.number)
-      and quotient.size <= max(m - n + 1, 0)
-      and remainder.size <= n {
-    divide_trimmed(
-      wanted,
-      edit quotient,
-      edit remainder,
-      dividend,
-      divisor,
-      edit quoted,
-      edit tally,
-    )
-  } else {
-    trim_and_divide(
-      wanted,
-      edit quotient,
-      edit remainder,
-      dividend,
-      divisor,
-      edit quoted,
-      edit tally,
-    )
-  }
-
-  tally
-}
-
-fn trim_and_divide(
-  wanted: Wanted,
-  edit quotient: [u64],
-  edit remainder: [u64],
-  dividend: [u64],
-  divisor: Divisor,
-  edit scratch: [u64],
-  edit tally: Tally,
-) {
-  proved require can_divide(wanted, quotient.size, remainder.size, dividend, divisor)
-  require scratch.size >= scratch_size(divisor.number.size)
-  claim if floats_were_right() and divisor.is_intact() {
-    are_answers(wanted, quotient, remainder, dividend, divisor.number)
-  }
-
-  claim if min(length(divisor.number), length(dividend) - length(divisor.number) + 1)
-      < fewest_in_floats {
-    floats_were_right()
-  }
-
   // Once the dividend is shorter than the divisor, trimming it further would save nothing.
   d = divisor.number
   n = words.trimmed_size(d)
@@ -156,6 +108,7 @@ fn trim_and_divide(
   (quotient_end, remainder_end) = (min(quotient.size, max(m - n + 1, 0)), min(remainder.size, n))
 
   // The scratch space is cut too, since more room could change the method.
+  var tally = Tally {}
   divide_trimmed(
     wanted,
     edit quotient[..quotient_end],
@@ -171,10 +124,12 @@ fn trim_and_divide(
     numbers.trimmed(dividend, m)
     numbers.division_fits(dividend[..m], d[..n])
   }
+
+  tally
 }
 
 // The same, for a divisor with no zeros at the top, and outputs with no words to spare.
-fn divide_trimmed(
+inline fn divide_trimmed(
   wanted: Wanted,
   edit quotient: [u64],
   edit remainder: [u64],
@@ -183,8 +138,7 @@ fn divide_trimmed(
   edit scratch: [u64],
   edit tally: Tally,
 ) {
-  require words.is_trimmed(divisor.number)
-  require divisor.is_well_formed()
+  require words.is_trimmed(divisor.number), divisor.is_well_formed()
   require are_outputs(wanted, quotient.size, remainder.size, dividend.size, divisor.number.size)
   require scratch.size >= scratch_size(divisor.number.size)
   claim if floats_were_right() and divisor.is_intact() {
@@ -195,60 +149,35 @@ fn divide_trimmed(
     floats_were_right()
   }
 
-  d = divisor.number
-  (m, n) = (dividend.size, d.size)
-  if m < n or (m == n and words.is_less(dividend, d)) {
-    if quotient.size == 1 { quotient[0] = 0 }
-    proof numbers.division_fits(dividend, d)
-
-    if wanted is :quotient { return }
-    remainder[..m].copy_from(dividend)
-    remainder[m..].fill(0)
-    proof {
-      numbers.split_at(remainder, m)
-      numbers.zeros(remainder[m..])
-    }
-  } else if n == 1 {
-    inverse = if divisor.inverses is some(known) { known.short[0] } else { one_word.invert(d[0]) }
-    rest = one_word.divide(edit quotient, dividend, d[0], inverse, edit tally)
-    if wanted is not :quotient { remainder[0] = rest }
-    proof numbers.short_values(remainder)
-  } else if not suits_blocks(m - n + 1, n, divisor.inverses is not none) {
-    head = if divisor.inverses is some(known) {
-      Head { shift: words.leading_bit(d[n - 1]), inverse: known.short }
-    } else {
-      longhand.head_of(d, edit tally)
-    }
-
-    if wanted is :quotient {
-      longhand.quotient_alone(edit quotient, dividend, d, head, edit scratch[..n], edit tally)
-    } else {
-      longhand.divide(edit quotient, edit remainder, dividend, d, head, edit tally)
-    }
-  } else if divisor.inverses is some(known) {
-    divide_in_blocks(
+  match method_for(dividend, divisor) {
+    :copying => copy_dividend(wanted, edit quotient, edit remainder, dividend, divisor.number)
+    :one_word => by_one_word(wanted, edit quotient, edit remainder, dividend, divisor, edit tally)
+    :longhand => by_longhand(
       wanted,
       edit quotient,
       edit remainder,
       dividend,
-      d,
-      known.reciprocal,
+      divisor,
       edit scratch,
       edit tally,
     )
+    :blocks =>
+      by_blocks(wanted, edit quotient, edit remainder, dividend, divisor, edit scratch, edit tally)
+  }
+}
+
+type Method = copying | one_word | longhand | blocks
+
+inline fn method_for(dividend: [u64], divisor: Divisor) -> Method {
+  (m, n) = (dividend.size, divisor.number.size)
+  if m < n or (m == n and words.is_less(dividend, divisor.number)) {
+    :copying
+  } else if n == 1 {
+    :one_word
+  } else if suits_blocks(m - n + 1, n, divisor.inverses is not none) {
+    :blocks
   } else {
-    rest = scratch.size - blocks.reciprocal_size(block_size(m - n + 1, n))
-    blocks.invert(edit scratch[rest..], d, edit scratch[..rest], edit tally)
-    divide_in_blocks(
-      wanted,
-      edit quotient,
-      edit remainder,
-      dividend,
-      d,
-      scratch[rest..],
-      edit scratch[..rest],
-      edit tally,
-    )
+    :longhand
   }
 }
 
@@ -261,6 +190,131 @@ inline fn suits_blocks(k: Size, n: Size, is_prepared: Bool) -> Bool {
   }
 }
 
+// A dividend that's less than the divisor is the remainder, and the quotient is zero.
+inline fn copy_dividend(
+  wanted: Wanted,
+  edit quotient: [u64],
+  edit remainder: [u64],
+  dividend: [u64],
+  divisor: [u64],
+) {
+  require words.is_trimmed(divisor), dividend.size <= divisor.size
+  require are_outputs(wanted, quotient.size, remainder.size, dividend.size, divisor.size)
+  claim if dividend.size < divisor.size or value(dividend) < value(divisor) {
+    are_answers(wanted, quotient, remainder, dividend, divisor)
+  }
+
+  if quotient.size == 1 { quotient[0] = 0 }
+  proof numbers.division_fits(dividend, divisor)
+
+  if wanted is :quotient { return }
+  remainder[..dividend.size].copy_from(dividend)
+  remainder[dividend.size..].fill(0)
+  proof {
+    numbers.split_at(remainder, dividend.size)
+    numbers.zeros(remainder[dividend.size..])
+  }
+}
+
+inline fn by_one_word(
+  wanted: Wanted,
+  edit quotient: [u64],
+  edit remainder: [u64],
+  dividend: [u64],
+  divisor: Divisor,
+  edit tally: Tally,
+) {
+  require divisor.number.size == 1, divisor.number[0] != 0, dividend.size > 0
+  require are_outputs(wanted, quotient.size, remainder.size, dividend.size, 1)
+  claim if divisor.is_intact() {
+    are_answers(wanted, quotient, remainder, dividend, divisor.number)
+  }
+
+  word = divisor.number[0]
+  inverse = if divisor.inverses is some(known) { known.short[0] } else { one_word.invert(word) }
+  rest = one_word.divide(edit quotient, dividend, word, inverse, edit tally)
+  if wanted is not :quotient { remainder[0] = rest }
+  prove divisor.number == [word], wanted is :quotient or remainder == [rest]
+}
+
+inline fn by_longhand(
+  wanted: Wanted,
+  edit quotient: [u64],
+  edit remainder: [u64],
+  dividend: [u64],
+  divisor: Divisor,
+  edit scratch: [u64],
+  edit tally: Tally,
+) {
+  require words.is_trimmed(divisor.number),
+    2 <= divisor.number.size <= min(dividend.size, scratch.size)
+  require are_outputs(wanted, quotient.size, remainder.size, dividend.size, divisor.number.size)
+  claim if divisor.is_intact() {
+    are_answers(wanted, quotient, remainder, dividend, divisor.number)
+  }
+
+  d = divisor.number
+  head = if divisor.inverses is some(known) {
+    longhand.head_with(known.short, d)
+  } else {
+    longhand.head_of(d, edit tally)
+  }
+
+  if wanted is :quotient {
+    longhand.quotient_alone(edit quotient, dividend, d, head, edit scratch[..d.size], edit tally)
+  } else {
+    longhand.divide(edit quotient, edit remainder, dividend, d, head, edit tally)
+  }
+}
+
+// A divisor that wasn't prepared gets just as much of a reciprocal as its blocks need, at the end
+// of the scratch space.
+inline fn by_blocks(
+  wanted: Wanted,
+  edit quotient: [u64],
+  edit remainder: [u64],
+  dividend: [u64],
+  divisor: Divisor,
+  edit scratch: [u64],
+  edit tally: Tally,
+) {
+  require words.is_trimmed(divisor.number), 2 <= divisor.number.size < dividend.size
+  require are_outputs(wanted, quotient.size, remainder.size, dividend.size, divisor.number.size)
+  require divisor.is_well_formed(), scratch.size >= scratch_size(divisor.number.size)
+  claim if floats_were_right() and divisor.is_intact() {
+    are_answers(wanted, quotient, remainder, dividend, divisor.number)
+  }
+
+  claim if divisor.number.size < fewest_in_floats { floats_were_right() }
+
+  d = divisor.number
+  if divisor.inverses is some(known) {
+    by_reciprocal(
+      wanted,
+      edit quotient,
+      edit remainder,
+      dividend,
+      d,
+      known.reciprocal,
+      edit scratch,
+      edit tally,
+    )
+  } else {
+    rest = scratch.size - blocks.reciprocal_size(block_size(dividend.size - d.size + 1, d.size))
+    blocks.invert(edit scratch[rest..], d, edit scratch[..rest], edit tally)
+    by_reciprocal(
+      wanted,
+      edit quotient,
+      edit remainder,
+      dividend,
+      d,
+      scratch[rest..],
+      edit scratch[..rest],
+      edit tally,
+    )
+  }
+}
+
 // Shorter blocks need less of the reciprocal, but more products with the whole divisor.
 inline fn block_size(k: Size, n: Size) -> Size {
   require k >= 2, n >= 1
@@ -270,7 +324,8 @@ inline fn block_size(k: Size, n: Size) -> Size {
   (k - 1).ceil_div(count)
 }
 
-inline fn divide_in_blocks(
+// Blocks keep a remainder as they go, so one that isn't wanted takes some of the scratch space.
+inline fn by_reciprocal(
   wanted: Wanted,
   edit quotient: [u64],
   edit remainder: [u64],
@@ -281,7 +336,7 @@ inline fn divide_in_blocks(
   edit tally: Tally,
 ) {
   require divisor.size >= 2, divisor[divisor.size - 1] != 0
-  require divisor.size < dividend.size, 3 <= inverse.size <= divisor.size + 2
+  require divisor.size < dividend.size, blocks.is_reciprocal_size(inverse.size, divisor.size)
   require are_outputs(wanted, quotient.size, remainder.size, dividend.size, divisor.size)
   require scratch.size >= blocks.scratch_size(divisor.size) + divisor.size
   claim if floats_were_right() and guesses.is_inverse(inverse, divisor) {

@@ -34,6 +34,13 @@ pub inline fn head_of(divisor: [u64], edit tally: Tally) -> Head {
   Head { shift, inverse: newton.two_words(top_three(divisor, 0), shift, edit tally) }
 }
 
+// The same, from an inverse that's already known.
+pub inline fn head_with(inverse: [u64; 2], divisor: [u64]) -> Head {
+  require words.is_trimmed(divisor)
+
+  Head { shift: words.leading_bit(divisor[divisor.size - 1]), inverse }
+}
+
 // Sets `remainder`, and as many of the quotient's words as `quotient` has.
 pub fn divide(
   edit quotient: [u64],
