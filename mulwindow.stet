@@ -20,7 +20,6 @@ import ./core/divisors { plain, unpack }
 import ./core/newton
 import ./core/numbers
 import ./core/products
-import ./core/quotients
 import ./core/routes
 import ./core/windows
 import ./core/words { Tally }

@@ -8,7 +8,7 @@
 import ./answers { Wanted, are_answers }
 import ./carries
 import ./direct { floats_were_right }
-import ./guesses { is_guess, is_inverse }
+import ./guesses { is_guess, is_near_reciprocal }
 import ./newton
 import ./numbers { base, is_congruent, value, weight }
 import ./routes
@@ -38,7 +38,7 @@ pub const fewest_in_floats = direct.fewest_rows - reciprocal_size(0)
 pub fn invert(edit out: [u64], divisor: [u64], edit scratch: [u64], edit tally: Tally) {
   require divisor.size > 0, divisor[divisor.size - 1] != 0
   require scratch.size >= newton.scratch_size(out.size)
-  claim if floats_were_right() { is_inverse(out, divisor) }
+  claim if floats_were_right() { is_near_reciprocal(out, divisor) }
   claim if out.size < direct.fewest_rows { floats_were_right() }
 
   _is_exact = newton.approximate(edit out, divisor, :windows, edit scratch, edit tally)
@@ -60,7 +60,7 @@ pub fn divide(
   require divisor.size < dividend.size, is_reciprocal_size(inverse.size, divisor.size)
   require answers.suits_quotient(wanted, quotient.size, dividend.size, divisor.size)
   require remainder.size == divisor.size, scratch.size >= scratch_size(divisor.size)
-  claim if floats_were_right() and is_inverse(inverse, divisor) {
+  claim if floats_were_right() and is_near_reciprocal(inverse, divisor) {
     are_answers(wanted, quotient, remainder, dividend, divisor)
   }
 
@@ -86,7 +86,7 @@ pub fn divide(
   rest = scratch.size - size - divisor.size
   for block in reverse 0..lower_blocks {
     invariant at == block * size, at <= dividend.size - divisor.size
-    invariant if floats_were_right() and is_inverse(inverse, divisor) {
+    invariant if floats_were_right() and is_near_reciprocal(inverse, divisor) {
       are_answers(
         if at > 0 { :both } else { wanted },
         quotient[min(at, quotient.size)..],
@@ -111,7 +111,7 @@ pub fn divide(
       edit scratch[..rest],
       edit tally,
     )
-    proof if floats_were_right() and is_inverse(inverse, divisor) {
+    proof if floats_were_right() and is_near_reciprocal(inverse, divisor) {
       prove scratch[rest..rest + size] == dividend[at..at + size], scratch[rest + size..] == left
       numbers.split_slice(scratch, rest, rest + size, scratch.size)
       brought_down(dividend[at..], size, value(scratch[rest..]), value(divisor))
@@ -134,7 +134,7 @@ proof fn brought_down(x: [u64], size: Int, part: Int, divisor: Int) {
 
   numbers.split_at(x, size)
   numbers.fits(x[..size])
-  numbers.is_quotient(part / divisor, weight(size), 0, part / divisor)
+  numbers.division_is_unique(part / divisor, weight(size), 0, part / divisor)
 }
 
 // A guess is too low by less than this many units of its guard word.
@@ -154,7 +154,7 @@ fn divide_part(
   require 2 <= divisor.size <= part.size, remainder.size == divisor.size
   require out.size < part.size - divisor.size + 2 <= inverse.size <= divisor.size + 2
   require scratch.size >= part_scratch_size(divisor.size), divisor[divisor.size - 1] != 0
-  claim if floats_were_right() and is_inverse(inverse, divisor) {
+  claim if floats_were_right() and is_near_reciprocal(inverse, divisor) {
     value(divisor) > 0
       and value(out) == value(part) / value(divisor) % weight(out.size)
       and (not needs_remainder or value(remainder) == value(part) % value(divisor))
@@ -174,7 +174,7 @@ fn divide_part(
 
   is_sure = scratch[rest] <= u64.max_value() - (guess_error - 1)
   spec guess = value(scratch[rest + 1..])
-  proof if floats_were_right() and is_inverse(inverse, divisor) {
+  proof if floats_were_right() and is_near_reciprocal(inverse, divisor) {
     high_half_is_guess(scratch[rest..], part, divisor, inverse)
   }
 
@@ -187,7 +187,7 @@ fn divide_part(
       edit scratch[..rest],
       edit tally,
     )
-    proof if floats_were_right() and is_inverse(inverse, divisor) {
+    proof if floats_were_right() and is_near_reciprocal(inverse, divisor) {
       guesses.low_words_suffice(remainder, guess, value(part), divisor, is_sure)
       numbers.division_fits(part, divisor)
     }
@@ -195,17 +195,17 @@ fn divide_part(
     if not needs_remainder { tally.widenings += 1 }
     if not is_sure and guesses.settle(edit remainder, divisor) {
       _carry = words.add_word(edit scratch[rest + 1..], 1)
-      proof if floats_were_right() and is_inverse(inverse, divisor) {
-        numbers.is_quotient(value(part), value(divisor), guess + 1, value(remainder))
+      proof if floats_were_right() and is_near_reciprocal(inverse, divisor) {
+        numbers.division_is_unique(value(part), value(divisor), guess + 1, value(remainder))
         prove _carry == 0
       }
     }
   }
 
   out.copy_from(scratch[rest + 1..rest + 1 + out.size])
-  proof if floats_were_right() and is_inverse(inverse, divisor) {
+  proof if floats_were_right() and is_near_reciprocal(inverse, divisor) {
     exact = scratch[rest + 1..]
-    numbers.is_quotient(
+    numbers.division_is_unique(
       value(part),
       value(divisor),
       value(exact),
@@ -225,7 +225,7 @@ proof fn high_half_is_guess(x: [u64], part: [u64], divisor: [u64], inverse: [u64
   spec (below, spare) = (divisor.size - 2, inverse.size - x.size)
 
   require 2 <= divisor.size <= part.size, x.size == part.size - below, spare >= 0
-  require is_inverse(inverse, divisor), is_high_half(x, part[below..], inverse[spare..])
+  require is_near_reciprocal(inverse, divisor), is_high_half(x, part[below..], inverse[spare..])
 
   claim value(divisor) > 0
   claim is_guess(value(x[1..]), value(part), value(divisor), x[0] + guess_error <= base())
@@ -233,7 +233,7 @@ proof fn high_half_is_guess(x: [u64], part: [u64], divisor: [u64], inverse: [u64
   (top, y, d) = (value(part[below..]), value(inverse[spare..]), value(divisor))
   numbers.split_at(part, below)
   numbers.fits(part[..below])
-  guesses.top_is_inverse(inverse, divisor, spare)
+  guesses.top_is_near_reciprocal(inverse, divisor, spare)
   numbers.weights_multiply(x.size, below)
   prove weight(divisor.size + x.size - 1) == base() * weight(x.size + below)
   guesses.estimate_is_near(

@@ -104,7 +104,7 @@ pub proof fn guards_decide(lower: u64, upper: u64, out: [u64], a: [u64], b: [u64
   numbers.congruent_above(value(out), guards + error, exact, count, out.size)
   carry = (guards + error) / weight(count)
   if start <= 2 or not is_near_overflow(upper, a, b) {
-    numbers.is_quotient(guards + error, weight(count), 0, guards + error)
+    numbers.division_is_unique(guards + error, weight(count), 0, guards + error)
     return
   }
 
@@ -262,7 +262,7 @@ pub proof fn copied_is_exact(out: [u64], product: [u64], a: [u64], b: [u64], sta
   numbers.split_at(out, count)
   numbers.zeros(out[count..])
   numbers.fits(out)
-  numbers.is_quotient(
+  numbers.division_is_unique(
     value(product),
     weight(start),
     value(product[start..]),
@@ -270,5 +270,5 @@ pub proof fn copied_is_exact(out: [u64], product: [u64], a: [u64], b: [u64], sta
   )
   numbers.split_slice(product, start, start + count, product.size)
   above = value(product[start + count..])
-  numbers.is_quotient(value(product[start..]), weight(out.size), above, value(out))
+  numbers.division_is_unique(value(product[start..]), weight(out.size), above, value(out))
 }

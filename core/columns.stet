@@ -320,7 +320,7 @@ pub proof fn words_from_columns(a: [u64], b: [u64], first: Int, count: Int) {
   split_columns(a, b, 0, first, count + more)
   split_columns(a, b, first, count, more)
   quotient = column_sum(a, b, first, count + more) + carry_into(a, b, first)
-  numbers.is_quotient(value(a) * value(b), weight(first), quotient, low % weight(first))
+  numbers.division_is_unique(value(a) * value(b), weight(first), quotient, low % weight(first))
 }
 
 pub proof fn zero_rows(a: [u64], b: [u64], first: Int, count: Int) {

@@ -50,7 +50,7 @@ pub inline fn try_band(
 }
 
 // What `try_band` costs for an m by n product, or none if it would return false.
-pub fn band_cost(m: Size, n: Size, first: Size, width: Size, limit: Size, room: Size) -> Cost? {
+pub fn try_band_cost(m: Size, n: Size, first: Size, width: Size, limit: Size, room: Size) -> Cost? {
   require n <= m <= first + width, first < n or n == 0
 
   if n < fewest_rows { return none }
@@ -97,7 +97,7 @@ pub inline fn try_window(
 }
 
 // What `try_window` costs, or none if it would return false.
-pub fn window_cost(
+pub fn try_window_cost(
   a_size: Size,
   b_size: Size,
   first: Size,

@@ -339,7 +339,7 @@ inline fn by_reciprocal(
   require divisor.size < dividend.size, blocks.is_reciprocal_size(inverse.size, divisor.size)
   require are_outputs(wanted, quotient.size, remainder.size, dividend.size, divisor.size)
   require scratch.size >= blocks.scratch_size(divisor.size) + divisor.size
-  claim if floats_were_right() and guesses.is_inverse(inverse, divisor) {
+  claim if floats_were_right() and guesses.is_near_reciprocal(inverse, divisor) {
     are_answers(wanted, quotient, remainder, dividend, divisor)
   }
 

@@ -33,11 +33,11 @@ pub inline fn Divisor.is_well_formed(self) -> Bool {
 pub spec fn Divisor.is_intact(self) -> Bool {
   some(inverses) = @inverses else return true
   @number.size > 0
-    and guesses.is_inverse(inverses.reciprocal, @number)
+    and guesses.is_near_reciprocal(inverses.reciprocal, @number)
     and if @number.size == 1 {
-      one_word.is_inverse(inverses.short[0], @number[0])
+      one_word.is_word_inverse(inverses.short[0], @number[0])
     } else {
-      longhand.is_inverse(inverses.short, @number)
+      longhand.is_head_inverse(inverses.short, @number)
     }
 }
 

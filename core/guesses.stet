@@ -6,13 +6,13 @@ import ./numbers { is_congruent, value, weight }
 import ./words
 
 // Whether `x` is the divisor's reciprocal, or one less.
-pub spec fn is_inverse(x: [u64], divisor: [u64]) -> Bool {
+pub spec fn is_near_reciprocal(x: [u64], divisor: [u64]) -> Bool {
   value(x) * value(divisor) < weight(divisor.size + x.size - 1) <= (value(x) + 2) * value(divisor)
 }
 
-pub proof fn top_is_inverse(x: [u64], divisor: [u64], from: Int) {
-  require 0 <= from < x.size, divisor.size > 0, is_inverse(x, divisor)
-  claim is_inverse(x[from..], divisor), value(divisor) > 0
+pub proof fn top_is_near_reciprocal(x: [u64], divisor: [u64], from: Int) {
+  require 0 <= from < x.size, divisor.size > 0, is_near_reciprocal(x, divisor)
+  claim is_near_reciprocal(x[from..], divisor), value(divisor) > 0
 
   numbers.split_at(x, from)
   numbers.fits(x[..from])

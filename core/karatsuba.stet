@@ -49,7 +49,7 @@ pub fn cost(a_size: Size, b_size: Size, room: Size) -> Cost {
   decreases a_size + b_size
 
   (m, n) = (max(a_size, b_size), min(a_size, b_size))
-  if direct.band_cost(m, n, 0, m + n, digits_limit, room) is some(in_one) { return in_one }
+  if direct.try_band_cost(m, n, 0, m + n, digits_limit, room) is some(in_one) { return in_one }
   if n < threshold { return F64(m) * F64(n) }
 
   h = (m + 1) / 2

@@ -16,14 +16,15 @@ import ./words { Tally, bits_through, mul_add }
 pub data Head { shift: Int, inverse: [u64; 2] } where 0 <= shift < 64
 
 // Whether `y` is Newton's estimate of two words, for every divisor that starts with the same three.
-pub spec fn is_inverse(y: [u64; 2], divisor: [u64]) -> Bool {
+pub spec fn is_head_inverse(y: [u64; 2], divisor: [u64]) -> Bool {
   divisor.size >= 2
     and divisor[divisor.size - 1] != 0
     and newton.is_two_words(y, top_value(divisor, 0), words.leading_bit(divisor[divisor.size - 1]))
 }
 
 pub spec fn is_head(head: Head, divisor: [u64]) -> Bool {
-  is_inverse(head.inverse, divisor) and head.shift == words.leading_bit(divisor[divisor.size - 1])
+  is_head_inverse(head.inverse, divisor)
+    and head.shift == words.leading_bit(divisor[divisor.size - 1])
 }
 
 pub inline fn head_of(divisor: [u64], edit tally: Tally) -> Head {
@@ -270,7 +271,7 @@ inline fn estimate(top: [u64; 3], head: Head) -> (u64, u64) {
     numbers.short_values(top[1..])
     numbers.short_values(head.inverse)
     if top[2] < unit {
-      numbers.is_quotient(value(top), unit, low + base() * high, top[0] % unit)
+      numbers.division_is_unique(value(top), unit, low + base() * high, top[0] % unit)
     }
   }
 

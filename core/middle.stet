@@ -79,7 +79,7 @@ pub fn cost(rows: Size, width: Size, room: Size) -> Cost {
   decreases rows + width
 
   if min(rows, width) < threshold { return F64(rows) * F64(width) }
-  if direct.band_cost(rows + width - 1, rows, rows - 1, width + 2, digits_limit, room)
+  if direct.try_band_cost(rows + width - 1, rows, rows - 1, width + 2, digits_limit, room)
       is some(in_one) {
     // `square_off` sums two columns at each edge.
     return in_one + F64(4 * rows - 3)

@@ -12,8 +12,8 @@ import ./direct { floats_were_right }
 import ./estimates { is_estimate }
 import ./karatsuba
 import ./numbers { base, value, weight }
-import ./quotients { is_answer, is_fraction, is_shifted, leads_at }
-import ./reciprocals { is_reciprocal, is_residual, is_step }
+import ./newton_answers { is_answer, is_fraction, is_shifted, leads_at }
+import ./newton_steps { is_reciprocal, is_residual, is_step }
 import ./unrolled
 import ./windows
 import ./words { Tally, leading_bit }
@@ -55,7 +55,7 @@ fn settle(edit out: [u64], divisor: [u64], edit scratch: [u64], edit tally: Tall
   _ = words.add_word(edit out, 1)
   var sign = [u64(0)]
   windows.exact(edit sign, divisor, out, divisor.size - 1, edit scratch, edit tally)
-  proof quotients.sign_decides(sign, out, divisor)
+  proof newton_answers.sign_decides(sign, out, divisor)
   if not words.has_top_bit(sign[0]) {
     _ = words.subtract_word(edit out, 1)
     prove value(out) == value(old out) by { numbers.fits(out) }
@@ -88,7 +88,7 @@ pub inline fn approximate(
     approximate_any(edit out, divisor, shift, products, edit scratch, edit tally)
   }
 
-  proof quotients.cannot_grow(out, divisor)
+  proof newton_answers.cannot_grow(out, divisor)
 
   is_sure or words.is_all_ones(out)
 }
@@ -118,7 +118,7 @@ proof fn two_words_suit_top(y: [u64], fraction: [u64], top: [u64], shift: Int) {
 
   (bit, d) = (1 << shift, weight(2) + value(fraction))
   numbers.first_weights()
-  numbers.is_quotient(top[2], bit, 1, top[2] - bit)
+  numbers.division_is_unique(top[2], bit, 1, top[2] - bit)
   prove d * bit <= value(top) < (d + 1) * bit
   mul_monotonic(value(y) * (d + 1), 1 << 256, bit)
   mul_monotonic(1 << 256, (value(y) + 41) * d, bit)
@@ -157,7 +157,7 @@ fn approximate_any(
 
   y = scratch[y_at + 2..]
   is_sure = take_answer(edit out, y, shift)
-  proof quotients.answered(out, y, scratch[rest..y_at], divisor, 1 << shift, error_bound(size))
+  proof newton_answers.answered(out, y, scratch[rest..y_at], divisor, 1 << shift, error_bound(size))
   is_sure
 }
 
@@ -200,7 +200,7 @@ inline fn take_fraction(edit fraction: [u64], divisor: [u64], shift: Int) {
 
   if fraction.size < divisor.size {
     shift_down(edit fraction, divisor[divisor.size - fraction.size - 1..], shift)
-    proof quotients.top_is_fraction(
+    proof newton_answers.top_is_fraction(
       fraction,
       divisor[divisor.size - fraction.size - 1..],
       divisor,
@@ -211,8 +211,8 @@ inline fn take_fraction(edit fraction: [u64], divisor: [u64], shift: Int) {
     for i in 0..lowest { fraction[i] = 0 }
     fraction[lowest] = bits_from(0, divisor[0], shift)
     shift_down(edit fraction[lowest + 1..], divisor, shift)
-    proof quotients.shifted_over(fraction[lowest..], 0, divisor, 1 << shift)
-    proof quotients.padded_is_fraction(fraction, divisor, 1 << shift)
+    proof newton_answers.shifted_over(fraction[lowest..], 0, divisor, 1 << shift)
+    proof newton_answers.padded_is_fraction(fraction, divisor, 1 << shift)
   }
 }
 
@@ -343,7 +343,7 @@ fn refine(
     numbers.without_lowest(with_margin)
     numbers.one_more_word(with_margin, width - 1)
     numbers.one_more_word(sum, width - 1)
-    reciprocals.flipped_is_residual(
+    newton_steps.flipped_is_residual(
       residual,
       sum,
       value(middle),
@@ -367,7 +367,7 @@ fn refine(
   _overflow = words.add_word(edit y[width..], scratch[rest + width - 1])
   proof {
     (error, next_error) = (worst_error(known), worst_error(fraction.size))
-    reciprocals.refined(
+    newton_steps.refined(
       y[2..],
       _overflow,
       old_estimate,
@@ -451,13 +451,13 @@ fn approximate_unrolled<size>(edit out: [u64], divisor: [u64], shift: Int) -> Bo
   below = if divisor.size > size { divisor[divisor.size - size - 1] } else { 0 }
   fraction[0] = bits_from(below, top[0], shift)
   shift_down(edit fraction[1..], top, shift)
-  proof quotients.shifted_over(fraction, below, top, 1 << shift)
-  proof quotients.top_is_fraction(fraction, [below] + top, divisor, 1 << shift)
+  proof newton_answers.shifted_over(fraction, below, top, 1 << shift)
+  proof newton_answers.top_is_fraction(fraction, [below] + top, divisor, 1 << shift)
   estimate_unrolled<size>(edit y, fraction)
   is_sure = take_answer(edit out, y, shift)
   proof {
-    reciprocals.is_within_more(y, fraction, worst_error(size), error_bound(size))
-    quotients.answered(out, y, fraction, divisor, 1 << shift, error_bound(size))
+    newton_steps.is_within_more(y, fraction, worst_error(size), error_bound(size))
+    newton_answers.answered(out, y, fraction, divisor, 1 << shift, error_bound(size))
   }
 
   is_sure
@@ -511,7 +511,7 @@ fn estimate_unrolled<size>(edit y: [u64], fraction: [u64]) {
     top = (u64(1) << 63) | (fraction[0] >> 1)
     quotient = (u64.max_value() >> 1).div_wide(u64.max_value(), top).0
     y[0] = quotient - 3
-    proof reciprocals.first_estimate(y, fraction, top, quotient)
+    proof newton_steps.first_estimate(y, fraction, top, quotient)
   } else if size == 2 or size == 4 {
     refine_unrolled<size / 2, size / 2>(edit y, fraction)
   } else {
@@ -555,7 +555,7 @@ fn refine_unrolled<known, gained>(edit y: [u64], fraction: [u64]) {
     estimates.sum_is_estimate(gained + 2, old_estimate, residual, known - 1)
     estimates.same_words(sum, value(correction), gained + 2, old_estimate, residual, known - 1)
     (error, next_error) = (worst_error(known), worst_error(known + gained))
-    reciprocals.refined(
+    newton_steps.refined(
       y, _overflow, old_estimate, fraction, residual, correction, error, next_error,
     )
   }
@@ -581,5 +581,5 @@ proof fn summed_residual(residual: [u64], start: [u64], sum: [u64], y: [u64], fr
   numbers.split_slice(start, 0, 2, gained + 1)
   numbers.zeros(start[2..gained + 1])
   estimates.sum_is_estimate(gained + 2, fraction, y, known - 1)
-  reciprocals.flipped_is_residual(residual, sum, x, y, fraction, worst_error(known))
+  newton_steps.flipped_is_residual(residual, sum, x, y, fraction, worst_error(known))
 }

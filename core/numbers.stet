@@ -150,10 +150,11 @@ pub proof fn congruent_above(x: Int, rest: Int, y: Int, start: Int, size: Int) {
   weights_multiply(start, size)
   times = (x * weight(start) + rest - y) / weight(start + size)
   quotient = x + rest / weight(start) - weight(size) * times
-  is_quotient(y, weight(start), quotient, rest % weight(start))
+  division_is_unique(y, weight(start), quotient, rest % weight(start))
 }
 
-pub proof fn is_quotient(x: Int, divisor: Int, quotient: Int, rest: Int) {
+// Only one quotient leaves a remainder that's less than the divisor.
+pub proof fn division_is_unique(x: Int, divisor: Int, quotient: Int, rest: Int) {
   require x == quotient * divisor + rest, 0 <= rest < divisor, x >= 0
   claim x / divisor == quotient, x % divisor == rest
 }

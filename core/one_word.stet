@@ -8,7 +8,7 @@ import ./numbers { base, is_held, value }
 import ./words { Tally, bits_through, leading_bit }
 
 // Whether B + x is (B^2 - 1) / divisor, once the divisor is shifted up until its top bit is set.
-pub spec fn is_inverse(x: u64, divisor: u64) -> Bool {
+pub spec fn is_word_inverse(x: u64, divisor: u64) -> Bool {
   divisor != 0 and inverts(x, bits_through(0, divisor, leading_bit(divisor)))
 }
 
@@ -18,7 +18,7 @@ spec fn inverts(x: u64, shifted: u64) -> Bool {
 
 pub inline fn invert(divisor: u64) -> u64 {
   require divisor != 0
-  claim is_inverse(result, divisor)
+  claim is_word_inverse(result, divisor)
 
   shifted = bits_through(0, divisor, leading_bit(divisor))
   (~shifted).div_wide(u64.max_value(), shifted).0
@@ -33,7 +33,7 @@ pub fn divide(
   edit tally: Tally,
 ) -> u64 {
   require divisor != 0, dividend.size > 0, quotient.size <= dividend.size
-  claim if is_inverse(inverse, divisor) {
+  claim if is_word_inverse(inverse, divisor) {
     are_answers(:both, quotient, [result], dividend, [divisor])
   }
 
@@ -74,7 +74,7 @@ pub fn divide(
     prove unit * (1 << (63 - shift)) == base()
     prove rest * unit == base() * left
     prove rest == left * (1 << (63 - shift))
-    numbers.is_quotient(value(dividend), divisor, total, left)
+    numbers.division_is_unique(value(dividend), divisor, total, left)
     numbers.short_values([divisor])
     numbers.short_values([rest >> (63 - shift)])
   }

@@ -96,7 +96,7 @@ fn plan(shape: Shape, room: Size) -> Plan {
   }
 
   // A band with a large corner suits a square so well that only one larger transform competes.
-  loose = direct.band_cost(m, n, first, width, 0, room)
+  loose = direct.try_band_cost(m, n, first, width, 0, room)
   is_half = shape.has_large_corner() and not shape.is_narrow()
   side = if is_half { direct.square_within(n, room) } else { 0 }
   if side < m < 2 * side and room >= scratch_for_part(width, m - side) {
@@ -107,8 +107,9 @@ fn plan(shape: Shape, room: Size) -> Plan {
   // A wide band is faster in tiles than by Karatsuba's methods, even if it counts a little more.
   tile = direct.tile_side(m + n, room)
   has_tiles = n < tiles_limit * tile
-  needs_cut =
-    has_tiles and width > tile and direct.band_cost(m, n, first, width, digits_limit, room) is none
+  needs_cut = has_tiles
+    and width > tile
+    and direct.try_band_cost(m, n, first, width, digits_limit, room) is none
   var best = Plan {
     cut: :uncut,
     cost: if needs_cut { F64.infinity() } else { uncut_cost(shape, room) },
@@ -157,7 +158,7 @@ fn uncut_cost(shape: Shape, room: Size) -> Cost {
   decreases (shape.m + shape.n, 1)
 
   Shape { m, n, first, width } = shape
-  if direct.band_cost(m, n, first, width, digits_limit, room) is some(in_one) { return in_one }
+  if direct.try_band_cost(m, n, first, width, digits_limit, room) is some(in_one) { return in_one }
   if shape.is_small() { return direct.cost_of_terms(m, n, first, width) }
   if shape.is_narrow() { return middle.cost(n, width, room - (2 * width + n + 1)) }
 

@@ -92,7 +92,7 @@ pub fn plan(call: Call, a_size: Size, b_size: Size, start: Size, count: Size) ->
   // A method takes any transform that fits, even a half-empty one. So a band is sometimes cheaper
   // with less room, and is tried with both amounts.
   (least, quoted) = (windows.scratch_size(m, n, count), scratch_size(m, n, count))
-  var best = Plan { route: :band(least), cost: band_cost(call, m, n, start, count, least) }
+  var best = Plan { route: :band(least), cost: call_cost(call, m, n, start, count, least) }
 
   // Planning takes time too, so it stops if no product could be a tenth cheaper. For each of their
   // words, the cheapest take 48.75 multiplications in digits, at 130 by 130, and 63 by transforms.
@@ -102,11 +102,12 @@ pub fn plan(call: Call, a_size: Size, b_size: Size, start: Size, count: Size) ->
   // Nor is any much cheaper than one snug transform, which the commonest long calls are.
   guard_count = min(start, windows.guard_size)
   if not is_in_digits
-      and direct.window_cost(m, n, start - guard_count, guard_count, count, least) == best.cost {
+      and direct.try_window_cost(m, n, start - guard_count, guard_count, count, least)
+        == best.cost {
     return best
   }
 
-  roomy_cost = band_cost(call, m, n, start, count, quoted)
+  roomy_cost = call_cost(call, m, n, start, count, quoted)
   if roomy_cost < best.cost { best = Plan { route: :band(quoted), cost: roomy_cost } }
   if not has_product(m, n, start, quoted) { return best }
 
@@ -121,7 +122,7 @@ pub fn plan(call: Call, a_size: Size, b_size: Size, start: Size, count: Size) ->
   }
 }
 
-inline fn band_cost(call: Call, m: Size, n: Size, start: Size, count: Size, room: Size) -> Cost {
+inline fn call_cost(call: Call, m: Size, n: Size, start: Size, count: Size, room: Size) -> Cost {
   require m + n <= 1 << 56, room >= windows.scratch_size(m, n, count)
 
   match call {

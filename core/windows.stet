@@ -67,7 +67,7 @@ pub inline fn low(edit out: [u64], a: [u64], b: [u64], edit scratch: [u64], edit
 pub fn low_cost(m: Size, n: Size, count: Size, room: Size) -> Cost {
   require m + n <= 1 << 56, room >= scratch_size(m, n, count)
 
-  direct.window_cost(m, n, 0, 0, count, room) else plans.band_cost(m, n, 0, count, room)
+  direct.try_window_cost(m, n, 0, 0, count, room) else plans.band_cost(m, n, 0, count, room)
 }
 
 // Sets `out` to the words of a * b from `start` on, or to one less, modulo B^out.size. Returns true
@@ -114,7 +114,7 @@ pub fn estimate_cost(m: Size, n: Size, start: Size, count: Size, room: Size) -> 
 
   first = max(start - guard_size, 0)
   if start >= guard_size
-      and direct.window_cost(m, n, first, guard_size, count, room) is some(cost) {
+      and direct.try_window_cost(m, n, first, guard_size, count, room) is some(cost) {
     return cost
   }
 

@@ -3,12 +3,12 @@
 
 import ./carries { is_exact, words_from }
 import ./numbers { base, value, weight }
-import ./reciprocals { is_reciprocal }
+import ./newton_steps { is_reciprocal }
 
 // The reciprocal of `count` words is this, less one, over the divisor.
 pub spec fn dividend(divisor: [u64], count: Int) -> Int { weight(divisor.size + count - 1) }
 
-pub spec fn is_quotient(x: Int, divisor: [u64], count: Int) -> Bool {
+pub spec fn is_true_reciprocal(x: Int, divisor: [u64], count: Int) -> Bool {
   x * value(divisor) < dividend(divisor, count) <= (x + 1) * value(divisor)
 }
 
@@ -21,7 +21,7 @@ pub spec fn is_borderline(x: Int, divisor: [u64], count: Int) -> Bool {
 // What an approximate reciprocal is, if it's sure and if it isn't.
 pub spec fn is_answer(out: [u64], divisor: [u64], is_sure: Bool) -> Bool {
   if is_sure {
-    is_quotient(value(out), divisor, out.size)
+    is_true_reciprocal(value(out), divisor, out.size)
   } else {
     is_borderline(value(out) + 1, divisor, out.size)
   }
@@ -71,7 +71,7 @@ pub proof fn top_is_fraction(fraction: [u64], top: [u64], divisor: [u64], bit: I
   claim is_fraction(fraction, divisor, bit)
 
   (d, unit) = (weight(fraction.size) + value(fraction), weight(divisor.size - 1))
-  numbers.is_quotient(top[fraction.size], bit, 1, top[fraction.size] - bit)
+  numbers.division_is_unique(top[fraction.size], bit, 1, top[fraction.size] - bit)
   mul_monotonic(d * bit, value(top), unit)
   mul_monotonic(value(top) + 1, (d + 1) * bit, unit)
   if spare >= 0 {
@@ -166,7 +166,7 @@ pub proof fn sign_decides(sign: [u64], x: [u64], divisor: [u64]) {
   require sign.size == 1, x.size > 0, divisor.size > 0
   claim if is_borderline(value(x), divisor, x.size)
       and is_exact(sign, divisor, x, divisor.size - 1) {
-    is_quotient(value(x) - Int(2 * sign[0] < base()), divisor, x.size)
+    is_true_reciprocal(value(x) - Int(2 * sign[0] < base()), divisor, x.size)
   }
 
   if not is_borderline(value(x), divisor, x.size)

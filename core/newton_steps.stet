@@ -1,5 +1,5 @@
-// Why each of Newton's steps keeps to its bound, and why the last one gives the quotient. None of
-// this is compiled. It uses newton.stet's terms D, F, Y and E.
+// Why each of Newton's steps keeps to its bound, in newton.stet's terms D, F, Y and E. None of this
+// is compiled.
 
 import ./estimates { is_estimate }
 import ./numbers { base, is_congruent, value, weight }
