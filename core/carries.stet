@@ -17,7 +17,7 @@ pub spec fn is_exact(out: [u64], a: [u64], b: [u64], start: Int) -> Bool {
 }
 
 // What the product really has in the two words from `at` on.
-pub spec fn true_guards(a: [u64], b: [u64], at: Int) -> Int {
+spec fn true_guards(a: [u64], b: [u64], at: Int) -> Int {
   opaque
 
   claim 0 <= result < base() * base()
@@ -47,7 +47,7 @@ pub spec fn lacks_only_carry(out: [u64], a: [u64], b: [u64], start: Int) -> Bool
 }
 
 // Whether the carries from the columns below could overflow guard words that have this upper one.
-pub spec fn is_near_overflow(upper_guard: u64, a: [u64], b: [u64]) -> Bool {
+spec fn is_near_overflow(upper_guard: u64, a: [u64], b: [u64]) -> Bool {
   upper_guard >= base() - min(a.size, b.size)
 }
 

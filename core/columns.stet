@@ -3,7 +3,7 @@
 import ./numbers { base, value, weight }
 
 // A number has zeros on both sides of its words.
-pub spec fn word(x: [u64], at: Int) -> Int {
+spec fn word(x: [u64], at: Int) -> Int {
   if 0 <= at < x.size { x[at] } else { 0 }
 }
 
@@ -32,7 +32,7 @@ pub spec fn column_sum(a: [u64], b: [u64], first: Int, count: Int) -> Int {
 // The words below a position, which may be past either end.
 pub spec fn below(x: [u64], end: Int) -> [u64] { x[..max(0, min(end, x.size))] }
 
-pub proof fn part_splits(x: [u64], from: Int, count: Int, more: Int) {
+proof fn part_splits(x: [u64], from: Int, count: Int, more: Int) {
   require count >= 0, more >= 0
   claim part(x, from, count + more)
     == part(x, from, count) + weight(count) * part(x, from + count, more)
@@ -41,7 +41,7 @@ pub proof fn part_splits(x: [u64], from: Int, count: Int, more: Int) {
   if count > 0 { part_splits(x, from + 1, count - 1, more) }
 }
 
-pub proof fn part_outside(x: [u64], from: Int, count: Int) {
+proof fn part_outside(x: [u64], from: Int, count: Int) {
   require count <= 0 or from + count <= 0 or from >= x.size
   claim part(x, from, count) == 0
   decreases count

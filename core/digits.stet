@@ -16,7 +16,7 @@ const vector_words = 6
 
 // Each operand has to fill a vector. With the most rows, a column's sum still fits in 63 bits, as
 // `Strip.sum` makes its callers prove.
-pub const shortest = 8
+const shortest = 8
 pub const most_rows = 16_383
 
 // Rounding to the nearest leaves a product's high and low parts within these.

@@ -9,7 +9,7 @@ import ./numbers { base, is_congruent, value, weight }
 
 // How far `x` is below the `size` words of `product` from `first` on, counting the words beneath
 // those, and wrapping around at the top. A negative `first` shifts the product up.
-pub spec fn shortfall(x: Int, size: Int, product: Int, first: Int) -> Int {
+spec fn shortfall(x: Int, size: Int, product: Int, first: Int) -> Int {
   opaque
 
   claim result >= 0
@@ -21,7 +21,7 @@ pub spec fn shortfall(x: Int, size: Int, product: Int, first: Int) -> Int {
 }
 
 // The most that the terms below column `first` can add up to, for operands of these sizes.
-pub spec fn allowance(a_size: Int, b_size: Int, first: Int) -> Int {
+spec fn allowance(a_size: Int, b_size: Int, first: Int) -> Int {
   opaque
 
   claim result >= 0
@@ -68,7 +68,7 @@ proof fn terms_below_are_allowed(a: [u64], b: [u64], first: Int) {
 }
 
 // The columns below a band carry less than B times the shorter operand's size into it.
-pub proof fn allowance_is_small(a_size: Int, b_size: Int, first: Int) {
+proof fn allowance_is_small(a_size: Int, b_size: Int, first: Int) {
   require a_size >= 0, b_size >= 0
   claim allowance(a_size, b_size, first) <= min(a_size, b_size) * (base() - 1) * (weight(first) - 1)
   claim if first <= 0 { allowance(a_size, b_size, first) == 0 }
@@ -247,7 +247,7 @@ pub proof fn join_b(x: Int, y: Int, size: Int, a: [u64], b: [u64], at: Int, firs
 }
 
 // An estimate of just the product's words in a band, put in its place, is one of the whole band.
-pub proof fn placed(words: [u64], size: Int, a: [u64], b: [u64], first: Int) {
+proof fn placed(words: [u64], size: Int, a: [u64], b: [u64], first: Int) {
   spec start = max(first, 0)
 
   require size >= 0, words.size == min(first + size, a.size + b.size) - start

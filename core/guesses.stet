@@ -72,7 +72,7 @@ pub proof fn guard_decides(
 }
 
 // What a close call left, given as many of its words as the divisor has.
-pub spec fn unwrapped(left: [u64], divisor: [u64]) -> Int {
+spec fn unwrapped(left: [u64], divisor: [u64]) -> Int {
   if 2 * value(left) > value(divisor) { value(left) } else { value(left) + weight(left.size) }
 }
 

@@ -22,7 +22,7 @@ pub spec fn is_head_inverse(y: [u64; 2], divisor: [u64]) -> Bool {
     and newton.is_two_words(y, top_value(divisor, 0), words.leading_bit(divisor[divisor.size - 1]))
 }
 
-pub spec fn is_head(head: Head, divisor: [u64]) -> Bool {
+spec fn is_head(head: Head, divisor: [u64]) -> Bool {
   is_head_inverse(head.inverse, divisor)
     and head.shift == words.leading_bit(divisor[divisor.size - 1])
 }

@@ -20,7 +20,7 @@ pub const threshold = 32
 const digits_limit = 320
 
 // The scratch space that `multiply` needs.
-pub fn scratch_size(rows: Size, width: Size) -> Int {
+fn scratch_size(rows: Size, width: Size) -> Int {
   if min(rows, width) < threshold { return 0 }
 
   // One row beyond a square of even side is too thin to split, so it needs nothing more.
@@ -28,7 +28,7 @@ pub fn scratch_size(rows: Size, width: Size) -> Int {
   min(width, 2 * rows) * 9 / 4 + if is_tall { width + 2 } else { 0 }
 }
 
-pub spec fn middle_product(a: [u64], b: [u64]) -> Int {
+spec fn middle_product(a: [u64], b: [u64]) -> Int {
   column_sum(a, b, b.size - 1, a.size - b.size + 1)
 }
 

@@ -6,15 +6,15 @@ import ./numbers { base, value, weight }
 import ./newton_steps { is_reciprocal }
 
 // The reciprocal of `count` words is this, less one, over the divisor.
-pub spec fn dividend(divisor: [u64], count: Int) -> Int { weight(divisor.size + count - 1) }
+spec fn dividend(divisor: [u64], count: Int) -> Int { weight(divisor.size + count - 1) }
 
-pub spec fn is_true_reciprocal(x: Int, divisor: [u64], count: Int) -> Bool {
+spec fn is_true_reciprocal(x: Int, divisor: [u64], count: Int) -> Bool {
   x * value(divisor) < dividend(divisor, count) <= (x + 1) * value(divisor)
 }
 
 // Whether the dividend over the divisor is within a half of `x`, so that the reciprocal is `x` or
 // one less.
-pub spec fn is_borderline(x: Int, divisor: [u64], count: Int) -> Bool {
+spec fn is_borderline(x: Int, divisor: [u64], count: Int) -> Bool {
   -value(divisor) < 2 * (x * value(divisor) - dividend(divisor, count)) < value(divisor)
 }
 

@@ -202,7 +202,7 @@ pub proof fn division_fits(dividend: [u64], divisor: [u64]) {
 
 // A quotient fits in `size` words just if the dividend's words above those are less than the
 // divisor.
-pub proof fn fits_if_less(dividend: [u64], divisor: Int, size: Int) {
+proof fn fits_if_less(dividend: [u64], divisor: Int, size: Int) {
   require 0 <= size <= dividend.size, divisor > 0
   claim (value(dividend) / divisor < weight(size)) == (value(dividend[size..]) < divisor)
 
@@ -211,7 +211,7 @@ pub proof fn fits_if_less(dividend: [u64], divisor: Int, size: Int) {
 }
 
 // The same bound as `division_fits`, for operands with zeros at the top.
-pub proof fn trimmed_division_fits(dividend: [u64], divisor: [u64], size: Int) {
+proof fn trimmed_division_fits(dividend: [u64], divisor: [u64], size: Int) {
   require length(divisor) > 0, size >= 0
   claim value(divisor) > 0
   claim if size > length(dividend) - length(divisor) {

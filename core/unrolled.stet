@@ -29,7 +29,7 @@ pub inline fn add_columns<m, n, first, width>(edit total: [u64; width], a: [u64]
 }
 
 // Whether a row that ends below word `end` carries no further than that word, or than the top.
-pub spec fn has_room(total: [u64], end: Int) -> Bool {
+spec fn has_room(total: [u64], end: Int) -> Bool {
   end + 1 >= total.size or value(total) < weight(end)
 }
 

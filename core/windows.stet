@@ -34,7 +34,7 @@ pub fn scratch_size(a_size: Size, b_size: Size, count: Size) -> Int {
 fn widest_step(short: Size) -> Size { max(short, growth) }
 
 // Whether the carries that a band leaves out could overflow its guard words.
-pub fn could_carry(upper_guard: u64, terms_per_column: Size) -> Bool {
+fn could_carry(upper_guard: u64, terms_per_column: Size) -> Bool {
   claim result or every lower_guard: u64 {
     upper_guard * base() + lower_guard + terms_per_column * (base() - 1) < base() * base()
   }
@@ -72,7 +72,7 @@ pub fn low_cost(m: Size, n: Size, count: Size, room: Size) -> Cost {
 
 // Sets `out` to the words of a * b from `start` on, or to one less, modulo B^out.size. Returns true
 // if it's sure that they're exact.
-pub inline fn estimate(
+inline fn estimate(
   edit out: [u64],
   a: [u64],
   b: [u64],

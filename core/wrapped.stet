@@ -21,10 +21,10 @@ import ./lanes {
 import ./words
 
 // Each operand has to fill a vector beneath its top word.
-pub const shortest = 9
+const shortest = 9
 
 // A side is a power of two.
-pub const least_side = 16
+const least_side = 16
 pub const most_side = 4 * fourier.most_rows
 pub type Side = Int where least_side <= it <= most_side
 
