@@ -230,4 +230,4 @@ The condition is that the two methods in floats, `digits.estimate` and `wrapped.
 - **That an approximation is seldom unsure,** that `approximate_window` and `approximate_reciprocal` skip the work of settling a close call, and that which answer an approximation gives doesn't depend on what the buffers held.
 - **The savings.** test/savings.sh checks the table of shares above. test/costs.sh checks all five calls on 10,000 random windows: that none takes over 1.1 times the multiplications of `full`, that `full` keeps as close to a window of every word, and that the operands' order doesn't matter. It checks the first two on the planned costs of eight million more, with shorter operands of up to two million words, and other tests check that a call costs what was planned. No test checks the times.
 
-core/ has one module for each method. The proofs' terms and lemmas are in numbers, columns, estimates, carries, reciprocals, quotients and omissions, which aren't compiled.
+[core/README.md](core/README.md) says what each module does, and in what order to read them.

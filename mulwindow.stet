@@ -13,15 +13,15 @@ pub module
 // This makes the prover show that every index is in range, and so that the quotes are enough.
 must only panic explicitly
 
-import ./core/carries
-import ./core/direct { floats_were_right }
-import ./core/division
-import ./core/divisors { plain, unpack }
+import ./core/divide/division
+import ./core/divide/divisors { plain, unpack }
+import ./core/floats/direct { floats_were_right }
+import ./core/lemmas/carries
+import ./core/lemmas/numbers
+import ./core/multiply/products
+import ./core/multiply/routes
+import ./core/multiply/windows
 import ./core/newton
-import ./core/numbers
-import ./core/products
-import ./core/routes
-import ./core/windows
 import ./core/words { Tally }
 
 // What a call cost.

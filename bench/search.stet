@@ -3,8 +3,8 @@
 // that a call costs what was planned. test/costs.sh runs it.
 
 import random { Rng }
-import /core/products
-import /core/routes { Call }
+import /core/multiply/products
+import /core/multiply/routes { Call }
 
 const most_full_products = 1.1
 

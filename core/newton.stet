@@ -6,16 +6,16 @@
 // all ones and its low words are too small to matter, so it's a middle product. Of Y E, only the
 // high words matter.
 
-import ./band
-import ./columns { column_sum }
-import ./direct { floats_were_right }
-import ./estimates { is_estimate }
-import ./karatsuba
-import ./numbers { base, value, weight }
-import ./newton_answers { is_answer, is_fraction, is_shifted, leads_at }
-import ./newton_steps { is_reciprocal, is_residual, is_step }
-import ./unrolled
-import ./windows
+import ./floats/direct { floats_were_right }
+import ./lemmas/columns { column_sum }
+import ./lemmas/estimates { is_estimate }
+import ./lemmas/newton_answers { is_answer, is_fraction, is_shifted, leads_at }
+import ./lemmas/newton_steps { is_reciprocal, is_residual, is_step }
+import ./lemmas/numbers { base, value, weight }
+import ./multiply/band
+import ./multiply/karatsuba
+import ./multiply/unrolled
+import ./multiply/windows
 import ./words { Tally, leading_bit }
 
 // How a step multiplies. Full products are only there to measure what the windows save.

@@ -2,7 +2,7 @@
 // 64-bit words with the lowest first, and B is 2^64.
 
 import u128 { U128 }
-import ./numbers { base, length, value, weight }
+import ./lemmas/numbers { base, length, value, weight }
 
 // Counts work where it's done.
 pub data Tally { multiplications: i128 = 0, widenings: Int = 0 }

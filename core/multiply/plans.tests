@@ -1,6 +1,6 @@
 import random
 import /tests/model { junk, operand }
-import ./words { Tally }
+import ../words { Tally }
 
 test "a band's cost is known beforehand, however it's cut" {
   var rng = random.new(41)

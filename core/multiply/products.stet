@@ -1,14 +1,14 @@
 // Whole products, by Karatsuba's method or as a band of every column, whichever is cheaper. A band
 // can be cut into tiles, which suit unequal operands and sizes just beyond a transform's.
 
+import ../floats/direct { floats_were_right }
+import ../lemmas/estimates
+import ../lemmas/numbers { value }
+import ../words { Cost, Tally }
 import ./band
-import ./direct { floats_were_right }
-import ./estimates
 import ./karatsuba
-import ./numbers { value }
 import ./plans
 import ./windows
-import ./words { Cost, Tally }
 
 // Sets `out` to a * b.
 pub inline fn multiply(

@@ -2,8 +2,8 @@
 // high, and has guard bits beneath it. Unless those are about to overflow, it's sure to be right.
 // Otherwise it's a close call, and what it leaves is near to the divisor, on one side or the other.
 
-import ./numbers { is_congruent, value, weight }
-import ./words
+import ../lemmas/numbers { is_congruent, value, weight }
+import ../words
 
 // Whether `x` is the divisor's reciprocal, or one less.
 pub spec fn is_near_reciprocal(x: [u64], divisor: [u64]) -> Bool {

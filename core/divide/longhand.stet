@@ -3,13 +3,13 @@
 // Neither operand is shifted or copied, so it needs no space but the remainder's. Each step brings
 // down a word of the dividend, and moves the remainder up a word as it subtracts from it.
 
+import ../lemmas/numbers { base, is_held, value, weight }
+import ../lemmas/omissions { has_rows }
+import ../newton
+import ../words { Tally, bits_through, mul_add }
 import ./answers { are_answers }
 import ./guesses
-import ./newton
-import ./numbers { base, is_held, value, weight }
-import ./omissions { has_rows }
 import ./rows
-import ./words { Tally, bits_through, mul_add }
 
 // What a guess needs to know of the divisor. Its leading one is bit `shift` of its top word, and
 // `inverse` is the start of its reciprocal.

@@ -13,12 +13,12 @@
 // `rounding_error` adds those up, and `is_precise` is proved to keep the bound below 1/2. That the
 // code rounds no more than this is measured, in fourier.tests and wrapped.tests.
 
-import ./estimates { is_close }
+import ../lemmas/estimates { is_close }
+import ../words
 import ./fourier { row_size }
 import ./lanes {
   Lanes, are_within, in_radix, load_padded, move_up, shift_signed, signed_value, two_52,
 }
-import ./words
 
 // Each operand has to fill a vector beneath its top word.
 const shortest = 9

@@ -1,8 +1,8 @@
 // Subtracts a row of long division, which is the divisor times one word.
 
 import u128
-import ./numbers { base, is_congruent, value, weight }
-import ./words { add_with_carry, subtract_with_borrow }
+import ../lemmas/numbers { base, is_congruent, value, weight }
+import ../words { add_with_carry, subtract_with_borrow }
 
 // Puts `next` beneath `remainder`, subtracts word * divisor, and keeps all but the top word.
 pub inline fn subtract(edit remainder: [u64], next: u64, divisor: [u64], word: u64) {

@@ -6,9 +6,9 @@
 // ragged edges where it's cut off.
 
 import u128 { U128 }
-import ./columns { below, column_sum, part }
-import ./numbers { base, value, weight }
-import ./words { Tally, accumulate, mul_add }
+import ../lemmas/columns { below, column_sum, part }
+import ../lemmas/numbers { base, value, weight }
+import ../words { Tally, accumulate, mul_add }
 
 // Sets `out` to a * b, for a `b` that's too short to split.
 pub fn multiply(edit out: [u64], a: [u64], b: [u64], edit tally: Tally) {

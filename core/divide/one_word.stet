@@ -3,9 +3,9 @@
 // division does.
 
 import u128 { U128 }
+import ../lemmas/numbers { base, is_held, value }
+import ../words { Tally, bits_through, leading_bit }
 import ./answers { are_answers }
-import ./numbers { base, is_held, value }
-import ./words { Tally, bits_through, leading_bit }
 
 // Whether B + x is (B^2 - 1) / divisor, once the divisor is shifted up until its top bit is set.
 pub spec fn is_word_inverse(x: u64, divisor: u64) -> Bool {

@@ -6,13 +6,13 @@
 //   2 words      the inverse for dividing a word at a time
 //   n + 2 words  the reciprocal, for dividing in blocks
 
+import ../floats/direct { floats_were_right }
+import ../newton
+import ../words { Tally }
 import ./blocks
-import ./direct { floats_were_right }
 import ./guesses
 import ./longhand
-import ./newton
 import ./one_word
-import ./words { Tally }
 
 // A divisor's words, and its inverses if it was prepared. Such a one has no zeros at the top.
 pub data Divisor { number: [u64], inverses: Inverses? }

@@ -1,10 +1,10 @@
 // Full products, by Karatsuba's method.
 
-import ./direct { floats_were_right }
-import ./estimates
-import ./numbers { is_congruent, value, weight }
+import ../floats/direct { floats_were_right }
+import ../lemmas/estimates
+import ../lemmas/numbers { is_congruent, value, weight }
+import ../words { Cost, Tally }
 import ./schoolbook
-import ./words { Cost, Tally }
 
 // An operand that's shorter than this is multiplied faster by the schoolbook method.
 pub const threshold = 24

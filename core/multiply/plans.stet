@@ -3,11 +3,11 @@
 // Each cost here follows the steps of the function in `band` that its comment names, on sizes
 // instead of words. A wrong one could make a call slower, but couldn't change its answer.
 
+import ../floats/direct
+import ../words { Cost }
 import ./band { scratch_for_part }
-import ./direct
 import ./karatsuba
 import ./middle
-import ./words { Cost }
 
 // Below this, half of a schoolbook product is faster than Mulders' splitting.
 pub const mulders_threshold = 64

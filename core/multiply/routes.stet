@@ -5,13 +5,13 @@
 // A long window's quote is twice what its band needs. That leaves room for the product, beside the
 // scratch space that the product needs, unless the window is too small a part for that to pay.
 
-import ./carries { is_exact, words_from }
-import ./direct { floats_were_right }
+import ../floats/direct { floats_were_right }
+import ../lemmas/carries { is_exact, words_from }
+import ../lemmas/numbers { value, weight }
+import ../words { Cost, Tally }
 import ./karatsuba
-import ./numbers { value, weight }
 import ./products
 import ./windows
-import ./words { Cost, Tally }
 
 // Only a long window is planned. Any other has too few terms to cost more than the product does.
 pub inline fn is_long(m: Size, n: Size, count: Size) -> Bool {

@@ -8,15 +8,15 @@
 //
 // `plans` works out what each function here costs, so a change to one's steps belongs there too.
 
-import ./columns
-import ./direct { floats_were_right }
-import ./estimates { is_estimate }
+import ../floats/direct { floats_were_right }
+import ../lemmas/columns
+import ../lemmas/estimates { is_estimate }
+import ../lemmas/numbers { value }
+import ../words { Tally }
 import ./karatsuba
 import ./middle
-import ./numbers { value }
 import ./plans { Corner, Shape, digits_limit, mulders_threshold }
 import ./schoolbook
-import ./words { Tally }
 
 // The scratch space that `estimate` needs for `width` words, if the shorter operand has `short`.
 pub fn scratch_size(short: Size, width: Int) -> Int {

@@ -5,15 +5,15 @@
 // The low words of that guess times the divisor give the new remainder. A reciprocal of s + 2 words
 // makes blocks of s words, and a first one of up to s + 1.
 
+import ../floats/direct { floats_were_right }
+import ../lemmas/carries
+import ../lemmas/numbers { base, is_congruent, value, weight }
+import ../multiply/routes
+import ../multiply/windows
+import ../newton
+import ../words { Tally }
 import ./answers { Wanted, are_answers }
-import ./carries
-import ./direct { floats_were_right }
 import ./guesses { is_guess, is_near_reciprocal }
-import ./newton
-import ./numbers { base, is_congruent, value, weight }
-import ./routes
-import ./windows
-import ./words { Tally }
 
 // The scratch space that `divide` needs for a divisor of `n` words, which includes a part.
 pub inline fn scratch_size(n: Size) -> Int { part_scratch_size(n) + 2 * n }

@@ -2,9 +2,9 @@
 // Those have no loops, and keep most of their sums in registers.
 
 import u128
-import ./columns { below, column_sum }
-import ./numbers { base, is_congruent, value, weight }
-import ./words { Tally, add_with_carry }
+import ../lemmas/columns { below, column_sum }
+import ../lemmas/numbers { base, is_congruent, value, weight }
+import ../words { Tally, add_with_carry }
 
 // Longer operands are multiplied faster in digits.
 pub const longest_half = 16

@@ -1,6 +1,6 @@
 // Which answers a division is asked for, and what it means to give them.
 
-import ./numbers { is_held, value }
+import ../lemmas/numbers { is_held, value }
 
 pub type Wanted = both | quotient | remainder
 

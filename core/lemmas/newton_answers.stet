@@ -2,8 +2,8 @@
 // of this is compiled.
 
 import ./carries { is_exact, words_from }
-import ./numbers { base, value, weight }
 import ./newton_steps { is_reciprocal }
+import ./numbers { base, value, weight }
 
 // The reciprocal of `count` words is this, less one, over the divisor.
 spec fn dividend(divisor: [u64], count: Int) -> Int { weight(divisor.size + count - 1) }

@@ -4,15 +4,15 @@
 // needn't test what's wanted or prepared. With one shared copy, a word by a word takes 2 or 3 ns
 // longer.
 
+import ../floats/direct { floats_were_right }
+import ../lemmas/numbers { length, value }
+import ../words { Tally }
 import ./answers { Wanted, are_answers }
 import ./blocks { fewest_in_floats }
-import ./direct { floats_were_right }
 import ./divisors { Divisor }
 import ./guesses
 import ./longhand
-import ./numbers { length, value }
 import ./one_word
-import ./words { Tally }
 
 // The scratch space for a divisor of `n` words. It includes a reciprocal and a remainder.
 pub inline fn scratch_size(n: Size) -> Int {

@@ -6,12 +6,12 @@
 // rows and n columns it costs as much as an n by n product, though `a` has 2 n - 1 words.
 
 import u128 { U128 }
-import ./columns { adds_up, column_sum }
-import ./direct { floats_were_right }
-import ./estimates { is_estimate }
-import ./numbers { base, is_congruent, signed_value, value, weight }
+import ../floats/direct { floats_were_right }
+import ../lemmas/columns { adds_up, column_sum }
+import ../lemmas/estimates { is_estimate }
+import ../lemmas/numbers { base, is_congruent, signed_value, value, weight }
+import ../words { Cost, Tally, accumulate, add_with_carry, subtract_with_borrow }
 import ./schoolbook
-import ./words { Cost, Tally, accumulate, add_with_carry, subtract_with_borrow }
 
 // A parallelogram with a side shorter than this is summed faster by the schoolbook method.
 pub const threshold = 32

@@ -3,12 +3,12 @@
 // They need more scratch space than the methods that split do, so each is only tried. If it doesn't
 // suit the band or the space, the caller splits the band, and tries again on the parts.
 
-import ./columns { column_sum }
+import ../lemmas/columns { column_sum }
+import ../lemmas/estimates { is_close, is_estimate }
+import ../lemmas/numbers { is_congruent, value, weight }
+import ../multiply/schoolbook
+import ../words { Cost, Tally }
 import ./digits
-import ./estimates { is_close, is_estimate }
-import ./numbers { is_congruent, value, weight }
-import ./schoolbook
-import ./words { Cost, Tally }
 import ./wrapped
 
 // A band with fewer rows or columns than these is summed faster in words.

@@ -5,16 +5,18 @@
 // with two *guard words* beneath it. What's missing can only get past them, as a single carry, if
 // the upper one is within t of overflowing.
 
+import ../floats/direct { floats_were_right }
+import ../lemmas/carries {
+  has_carried, is_close_call, is_exact, is_guarded, lacks_only_carry, words_from,
+}
+import ../lemmas/columns { column_sum }
+import ../lemmas/estimates
+import ../lemmas/numbers { base, value, weight }
+import ../words { Cost, Tally }
 import ./band
-import ./carries { has_carried, is_close_call, is_exact, is_guarded, lacks_only_carry, words_from }
-import ./columns { column_sum }
-import ./direct { floats_were_right }
-import ./estimates
-import ./numbers { base, value, weight }
 import ./plans
 import ./schoolbook
 import ./unrolled
-import ./words { Cost, Tally }
 
 pub const guard_size = 2
 

@@ -5,7 +5,7 @@
 // of two digits' product, if it's added to a float so large that the low part is rounded away. A
 // second one gives exactly what was rounded away. Floats are kept in scratch space as their bits.
 
-import ./estimates { is_close }
+import ../lemmas/estimates { is_close }
 import ./lanes { Lanes, are_within, in_radix, move_up, shift_signed, signed_value, two_52 }
 
 const digit_bits = 48
