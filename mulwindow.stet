@@ -20,7 +20,6 @@ import ./core/lemmas/carries
 import ./core/lemmas/numbers
 import ./core/multiply/products
 import ./core/multiply/routes
-import ./core/multiply/windows
 import ./core/newton
 import ./core/words { Tally }
 
@@ -69,13 +68,7 @@ pub fn low(edit out: [u64], a: [u64], b: [u64], edit scratch: [u64]) -> Work {
   claim is_untouched_from(scratch_size(a.size, b.size, out.size), old scratch, scratch)
 
   var tally = Tally {}
-  quoted = scratch_size(a.size, b.size, out.size)
-  if routes.is_long(a.size, b.size, out.size) {
-    _ = routes.compute(:low, edit out, a, b, 0, edit scratch[..quoted], edit tally)
-  } else {
-    windows.low(edit out, a, b, edit scratch[..quoted], edit tally)
-  }
-
+  _ = routes.compute(:low, edit out, a, b, 0, edit scratch, edit tally)
   work_of(tally)
 }
 
@@ -90,13 +83,7 @@ pub fn window(edit out: [u64], a: [u64], b: [u64], start: Size, edit scratch: [u
   claim is_untouched_from(scratch_size(a.size, b.size, out.size), old scratch, scratch)
 
   var tally = Tally {}
-  quoted = scratch_size(a.size, b.size, out.size)
-  if routes.is_long(a.size, b.size, out.size) {
-    _ = routes.compute(:exact, edit out, a, b, start, edit scratch[..quoted], edit tally)
-  } else {
-    windows.exact(edit out, a, b, start, edit scratch[..quoted], edit tally)
-  }
-
+  _ = routes.compute(:exact, edit out, a, b, start, edit scratch, edit tally)
   work_of(tally)
 }
 
@@ -139,13 +126,7 @@ pub fn approximate_window(
   claim is_untouched_from(scratch_size(a.size, b.size, out.size), old scratch, scratch)
 
   var tally = Tally {}
-  quoted = scratch_size(a.size, b.size, out.size)
-  is_exact = if routes.is_long(a.size, b.size, out.size) {
-    routes.compute(:approximate, edit out, a, b, start, edit scratch[..quoted], edit tally)
-  } else {
-    windows.approximate(edit out, a, b, start, edit scratch[..quoted], edit tally)
-  }
-
+  is_exact = routes.compute(:approximate, edit out, a, b, start, edit scratch, edit tally)
   Approximation { max_error: Int(not is_exact), work: work_of(tally) }
 }
 

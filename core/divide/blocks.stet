@@ -9,7 +9,6 @@ import ../floats/direct { floats_were_right }
 import ../lemmas/carries
 import ../lemmas/numbers { base, is_congruent, value, weight }
 import ../multiply/routes
-import ../multiply/windows
 import ../newton
 import ../words { Tally }
 import ./answers { Wanted, are_answers }
@@ -259,12 +258,7 @@ inline fn high_half(edit out: [u64], a: [u64], b: [u64], edit scratch: [u64], ed
   claim if out.size < direct.fewest_rows { floats_were_right() }
 
   proof carries.top_words_fit(a, b, out.size)
-  quoted = routes.scratch_size(a.size, b.size, out.size)
-  _is_exact = if routes.is_long(a.size, b.size, out.size) {
-    routes.compute(:approximate, edit out, a, b, out.size, edit scratch[..quoted], edit tally)
-  } else {
-    windows.approximate(edit out, a, b, out.size, edit scratch[..quoted], edit tally)
-  }
+  _is_exact = routes.compute(:approximate, edit out, a, b, out.size, edit scratch, edit tally)
 }
 
 // Sets `out` to the lowest words of part - guess * divisor.
@@ -285,13 +279,7 @@ inline fn subtract_multiple(
   claim if out.size < direct.fewest_rows { floats_were_right() }
 
   factor = guess[..min(guess.size, out.size)]
-  quoted = routes.scratch_size(divisor.size, factor.size, out.size)
-  if routes.is_long(divisor.size, factor.size, out.size) {
-    _ = routes.compute(:low, edit out, divisor, factor, 0, edit scratch[..quoted], edit tally)
-  } else {
-    windows.low(edit out, divisor, factor, edit scratch[..quoted], edit tally)
-  }
-
+  _ = routes.compute(:low, edit out, divisor, factor, 0, edit scratch, edit tally)
   _borrow = words.subtract_from(edit out, part[..out.size])
   proof if floats_were_right() {
     numbers.first_weights()

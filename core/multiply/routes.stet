@@ -14,7 +14,7 @@ import ./products
 import ./windows
 
 // Only a long window is planned. Any other has too few terms to cost more than the product does.
-pub inline fn is_long(m: Size, n: Size, count: Size) -> Bool {
+inline fn is_long(m: Size, n: Size, count: Size) -> Bool {
   count >= direct.shortest_transformed and min(m, n) >= direct.shortest_transformed
 }
 
@@ -27,9 +27,45 @@ pub inline fn scratch_size(m: Size, n: Size, count: Size) -> Int {
 // A function in `windows`.
 pub type Call = low | exact | approximate
 
-// Does what that function does, for a long window, and returns true if it's sure that `out` is
-// exact. The calls share this so that it isn't inlined, which would slow those on a few words.
-pub fn compute(
+// Does what that function does, by the cheaper route, and returns true if it's sure that `out` is
+// exact. It uses just the quoted scratch space.
+pub inline fn compute(
+  call: Call,
+  edit out: [u64],
+  a: [u64],
+  b: [u64],
+  start: Size,
+  edit scratch: [u64],
+  edit tally: Tally,
+) -> Bool {
+  spec quote = scratch_size(a.size, b.size, out.size)
+
+  require scratch.size >= scratch_size(a.size, b.size, out.size), call is not :low or start == 0
+
+  claim result or call is :approximate
+  claim if floats_were_right() { is_within(Int(not result), out, a, b, start) }
+  claim if min(a.size, b.size) < direct.fewest_rows { floats_were_right() }
+  claim if call is :approximate and start + out.size >= a.size + b.size {
+    tally.widenings == old tally.widenings
+  }
+
+  claim scratch[quote..] == (old scratch)[quote..]
+
+  quoted = scratch_size(a.size, b.size, out.size)
+  if is_long(a.size, b.size, out.size) {
+    compute_long(call, edit out, a, b, start, edit scratch[..quoted], edit tally)
+  } else {
+    take_from_band(call, edit out, a, b, start, edit scratch[..quoted], edit tally)
+  }
+}
+
+// Whether `out` is the words of a * b from `start` on, or at most `error` less.
+spec fn is_within(error: Int, out: [u64], a: [u64], b: [u64], start: Int) -> Bool {
+  0 <= words_from(a, b, start) % weight(out.size) - value(out) <= error
+}
+
+// This isn't inline, since a copy of it in each caller would slow the calls on a few words.
+fn compute_long(
   call: Call,
   edit out: [u64],
   a: [u64],
@@ -41,10 +77,7 @@ pub fn compute(
   require is_long(a.size, b.size, out.size), scratch.size == scratch_size(a.size, b.size, out.size)
   require call is not :low or start == 0
   claim result or call is :approximate
-  claim if floats_were_right() {
-    0 <= words_from(a, b, start) % weight(out.size) - value(out) <= Int(not result)
-  }
-
+  claim if floats_were_right() { is_within(Int(not result), out, a, b, start) }
   claim if call is :approximate and start + out.size >= a.size + b.size {
     tally.widenings == old tally.widenings
   }
@@ -54,11 +87,24 @@ pub fn compute(
     return true
   }
 
+  take_from_band(call, edit out, a, b, start, edit scratch[..room], edit tally)
+}
+
+inline fn take_from_band(
+  call: Call,
+  edit out: [u64],
+  a: [u64],
+  b: [u64],
+  start: Size,
+  edit scratch: [u64],
+  edit tally: Tally,
+) -> Bool {
+  require scratch.size >= windows.scratch_size(a.size, b.size, out.size)
+
   match call {
-    :low => windows.low(edit out, a, b, edit scratch[..room], edit tally)
-    :exact => windows.exact(edit out, a, b, start, edit scratch[..room], edit tally)
-    :approximate =>
-      return windows.approximate(edit out, a, b, start, edit scratch[..room], edit tally)
+    :low => windows.low(edit out, a, b, edit scratch, edit tally)
+    :exact => windows.exact(edit out, a, b, start, edit scratch, edit tally)
+    :approximate => return windows.approximate(edit out, a, b, start, edit scratch, edit tally)
   }
 
   true
