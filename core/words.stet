@@ -1,5 +1,5 @@
-// Addition and subtraction of long numbers. Here, as in the whole package, a number is a slice of
-// 64-bit words with the lowest first, and B is 2^64.
+// Adds and subtracts long numbers, and multiplies them by a word. Here, as in the whole package, a
+// number is a slice of 64-bit words with the lowest first, and B is 2^64.
 
 import u128 { U128 }
 import ./lemmas/numbers { base, length, value, weight }
@@ -190,6 +190,28 @@ pub fn set_sum(edit out: [u64], x: [u64], y: [u64]) -> u64 {
   }
 
   carry
+}
+
+// Sets `out` to the low words of word * x + addend, and returns the top one.
+pub inline fn set_product(edit out: [u64], x: [u64], word: u64, addend: u64) -> u64 {
+  require out.size == x.size
+  claim value(out) + weight(out.size) * result == word * value(x) + addend
+
+  var high = addend, carry: u64 = 0
+  for c in 0..out.size {
+    invariant carry <= 1, high + carry < base()
+    invariant value(out[..c]) + weight(c) * (high + carry) == word * value(x[..c]) + addend
+
+    term = u128.mul_wide(word, x[c])
+    (out[c], carry) = add_with_carry(term.low, high, carry)
+    high = term.high
+    proof {
+      numbers.one_more_word(out, c)
+      numbers.one_more_word(x, c)
+    }
+  }
+
+  add_with_carry(high, 0, carry).0
 }
 
 // Whether x < y, where y is no longer than x.

@@ -1,8 +1,7 @@
 // Subtracts a row of long division, which is the divisor times one word.
 
-import u128
 import ../lemmas/numbers { base, is_congruent, value, weight }
-import ../words { add_with_carry, subtract_with_borrow }
+import ../words { subtract_with_borrow }
 
 // Puts `next` beneath `remainder`, subtracts word * divisor, and keeps all but the top word.
 pub inline fn subtract(edit remainder: [u64], next: u64, divisor: [u64], word: u64) {
@@ -51,7 +50,7 @@ inline fn subtract_strip<count>(edit remainder: [u64], edit row: Row, divisor: [
 
   (from, to) = (row.done, row.done + count)
   var product = [u64(0); count]
-  high = set_product(edit product, divisor[from..to], word, row.owed)
+  high = words.set_product(edit product, divisor[from..to], word, row.owed)
   (next, borrow) = move_up(edit remainder[from..to], row.next, product)
   proof {
     numbers.fits(divisor[from..to])
@@ -73,28 +72,6 @@ inline fn subtract_strip<count>(edit remainder: [u64], edit row: Row, divisor: [
   }
 
   row = Row { done: to, next, owed: high + borrow }
-}
-
-// Sets `out` to the low words of word * x + addend, and returns the top one.
-inline fn set_product(edit out: [u64], x: [u64], word: u64, addend: u64) -> u64 {
-  require out.size == x.size
-  claim value(out) + weight(out.size) * result == word * value(x) + addend
-
-  var high = addend, carry: u64 = 0
-  for c in 0..out.size {
-    invariant carry <= 1, high + carry < base()
-    invariant value(out[..c]) + weight(c) * (high + carry) == word * value(x[..c]) + addend
-
-    term = u128.mul_wide(word, x[c])
-    (out[c], carry) = add_with_carry(term.low, high, carry)
-    high = term.high
-    proof {
-      numbers.one_more_word(out, c)
-      numbers.one_more_word(x, c)
-    }
-  }
-
-  add_with_carry(high, 0, carry).0
 }
 
 // Moves `x` up a word, with `lowest` beneath it, and subtracts `y`. Returns the word that's moved

@@ -1,10 +1,9 @@
 // The schoolbook method for the commonest windows of short operands, with a copy for each size.
 // Those have no loops, and keep most of their sums in registers.
 
-import u128
 import ../lemmas/columns { below, column_sum }
 import ../lemmas/numbers { base, is_congruent, value, weight }
-import ../words { Tally, add_with_carry }
+import ../words { Tally }
 
 // Longer operands are multiplied faster in digits.
 pub const longest_half = 16
@@ -82,7 +81,7 @@ inline fn add_terms(edit total: [u64], edit row: [u64], a: [u64], y: u64, from: 
   start = max(-from, 0)
   end = min(a.size - from, total.size)
   top = min(end + 1, total.size)
-  high = set_row(edit row[start..end], a[from + start..from + end], y)
+  high = words.set_product(edit row[start..end], a[from + start..from + end], y, 0)
   if end < total.size { row[end] = high }
   _carry = words.add_as_long(edit total[start..top], row[start..top])
   proof {
@@ -100,29 +99,6 @@ inline fn add_terms(edit total: [u64], edit row: [u64], a: [u64], y: u64, from: 
       prove dropped == 0
     }
   }
-}
-
-// Sets `row` to the low words of y * a, and returns the top one.
-inline fn set_row(edit row: [u64], a: [u64], y: u64) -> u64 {
-  require row.size == a.size
-  claim value(row) + weight(row.size) * result == y * value(a)
-
-  var high: u64 = 0, carry: u64 = 0
-
-  for c in 0..row.size {
-    invariant carry <= 1, high < u64.max_value()
-    invariant value(row[..c]) + weight(c) * (high + carry) == y * value(a[..c])
-
-    term = u128.mul_wide(y, a[c])
-    (row[c], carry) = add_with_carry(term.low, high, carry)
-    high = term.high
-    proof {
-      numbers.one_more_word(row, c)
-      numbers.one_more_word(a, c)
-    }
-  }
-
-  add_with_carry(high, 0, carry).0
 }
 
 // Whether `out` is the top of the sum of the columns from two below `start` on. If any columns are
