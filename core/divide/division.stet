@@ -181,13 +181,27 @@ inline fn method_for(dividend: [u64], divisor: Divisor) -> Method {
   }
 }
 
+// The sizes below are about where the two methods' times cross, and `bench/division.stet --all` has
+// shapes on each side of them. They also decide the multiplications that a call reports.
+
+// A block is no longer than the divisor, so one with fewer words than this makes blocks too short
+// to pay for their two products.
+const short_divisor = 4
+
+// A quotient with fewer words than this is faster a word at a time, unless it's as long as a
+// prepared divisor, and so fills a block.
+const short_quotient = 12
+
+// A divisor that wasn't prepared has to pay for its reciprocal too. That takes a quotient or a
+// divisor of this many words.
+const long_quotient = 32
+const long_divisor = 24
+
 // Whether blocks are faster than single words, for a quotient of `k` words and a divisor of `n`.
 inline fn suits_blocks(k: Size, n: Size, is_prepared: Bool) -> Bool {
-  if is_prepared {
-    k >= min(n, 12) and n >= 4
-  } else {
-    (k >= 32 and n >= 4) or (k >= 12 and n >= 24)
-  }
+  if n < short_divisor { return false }
+  if is_prepared { return k >= min(n, short_quotient) }
+  k >= long_quotient or (k >= short_quotient and n >= long_divisor)
 }
 
 // A dividend that's less than the divisor is the remainder, and the quotient is zero.

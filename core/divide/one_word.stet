@@ -25,7 +25,12 @@ pub inline fn invert(divisor: u64) -> u64 {
 }
 
 // Sets as many of the quotient's words as `quotient` has, and returns the remainder.
-pub fn divide(
+//
+// It's inline so that the remainder alone, whose `quotient` is known to be empty, gets its own
+// loop. That neither corrects the quotient's words nor stores them, and saves a tenth of the time
+// on ten words. To see that it still does, run `stet asm one_word.divide bench/division.stet -v`.
+// The remainder's copies of the loop have no instruction from the line that sets `quotient[i]`.
+pub inline fn divide(
   edit quotient: [u64],
   dividend: [u64],
   divisor: u64,
@@ -58,9 +63,7 @@ pub fn divide(
 
     next = bits_through(if i > 0 { dividend[i - 1] } else { 0 }, dividend[i], shift)
     (word, rest) = step(rest, next, shifted, inverse)
-
-    // The first test gives the remainder alone a faster loop of its own.
-    if not quotient.is_empty() and i < quotient.size { quotient[i] = word }
+    if i < quotient.size { quotient[i] = word }
 
     // The dividend so far and the quotient so far each gain a lowest word.
     proof numbers.held_with_lowest(quotient, i, total, word)

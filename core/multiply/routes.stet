@@ -127,6 +127,21 @@ inline fn has_product(m: Size, n: Size, start: Size, room: Int) -> Bool {
 
 pub data Plan { route: Route, cost: Cost }
 
+// A window mustn't cost over 1.1 times the whole product. `plan` spends that tenth in two ways, but
+// never both on one window, so each of these figures only has to keep within it by itself.
+//
+// First, planning takes time too, so it takes a band at once if that's within the limit of even the
+// cheapest product. For each of their words, the cheapest take 48.75 multiplications in digits, at
+// 130 by 130, and 63 by transforms, at 256 by 256. These are a little under 1.1 times those.
+const cheap_in_digits = 53.0
+const cheap_by_transforms = 68.0
+
+// Second, the product has more words to gather and carry, so a band may cost this many times as
+// much and still be taken. A short product has to save more, since Karatsuba's additions may take a
+// good part of its time.
+const tolerance_if_short = 1.0625
+const tolerance_if_long = 1.01
+
 // The route to `count` words of a product from `start` on, and what it costs.
 pub fn plan(call: Call, a_size: Size, b_size: Size, start: Size, count: Size) -> Plan {
   require is_long(a_size, b_size, count), a_size + b_size <= 1 << 56
@@ -140,12 +155,12 @@ pub fn plan(call: Call, a_size: Size, b_size: Size, start: Size, count: Size) ->
   (least, quoted) = (windows.scratch_size(m, n, count), scratch_size(m, n, count))
   var best = Plan { route: :band(least), cost: call_cost(call, m, n, start, count, least) }
 
-  // Planning takes time too, so it stops if no product could be a tenth cheaper. For each of their
-  // words, the cheapest take 48.75 multiplications in digits, at 130 by 130, and 63 by transforms.
   is_in_digits = n <= direct.most_shortcut_rows
-  if best.cost <= F64(m + n) * if is_in_digits { 53.0 } else { 68.0 } { return best }
+  if best.cost <= F64(m + n) * if is_in_digits { cheap_in_digits } else { cheap_by_transforms } {
+    return best
+  }
 
-  // Nor is any much cheaper than one snug transform, which the commonest long calls are.
+  // No product is much cheaper than one snug transform, which the commonest long calls are.
   guard_count = min(start, windows.guard_size)
   if not is_in_digits
       and direct.try_window_cost(m, n, start - guard_count, guard_count, count, least)
@@ -157,9 +172,8 @@ pub fn plan(call: Call, a_size: Size, b_size: Size, start: Size, count: Size) ->
   if roomy_cost < best.cost { best = Plan { route: :band(quoted), cost: roomy_cost } }
   if not has_product(m, n, start, quoted) { return best }
 
-  // The product has more words to gather and carry, so it has to save something. A short one has to
-  // save more, since Karatsuba's additions may take a good part of its time.
-  tolerance = if n <= 2 * direct.most_shortcut_rows { 1.0625 } else { 1.01 }
+  is_short = n <= 2 * direct.most_shortcut_rows
+  tolerance = if is_short { tolerance_if_short } else { tolerance_if_long }
   product_cost = products.plan(m, n, quoted - m - n).cost
   if best.cost > tolerance * product_cost {
     Plan { route: :product, cost: product_cost }

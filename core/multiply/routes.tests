@@ -18,6 +18,15 @@ test "a long window costs what was planned" {
   }
 }
 
+test "each of planning's shortcuts keeps within 1.1 times the cheapest product" {
+  for (n, per_word, cheap) in [(130, 48.75, cheap_in_digits), (256, 63.0, cheap_by_transforms)] {
+    expect products.plan(n, n, scratch_size(n, n, 2 * n)).cost == per_word * F64(2 * n)
+    expect cheap <= 1.1 * per_word
+  }
+
+  expect tolerance_if_short <= 1.1 and tolerance_if_long <= 1.1
+}
+
 test "words that are taken from the product are exact, with zeros past its end" {
   var rng = random.new(43)
   pattern = each(Pattern.all)
