@@ -153,7 +153,7 @@ From 120 words on, a call first works out from the sizes what its methods would 
 The methods in floats are meant to be exact for all operands, and the last two sections say how far that's proved. They need a processor with a fused multiply-add, as arm64 has, and x86-64 since AVX2. Elsewhere, including Wasm and JavaScript, that's emulated, so expect operands of 12 words or more to be many times slower. Transforms are about a fifth faster if the scratch space starts on a 64-byte boundary.
 
 ## What it saves
-Each call reports its word multiplications. Digits count the words' terms that they stand for, and a transform counts one for every two multiplications of floats. This table has them as a share of those with this package's full products, on random words and with just the quoted scratch space. Each cell has the mean over sizes about 2.5% apart, and then the worst of those. bench/savings.stet prints it, and `stet run demo/main.stet` shows a few single sizes.
+Each call reports its word multiplications. Digits count the words' terms that they stand for, and a transform counts one for every two multiplications of floats. This table has them as a share of those with this package's full products, on random words and with just the quoted scratch space. Each cell has the mean over sizes about 2.5% apart, and then the worst of those. test/costs/savings.stet prints it, and `stet run demo/main.stet` shows a few single sizes.
 
 | n | 8 to 120 | 121 to 1,024 | 1,025 to 8,192 | 8,193 to 65,536 |
 |-|-:|-:|-:|-:|

@@ -4,11 +4,13 @@
 
 import mulwindow
 import random { Rng }
+import ../operands { noise }
+import ./measure { Shape, full_cost }
 
 // Each column of the table is for the sizes above the last of these, up to the next.
 const limits = [7, 120, 1024, 8192, 65_536]
 
-table Shape     | title: Str {
+table Row       | title: Str {
   low_half      | "Low half of n × n"
   high_half     | "High half of n × n"
   middle_half   | "Middle half of n × n"
@@ -22,28 +24,28 @@ table Shape     | title: Str {
 }
 
 // Random words shouldn't make a close call.
-data Widened { a_size: Int, b_size: Int, start: Int, count: Int }
+data Widened { shape: Shape }
 
 fn main() {
   var rng = random.new(1)
-  pool = List.filled_by(4 * limits[limits.size - 1], _ => rng.next())
+  pool = noise(edit rng, 4 * limits[limits.size - 1])
   columns = List.filled_by(limits.size - 1, i => sizes_in(limits[i] + 1, limits[i + 1]))
   print_row(
     "n",
     columns.map(sizes => "{sizes[0].with_commas()} to {sizes[sizes.size - 1].with_commas()}"),
   )
   Console.print("|-|{"-:|".repeat(columns.size)}")
-  for shape in Shape.all {
+  for row in Row.all {
     print_row(
-      shape.title,
-      columns.map(sizes => summary(sizes.map(n => share(edit rng, shape, n, pool)))),
+      row.title,
+      columns.map(sizes => summary(sizes.map(n => share(edit rng, row, n, pool)))),
     )
   }
 
   // The shares would look better if full products got worse.
   for (parts, title) in [(1, "n × n"), (2, "2n × n")] {
     print_row("`full` of {title}, against the schoolbook method", columns.map(sizes => {
-      summary(sizes.map(n => F64(full_cost(pool[..parts * n], pool[..n])) / F64(parts * n * n)))
+      summary(sizes.map(n => full_cost(pool[..parts * n], pool[..n]) / F64(parts * n * n)))
     }))
   }
 }
@@ -60,8 +62,8 @@ fn sizes_in(least: Size, most: Size) -> List<Size> {
 }
 
 // A call's multiplications, over those that it would take with full products.
-fn share(edit rng: Rng, shape: Shape, n: Size, pool: [u64]) -> F64 {
-  (a_size, start, count) = match shape {
+fn share(edit rng: Rng, row: Row, n: Size, pool: [u64]) -> F64 {
+  (a_size, start, count) = match row {
     :low_half => (n, 0, n)
     :high_half => (n, n, n)
     :middle_half => (n, n / 2, n)
@@ -75,16 +77,12 @@ fn share(edit rng: Rng, shape: Shape, n: Size, pool: [u64]) -> F64 {
   }
 
   (a, b) = (pool[n..n + a_size], pool[..n])
-  var out = List.filled(count, u64(0))
-  var scratch = List.filled(mulwindow.scratch_size(a.size, n, count), u64(0))
-  work = if start == 0 {
-    mulwindow.low(edit out, a, b, edit scratch)
-  } else {
-    mulwindow.window(edit out, a, b, start, edit scratch)
+  work = measure.work_of(if start == 0 { :low } else { :window }, a, b, start, count)
+  if work.widenings > 0 {
+    fail Widened { shape: Shape { a_size, b_size: n, start, count } }
   }
 
-  if work.widenings > 0 { fail Widened { a_size, b_size: n, start, count } }
-  F64(work.multiplications) / F64(full_cost(a, b))
+  F64(work.multiplications) / full_cost(a, b)
 }
 
 fn any_window(edit rng: Rng, n: Size) -> (Int, Int, Int) {
@@ -99,12 +97,6 @@ fn reciprocal_share(divisor: [u64]) -> F64 {
   baseline = mulwindow.reciprocal_by_full_products(edit out, divisor, edit scratch)
   F64(mulwindow.reciprocal(edit out, divisor, edit scratch).multiplications)
     / F64(baseline.multiplications)
-}
-
-fn full_cost(a: [u64], b: [u64]) -> i128 {
-  var out = List.filled(a.size + b.size, u64(0))
-  var scratch = List.filled(mulwindow.scratch_size(a.size, b.size, out.size), u64(0))
-  mulwindow.full(edit out, a, b, edit scratch).multiplications
 }
 
 // The mean, and then the worst.

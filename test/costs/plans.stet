@@ -1,18 +1,11 @@
 // Searches for a long window whose planned cost breaks the limit. Planning multiplies nothing, so
-// this covers far more shapes and longer operands than costs.stet can, and the tests in core/ check
-// that a call costs what was planned. test/costs.sh runs it.
+// this covers far more shapes and longer operands than windows.stet can, and the tests in core/
+// check that a call costs what was planned. test/costs.sh runs it.
 
 import random { Rng }
 import /core/multiply/products
 import /core/multiply/routes { Call }
-
-const most_full_products = 1.1
-
-// `count` words of an m by n product, from `start` on.
-data Shape { m: Size, n: Size, start: Size, count: Size }
-
-data TooCostly { call: Call, shape: Shape, share: F64 }
-data FullTooCostly { m: Size, n: Size, share: F64 }
+import ./measure { Shape }
 
 fn main() {
   var rng = random.new(1)
@@ -29,16 +22,14 @@ fn main() {
 }
 
 fn check(shape: Shape) {
-  Shape { m, n, start, count } = shape
-  full_cost = products.plan(m, n, routes.scratch_size(m, n, m + n)).cost
+  (m, n) = (shape.a_size, shape.b_size)
+  full = products.plan(m, n, routes.scratch_size(m, n, m + n)).cost
   for call in [Call.low, :exact] {
-    from = if call is :low { 0 } else { start }
-    share = routes.plan(call, m, n, from, count).cost / full_cost
-    if share > most_full_products { fail TooCostly { call, shape, share } }
+    from = if call is :low { 0 } else { shape.start }
+    measure.check_part(call.name, shape, routes.plan(call, m, n, from, shape.count).cost, full)
   }
 
-  share = full_cost / routes.plan(:exact, m, n, 0, m + n).cost
-  if share > most_full_products { fail FullTooCostly { m, n, share } }
+  measure.check_full("exact", shape.whole(), routes.plan(:exact, m, n, 0, m + n).cost, full)
 }
 
 // The hardest products to match are the cheapest for their size, which just fill their squares or
@@ -49,5 +40,5 @@ fn any_shape(edit rng: Rng, n: Size) -> Shape {
   m = max(n, [filling, filling + rng.below(40), rng.between(n, 4 * n)][rng.below(3)])
   start = [0, 1, 2, n, rng.below(m + n)][min(rng.below(12), 4)]
   end = [n, m, m + n, rng.below(m + n), start + rng.below(n)][rng.below(5)]
-  Shape { m, n, start, count: max(end - start, 120) }
+  Shape { a_size: m, b_size: n, start, count: max(end - start, 120) }
 }
