@@ -1,6 +1,6 @@
 // Counts the multiplications that windows save on random words, at sizes about 2.5% apart and on
-// each side of every power of two. It prints README.md's table, which test/savings.sh compares with
-// it.
+// each side of every power of two. It prints PERFORMANCE.md's table, which test/savings.sh compares
+// with it.
 
 import mulwindow
 import random { Rng }
