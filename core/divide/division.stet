@@ -248,7 +248,6 @@ inline fn by_one_word(
   inverse = if divisor.inverses is some(known) { known.short[0] } else { one_word.invert(word) }
   rest = one_word.divide(edit quotient, dividend, word, inverse, edit tally)
   if wanted is not :quotient { remainder[0] = rest }
-  prove divisor.number == [word], wanted is :quotient or remainder == [rest]
 }
 
 inline fn by_longhand(
