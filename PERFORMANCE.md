@@ -69,6 +69,6 @@ To time them, run `stet build bench/division.stet -o tmp/division && tmp/divisio
 | 10,000 by 50 | 440 µs | 150 µs | 160 µs | 150 µs | 150 µs |
 | 10,009 by 10,000 | 70 µs | 63 µs | 130 ns | 63 µs | 130 ns |
 
-With `--all`, it compares 400 shapes, with quotients and divisors of 1 to 30,000 words, and no words to spare. In three runs with AVX-512 and three without, the slowest was always 5 words by 5 or 8 by 8, at 1.09 to 1.12 times as long as `big.Nat`, and 3 by 3 took 0.99 to 1.03 times. Those calls take about 30 ns or less, so a nanosecond or two on another machine may put them past 1.2. Every shape was at least 6 ns within the limit, which is a fifth slower than `big.Nat` and 5 ns on top.
+With `--all`, it compares 400 shapes, with quotients and divisors of 1 to 30,000 words, and no words to spare. In three runs on a noisier machine, the slowest shape took 1.05 to 1.19 times as long as `big.Nat`. Every shape was at least 5 ns within the limit, which is a fifth slower than `big.Nat` and 5 ns on top. The shortest calls take about 30 ns or less, so a nanosecond or two changes their shares a lot.
 
 Words to spare take time to pass over or to fill, and that limit doesn't cover them. 20 words by 10 take up to 210 ns if everything is 64 words wide, and 1 µs at 1,000, where `big.Nat` takes 170 ns on the trimmed numbers. One word by 1,000 takes 46 ns to its 10, just to fill the top of the remainder with zeros.
