@@ -14,7 +14,7 @@ If an operand has fewer than 120 words, a window multiplies only the terms of it
 Transforms are about a fifth faster if the scratch space starts on a 64-byte boundary. They stop at 8,192 words, so beyond that the time grows as with Karatsuba's method.
 
 ## What it saves
-Each call reports its word multiplications. Digits count the words' terms that they stand for, and a transform counts one for every two multiplications of floats. This table has them as a share of those with this package's full products, on random words and with just the quoted scratch space. Each cell has the mean over sizes about 2.5% apart, and then the worst of those. test/costs/savings.stet prints it, and `stet run demo/main.stet` shows a few single sizes.
+Each call reports its word multiplications. Digits count the words' terms that they stand for, and a transform counts one for every two multiplications of floats. This table has them as a share of those with this package's full products, on random words and with just the quoted scratch space. Each cell has the mean over sizes about 2.5% apart, and then the worst of those. costs/savings.stet prints it, and `stet run demo/main.stet` shows a few single sizes.
 
 | n | 8 to 120 | 121 to 1,024 | 1,025 to 8,192 | 8,193 to 65,536 |
 |-|-:|-:|-:|-:|

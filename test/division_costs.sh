@@ -1,5 +1,5 @@
 #!/bin/sh
 # Checks the rules about division's cost on thousands of shapes. That takes an optimized build.
 set -e
-stet build test/costs/divisions.stet -o tmp/division_costs
+stet build costs/divisions.stet -o tmp/division_costs
 tmp/division_costs

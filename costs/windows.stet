@@ -2,7 +2,7 @@
 // time for. test/costs.sh runs it.
 
 import random { Rng }
-import ../operands { noise }
+import /test/operands { noise }
 import ./measure { Call, Shape, WrongCost }
 
 const longest = 1 << 15

@@ -4,7 +4,7 @@
 
 import mulwindow
 import random { Rng }
-import ../operands { noise }
+import /test/operands { noise }
 import ./measure { Shape, full_cost }
 
 // Each column of the table is for the sizes above the last of these, up to the next.

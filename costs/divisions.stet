@@ -3,7 +3,7 @@
 
 import mulwindow { Work }
 import random { Rng }
-import ../operands { noise }
+import /test/operands { noise }
 import ./measure { WrongCost, any_size }
 
 const longest = 1 << 16
